@@ -1,0 +1,84 @@
+// Web addresses, reduced to the parts that tell one page from another.
+import url
+
+// The host is empty if the list gives only paths.
+pub data Address { host: Text, segments: List<Text> = [], query: Text = "" }
+
+// Stands in for an empty host while a link is resolved. No real site can have this name.
+const unnamed_host = "unnamed.invalid"
+
+const index_names: List<Text> = ["index.html", "index.htm", "index.php"]
+const tracking_names: List<Text> = ["fbclid", "gclid", "msclkid"]
+
+// Says whether text can name a page by itself, with no other page to be relative to.
+pub fn is_page_address(text: Str) -> Bool {
+  lower = text.lower_ascii()
+  lower.starts_with("/") or lower.starts_with("http://") or lower.starts_with("https://")
+}
+
+// Returns the whole URL of a page that's listed by its URL, or by its path on `host`.
+pub fn page_url(text: Str, host: Str) -> Text? {
+  if not is_page_address(text) { return none }
+  join("https://{if host.is_empty() { unnamed_host } else { host }}/", text)
+}
+
+// Returns where a link on the page at `base` leads, or none if that isn't a web page.
+pub fn follow(base: Str, link: Str) -> Address? { Address.of(try join(base, link)) }
+
+fn join(base: Str, link: Str) -> Text? { url.resolve_as_written(base, link.replace(" ", "%20")) }
+
+// Reads a whole URL. Spellings that nearly always mean one page give the same Address.
+pub fn Address.of(whole_url: Str) -> Address? {
+  parts = try Url.raw_parts(whole_url)
+  if (try parts.scheme).lower_ascii() is not "http" | "https" { return none }
+
+  var host: Text = (try parts.host).lower_ascii().trim_prefix("www.")
+  if host == unnamed_host { host = "" }
+  if parts.port is some(port) and port != 80 and port != 443 { host.add(":{port}") }
+
+  var segments = parts.path.split('/').filter(part => not part.is_empty()).map(decoded)
+  if segments.last() is some(name) and index_names.has(name) { _ = segments.pop() }
+
+  pairs = (parts.query else "").split('&').filter(pair => not pair.is_empty())
+  Address { host, segments, query: pairs.filter(names_content).map(decoded).sorted().join("&") }
+}
+
+// Browsers accept a stray %, so text that can't be decoded stands for itself.
+fn decoded(text: Str) -> Text { text.percent_decode() else text }
+
+fn names_content(query_pair: Str) -> Bool {
+  (name, _) = query_pair.cut('=')
+  not name.starts_with("utm_") and not tracking_names.has(name)
+}
+
+// A query counts as one more step, so /shop?page=2 is below /shop.
+pub fn Address.depth(self) -> Int {
+  @segments.size + if @query.is_empty() { 0 } else { 1 }
+}
+
+// Returns the address one step up. A site's root is its own folder.
+pub fn Address.folder(self) -> Address {
+  var segments = copy @segments
+  if @query.is_empty() { _ = segments.pop() }
+  Address { host: @host, segments }
+}
+
+// Returns how many leading steps two addresses share, counting the host as the first.
+pub fn Address.shared_steps(self, other: Address) -> Int {
+  if @host != other.host { return 0 }
+
+  var shared = 0
+  while @segments.get(shared) is some(name) and other.segments.get(shared) == name { shared += 1 }
+  1 + shared
+}
+
+pub fn Address.is_above(self, other: Address) -> Bool {
+  @query.is_empty() and @depth() < other.depth() and @shared_steps(other) == 1 + @segments.size
+}
+
+// Returns the address as a person would write it on the site at `home_host`.
+pub fn Address.text(self, home_host: Str) -> Text {
+  host = if @host == home_host { "" } else { @host[..] }
+  query: Text = if @query.is_empty() { "" } else { "?{@query}" }
+  "{host}/{@segments.join("/")}{query}"
+}

@@ -1,0 +1,45 @@
+fn followed(link: Str) -> Text? {
+  (try follow("https://example.com/blog/first", link)).text("example.com")
+}
+
+fn at(path: Str) -> Address {
+  follow("https://example.com/", path) else panic("a valid path")
+}
+
+test followed {
+  "second"                           => "/blog/second"
+  "../about/"                        => "/about"
+  "#comments"                        => "/blog/first"
+  "HTTP://WWW.Example.com:80/a//b"   => "/a/b"
+  "/docs/index.html"                 => "/docs"
+  "/shop?utm_source=x&page=2&by=new" => "/shop?by=new&page=2"
+  "/caf%C3%A9"                       => "/café"
+  "/café au lait"                    => "/café au lait"
+  "/50%-off"                         => "/50%-off"
+  "//shop.example.com"               => "shop.example.com/"
+  "https://example.com:8080/a"       => "example.com:8080/a"
+  "https://münchen.de/a"             => "münchen.de/a"
+  "mailto:ann@example.com"           => none
+  "javascript:void(0)"               => none
+  "https://"                         => none
+}
+
+test "a page is listed by a path or a whole URL" {
+  expect page_url("/a", "example.com") == "https://example.com/a"
+  expect page_url("http://other.org/a", "example.com") == "http://other.org/a"
+  expect page_url("a.html", "example.com") is none
+  expect Address.of(page_url("/a", "") else "") == Address { host: "", segments: ["a"] }
+}
+
+test "one address is above another by whole steps" {
+  expect at("/").is_above(at("/a")) and at("/a").is_above(at("/a/b/c"))
+  expect at("/a").is_above(at("/a?page=2"))
+  expect not at("/a").is_above(at("/a")) and not at("/a").is_above(at("/ab/c"))
+  expect not at("/a?page=2").is_above(at("/a/b/c"))
+  expect not at("/a").is_above(at("https://other.org/a/b"))
+}
+
+test "a folder is one step up" {
+  expect at("/a/b").folder() == at("/a") and at("/a?id=3").folder() == at("/a")
+  expect at("/").folder() == at("/")
+}
