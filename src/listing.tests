@@ -1,0 +1,12 @@
+test "an indented list gives each page its title and its links in order" {
+  text = "\u{feff}# A comment\r\n/  Our   home\r\n  /a /b\r\n\r\n\t#top /a\r\n/a\r\n"
+  expect parse(text) == [
+    Listing { line: 2, address: "/", title: "Our home", links: ["/a", "/b", "#top", "/a"] },
+    Listing { line: 6, address: "/a" },
+  ]
+}
+
+test "a list that can't be read is refused" {
+  expect parse("\n  /a\n/") fails :link_before_page(line: 2)
+  expect parse([0xff]) fails :not_utf8
+}

@@ -1,0 +1,83 @@
+// A site's pages, and which of them link to which.
+import ./address { Address }
+import ./listing { Listing }
+
+// A position in `Site.pages`.
+pub type PageId = Size
+
+// `links` are in page order and may repeat. They leave out the page itself and anything unlisted.
+pub data Page { address: Address, title: Text, links: List<PageId> = [] }
+
+// `unlisted` has the addresses on the site's own hosts that are linked to but aren't in the list.
+pub data Site { pages: List<Page>, home: PageId, unlisted: List<Address> } where home < pages.size
+
+pub type InvalidSite = no_pages | bad_address(line: Int, address: Text) | unknown_home(Text)
+
+pub fn InvalidSite.message(self) -> Text {
+  match self {
+    :no_pages => "the list has no pages"
+    :bad_address(line, text) =>
+      "line {line}: {text} isn't a page's address, such as /about or https://example.com/about"
+    :unknown_home(text) => "the home page {text} isn't in the list"
+  }
+}
+
+// A listing whose address has been understood.
+data Located { page: PageId, url: Text, links: [Text] }
+
+pub fn Site.of(listings: [Listing], chosen_home: Str? = none) -> Site {
+  host = first_host(listings)
+  var pages = List<Page>(), ids = Map<Address, PageId>(), located = List<Located>()
+  for entry in listings {
+    (url, place) = locate(entry.address, host)
+      else fail InvalidSite.bad_address(line: entry.line, address: entry.address)
+    page = copy ids.get_or_insert(place, pages.size)
+    if page == pages.size { pages.push(Page { address: place, title: "" }) }
+    if pages[page].title.is_empty() { pages[page].title = entry.title }
+    located.push(Located { page, url, links: entry.links })
+  }
+
+  hosts = Set.of(pages.map(page => page.address.host))
+  var unlisted = Set<Address>()
+  for entry in located {
+    // When a page is listed twice, its footer mustn't seem to be on it twice.
+    known = Set.of(pages[entry.page].links)
+    for link in entry.links {
+      target = address.follow(entry.url, link) else continue
+      if ids.get(target) is some(to) {
+        if to != entry.page and not known.has(to) { pages[entry.page].links.push(to) }
+      } else if hosts.has(target.host) {
+        unlisted.add(target)
+      }
+    }
+  }
+
+  home = if chosen_home is some(text) {
+    (_, place) = locate(text, host) else fail InvalidSite.unknown_home(text)
+    ids.get(place) else fail InvalidSite.unknown_home(text)
+  } else {
+    pages.find_min_by(page => page.address.depth()) else fail InvalidSite.no_pages
+  }
+
+  Site { pages, home, unlisted: unlisted.keys() }
+}
+
+// Returns the host that pages listed by their paths are on, which is empty if no page names one.
+fn first_host(listings: [Listing]) -> Text {
+  for entry in listings {
+    if locate(entry.address, "") is some((_, place)) and not place.host.is_empty() {
+      return place.host
+    }
+  }
+
+  ""
+}
+
+fn locate(text: Str, host: Str) -> (Text, Address)? {
+  url = try address.page_url(text, host)
+  (url, try Address.of(url))
+}
+
+pub fn Site.host(self) -> Str { @pages[@home].address.host }
+
+pub fn Site.path(self, page: PageId) -> Text { @pages[page].address.text(@host()) }
