@@ -1,0 +1,50 @@
+import ./samples { framed_site, paths, site_of }
+
+fn described(site: Site) -> List<Text> {
+  find_sets(site).map(set => {
+    "{if set.is_site_wide { "site" } else { "local" }}: {paths(site, set.targets)}"
+  })
+}
+
+test "links on nearly every page are one set, though a landing page lacks them" {
+  site = site_of("""
+    /: /a /b /offer /legal
+    /a: / /b /legal
+    /b: / /a /legal
+    /legal: / /a /b
+    /offer: /b
+    """)
+  expect described(site) == ["site: / /a /b /legal"]
+}
+
+test "a section's own menu is a set, even if each page leaves itself out" {
+  site = framed_site(
+    "/ /docs /about",
+    "",
+    """
+      /
+      /about
+      /docs: /one /two /three
+      /one: /two /three
+      /two: /one /three
+      /three: /one /two
+      """,
+  )
+  expect described(site) == ["site: / /docs /about", "local: /one /two /three"]
+}
+
+test "the sidebar of a blog that's most of the site isn't site-wide" {
+  posts = List.filled_by(20, n => "/post{n}: /news /tips").join("\n")
+  site = framed_site("/ /blog", "", "/\n/news\n/tips\n/blog: /news /tips\n{posts}")
+  expect described(site) == ["site: / /blog", "local: /news /tips"]
+}
+
+test "a catalog that's listed in several orders isn't a set" {
+  products = List.filled_by(30, n => "/p{n}")
+  lists = List.filled_by(8, n => "/shop?by={n}: {products.join(" ")}")
+  expect described(site_of((["/: /shop?by=0"] + lists + products).join("\n"))) == []
+}
+
+test "links that two pages share don't recur" {
+  expect described(site_of("/: /a /b /c\n/a: /b /c\n/b\n/c")) == []
+}
