@@ -1,0 +1,130 @@
+// Separates menus and footers from content, by where on their pages the recurring links stand.
+import ./recurring { LinkSet }
+import ./site { PageId, Site }
+
+pub type LinkKind = content | menu | footer
+
+// A menu or a footer. `page_count` is how many pages have most of its links.
+pub data Bar { kind: LinkKind, is_site_wide: Bool, targets: List<PageId>, page_count: Int = 0 }
+
+// `bar` is a position in `Navigation.bars`, or none for a content link.
+pub data Link { to: PageId, kind: LinkKind = :content, bar: Size? = none }
+
+// `links` has each page's links in page order, with one for each target.
+pub data Navigation { bars: List<Bar>, links: List<List<Link>> }
+
+// How one page shows its link to one target. `before` and `after` count the links from outside the
+// target's set that come before and after its first appearance.
+data Sighting { to: PageId, placement: Placement, before: Int, after: Int }
+
+// A link is amid content if a link of the page's own comes between it and the end of its set.
+data Placement { times: Int = 1, is_amid_content: Bool = false }
+
+// A recurring link: its bar, and how most pages show it.
+data Habit { bar: Size, usual: Placement }
+
+pub fn Navigation.of(site: Site) -> Navigation {
+  sets = recurring.find_sets(site)
+  var set_of = Map<PageId, Size>()
+  for index, set in sets {
+    for target in set.targets { set_of[target] = index }
+  }
+
+  by_page = site.pages.map(page => sightings(page.links, sets, set_of))
+  by_target =
+    by_page.flat_map(seen => seen.filter(one => set_of.has(one.to))).group_by(one => one.to)
+
+  var bars = List<Bar>(), habits = Map<PageId, Habit>()
+  for set in sets {
+    for kind, targets in set.targets.group_by(to => usual_kind(set, by_target[to])) {
+      for to in targets {
+        habits[to] = Habit { bar: bars.size, usual: usual_placement(by_target[to]) }
+      }
+
+      bars.push(Bar { kind, is_site_wide: set.is_site_wide, targets })
+    }
+  }
+
+  count_pages(edit bars, by_page, habits)
+  links = by_page.map(seen => seen.map(one => classify(one, habits.get(one.to), bars)))
+  Navigation { bars, links }
+}
+
+// A page counts as having the link to itself, since many menus leave that out.
+fn count_pages(edit bars: [Bar], by_page: [List<Sighting>], habits: Map<PageId, Habit>) {
+  for page, seen in by_page {
+    if seen.is_empty() { continue }
+    carried = (seen.map(one => one.to) + [page]).filter_map(to => habits.get(to)?.bar)
+    for bar, links in carried.group_by(bar => bar) {
+      if 2 * links.size > bars[bar].targets.size { bars[bar].page_count += 1 }
+    }
+  }
+}
+
+fn sightings(links: [PageId], sets: [LinkSet], set_of: Map<PageId, Size>) -> List<Sighting> {
+  // For each set: how many of its links the page has, and the page's last own link before its end.
+  var totals = Map<Size, Int>(), last_content_within = Map<Size, Int>(), last_content = -1
+  for at, to in links {
+    if set_of.get(to) is some(set) {
+      totals.increment(set)
+      last_content_within[set] = last_content
+    } else {
+      last_content = at
+    }
+  }
+
+  var seen = Map<PageId, Sighting>(), passed = Map<Size, Int>(), site_wide_passed = 0
+  for at, to in links {
+    var sighting = Sighting { to, placement: Placement {}, before: 0, after: 0 }
+    if set_of.get(to) is some(set) {
+      others_passed = at - (passed.get(set) else 0)
+      sighting.placement.is_amid_content = at < last_content_within[set]
+      sighting.after = links.size - totals[set] - others_passed
+
+      // Every section menu follows the main menu, so that says nothing about where it stands.
+      sighting.before = others_passed - if sets[set].is_site_wide { 0 } else { site_wide_passed }
+      passed.increment(set)
+      if sets[set].is_site_wide { site_wide_passed += 1 }
+    }
+
+    if edit seen.get(to) is some(first) { first.placement.times += 1 } else { seen[to] = sighting }
+  }
+
+  seen.values()
+}
+
+// Returns the commonest placement, and the plainest of those that are equally common.
+fn usual_placement(seen: [Sighting]) -> Placement {
+  groups = seen.map(one => one.placement).group_by(placement => placement).values()
+  commonest = groups.min_by(group => (-group.size, group[0].times, group[0].is_amid_content))
+    else panic("a recurring link is on some page")
+  commonest[0]
+}
+
+// A footer link comes after the rest of its pages' links. One that isn't site-wide also has to end
+// most of them, or it could be a sidebar. With no evidence either way, it's a menu link.
+fn usual_kind(set: LinkSet, seen: [Sighting]) -> LinkKind {
+  usual = usual_placement(seen)
+  typical = seen.filter(one => one.placement.times <= usual.times)
+  comes_late = typical.sum(one => one.before) > typical.sum(one => one.after)
+  ends_pages = 2 * typical.count(one => one.after == 0) > typical.size
+  if comes_late and (set.is_site_wide or ends_pages) { :footer } else { :menu }
+}
+
+// A page's text can link to something that's in a bar too. That shows as one more appearance than
+// usual or, if the list leaves out repeats, as a footer link that has moved up into the content.
+fn classify(sighting: Sighting, habit: Habit?, bars: [Bar]) -> Link {
+  Habit { bar, usual } = habit else return Link { to: sighting.to }
+  kind = bars[bar].kind
+  has_moved_up =
+    kind == :footer and sighting.placement.is_amid_content and not usual.is_amid_content
+  if sighting.placement.times > usual.times or has_moved_up { return Link { to: sighting.to } }
+  Link { to: sighting.to, kind, bar }
+}
+
+pub table bar_name(kind: LinkKind, is_site_wide: Bool) -> Str {
+  :footer | true  => "Footer"
+  :footer | false => "Section footer"
+  _       | true  => "Main menu"
+  _       | false => "Section menu"
+}
