@@ -128,3 +128,7 @@ pub table bar_name(kind: LinkKind, is_site_wide: Bool) -> Str {
   _       | true  => "Main menu"
   _       | false => "Section menu"
 }
+
+pub fn Navigation.main_menu(self) -> List<PageId> {
+  @bars.filter(bar => bar.is_site_wide and bar.kind == :menu).flat_map(bar => bar.targets)
+}

@@ -5,6 +5,9 @@ import ./site { PageId, Site }
 // Two pages that share some links may do so by chance.
 const min_pages = 3
 
+// One link that's on many pages is just a popular page.
+const min_links = 2
+
 // No page is a target of two sets.
 pub data LinkSet { targets: List<PageId>, is_site_wide: Bool }
 
@@ -40,10 +43,12 @@ fn sources_by_target(site: Site) -> List<List<PageId>> {
 // out the sidebar of a blog that outnumbers the rest of its site.
 fn site_wide_targets(site: Site, sources: [List<PageId>]) -> Set<PageId> {
   linking_pages = site.pages.count(page => not page.links.is_empty())
-  Set.of(([site.home] + site.pages[site.home].links).filter(target => {
+  targets = Set.of(([site.home] + site.pages[site.home].links).filter(target => {
     other_pages = linking_pages - if site.pages[target].links.is_empty() { 0 } else { 1 }
     sources[target].size >= min_pages and 3 * sources[target].size >= 2 * other_pages
   }))
+
+  if targets.size >= min_links { targets } else { Set() }
 }
 
 // Groups links that stand next to each other somewhere and are on nearly the same pages.
@@ -79,5 +84,5 @@ fn has_sorted(pages: [PageId], page: PageId) -> Bool {
 
 // A long list on a few pages, such as one catalog in several orders, is content and not a menu.
 fn recurs_enough(targets: [PageId], sources: [List<PageId>]) -> Bool {
-  targets.size >= 2 and targets.all(target => 2 * sources[target].size >= targets.size)
+  targets.size >= min_links and targets.all(target => 2 * sources[target].size >= targets.size)
 }

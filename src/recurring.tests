@@ -48,3 +48,7 @@ test "a catalog that's listed in several orders isn't a set" {
 test "links that two pages share don't recur" {
   expect described(site_of("/: /a /b /c\n/a: /b /c\n/b\n/c")) == []
 }
+
+test "one popular link isn't a set" {
+  expect described(site_of("/: /a /b /c\n/a: /c\n/b: /c\n/c")) == []
+}

@@ -1,0 +1,126 @@
+// Ranks the links into each page by how likely each is to come from its parent.
+import ./address { Address }
+import ./navigation { Link, Navigation }
+import ./site { PageId, Site }
+import ./tree { Offer }
+
+// A page lists a folder if its content links to this many of the folder's pages.
+const min_listed = 3
+
+// Why a page might be the parent of one that it links to, from the best reason to the worst.
+type Reason =
+  | address_above          // /services to /services/design
+  | home_menu              // the home page's menu to one of its items
+  | listed_and_links_back  // a category to a product whose breadcrumb names it
+  | listed                 // a category to one of its products
+  | mentioned              // any other link
+  | incidental             // a link up the addresses, or from a page that indexes the whole site
+
+// What's known about the whole site before any one link is judged.
+data Evidence {
+  site: read Site,
+  clicks: List<Int?>,
+  content_links: Set<(PageId, PageId)>,
+  folders: List<Address>,
+  in_main_menu: Set<PageId>,
+}
+
+// Lower scores are better, and their parts are compared in order.
+type Score = (Int, Int, Int, Bool, Int, Int)
+
+// Returns each page's links in their order, ranked among the other links to the same target.
+pub fn offers(site: Site, navigation: Navigation) -> List<List<Offer>> {
+  evidence = Evidence.of(site, navigation)
+  var rivals = List.filled(site.pages.size, List<(Score, PageId, Size)>())
+  for from, links in navigation.links {
+    var listed = Map<Address, Int>()
+    for link in links {
+      if link.kind == :content { listed.increment(evidence.folders[link.to]) }
+    }
+
+    for at, link in links {
+      score = evidence.score(from, link, listed.get(evidence.folders[link.to]) else 0)
+      rivals[link.to].push((score, from, at))
+    }
+  }
+
+  var ranked = navigation.links.map(links => {
+    links.map(link => Offer { to: link.to, is_footer: link.kind == :footer, rank: 0 })
+  })
+
+  for links in rivals {
+    for rank, (_, from, at) in links.sorted() { ranked[from][at].rank = rank }
+  }
+
+  ranked
+}
+
+fn Evidence.of(site: Site, navigation: Navigation) -> Evidence {
+  var content_links = Set<(PageId, PageId)>()
+  for from, links in navigation.links {
+    for link in links {
+      if link.kind == :content { content_links.add((from, link.to)) }
+    }
+  }
+
+  Evidence {
+    site,
+    clicks: clicks_from_home(site),
+    content_links,
+    folders: site.pages.map(page => page.address.folder()),
+    in_main_menu: Set.of(navigation.main_menu()),
+  }
+}
+
+fn clicks_from_home(site: Site) -> List<Int?> {
+  var clicks = List<Int?>.filled(site.pages.size, none), queue = Deque<(PageId, Int)>()
+  clicks[site.home] = 0
+  queue.push_back((site.home, 0))
+  while queue.pop_front() is some((from, count)) {
+    for to in site.pages[from].links {
+      if clicks[to] is none {
+        clicks[to] = count + 1
+        queue.push_back((to, count + 1))
+      }
+    }
+  }
+
+  clicks
+}
+
+// `listed` is how many pages of the target's folder the content of `from` links to.
+fn Evidence.score(self, from: PageId, link: Link, listed: Int) -> Score {
+  (source, target) = (@site.pages[from].address, @site.pages[link.to].address)
+  reason = @reason(from, link, listed)
+  steps_above = if reason == :address_above { target.depth() - source.depth() } else { 0 }
+
+  // An orphan is never a parent, so its place among the rivals doesn't matter.
+  clicks = @clicks[from] else @site.pages.size
+  (Int(reason), steps_above, clicks, link.kind != :content, -source.shared_steps(target), -listed)
+}
+
+fn Evidence.reason(self, from: PageId, link: Link, listed: Int) -> Reason {
+  if from == @site.home {
+    return if link.kind == :menu { :home_menu } else { :mentioned }
+  }
+
+  (source, target) = (@site.pages[from].address, @site.pages[link.to].address)
+  if source.is_above(target) { return :address_above }
+  if target.is_above(source) or is_site_index(source) { return :incidental }
+  if link.kind != :content or listed < min_listed or not @could_list(from, link.to) {
+    return :mentioned
+  }
+
+  if @content_links.has((link.to, from)) { :listed_and_links_back } else { :listed }
+}
+
+// Pages in one folder often point to a few related ones, and any page may mention a few top-level
+// ones. Neither makes it their index, unless it's in the main menu.
+fn Evidence.could_list(self, from: PageId, to: PageId) -> Bool {
+  @in_main_menu.has(from) or (@folders[to].depth() > 0 and @folders[from] != @folders[to])
+}
+
+fn is_site_index(place: Address) -> Bool {
+  name = place.segments.last() else return false
+  name.lower_ascii().cut('.').0 is "sitemap" | "site-map" | "site_map"
+}

@@ -1,0 +1,66 @@
+import ./samples { framed_site, page_at, site_of }
+import ./tree { Tree }
+
+fn parent_of(site: Site, path: Str) -> Text? {
+  tree = Tree.of(offers(site, Navigation.of(site)), site.home)
+  site.path((try tree.parents[page_at(site, path)]).from)
+}
+
+test "the nearest address above a page beats the home page" {
+  site = site_of("/: /a/b/c /a\n/a: /a/b/c /a/b\n/a/b: /a/b/c\n/a/b/c")
+  expect parent_of(site, "/a/b/c") == "/a/b"
+}
+
+test "an address above a page isn't its parent unless it links to it" {
+  expect parent_of(site_of("/: /a /b\n/a\n/b: /a/x\n/a/x"), "/a/x") == "/b"
+}
+
+test "a drop-down menu's pages go under their section" {
+  site = framed_site("/ /a /a/x /a/y /b", "", "/\n/a\n/a/x\n/a/y\n/b")
+  expect parent_of(site, "/a/y") == "/a" and parent_of(site, "/b") == "/"
+}
+
+test "a page in the main menu stays at the top, though another page's text links to it" {
+  site = framed_site("/ /a /b /c /d", "", "/\n/a: /b /c /d\n/b\n/c\n/d")
+  expect parent_of(site, "/b") == "/"
+}
+
+test "a featured product goes under the category that it links back to" {
+  site = site_of("""
+    /: /p/1 /shop
+    /shop: /mugs /p/1 /p/2 /p/3
+    /mugs: /p/1 /p/2 /p/3
+    /p/1: /mugs
+    /p/2
+    /p/3
+    """)
+  expect parent_of(site, "/p/1") == "/mugs" and parent_of(site, "/p/2") == "/shop"
+  expect parent_of(site, "/mugs") == "/shop"
+}
+
+test "a blog's index holds its posts even if all addresses are flat" {
+  site = framed_site("/ /blog", "", "/: /one\n/blog: /one /two /three\n/one: /two\n/two\n/three")
+  expect parent_of(site, "/one") == "/blog" and parent_of(site, "/two") == "/blog"
+}
+
+test "a page that indexes the site is a last resort, but comes before the footer" {
+  site = framed_site(
+    "/ /a",
+    "/legal",
+    """
+      /: /sitemap.html
+      /sitemap.html: /c /legal /d
+      /a: /b
+      /b: /c
+      /c
+      /d
+      /legal
+      """,
+  )
+  expect parent_of(site, "/c") == "/b" and parent_of(site, "/legal") == "/sitemap.html"
+}
+
+test "a page that's only in the footer hangs from the home page or the address above it" {
+  site = framed_site("/ /a", "/legal /a/terms", "/b\n/: /b\n/a\n/legal\n/a/terms")
+  expect parent_of(site, "/legal") == "/" and parent_of(site, "/a/terms") == "/a"
+}
