@@ -11,7 +11,7 @@ pub data Bar { kind: LinkKind, is_site_wide: Bool, targets: List<PageId>, page_c
 pub data Link { to: PageId, kind: LinkKind = :content, bar: Size? = none }
 
 // `links` has each page's links in page order, with one for each target.
-pub data Navigation { bars: List<Bar>, links: List<List<Link>> }
+pub data Navigation { bars: List<Bar>, links: List<List<Link>>, main_menu: Set<PageId> }
 
 // How one page shows its link to one target. `before` and `after` count the links from outside the
 // target's set that come before and after its first appearance.
@@ -47,7 +47,9 @@ pub fn Navigation.of(site: Site) -> Navigation {
 
   count_pages(edit bars, by_page, habits)
   links = by_page.map(seen => seen.map(one => classify(one, habits.get(one.to), bars)))
-  Navigation { bars, links }
+  main_menu =
+    bars.filter(bar => bar.is_site_wide and bar.kind == :menu).flat_map(bar => bar.targets)
+  Navigation { bars, links, main_menu: Set.of(main_menu) }
 }
 
 // A page counts as having the link to itself, since many menus leave that out.
@@ -127,8 +129,4 @@ pub table bar_name(kind: LinkKind, is_site_wide: Bool) -> Str {
   :footer | false => "Section footer"
   _       | true  => "Main menu"
   _       | false => "Section menu"
-}
-
-pub fn Navigation.main_menu(self) -> List<PageId> {
-  @bars.filter(bar => bar.is_site_wide and bar.kind == :menu).flat_map(bar => bar.targets)
 }

@@ -22,7 +22,7 @@ data Evidence {
   clicks: List<Int?>,
   content_links: Set<(PageId, PageId)>,
   folders: List<Address>,
-  in_main_menu: Set<PageId>,
+  main_menu: read Set<PageId>,
 }
 
 // Lower scores are better, and their parts are compared in order.
@@ -68,7 +68,7 @@ fn Evidence.of(site: Site, navigation: Navigation) -> Evidence {
     clicks: clicks_from_home(site),
     content_links,
     folders: site.pages.map(page => page.address.folder()),
-    in_main_menu: Set.of(navigation.main_menu()),
+    main_menu: navigation.main_menu,
   }
 }
 
@@ -117,7 +117,7 @@ fn Evidence.reason(self, from: PageId, link: Link, listed: Int) -> Reason {
 // Pages in one folder often point to a few related ones, and any page may mention a few top-level
 // ones. Neither makes it their index, unless it's in the main menu.
 fn Evidence.could_list(self, from: PageId, to: PageId) -> Bool {
-  @in_main_menu.has(from) or (@folders[to].depth() > 0 and @folders[from] != @folders[to])
+  @main_menu.has(from) or (@folders[to].depth() > 0 and @folders[from] != @folders[to])
 }
 
 fn is_site_index(place: Address) -> Bool {

@@ -28,6 +28,10 @@ pub fn Tree.of(take offers: List<List<Offer>>, home: PageId) -> Tree {
 
 pub fn Tree.is_placed(self, page: PageId) -> Bool { page == @home or @parents[page] is not none }
 
+pub fn Tree.is_footer_only(self, page: PageId) -> Bool {
+  @parents[page] is some(link) and link.offer.is_footer
+}
+
 // Places every page that can be reached from those already placed, breadth first.
 fn Tree.spread(edit self, follows_footers: Bool) {
   var queue = List<PageId>(), next = 0

@@ -1,0 +1,65 @@
+import ./plausibility
+import ./samples { framed_site, page_at, paths, site_of }
+
+// Returns the groups among a page's children.
+fn groups_under(site: Site, path: Str, min_stack: StackSize = 3) -> List<Text> {
+  links = Navigation.of(site)
+  hierarchy = Tree.of(plausibility.offers(site, links), site.home)
+  Context { site, navigation: links, tree: hierarchy, min_stack }.group(
+    hierarchy.children()[page_at(site, path)]
+  ).map(pages => paths(site, pages))
+}
+
+test "siblings that link alike are stacked, and one that doesn't is left out" {
+  site = site_of("""
+    /: /s /help
+    /s: /s/a /s/faq /s/b /s/c
+    /s/a: /s /s/b
+    /s/b: /s /s/c
+    /s/c: /s/a /s
+    /s/faq: /help
+    /help
+    """)
+  expect groups_under(site, "/s") == ["/s/a /s/b /s/c", "/s/faq"]
+  expect groups_under(site, "/s", min_stack: 4) == ["/s/a", "/s/faq", "/s/b", "/s/c"]
+}
+
+test "pages in different folders aren't alike, but different dates are one folder" {
+  pages = "/b/2025/01/x /b/2026/02/y /b/2026/03/z /b/tag/p /b/tag/q /b/tag/r"
+  site = site_of("/: /b\n/b: {pages}\n{pages.replace(" ", "\n")}")
+  expect groups_under(site, "/b")
+    == ["/b/2025/01/x /b/2026/02/y /b/2026/03/z", "/b/tag/p /b/tag/q /b/tag/r"]
+}
+
+test "a stray link doesn't take a post out of its stack, but a child or three strays do" {
+  site = site_of("""
+    /: /b /x/1 /y/1 /z/1
+    /b: /b/a /b/b /b/c /b/d /b/e /b/f /b/g /b/h /b/i /b/j /b/k
+    /b/a: /x/1 /y/1
+    /b/b: /x/1 /y/1 /z/1
+    /b/c: /extra
+    {"/b/d /b/e /b/f /b/g /b/h /b/i /b/j /b/k /x/1 /y/1 /z/1 /extra".replace(" ", "\n")}
+    """)
+  expect groups_under(site, "/b")
+    == ["/b/a /b/d /b/e /b/f /b/g /b/h /b/i /b/j /b/k", "/b/b", "/b/c"]
+}
+
+test "the main menu's pages keep their own cards, and the footer's are stacked apart" {
+  site = framed_site("/ /a /b /c", "/x /y /z", "/: /offer\n/a\n/b\n/c\n/offer\n/x\n/y\n/z")
+  expect groups_under(site, "/") == ["/a", "/b", "/c", "/offer", "/x /y /z"]
+}
+
+fn site_with_subsections(count: Size, child: fn(Int) -> Text) -> Site {
+  parents = List.filled_by(count, n => "/s/n{n}")
+  lines = List.filled_by(count, n => "{parents[n]}: {child(n)}\n{child(n)}")
+  site_of("/: /s\n/s: {parents.join(" ")}\n{lines.join("\n")}")
+}
+
+test "pages that list the same folder are stacked" {
+  expect groups_under(site_with_subsections(3, n => "/items/i{n}"), "/s").size == 1
+}
+
+test "pages with folders of their own are stacked only if there are eight" {
+  expect groups_under(site_with_subsections(7, n => "/s/n{n}/more"), "/s").size == 7
+  expect groups_under(site_with_subsections(8, n => "/s/n{n}/more"), "/s").size == 1
+}
