@@ -82,3 +82,18 @@ pub fn Address.text(self, home_host: Str) -> Text {
   query: Text = if @query.is_empty() { "" } else { "?{@query}" }
   "{host}/{@segments.join("/")}{query}"
 }
+
+// Returns a pattern that covers both addresses, with * for whatever differs.
+pub fn Address.generalized(self, other: Address) -> Address {
+  var segments = List<Text>()
+  for at, name in @segments.first_items(other.segments.size) {
+    segments.push(either(name, other.segments[at]))
+  }
+
+  if @segments.size != other.segments.size and segments.last() != "*" { segments.push("*") }
+  Address { host: either(@host, other.host), segments, query: either(@query, other.query) }
+}
+
+fn either(a: Str, b: Str) -> Text {
+  if a == b { a } else { "*" }
+}

@@ -43,3 +43,12 @@ test "a folder is one step up" {
   expect at("/a/b").folder() == at("/a") and at("/a?id=3").folder() == at("/a")
   expect at("/").folder() == at("/")
 }
+
+fn pattern_of(a: Str, b: Str) -> Text { at(a).generalized(at(b)).text("example.com") }
+
+test pattern_of {
+  "/a/x/more", "/a/y/more" => "/a/*/more"
+  "/a/x", "/a/y/z"         => "/a/*"
+  "/a", "/a/y"             => "/a/*"
+  "/a?id=1", "/a?id=2"     => "/a?*"
+}

@@ -19,9 +19,8 @@ expect_text() {
 }
 
 printf '/a\n/b\n' > in
-printf '/a\n/b\n' > expected
 expect_exit 0 "$PROGRAM" in
-diff expected out
+expect_text out '2 pages = 1 card + 0 in 0 stacks + 1 orphan'
 
 expect_exit 2 "$PROGRAM" missing
 expect_text err 'no such file or folder'

@@ -1,0 +1,57 @@
+// The site map as text, which names every page.
+import printf
+import ./cards { Card }
+import ./navigation { bar_name }
+import ./site { PageId }
+import ./site_map { SiteMap }
+
+pub fn write(map: SiteMap) -> Text {
+  var lines: List<Text> = [map.summary(), ""]
+  for card in map.deck.cards { lines.append(card_lines(map, card)) }
+
+  add_section(edit lines, "Orphans", map.deck.orphans.map(page => page_line(map, page)))
+  add_section(edit lines, "Repeated navigation", map.navigation.bars.map(bar => {
+    paths = bar.targets.map(page => map.site.path(page)).join(" ")
+    "{bar_name(bar.kind, bar.is_site_wide)}, on {bar.page_count.with_noun("page", "pages")}: {paths}"
+  }))
+
+  add_section(
+    edit lines,
+    "Linked to, but not in the list",
+    map.site.unlisted.map(place => place.text(map.site.host())),
+  )
+
+  lines.map(line => "{printf.replace_control_chars(line.replace("\n", " "))}\n").join("")
+}
+
+fn card_lines(map: SiteMap, card: Card) -> List<Text> {
+  indent = "  ".repeat(card.indent())
+  if not card.is_stack() { return ["{indent}{placed_line(map, card, card.pages[0])}"] }
+
+  heading: Text = "{indent}{map.card_path(card)}  [stack of {card.pages.size.with_commas()}]"
+  [heading] + card.pages.map(page => "{indent}| {placed_line(map, card, page)}")
+}
+
+fn placed_line(map: SiteMap, card: Card, page: PageId) -> Text {
+  var line = page_line(map, page)
+  if map.tree.is_footer_only(page) { line.add("  [footer only]") }
+
+  // The indent shows the parent, unless that's one of a stack or the indent has run out.
+  is_below_stack = card.parent is some(parent) and map.deck.cards[parent].is_stack()
+  if (is_below_stack or card.is_past_last_indent()) and map.tree.parents[page] is some(link) {
+    line.add("  [under {map.site.path(link.from)}]")
+  }
+
+  line
+}
+
+fn page_line(map: SiteMap, page: PageId) -> Text {
+  title = map.site.pages[page].title
+  if title.is_empty() { map.site.path(page) } else { "{map.site.path(page)}  {title}" }
+}
+
+fn add_section(edit lines: List<Text>, heading: Str, items: [Text]) {
+  if items.is_empty() { return }
+  lines.append(["", "{heading}:"])
+  for item in items { lines.push("  {item}") }
+}

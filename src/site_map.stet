@@ -1,0 +1,38 @@
+// Everything that's inferred about a site, and the words that each kind of output uses for it.
+import ./cards { Card, Deck }
+import ./navigation { Navigation }
+import ./patterns { Context, StackSize }
+import ./plausibility
+import ./site { PageId, Site }
+import ./tree { Tree }
+
+pub const default_min_stack: StackSize = 3
+
+pub data SiteMap { site: Site, navigation: Navigation, tree: Tree, deck: Deck }
+
+pub fn SiteMap.of(take site: Site, min_stack: StackSize = default_min_stack) -> SiteMap {
+  navigation = Navigation.of(site)
+  tree = Tree.of(plausibility.offers(site, navigation), site.home)
+  deck = Deck.of(Context { site, navigation, tree, min_stack })
+  SiteMap { site, navigation, tree, deck }
+}
+
+// The sum that a quote rests on.
+pub fn SiteMap.summary(self) -> Text {
+  stacks = @deck.cards.filter(card => card.is_stack())
+  singles = (@deck.cards.size - stacks.size).with_noun("card", "cards")
+  stacked = stacks.sum(stack => stack.pages.size).with_commas()
+  orphans = @deck.orphans.size.with_noun("orphan", "orphans")
+  total = @site.pages.size.with_noun("page", "pages")
+  "{total} = {singles} + {stacked} in {stacks.size.with_noun("stack", "stacks")} + {orphans}"
+}
+
+// Returns a page's address, or a stack's with * for each step in which its pages differ.
+pub fn SiteMap.card_path(self, card: Card) -> Text {
+  first = @site.pages[card.pages[0]].address
+  if not card.is_stack() { return first.text(@site.host()) }
+
+  var shared = copy first
+  for page in card.pages { shared = shared.generalized(@site.pages[page].address) }
+  shared.text(@site.host())
+}
