@@ -35,13 +35,7 @@ fn card_lines(map: SiteMap, card: Card) -> List<Text> {
 fn placed_line(map: SiteMap, card: Card, page: PageId) -> Text {
   var line = page_line(map, page)
   if map.tree.is_footer_only(page) { line.add("  [footer only]") }
-
-  // The indent shows the parent, unless that's one of a stack or the indent has run out.
-  is_below_stack = card.parent is some(parent) and map.deck.cards[parent].is_stack()
-  if (is_below_stack or card.is_past_last_indent()) and map.tree.parents[page] is some(link) {
-    line.add("  [under {map.site.path(link.from)}]")
-  }
-
+  if map.hides_parent(card) { line.add("  [under {map.site.path(map.tree.parent(page))}]") }
   line
 }
 

@@ -43,23 +43,19 @@ pub fn Context.group(self, siblings: [PageId]) -> List<List<PageId>> {
   siblings.group_by(page => stack_leader.get(page) else page).values()
 }
 
-fn Context.parent(self, page: PageId) -> PageId {
-  (@tree.parents[page] else panic("a sibling has a parent")).from
-}
-
 fn Context.is_main_section(self, page: PageId) -> Bool {
-  @parent(page) == @site.home and @navigation.main_menu.has(page)
+  @tree.parent(page) == @site.home and @navigation.main_menu.has(page)
 }
 
 // Look-alikes are at the same place, and either all or none of them are reached by the footer.
 fn Context.entry(self, page: PageId) -> (Place, Bool) {
-  (@place_under(@parent(page), page), @tree.is_footer_only(page))
+  (@place_under(@tree.parent(page), page), @tree.is_footer_only(page))
 }
 
 fn Context.min_stack_like(self, page: PageId) -> Int {
   is_section = @navigation.links[page].any(link => {
     @is_child(page, link.to)
-      and (@parent(page) == @site.home or @place_under(page, link.to).is_relative)
+      and (@tree.parent(page) == @site.home or @place_under(page, link.to).is_relative)
   })
 
   if is_section { max(@min_stack, min_stack_of_sections) } else { @min_stack }
@@ -102,7 +98,7 @@ fn Context.habit(self, page: PageId, link: Link, family: Set<PageId>) -> Habit {
   }
 
   if link.bar is some(bar) { return :bar(bar) }
-  if link.to == @parent(page) { return :parent }
+  if link.to == @tree.parent(page) { return :parent }
   if family.has(link.to) { return :sibling }
   :elsewhere(Place.of(@site.pages[link.to].address))
 }

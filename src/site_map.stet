@@ -36,3 +36,9 @@ pub fn SiteMap.card_path(self, card: Card) -> Text {
   for page in card.pages { shared = shared.generalized(@site.pages[page].address) }
   shared.text(@site.host())
 }
+
+// A card's position shows its pages' parent, unless that's one of a stack or the indent has run
+// out.
+pub fn SiteMap.hides_parent(self, card: Card) -> Bool {
+  card.is_past_last_indent() or (card.parent is some(parent) and @deck.cards[parent].is_stack())
+}

@@ -28,6 +28,10 @@ pub fn Tree.of(take offers: List<List<Offer>>, home: PageId) -> Tree {
 
 pub fn Tree.is_placed(self, page: PageId) -> Bool { page == @home or @parents[page] is not none }
 
+pub fn Tree.parent(self, page: PageId) -> PageId {
+  (@parents[page] else panic("the home page and the orphans have no parent")).from
+}
+
 pub fn Tree.is_footer_only(self, page: PageId) -> Bool {
   @parents[page] is some(link) and link.offer.is_footer
 }

@@ -1,0 +1,117 @@
+// What the picture writes on each card, and how that's cut to fit.
+import unicode
+import ./cards { Card }
+import ./site { PageId }
+import ./site_map { SiteMap }
+
+// A stack names this many of its pages, or one fewer and how many are left.
+const max_examples = 3
+
+// `notes` are the small lines below the title and the address.
+pub data Caption { title: Text, path: Text, notes: List<Text> = [] }
+
+pub fn card_caption(map: SiteMap, card: Card) -> Caption {
+  first = card.pages[0]
+  var caption = if card.is_stack() { stack_caption(map, card) } else { page_caption(map, first) }
+  if map.tree.is_footer_only(first) { caption.notes.push("only in the footer") }
+
+  parent = map.deck.cards[card.parent else return caption]
+  if not card.is_stack() and map.hides_parent(card) {
+    caption.notes.push("under {map.site.path(map.tree.parent(first))}")
+  } else if card.is_past_last_indent() {
+    caption.notes.push("under {map.card_path(parent)}")
+  }
+
+  caption
+}
+
+pub fn page_caption(map: SiteMap, page: PageId) -> Caption {
+  Caption { title: page_title(map, page), path: map.site.path(page) }
+}
+
+fn stack_caption(map: SiteMap, stack: Card) -> Caption {
+  shown = if stack.pages.size <= max_examples { stack.pages.size } else { max_examples - 1 }
+  var notes = stack.pages[..shown].map(page => page_title(map, page))
+  if shown < stack.pages.size {
+    notes.push("and {(stack.pages.size - shown).with_commas()} more")
+  }
+
+  path = map.card_path(stack)
+  name = path.cut('?').0.split('/').filter(step => not step.is_blank() and step != "*").last()
+  title: Text = match name {
+    none => "Similar pages"
+    some("page") => "Numbered pages"
+    some(folder) => "{humanized(folder)} pages"
+  }
+
+  Caption { title, path, notes }
+}
+
+// Returns the title from the list, or one made from the end of the address.
+pub fn page_title(map: SiteMap, page: PageId) -> Text {
+  (title, address) = (map.site.pages[page].title, map.site.pages[page].address)
+  if not title.is_empty() { return title }
+  if page == map.site.home { return "Home" }
+  if not address.query.is_empty() { return address.query }
+
+  name = address.segments.last() else return map.site.path(page)
+  if name.to_u64() is not none and address.segments.size > 1 {
+    return humanized(address.segments.last_items(2).join(" "))
+  }
+
+  humanized(name)
+}
+
+// Turns "our-story.html" into "Our story".
+fn humanized(name: Str) -> Text {
+  (stem, ending) = name.cut_last('.')
+  words = (if ending is some("html" | "htm" | "php" | "aspx") { stem } else { name })
+    .replace("-", " ")
+    .replace("_", " ")
+  initial = unicode.first_graphemes(words, 1)
+  "{unicode.upper(initial)}{words[initial.size..]}"
+}
+
+pub data Font { size: Int, is_bold: Bool = false }
+
+// An SVG file can't measure text, so this estimates from Arial's widths, erring on the wide side.
+pub fn Font.width(self, text: Str) -> Int {
+  var hundredths = 0
+  for c in text.chars { hundredths += char_width(c) }
+  (hundredths * @size * if @is_bold { 110 } else { 100 }).ceil_div(10_000)
+}
+
+// In hundredths of the font's size.
+fn char_width(c: Char) -> Int {
+  match c {
+    'i' | 'j' | 'l' | 'f' | 't' | 'I' | ' ' | '.' | ',' | ':' | '/' | '|' | '\'' => 28
+    'r' | '-' | '(' | ')' => 34
+    'm' | 'w' | 'M' | 'W' | '@' | '%' | '…' => 100
+    'A'..='Z' | '&' => 74
+    ' '..='~' => 57
+    else => 70 * unicode.char_width(c)
+  }
+}
+
+// Returns as much of the text's start as fits, with an ellipsis if that isn't all of it.
+pub fn Font.fit(self, text: Str, width: Int) -> Text {
+  if @width(text) <= width { return text }
+  "{@fitting(unicode.graphemes(text).list(), width).join("").trim_end()}…"
+}
+
+// The same for an address, whose end says the most.
+pub fn Font.fit_end(self, text: Str, width: Int) -> Text {
+  if @width(text) <= width { return text }
+  "…{@fitting(unicode.graphemes(text).list().reversed(), width).reversed().join("")}"
+}
+
+fn Font.fitting(self, letters: [Str], width: Int) -> List<Text> {
+  var kept = List<Text>(), line = "…"
+  for letter in letters {
+    line.add(letter)
+    if @width(line) > width { break }
+    kept.push(letter)
+  }
+
+  kept
+}

@@ -1,0 +1,36 @@
+import ./samples { site_of }
+
+fn captions(text: Str) -> List<Caption> {
+  map = SiteMap.of(site_of(text))
+  map.deck.cards.map(card => card_caption(map, card))
+}
+
+test "a page with no title is named from its address" {
+  titles = captions(
+    "/\n/ Start: /écoles_d-art.html /page/2 /a?id=7\n/écoles_d-art.html\n/page/2\n/a?id=7"
+  ).map(caption => caption.title)
+  expect titles == ["Start", "Écoles d art", "Page 2", "id=7"]
+}
+
+test "a stack is named for its folder, and gives examples" {
+  expect captions("/: /news/a /news/b /news/c /news/d\n/news/a\n/news/b\n/news/c\n/news/d")[1]
+    == Caption { title: "News pages", path: "/news/*", notes: ["A", "B", "and 2 more"] }
+}
+
+test "a card below a stack says which of its pages it's under" {
+  text = "/: /s\n/s: /s/a /s/b /s/c\n/s/a: /p/x\n/s/b: /p/y\n/s/c: /p/z\n/p/x: /\n/p/y\n/p/z"
+  expect captions(text).last()?.notes == ["under /s/c"]
+}
+
+test "text is cut to fit, at the end of a title and the start of an address" {
+  font = Font { size: 10 }
+  expect font.fit("short", 40) == "short"
+  expect font.fit("one two three", 50) == "one two…"
+  expect font.fit_end("/one/two/three", 50) == "…o/three"
+}
+
+test "cut text is never too wide" (text: Text, extra_width: u8, is_bold: Bool) {
+  (font, width) = (Font { size: 12, is_bold }, 20 + Int(extra_width))
+  expect font.width(font.fit(text, width)) <= width
+  expect font.width(font.fit_end(text, width)) <= width
+}
