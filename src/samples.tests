@@ -26,3 +26,30 @@ pub fn paths(site: Site, pages: [PageId]) -> Text { pages.map(page => site.path(
 pub fn page_at(site: Site, path: Str) -> PageId {
   site.pages.find_where(page => page.address.text(site.host()) == path) else panic("a listed page")
 }
+
+pub const page_count = 14
+
+pub type Page = Int where 0 <= it < page_count
+
+// A generated site is made of single links, of a page that lists a run of others, and of a shared
+// frame.
+pub type Feature = link(Page, Page) | list(Page, Page, Page) | menu(Page) | footer(Page)
+
+fn path_of(page: Page) -> Text {
+  if page == 0 { "/" } else if page < 4 { "/s{page}" } else { "/s{1 + page / 9}/p{page}" }
+}
+
+pub fn site_with(features: [Feature]) -> Site {
+  var content = List<Text>.filled(page_count, ""), menu = "", footer = ""
+  for feature in features {
+    match feature {
+      :link(from, to) => content[from].add(" {path_of(to)}")
+      :list(from, a, b) => for to in min(a, b)..=max(a, b) { content[from].add(" {path_of(to)}") }
+      :menu(to) => menu.add(" {path_of(to)}")
+      :footer(to) => footer.add(" {path_of(to)}")
+    }
+  }
+
+  lines = List.filled_by(page_count, page => "{path_of(page)}:{content[page]}")
+  framed_site(menu, footer, lines.join("\n"))
+}

@@ -1,30 +1,4 @@
-import ./samples { framed_site, site_of }
-
-const page_count = 14
-
-type Page = Int where 0 <= it < page_count
-
-// A site is made of single links, of a page that lists a run of others, and of a shared frame.
-type Feature = link(Page, Page) | list(Page, Page, Page) | menu(Page) | footer(Page)
-
-fn path_of(page: Page) -> Text {
-  if page == 0 { "/" } else if page < 4 { "/s{page}" } else { "/s{1 + page / 9}/p{page}" }
-}
-
-fn site_with(features: [Feature]) -> Site {
-  var content = List<Text>.filled(page_count, ""), menu = "", footer = ""
-  for feature in features {
-    match feature {
-      :link(from, to) => content[from].add(" {path_of(to)}")
-      :list(from, a, b) => for to in min(a, b)..=max(a, b) { content[from].add(" {path_of(to)}") }
-      :menu(to) => menu.add(" {path_of(to)}")
-      :footer(to) => footer.add(" {path_of(to)}")
-    }
-  }
-
-  lines = List.filled_by(page_count, page => "{path_of(page)}:{content[page]}")
-  framed_site(menu, footer, lines.join("\n"))
-}
+import ./samples { Feature, page_count, site_of, site_with }
 
 test "every page is on the map once, below a card that holds a page linking to it" (
   features: List<Feature>,

@@ -1,0 +1,58 @@
+import ./samples { Feature, framed_site, site_of, site_with }
+import ./site { Site }
+
+fn overlap(a: Frame, b: Frame) -> Bool {
+  a.x < b.right() and b.x < a.right() and a.y < b.bottom() and b.y < a.bottom()
+}
+
+fn expect_tidy(site: Site) {
+  map = SiteMap.of(site)
+  layout = Layout.of(map)
+  expect layout.cards.map(placed => placed.card).sorted()
+    == List.filled_by(map.deck.cards.size, at => at)
+  expect layout.orphans.size == map.deck.orphans.size
+
+  on_map = layout.cards.map(placed => placed.frame) + layout.labels.map(label => label.frame)
+  frames = on_map + layout.orphans
+  for at, frame in frames {
+    expect frame.x >= 0 and frame.right() <= layout.width and frame.bottom() <= layout.bottom
+    expect frame.width >= 120 and not frames[..at].any(other => overlap(frame, other))
+  }
+
+  if layout.orphan_area is some(area) { expect not on_map.any(frame => overlap(frame, area)) }
+
+  // A line that crossed a card would seem to lead to it.
+  for connector in layout.connectors {
+    for at in 1..connector.points.size {
+      (a, b) = (connector.points[at - 1], connector.points[at])
+      line = Frame {
+        x: min(a.x, b.x),
+        y: min(a.y, b.y),
+        width: (a.x - b.x).abs(),
+        height: (a.y - b.y).abs(),
+      }
+
+      expect not frames.any(frame => overlap(line, frame))
+    }
+  }
+}
+
+test "every card has a place of its own" (features: List<Feature>) {
+  expect_tidy(site_with(features))
+}
+
+test "a lone page, a deep chain and many sections are laid out as well" {
+  expect_tidy(site_of("/"))
+  expect_tidy(site_of(List.filled_by(30, n => "/p{n}: /p{n + 1} /q{n}\n/q{n}").join("\n")))
+
+  sections = List.filled_by(17, n => "/s{n}")
+  expect_tidy(framed_site(sections.join(" "), "", "/\n/lost\n{sections.join("\n")}"))
+}
+
+test "each section has a column, and the home page's slighter children share two" {
+  site = framed_site("/ /a /b", "/x /y", "/: /offer /c\n/a\n/b\n/c: /c/d\n/c/d\n/offer\n/x\n/y")
+  map = SiteMap.of(site)
+  paths =
+    columns(map).map(column => column.cards.map(at => map.card_path(map.deck.cards[at])).join(" "))
+  expect paths == ["/a", "/b", "/c /c/d", "/offer", "/x /y"]
+}
