@@ -5,22 +5,39 @@ import system
 import ./listing
 import ./outline
 import ./patterns { StackSize }
+import ./picture
 import ./site { Site }
 import ./site_map { SiteMap }
 
-// Works out a site's hierarchy from a list of its pages and the links on each.
+type Format = svg | text
+
+// Draws a site map from a list of a site's pages and the links on each.
 data Options {
   file: cli.FileOrDash?,  // the list, or standard input if it's left out
+  out: cli.FileOrDash?,  // where to save the map, if it isn't to be printed
+  format: Format = :svg,  // a picture, or an outline that names every page
   home: Text?,  // the home page, if it isn't the one with the shortest address
   min_stack: StackSize = site_map.default_min_stack,  // the fewest pages that make a stack
 }
 
-Options is cli.Cli { file as "FILE", home as "--home ADDRESS" }
+Options is cli.Cli {
+  file as "FILE", out as "-o --out", format as "--format", home as "--home ADDRESS"
+}
+
+type OutputIsInput {}
 
 fn run(options: Options) {
-  input = io.reader_or_stdin(options.file?.path()).read_all()
-  site = Site.of(listing.parse(input), options.home)
-  io.write_stdout(outline.write(SiteMap.of(site, options.min_stack)))
+  (list, out) = (options.file?.path(), options.out?.path())
+  if list is some(from) and out is some(to) and io.is_same_file(from, to) { fail OutputIsInput {} }
+
+  input = io.reader_or_stdin(list).read_all()
+  map = SiteMap.of(Site.of(listing.parse(input), options.home), options.min_stack)
+  output = match options.format {
+    :svg => picture.draw(map)
+    :text => outline.write(map)
+  }
+
+  io.save_or_print(out, add => add(output))
 }
 
 fn report(exit_code: u8, message: Str) -> u8 {
@@ -33,6 +50,7 @@ fn main() -> u8 {
     return match e {
       listing.InvalidList(problem) => report(1, problem.message())
       site.InvalidSite(problem) => report(1, problem.message())
+      OutputIsInput(_) => report(2, "--out would replace the list")
       io.Error(problem) => report(2, "{problem}")
     }
   }

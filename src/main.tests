@@ -1,5 +1,5 @@
 // These tests run the real main on a simulated machine.
-import server/scenarios { CommandResult, run_command }
+import server/scenarios { CommandResult, read_file, run_command }
 
 const bakery = """
   / Bakery
@@ -60,7 +60,7 @@ fn refusal(exit_code: u8, message: Str) -> CommandResult {
 
 test "the list comes from a file or standard input" with scenarios {
   with_tool(() => {
-    expect run_command("pages.txt") == CommandResult { stdout: bakery_outline }
+    expect run_command("pages.txt --format text") == CommandResult { stdout: bakery_outline }
     expect run_command("", input: bakery) == run_command("pages.txt")
   })
 }
@@ -77,7 +77,20 @@ test "a mistake is reported, and nothing is printed" with scenarios {
 
 test "--min-stack sets the size of the smallest stack" with scenarios {
   with_tool(() => {
-    expect run_command("pages.txt --min-stack 4").stdout.starts_with("10 pages = 9 cards + 0 in")
+    expect run_command("pages.txt --min-stack 4").stdout.contains("10 pages = 9 cards + 0 in")
     expect run_command("pages.txt --min-stack 1").exit_code == 2
+  })
+}
+
+test "the picture is printed or saved, but never over the list" with scenarios {
+  with_tool(() => {
+    printed = run_command("pages.txt").stdout
+    expect printed.starts_with("<svg ") and printed.ends_with("</svg>\n")
+    expect run_command("pages.txt -o map.svg") == CommandResult {}
+    expect read_file("map.svg") == printed
+
+    expect run_command("pages.txt -o ./pages.txt") == refusal(2, "--out would replace the list")
+    expect run_command("-o map.svg", input: "oops").exit_code == 1
+    expect read_file("pages.txt") == bakery and read_file("map.svg") == printed
   })
 }

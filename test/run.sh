@@ -19,7 +19,7 @@ expect_text() {
 }
 
 printf '/a\n/b\n' > in
-expect_exit 0 "$PROGRAM" in
+expect_exit 0 "$PROGRAM" in --format text
 expect_text out '2 pages = 1 card + 0 in 0 stacks + 1 orphan'
 
 expect_exit 2 "$PROGRAM" missing
