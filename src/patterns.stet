@@ -35,7 +35,7 @@ pub fn Context.group(self, siblings: [PageId]) -> List<List<PageId>> {
       .filter(page => not @is_main_section(page))
       .group_by(page => @entry(page)) {
     for alike in @by_pattern(peers, family) {
-      if alike.size < @min_stack_like(alike[0]) { continue }
+      if alike.any(page => alike.size < @min_stack_like(page)) { continue }
       for page in alike { stack_leader[page] = alike[0] }
     }
   }
@@ -67,39 +67,44 @@ fn Context.is_child(self, page: PageId, other: PageId) -> Bool {
 
 fn Context.by_pattern(self, peers: [PageId], family: Set<PageId>) -> List<List<PageId>> {
   // Habits are numbered, so that a pattern can be a sorted list.
-  var numbers = Map<Habit, Size>(), holders = Map<Size, Int>(), strays_allowed = Set<Size>()
-  var patterns = Map<PageId, List<Size>>()
+  var numbers = Map<Habit, Size>(), holders = Map<Size, Int>()
+  var patterns = Map<PageId, List<Size>>(), never_strays = Set<(PageId, Size)>()
   for page in peers {
     var pattern = Set<Size>()
     for link in @navigation.links[page] {
-      habit = @habit(page, link, family)
-      number = copy numbers.get_or_insert(habit, numbers.size)
-      if habit is not :child(_) { strays_allowed.add(number) }
+      number = copy numbers.get_or_insert(@habit(page, link, family), numbers.size)
       pattern.add(number)
+      if @is_child(page, link.to) { never_strays.add((page, number)) }
     }
 
     for number in pattern { holders.increment(number) }
     patterns[page] = pattern.keys().sorted()
   }
 
-  peers
-    .group_by(page => {
-      common = patterns[page].filter(
-        habit => 5 * holders[habit] >= peers.size or not strays_allowed.has(habit)
-      )
-      if patterns[page].size - common.size <= max_strays { common } else { patterns[page] }
+  groups = peers.group_by(page => {
+    usual = patterns[page].filter(habit => {
+      5 * holders[habit] >= peers.size or never_strays.has((page, habit))
     })
-    .values()
+
+    if patterns[page].size - usual.size <= max_strays { usual } else { patterns[page] }
+  })
+
+  groups.values()
 }
 
 fn Context.habit(self, page: PageId, link: Link, family: Set<PageId>) -> Habit {
-  if @is_child(page, link.to) and link.kind != :footer {
+  if link.bar is some(bar) and (link.kind == :footer or not @is_child(page, link.to)) {
+    return :bar(bar)
+  }
+
+  if link.to == @tree.parent(page) { return :parent }
+  if family.has(link.to) { return :sibling }
+
+  // Siblings that all link to one page are alike, though only one of them can be its parent.
+  if @tree.parents[link.to] is some(way) and family.has(way.from) {
     return :child(@place_under(page, link.to))
   }
 
-  if link.bar is some(bar) { return :bar(bar) }
-  if link.to == @tree.parent(page) { return :parent }
-  if family.has(link.to) { return :sibling }
   :elsewhere(Place.of(@site.pages[link.to].address))
 }
 

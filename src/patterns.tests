@@ -63,3 +63,8 @@ test "pages with folders of their own are stacked only if there are eight" {
   expect groups_under(site_with_subsections(7, n => "/s/n{n}/more"), "/s").size == 7
   expect groups_under(site_with_subsections(8, n => "/s/n{n}/more"), "/s").size == 1
 }
+
+test "siblings that all lead to one page are alike, whichever is its parent" {
+  site = site_of("/: /s\n/s: /s/a /s/b /s/c\n/s/a: /book\n/s/b: /book\n/s/c: /book\n/book")
+  expect groups_under(site, "/s") == ["/s/a /s/b /s/c"]
+}
