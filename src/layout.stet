@@ -152,7 +152,7 @@ fn Layout.add_column(edit self, map: SiteMap, column: Column, x: Int, top: Int) 
 
 table column_label(theme: Theme) -> Str? {
   :loose  => "Also on the home page"
-  :footer => "Only in the footer"
+  :footer => "Via the footer"
   else    => none
 }
 

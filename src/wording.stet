@@ -5,7 +5,7 @@ import ./site { PageId }
 import ./site_map { SiteMap }
 
 // A stack names this many of its pages, or one fewer and how many are left.
-const max_examples = 3
+const max_examples = 4
 
 // `notes` are the small lines below the title and the address.
 pub data Caption { title: Text, path: Text, notes: List<Text> = [] }
@@ -13,13 +13,13 @@ pub data Caption { title: Text, path: Text, notes: List<Text> = [] }
 pub fn card_caption(map: SiteMap, card: Card) -> Caption {
   first = card.pages[0]
   var caption = if card.is_stack() { stack_caption(map, card) } else { page_caption(map, first) }
-  if map.tree.is_footer_only(first) { caption.notes.push("only in the footer") }
+  if map.tree.is_footer_only(first) { caption.notes.push("(via the footer)") }
 
   parent = map.deck.cards[card.parent else return caption]
   if not card.is_stack() and map.hides_parent(card) {
-    caption.notes.push("under {map.site.path(map.tree.parent(first))}")
+    caption.notes.push("(under {map.site.path(map.tree.parent(first))})")
   } else if card.is_past_last_indent() {
-    caption.notes.push("under {map.card_path(parent)}")
+    caption.notes.push("(under {map.card_path(parent)})")
   }
 
   caption
@@ -41,6 +41,7 @@ fn stack_caption(map: SiteMap, stack: Card) -> Caption {
   title: Text = match name {
     none => "Similar pages"
     some("page") => "Numbered pages"
+    some(folder) if folder.ends_with("s") => humanized(folder)
     some(folder) => "{humanized(folder)} pages"
   }
 

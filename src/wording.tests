@@ -13,13 +13,16 @@ test "a page with no title is named from its address" {
 }
 
 test "a stack is named for its folder, and gives examples" {
-  expect captions("/: /news/a /news/b /news/c /news/d\n/news/a\n/news/b\n/news/c\n/news/d")[1]
-    == Caption { title: "News pages", path: "/news/*", notes: ["A", "B", "and 2 more"] }
+  posts = "/blog/a /blog/b /blog/c /blog/d /blog/e"
+  expect captions("/: {posts}\n{posts.replace(" ", "\n")}")[1]
+    == Caption { title: "Blog pages", path: "/blog/*", notes: ["A", "B", "C", "and 2 more"] }
+  expect captions("/: /news/a /news/b /news/c\n/news/a\n/news/b\n/news/c")[1]
+    == Caption { title: "News", path: "/news/*", notes: ["A", "B", "C"] }
 }
 
 test "a card below a stack says which of its pages it's under" {
   text = "/: /s\n/s: /s/a /s/b /s/c\n/s/a: /p/x\n/s/b: /p/y\n/s/c: /p/z\n/p/x: /\n/p/y\n/p/z"
-  expect captions(text).last()?.notes == ["under /s/c"]
+  expect captions(text).last()?.notes == ["(under /s/c)"]
 }
 
 test "text is cut to fit, at the end of a title and the start of an address" {
