@@ -1,20 +1,35 @@
 // Reads the freelancer's list of pages and links, without interpreting any address.
+import csv
+import ./address
 
 // One page as it was written in the list. Its links are in page order, and may repeat.
 pub data Listing { line: Int, address: Text, title: Text = "", links: List<Text> = [] }
 
-pub type InvalidList = not_utf8 | link_before_page(line: Int)
+pub type InvalidList =
+  | not_utf8
+  | link_before_page(line: Int)
+  | unknown_format
+  | bad_csv(csv.ParseError)
 
 pub fn InvalidList.message(self) -> Text {
   match self {
     :not_utf8 => "the list isn't UTF-8 text"
     :link_before_page(line) => "line {line}: an indented link needs a page above it"
+    :unknown_format => "the list has to begin with a page's address, such as /, or with a CSV header, such as page,link"
+    :bad_csv(error) => "{error}"
   }
 }
 
 pub fn parse(input: [u8]) -> List<Listing> {
   text = input.utf8() else fail InvalidList.not_utf8
-  parse_indented(text.trim_prefix("\u{feff}"))
+  body = text.trim_prefix("\u{feff}")
+  if is_indented_list(body) { return parse_indented(body) }
+  parse_csv(body) catch csv.ParseError(error) { fail InvalidList.bad_csv(error) }
+}
+
+fn is_indented_list(text: Str) -> Bool {
+  start = text.trim_start()
+  start.is_empty() or start.starts_with("#") or address.is_page_address(start.first_bytes(8))
 }
 
 // A line at the margin has a page's address and title. The indented lines below have its links.
@@ -34,4 +49,34 @@ fn parse_indented(text: Str) -> List<Listing> {
   }
 
   listings
+}
+
+// What crawlers call each column. The earliest name that a file has is used.
+const page_columns: List<Text> = ["page", "source", "from", "address", "url"]
+const link_columns: List<Text> = ["link", "destination", "target", "to"]
+
+// Each row has a page and one of its links, or none. A page's rows needn't be next to each other.
+fn parse_csv(text: Str) -> List<Listing> {
+  var rows = csv.named_reader(text, csv.guess_separator(text))
+  names = rows.names.map(name => name.trim().lower_ascii())
+  page_column = find_column(names, page_columns) else fail InvalidList.unknown_format
+  link_column = find_column(names, link_columns) else fail InvalidList.unknown_format
+  title_column = find_column(names, ["title"])
+
+  var listings = Map<Text, Listing>()
+  while rows.next() {
+    if rows.row.all(cell => cell.is_blank()) { continue }
+    (page, link) = (rows.row[page_column].trim(), rows.row[link_column].trim())
+    edit entry = listings.get_or_insert(page, Listing { line: rows.line, address: page })
+    if not link.is_empty() { entry.links.push(link) }
+    if entry.title.is_empty() and title_column is some(column) {
+      entry.title = rows.row[column].words().list().join(" ")
+    }
+  }
+
+  listings.values()
+}
+
+fn find_column(names: [Text], wanted: [Text]) -> Size? {
+  wanted.filter_map(name => names.find(name)).first()
 }

@@ -10,3 +10,23 @@ test "a list that can't be read is refused" {
   expect parse("\n  /a\n/") fails :link_before_page(line: 2)
   expect parse([0xff]) fails :not_utf8
 }
+
+test "a crawler's CSV has a row for each link" {
+  text = """
+    Type;Source;Destination;Title
+    a;/;/a;"Home;  sweet home"
+    a;/a;;
+    ;;;
+    a;/; /b ;Ignored
+    """
+  expect parse(text) == [
+    Listing { line: 2, address: "/", title: "Home; sweet home", links: ["/a", "/b"] },
+    Listing { line: 3, address: "/a" },
+  ]
+}
+
+test "a CSV needs both columns, and whole rows" {
+  expect parse("page,anchor\n/,Home") fails :unknown_format
+  expect parse("example.com/about") fails :unknown_format
+  expect parse("page,link\n/,/a\n/a") fails :bad_csv(csv.ParseError { line: 3, .. })
+}

@@ -94,3 +94,11 @@ test "the picture is printed or saved, but never over the list" with scenarios {
     expect read_file("pages.txt") == bakery and read_file("map.svg") == printed
   })
 }
+
+test "a CSV gives the same map as an indented list" with scenarios {
+  with_tool(() => {
+    expect run_command("", input: "page,link,title\r\n/,/a,Start\r\n/a,,\r\n")
+      == run_command("", input: "/ Start\n  /a\n/a\n")
+    expect run_command("", input: "page,link\n/,\"/a").exit_code == 1
+  })
+}
