@@ -1,6 +1,8 @@
 // Gives each page one parent, from among the links that lead to it.
 import ./site { PageId }
 
+part proofs/tree
+
 // A link that could make its page the parent of `to`. A lower rank is more plausible.
 pub data Offer { to: PageId, is_footer: Bool, rank: Int }
 
@@ -55,7 +57,8 @@ pub spec fn Tree.is_below(self, page: Int, top: Int) -> Bool {
   descends(@parents, @levels.of, page, top)
 }
 
-spec fn Tree.holds(self, page: Int) -> Bool {
+// The same as `is_placed`, for any number.
+pub spec fn Tree.holds(self, page: Int) -> Bool {
   page == @home or (0 <= page < @parents.size and @parents[page] is not none)
 }
 
@@ -125,15 +128,7 @@ pub fn Tree.of(take offers: List<List<Offer>>, home: PageId) -> Tree {
   }
 
   tree.spread(follows_footers: true)
-  spec spread_tree = tree
   loop {
-    invariant tree.offers == spread_tree.offers and tree.home == home
-    invariant every page in 0..tree.offers.size { tree.holds(page) == spread_tree.holds(page) }
-
-    invariant every page in 0..tree.offers.size {
-      if without_footers.holds(page) { not tree.is_footer_only(page) }
-    }
-
     if not tree.improve() { return tree }
   }
 }
@@ -165,29 +160,16 @@ fn Tree.spread(edit self, follows_footers: Bool) {
 
   var queue = List<PageId>(), next = 0
   for page in 0..@parents.size {
-    invariant every queued in queue { queued < @offers.size and @holds(queued) }
-    invariant every other in 0..page {
-      if @holds(other) { queue.has(other) }
-    }
-
     if @is_placed(page) { queue.push(page) }
   }
 
   while next < queue.size {
-    invariant @offers == old @offers and @home == old @home and 0 <= next <= queue.size
     invariant every queued in queue { queued < @offers.size and @holds(queued) }
     invariant every page in 0..@offers.size {
       if @holds(page) { queue.has(page) }
     }
 
     invariant every done in 0..next { @is_explored(queue[done], follows_footers) }
-    invariant every page in 0..@offers.size {
-      if (old self).holds(page) { @parents[page] == (old @parents)[page] }
-    }
-
-    invariant every page in 0..@offers.size {
-      if @is_footer_only(page) { follows_footers or (old self).holds(page) }
-    }
 
     queue.append(@adopt_unplaced(queue[next], follows_footers))
     next += 1
@@ -208,16 +190,6 @@ fn Tree.adopt_unplaced(edit self, from: PageId, follows_footers: Bool) -> List<P
 
   var adopted = List<PageId>()
   for at in 0..@offers[from].size {
-    invariant @offers == old @offers and @home == old @home and @holds(from)
-    invariant every done in 0..at {
-      if follows_footers or not @offers[from][done].is_footer { @holds(@offers[from][done].to) }
-    }
-
-    invariant every page in adopted {
-      page < @offers.size and @holds(page) and not (old self).holds(page)
-    }
-
-    invariant every page in adopted { follows_footers or not @is_footer_only(page) }
     invariant every page in 0..@offers.size {
       adopted.has(page) or @parents[page] == (old @parents)[page]
     }
@@ -240,13 +212,8 @@ fn Tree.attach(edit self, from: PageId, offer: Offer) {
   claim @offers == old @offers and @home == old @home
   claim @parents == (old @parents).with_item_at(offer.to, some(ParentLink { from, offer }))
 
+  // The whole branch sinks below its new parent.
   spec (parents, levels) = (@parents, @levels.of)
-  prove every page, parent in parents {
-    if page != offer.to and parent is some(link) {
-      descends(parents, levels, page, offer.to) == descends(parents, levels, link.from, offer.to)
-    }
-  }
-
   @levels = proof_only(
     Levels {
       of: range_list(0, levels.size).map(page => {
@@ -272,18 +239,7 @@ fn Tree.improve(edit self) -> Bool {
 
   var has_moved = false
   for from in 0..@offers.size {
-    invariant @offers == old @offers and @home == old @home
-    invariant every page in 0..@offers.size { @holds(page) == (old self).holds(page) }
-    invariant every page in 0..@offers.size {
-      if @is_footer_only(page) { (old self).is_footer_only(page) }
-    }
-
-    invariant has_moved or every done in 0..from {
-      every offer in @offers[done] { not @is_improvement(done, offer) }
-    }
-
     for at in 0..@offers[from].size {
-      invariant @offers == old @offers and @home == old @home
       invariant every page in 0..@offers.size { @holds(page) == (old self).holds(page) }
       invariant every page in 0..@offers.size {
         if @is_footer_only(page) { (old self).is_footer_only(page) }
@@ -330,12 +286,7 @@ fn Tree.is_in_branch(self, page: PageId, top: PageId) -> Bool {
   claim result == @is_below(page, top)
 
   var at = page
-  while at != top {
-    invariant @is_below(at, top) == @is_below(page, top)
-
-    at = (@parents[at] else return false).from
-  }
-
+  while at != top { at = (@parents[at] else return false).from }
   true
 }
 
@@ -346,26 +297,6 @@ pub proof fn leads_home(tree: Tree, page: PageId) {
   decreases tree.levels.of[page]
 
   if tree.parents[page] is some(link) { leads_home(tree, link.from) }
-}
-
-proof fn route_stays_on_map(tree: Tree, route: [Int], step: Int) {
-  require avoids_footers(tree.offers, tree.home, route) and 0 <= step < route.size
-  require every page in 0..tree.offers.size {
-    if tree.holds(page) { tree.is_explored(page, false) }
-  }
-
-  claim tree.holds(route[step])
-  decreases step
-
-  if step > 0 { route_stays_on_map(tree, route, step - 1) }
-}
-
-proof fn only_placed_pages_have_branches(tree: Tree, page: PageId, top: PageId) {
-  require page < tree.offers.size and tree.holds(page) and not tree.holds(top)
-  claim not tree.is_below(page, top)
-  decreases tree.levels.of[page]
-
-  if tree.parents[page] is some(link) { only_placed_pages_have_branches(tree, link.from, top) }
 }
 
 // Returns each page's children, in the order in which it links to them.
