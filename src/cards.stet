@@ -10,7 +10,18 @@ pub data Card { pages: List<PageId> = [], parent: Size?, depth: Int }
 // The home page's card is first, and each card is followed by all those below it.
 pub data Deck { cards: List<Card>, orphans: List<PageId> }
 
+// How many times a page is on a card, in a stack or among the orphans.
+pub spec fn Deck.times_counted(self, page: Int) -> Int {
+  @cards.sum(card => card.pages.count(each => each == page)) + @orphans.count(each => each == page)
+}
+
 pub fn Deck.of(context: Context) -> Deck {
+  claim every page in 0..context.tree.offers.size { result.times_counted(page) == 1 }
+  claim result.cards.sum(card => card.pages.size) + result.orphans.size == context.tree.offers.size
+  claim every page in 0..context.tree.offers.size {
+    result.orphans.has(page) == not context.tree.holds(page)
+  }
+
   (blanks, card_of) = plan(context)
   deal(context.tree, blanks, card_of)
 }
@@ -37,9 +48,23 @@ fn plan(context: Context) -> (List<Card>, Map<PageId, Size>) {
 // Each page is handled once, so no mistake in a plan can count it twice or leave it out.
 fn deal(tree: Tree, take blanks: List<Card>, card_of: Map<PageId, Size>) -> Deck {
   require blanks.all(card => card.pages.is_empty())
+  claim every page in 0..tree.offers.size { result.times_counted(page) == 1 }
+  claim result.cards.sum(card => card.pages.size) + result.orphans.size == tree.offers.size
+  claim every page in 0..tree.offers.size { result.orphans.has(page) == not tree.holds(page) }
 
   var cards = blanks, orphans = List<PageId>()
   for page in 0..tree.parents.size {
+    invariant every other: Int {
+      cards.sum(card => card.pages.count(each => each == other))
+          + orphans.count(each => each == other)
+        == if 0 <= other < page { 1 } else { 0 }
+    }
+
+    invariant cards.sum(card => card.pages.size) + orphans.size == page
+    invariant every other in 0..tree.offers.size {
+      orphans.has(other) == (other < page and not tree.holds(other))
+    }
+
     if tree.is_placed(page) { cards[card_of[page]].pages.push(page) } else { orphans.push(page) }
   }
 

@@ -24,6 +24,15 @@ data Placement { times: Int = 1, is_amid_content: Bool = false }
 data Habit { bar: Size, usual: Placement }
 
 pub fn Navigation.of(site: Site) -> Navigation {
+  // No link is lost or made up.
+  claim result.links.size == site.pages.size
+  claim every from, links in result.links {
+    (every link in links { site.pages[from].links.has(link.to) })
+      and every to in site.pages[from].links {
+        any link in links { link.to == to }
+      }
+  }
+
   sets = recurring.find_sets(site)
   var set_of = Map<PageId, Size>()
   for index, set in sets {
@@ -64,6 +73,11 @@ fn count_pages(edit bars: [Bar], by_page: [List<Sighting>], habits: Map<PageId, 
 }
 
 fn sightings(links: [PageId], sets: [LinkSet], set_of: Map<PageId, Size>) -> List<Sighting> {
+  claim every one in result { links.has(one.to) }
+  claim every to in links {
+    any one in result { one.to == to }
+  }
+
   // For each set: how many of its links the page has, and the page's last own link before its end.
   var totals = Map<Size, Int>(), last_content_within = Map<Size, Int>(), last_content = -1
   for at, to in links {
@@ -77,6 +91,9 @@ fn sightings(links: [PageId], sets: [LinkSet], set_of: Map<PageId, Size>) -> Lis
 
   var seen = Map<PageId, Sighting>(), passed = Map<Size, Int>(), site_wide_passed = 0
   for at, to in links {
+    invariant every done in links[..at] { seen.has(done) }
+    invariant every key, one in seen { one.to == key and links.has(key) }
+
     var sighting = Sighting { to, placement: Placement {}, before: 0, after: 0 }
     if set_of.get(to) is some(set) {
       others_passed = at - (passed.get(set) else 0)

@@ -30,6 +30,21 @@ type Score = (Int, Int, Int, Bool, Int, Int)
 
 // Returns each page's links in their order, ranked among the other links to the same target.
 pub fn offers(site: Site, navigation: Navigation) -> List<List<Offer>> {
+  claim result.size == navigation.links.size
+  claim every from, links in navigation.links {
+    result[from].size == links.size and every at, link in links {
+      result[from][at].to == link.to and result[from][at].is_footer == (link.kind == :footer)
+    }
+  }
+
+  ranked = ranks(site, navigation)
+  List.filled_by(navigation.links.size, from => List.filled_by(navigation.links[from].size, at => {
+    link = navigation.links[from][at]
+    Offer { to: link.to, is_footer: link.kind == :footer, rank: ranked[from][at] }
+  }))
+}
+
+fn ranks(site: Site, navigation: Navigation) -> List<List<Int>> {
   evidence = Evidence.of(site, navigation)
   var rivals = List.filled(site.pages.size, List<(Score, PageId, Size)>())
   for from, links in navigation.links {
@@ -44,12 +59,9 @@ pub fn offers(site: Site, navigation: Navigation) -> List<List<Offer>> {
     }
   }
 
-  var ranked = navigation.links.map(links => {
-    links.map(link => Offer { to: link.to, is_footer: link.kind == :footer, rank: 0 })
-  })
-
+  var ranked = navigation.links.map(links => List.filled(links.size, 0))
   for links in rivals {
-    for rank, (_, from, at) in links.sorted() { ranked[from][at].rank = rank }
+    for rank, (_, from, at) in links.sorted() { ranked[from][at] = rank }
   }
 
   ranked

@@ -11,6 +11,40 @@ pub const default_min_stack: StackSize = 3
 pub data SiteMap { site: Site, navigation: Navigation, tree: Tree, deck: Deck }
 
 pub fn SiteMap.of(take site: Site, min_stack: StackSize = default_min_stack) -> SiteMap {
+  claim identical(result.site, old site)
+
+  // Every page is counted exactly once, and nothing else is.
+  claim every page in 0..result.site.pages.size { result.deck.times_counted(page) == 1 }
+  claim result.deck.cards.sum(card => card.pages.size) + result.deck.orphans.size
+    == result.site.pages.size
+
+  // Every page but the home page and the orphans has a parent, which really links to it.
+  claim every page in 0..result.site.pages.size {
+    if result.tree.parents[page] is some(link) {
+      result.site.pages[link.from].links.has(page)
+    } else {
+      page == result.site.home or result.deck.orphans.has(page)
+    }
+  }
+
+  // The tree's rules about footers are about the very links that were found to be in footers.
+  claim result.tree.home == result.site.home
+    and result.tree.offers.size == result.navigation.links.size
+  claim every from, links in result.navigation.links {
+    result.tree.offers[from].size == links.size and every at, link in links {
+      result.tree.offers[from][at].to == link.to
+        and result.tree.offers[from][at].is_footer == (link.kind == :footer)
+    }
+  }
+
+  // Nothing that a visitor can click through to is an orphan.
+  claim not result.deck.orphans.has(result.site.home)
+  claim every from, page in result.site.pages {
+    every to in page.links {
+      if result.deck.orphans.has(to) { result.deck.orphans.has(from) }
+    }
+  }
+
   navigation = Navigation.of(site)
   tree = Tree.of(plausibility.offers(site, navigation), site.home)
   deck = Deck.of(Context { site, navigation, tree, min_stack })
