@@ -63,6 +63,20 @@ pub fn Address.folder(self) -> Address {
   Address { host: @host, segments }
 }
 
+// Returns the folder with its numbers blanked, so that posts of all dates are on one shelf.
+pub fn Address.shelf(self) -> Address {
+  var shelf = @folder()
+  for edit name in shelf.segments {
+    if is_number(name) { name = "" }
+  }
+
+  shelf
+}
+
+fn is_number(text: Str) -> Bool {
+  not text.is_empty() and text.bytes.all(byte => byte.is_digit())
+}
+
 // Returns how many leading steps two addresses share, counting the host as the first.
 pub fn Address.shared_steps(self, other: Address) -> Int {
   if @host != other.host { return 0 }

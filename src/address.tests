@@ -52,3 +52,8 @@ test pattern_of {
   "/a", "/a/y"             => "/a/*"
   "/a?id=1", "/a?id=2"     => "/a?*"
 }
+
+test "folders that differ only in their numbers are one shelf" {
+  expect at("/2025/01/a").shelf() == at("/2026/12/b").shelf()
+  expect at("/2025/01/a").shelf() != at("/2025/news/a").shelf()
+}

@@ -105,7 +105,14 @@ fn Context.habit(self, page: PageId, link: Link, family: Set<PageId>) -> Habit {
     return :child(@place_under(page, link.to))
   }
 
-  :elsewhere(Place.of(@site.pages[link.to].address))
+  // A post's neighbor is like a sibling, even if it's listed on another page of the archive.
+  place = Place.of(@site.pages[link.to].address)
+  is_top_level = link.to == @site.home or @is_child(@site.home, link.to)
+  if place == Place.of(@site.pages[page].address) and not is_top_level {
+    :sibling
+  } else {
+    :elsewhere(place)
+  }
 }
 
 fn Context.place_under(self, parent: PageId, page: PageId) -> Place {
@@ -117,9 +124,6 @@ fn Context.place_under(self, parent: PageId, page: PageId) -> Place {
 
 fn Place.of(address: Address) -> Place {
   var steps: List<Text> = [address.host]
-  for name in address.folder().segments {
-    steps.push(if name.bytes.all(byte => byte.is_digit()) { "" } else { name })
-  }
-
+  steps.append(address.shelf().segments)
   Place { is_relative: false, steps, has_query: not address.query.is_empty() }
 }

@@ -68,3 +68,16 @@ test "siblings that all lead to one page are alike, whichever is its parent" {
   site = site_of("/: /s\n/s: /s/a /s/b /s/c\n/s/a: /book\n/s/b: /book\n/s/c: /book\n/book")
   expect groups_under(site, "/s") == ["/s/a /s/b /s/c"]
 }
+
+test "a link to a neighbor with another parent is like one to a sibling" {
+  site = site_of("""
+    /: /s /t
+    /s: /p/a /p/b /p/c
+    /t: /p/d
+    /p/a: /p/b
+    /p/b: /p/c
+    /p/c: /p/d
+    /p/d
+    """)
+  expect groups_under(site, "/s") == ["/p/a /p/b /p/c"]
+}

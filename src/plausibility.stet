@@ -4,8 +4,9 @@ import ./navigation { Link, Navigation }
 import ./site { PageId, Site }
 import ./tree { Offer }
 
-// A page lists a folder if its content links to this many of the folder's pages.
+// A page lists a shelf if its content links to this many of the pages on it.
 const min_listed = 3
+const min_listed_at_top = 5
 
 // Why a page might be the parent of one that it links to, from the best reason to the worst.
 type Reason =
@@ -21,7 +22,7 @@ data Evidence {
   site: read Site,
   clicks: List<Int?>,
   content_links: Set<(PageId, PageId)>,
-  folders: List<Address>,
+  shelves: List<Address>,
   main_menu: read Set<PageId>,
 }
 
@@ -50,11 +51,11 @@ fn ranks(site: Site, navigation: Navigation) -> List<List<Int>> {
   for from, links in navigation.links {
     var listed = Map<Address, Int>()
     for link in links {
-      if link.kind == :content { listed.increment(evidence.folders[link.to]) }
+      if link.kind == :content { listed.increment(evidence.shelves[link.to]) }
     }
 
     for at, link in links {
-      score = evidence.score(from, link, listed.get(evidence.folders[link.to]) else 0)
+      score = evidence.score(from, link, listed.get(evidence.shelves[link.to]) else 0)
       rivals[link.to].push((score, from, at))
     }
   }
@@ -79,7 +80,7 @@ fn Evidence.of(site: Site, navigation: Navigation) -> Evidence {
     site,
     clicks: clicks_from_home(site),
     content_links,
-    folders: site.pages.map(page => page.address.folder()),
+    shelves: site.pages.map(page => page.address.shelf()),
     main_menu: navigation.main_menu,
   }
 }
@@ -100,7 +101,7 @@ fn clicks_from_home(site: Site) -> List<Int?> {
   clicks
 }
 
-// `listed` is how many pages of the target's folder the content of `from` links to.
+// `listed` is how many pages on the target's shelf the content of `from` links to.
 fn Evidence.score(self, from: PageId, link: Link, listed: Int) -> Score {
   (source, target) = (@site.pages[from].address, @site.pages[link.to].address)
   reason = @reason(from, link, listed)
@@ -119,17 +120,17 @@ fn Evidence.reason(self, from: PageId, link: Link, listed: Int) -> Reason {
   (source, target) = (@site.pages[from].address, @site.pages[link.to].address)
   if source.is_above(target) { return :address_above }
   if target.is_above(source) or is_site_index(source) { return :incidental }
-  if link.kind != :content or listed < min_listed or not @could_list(from, link.to) {
-    return :mentioned
-  }
+  if link.kind != :content or not @is_listing(from, link.to, listed) { return :mentioned }
 
   if @content_links.has((link.to, from)) { :listed_and_links_back } else { :listed }
 }
 
-// Pages in one folder often point to a few related ones, and any page may mention a few top-level
+// Pages on one shelf often point to a few related ones, and any page may mention a few top-level
 // ones. Neither makes it their index, unless it's in the main menu.
-fn Evidence.could_list(self, from: PageId, to: PageId) -> Bool {
-  @main_menu.has(from) or (@folders[to].depth() > 0 and @folders[from] != @folders[to])
+fn Evidence.is_listing(self, from: PageId, to: PageId, listed: Int) -> Bool {
+  if @main_menu.has(from) { return listed >= min_listed }
+  needed = if @shelves[to].depth() == 0 { min_listed_at_top } else { min_listed }
+  @shelves[from] != @shelves[to] and listed >= needed
 }
 
 fn is_site_index(place: Address) -> Bool {

@@ -64,3 +64,11 @@ test "a page that's only in the footer hangs from the home page or the address a
   site = framed_site("/ /a", "/legal /a/terms", "/b\n/: /b\n/a\n/legal\n/a/terms")
   expect parent_of(site, "/legal") == "/" and parent_of(site, "/a/terms") == "/a"
 }
+
+test "a page of the archive holds its posts, though a nearer post mentions them" {
+  for posts in ["/2025/01/a /2025/02/b /2026/03/c", "/a /b /c /d /e"] {
+    first = posts.cut(' ').0
+    pages = "/: /new /blog\n/new: {first}\n/blog: /blog/page/2\n/blog/page/2: {posts}"
+    expect parent_of(site_of("{pages}\n{posts.replace(" ", "\n")}"), first) == "/blog/page/2"
+  }
+}

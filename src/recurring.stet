@@ -39,14 +39,19 @@ fn sources_by_target(site: Site) -> List<List<PageId>> {
   sources
 }
 
-// Returns what the home page and two thirds of all pages link to. Asking for the home page keeps
-// out the sidebar of a blog that outnumbers the rest of its site.
+// Returns what the home page and two thirds of all pages link to, and three quarters of each other.
+// That last test keeps out the sidebar of a blog that outnumbers the rest of its site.
 fn site_wide_targets(site: Site, sources: [List<PageId>]) -> Set<PageId> {
   linking_pages = site.pages.count(page => not page.links.is_empty())
-  targets = Set.of(([site.home] + site.pages[site.home].links).filter(target => {
+  popular = Set.of([site.home] + site.pages[site.home].links).filter(target => {
     other_pages = linking_pages - if site.pages[target].links.is_empty() { 0 } else { 1 }
     sources[target].size >= min_pages and 3 * sources[target].size >= 2 * other_pages
-  }))
+  })
+
+  voters = popular.filter(page => not site.pages[page].links.is_empty())
+  targets = popular.filter(target => {
+    4 * voters.count(page => page == target or has_sorted(sources[target], page)) >= 3 * voters.size
+  })
 
   if targets.size >= min_links { targets } else { Set() }
 }

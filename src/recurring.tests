@@ -52,3 +52,10 @@ test "links that two pages share don't recur" {
 test "one popular link isn't a set" {
   expect described(site_of("/: /a /b /c\n/a: /c\n/b: /c\n/c")) == []
 }
+
+test "nor are the sidebar's recent posts, though the home page features them" {
+  posts = List.filled_by(20, n => "/post{n}: /post0 /post1").join("\n")
+  pages = "/: /post0 /post1\n/about\n/legal\n/blog: /post0 /post1\n{posts}"
+  expect described(framed_site("/ /blog /about", "/legal", pages))
+    == ["site: / /blog /about /legal", "local: /post0 /post1"]
+}
