@@ -73,6 +73,18 @@ pub fn Address.shelf(self) -> Address {
   shelf
 }
 
+// For one page of a long list, such as /blog/page/2 or /blog?page=2, returns the list's address.
+pub fn Address.paged_list(self) -> Address? {
+  if @segments.last_items(2) is ["page", number] and is_number(number) {
+    return Address { ..self, segments: @segments[..@segments.size - 2] }
+  }
+
+  pairs = @query.split('&').list()
+  others = pairs.filter(pair => not (pair.cut('=') is ("page" | "paged", some(n)) and is_number(n)))
+  if others.size == pairs.size { return none }
+  Address { ..self, query: others.join("&") }
+}
+
 fn is_number(text: Str) -> Bool {
   not text.is_empty() and text.bytes.all(byte => byte.is_digit())
 }

@@ -57,3 +57,13 @@ test "folders that differ only in their numbers are one shelf" {
   expect at("/2025/01/a").shelf() == at("/2026/12/b").shelf()
   expect at("/2025/01/a").shelf() != at("/2025/news/a").shelf()
 }
+
+fn list_of(path: Str) -> Text? { (try at(path).paged_list()).text("example.com") }
+
+test list_of {
+  "/blog/page/2"        => "/blog"
+  "/shop?page=2&by=new" => "/shop?by=new"
+  "/?paged=3"           => "/"
+  "/node/2"             => none
+  "/?page=about"        => none
+}

@@ -4,7 +4,8 @@ import ./site { PageId }
 import ./tree { Tree }
 
 // A card with several pages is a stack. `parent` is the position of the card that holds the parents
-// of all its pages, and `depth` is 0 for the home page's card.
+// of all its pages, except that a numbered page may share a stack with its parent. `depth` is 0 for
+// the home page's card.
 pub data Card { pages: List<PageId> = [], parent: Size?, depth: Int }
 
 // The home page's card is first, and each card is followed by all those below it.
@@ -34,7 +35,8 @@ fn plan(context: Context) -> (List<Card>, Map<PageId, Size>) {
   var pending: List<Card> = [Card { pages: [context.tree.home], parent: none, depth: 0 }]
   while pending.pop() is some(card) {
     for page in card.pages { card_of[page] = blanks.size }
-    groups = context.group(card.pages.flat_map(page => children[page]))
+    below = card.pages.flat_map(page => children[page]).filter(page => not card_of.has(page))
+    groups = context.group(below)
     for pages in reverse groups {
       pending.push(Card { pages, parent: blanks.size, depth: card.depth + 1 })
     }

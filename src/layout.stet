@@ -81,7 +81,7 @@ fn columns(map: SiteMap) -> List<Column> {
       sections[sections.size - 1].cards.push(at)
     } else if cards.get(at + 1)?.parent == at or map.navigation.main_menu.has(page) {
       sections.push(Column { theme: :section(number: sections.size), cards: [at] })
-    } else if map.tree.is_footer_only(page) {
+    } else if cards[at].pages.all(each => map.tree.is_footer_only(each)) {
       in_footer.push(at)
     } else {
       loose.push(at)

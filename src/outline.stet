@@ -35,7 +35,7 @@ fn card_lines(map: SiteMap, card: Card) -> List<Text> {
 fn placed_line(map: SiteMap, card: Card, page: PageId) -> Text {
   var line = page_line(map, page)
   if map.tree.is_footer_only(page) { line.add("  [footer only]") }
-  if map.hides_parent(card) { line.add("  [under {map.site.path(map.tree.parent(page))}]") }
+  if map.hides_parent(card, page) { line.add("  [under {map.site.path(map.tree.parent(page))}]") }
   line
 }
 

@@ -17,6 +17,9 @@ const max_strays = 2
 // if `is_relative`, and else at the host. Numbers are blanked, so that all dates are one place.
 data Place { is_relative: Bool, steps: List<Text>, has_query: Bool }
 
+// How a page is reached. Look-alikes agree in all of this.
+data Entry { place: Place, is_by_footer: Bool, is_numbered: Bool }
+
 // One way in which a page links. Its pattern is the set of these.
 type Habit = bar(Size) | parent | sibling | child(Place) | elsewhere(Place)
 
@@ -28,28 +31,55 @@ pub data Context {
 }
 
 // Splits pages that hang from one card into stacks and single pages, in order of first appearance.
+// A stack of numbered pages also gets those that follow on from them.
 pub fn Context.group(self, siblings: [PageId]) -> List<List<PageId>> {
   family = Set.of(siblings)
-  var stack_leader = Map<PageId, PageId>()
-  for _, peers in siblings
+  var stacks = List<List<PageId>>()
+  for entry, peers in siblings
       .filter(page => not @is_main_section(page))
       .group_by(page => @entry(page)) {
-    for alike in @by_pattern(peers, family) {
-      if alike.any(page => alike.size < @min_stack_like(page)) { continue }
-      for page in alike { stack_leader[page] = alike[0] }
+    if entry.is_numbered {
+      series = @with_next_pages(peers)
+      if series.size >= @min_stack { stacks.push(series) }
+    } else {
+      stacks.append(@by_pattern(peers, family)
+        .filter(alike => { alike.all(page => alike.size >= @min_stack_like(page)) }))
     }
   }
 
-  siblings.group_by(page => stack_leader.get(page) else page).values()
+  stacked = Set.of(stacks.flat_map(pages => pages))
+  led_by = Map.of(stacks, pages => (pages[0], pages))
+  siblings.filter_map(page => if stacked.has(page) { led_by.get(page) } else { [page] })
+}
+
+// Each page of a long list is often linked only from the one before, but they're all one design.
+fn Context.with_next_pages(self, first_pages: [PageId]) -> List<PageId> {
+  var series = copy first_pages, next = 0
+  while next < series.size {
+    page = series[next]
+    list = @site.pages[page].address.paged_list()
+    for link in @navigation.links[page] {
+      if @is_child(page, link.to) and @site.pages[link.to].address.paged_list() == list {
+        series.push(link.to)
+      }
+    }
+
+    next += 1
+  }
+
+  series
 }
 
 fn Context.is_main_section(self, page: PageId) -> Bool {
   @tree.parent(page) == @site.home and @navigation.main_menu.has(page)
 }
 
-// Look-alikes are at the same place, and either all or none of them are reached by the footer.
-fn Context.entry(self, page: PageId) -> (Place, Bool) {
-  (@place_under(@tree.parent(page), page), @tree.is_footer_only(page))
+fn Context.entry(self, page: PageId) -> Entry {
+  Entry {
+    place: @place_under(@tree.parent(page), page),
+    is_by_footer: @tree.is_footer_only(page),
+    is_numbered: @site.pages[page].address.paged_list() is not none,
+  }
 }
 
 fn Context.min_stack_like(self, page: PageId) -> Int {

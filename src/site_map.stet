@@ -71,8 +71,8 @@ pub fn SiteMap.card_path(self, card: Card) -> Text {
   shared.text(@site.host())
 }
 
-// A card's position shows its pages' parent, unless that's one of a stack or the indent has run
-// out.
-pub fn SiteMap.hides_parent(self, card: Card) -> Bool {
-  card.is_past_last_indent() or (card.parent is some(parent) and @deck.cards[parent].is_stack())
+// A card's position shows a page's parent, unless that's in a stack or the indent has run out.
+pub fn SiteMap.hides_parent(self, card: Card, page: PageId) -> Bool {
+  above = @deck.cards[card.parent else return false]
+  card.is_past_last_indent() or above.is_stack() or above.pages[0] != @tree.parent(page)
 }

@@ -13,10 +13,12 @@ pub data Caption { title: Text, path: Text, notes: List<Text> = [] }
 pub fn card_caption(map: SiteMap, card: Card) -> Caption {
   first = card.pages[0]
   var caption = if card.is_stack() { stack_caption(map, card) } else { page_caption(map, first) }
-  if map.tree.is_footer_only(first) { caption.notes.push("(via the footer)") }
+  if card.pages.all(page => map.tree.is_footer_only(page)) {
+    caption.notes.push("(via the footer)")
+  }
 
   parent = map.deck.cards[card.parent else return caption]
-  if not card.is_stack() and map.hides_parent(card) {
+  if not card.is_stack() and map.hides_parent(card, first) {
     caption.notes.push("(under {map.site.path(map.tree.parent(first))})")
   } else if card.is_past_last_indent() {
     caption.notes.push("(under {map.card_path(parent)})")
@@ -38,9 +40,10 @@ fn stack_caption(map: SiteMap, stack: Card) -> Caption {
 
   path = map.card_path(stack)
   name = path.cut('?').0.split('/').filter(step => not step.is_blank() and step != "*").last()
+  is_numbered = map.site.pages[stack.pages[0]].address.paged_list() is not none
   title: Text = match name {
+    _ if is_numbered => "Numbered pages"
     none => "Similar pages"
-    some("page") => "Numbered pages"
     some(folder) if folder.ends_with("s") => humanized(folder)
     some(folder) => "{humanized(folder)} pages"
   }
