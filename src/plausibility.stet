@@ -26,8 +26,19 @@ data Evidence {
   main_menu: read Set<PageId>,
 }
 
-// Lower scores are better, and their parts are compared in order.
-type Score = (Int, Int, Int, Bool, Int, Int)
+// Lower scores are better, and their fields are compared in order. A tie goes to the page that's
+// listed first.
+data Score {
+  reason: Int,
+  steps_above: Int,
+  clicks: Int,
+  is_outside_main_menu: Bool,
+  is_navigation: Bool,
+  steps_not_shared: Int,
+  minus_listed: Int,
+}
+
+Score is Ordered
 
 // Returns each page's links in their order, ranked among the other links to the same target.
 pub fn offers(site: Site, navigation: Navigation) -> List<List<Offer>> {
@@ -109,18 +120,28 @@ fn Evidence.score(self, from: PageId, link: Link, listed: Int) -> Score {
 
   // An orphan is never a parent, so its place among the rivals doesn't matter.
   clicks = @clicks[from] else @site.pages.size
-  (Int(reason), steps_above, clicks, link.kind != :content, -source.shared_steps(target), -listed)
+  Score {
+    reason: Int(reason),
+    steps_above,
+    clicks,
+    is_outside_main_menu: not @main_menu.has(from),
+    is_navigation: link.kind != :content,
+    steps_not_shared: 1 + target.depth() - source.shared_steps(target),
+    minus_listed: -listed,
+  }
 }
 
 fn Evidence.reason(self, from: PageId, link: Link, listed: Int) -> Reason {
   if from == @site.home {
-    return if link.kind == :menu { :home_menu } else { :mentioned }
+    // On a site that has a main menu, any other menu on the home page is a sidebar.
+    is_main = @main_menu.is_empty() or @main_menu.has(link.to)
+    return if link.kind == :menu and is_main { :home_menu } else { :mentioned }
   }
 
   (source, target) = (@site.pages[from].address, @site.pages[link.to].address)
   if source.is_above(target) { return :address_above }
   if target.is_above(source) or is_site_index(source) { return :incidental }
-  if link.kind != :content or not @is_listing(from, link.to, listed) { return :mentioned }
+  if link.kind == :footer or not @is_listing(from, link.to, listed) { return :mentioned }
 
   if @content_links.has((link.to, from)) { :listed_and_links_back } else { :listed }
 }

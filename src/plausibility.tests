@@ -72,3 +72,22 @@ test "a page of the archive holds its posts, though a nearer post mentions them"
     expect parent_of(site_of("{pages}\n{posts.replace(" ", "\n")}"), first) == "/blog/page/2"
   }
 }
+
+test "a blog's sidebar hangs from the blog, and not from a post that the home page features" {
+  posts = List.filled_by(9, n => "/p/n{n}")
+  sidebar = "/p/n0 /p/n1 /news /tips"
+  pages = """
+    /: /p/n0 /p/n1
+    /p/n0: /news {sidebar}
+    {posts[1..].map(post => "{post}: {sidebar}").join("\n")}
+    /blog: {posts[2..].join(" ")} {sidebar}
+    {"/about /legal /news /tips".replace(" ", "\n")}
+    """
+  site = framed_site("/ /blog /about", "/legal", pages)
+  expect parent_of(site, "/p/n0") == "/blog" and parent_of(site, "/news") == "/blog"
+}
+
+test "a page doesn't list what's only in its footer" {
+  site = framed_site("/ /s", "/legal", "/\n/s: /a /b /c\n/a\n/b\n/c\n/legal")
+  expect parent_of(site, "/legal") == "/"
+}
