@@ -1,5 +1,5 @@
 // These tests run the real main on a simulated machine.
-import server/scenarios { CommandResult, read_file, run_command }
+import server/scenarios { CommandResult, read_file, run_command, write_file }
 
 const bakery = """
   / Bakery
@@ -100,5 +100,15 @@ test "a CSV gives the same map as an indented list" with scenarios {
     expect run_command("", input: "page,link,title\r\n/,/a,Start\r\n/a,,\r\n")
       == run_command("", input: "/ Start\n  /a\n/a\n")
     expect run_command("", input: "page,link\n/,\"/a").exit_code == 1
+  })
+}
+
+const pottery: [u8] = embed "../examples/pottery.txt"
+
+test "the example adds up as README.md says" with scenarios {
+  scenarios.run(main, autostart: false, () => {
+    write_file("pottery.txt", pottery)
+    expect run_command("pottery.txt").stdout
+      .contains("60 pages = 20 cards + 37 in 6 stacks + 3 orphans")
   })
 }

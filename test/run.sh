@@ -22,6 +22,13 @@ printf '/a\n/b\n' > in
 expect_exit 0 "$PROGRAM" in --format text
 expect_text out '2 pages = 1 card + 0 in 0 stacks + 1 orphan'
 
+expect_exit 0 "$PROGRAM" in -o map.svg
+expect_text map.svg '1 orphan page'
+"$PROGRAM" - --out - < in | cmp - map.svg
+
+expect_exit 2 "$PROGRAM" in -o in
+expect_text err 'would replace the list'
+
 expect_exit 2 "$PROGRAM" missing
 expect_text err 'no such file or folder'
 

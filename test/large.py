@@ -1,0 +1,80 @@
+#!/usr/bin/env python3
+"""Maps large generated sites whose real structure is known, and checks the maps against it."""
+import os
+import random
+import re
+import subprocess
+import xml.etree.ElementTree as xml
+
+SVG = "{http://www.w3.org/2000/svg}"
+
+
+def run(links, *options):
+    text = "".join(f"{page}\n  {' '.join(targets)}\n" for page, targets in links.items())
+    command = [os.environ["PROGRAM"], *options]
+    return subprocess.run(command, input=text, text=True, capture_output=True, check=True).stdout
+
+
+def check_picture(links):
+    """The picture is well-formed XML, has each page once, and each stack shows its true count."""
+    drawn = []
+    for group in xml.fromstring(run(links)).iter(SVG + "g"):
+        pages = group.find(SVG + "title").text.split("\n")
+        drawn += pages
+        if group.get("class") == "stack":
+            assert f"×{len(pages):,}" in [text.text for text in group.iter(SVG + "text")]
+        else:
+            assert len(pages) == 1
+    assert sorted(drawn) == sorted(links)
+
+
+def read_outline(links):
+    """Returns each page's parent, and the pages that hang from a footer link."""
+    parents, by_footer, above = {}, set(), {}
+    for line in run(links, "--format", "text").split("\n\n")[1].splitlines():
+        indent, page, notes = re.fullmatch(r"( *)(?:\| )?(\S+)(.*)", line).groups()
+        if "[stack of" in notes:
+            continue
+        named = re.search(r"\[under (\S+)\]", notes)
+        parents[page] = named[1] if named else above.get(len(indent) - 2)
+        above[len(indent)] = page
+        if "[footer only]" in notes:
+            by_footer.add(page)
+    return parents, by_footer
+
+
+def check_shop(category_count):
+    chance = random.Random(1)
+    sections = [f"/section{n}" for n in range(8)]
+    footer = ["/privacy", "/terms", "/delivery"]
+    categories = [f"{sections[n % 8]}/category{n}" for n in range(category_count)]
+    products = [f"/products/item{n}" for n in range(50 * category_count)]
+
+    parents = {"/": None, "/privacy": "/", "/terms": "/", "/delivery": sections[5]}
+    parents.update((section, "/") for section in sections)
+    parents.update((category, sections[n % 8]) for n, category in enumerate(categories))
+    parents.update((product, categories[n // 50]) for n, product in enumerate(products))
+
+    content = {page: [] for page in [*parents, "/forgotten"]}
+    for page, parent in parents.items():
+        if parent not in (None, "/"):
+            content[parent].append(page)
+    for product in products:
+        content[product] = [parents[product], *chance.sample(products, 4)]
+    content["/"] = chance.sample(products, 6)
+
+    pages = chance.sample(list(content), len(content))
+    links = {page: ["/", *sections, *content[page], *footer] for page in pages}
+    assert read_outline(links) == (parents, {"/privacy", "/terms"})
+    check_picture(links)
+
+
+def check_chain(length):
+    links = {f"/p{n}": [f"/p{n + 1}", f"/p{max(n - 1, 0)}"] for n in range(length)}
+    parents = {f"/p{n}": f"/p{n - 1}" if n else None for n in range(length)}
+    assert read_outline(links) == (parents, set())
+    check_picture(links)
+
+
+check_shop(category_count=1000)
+check_chain(length=50_000)
