@@ -79,10 +79,16 @@ fn humanized(name: Str) -> Text {
 pub data Font { size: Int, is_bold: Bool = false }
 
 // An SVG file can't measure text, so this estimates from Arial's widths, erring on the wide side.
-pub fn Font.width(self, text: Str) -> Int {
+pub fn Font.width(self, text: Str) -> Int { @pixels(text_width(text)) }
+
+fn Font.pixels(self, hundredths: Int) -> Int {
+  (hundredths * @size * if @is_bold { 110 } else { 100 }).ceil_div(10_000)
+}
+
+fn text_width(text: Str) -> Int {
   var hundredths = 0
   for c in text.chars { hundredths += char_width(c) }
-  (hundredths * @size * if @is_bold { 110 } else { 100 }).ceil_div(10_000)
+  hundredths
 }
 
 // In hundredths of the font's size.
@@ -110,10 +116,10 @@ pub fn Font.fit_end(self, text: Str, width: Int) -> Text {
 }
 
 fn Font.fitting(self, letters: [Str], width: Int) -> List<Text> {
-  var kept = List<Text>(), line = "…"
+  var kept = List<Text>(), used = text_width("…")
   for letter in letters {
-    line.add(letter)
-    if @width(line) > width { break }
+    used += text_width(letter)
+    if @pixels(used) > width { break }
     kept.push(letter)
   }
 

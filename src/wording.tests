@@ -37,3 +37,8 @@ test "cut text is never too wide" (text: Text, extra_width: u8, is_bold: Bool) {
   expect font.width(font.fit(text, width)) <= width
   expect font.width(font.fit_end(text, width)) <= width
 }
+
+test "a long run of invisible characters is cut in one pass" {
+  padding = "\u{200b}".repeat(100_000)
+  expect Font { size: 10 }.fit("{padding}one two three", 50) == "{padding}one two…"
+}
