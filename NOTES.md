@@ -1,10 +1,14 @@
 # Notes
 
 ## Open questions
-- SPEC.md gives no input format. The program reads a plain list of pages with their links indented
-  below them.
+- SPEC.md gives no input format. README.md has the two that were chosen.
 - SPEC.md doesn't define an orphan. Here it's a page that no chain of links from the home page
   reaches, even if another orphan links to it.
+- "No other way in" is taken literally. If one blog post or an HTML site map links to the privacy
+  page in its text, that page hangs there and not from the footer. Should such links be ignored?
+- SPEC.md stacks siblings. Two more cases are stacked here, since a shop or a blog would otherwise
+  take hundreds of cards: the children of one stack's pages, and numbered pages (`/page/2`,
+  `?page=2`, `?paged=2`) that lead one to the next. The outline names each one's real parent.
 
 ## Rules that must always hold
 1. Every page is counted exactly once: as a card, within a stack or among the orphans.
@@ -12,5 +16,47 @@
 3. A footer link is the parent link only when there's no other way in.
 4. Following parents from any page leads to the home page, and a page that a visitor can click
    through to is never called an orphan.
-5. Pages share a stack only if they hang from the same card and link in the same way.
+5. Pages share a stack only if they hang from the same card and link in the same way, or are
+   numbered pages of the lists on that card.
 6. Nothing in a client's titles or addresses can break the picture or run in it.
+
+## Other rules
+Pages
+- Addresses are one page if they differ only in http or https, `www.`, the host's case, a default
+  port, a trailing slash, `index.html`, `.htm` or `.php`, a `#` part, percent escapes, the order of
+  the query, or tracking parameters. A page that's listed twice has the links of both entries.
+- Only listed pages are counted. Links to anything else are left out of the map.
+- A page with no title is named from the end of its address.
+
+Menus and footers
+- A recurring set has at least two links, each on at least three pages.
+- A link is site-wide if it's on the home page, on two thirds of the pages that have links, and on
+  three quarters of the pages that such links lead to.
+- Other links form a section's set if they stand side by side and share three quarters of their
+  pages. A set with more than twice as many links as it has pages is content.
+- A recurring link is in a footer if it mostly comes after its pages' other links. A section's footer
+  also has to end most of its pages. Any other is in a menu, as is one that's in both.
+- A recurring link is content on a page that has it more often than usual, and so is a footer link
+  that has moved up among a page's content.
+
+Parents
+- From best to worst: the nearest address above the page; the home page's main menu; a page that
+  lists its folder and that it links back to; one that just lists its folder; any other link; a link
+  from a lower address or from a page called `sitemap`; a footer link.
+- Among equals, the parent is the one fewest clicks from the home page, then one in the main menu,
+  then one that links from its content.
+
+Stacks
+- A page's pattern is its own folder, its menus and footers, and whether it links to its parent, to
+  siblings, to children and to which other folders. Numbers in a folder's name, as in dates, are
+  ignored.
+- Up to two kinds of link are overlooked on a page if under a fifth of its siblings have them.
+- The main menu's top-level pages are never stacked, and nor are orphans.
+- Pages that have children stack only in eights or more, if they're at the top level or the children
+  are in their own folders.
+
+The picture
+- Each child of the home page that has children or is in the main menu gets a column. The rest share
+  two: one for the home page's content, and one for its footer. Columns wrap after seven.
+- Cards more than six levels deep stop indenting, and name their parents.
+- It lists the first eight menus and footers. The outline has them all.
