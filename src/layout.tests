@@ -1,3 +1,4 @@
+import ./grown { Spurts, grown_site }
 import ./samples { Feature, framed_site, site_of, site_with }
 import ./site { Site }
 
@@ -39,6 +40,10 @@ fn expect_tidy(site: Site) {
 
 test "every card has a place of its own" (features: List<Feature>) {
   expect_tidy(site_with(features))
+}
+
+test "so does every card of a grown site" (seed: u32, spurts: Spurts) {
+  expect_tidy(grown_site(seed, spurts))
 }
 
 test "a lone page, a deep chain and many sections are laid out as well" {

@@ -1,3 +1,4 @@
+import ./grown { Spurts, grown_list, grown_site, site_from }
 import ./samples { Feature, page_count, site_of, site_with }
 
 test "every page is on the map once, below a card that holds a page linking to it" (
@@ -26,6 +27,53 @@ test "every page is on the map once, below a card that holds a page linking to i
       expect cards[parent].pages.has(from) and pages[from].links.has(page)
     }
   }
+}
+
+test "on a grown site too, each page's parent is on the card above and lists a link to it" (
+  seed: u32,
+  spurts: Spurts,
+  stacks_pairs: Bool,
+) {
+  list = grown_list(seed, spurts)
+  map = SiteMap.of(site_from(list), if stacks_pairs { 2 } else { 3 })
+  cards = map.deck.cards
+  expect List.filled_by(map.site.pages.size, page => map.site.path(page))
+    == list.map(entry => entry.address)
+  expect cards[0] == Card { pages: [map.site.home], parent: none, depth: 0 }
+
+  for at in 1..cards.size {
+    card = cards[at]
+    parent = cards[..at].find_last_where(other => other.depth < card.depth) else panic("home is")
+    expect card.parent == parent and card.depth == cards[parent].depth + 1
+    expect card.pages.size == 1 or card.pages.size >= if stacks_pairs { 2 } else { 3 }
+    for page in card.pages {
+      from = map.tree.parent(page)
+      expect list[from].links.has(list[page].address)
+      expect cards[parent].pages.has(from)
+        or (card.pages.has(from) and list[page].address.contains("page"))
+    }
+  }
+}
+
+// A test on grown sites shows little unless they have all of these.
+test "grown sites have every kind of card" {
+  var kinds = Set<Text>()
+  for seed in 0..20 {
+    map = SiteMap.of(grown_site(u32(seed), 10))
+    if map.deck.orphans.size > 1 { kinds.add("orphans") }
+    if map.deck.cards.count(card => card.depth == 1) > 7 { kinds.add("many sections") }
+    for at, card in map.deck.cards {
+      above = card.parent else continue
+      if card.pages.any(page => map.tree.is_footer_only(page)) { kinds.add("footer") }
+      if card.is_past_last_indent() and above != at - 1 { kinds.add("deep branch") }
+      if map.deck.cards[above].is_stack() { kinds.add("below a stack") }
+      if card.pages.any(page => card.pages.has(map.tree.parent(page))) { kinds.add("series") }
+      if map.card_path(card).ends_with("?*") { kinds.add("stack of queries") }
+    }
+  }
+
+  expect kinds.keys().sorted().join(", ")
+    == "below a stack, deep branch, footer, many sections, orphans, series, stack of queries"
 }
 
 test "the children of a stack's pages are stacked together" {
