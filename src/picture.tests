@@ -1,6 +1,8 @@
+import ./grown { Spurts, grown_list, grown_site, site_from }
 import ./listing
-import ./samples { Feature, site_with }
+import ./samples { Feature, framed_site, page_at, site_of, site_with }
 import ./site { Site }
+import ./viewer { View }
 
 // Returns the addresses in the tooltips of one kind of group.
 fn drawn(svg: Str, kind: Str) -> List<List<Text>> {
@@ -18,6 +20,91 @@ test "every page is drawn once, and each stack shows its count" (features: List<
 
   badges = svg.split_text("×").list()[1..].map(rest => rest.cut('<').0.to_int())
   expect badges == drawn(svg, "stack").map(paths => some(Int(paths.size)))
+}
+
+fn expect_lines_from_parents(site: Site) {
+  map = SiteMap.of(site)
+  view = View.of(draw(map))
+  var shape_of = Map<Text, Size>()
+  for at, shape in view.shapes {
+    for path in shape.pages { shape_of[path] = at }
+  }
+
+  var depths = Map<Size, Int>()
+  for at, lines in view.parents_by_line() {
+    shape = view.shapes[at]
+    if shape.kind == "orphan" or shape.pages == [site.path(site.home)] {
+      expect lines == []
+      depths[at] = 0
+      continue
+    }
+
+    holders = shape.pages.map(path => shape_of[site.path(map.tree.parent(page_at(site, path)))])
+    parents = Set.of(holders.filter(holder => holder != at)).keys()
+    expect parents.size == 1
+    depths[at] = depths[parents[0]] + 1
+
+    // Where the indent has run out, a line to any but the next card would cross those between.
+    is_deep = depths[at] > 6
+    expect lines == if is_deep and parents[0] != at - 1 { [] } else { parents }
+
+    is_unclear = is_deep or (shape.kind == "card" and view.shapes[parents[0]].kind == "stack")
+    expect shape.texts.count(text => text.starts_with("(under ")) == if is_unclear { 1 } else { 0 }
+  }
+}
+
+test "each card has one line, from its parent's card" (seed: u32, spurts: Spurts) {
+  expect_lines_from_parents(grown_site(seed, spurts))
+}
+
+test "so it does in a deep chain, and in a third row of columns" {
+  chain = List.filled_by(12, n => "/p{n}: /p{n + 1} /q{n}\n/q{n}")
+  expect_lines_from_parents(site_of(chain.join("\n")))
+
+  sections = List.filled_by(17, n => "/s{n}")
+  pages = "/: /offer\n/offer\n/legal\n/lost\n{sections.join("\n")}"
+  expect_lines_from_parents(framed_site(sections.join(" "), "/legal", pages))
+}
+
+// A long address may lose its start.
+fn is_shown_as(path: Str, shown: Str) -> Bool {
+  shown == path or (shown.strip_prefix("…") is some(end) and path.ends_with(end) and end.size >= 12)
+}
+
+test "each card, stack and orphan shows its own pages" (seed: u32, spurts: Spurts) {
+  list = grown_list(seed, spurts)
+  titles = Map.of(list, entry => (entry.address, entry.title))
+  map = SiteMap.of(site_from(list))
+  view = View.of(draw(map))
+  expect view.shapes.flat_map(shape => shape.pages).sorted() == titles.keys().sorted()
+
+  for shape in view.shapes {
+    if shape.kind != "stack" {
+      expect shape.pages.size == 1 and shape.texts[0] == titles[shape.pages[0]]
+      expect is_shown_as(shape.pages[0], shape.texts[1])
+      continue
+    }
+
+    var examples = shape.pages.map(path => titles[path])
+    if examples.size > 4 { examples = examples[..3] + ["and {examples.size - 3} more"] }
+    expect shape.texts[0] == "×{shape.pages.size}" and shape.texts[3..][..examples.size] == examples
+  }
+
+  (stacks, orphans) = (drawn_as(view, "stack"), drawn_as(view, "orphan"))
+  expect orphans.map(pages => pages[0]) == map.deck.orphans.map(page => list[page].address)
+
+  // The sum in the heading counts what's drawn.
+  expect view.texts[1].words().filter_map(word => word.to_int()) == [
+    list.size,
+    drawn_as(view, "card").size,
+    stacks.sum(pages => pages.size),
+    stacks.size,
+    orphans.size,
+  ]
+}
+
+fn drawn_as(view: View, kind: Str) -> List<List<Text>> {
+  view.shapes.filter(shape => shape.kind == kind).map(shape => shape.pages)
 }
 
 test "a title or an address is only ever text" {
