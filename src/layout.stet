@@ -172,7 +172,7 @@ fn Layout.add_card(
   card = map.deck.cards[at]
   caption = wording.card_caption(map, card)
   width = column_width - inset - overhang(card)
-  frame = Frame { x, y, width, height: card_height + caption.notes.size * note_height }
+  frame = Frame { x, y, width, height: card_height + caption.note_count() * note_height }
   @cards.push(PlacedCard { card: at, frame, caption, theme })
   frame
 }

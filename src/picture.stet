@@ -134,9 +134,9 @@ fn caption(
   (x, width) = (frame.x + card_padding, frame.width - 2 * card_padding)
   title = text(title_font.fit(words.title, width - title_inset), x, frame.y + 20, title_font, color)
   path = text(small_font.fit_end(words.path, width), x, frame.y + 36, small_font, small_color)
-  notes = List.filled_by(words.notes.size, at => {
-    y = frame.y + 37 + (at + 1) * layout.note_height
-    text(small_font.fit(words.notes[at], width), x, y, small_font, color)
+  lines = words.fitted_notes(small_font, width)
+  notes = List.filled_by(lines.size, at => {
+    text(lines[at], x, frame.y + 37 + (at + 1) * layout.note_height, small_font, color)
   })
 
   "{title}{path}{notes}"

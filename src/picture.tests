@@ -49,7 +49,17 @@ fn expect_lines_from_parents(site: Site) {
     expect lines == if is_deep and parents[0] != at - 1 { [] } else { parents }
 
     is_unclear = is_deep or (shape.kind == "card" and view.shapes[parents[0]].kind == "stack")
-    expect shape.texts.count(text => text.starts_with("(under ")) == if is_unclear { 1 } else { 0 }
+    named = shape.texts.filter_map(text => text.strip_prefix("(under ")?.trim_suffix(")"))
+    expect named.size == if is_unclear { 1 } else { 0 }
+    if is_unclear and shape.kind == "card" {
+      expect is_shown_as(site.path(map.tree.parent(page_at(site, shape.pages[0]))), named[0], 10)
+    } else if is_unclear {
+      above = map.deck.cards.first_where(card => {
+        card.pages.has(page_at(site, view.shapes[parents[0]].pages[0]))
+      })
+
+      expect is_shown_as(map.card_path(above else panic("it's on a card")), named[0], 10)
+    }
   }
 }
 
@@ -66,9 +76,16 @@ test "so it does in a deep chain, and in a third row of columns" {
   expect_lines_from_parents(framed_site(sections.join(" "), "/legal", pages))
 }
 
-// A long address may lose its start.
-fn is_shown_as(path: Str, shown: Str) -> Bool {
-  shown == path or (shown.strip_prefix("…") is some(end) and path.ends_with(end) and end.size >= 12)
+test "a parent's long address keeps the end that tells it from its neighbors" {
+  chain = List.filled_by(9, n => "/documentation/chapter-{n}: /documentation/chapter-{n + 1}")
+  view = View.of(draw(SiteMap.of(site_of(chain.join("\n")))))
+  expect view.shapes[8].texts.last() == "(under …ion/chapter-7)"
+}
+
+// A long address may lose its start. The narrowest card has room for 10 letters of a parent's.
+fn is_shown_as(path: Str, shown: Str, min_kept: Int = 12) -> Bool {
+  shown == path
+    or (shown.strip_prefix("…") is some(end) and path.ends_with(end) and end.size >= min_kept)
 }
 
 test "each card, stack and orphan shows its own pages" (seed: u32, spurts: Spurts) {

@@ -7,8 +7,22 @@ import ./site_map { SiteMap }
 // A stack names this many of its pages, or one fewer and how many are left.
 const max_examples = 4
 
-// `notes` are the small lines below the title and the address.
-pub data Caption { title: Text, path: Text, notes: List<Text> = [] }
+// `notes` are the small lines below the title and the address. One more names the parent, if the
+// card's position doesn't show it.
+pub data Caption { title: Text, path: Text, notes: List<Text> = [], parent_path: Text? = none }
+
+pub fn Caption.note_count(self) -> Int {
+  @notes.size + if @parent_path is none { 0 } else { 1 }
+}
+
+pub fn Caption.fitted_notes(self, font: Font, width: Int) -> List<Text> {
+  var lines = @notes.map(note => font.fit(note, width))
+  if @parent_path is some(path) {
+    lines.push("(under {font.fit_end(path, width - font.width("(under )"))})")
+  }
+
+  lines
+}
 
 pub fn card_caption(map: SiteMap, card: Card) -> Caption {
   first = card.pages[0]
@@ -19,9 +33,9 @@ pub fn card_caption(map: SiteMap, card: Card) -> Caption {
 
   parent = map.deck.cards[card.parent else return caption]
   if not card.is_stack() and map.hides_parent(card, first) {
-    caption.notes.push("(under {map.site.path(map.tree.parent(first))})")
+    caption.parent_path = map.site.path(map.tree.parent(first))
   } else if card.is_past_last_indent() {
-    caption.notes.push("(under {map.card_path(parent)})")
+    caption.parent_path = map.card_path(parent)
   }
 
   caption

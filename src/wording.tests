@@ -22,7 +22,7 @@ test "a stack is named for its folder, and gives examples" {
 
 test "a card below a stack says which of its pages it's under" {
   text = "/: /s\n/s: /s/a /s/b /s/c\n/s/a: /p/x\n/s/b: /p/y\n/s/c: /p/z\n/p/x: /\n/p/y\n/p/z"
-  expect captions(text).last()?.notes == ["(under /s/c)"]
+  expect captions(text).last()?.fitted_notes(Font { size: 10 }, 100) == ["(under /s/c)"]
 }
 
 test "text is cut to fit, at the end of a title and the start of an address" {
