@@ -50,10 +50,13 @@ Stacks
 - A page's pattern is its own folder, its menus and footers, and whether it links to its parent, to
   siblings, to children and to which other folders. Numbers in a folder's name, as in dates, are
   ignored.
-- Up to two kinds of link are overlooked on a page if under a fifth of its siblings have them.
+- Up to two kinds of link are overlooked on a page if under a fifth of its siblings in that folder
+  have them.
+- Numbered pages stack however they link only if each hangs from its own list, or from another page
+  of it. Any others have to link alike, and stack only with numbered pages.
 - The main menu's top-level pages are never stacked, and nor are orphans.
 - Pages that have children stack only in eights or more, if they're at the top level or the children
-  are in their own folders.
+  are in their own folders. So do the pages that link like them.
 
 The picture
 - Each child of the home page that has children or is in the main menu gets a column. The rest share

@@ -18,7 +18,7 @@ const max_strays = 2
 data Place { is_relative: Bool, steps: List<Text>, has_query: Bool }
 
 // How a page is reached. Look-alikes agree in all of this.
-data Entry { place: Place, is_by_footer: Bool, is_numbered: Bool }
+data Entry { place: Place, is_by_footer: Bool, is_numbered: Bool, continues_list: Bool }
 
 // One way in which a page links. Its pattern is the set of these.
 type Habit = bar(Size) | parent | sibling | child(Place) | elsewhere(Place)
@@ -38,7 +38,7 @@ pub fn Context.group(self, siblings: [PageId]) -> List<List<PageId>> {
   for entry, peers in siblings
       .filter(page => not @is_main_section(page))
       .group_by(page => @entry(page)) {
-    if entry.is_numbered {
+    if entry.continues_list {
       series = @with_next_pages(peers)
       if series.size >= @min_stack { stacks.push(series) }
     } else {
@@ -79,7 +79,15 @@ fn Context.entry(self, page: PageId) -> Entry {
     place: @place_under(@tree.parent(page), page),
     is_by_footer: @tree.is_footer_only(page),
     is_numbered: @site.pages[page].address.paged_list() is not none,
+    continues_list: @continues_list(@tree.parent(page), page),
   }
+}
+
+// Says whether `page` is a numbered page of `parent`, or of the list that `parent` is a page of.
+fn Context.continues_list(self, parent: PageId, page: PageId) -> Bool {
+  list = @site.pages[page].address.paged_list() else return false
+  above = @site.pages[parent].address
+  list == above or above.paged_list() == list
 }
 
 fn Context.min_stack_like(self, page: PageId) -> Int {

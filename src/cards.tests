@@ -1,0 +1,165 @@
+// Checks which pages share a stack against a plain model of the rules in NOTES.md. The model works
+// on addresses as text, and shares no code with patterns.stet or address.stet.
+import ./grown { Spurts, grown_site }
+import ./samples { Feature, site_of, site_with }
+import ./site { Site }
+import ./site_map { SiteMap }
+
+// Returns the list that a numbered page belongs to.
+fn list_of(path: Str) -> Text? {
+  (steps, query) = path.cut('?')
+  if steps.cut_last('/') is (folder, some(name)) and name.to_u64() is not none {
+    if folder.strip_suffix("/page") is some(list) {
+      return "{if list.is_empty() { "/" } else { list }}{path[steps.size..]}"
+    }
+  }
+
+  if query is none { return none }
+  (list, number) = if path.contains("&") {
+    path.cut_text("&page=")
+  } else {
+    path.cut_text("?page=")
+  }
+
+  if number is none { none } else { list }
+}
+
+// Returns an address without its own name or query, and with # for each number.
+fn folder_of(path: Str) -> Text {
+  (steps, query) = path.cut('?')
+  folder = if query is none { steps.cut_last('/').0 } else { steps.trim_suffix("/") }
+  names = folder.split('/').map(name => if name.to_u64() is none { name } else { "#" })
+  "{names.join("/")}{if query is none { "/" } else { "?" }}"
+}
+
+// The same, but starting from the page `above` if the address is below that page's.
+fn folder_from(above: Str, path: Str) -> Text {
+  if not above.contains("?") and path.strip_prefix(above.trim_suffix("/")) is some(rest) {
+    if rest.starts_with("/") and not rest.starts_with("/?") { return ".{folder_of(rest)}" }
+    if rest.trim_prefix("/").starts_with("?") { return ".?" }
+  }
+
+  folder_of(path)
+}
+
+// `entry` is where a page is and how it's reached. `kinds` are the ways in which it links.
+data Look { page: PageId, entry: Text, kinds: Set<Text>, has_children: Bool }
+
+fn look_of(map: SiteMap, page: PageId, siblings: [PageId]) -> Look {
+  (path, parent, home) = (map.site.path(page), map.tree.parent(page), map.site.home)
+  var kinds = Set<Text>(), has_children = false
+  for link in map.navigation.links[page] {
+    (target, holder) = (map.site.path(link.to), map.tree.parents[link.to]?.from)
+    has_children = has_children or holder == page
+    kinds.add(match link.bar {
+      some(bar) if link.kind == :footer or holder != page => "bar {bar}"
+      _ if link.to == parent => "parent"
+      _ if siblings.has(link.to) => "sibling"
+      _ if siblings.any(sibling => holder == sibling) => "child in {folder_from(path, target)}"
+      _ if folder_of(target) == folder_of(path) and link.to != home and holder != home => "sibling"
+      else => "folder {folder_of(target)}"
+    })
+  }
+
+  folder = folder_from(map.site.path(parent), path)
+  entry: Text = "{folder} {map.tree.is_footer_only(page)} {list_of(path) is none}"
+  Look { page, entry, kinds, has_children }
+}
+
+fn expect_alike(stack: [Look], siblings: [Look]) {
+  peers = siblings.filter(look => look.entry == stack[0].entry)
+  for look in stack {
+    expect look.entry == stack[0].entry
+    strays = look.kinds.filter(kind => not stack.all(other => other.kinds.has(kind)))
+    expect strays.size <= 2
+    expect strays.all(kind => 5 * peers.count(peer => peer.kinds.has(kind)) < peers.size)
+  }
+}
+
+fn is_main_section(map: SiteMap, page: PageId) -> Bool {
+  map.tree.parent(page) == map.site.home and map.navigation.main_menu.has(page)
+}
+
+fn continues_parent(map: SiteMap, page: PageId) -> Bool {
+  (path, parent) = (map.site.path(page), map.site.path(map.tree.parent(page)))
+  list_of(path) is some(list) and (list == parent or list_of(parent) == list)
+}
+
+fn expect_stacks_below(map: SiteMap, at: Size, min_stack: Int) {
+  above = map.deck.cards[at].pages
+  below = map.deck.cards.filter(card => card.parent == at)
+  siblings = below.flat_map(card => card.pages).filter(page => above.has(map.tree.parent(page)))
+  lists = above.map(page => list_of(map.site.path(page)) else map.site.path(page))
+    + above.map(page => map.site.path(page))
+
+  // These are the pages that can only be stacked by how they link.
+  looks = siblings
+    .filter(page => not continues_parent(map, page) and not is_main_section(map, page))
+    .map(page => look_of(map, page, siblings))
+
+  for card in below.filter(card => card.pages.size > 1) {
+    expect not card.pages.any(page => is_main_section(map, page))
+    if card.pages.all(page => lists.any(list => list_of(map.site.path(page)) == list)) { continue }
+
+    stack = looks.filter(look => card.pages.has(look.page))
+    expect stack.size == card.pages.size
+    expect_alike(stack, looks)
+  }
+
+  // A program that never stacked anything would keep that rule too. Pages that are like one with
+  // children may have to be eight.
+  leaves = looks.filter(look => not look.has_children)
+  for _, twins in leaves.group_by(look => (look.entry, look.kinds.keys().sorted())) {
+    is_like_section = looks.any(look => look.has_children and look.entry == twins[0].entry)
+    if twins.size >= if is_like_section { 8 } else { min_stack } {
+      expect below.any(card => twins.all(twin => card.pages.has(twin.page)))
+    }
+  }
+}
+
+fn expect_right_stacks(site: Site, min_stack: patterns.StackSize) {
+  map = SiteMap.of(site, min_stack)
+  for at in 0..map.deck.cards.size { expect_stacks_below(map, at, min_stack) }
+}
+
+test "pages share a stack only if they link alike, or continue a list on the card above" (
+  seed: u32,
+  spurts: Spurts,
+) {
+  for min_stack in 2..=3 { expect_right_stacks(grown_site(seed, spurts), min_stack) }
+}
+
+test "so they do on small sites with many links" (features: List<Feature>) {
+  for min_stack in 2..=3 { expect_right_stacks(site_with(features), min_stack) }
+}
+
+fn stacks_of(text: Str) -> List<Text> {
+  map = SiteMap.of(site_of(text))
+  map.deck.cards.filter(card => card.is_stack()).map(card => samples.paths(map.site, card.pages))
+}
+
+test "numbered pages that a page merely mentions have to link alike to be stacked" {
+  expect stacks_of("""
+    /: /about /shop
+    /shop
+    /about: /view?id=1&page=2 /view?id=2&page=5 /view?id=3&page=9
+    /view?id=1&page=2: /about
+    /view?id=2&page=5: /shop
+    /view?id=3&page=9
+    """)
+    == []
+}
+
+test "a list with no address of its own gets a card for its first page, and a stack" {
+  pages = List.filled_by(4, n => "/log/page/{n + 1}: /log/page/{n + 2}")
+  expect stacks_of("/: /log/page/1\n{pages.join("\n")}") == ["/log/page/2 /log/page/3 /log/page/4"]
+}
+
+fn stacks_among(pages: Str) -> List<Text> {
+  stacks_of("//example.com/: {pages}\n{pages.replace(" ", "\n")}")
+}
+
+test "pages on different hosts aren't alike, and nor is a numbered page like any other" {
+  expect stacks_among("//a.example/x //b.example/x //c.example/x") == []
+  expect stacks_among("/s?id=1 /s?id=2 /s?id=3&page=2 /s?id=4") == ["/s?id=1 /s?id=2 /s?id=4"]
+}
