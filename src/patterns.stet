@@ -30,14 +30,33 @@ pub data Context {
   min_stack: StackSize,
 }
 
+// Says whether a page and its parent are numbered pages of one list, and the parent is in `pages`.
+pub spec fn follows_on(site: Site, tree: Tree, page: PageId, pages: [PageId]) -> Bool {
+  tree.has_parent_in(page, pages)
+    and tree.parents[page] is some(link)
+    and max(page, link.from) < site.pages.size
+    and site.pages[page].address.paged_list() is not none
+    and site.pages[page].address.paged_list() == site.pages[link.from].address.paged_list()
+}
+
+// Says whether `pages` are some of the siblings, with any numbered pages that follow on from them.
+pub spec fn Context.is_group(self, siblings: [PageId], pages: [PageId]) -> Bool {
+  pages.size > 0
+    and every page in pages { siblings.has(page) or follows_on(@site, @tree, page, pages) }
+}
+
 // Splits pages that hang from one card into stacks and single pages, in order of first appearance.
 // A stack of numbered pages also gets those that follow on from them.
 pub fn Context.group(self, siblings: [PageId]) -> List<List<PageId>> {
+  claim every pages in result { @is_group(siblings, pages) }
+
   family = Set.of(siblings)
   var stacks = List<List<PageId>>()
   for entry, peers in siblings
       .filter(page => not @is_main_section(page))
       .group_by(page => @entry(page)) {
+    invariant every pages in stacks { @is_group(siblings, pages) }
+
     if entry.continues_list {
       series = @with_next_pages(peers)
       if series.size >= @min_stack { stacks.push(series) }
@@ -54,20 +73,26 @@ pub fn Context.group(self, siblings: [PageId]) -> List<List<PageId>> {
 
 // Each page of a long list is often linked only from the one before, but they're all one design.
 fn Context.with_next_pages(self, first_pages: [PageId]) -> List<PageId> {
+  claim every page in result {
+    first_pages.has(page) or follows_on(@site, @tree, page, result)
+  }
+
   var series = copy first_pages, next = 0
   while next < series.size {
     page = series[next]
-    list = @site.pages[page].address.paged_list()
     for link in @navigation.links[page] {
-      if @is_child(page, link.to) and @site.pages[link.to].address.paged_list() == list {
-        series.push(link.to)
-      }
+      if @is_child(page, link.to) and @are_in_one_list(page, link.to) { series.push(link.to) }
     }
 
     next += 1
   }
 
   series
+}
+
+fn Context.are_in_one_list(self, page: PageId, other: PageId) -> Bool {
+  list = @site.pages[page].address.paged_list() else return false
+  @site.pages[other].address.paged_list() == list
 }
 
 fn Context.is_main_section(self, page: PageId) -> Bool {
@@ -85,9 +110,8 @@ fn Context.entry(self, page: PageId) -> Entry {
 
 // Says whether `page` is a numbered page of `parent`, or of the list that `parent` is a page of.
 fn Context.continues_list(self, parent: PageId, page: PageId) -> Bool {
-  list = @site.pages[page].address.paged_list() else return false
-  above = @site.pages[parent].address
-  list == above or above.paged_list() == list
+  @site.pages[page].address.paged_list() == @site.pages[parent].address
+    or @are_in_one_list(page, parent)
 }
 
 fn Context.min_stack_like(self, page: PageId) -> Int {
@@ -104,6 +128,10 @@ fn Context.is_child(self, page: PageId, other: PageId) -> Bool {
 }
 
 fn Context.by_pattern(self, peers: [PageId], family: Set<PageId>) -> List<List<PageId>> {
+  claim every alike in result {
+    alike.size > 0 and every page in alike { peers.has(page) }
+  }
+
   // Habits are numbered, so that a pattern can be a sorted list.
   var numbers = Map<Habit, Size>(), holders = Map<Size, Int>()
   var patterns = Map<PageId, List<Size>>(), never_strays = Set<(PageId, Size)>()

@@ -27,6 +27,12 @@ pub fn SiteMap.of(take site: Site, min_stack: StackSize = default_min_stack) -> 
     }
   }
 
+  // The cards show those parents, both by the card that each names and by its depth.
+  claim every at, card in result.deck.cards {
+    cards.is_nested(result.deck.cards, at, card)
+      and cards.holds_children(result.site, result.tree, result.deck.cards, card)
+  }
+
   // The tree's rules about footers are about the very links that were found to be in footers.
   claim result.tree.home == result.site.home
     and result.tree.offers.size == result.navigation.links.size

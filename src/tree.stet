@@ -62,6 +62,14 @@ pub spec fn Tree.holds(self, page: Int) -> Bool {
   page == @home or (0 <= page < @parents.size and @parents[page] is not none)
 }
 
+pub spec fn Tree.is_parent(self, from: Int, page: Int) -> Bool {
+  0 <= page < @parents.size and @parents[page] is some(link) and link.from == from
+}
+
+pub spec fn Tree.has_parent_in(self, page: Int, pages: [PageId]) -> Bool {
+  0 <= page < @parents.size and @parents[page] is some(link) and pages.has(link.from)
+}
+
 // Says whether a page's links all lead to pages on the map.
 spec fn Tree.is_explored(self, page: Int, follows_footers: Bool) -> Bool {
   0 <= page < @offers.size and every offer in @offers[page] {
@@ -301,6 +309,10 @@ pub proof fn leads_home(tree: Tree, page: PageId) {
 
 // Returns each page's children, in the order in which it links to them.
 pub fn Tree.children(self) -> List<List<PageId>> {
+  claim every from, pages in result {
+    every page in pages { @is_parent(from, page) }
+  }
+
   List.filled_by(@offers.size, from => {
     @offers[from].map(offer => offer.to).filter(to => @parents[to]?.from == from)
   })
