@@ -34,10 +34,12 @@ Menus and footers
   three quarters of the pages that such links lead to.
 - Other links form a section's set if they stand side by side and share three quarters of their
   pages. A set with more than twice as many links as it has pages is content.
-- A recurring link is in a footer if it mostly comes after its pages' other links. A section's footer
-  also has to end most of its pages. Any other is in a menu, as is one that's in both.
-- A recurring link is content on a page that has it more often than usual, and so is a footer link
-  that has moved up among a page's content.
+- A recurring link is in a footer if it mostly comes after its pages' other links, counting either
+  links or pages. A section's footer also has to end most of its pages. Any other is in a menu, as is
+  one that's in both.
+- A recurring link is content on a page that has it more often than usual. So is a footer link that
+  has moved up among a page's content, or that comes before content on a page with no more than half
+  of the footer's other links.
 
 Parents
 - From best to worst: the nearest address above the page; the home page's main menu; a page that

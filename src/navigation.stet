@@ -14,11 +14,15 @@ pub data Link { to: PageId, kind: LinkKind = :content, bar: Size? = none }
 pub data Navigation { bars: List<Bar>, links: List<List<Link>>, main_menu: Set<PageId> }
 
 // How one page shows its link to one target. `before` and `after` count the links from outside the
-// target's set that come before and after its first appearance.
-data Sighting { to: PageId, placement: Placement, before: Int, after: Int }
+// target's set that come before and after its first appearance, and `within` those between the
+// set's first link and it.
+data Sighting { to: PageId, placement: Placement, before: Int = 0, within: Int = 0, after: Int = 0 }
 
-// A link is amid content if a link of the page's own comes between it and the end of its set.
-data Placement { times: Int = 1, is_amid_content: Bool = false }
+// A link is amid content if a link of the page's own comes between it and the end of its set, and
+// before content if one comes anywhere after it.
+data Placement { times: Int = 1, is_amid_content: Bool = false, is_before_content: Bool = false }
+
+Placement is Ordered
 
 // A recurring link: its bar, and how most pages show it.
 data Habit { bar: Size, usual: Placement }
@@ -54,20 +58,33 @@ pub fn Navigation.of(site: Site) -> Navigation {
     }
   }
 
-  count_pages(edit bars, by_page, habits)
-  links = by_page.map(seen => seen.map(one => classify(one, habits.get(one.to), bars)))
+  carried = List.filled_by(by_page.size, page => links_per_bar(page, by_page[page], habits))
+  count_pages(edit bars, carried)
+  links = List.filled_by(by_page.size, page => {
+    by_page[page].map(one => classify(one, habits.get(one.to), bars, carried[page]))
+  })
+
   main_menu =
     bars.filter(bar => bar.is_site_wide and bar.kind == :menu).flat_map(bar => bar.targets)
   Navigation { bars, links, main_menu: Set.of(main_menu) }
 }
 
 // A page counts as having the link to itself, since many menus leave that out.
-fn count_pages(edit bars: [Bar], by_page: [List<Sighting>], habits: Map<PageId, Habit>) {
-  for page, seen in by_page {
-    if seen.is_empty() { continue }
-    carried = (seen.map(one => one.to) + [page]).filter_map(to => habits.get(to)?.bar)
-    for bar, links in carried.group_by(bar => bar) {
-      if 2 * links.size > bars[bar].targets.size { bars[bar].page_count += 1 }
+fn links_per_bar(page: PageId, seen: [Sighting], habits: Map<PageId, Habit>) -> Map<Size, Int> {
+  var counts = Map<Size, Int>()
+  if seen.is_empty() { return counts }
+
+  for to in seen.map(one => one.to) + [page] {
+    if habits.get(to) is some(habit) { counts.increment(habit.bar) }
+  }
+
+  counts
+}
+
+fn count_pages(edit bars: [Bar], carried: [Map<Size, Int>]) {
+  for counts in carried {
+    for bar, count in counts {
+      if 2 * count > bars[bar].targets.size { bars[bar].page_count += 1 }
     }
   }
 }
@@ -90,14 +107,17 @@ fn sightings(links: [PageId], sets: [LinkSet], set_of: Map<PageId, Size>) -> Lis
   }
 
   var seen = Map<PageId, Sighting>(), passed = Map<Size, Int>(), site_wide_passed = 0
+  var starts = Map<Size, Int>()
   for at, to in links {
     invariant every done in links[..at] { seen.has(done) }
     invariant every key, one in seen { one.to == key and links.has(key) }
 
-    var sighting = Sighting { to, placement: Placement {}, before: 0, after: 0 }
+    var sighting = Sighting { to, placement: Placement {} }
     if set_of.get(to) is some(set) {
       others_passed = at - (passed.get(set) else 0)
       sighting.placement.is_amid_content = at < last_content_within[set]
+      sighting.placement.is_before_content = at < last_content
+      sighting.within = others_passed - starts.get_or_insert(set, at)
       sighting.after = links.size - totals[set] - others_passed
 
       // Every section menu follows the main menu, so that says nothing about where it stands.
@@ -115,8 +135,8 @@ fn sightings(links: [PageId], sets: [LinkSet], set_of: Map<PageId, Size>) -> Lis
 // Returns the commonest placement, and the plainest of those that are equally common.
 fn usual_placement(seen: [Sighting]) -> Placement {
   groups = seen.map(one => one.placement).group_by(placement => placement).values()
-  commonest = groups.min_by(group => (-group.size, group[0].times, group[0].is_amid_content))
-    else panic("a recurring link is on some page")
+  commonest =
+    groups.min_by(group => (-group.size, group[0])) else panic("a recurring link is on some page")
   commonest[0]
 }
 
@@ -125,20 +145,30 @@ fn usual_placement(seen: [Sighting]) -> Placement {
 fn usual_kind(set: LinkSet, seen: [Sighting]) -> LinkKind {
   usual = usual_placement(seen)
   typical = seen.filter(one => one.placement.times <= usual.times)
+
+  // The sums alone can be tipped by one long page whose text mentions the link, if the list leaves
+  // out repeats. So it's also enough that most pages with content have it after the content.
   comes_late = typical.sum(one => one.before) > typical.sum(one => one.after)
+    or typical.count(one => one.within > one.after) > typical.count(one => one.after > 0)
   ends_pages = 2 * typical.count(one => one.after == 0) > typical.size
   if comes_late and (set.is_site_wide or ends_pages) { :footer } else { :menu }
 }
 
 // A page's text can link to something that's in a bar too. That shows as one more appearance than
 // usual or, if the list leaves out repeats, as a footer link that has moved up into the content.
-fn classify(sighting: Sighting, habit: Habit?, bars: [Bar]) -> Link {
+fn classify(sighting: Sighting, habit: Habit?, bars: [Bar], carried: Map<Size, Int>) -> Link {
   Habit { bar, usual } = habit else return Link { to: sighting.to }
-  kind = bars[bar].kind
-  has_moved_up =
-    kind == :footer and sighting.placement.is_amid_content and not usual.is_amid_content
-  if sighting.placement.times > usual.times or has_moved_up { return Link { to: sighting.to } }
-  Link { to: sighting.to, kind, bar }
+  (kind, placement) = (bars[bar].kind, sighting.placement)
+  has_moved_up = placement.is_amid_content and not usual.is_amid_content
+
+  // Some pages have links of their own below the footer, so that alone doesn't show a mention. It
+  // does on a page that has no more than half of the footer's other links, such as a landing page.
+  stands_alone = placement.is_before_content
+    and not usual.is_before_content
+    and 2 * (carried[bar] - 1) <= bars[bar].targets.size - 1
+
+  is_mention = placement.times > usual.times or (kind == :footer and (has_moved_up or stands_alone))
+  if is_mention { Link { to: sighting.to } } else { Link { to: sighting.to, kind, bar } }
 }
 
 pub table bar_name(kind: LinkKind, is_site_wide: Bool) -> Str {

@@ -1,3 +1,5 @@
+import ./grown { site_from }
+import ./planted { Plan, Planted }
 import ./samples { framed_site, page_at, paths, site_of }
 
 fn described(site: Site) -> List<Text> {
@@ -50,6 +52,45 @@ test "that's noticed even if the list leaves out repeats" {
   expect kind_of(site, "/team", "/jobs") == :footer
 }
 
+test "so it is on a landing page that has no footer" {
+  framed = ["/: /about /offer /jobs /privacy", "/about: / /team /jobs /privacy"]
+  rest = "/offer: /jobs /team\n/team: / /about /jobs /privacy\n/jobs: / /about /privacy"
+  site = site_of("{framed.join("\n")}\n{rest}\n/privacy: / /about /jobs")
+  expect kind_of(site, "/offer", "/jobs") == :content and kind_of(site, "/", "/jobs") == :footer
+}
+
+test "a footer is still one on a page that has a link of its own below it" {
+  site = framed_site(
+    "/ /about /contact",
+    "/jobs /privacy",
+    company.replace("/: /news", "/: /news /offer\n/offer"),
+  )
+  var pages = copy site.pages
+  pages[page_at(site, "/news")].links.push(page_at(site, "/team"))
+  expect kind_of(Site { ..site, pages }, "/news", "/privacy") == :footer
+}
+
+test "one long page that mentions a footer's page doesn't move it to the menu" {
+  posts = List.filled_by(30, n => "/p{n}")
+  site = site_of("""
+    /: /about /news /jobs /privacy
+    /about: / /team /jobs /privacy
+    /news: / /about /jobs {posts.join(" ")} /privacy
+    /team: / /about /jobs /privacy
+    /jobs\n/privacy\n{posts.join("\n")}
+    """)
+  expect described(site) == ["Main menu on 4: / /about", "Footer on 4: /jobs /privacy"]
+  expect kind_of(site, "/news", "/jobs") == :content
+}
+
+test "a language switch above the menu is outweighed by more content below it" {
+  posts = List.filled_by(9, n => "/p{n}")
+  lines = posts.map(post => "{post}: /fr{post} / /blog /legal\n/fr{post}")
+  index = "/blog: / {posts.join(" ")} /legal"
+  site = site_of("/: /blog {posts.join(" ")} /fr/p0 /legal\n{index}\n/legal\n{lines.join("\n")}")
+  expect kind_of(site, "/p2", "/blog") == :menu and kind_of(site, "/p2", "/legal") == :footer
+}
+
 test "with no content to divide them, recurring links are all a menu" {
   site = framed_site("/ /a /b", "/c", "/\n/a\n/b\n/c")
   expect described(site) == ["Main menu on 4: / /a /b /c"]
@@ -73,4 +114,19 @@ test "each language can have a menu and a footer of its own" {
 
   site = site_of(lines.join("\n"))
   expect kind_of(site, "/fr", "/fr/a") == :menu and kind_of(site, "/fr", "/fr/legal") == :footer
+}
+
+test "a planted footer is found, and is told from each link to it in a page's text" (plan: Plan) {
+  truth = Planted.of(plan)
+  found = Navigation.of(site_from(truth.list))
+  expect found.main_menu == Set.of(truth.menu)
+  expect found.bars.filter(bar => bar.kind == :footer).map(bar => bar.targets.sorted())
+    == [truth.footer]
+
+  for from, links in found.links {
+    for link in links {
+      is_in_footer = truth.footer.has(link.to) and not truth.mentions.has((from, link.to))
+      expect (link.kind == :footer) == is_in_footer
+    }
+  }
 }

@@ -1,4 +1,5 @@
 import ./grown { Spurts, grown_list, grown_site, site_from }
+import ./planted { Plan, Planted }
 import ./samples { Feature, page_count, site_of, site_with }
 
 test "every page is on the map once, below a card that holds a page linking to it" (
@@ -87,4 +88,14 @@ test "the children of a stack's pages are stacked together" {
     """))
   expect map.deck.cards.map(card => map.card_path(card)) == ["/", "/shop", "/shop/*", "/p/*"]
   expect map.summary() == "10 pages = 2 cards + 7 in 2 stacks + 1 orphan"
+}
+
+test "a footer's page hangs from the footer only if no page's text links to it" (plan: Plan) {
+  truth = Planted.of(plan)
+  tree = SiteMap.of(site_from(truth.list)).tree
+  for page in 1..truth.list.size {
+    is_mentioned = truth.mentions.any(pair => pair.1 == page)
+    expect tree.is_footer_only(page) == (truth.footer.has(page) and not is_mentioned)
+    if is_mentioned { expect truth.mentions.has((tree.parent(page), page)) }
+  }
 }

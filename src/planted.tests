@@ -1,0 +1,66 @@
+// Sites whose menu, footer and in-text links were planted, so that a test knows the truth.
+import random
+import ./listing { Listing }
+import ./site { PageId }
+
+pub data Plan {
+  seed: u32,
+  drops_repeats: Bool,     // The crawler lists each of a page's links once.
+  has_index: Bool,         // One page's text links to every ordinary page.
+  has_landing_page: Bool,  // One page has neither the menu nor the footer.
+}
+
+// `footer` has the pages that are in the footer and not in the menu. `mentions` are the links to
+// them from a page's text.
+pub data Planted {
+  list: List<Listing>,
+  menu: List<PageId>,
+  footer: List<PageId>,
+  mentions: Set<(PageId, PageId)>,
+}
+
+fn path_of(page: PageId) -> Text {
+  if page == 0 { "/" } else { "/p{page}" }
+}
+
+pub fn Planted.of(plan: Plan) -> Planted {
+  var rng = random.new(plan.seed)
+  (menu_size, footer_size) = (2 + rng.below(4), 1 + rng.below(5))
+  ordinary = menu_size + 12 + rng.below(30)
+  menu: List<PageId> = List.filled_by(menu_size, page => page)
+  footer: List<PageId> = List.filled_by(footer_size, at => ordinary + at)
+
+  // The ordinary pages form a tree. At least four of them have links of their own.
+  var texts = List.filled(ordinary + footer_size, List<PageId>())
+  for page in menu_size..ordinary {
+    texts[if page < menu_size + 4 { page - 1 } else { rng.below(page) }].push(page)
+  }
+
+  (index, landing_page) = (menu_size + 4, menu_size + 5)
+  if plan.has_index {
+    texts[index] = List.filled_by(ordinary - menu_size, at => menu_size + at)
+  }
+
+  if plan.has_landing_page { texts[landing_page].push(menu_size) }
+
+  // A mention always has one of the page's own links after it. Without one, it can give the very
+  // same list as a footer does, if repeats are dropped or the page has no footer.
+  var mentions = Set<(PageId, PageId)>()
+  for from in rng.sample([0, index, landing_page, rng.below(ordinary)], rng.below(3)) {
+    if texts[from].all(to => to == from) or mentions.any(pair => pair.0 == from) { continue }
+    to = footer[rng.below(footer_size)]
+    texts[from].insert(rng.below(texts[from].size), to)
+    mentions.add((from, to))
+  }
+
+  // Many footers repeat an item of the menu.
+  repeated = rng.sample(menu, rng.below(2))
+  list = List.filled_by(texts.size, page => {
+    is_bare = plan.has_landing_page and page == landing_page
+    links = if is_bare { texts[page] } else { menu + texts[page] + repeated + footer }
+    listed = if plan.drops_repeats { Set.of(links).keys() } else { links }
+    Listing { line: page + 1, address: path_of(page), links: listed.map(path_of) }
+  })
+
+  Planted { list, menu, footer, mentions }
+}
