@@ -58,7 +58,7 @@ fn expect_lines_from_parents(site: Site) {
         card.pages.has(page_at(site, view.shapes[parents[0]].pages[0]))
       })
 
-      expect is_shown_as(map.card_path(above else panic("it's on a card")), named[0], 10)
+      expect is_shown_as(map.card_path(above else panic("it's on a card")), named[0], 9)
     }
   }
 }
@@ -67,7 +67,9 @@ test "each card has one line, from its parent's card" (seed: u32, spurts: Spurts
   expect_lines_from_parents(grown_site(seed, spurts))
 }
 
-test "so it does in a deep chain, and in a third row of columns" {
+test "so it does in a deep chain, on a deep stack, and in a third row of columns" {
+  expect_lines_from_parents(grown_site(2950120, 10))
+
   chain = List.filled_by(12, n => "/p{n}: /p{n + 1} /q{n}\n/q{n}")
   expect_lines_from_parents(site_of(chain.join("\n")))
 
@@ -82,7 +84,8 @@ test "a parent's long address keeps the end that tells it from its neighbors" {
   expect view.shapes[8].texts.last() == "(under …ion/chapter-7)"
 }
 
-// A long address may lose its start. The narrowest card has room for 10 letters of a parent's.
+// A long address may lose its start. The narrowest card has room for 10 letters of a parent's,
+// and the narrowest stack for 9.
 fn is_shown_as(path: Str, shown: Str, min_kept: Int = 12) -> Bool {
   shown == path
     or (shown.strip_prefix("…") is some(end) and path.ends_with(end) and end.size >= min_kept)
