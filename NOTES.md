@@ -64,4 +64,5 @@ The picture
 - Each child of the home page that has children or is in the main menu gets a column. The rest share
   two: one for the home page's content, and one for its footer. Columns wrap after seven.
 - Cards more than six levels deep stop indenting, and name their parents.
+- A control character in a title or an address is drawn as �, and a change of direction is left out.
 - It lists the first eight menus and footers. The outline has them all.

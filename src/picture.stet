@@ -4,7 +4,7 @@ import ./layout { ColumnLabel, Connector, Frame, Layout, PlacedCard, Theme, marg
 import ./navigation { bar_name }
 import ./site { PageId }
 import ./site_map { SiteMap }
-import ./wording { Caption, Font }
+import ./wording { Caption, Font, legible }
 
 const ink = "#1d2433"
 const muted = "#5d6679"
@@ -53,7 +53,7 @@ pub fn draw(map: SiteMap) -> Text {
 
   svg: Html = """
     <svg xmlns="http://www.w3.org/2000/svg" width="{width}" height="{height}" viewBox="0 0 {width} {height}" font-family="Arial, Helvetica, sans-serif">
-    <title>{name}</title>
+    <title>{legible(name)}</title>
     <rect width="{width}" height="{height}" fill="{paper}"/>
     {text(heading_font.fit(name, width - 2 * margin), margin, 56, heading_font, ink)}
     {text(map.summary(), margin, 80, body_font, muted)}
@@ -144,7 +144,7 @@ fn caption(
 
 // The tooltip has the whole address of every page that the group stands for.
 fn group(kind: Str, map: SiteMap, pages: [PageId], body: [Html]) -> Html {
-  tooltip = pages.map(page => map.site.path(page)).join("\n")
+  tooltip = pages.map(page => legible(map.site.path(page))).join("\n")
   "<g class=\"{kind}\"><title>{tooltip}</title>{Html.join(body)}</g>\n"
 }
 

@@ -133,3 +133,84 @@ test "a title or an address is only ever text" {
   expect svg.contains("&lt;script&gt;&amp;") and svg.contains("/&lt;/title&gt;&lt;b&gt;")
   expect not svg.contains("<script") and not svg.contains("<b>") and not svg.contains("\u{1}")
 }
+
+table Piece | text: Str {
+  script    | "<script>alert(1)</script>"
+  closing   | "</title></text></g></svg>"
+  handler   | "\" onload=\"alert(1)' onclick='"
+  entities  | "&amp;&x;&#0;&"
+  sections  | "]]><!--<![CDATA[<?x"
+  controls  | "\u{0}\u{1}\u{b}\u{1b}\u{7f}\u{85}"
+  breaks    | "\r\n\t\u{2028}"
+  forbidden | "\u{fffe}\u{ffff}"
+  backward  | "\u{202e}\u{2067}"
+  wide      | "界😀W"
+}
+
+type Pieces = List<(Piece, u8)> where it.size <= 4
+
+// A site with `words` in its host and in every title and address: on cards, in a stack, in a
+// parent's name, on orphans, and in the menu and the footer.
+fn site_saying(words: Str) -> Site {
+  var site = framed_site(
+    "/ /s /t",
+    "/f /g",
+    """
+      /: /offer
+      /s: /s/a /s/b /s/c
+      /s/a: /p/x
+      /s/b: /p/y
+      /s/c: /p/z
+      /p/x: /offer
+      {"/p/y /p/z /t /f /g /offer /lost /gone".replace(" ", "\n")}
+      """,
+  )
+
+  for at, edit page in site.pages {
+    page.address.host = "h{words}"
+    for edit name in page.address.segments { name.add(words) }
+    if at % 2 == 0 { page.title = "T{words}" }
+  }
+
+  site
+}
+
+fn tags_of(svg: Str) -> List<Text> { svg.split('<').map(part => "{part.cut('>').0}") }
+
+fn expect_harmless(words: Str) {
+  (svg, plain) = (draw(SiteMap.of(site_saying(words))), draw(SiteMap.of(site_saying("x"))))
+  expect tags_of(svg) == tags_of(plain) and svg.count(">") == plain.count(">")
+  expect svg.count("\n") == plain.count("\n")
+  for rest in svg.split('&').list()[1..] {
+    expect rest.cut(';').0 is "lt" | "gt" | "amp" | "quot" | "#39"
+  }
+
+  for c in svg.chars {
+    expect c is not '\u{0}'..='\u{9}' | '\u{b}'..='\u{1f}' | '\u{fffe}' | '\u{ffff}' | '\u{202e}'
+  }
+
+  // What's drawn has to fit, and not just what it was made from.
+  view = View.of(svg)
+  for shape in view.shapes {
+    expect shape.texts.all(text => small_font.width(text) <= shape.frame.width)
+  }
+
+  expect view.texts.all(
+    text => body_font.width(text) <= Layout.of(SiteMap.of(site_saying("x"))).width
+  )
+}
+
+test "nothing that a client wrote changes the markup or runs off its card" (pieces: Pieces) {
+  expect_harmless(pieces.map(((piece, times)) => piece.text.repeat(1 + Int(times))).join(""))
+}
+
+test "nor does any other text" (words: Text) { expect_harmless("x{words}") }
+
+test "that site has client text in every place that shows any" {
+  view = View.of(draw(SiteMap.of(site_saying("<"))))
+  expect view.texts.filter(text => text.contains("<"))
+    == ["Site map of h<", "T< · S< · T<", "F< · T<"]
+  expect view.shapes.any(shape => shape.kind == "stack" and shape.texts.has("/s</*"))
+  expect view.shapes.any(shape => shape.texts.has("(under /s</c<)"))
+  expect drawn_as(view, "orphan") == [["/lost<"], ["/gone<"]]
+}

@@ -90,6 +90,22 @@ fn humanized(name: Str) -> Text {
   "{unicode.upper(initial)}{words[initial.size..]}"
 }
 
+// Returns a client's text as it will be drawn. A control character has no width, but XML would make
+// it a U+FFFD, which has. A change of direction would mirror whatever follows it on the line.
+pub fn legible(text: Str) -> Text {
+  var shown = ""
+  for c in text.chars {
+    match c {
+      '\u{202a}'..='\u{202e}' | '\u{2066}'..='\u{2069}' => {}
+      '\u{0}'..='\u{1f}' | '\u{7f}'..='\u{9f}' | '\u{2028}' | '\u{2029}' | '\u{fffe}'
+        | '\u{ffff}' => shown.push_char('\u{fffd}')
+      else => shown.push_char(c)
+    }
+  }
+
+  shown
+}
+
 pub data Font { size: Int, is_bold: Bool = false }
 
 // An SVG file can't measure text, so this estimates from Arial's widths, erring on the wide side.
@@ -110,7 +126,7 @@ fn char_width(c: Char) -> Int {
   match c {
     'i' | 'j' | 'l' | 'f' | 't' | 'I' | ' ' | '.' | ',' | ':' | '/' | '|' | '\'' => 28
     'r' | '-' | '(' | ')' => 34
-    'm' | 'w' | 'M' | 'W' | '@' | '%' | '…' => 100
+    'm' | 'w' | 'M' | 'W' | '@' | '%' | '…' | '\u{fffd}' => 100
     'A'..='Z' | '&' => 74
     ' '..='~' => 57
     else => 70 * unicode.char_width(c)
@@ -119,14 +135,16 @@ fn char_width(c: Char) -> Int {
 
 // Returns as much of the text's start as fits, with an ellipsis if that isn't all of it.
 pub fn Font.fit(self, text: Str, width: Int) -> Text {
-  if @width(text) <= width { return text }
-  "{@fitting(unicode.graphemes(text).list(), width).join("").trim_end()}…"
+  shown = legible(text)
+  if @width(shown) <= width { return shown }
+  "{@fitting(unicode.graphemes(shown).list(), width).join("").trim_end()}…"
 }
 
 // The same for an address, whose end says the most.
 pub fn Font.fit_end(self, text: Str, width: Int) -> Text {
-  if @width(text) <= width { return text }
-  "…{@fitting(unicode.graphemes(text).list().reversed(), width).reversed().join("")}"
+  shown = legible(text)
+  if @width(shown) <= width { return shown }
+  "…{@fitting(unicode.graphemes(shown).list().reversed(), width).reversed().join("")}"
 }
 
 fn Font.fitting(self, letters: [Str], width: Int) -> List<Text> {

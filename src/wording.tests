@@ -32,6 +32,16 @@ test "text is cut to fit, at the end of a title and the start of an address" {
   expect font.fit_end("/one/two/three", 50) == "…o/three"
 }
 
+test "control characters are measured as what's drawn for them" {
+  font = Font { size: 10 }
+  expect font.fit("\u{1}".repeat(150), 40) == "\u{fffd}\u{fffd}\u{fffd}…"
+  expect font.fit_end("\u{1}".repeat(150), 40) == "…\u{fffd}\u{fffd}\u{fffd}"
+}
+
+test "text can't mirror what follows it, but keeps the marks that Hebrew and Arabic need" {
+  expect legible("a\u{202e}b\u{2067}") == "ab" and legible("שלום!\u{200f}") == "שלום!\u{200f}"
+}
+
 test "cut text is never too wide" (text: Text, extra_width: u8, is_bold: Bool) {
   (font, width) = (Font { size: 12, is_bold }, 20 + Int(extra_width))
   expect font.width(font.fit(text, width)) <= width
