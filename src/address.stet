@@ -32,7 +32,8 @@ pub fn Address.of(whole_url: Str) -> Address? {
   parts = try Url.raw_parts(whole_url)
   if (try parts.scheme).lower_ascii() is not "http" | "https" { return none }
 
-  var host: Text = (try parts.host).lower_ascii().trim_prefix("www.")
+  var host: Text = (try parts.host).lower_ascii()
+  while host.starts_with("www.") { host = host.trim_prefix("www.") }
   if host == unnamed_host { host = "" }
   if parts.port is some(port) and port != 80 and port != 443 { host.add(":{port}") }
 

@@ -1,3 +1,6 @@
+import random
+import ./grown { Spurts, grown_list }
+
 fn site_of(text: Str, home: Str? = none) -> Site { Site.of(listing.parse(text), home) }
 
 test "links keep their order and repeats, and only lead to other listed pages" {
@@ -28,4 +31,49 @@ test "a list that names no site is refused" {
   expect site_of("") fails InvalidSite.no_pages
   expect site_of("/\nabout") fails InvalidSite.bad_address(line: 2, address: "about")
   expect site_of("/", home: "/a") fails InvalidSite.unknown_home("/a")
+}
+
+fn one_of(edit rng: random.Rng, choices: [Str]) -> Text {
+  rng.choice(choices) else panic("there's a choice")
+}
+
+// Writes an address in one of the ways that NOTES.md calls the same page.
+fn respelled(edit rng: random.Rng, address: Str) -> Text {
+  (path, query) = address.cut('?')
+  origin = one_of(edit rng, [
+    "", "http://example.com:80", "HTTPS://WWW.Example.com", "https://example.com:443",
+  ])
+  steps = path.trim_suffix("/").replace("p", one_of(edit rng, ["p", "%70"]))
+  ending =
+    one_of(edit rng, [if steps.is_empty() { "/" } else { "" }, "/", "/index.html", "/index.php"])
+  var pairs = (query else "").split('&').map(pair => "{pair}")
+  pairs.push(one_of(edit rng, ["", "utm_source=x", "gclid=1"]))
+  rng.shuffle(edit pairs)
+  "{origin}{steps}{ending}?{pairs.join("&")}{one_of(edit rng, ["", "#top"])}"
+}
+
+// The proofs start from a Site, so they can't see a page that's read twice or a link that's lost.
+test "however its addresses are spelled, a list gives each page once, with its own links" (
+  seed: u32,
+  spurts: Spurts,
+) {
+  list = grown_list(seed, spurts)
+  var rng = random.new(seed), text = ""
+  for entry in list + list.first_items(3) {
+    text.add("{respelled(edit rng, entry.address)}\n  mailto:a@example.com")
+    for link in entry.links { text.add(" {respelled(edit rng, link)}") }
+    text.add("\n")
+  }
+
+  site = site_of("{text}https://example.com/")
+  expect site.pages.size == list.size and site.path(site.home) == "/" and site.unlisted == []
+  for page, entry in list {
+    expect site.path(page) == entry.address
+    expect site.pages[page].links.map(to => site.path(to))
+      == entry.links.filter(link => link != entry.address)
+  }
+}
+
+test "a page that's listed by its path is on the first host, whatever that's called" {
+  expect site_of("https://www.www.example/\n  /a\n/a").pages[0].links == [1]
 }
