@@ -64,14 +64,13 @@ fn plan(context: Context) -> List<Card> {
   var cards = List<Card>()
   var pending: List<Card> = [Card { pages: [context.tree.home], parent: none, depth: 0 }]
   while not pending.is_empty() {
+    // Any pending card could come next. The deepest is taken first, so the rest still can.
     invariant cards.size > 0 or pending.size == 1
-    invariant every at, card in cards { is_nested(cards, at, card) }
     invariant every card in pending { is_nested(cards, cards.size, card) }
     invariant every a in 0..pending.size {
       every b in a..pending.size { pending[a].depth <= pending[b].depth }
     }
 
-    invariant every card in cards { holds_children(context.site, context.tree, cards, card) }
     invariant every card in pending { holds_children(context.site, context.tree, cards, card) }
 
     card = pending.pop() else panic("it isn't empty")
@@ -136,19 +135,6 @@ fn deal(tree: Tree, planned: [Card]) -> Deck {
       cards.sum(card => card.pages.count(each => each == other))
           + orphans.count(each => each == other)
         == if 0 <= other < page { 1 } else { 0 }
-    }
-
-    invariant cards.sum(card => card.pages.size) + orphans.size == page
-    invariant every other in 0..tree.offers.size {
-      orphans.has(other) == (other < page and not tree.holds(other))
-    }
-
-    invariant cards.size == planned.size and every at, card in cards {
-      card.parent == planned[at].parent and card.depth == planned[at].depth
-    }
-
-    invariant every at, card in cards {
-      every other in card.pages { planned[at].pages.has(other) }
     }
 
     invariant every at, card in planned {

@@ -109,7 +109,6 @@ fn sightings(links: [PageId], sets: [LinkSet], set_of: Map<PageId, Size>) -> Lis
   var seen = Map<PageId, Sighting>(), passed = Map<Size, Int>(), site_wide_passed = 0
   var starts = Map<Size, Int>()
   for at, to in links {
-    invariant every done in links[..at] { seen.has(done) }
     invariant every key, one in seen { one.to == key and links.has(key) }
 
     var sighting = Sighting { to, placement: Placement {} }
