@@ -9,6 +9,8 @@
 - SPEC.md stacks siblings. Two more cases are stacked here, since a shop or a blog would otherwise
   take hundreds of cards: the children of one stack's pages, and numbered pages (`/page/2`,
   `?page=2`, `?paged=2`) that lead one to the next. The outline names each one's real parent.
+- A page with no footer may end with a link to one of the footer's pages. It's taken for a small
+  footer, as on a checkout page, and not for another way in. Is that the better guess?
 
 ## Rules that must always hold
 1. Every page is counted exactly once: as a card, within a stack or among the orphans.
@@ -63,6 +65,6 @@ Stacks
 The picture
 - Each child of the home page that has children or is in the main menu gets a column. The rest share
   two: one for the home page's content, and one for its footer. Columns wrap after seven.
-- Cards more than six levels deep stop indenting, and name their parents.
+- Cards more than six levels deep stop indenting, and name their parents by the end of the address.
 - A control character in a title or an address is drawn as �, and a change of direction is left out.
 - It lists the first eight menus and footers. The outline has them all.

@@ -49,11 +49,35 @@ Proved, for any pages and links once they've been read:
 - Every page is counted exactly once: as a card, within a stack or among the orphans.
 - Every page but the home page and the orphans has a parent that really links to it, and following
   parents always leads to the home page.
+- Each card is filed below the card that holds the parents of all its pages, one level deeper, and
+  no card of another branch comes between them. The one exception is a numbered page, which may
+  share a stack with its parent if both are pages of one list.
 - A page is an orphan only if no chain of links reaches it from the home page.
 - A page that can be reached without a footer link never hangs from one. If a page does hang from
   one, every other link to it is in a footer, on an orphan or on a page below it.
 
-The last point is about the links that were found to be in footers. Finding them is a heuristic, and
-is only tested. So are reading the list, matching addresses, which parent is the most plausible,
-which pages stack, and that the picture and the outline show what was worked out, with titles and
-addresses escaped. A shop of 100,000 pages and 6 million links takes about 6 seconds.
+Where the proofs stop:
+- They start once the list is read and its addresses are matched, and end before anything is drawn.
+- The footer rule is about the links that were found to be in footers. Finding them is a heuristic.
+- Telling which list a numbered page belongs to is only tested.
+- They cover runs that finish. That the plan for the cards has each reachable page on just one of
+  them is checked on every run, which would stop rather than give a wrong map.
+
+Only tested, mostly on generated sites:
+- Every spelling of an address gives one page, with the links that the list has for it.
+- A planted menu and footer are found, and a link to a footer's page from a page's text is seen as
+  another way in.
+- Pages that share a stack link alike or continue a list, as a separate plain model judges it.
+- Read back from the SVG, each card has one line, from its parent's card. More than six levels down
+  it names its parent, and has a line only if that's just above it. Each card and orphan shows its
+  own title and address, and the heading's sum counts what's drawn. The outline reads back too.
+- Hostile text in the host, a title or an address changes no markup and is cut to fit, and the
+  picture parses as XML. Widths are estimated from Arial, so unusually wide letters can overflow.
+- Which parent is the most plausible is tested on examples, and on one large shop.
+
+Two cases are known to mislead the search for footers. A mention that's the last link of its page's
+text can pass for a footer link, if the list leaves out repeats or the page has no footer. And if
+most pages have a link of their own above the menu, such as a language switch, and the site has few
+links in its text, the menu can pass for a footer.
+
+A shop of 100,000 pages and 6 million links takes about 6 seconds.
