@@ -29,6 +29,15 @@ expect_text map.svg '1 orphan page'
 expect_exit 2 "$PROGRAM" in -o in
 expect_text err 'would replace the list'
 
+# The list is just as safe when the shell opens it, under any of its names.
+ln -s in link
+for name in in link; do
+  expect_exit 2 "$PROGRAM" -o "$name" < in
+  expect_text err 'would replace the list'
+  expect_text in /b
+done
+expect_exit 0 "$PROGRAM" -o map.svg < in
+
 expect_exit 2 "$PROGRAM" missing
 expect_text err 'no such file or folder'
 
