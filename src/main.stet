@@ -26,11 +26,24 @@ Options is cli.Cli {
 
 type OutputIsInput {}
 
-fn run(options: Options) {
-  (list, out) = (options.file?.path(), options.out?.path())
-  if list is some(from) and out is some(to) and io.is_same_file(from, to) { fail OutputIsInput {} }
+// Fails if saving to `out` would replace the list, whether it's named or the shell has opened it.
+fn read_list(list: Path?, out: Path?) -> List<u8> {
+  if list is some(from) {
+    if out is some(to) and io.is_same_file(from, to) { fail OutputIsInput {} }
+    return io.reader(from).read_all()
+  }
 
-  input = io.reader_or_stdin(list).read_all()
+  file = io.open_stdin() else return io.read_stdin()
+  if out is some(to) and io.stat(to) is some(saved) and saved.is_same_file(file.stat()) {
+    fail OutputIsInput {}
+  }
+
+  file.read_all()
+}
+
+fn run(options: Options) {
+  out = options.out?.path()
+  input = read_list(options.file?.path(), out)
   map = SiteMap.of(Site.of(listing.parse(input), options.home), options.min_stack)
   output = match options.format {
     :svg => picture.draw(map)
