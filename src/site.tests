@@ -77,3 +77,8 @@ test "however its addresses are spelled, a list gives each page once, with its o
 test "a page that's listed by its path is on the first host, whatever that's called" {
   expect site_of("https://www.www.example/\n  /a\n/a").pages[0].links == [1]
 }
+
+test "a page that a CSV has twice doesn't get its links twice" {
+  site = site_of("page,link\n/,/a\n/,/terms\n/a,/\n/terms,/\n/,/a\n/,/terms\n")
+  expect site.pages[0].links == [1, 2]
+}
