@@ -82,3 +82,38 @@ test "a page that a CSV has twice doesn't get its links twice" {
   site = site_of("page,link\n/,/a\n/,/terms\n/a,/\n/terms,/\n/,/a\n/,/terms\n")
   expect site.pages[0].links == [1, 2]
 }
+
+fn csv_rows(entries: [Listing]) -> Text {
+  entries
+    .flat_map(entry => {
+      links: List<Text> = if entry.links.is_empty() { [""] } else { entry.links }
+      links.map(link => "{entry.address},{link},{entry.title}\n")
+    })
+    .join("")
+}
+
+test "a CSV gives its site, though pages are split up or crawled again" (
+  seed: u32,
+  spurts: Spurts,
+) {
+  list = grown_list(seed, spurts)
+  if list.size < 3 { return }
+
+  // The rest of each page's rows come later, as if the content had been exported separately.
+  var rng = random.new(seed), starts = List<Listing>(), rests = List<Listing>()
+  for entry in list {
+    cut = if rng.chance(0.3) { 1 + rng.below(entry.links.size + 1) } else { entry.links.size }
+    start = entry.links.first_items(cut)
+    rest = entry.links[start.size..]
+
+    // Rows that begin as their page did are the sign of another crawl.
+    is_whole = rest.is_empty() or rest[0] == start[0]
+    starts.push(Listing { ..entry, links: if is_whole { entry.links[..] } else { start } })
+    if not is_whole { rests.push(Listing { ..entry, links: rest }) }
+  }
+
+  (first, again) = (list.first_items(1), list[1..].filter(entry => entry.links.size > 1))
+  text: Text = "page,link,title\n{csv_rows(starts)}{csv_rows(rests)}"
+  expect site_of(text) == Site.of(list)
+  expect site_of("{text}{first[0].address},,\n{csv_rows(again)}") == Site.of(list)
+}
