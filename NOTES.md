@@ -27,6 +27,8 @@ Pages
 - Addresses are one page if they differ only in http or https, `www.`, the host's case, a default
   port, a trailing slash, `index.html`, `.htm` or `.php`, a `#` part, percent escapes, the order of
   the query, or tracking parameters. A page that's listed twice has the links of both entries.
+- In a CSV, a page is listed twice if its rows start again, after another page's, with its first two
+  links.
 - Only listed pages are counted. Links to anything else are left out of the map.
 - A page with no title is named from the end of its address.
 

@@ -63,18 +63,41 @@ fn parse_csv(text: Str) -> List<Listing> {
   link_column = find_column(names, link_columns) else fail InvalidList.unknown_format
   title_column = find_column(names, ["title"])
 
-  var listings = Map<Text, Listing>()
+  var runs = List<Listing>()
   while rows.next() {
     if rows.row.all(cell => cell.is_blank()) { continue }
     (page, link) = (rows.row[page_column].trim(), rows.row[link_column].trim())
-    edit entry = listings.get_or_insert(page, Listing { line: rows.line, address: page })
+    if runs.last()?.address != page { runs.push(Listing { line: rows.line, address: page }) }
+    edit entry = runs[runs.size - 1]
     if not link.is_empty() { entry.links.push(link) }
     if entry.title.is_empty() and title_column is some(column) {
       entry.title = rows.row[column].words().list().join(" ")
     }
   }
 
-  listings.values()
+  joined(runs)
+}
+
+// Joins each page's runs of rows. One that begins as its page did is the page listed again, as when
+// two crawls overlap.
+fn joined(take runs: List<Listing>) -> List<Listing> {
+  var listings = List<Listing>(), latest = Map<Text, Size>()
+  for run in take runs {
+    if latest.get(run.address) is some(at) and not run.repeats_start_of(listings[at]) {
+      listings[at].links.append(run.links)
+      if listings[at].title.is_empty() { listings[at].title = run.title }
+    } else {
+      latest[run.address] = listings.size
+      listings.push(run)
+    }
+  }
+
+  listings
+}
+
+// One link alone shows nothing, since a logo and a menu often both lead to the home page.
+fn Listing.repeats_start_of(self, earlier: Listing) -> Bool {
+  @links.size >= 2 and @links.first_items(2) == earlier.links.first_items(2)
 }
 
 fn find_column(names: [Text], wanted: [Text]) -> Size? {
