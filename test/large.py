@@ -76,5 +76,18 @@ def check_chain(length):
     check_picture(links)
 
 
+def check_layout(text, page_count):
+    """A list of this size takes a second or two, or minutes if its pages are read over and over."""
+    command = [os.environ["PROGRAM"], "--format", "text"]
+    done = subprocess.run(command, input=text, text=True, capture_output=True, check=True, timeout=40)
+    assert done.stdout.startswith(f"{page_count + 1:,} pages = 1 card + {page_count:,} in 1 stack")
+
+
+def check_layouts(page_count):
+    pages = [f"/p{n}" for n in range(page_count)]
+    check_layout("".join(f"/\n  {page}\n{page}\n" for page in pages), page_count)
+
+
 check_shop(category_count=1000)
 check_chain(length=50_000)
+check_layouts(page_count=150_000)
