@@ -84,8 +84,16 @@ def check_layout(text, page_count):
 
 
 def check_layouts(page_count):
-    pages = [f"/p{n}" for n in range(page_count)]
-    check_layout("".join(f"/\n  {page}\n{page}\n" for page in pages), page_count)
+    """One page links to all the others, in each way that a list can say so."""
+    for start, entry, end in [
+        ("/\n", "  /p{n}\n", "/p{n}\n"),
+        ("", "/\n  /p{n}\n/p{n}\n", ""),
+        ("page,link\n", "/,/p{n}\n", "/p{n},\n"),
+        ("page,link\n", "/,/p{n}\n/p{n},\n", ""),
+        ("page,link\n", "/?utm_id={n},/p{n}\n", "/p{n},\n"),
+    ]:
+        lines = [part.format(n=n) for part in (entry, end) for n in range(page_count)]
+        check_layout(start + "".join(lines), page_count)
 
 
 check_shop(category_count=1000)
