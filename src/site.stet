@@ -39,16 +39,21 @@ pub fn Site.of(listings: [Listing], chosen_home: Str? = none) -> Site {
 
   hosts = Set.of(pages.map(page => page.address.host))
   var unlisted = Set<Address>()
-  for entry in located {
+  for page, entries in located.group_by(entry => entry.page) {
     // When a page is listed twice, its footer mustn't seem to be on it twice.
-    known = Set.of(pages[entry.page].links)
-    for link in entry.links {
-      target = address.follow(entry.url, link) else continue
-      if ids.get(target) is some(to) {
-        if to != entry.page and not known.has(to) { pages[entry.page].links.push(to) }
-      } else if hosts.has(target.host) {
-        unlisted.add(target)
+    var known = Set<PageId>()
+    for entry in entries {
+      earlier_count = pages[page].links.size
+      for link in entry.links {
+        target = address.follow(entry.url, link) else continue
+        if ids.get(target) is some(to) {
+          if to != page and not known.has(to) { pages[page].links.push(to) }
+        } else if hosts.has(target.host) {
+          unlisted.add(target)
+        }
       }
+
+      known.extend(pages[page].links[earlier_count..])
     }
   }
 
