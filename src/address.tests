@@ -67,3 +67,9 @@ test list_of {
   "/node/2"             => none
   "/?page=about"        => none
 }
+
+test "escapes neither split a page nor merge two" {
+  expect at("/caf%e9") == at("/caf%E9")
+  expect at("/50%-café") == at("/50%-caf%C3%A9")
+  expect at("/s?a=1%26b=2") != at("/s?a=1&b=2")
+}
