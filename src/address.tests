@@ -1,3 +1,5 @@
+import random
+
 fn followed(link: Str) -> Text? {
   (try follow("https://example.com/blog/first", link)).text("example.com")
 }
@@ -72,4 +74,41 @@ test "escapes neither split a page nor merge two" {
   expect at("/caf%e9") == at("/caf%E9")
   expect at("/50%-café") == at("/50%-caf%C3%A9")
   expect at("/s?a=1%26b=2") != at("/s?a=1&b=2")
+}
+
+// What a name is made of, each with the ways in which a link may write it.
+table Letter | spellings: Str {
+  digit      | "9 %39"
+  hex_letter | "E %45"
+  percent    | "%25"
+  stray      | "%- %25- %25%2d"
+  ampersand  | "%26"
+  accented   | "é %C3%A9 %c3%a9"
+  latin_1    | "%E9 %e9"
+}
+
+fn spelled(edit rng: random.Rng, name: [Letter]) -> Text {
+  var text = "x"
+  for letter in name {
+    text.add(rng.choice(letter.spellings.words().list()) else panic("it has a spelling"))
+  }
+
+  text
+}
+
+test "addresses are equal just if their escapes stand for the same bytes" (
+  name: List<Letter>,
+  seed: u32,
+) {
+  var rng = random.new(seed)
+  for start in ["/", "/s?q="] {
+    (one, other) = (spelled(edit rng, name), spelled(edit rng, name))
+    expect at("{start}{one}") == at("{start}{other}")
+
+    // Escaping a second time makes another name, and so does parting a query at its &.
+    expect at("{start}{one}%E9") != at("{start}{other}%25E9")
+    expect at("{start}{one}%41") != at("{start}{other}%2541")
+  }
+
+  expect at("/s?a={spelled(edit rng, name)}%26b") != at("/s?a={spelled(edit rng, name)}&b")
 }
