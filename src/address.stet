@@ -41,11 +41,48 @@ pub fn Address.of(whole_url: Str) -> Address? {
   if segments.last() is some(name) and index_names.has(name) { _ = segments.pop() }
 
   pairs = (parts.query else "").split('&').filter(pair => not pair.is_empty())
-  Address { host, segments, query: pairs.filter(names_content).map(decoded).sorted().join("&") }
+  query = pairs.filter(names_content).map(decoded_pair).sorted().join("&")
+  Address { host, segments, query }
 }
 
-// Browsers accept a stray %, so text that can't be decoded stands for itself.
-fn decoded(text: Str) -> Text { text.percent_decode() else text }
+// Decodes all but the escapes that are needed to tell texts apart: those of bytes that aren't
+// UTF-8, and of a % that would itself pass for an escape.
+fn decoded(text: Str) -> Text {
+  if not text.has('%') { return text }
+
+  bytes = unescaped(text)
+  var shown = "", at = 0
+  while at < bytes.size {
+    if bytes.decode_char(at) is some((c, size)) and escape_at(bytes, at) is none {
+      shown.push_char(c)
+      at += size
+    } else {
+      shown.add(bytes[at..at + 1].percent_encode())
+      at += 1
+    }
+  }
+
+  shown
+}
+
+// Browsers accept a stray %, so that stands for itself.
+fn unescaped(text: [u8]) -> List<u8> {
+  var bytes = List<u8>(), at = 0
+  while at < text.size {
+    escaped = escape_at(text, at)
+    bytes.push(escaped else text[at])
+    at += if escaped is none { 1 } else { 3 }
+  }
+
+  bytes
+}
+
+fn escape_at(text: [u8], at: Int) -> u8? {
+  if text[at] != '%' { return none }
+  (try (try text.slice(at, at + 3)).percent_decode()).first()
+}
+
+fn decoded_pair(query_pair: Str) -> Text { decoded(query_pair).replace("&", "%26") }
 
 fn names_content(query_pair: Str) -> Bool {
   (name, _) = query_pair.cut('=')
