@@ -91,3 +91,8 @@ test "a page doesn't list what's only in its footer" {
   site = framed_site("/ /s", "/legal", "/\n/s: /a /b /c\n/a\n/b\n/c\n/legal")
   expect parent_of(site, "/legal") == "/"
 }
+
+test "a page above the chosen home page doesn't take its sections" {
+  site = framed_site("/ /en/a /en/b", "", "/\n/en\n/en/a\n/en/b")
+  expect parent_of(Site { ..site, home: page_at(site, "/en") }, "/en/a") == "/en"
+}
