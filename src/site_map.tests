@@ -1,3 +1,4 @@
+import ./designed { Brief, Designed }
 import ./grown { Spurts, grown_list, grown_site, site_from }
 import ./planted { Plan, Planted }
 import ./samples { Feature, page_count, site_of, site_with }
@@ -97,5 +98,15 @@ test "a footer's page hangs from the footer only if no page's text links to it" 
     is_mentioned = truth.mentions.any(pair => pair.1 == page)
     expect tree.is_footer_only(page) == (truth.footer.has(page) and not is_mentioned)
     if is_mentioned { expect truth.mentions.has((tree.parent(page), page)) }
+  }
+}
+
+test "a site that was built from a design gets that design's parents" (brief: Brief) {
+  Designed { site, parents } = Designed.of(brief)
+  tree = SiteMap.of(site).tree
+  for page in 0..site.pages.size {
+    if page == site.home { continue }
+    path = site.path(page)
+    expect "{path} under {site.path(tree.parent(page))}" == "{path} under {parents[path]}"
   }
 }

@@ -1,0 +1,74 @@
+// Sites that were linked up from a design, so that a test knows each page's real parent.
+import random
+import ./listing { Listing }
+import ./site { Site }
+
+pub data Brief {
+  seed: u32,
+  has_breadcrumbs: Bool,  // Each page links to those above it.
+  has_own_home: Bool,     // The home page is /en, and the root is a copy of it.
+}
+
+// `parents` has every page but the home page, by its address.
+pub data Designed { site: Site, parents: Map<Text, Text> }
+
+// `texts` has each page's own links.
+type Draft {
+  brief: Brief,
+  rng: random.Rng,
+  home: Text,
+  menu: List<Text> = ["/"],
+  footer: List<Text> = [],
+  texts: Map<Text, List<Text>> = Map(),
+  parents: Map<Text, Text> = Map(),
+}
+
+pub fn Designed.of(brief: Brief) -> Designed {
+  home: Text = if brief.has_own_home { "/en" } else { "/" }
+  var draft = Draft { brief, rng: random.new(brief.seed), home }
+  draft.texts[home] = []
+  for _ in 0..draft.rng.between(2, 4) { draft.menu.push(draft.add_section()) }
+  draft.footer.push(draft.add_page(home, draft.address_in(home)))
+  if brief.has_own_home {
+    draft.texts["/"] = draft.texts[home]
+    draft.parents["/"] = home
+  }
+
+  site = Site.of(draft.listings(), home) catch _ { panic("a valid site") }
+  Designed { site, parents: draft.parents }
+}
+
+fn Draft.address_in(self, folder: Str) -> Text { "{folder.trim_suffix("/")}/p{@texts.size}" }
+
+// The home page's children are left for its menu or its footer to link to.
+fn Draft.add_page(edit self, parent: Str, take page: Text) -> Text {
+  var trail = List<Text>(), above: Text = parent
+  while @brief.has_breadcrumbs and above != @home {
+    trail.insert(0, above)
+    above = @parents[above]
+  }
+
+  @texts[page] = trail
+  @parents[page] = parent
+  if parent != @home { @texts[parent].push(page) }
+  page
+}
+
+// Adds pages whose addresses follow their parents', and returns the top one.
+fn Draft.add_section(edit self) -> Text {
+  var pages: List<Text> = [@add_page(@home, @address_in(@home))]
+  for _ in 0..@rng.between(1, 6) {
+    parent = @rng.choice(pages) else panic("there's a top page")
+    pages.push(@add_page(parent, @address_in(parent)))
+  }
+
+  pages[0]
+}
+
+// Neither the list nor the footer is in any useful order.
+fn Draft.listings(edit self) -> List<Listing> {
+  var pages = @texts.keys()
+  @rng.shuffle(edit pages)
+  @rng.shuffle(edit @footer)
+  pages.map(page => Listing { line: 1, address: page, links: @menu + @texts[page] + @footer })
+}
