@@ -48,7 +48,7 @@ Menus and footers
 Parents
 - From best to worst: the nearest address above the page; the home page's main menu; a page that
   lists its folder and that it links back to; one that just lists its folder; any other link; a link
-  from a lower address or from a page called `sitemap`; a footer link.
+  from a lower address, from above the home page or from a page called `sitemap`; a footer link.
 - Among equals, the parent is the one fewest clicks from the home page, then one in the main menu,
   then one that links from its content.
 

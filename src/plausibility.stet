@@ -15,7 +15,7 @@ type Reason =
   | listed_and_links_back  // a category to a product whose breadcrumb names it
   | listed                 // a category to one of its products
   | mentioned              // any other link
-  | incidental             // a link up the addresses, or from a page that indexes the whole site
+  | incidental             // a link up the addresses, from above the home page or from a site index
 
 // What's known about the whole site before any one link is judged.
 data Evidence {
@@ -139,6 +139,7 @@ fn Evidence.reason(self, from: PageId, link: Link, listed: Int) -> Reason {
   }
 
   (source, target) = (@site.pages[from].address, @site.pages[link.to].address)
+  if source.is_above(@site.pages[@site.home].address) { return :incidental }
   if source.is_above(target) { return :address_above }
   if target.is_above(source) or is_site_index(source) { return :incidental }
   if link.kind == :footer or not @is_listing(from, link.to, listed) { return :mentioned }
