@@ -96,3 +96,8 @@ test "a page above the chosen home page doesn't take its sections" {
   site = framed_site("/ /en/a /en/b", "", "/\n/en\n/en/a\n/en/b")
   expect parent_of(Site { ..site, home: page_at(site, "/en") }, "/en/a") == "/en"
 }
+
+test "a section in the footer stays above its pages, whichever is listed first" {
+  site = framed_site("/ /a", "/help /help/faq", "/\n/a: /b\n/b\n/help/faq: /help\n/help: /help/faq")
+  expect parent_of(site, "/help") == "/" and parent_of(site, "/help/faq") == "/help"
+}
