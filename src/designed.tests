@@ -5,8 +5,9 @@ import ./site { Site }
 
 pub data Brief {
   seed: u32,
-  has_breadcrumbs: Bool,  // Each page links to those above it.
-  has_own_home: Bool,     // The home page is /en, and the root is a copy of it.
+  has_breadcrumbs: Bool,     // Each page links to those above it.
+  has_own_home: Bool,        // The home page is /en, and the root is a copy of it.
+  has_footer_section: Bool,  // Only the footer leads to one section, and it names several pages.
 }
 
 // `parents` has every page but the home page, by its address.
@@ -27,7 +28,12 @@ pub fn Designed.of(brief: Brief) -> Designed {
   home: Text = if brief.has_own_home { "/en" } else { "/" }
   var draft = Draft { brief, rng: random.new(brief.seed), home }
   draft.texts[home] = []
-  for _ in 0..draft.rng.between(2, 4) { draft.menu.push(draft.add_section()) }
+  for _ in 0..draft.rng.between(2, 4) { draft.menu.push(draft.add_section()[0]) }
+  if brief.has_footer_section {
+    pages = draft.add_section()
+    draft.footer = pages[..1] + draft.rng.sample(pages[1..], draft.rng.below(pages.size))
+  }
+
   draft.footer.push(draft.add_page(home, draft.address_in(home)))
   if brief.has_own_home {
     draft.texts["/"] = draft.texts[home]
@@ -54,15 +60,15 @@ fn Draft.add_page(edit self, parent: Str, take page: Text) -> Text {
   page
 }
 
-// Adds pages whose addresses follow their parents', and returns the top one.
-fn Draft.add_section(edit self) -> Text {
+// Adds pages whose addresses follow their parents', and returns them with the top one first.
+fn Draft.add_section(edit self) -> List<Text> {
   var pages: List<Text> = [@add_page(@home, @address_in(@home))]
   for _ in 0..@rng.between(1, 6) {
     parent = @rng.choice(pages) else panic("there's a top page")
     pages.push(@add_page(parent, @address_in(parent)))
   }
 
-  pages[0]
+  pages
 }
 
 // Neither the list nor the footer is in any useful order.
