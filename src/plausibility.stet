@@ -40,6 +40,9 @@ data Score {
 
 Score is Ordered
 
+// How a link compares with the others to the same page.
+data Standing { rank: Int = 0, is_last_resort: Bool = false }
+
 // Returns each page's links in their order, ranked among the other links to the same target.
 pub fn offers(site: Site, navigation: Navigation) -> List<List<Offer>> {
   claim result.size == navigation.links.size
@@ -52,11 +55,12 @@ pub fn offers(site: Site, navigation: Navigation) -> List<List<Offer>> {
   ranked = ranks(site, navigation)
   List.filled_by(navigation.links.size, from => List.filled_by(navigation.links[from].size, at => {
     link = navigation.links[from][at]
-    Offer { to: link.to, is_footer: link.kind == :footer, rank: ranked[from][at] }
+    Standing { rank, is_last_resort } = ranked[from][at]
+    Offer { to: link.to, is_footer: link.kind == :footer, rank, is_last_resort }
   }))
 }
 
-fn ranks(site: Site, navigation: Navigation) -> List<List<Int>> {
+fn ranks(site: Site, navigation: Navigation) -> List<List<Standing>> {
   evidence = Evidence.of(site, navigation)
   var rivals = List.filled(site.pages.size, List<(Score, PageId, Size)>())
   for from, links in navigation.links {
@@ -71,9 +75,11 @@ fn ranks(site: Site, navigation: Navigation) -> List<List<Int>> {
     }
   }
 
-  var ranked = navigation.links.map(links => List.filled(links.size, 0))
+  var ranked = navigation.links.map(links => List.filled(links.size, Standing {}))
   for links in rivals {
-    for rank, (_, from, at) in links.sorted() { ranked[from][at] = rank }
+    for rank, (score, from, at) in links.sorted() {
+      ranked[from][at] = Standing { rank, is_last_resort: score.reason == Int(Reason.incidental) }
+    }
   }
 
   ranked

@@ -3,8 +3,9 @@ import ./site { PageId }
 
 part proofs/tree
 
-// A link that could make its page the parent of `to`. A lower rank is more plausible.
-pub data Offer { to: PageId, is_footer: Bool, rank: Int }
+// A link that could make its page the parent of `to`. A lower rank is more plausible. A last
+// resort, such as a breadcrumb, is a link that more likely leads up the site than down it.
+pub data Offer { to: PageId, is_footer: Bool, rank: Int, is_last_resort: Bool = false }
 
 pub data ParentLink { from: PageId, offer: Offer }
 
@@ -136,8 +137,11 @@ pub fn Tree.of(take offers: List<List<Offer>>, home: PageId) -> Tree {
   }
 
   tree.spread(follows_footers: true)
+
+  // Of two pages that link to each other, the first to take the other stays its parent.
+  while tree.improve(takes_last_resorts: false) {}
   loop {
-    if not tree.improve() { return tree }
+    if not tree.improve(takes_last_resorts: true) { return tree }
   }
 }
 
@@ -234,14 +238,14 @@ fn Tree.attach(edit self, from: PageId, offer: Offer) {
 
 // Goes over every link once, and takes each that's better than its page's parent link. Returns
 // whether any page moved.
-fn Tree.improve(edit self) -> Bool {
+fn Tree.improve(edit self, takes_last_resorts: Bool) -> Bool {
   claim @offers == old @offers and @home == old @home
   claim every page in 0..@offers.size { @holds(page) == (old self).holds(page) }
   claim every page in 0..@offers.size {
     if @is_footer_only(page) { (old self).is_footer_only(page) }
   }
 
-  claim result or every from in 0..@offers.size {
+  claim result or not takes_last_resorts or every from in 0..@offers.size {
     every offer in @offers[from] { not @is_improvement(from, offer) }
   }
 
@@ -253,14 +257,16 @@ fn Tree.improve(edit self) -> Bool {
         if @is_footer_only(page) { (old self).is_footer_only(page) }
       }
 
-      invariant has_moved or every done in 0..from {
+      invariant has_moved or not takes_last_resorts or every done in 0..from {
         every offer in @offers[done] { not @is_improvement(done, offer) }
       }
 
-      invariant has_moved or every done in 0..at { not @is_improvement(from, @offers[from][done]) }
+      invariant has_moved
+        or not takes_last_resorts
+        or every done in 0..at { not @is_improvement(from, @offers[from][done]) }
 
       offer = @offers[from][at]
-      if @would_improve(from, offer) {
+      if (takes_last_resorts or not offer.is_last_resort) and @would_improve(from, offer) {
         @attach(from, offer)
         has_moved = true
       }

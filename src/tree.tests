@@ -1,12 +1,20 @@
 const page_count = 7
 
 type Page = Int where 0 <= it < page_count
-data Edge { from: Page, to: Page, is_footer: Bool = false, rank: u8 = 0 }
+
+data Edge {
+  from: Page,
+  to: Page,
+  is_footer: Bool = false,
+  rank: u8 = 0,
+  is_last_resort: Bool = false,
+}
 
 fn tree_of(edges: [Edge]) -> Tree {
   var offers = List.filled(page_count, List<Offer>())
   for edge in edges {
-    offers[edge.from].push(Offer { to: edge.to, is_footer: edge.is_footer, rank: edge.rank })
+    Edge { from, to, is_footer, rank, is_last_resort } = edge
+    offers[from].push(Offer { to, is_footer, rank, is_last_resort })
   }
 
   Tree.of(offers, 0)
