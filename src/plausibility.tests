@@ -101,3 +101,16 @@ test "a section in the footer stays above its pages, whichever is listed first" 
   site = framed_site("/ /a", "/help /help/faq", "/\n/a: /b\n/b\n/help/faq: /help\n/help: /help/faq")
   expect parent_of(site, "/help") == "/" and parent_of(site, "/help/faq") == "/help"
 }
+
+test "a category doesn't hang from its own product, though the home page features that" {
+  site = site_of("""
+    /: /p/1 /shop
+    /shop: /kitchen
+    /kitchen: /mugs
+    /mugs: /p/1 /p/2 /p/3
+    /p/1: /mugs
+    /p/2: /mugs
+    /p/3: /mugs
+    """)
+  expect parent_of(site, "/mugs") == "/kitchen" and parent_of(site, "/p/1") == "/mugs"
+}
