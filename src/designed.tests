@@ -5,9 +5,10 @@ import ./site { Site }
 
 pub data Brief {
   seed: u32,
-  has_breadcrumbs: Bool,     // Each page links to those above it.
-  has_own_home: Bool,        // The home page is /en, and the root is a copy of it.
+  has_breadcrumbs: Bool,  // Each page links to those above it.
+  has_own_home: Bool,  // The home page is /en, and the root is a copy of it.
   has_footer_section: Bool,  // Only the footer leads to one section, and it names several pages.
+  has_shop: Bool,  // Its addresses don't show its hierarchy, and the home page features products.
 }
 
 // `parents` has every page but the home page, by its address.
@@ -34,6 +35,7 @@ pub fn Designed.of(brief: Brief) -> Designed {
     draft.footer = pages[..1] + draft.rng.sample(pages[1..], draft.rng.below(pages.size))
   }
 
+  if brief.has_shop { draft.add_shop() }
   draft.footer.push(draft.add_page(home, draft.address_in(home)))
   if brief.has_own_home {
     draft.texts["/"] = draft.texts[home]
@@ -69,6 +71,26 @@ fn Draft.add_section(edit self) -> List<Text> {
   }
 
   pages
+}
+
+// Each product links back to its category, and may name others too.
+fn Draft.add_shop(edit self) {
+  var aisle = @add_page(@home, @address_in(@home))
+  @menu.push(aisle)
+  for _ in 0..@rng.below(3) { aisle = @add_page(aisle, @address_in("/aisles")) }
+
+  categories = List.filled_by(@rng.between(1, 4), _ => @add_page(aisle, @address_in("/ranges")))
+  for category in categories {
+    for _ in 0..@rng.between(5, 9) {
+      product = @add_page(category, @address_in("/products"))
+      if not @brief.has_breadcrumbs { @texts[product].push(category) }
+      if @rng.chance(0.15) {
+        @texts[product].append(categories.filter(other => other != category))
+      }
+
+      if @rng.chance(0.15) { @texts[@home].push(product) }
+    }
+  }
 }
 
 // Neither the list nor the footer is in any useful order.
