@@ -15,15 +15,17 @@ type Reason =
   | listed_and_links_back  // a category to a product whose breadcrumb names it
   | listed                 // a category to one of its products
   | mentioned              // any other link
-  | incidental             // a link up the addresses, from above the home page or from a site index
+  | incidental             // a link back up, from above the home page or from a site index
 
-// What's known about the whole site before any one link is judged.
+// What's known about the whole site before any one link is judged. `items` has each list and page
+// on it, with how many pages of that shelf the list has.
 data Evidence {
   site: read Site,
-  clicks: List<Int?>,
   content_links: Set<(PageId, PageId)>,
   shelves: List<Address>,
   main_menu: read Set<PageId>,
+  items: Map<(PageId, PageId), Int> = Map(),
+  clicks: List<Int?> = [],
 }
 
 // Lower scores are better, and their fields are compared in order. A tie goes to the page that's
@@ -64,11 +66,7 @@ fn ranks(site: Site, navigation: Navigation) -> List<List<Standing>> {
   evidence = Evidence.of(site, navigation)
   var rivals = List.filled(site.pages.size, List<(Score, PageId, Size)>())
   for from, links in navigation.links {
-    var listed = Map<Address, Int>()
-    for link in links {
-      if link.kind == :content { listed.increment(evidence.shelves[link.to]) }
-    }
-
+    listed = evidence.count_shelves(links)
     for at, link in links {
       score = evidence.score(from, link, listed.get(evidence.shelves[link.to]) else 0)
       rivals[link.to].push((score, from, at))
@@ -93,25 +91,71 @@ fn Evidence.of(site: Site, navigation: Navigation) -> Evidence {
     }
   }
 
-  Evidence {
+  var evidence = Evidence {
     site,
-    clicks: clicks_from_home(site),
     content_links,
     shelves: site.pages.map(page => page.address.shelf()),
     main_menu: navigation.main_menu,
   }
+
+  for from, links in navigation.links {
+    if not evidence.is_overview(from) { evidence.add_items(from, links) }
+  }
+
+  evidence.clicks = evidence.clicks_from_home()
+  evidence
 }
 
-fn clicks_from_home(site: Site) -> List<Int?> {
-  var clicks = List<Int?>.filled(site.pages.size, none), queue = Deque<(PageId, Int)>()
-  clicks[site.home] = 0
-  queue.push_back((site.home, 0))
-  while queue.pop_front() is some((from, count)) {
-    for to in site.pages[from].links {
-      if clicks[to] is none {
-        clicks[to] = count + 1
-        queue.push_back((to, count + 1))
-      }
+// Says whether a page may link to any other, wherever that belongs.
+fn Evidence.is_overview(self, page: PageId) -> Bool {
+  place = @site.pages[page].address
+  page == @site.home or place.is_above(@site.pages[@site.home].address) or is_site_index(place)
+}
+
+fn Evidence.is_folder_of(self, page: PageId, other: PageId) -> Bool {
+  @site.pages[page].address.is_above(@site.pages[other].address) and not @is_overview(page)
+}
+
+// Returns how many pages on each shelf a page's content links to.
+fn Evidence.count_shelves(self, links: [Link]) -> Map<Address, Int> {
+  var listed = Map<Address, Int>()
+  for link in links {
+    if link.kind == :content { listed.increment(@shelves[link.to]) }
+  }
+
+  listed
+}
+
+fn Evidence.add_items(edit self, list: PageId, links: [Link]) {
+  counts = @count_shelves(links)
+  for link in links {
+    if link.kind == :footer or @main_menu.has(link.to) { continue }
+    listed = counts.get(@shelves[link.to]) else 0
+    if @is_listing(list, link.to, listed) { @items[(list, link.to)] = listed }
+  }
+}
+
+// Says whether a link leads from a page back to its list. If each lists the other, as a product in
+// several categories does, the longer list is the real one.
+fn Evidence.is_link_back(self, from: PageId, to: PageId) -> Bool {
+  (@items.get((to, from)) else 0) > (@items.get((from, to)) else 0)
+}
+
+// A featured product is no nearer than its category. So a link that skips a page's list is a
+// shortcut, which is only taken when there's no other way on.
+fn Evidence.clicks_from_home(self) -> List<Int?> {
+  on_lists = Set.of(@items.keys().map(pair => pair.1))
+  var clicks = List<Int?>.filled(@site.pages.size, none)
+  var queue = Deque<(PageId, Int)>(), shortcuts = Deque<(PageId, Int)>()
+  queue.push_back((@site.home, 0))
+  while (queue.pop_front() else shortcuts.pop_front()) is some((from, count)) {
+    if clicks[from] is not none { continue }
+    clicks[from] = count
+    for to in @site.pages[from].links {
+      if clicks[to] is not none { continue }
+      is_shortcut = on_lists.has(to) and not @items.has((from, to)) and not @is_folder_of(from, to)
+      edit waiting = if is_shortcut { shortcuts } else { queue }
+      waiting.push_back((to, count + 1))
     }
   }
 
@@ -147,7 +191,10 @@ fn Evidence.reason(self, from: PageId, link: Link, listed: Int) -> Reason {
   (source, target) = (@site.pages[from].address, @site.pages[link.to].address)
   if source.is_above(@site.pages[@site.home].address) { return :incidental }
   if source.is_above(target) { return :address_above }
-  if target.is_above(source) or is_site_index(source) { return :incidental }
+  if target.is_above(source) or @is_link_back(from, link.to) or is_site_index(source) {
+    return :incidental
+  }
+
   if link.kind == :footer or not @is_listing(from, link.to, listed) { return :mentioned }
 
   if @content_links.has((link.to, from)) { :listed_and_links_back } else { :listed }
