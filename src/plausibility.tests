@@ -114,3 +114,9 @@ test "a category doesn't hang from its own product, though the home page feature
     """)
   expect parent_of(site, "/mugs") == "/kitchen" and parent_of(site, "/p/1") == "/mugs"
 }
+
+test "a tag that only its own posts lead to doesn't take them from their blog" {
+  pages =
+    "/: /blog\n/blog: /p/a /p/b /p/c\n/p/a: /tag\n/p/b: /tag\n/p/c: /tag\n/tag: /p/a /p/b /p/c"
+  expect parent_of(site_of(pages), "/p/b") == "/blog"
+}
