@@ -9,9 +9,10 @@ pub data Brief {
   has_own_home: Bool,  // The home page is /en, and the root is a copy of it.
   has_footer_section: Bool,  // Only the footer leads to one section, and it names several pages.
   has_shop: Bool,  // Its addresses don't show its hierarchy, and the home page features products.
+  has_blog: Bool,  // It has numbered pages, and tags that only its posts lead to.
 }
 
-// `parents` has every page but the home page, by its address.
+// `parents` has each page by its address, except the home page and tags, which any post may hold.
 pub data Designed { site: Site, parents: Map<Text, Text> }
 
 // `texts` has each page's own links.
@@ -36,6 +37,7 @@ pub fn Designed.of(brief: Brief) -> Designed {
   }
 
   if brief.has_shop { draft.add_shop() }
+  if brief.has_blog { draft.add_blog() }
   draft.footer.push(draft.add_page(home, draft.address_in(home)))
   if brief.has_own_home {
     draft.texts["/"] = draft.texts[home]
@@ -89,6 +91,27 @@ fn Draft.add_shop(edit self) {
       }
 
       if @rng.chance(0.15) { @texts[@home].push(product) }
+    }
+  }
+}
+
+fn Draft.add_blog(edit self) {
+  blog = @add_page(@home, @address_in(@home))
+  @menu.push(blog)
+
+  var posts = List<Text>(), page: Text = blog
+  for number in 1..=@rng.between(2, 5) {
+    if number > 1 { page = @add_page(page, "{blog}/page/{number}") }
+    for _ in 0..4 { posts.push(@add_page(page, @address_in("/2026/{number}"))) }
+  }
+
+  for _ in 0..@rng.between(1, 5) {
+    tag = @address_in("/tag")
+    for at, tagged in @rng.sample(posts, @rng.between(1, 8)).chunks(4).list() {
+      part: Text = if at == 0 { tag } else { "{tag}/page/{at + 1}" }
+      @texts[part] = tagged
+      if at > 0 { @texts[tag].push(part) }
+      for post in tagged { @texts[post].push(tag) }
     }
   }
 }

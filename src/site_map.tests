@@ -1,7 +1,7 @@
 import ./designed { Brief, Designed }
 import ./grown { Spurts, grown_list, grown_site, site_from }
 import ./planted { Plan, Planted }
-import ./samples { Feature, page_count, site_of, site_with }
+import ./samples { Feature, page_at, page_count, site_of, site_with }
 
 test "every page is on the map once, below a card that holds a page linking to it" (
   features: List<Feature>,
@@ -104,9 +104,7 @@ test "a footer's page hangs from the footer only if no page's text links to it" 
 test "a site that was built from a design gets that design's parents" (brief: Brief) {
   Designed { site, parents } = Designed.of(brief)
   tree = SiteMap.of(site).tree
-  for page in 0..site.pages.size {
-    if page == site.home { continue }
-    path = site.path(page)
-    expect "{path} under {site.path(tree.parent(page))}" == "{path} under {parents[path]}"
+  for path, parent in parents {
+    expect "{path} under {site.path(tree.parent(page_at(site, path)))}" == "{path} under {parent}"
   }
 }
