@@ -47,9 +47,10 @@ Menus and footers
 
 Parents
 - From best to worst: the nearest address above the page; the home page's main menu; a page that
-  lists its folder and that it links back to; one that just lists its folder; any other link; a link
-  from a lower address, from a page back to its list, from above the home page or from a page called
-  `sitemap`; a footer link.
+  lists its folder and that it links back to; one that just lists its folder; a list that only its
+  own pages lead to, such as a tag's; any other link; a link from a lower address, from a page back
+  to its list, from above the home page or from a page called `sitemap`; a footer link.
+- A list's numbered pages count as one list.
 - If two pages list each other, the one with the longer list is above.
 - Among equals, the parent is the one fewest clicks from the home page, then one in the main menu,
   then one that links from its content. A page on a list is counted by way of that list, if it can

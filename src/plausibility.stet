@@ -14,17 +14,19 @@ type Reason =
   | home_menu              // the home page's menu to one of its items
   | listed_and_links_back  // a category to a product whose breadcrumb names it
   | listed                 // a category to one of its products
+  | tagged                 // a tag to a post, if only its posts lead to it
   | mentioned              // any other link
   | incidental             // a link back up, from above the home page or from a site index
 
-// What's known about the whole site before any one link is judged. `items` has each list and page
-// on it, with how many pages of that shelf the list has.
+// What's known about the whole site before any one link is judged.
 data Evidence {
   site: read Site,
   content_links: Set<(PageId, PageId)>,
   shelves: List<Address>,
   main_menu: read Set<PageId>,
-  items: Map<(PageId, PageId), Int> = Map(),
+  first_pages: List<PageId>,                  // A list's numbered pages all go by its first.
+  items: Map<(PageId, PageId), Int> = Map(),  // A list and a page on it give the list's length.
+  lists_with_way_in: Set<PageId> = Set(),     // Some page that isn't on the list leads to it.
   clicks: List<Int?> = [],
 }
 
@@ -66,11 +68,7 @@ fn ranks(site: Site, navigation: Navigation) -> List<List<Standing>> {
   evidence = Evidence.of(site, navigation)
   var rivals = List.filled(site.pages.size, List<(Score, PageId, Size)>())
   for from, links in navigation.links {
-    listed = evidence.count_shelves(links)
-    for at, link in links {
-      score = evidence.score(from, link, listed.get(evidence.shelves[link.to]) else 0)
-      rivals[link.to].push((score, from, at))
-    }
+    for at, link in links { rivals[link.to].push((evidence.score(from, link), from, at)) }
   }
 
   var ranked = navigation.links.map(links => List.filled(links.size, Standing {}))
@@ -96,14 +94,27 @@ fn Evidence.of(site: Site, navigation: Navigation) -> Evidence {
     content_links,
     shelves: site.pages.map(page => page.address.shelf()),
     main_menu: navigation.main_menu,
+    first_pages: first_pages(site),
   }
 
-  for from, links in navigation.links {
-    if not evidence.is_overview(from) { evidence.add_items(from, links) }
+  var parts_by_list = Map<PageId, List<PageId>>()
+  for page, first in evidence.first_pages {
+    if not evidence.is_overview(page) { parts_by_list.get_or_insert(first, []).push(page) }
   }
+
+  for list, parts in parts_by_list { evidence.add_items(navigation, list, parts) }
 
   evidence.clicks = evidence.clicks_from_home()
+  evidence.lists_with_way_in = evidence.find_ways_in()
   evidence
+}
+
+fn first_pages(site: Site) -> List<PageId> {
+  ids = Map.of_pairs(List.filled_by(site.pages.size, page => (site.pages[page].address, page)))
+  List.filled_by(site.pages.size, page => {
+    list = site.pages[page].address.paged_list() else return page
+    ids.get(list) else page
+  })
 }
 
 // Says whether a page may link to any other, wherever that belongs.
@@ -116,29 +127,44 @@ fn Evidence.is_folder_of(self, page: PageId, other: PageId) -> Bool {
   @site.pages[page].address.is_above(@site.pages[other].address) and not @is_overview(page)
 }
 
-// Returns how many pages on each shelf a page's content links to.
-fn Evidence.count_shelves(self, links: [Link]) -> Map<Address, Int> {
-  var listed = Map<Address, Int>()
-  for link in links {
-    if link.kind == :content { listed.increment(@shelves[link.to]) }
-  }
+// `parts` are all of the list's pages. They're counted together, since the last may be short.
+fn Evidence.add_items(edit self, navigation: Navigation, list: PageId, parts: [PageId]) {
+  content = parts.flat_map(part => navigation.links[part].filter(link => link.kind == :content))
+  var counts = Map<Address, Int>()
+  for to in Set.of(content.map(link => link.to)) { counts.increment(@shelves[to]) }
 
-  listed
+  for part in parts {
+    for link in navigation.links[part] {
+      if link.kind == :footer or @main_menu.has(link.to) { continue }
+      listed = counts.get(@shelves[link.to]) else 0
+      if @is_listing(part, link.to, listed) { @items[(list, link.to)] = listed }
+    }
+  }
 }
 
-fn Evidence.add_items(edit self, list: PageId, links: [Link]) {
-  counts = @count_shelves(links)
-  for link in links {
-    if link.kind == :footer or @main_menu.has(link.to) { continue }
-    listed = counts.get(@shelves[link.to]) else 0
-    if @is_listing(list, link.to, listed) { @items[(list, link.to)] = listed }
-  }
+// Returns the length of the list on `from` that has `to`, or 0 if none has.
+fn Evidence.listed(self, from: PageId, to: PageId) -> Int {
+  if @is_overview(from) { 0 } else { @items.get((@first_pages[from], to)) else 0 }
 }
 
 // Says whether a link leads from a page back to its list. If each lists the other, as a product in
 // several categories does, the longer list is the real one.
 fn Evidence.is_link_back(self, from: PageId, to: PageId) -> Bool {
-  (@items.get((to, from)) else 0) > (@items.get((from, to)) else 0)
+  @listed(to, from) > @listed(from, to)
+}
+
+fn Evidence.find_ways_in(self) -> Set<PageId> {
+  var lists = Set.of([@site.home])
+  for from, page in @site.pages {
+    if @clicks[from] is none { continue }
+    for to in page.links {
+      list = @first_pages[to]
+      if lists.has(list) or @first_pages[from] == list { continue }
+      if @listed(to, from) == 0 or @is_folder_of(from, to) { lists.add(list) }
+    }
+  }
+
+  lists
 }
 
 // A featured product is no nearer than its category. So a link that skips a page's list is a
@@ -153,7 +179,7 @@ fn Evidence.clicks_from_home(self) -> List<Int?> {
     clicks[from] = count
     for to in @site.pages[from].links {
       if clicks[to] is not none { continue }
-      is_shortcut = on_lists.has(to) and not @items.has((from, to)) and not @is_folder_of(from, to)
+      is_shortcut = on_lists.has(to) and @listed(from, to) == 0 and not @is_folder_of(from, to)
       edit waiting = if is_shortcut { shortcuts } else { queue }
       waiting.push_back((to, count + 1))
     }
@@ -162,10 +188,9 @@ fn Evidence.clicks_from_home(self) -> List<Int?> {
   clicks
 }
 
-// `listed` is how many pages on the target's shelf the content of `from` links to.
-fn Evidence.score(self, from: PageId, link: Link, listed: Int) -> Score {
+fn Evidence.score(self, from: PageId, link: Link) -> Score {
   (source, target) = (@site.pages[from].address, @site.pages[link.to].address)
-  reason = @reason(from, link, listed)
+  reason = @reason(from, link)
   steps_above = if reason == :address_above { target.depth() - source.depth() } else { 0 }
 
   // An orphan is never a parent, so its place among the rivals doesn't matter.
@@ -177,11 +202,11 @@ fn Evidence.score(self, from: PageId, link: Link, listed: Int) -> Score {
     is_outside_main_menu: not @main_menu.has(from),
     is_navigation: link.kind != :content,
     steps_not_shared: 1 + target.depth() - source.shared_steps(target),
-    minus_listed: -listed,
+    minus_listed: -@listed(from, link.to),
   }
 }
 
-fn Evidence.reason(self, from: PageId, link: Link, listed: Int) -> Reason {
+fn Evidence.reason(self, from: PageId, link: Link) -> Reason {
   if from == @site.home {
     // On a site that has a main menu, any other menu on the home page is a sidebar.
     is_main = @main_menu.is_empty() or @main_menu.has(link.to)
@@ -195,11 +220,13 @@ fn Evidence.reason(self, from: PageId, link: Link, listed: Int) -> Reason {
     return :incidental
   }
 
-  if link.kind == :footer or not @is_listing(from, link.to, listed) { return :mentioned }
+  if link.kind == :footer or @listed(from, link.to) == 0 { return :mentioned }
+  if not @lists_with_way_in.has(@first_pages[from]) { return :tagged }
 
   if @content_links.has((link.to, from)) { :listed_and_links_back } else { :listed }
 }
 
+// `listed` is how many pages on the target's shelf the list's content links to.
 // Pages on one shelf often point to a few related ones, and any page may mention a few top-level
 // ones. Neither makes it their index, unless it's in the main menu.
 fn Evidence.is_listing(self, from: PageId, to: PageId, listed: Int) -> Bool {
