@@ -10,6 +10,7 @@ pub data Brief {
   has_footer_section: Bool,  // Only the footer leads to one section, and it names several pages.
   has_shop: Bool,  // Its addresses don't show its hierarchy, and the home page features products.
   has_blog: Bool,  // It has numbered pages, and tags that only its posts lead to.
+  has_listed_peers: Bool,  // A section lists pages whose addresses are beside its own.
 }
 
 // `parents` has each page by its address, except the home page and tags, which any post may hold.
@@ -38,6 +39,10 @@ pub fn Designed.of(brief: Brief) -> Designed {
 
   if brief.has_shop { draft.add_shop() }
   if brief.has_blog { draft.add_blog() }
+  if brief.has_listed_peers { draft.add_listed_peers() }
+
+  // A home page's text often repeats some of its menu.
+  draft.texts[home].append(draft.rng.sample(draft.menu, draft.rng.below(3)))
   draft.footer.push(draft.add_page(home, draft.address_in(home)))
   if brief.has_own_home {
     draft.texts["/"] = draft.texts[home]
@@ -114,6 +119,12 @@ fn Draft.add_blog(edit self) {
       for post in tagged { @texts[post].push(tag) }
     }
   }
+}
+
+fn Draft.add_listed_peers(edit self) {
+  section = @add_page(@home, @address_in(@home))
+  @menu.push(section)
+  for _ in 0..@rng.between(3, 6) { _ = @add_page(section, @address_in(@home)) }
 }
 
 // Neither the list nor the footer is in any useful order.

@@ -209,8 +209,8 @@ fn Evidence.score(self, from: PageId, link: Link) -> Score {
 fn Evidence.reason(self, from: PageId, link: Link) -> Reason {
   if from == @site.home {
     // On a site that has a main menu, any other menu on the home page is a sidebar.
-    is_main = @main_menu.is_empty() or @main_menu.has(link.to)
-    return if link.kind == :menu and is_main { :home_menu } else { :mentioned }
+    is_main = if @main_menu.is_empty() { link.kind == :menu } else { @main_menu.has(link.to) }
+    return if is_main { :home_menu } else { :mentioned }
   }
 
   (source, target) = (@site.pages[from].address, @site.pages[link.to].address)

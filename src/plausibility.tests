@@ -120,3 +120,8 @@ test "a tag that only its own posts lead to doesn't take them from their blog" {
     "/: /blog\n/blog: /p/a /p/b /p/c\n/p/a: /tag\n/p/b: /tag\n/p/c: /tag\n/tag: /p/a /p/b /p/c"
   expect parent_of(site_of(pages), "/p/b") == "/blog"
 }
+
+test "a page in the main menu stays at the top, though the home page's text links to it too" {
+  site = framed_site("/ /blog /about", "", "/: /about\n/blog: /a /b /c\n/about\n/a\n/b\n/c")
+  expect parent_of(site, "/about") == "/"
+}
