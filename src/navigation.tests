@@ -130,3 +130,12 @@ test "a planted footer is found, and is told from each link to it in a page's te
     }
   }
 }
+
+test "a footer's page is content on the products that mention it, though they're most of the site" {
+  products = List.filled_by(9, n => "/p{n}")
+  lines = products.map(product => "{product}: /delivery")
+  pages = "/\n/shop: {products.join(" ")}\n/delivery\n/privacy\n{lines.join("\n")}"
+  site = framed_site("/ /shop", "/privacy /delivery", pages)
+  expect kind_of(site, "/p0", "/delivery") == :content
+    and kind_of(site, "/", "/delivery") == :footer
+}
