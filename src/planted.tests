@@ -5,9 +5,10 @@ import ./site { PageId }
 
 pub data Plan {
   seed: u32,
-  drops_repeats: Bool,     // The crawler lists each of a page's links once.
-  has_index: Bool,         // One page's text links to every ordinary page.
-  has_landing_page: Bool,  // One page has neither the menu nor the footer.
+  drops_repeats: Bool,       // The crawler lists each of a page's links once.
+  has_index: Bool,           // One page's text links to every ordinary page.
+  has_landing_page: Bool,    // One page has neither the menu nor the footer.
+  has_common_mention: Bool,  // Most pages' text links to one of the footer's pages.
 }
 
 // `footer` has the pages that are in the footer and not in the menu. `mentions` are the links to
@@ -51,6 +52,15 @@ pub fn Planted.of(plan: Plan) -> Planted {
     to = footer[rng.below(footer_size)]
     texts[from].insert(rng.below(texts[from].size), to)
     mentions.add((from, to))
+  }
+
+  if plan.has_common_mention and rng.choice(footer) is some(to) {
+    for from in menu_size..ordinary {
+      if mentions.any(pair => pair.0 == from or (pair.0 < menu_size and pair.1 == to)) { continue }
+      texts[from].insert(0, to)
+      texts[from].push(if from == menu_size { from + 1 } else { from - 1 })
+      mentions.add((from, to))
+    }
   }
 
   // Many footers repeat an item of the menu.
