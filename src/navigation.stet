@@ -24,7 +24,12 @@ data Placement { times: Int = 1, is_amid_content: Bool = false, is_before_conten
 
 Placement is Ordered
 
-// A recurring link: its bar, and how most pages show it.
+// The sightings of one recurring link. One kind of page can outnumber the rest of a site, as
+// products do, and make a link in their text look usual. The pages that the link's own set leads to
+// are more varied, so they're asked too.
+data Survey { everywhere: List<Sighting> = [], on_targets: List<Sighting> = [] }
+
+// A recurring link: its bar, and how a page shows it if its text doesn't.
 data Habit { bar: Size, usual: Placement }
 
 pub fn Navigation.of(site: Site) -> Navigation {
@@ -44,14 +49,13 @@ pub fn Navigation.of(site: Site) -> Navigation {
   }
 
   by_page = site.pages.map(page => sightings(page.links, sets, set_of))
-  by_target =
-    by_page.flat_map(seen => seen.filter(one => set_of.has(one.to))).group_by(one => one.to)
+  surveys = survey(by_page, set_of)
 
   var bars = List<Bar>(), habits = Map<PageId, Habit>()
   for set in sets {
-    for kind, targets in set.targets.group_by(to => usual_kind(set, by_target[to])) {
+    for kind, targets in set.targets.group_by(to => surveys[to].usual_kind(set)) {
       for to in targets {
-        habits[to] = Habit { bar: bars.size, usual: usual_placement(by_target[to]) }
+        habits[to] = Habit { bar: bars.size, usual: surveys[to].usual_placement() }
       }
 
       bars.push(Bar { kind, is_site_wide: set.is_site_wide, targets })
@@ -131,18 +135,41 @@ fn sightings(links: [PageId], sets: [LinkSet], set_of: Map<PageId, Size>) -> Lis
   seen.values()
 }
 
-// Returns the commonest placement, and the plainest of those that are equally common.
-fn usual_placement(seen: [Sighting]) -> Placement {
+fn survey(by_page: [List<Sighting>], set_of: Map<PageId, Size>) -> Map<PageId, Survey> {
+  var surveys = Map<PageId, Survey>()
+  for page, seen in by_page {
+    for one in seen {
+      set = set_of.get(one.to) else continue
+      edit found = surveys.get_or_insert(one.to, Survey {})
+      found.everywhere.push(one)
+      if set_of.get(page) == set { found.on_targets.push(one) }
+    }
+  }
+
+  surveys
+}
+
+fn Survey.usual_placement(self) -> Placement {
+  usual = commonest_placement(@everywhere) else panic("a recurring link is on some page")
+  min(usual, commonest_placement(@on_targets) else usual)
+}
+
+// Returns the plainest of those that are equally common.
+fn commonest_placement(seen: [Sighting]) -> Placement? {
   groups = seen.map(one => one.placement).group_by(placement => placement).values()
-  commonest =
-    groups.min_by(group => (-group.size, group[0])) else panic("a recurring link is on some page")
-  commonest[0]
+  (try groups.min_by(group => (-group.size, group[0])))[0]
+}
+
+// With no evidence either way, it's a menu link.
+fn Survey.usual_kind(self, set: LinkSet) -> LinkKind {
+  usual = @usual_placement()
+  is_footer = shows_footer(set, usual, @everywhere) or shows_footer(set, usual, @on_targets)
+  if is_footer { :footer } else { :menu }
 }
 
 // A footer link comes after the rest of its pages' links. One that isn't site-wide also has to end
-// most of them, or it could be a sidebar. With no evidence either way, it's a menu link.
-fn usual_kind(set: LinkSet, seen: [Sighting]) -> LinkKind {
-  usual = usual_placement(seen)
+// most of them, or it could be a sidebar.
+fn shows_footer(set: LinkSet, usual: Placement, seen: [Sighting]) -> Bool {
   typical = seen.filter(one => one.placement.times <= usual.times)
 
   // The sums alone can be tipped by one long page whose text mentions the link, if the list leaves
@@ -150,7 +177,7 @@ fn usual_kind(set: LinkSet, seen: [Sighting]) -> LinkKind {
   comes_late = typical.sum(one => one.before) > typical.sum(one => one.after)
     or typical.count(one => one.within > one.after) > typical.count(one => one.after > 0)
   ends_pages = 2 * typical.count(one => one.after == 0) > typical.size
-  if comes_late and (set.is_site_wide or ends_pages) { :footer } else { :menu }
+  comes_late and (set.is_site_wide or ends_pages)
 }
 
 // A page's text can link to something that's in a bar too. That shows as one more appearance than
