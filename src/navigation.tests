@@ -139,3 +139,18 @@ test "a footer's page is content on the products that mention it, though they're
   expect kind_of(site, "/p0", "/delivery") == :content
     and kind_of(site, "/", "/delivery") == :footer
 }
+
+// `line` has each page's links, where SWITCH is one to its translation and TEXT is its own.
+fn site_with_switch(line: Str) -> Site {
+  lines = ["/", "/about", "/team", "/terms"].map(page => {
+    text = if page == "/about" { "/team" } else { "" }
+    "{page}: {line.replace("SWITCH", "/fr{page}").replace("TEXT", text)}\n/fr{page}"
+  })
+
+  site_of(lines.join("\n"))
+}
+
+test "a language switch above the menu or below the footer changes neither" {
+  line = each("SWITCH / /about TEXT /terms", "/ /about TEXT /terms SWITCH")
+  expect described(site_with_switch(line)) == ["Main menu on 4: / /about", "Footer on 4: /terms"]
+}
