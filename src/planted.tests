@@ -3,12 +3,16 @@ import random
 import ./listing { Listing }
 import ./site { PageId }
 
+// Where each page links to its own translation.
+pub type Switch = nowhere | above_menu | below_footer
+
 pub data Plan {
   seed: u32,
   drops_repeats: Bool,       // The crawler lists each of a page's links once.
   has_index: Bool,           // One page's text links to every ordinary page.
   has_landing_page: Bool,    // One page has neither the menu nor the footer.
   has_common_mention: Bool,  // Most pages' text links to one of the footer's pages.
+  switch: Switch,
 }
 
 // `footer` has the pages that are in the footer and not in the menu. `mentions` are the links to
@@ -65,12 +69,21 @@ pub fn Planted.of(plan: Plan) -> Planted {
 
   // Many footers repeat an item of the menu.
   repeated = rng.sample(menu, rng.below(2))
-  list = List.filled_by(texts.size, page => {
+  var list = List.filled_by(texts.size, page => {
     is_bare = plan.has_landing_page and page == landing_page
     links = if is_bare { texts[page] } else { menu + texts[page] + repeated + footer }
     listed = if plan.drops_repeats { Set.of(links).keys() } else { links }
     Listing { line: page + 1, address: path_of(page), links: listed.map(path_of) }
   })
+
+  if plan.switch != :nowhere {
+    for page in 0..texts.size {
+      translation: Text = "/fr/p{page}"
+      at = if plan.switch == :above_menu { 0 } else { list[page].links.size }
+      list[page].links.insert(at, translation)
+      list.push(Listing { line: list.size + 1, address: translation })
+    }
+  }
 
   Planted { list, menu, footer, mentions }
 }
