@@ -41,6 +41,8 @@ Menus and footers
 - A recurring link is in a footer if it mostly comes after its pages' other links, counting either
   links or pages. A section's footer also has to end most of its pages. Any other is in a menu, as is
   one that's in both.
+- If most pages have the same number of their own links above all recurring ones, or below them, as
+  with a language switch, those links don't count in telling a menu from a footer.
 - What's usual for a link is judged on all its pages, and again on just those that its set leads to,
   since products or posts can outnumber the rest. Either can show a footer, or a plainer use.
 - A recurring link is content on a page that has it more often than usual. So is a footer link that

@@ -24,6 +24,9 @@ data Placement { times: Int = 1, is_amid_content: Bool = false, is_before_conten
 
 Placement is Ordered
 
+// How many links of its own a page has above its first recurring link, and below its last.
+data Margins { top: Int = 0, bottom: Int = 0 }
+
 // The sightings of one recurring link. One kind of page can outnumber the rest of a site, as
 // products do, and make a link in their text look usual. The pages that the link's own set leads to
 // are more varied, so they're asked too.
@@ -48,7 +51,8 @@ pub fn Navigation.of(site: Site) -> Navigation {
     for target in set.targets { set_of[target] = index }
   }
 
-  by_page = site.pages.map(page => sightings(page.links, sets, set_of))
+  margins = usual_margins(site, set_of)
+  by_page = site.pages.map(page => sightings(page.links, sets, set_of, margins))
   surveys = survey(by_page, set_of)
 
   var bars = List<Bar>(), habits = Map<PageId, Habit>()
@@ -93,11 +97,46 @@ fn count_pages(edit bars: [Bar], carried: [Map<Size, Int>]) {
   }
 }
 
-fn sightings(links: [PageId], sets: [LinkSet], set_of: Map<PageId, Size>) -> List<Sighting> {
+fn Margins.of(links: [PageId], set_of: Map<PageId, Size>) -> Margins? {
+  top = try links.find_where(to => set_of.has(to))
+  last = try links.find_last_where(to => set_of.has(to))
+  Margins { top, bottom: links.size - 1 - last }
+}
+
+// Content varies in length. A margin that doesn't is part of the frame, such as a link to each
+// page's translation. As in a `Survey`, the pages that recurring links lead to are the best guide.
+fn usual_margins(site: Site, set_of: Map<PageId, Size>) -> Margins {
+  everywhere = site.pages.filter_map(page => Margins.of(page.links, set_of))
+  on_targets = set_of.keys().filter_map(page => Margins.of(site.pages[page].links, set_of))
+  Margins {
+    top: usual_margin(everywhere.map(each => each.top), on_targets.map(each => each.top)),
+    bottom: usual_margin(everywhere.map(each => each.bottom), on_targets.map(each => each.bottom)),
+  }
+}
+
+fn usual_margin(everywhere: [Int], on_targets: [Int]) -> Int {
+  usual = majority(on_targets) else return 0
+  if 2 * everywhere.count(margin => margin >= usual) > everywhere.size { usual } else { 0 }
+}
+
+fn majority<T: Key + Copy>(votes: [T]) -> T? {
+  groups = votes.group_by(vote => vote).values()
+  (try groups.first_where(group => 2 * group.size > votes.size))[0]
+}
+
+fn sightings(
+  links: [PageId],
+  sets: [LinkSet],
+  set_of: Map<PageId, Size>,
+  usual: Margins,
+) -> List<Sighting> {
   claim every one in result { links.has(one.to) }
   claim every to in links {
     any one in result { one.to == to }
   }
+
+  own = Margins.of(links, set_of) else Margins {}
+  (top, bottom) = (min(own.top, usual.top), min(own.bottom, usual.bottom))
 
   // For each set: how many of its links the page has, and the page's last own link before its end.
   var totals = Map<Size, Int>(), last_content_within = Map<Size, Int>(), last_content = -1
@@ -105,7 +144,7 @@ fn sightings(links: [PageId], sets: [LinkSet], set_of: Map<PageId, Size>) -> Lis
     if set_of.get(to) is some(set) {
       totals.increment(set)
       last_content_within[set] = last_content
-    } else {
+    } else if at < links.size - bottom {
       last_content = at
     }
   }
@@ -121,10 +160,12 @@ fn sightings(links: [PageId], sets: [LinkSet], set_of: Map<PageId, Size>) -> Lis
       sighting.placement.is_amid_content = at < last_content_within[set]
       sighting.placement.is_before_content = at < last_content
       sighting.within = others_passed - starts.get_or_insert(set, at)
-      sighting.after = links.size - totals[set] - others_passed
+      sighting.after = links.size - bottom - totals[set] - others_passed
 
       // Every section menu follows the main menu, so that says nothing about where it stands.
-      sighting.before = others_passed - if sets[set].is_site_wide { 0 } else { site_wide_passed }
+      sighting.before = others_passed
+        - top
+        - if sets[set].is_site_wide { 0 } else { site_wide_passed }
       passed.increment(set)
       if sets[set].is_site_wide { site_wide_passed += 1 }
     }

@@ -154,3 +154,10 @@ test "a language switch above the menu or below the footer changes neither" {
   line = each("SWITCH / /about TEXT /terms", "/ /about TEXT /terms SWITCH")
   expect described(site_with_switch(line)) == ["Main menu on 4: / /about", "Footer on 4: /terms"]
 }
+
+test "a link that follows a mention on most pages isn't taken for a switch" {
+  products = List.filled_by(9, n => "/p{n}")
+  lines = List.filled_by(9, n => "/p{n}: / /shop /terms /p{(n + 1) % 9}").join("\n")
+  site = site_of("/: /shop /terms\n/shop: / {products.join(" ")} /terms\n/terms: / /shop\n{lines}")
+  expect kind_of(site, "/p0", "/terms") == :content and kind_of(site, "/", "/terms") == :footer
+}
