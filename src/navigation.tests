@@ -161,3 +161,15 @@ test "a link that follows a mention on most pages isn't taken for a switch" {
   site = site_of("/: /shop /terms\n/shop: / {products.join(" ")} /terms\n/terms: / /shop\n{lines}")
   expect kind_of(site, "/p0", "/terms") == :content and kind_of(site, "/", "/terms") == :footer
 }
+
+test "each language's footer is still one if it ends with a choice of language" {
+  var lines = List<Text>()
+  for root in ["/en", "/fr"] {
+    for page in ["", "/a", "/b", "/legal", "/terms"] {
+      text: Text = if page == "/a" { "{root}/b" } else { "" }
+      lines.push("{root}{page}: {root} {root}/a {text} {root}/legal {root}/terms /en /fr")
+    }
+  }
+
+  expect kind_of(site_of(lines.join("\n")), "/fr", "/fr/legal") == :footer
+}
