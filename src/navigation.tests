@@ -1,4 +1,5 @@
 import ./grown { site_from }
+import ./listing { Listing }
 import ./planted { Plan, Planted }
 import ./samples { framed_site, page_at, paths, site_of }
 
@@ -172,4 +173,30 @@ test "each language's footer is still one if it ends with a choice of language" 
   }
 
   expect kind_of(site_of(lines.join("\n")), "/fr", "/fr/legal") == :footer
+}
+
+// Returns a site and its twin under /de, whose pages all link to both home pages.
+fn in_two_languages(list: [Listing], is_choice_last: Bool) -> List<Listing> {
+  choice: List<Text> = ["/", "/de"]
+  ["", "/de"].flat_map(root => list.map(entry => {
+    links = entry.links.map(link => "{root}{link}")
+    framed = if is_choice_last { links + choice } else { choice + links }
+    Listing { ..entry, address: "{root}{entry.address}", links: framed }
+  }))
+}
+
+test "a planted footer is found in each of two languages, wherever they're chosen" (
+  seed: u32,
+  is_choice_last: Bool,
+) {
+  truth = Planted.of(Plan { seed })
+  found = Navigation.of(site_from(in_two_languages(truth.list, is_choice_last)))
+  size = truth.list.size
+  for from, links in found.links {
+    // Links to the home pages are part of the choice.
+    for link in links.filter(link => link.to % size != 0) {
+      (page, to) = (from % size, link.to % size)
+      expect (link.kind == :footer) == (truth.footer.has(to) and not truth.mentions.has((page, to)))
+    }
+  }
 }

@@ -8,11 +8,11 @@ pub type Switch = nowhere | above_menu | below_footer
 
 pub data Plan {
   seed: u32,
-  drops_repeats: Bool,       // The crawler lists each of a page's links once.
-  has_index: Bool,           // One page's text links to every ordinary page.
-  has_landing_page: Bool,    // One page has neither the menu nor the footer.
-  has_common_mention: Bool,  // Most pages' text links to one of the footer's pages.
-  switch: Switch,
+  drops_repeats: Bool = false,       // The crawler lists each of a page's links once.
+  has_index: Bool = false,           // One page's text links to every ordinary page.
+  has_landing_page: Bool = false,    // One page has neither the menu nor the footer.
+  has_common_mention: Bool = false,  // Most pages' text links to one of the footer's pages.
+  switch: Switch = :nowhere,
 }
 
 // `footer` has the pages that are in the footer and not in the menu. `mentions` are the links to
