@@ -39,8 +39,8 @@ Menus and footers
 - Other links form a section's set if they stand side by side and share three quarters of their
   pages. A set with more than twice as many links as it has pages is content.
 - A recurring link is in a footer if it mostly comes after its pages' other links, counting either
-  links or pages. A section's footer also has to end most of its pages. Any other is in a menu, as is
-  one that's in both.
+  links or pages. A section's footer also has to end most of its pages, though on a site with no main
+  menu the site-wide footer may follow it. Any other is in a menu, as is one that's in both.
 - If most pages have the same number of their own links above all recurring ones, or below them, as
   with a language switch, those links don't count in telling a menu from a footer.
 - What's usual for a link is judged on all its pages, and again on just those that its set leads to,

@@ -7,6 +7,8 @@ pub type LinkKind = content | menu | footer
 // A menu or a footer. `page_count` is how many pages have most of its links.
 pub data Bar { kind: LinkKind, is_site_wide: Bool, targets: List<PageId>, page_count: Int = 0 }
 
+fn Bar.is_main_menu(self) -> Bool { @is_site_wide and @kind == :menu }
+
 // `bar` is a position in `Navigation.bars`, or none for a content link.
 pub data Link { to: PageId, kind: LinkKind = :content, bar: Size? = none }
 
@@ -15,8 +17,15 @@ pub data Navigation { bars: List<Bar>, links: List<List<Link>>, main_menu: Set<P
 
 // How one page shows its link to one target. `before` and `after` count the links from outside the
 // target's set that come before and after its first appearance, and `within` those between the
-// set's first link and it.
-data Sighting { to: PageId, placement: Placement, before: Int = 0, within: Int = 0, after: Int = 0 }
+// set's first link and it. `site_wide_after` is how many of those after it are site-wide.
+data Sighting {
+  to: PageId,
+  placement: Placement,
+  before: Int = 0,
+  within: Int = 0,
+  after: Int = 0,
+  site_wide_after: Int = 0,
+}
 
 // A link is amid content if a link of the page's own comes between it and the end of its set, and
 // before content if one comes anywhere after it.
@@ -57,7 +66,9 @@ pub fn Navigation.of(site: Site) -> Navigation {
 
   var bars = List<Bar>(), habits = Map<PageId, Habit>()
   for set in sets {
-    for kind, targets in set.targets.group_by(to => surveys[to].usual_kind(set)) {
+    // The site-wide set comes first.
+    has_main_menu = bars.any(bar => bar.is_main_menu())
+    for kind, targets in set.targets.group_by(to => surveys[to].usual_kind(set, has_main_menu)) {
       for to in targets {
         habits[to] = Habit { bar: bars.size, usual: surveys[to].usual_placement() }
       }
@@ -72,8 +83,7 @@ pub fn Navigation.of(site: Site) -> Navigation {
     by_page[page].map(one => classify(one, habits.get(one.to), bars, carried[page]))
   })
 
-  main_menu =
-    bars.filter(bar => bar.is_site_wide and bar.kind == :menu).flat_map(bar => bar.targets)
+  main_menu = bars.filter(bar => bar.is_main_menu()).flat_map(bar => bar.targets)
   Navigation { bars, links, main_menu: Set.of(main_menu) }
 }
 
@@ -151,6 +161,7 @@ fn sightings(
 
   var seen = Map<PageId, Sighting>(), passed = Map<Size, Int>(), site_wide_passed = 0
   var starts = Map<Size, Int>()
+  site_wide_count = links.count(to => set_of.get(to) is some(set) and sets[set].is_site_wide)
   for at, to in links {
     invariant every key, one in seen { one.to == key and links.has(key) }
 
@@ -167,7 +178,11 @@ fn sightings(
         - top
         - if sets[set].is_site_wide { 0 } else { site_wide_passed }
       passed.increment(set)
-      if sets[set].is_site_wide { site_wide_passed += 1 }
+      if sets[set].is_site_wide {
+        site_wide_passed += 1
+      } else {
+        sighting.site_wide_after = site_wide_count - site_wide_passed
+      }
     }
 
     if edit seen.get(to) is some(first) { first.placement.times += 1 } else { seen[to] = sighting }
@@ -202,16 +217,22 @@ fn commonest_placement(seen: [Sighting]) -> Placement? {
 }
 
 // With no evidence either way, it's a menu link.
-fn Survey.usual_kind(self, set: LinkSet) -> LinkKind {
+fn Survey.usual_kind(self, set: LinkSet, has_main_menu: Bool) -> LinkKind {
   usual = @usual_placement()
-  is_footer = shows_footer(set, usual, @everywhere) or shows_footer(set, usual, @on_targets)
+  is_footer = shows_footer(set, usual, @everywhere, has_main_menu)
+    or shows_footer(set, usual, @on_targets, has_main_menu)
   if is_footer { :footer } else { :menu }
 }
 
 // A footer link comes after the rest of its pages' links. One that isn't site-wide also has to end
 // most of them, or it could be a sidebar.
-fn shows_footer(set: LinkSet, usual: Placement, seen: [Sighting]) -> Bool {
-  typical = seen.filter(one => one.placement.times <= usual.times)
+fn shows_footer(set: LinkSet, usual: Placement, seen: [Sighting], has_main_menu: Bool) -> Bool {
+  var typical = seen.filter(one => one.placement.times <= usual.times)
+
+  // Without a main menu, each language has its own frame, and what they share is the end of it.
+  if not has_main_menu {
+    for edit one in typical { one.after -= one.site_wide_after }
+  }
 
   // The sums alone can be tipped by one long page whose text mentions the link, if the list leaves
   // out repeats. So it's also enough that most pages with content have it after the content.
