@@ -200,3 +200,15 @@ test "a planted footer is found in each of two languages, wherever they're chose
     }
   }
 }
+
+test "without repeats, a mention that ends a page's text shows in the footer's order" {
+  site = site_of("""
+    /: /about /shop /jobs /terms
+    /about: / /shop /team /jobs /terms
+    /shop: / /about /terms /jobs
+    /team: / /about /shop /jobs /terms
+    /jobs: / /about /shop /terms
+    /terms: / /about /shop /jobs
+    """)
+  expect kind_of(site, "/shop", "/terms") == :content and kind_of(site, "/shop", "/jobs") == :footer
+}
