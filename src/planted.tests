@@ -12,6 +12,7 @@ pub data Plan {
   has_index: Bool = false,           // One page's text links to every ordinary page.
   has_landing_page: Bool = false,    // One page has neither the menu nor the footer.
   has_common_mention: Bool = false,  // Most pages' text links to one of the footer's pages.
+  has_last_mention: Bool = false,    // Otherwise, one page's text ends with such a link.
   switch: Switch = :nowhere,
 }
 
@@ -48,8 +49,7 @@ pub fn Planted.of(plan: Plan) -> Planted {
 
   if plan.has_landing_page { texts[landing_page].push(menu_size) }
 
-  // A mention always has one of the page's own links after it. Without one, it can give the very
-  // same list as a footer does, if repeats are dropped or the page has no footer.
+  // These mentions have one of the page's own links after them.
   var mentions = Set<(PageId, PageId)>()
   for from in rng.sample([0, index, landing_page, rng.below(ordinary)], rng.below(3)) {
     if texts[from].all(to => to == from) or mentions.any(pair => pair.0 == from) { continue }
@@ -63,6 +63,14 @@ pub fn Planted.of(plan: Plan) -> Planted {
       if mentions.any(pair => pair.0 == from or (pair.0 < menu_size and pair.1 == to)) { continue }
       texts[from].insert(0, to)
       texts[from].push(if from == menu_size { from + 1 } else { from - 1 })
+      mentions.add((from, to))
+    }
+  } else if plan.has_last_mention {
+    // Without repeats, a mention of the footer's first page would give the same list as none.
+    targets = if plan.drops_repeats { footer[1..] } else { footer[..] }
+    from = menu_size + rng.below(4)
+    if rng.choice(targets) is some(to) and not mentions.any(pair => pair.0 == from) {
+      texts[from].push(to)
       mentions.add((from, to))
     }
   }
