@@ -47,7 +47,8 @@ Menus and footers
   since products or posts can outnumber the rest. Either can show a footer, or a plainer use.
 - A recurring link is content on a page that has it more often than usual. So is a footer link that
   has moved up among a page's content, or that comes before content on a page with no more than half
-  of the footer's other links.
+  of the footer's other links. In a list with no repeats, so is one that's ahead of its usual place
+  in the site's footer.
 
 Parents
 - From best to worst: the nearest address above the page; the home page's main menu; a page that

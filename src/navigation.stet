@@ -79,12 +79,53 @@ pub fn Navigation.of(site: Site) -> Navigation {
 
   carried = List.filled_by(by_page.size, page => links_per_bar(page, by_page[page], habits))
   count_pages(edit bars, carried)
-  links = List.filled_by(by_page.size, page => {
-    by_page[page].map(one => classify(one, habits.get(one.to), bars, carried[page]))
+  main_menu = Set.of(bars.filter(bar => bar.is_main_menu()).flat_map(bar => bar.targets))
+  jumped = jumped_links(bars, by_page, main_menu)
+  links = List.filled_by(by_page.size, page => by_page[page].map(one => {
+    habit = if jumped.has((page, one.to)) { none } else { habits.get(one.to) }
+    classify(one, habit, bars, carried[page])
+  }))
+
+  Navigation { bars, links, main_menu }
+}
+
+// If the list leaves out repeats, a mention at the end of a page's text shows only as a link that
+// has jumped ahead in the site's footer. Returns each such page and target.
+fn jumped_links(
+  bars: [Bar],
+  by_page: [List<Sighting>],
+  main_menu: Set<PageId>,
+) -> Set<(PageId, PageId)> {
+  if by_page.any(seen => seen.any(one => one.placement.times > 1)) { return Set() }
+  footer = bars.first_where(bar => bar.is_site_wide and bar.kind == :footer) else return Set()
+  order = usual_order(Set.of(footer.targets), by_page, main_menu) else return Set()
+  positions = Map.of_pairs(List.filled_by(order.size, at => (order[at], at)))
+
+  var jumped = Set<(PageId, PageId)>()
+  for page, seen in by_page {
+    var earliest_after = order.size
+    for one in reverse seen {
+      position = positions.get(one.to) else continue
+      if position > earliest_after { jumped.add((page, one.to)) } else { earliest_after = position }
+    }
+  }
+
+  jumped
+}
+
+// Returns the order that most whole footers have, unless the main menu's pages mostly disagree.
+fn usual_order(
+  footer: Set<PageId>,
+  by_page: [List<Sighting>],
+  main_menu: Set<PageId>,
+) -> List<PageId>? {
+  orders = by_page.map(seen => {
+    seen.filter(one => footer.has(one.to) and not one.placement.is_amid_content).map(one => one.to)
   })
 
-  main_menu = bars.filter(bar => bar.is_main_menu()).flat_map(bar => bar.targets)
-  Navigation { bars, links, main_menu: Set.of(main_menu) }
+  usual = try majority(orders.filter(order => order.size == footer.size))
+  in_menu = main_menu.map(page => orders[page]).filter(order => order.size == footer.size)
+  if 2 * in_menu.count(order => order == usual) < in_menu.size { none } else { usual }
 }
 
 // A page counts as having the link to itself, since many menus leave that out.
