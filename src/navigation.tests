@@ -212,3 +212,19 @@ test "without repeats, a mention that ends a page's text shows in the footer's o
     """)
   expect kind_of(site, "/shop", "/terms") == :content and kind_of(site, "/shop", "/jobs") == :footer
 }
+
+test "a switch to a page of another language's menu or footer changes neither" {
+  line = each("SWITCH ROOT ROOT/a TEXT ROOT/terms", "ROOT ROOT/a TEXT ROOT/terms SWITCH")
+  var lines = List<Text>()
+  for (root, other) in [("/en", "/fr"), ("/fr", "/en")] {
+    for page in ["", "/a", "/b", "/terms"] {
+      own = line
+        .replace("SWITCH", "{other}{page}")
+        .replace("TEXT", if page == "/a" { "ROOT/b" } else { "" })
+      lines.push("{root}{page}: {own.replace("ROOT", root)}")
+    }
+  }
+
+  site = site_of(lines.join("\n"))
+  expect kind_of(site, "/fr", "/fr/a") == :menu and kind_of(site, "/fr", "/fr/terms") == :footer
+}
