@@ -175,11 +175,12 @@ test "each language's footer is still one if it ends with a choice of language" 
   expect kind_of(site_of(lines.join("\n")), "/fr", "/fr/legal") == :footer
 }
 
-// Returns a site and its twin under /de, whose pages all link to both home pages.
-fn in_two_languages(list: [Listing], is_choice_last: Bool) -> List<Listing> {
-  choice: List<Text> = ["/", "/de"]
+// Returns a site and its twin under /de, whose pages link to their twins or to both home pages.
+fn in_two_languages(list: [Listing], leads_to_twin: Bool, is_choice_last: Bool) -> List<Listing> {
   ["", "/de"].flat_map(root => list.map(entry => {
     links = entry.links.map(link => "{root}{link}")
+    twin: Text = "{if root.is_empty() { "/de" } else { "" }}{entry.address}"
+    choice: List<Text> = if leads_to_twin { [twin] } else { ["/", "/de"] }
     framed = if is_choice_last { links + choice } else { choice + links }
     Listing { ..entry, address: "{root}{entry.address}", links: framed }
   }))
@@ -187,14 +188,15 @@ fn in_two_languages(list: [Listing], is_choice_last: Bool) -> List<Listing> {
 
 test "a planted footer is found in each of two languages, wherever they're chosen" (
   seed: u32,
+  leads_to_twin: Bool,
   is_choice_last: Bool,
 ) {
   truth = Planted.of(Plan { seed })
-  found = Navigation.of(site_from(in_two_languages(truth.list, is_choice_last)))
+  found = Navigation.of(site_from(in_two_languages(truth.list, leads_to_twin, is_choice_last)))
   size = truth.list.size
   for from, links in found.links {
-    // Links to the home pages are part of the choice.
-    for link in links.filter(link => link.to % size != 0) {
+    // Links to the home pages and to twins are part of the choice.
+    for link in links.filter(link => link.to % size != 0 and link.to % size != from % size) {
       (page, to) = (from % size, link.to % size)
       expect (link.kind == :footer) == (truth.footer.has(to) and not truth.mentions.has((page, to)))
     }
