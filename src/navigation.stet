@@ -21,6 +21,7 @@ pub data Navigation { bars: List<Bar>, links: List<List<Link>>, main_menu: Set<P
 data Sighting {
   to: PageId,
   placement: Placement,
+  is_recurring: Bool = false,  // It's in a set, and isn't in a margin.
   before: Int = 0,
   within: Int = 0,
   after: Int = 0,
@@ -33,7 +34,7 @@ data Placement { times: Int = 1, is_amid_content: Bool = false, is_before_conten
 
 Placement is Ordered
 
-// How many links of its own a page has above its first recurring link, and below its last.
+// How many links of its own a page has above its first bar, and below its last.
 data Margins { top: Int = 0, bottom: Int = 0 }
 
 // The sightings of one recurring link. One kind of page can outnumber the rest of a site, as
@@ -60,8 +61,11 @@ pub fn Navigation.of(site: Site) -> Navigation {
     for target in set.targets { set_of[target] = index }
   }
 
-  margins = usual_margins(site, set_of)
-  by_page = site.pages.map(page => sightings(page.links, sets, set_of, margins))
+  margins = fixed_margins(site, set_of)
+  by_page = List.filled_by(site.pages.size, page => {
+    sightings(site.pages[page].links, sets, set_of, margins[page])
+  })
+
   surveys = survey(by_page, set_of)
 
   var bars = List<Bar>(), habits = Map<PageId, Habit>()
@@ -148,23 +152,35 @@ fn count_pages(edit bars: [Bar], carried: [Map<Size, Int>]) {
   }
 }
 
-fn Margins.of(links: [PageId], set_of: Map<PageId, Size>) -> Margins? {
-  top = try links.find_where(to => set_of.has(to))
-  last = try links.find_last_where(to => set_of.has(to))
+// A lone link from a set isn't that set's bar. A language switch may lead to another menu's page.
+fn Margins.of(page: PageId, links: [PageId], set_of: Map<PageId, Size>) -> Margins? {
+  var counts = Map<Size, Int>()
+  for to in links + [page] {
+    if set_of.get(to) is some(set) { counts.increment(set) }
+  }
+
+  top = try links.find_where(to => set_of.get(to) is some(set) and counts[set] > 1)
+  last = try links.find_last_where(to => set_of.get(to) is some(set) and counts[set] > 1)
   Margins { top, bottom: links.size - 1 - last }
 }
 
-// Content varies in length. A margin that doesn't is part of the frame, such as a link to each
-// page's translation. As in a `Survey`, the pages that recurring links lead to are the best guide.
-fn usual_margins(site: Site, set_of: Map<PageId, Size>) -> Margins {
-  everywhere = site.pages.filter_map(page => Margins.of(page.links, set_of))
-  on_targets = set_of.keys().filter_map(page => Margins.of(site.pages[page].links, set_of))
-  Margins {
-    top: usual_margin(everywhere.map(each => each.top), on_targets.map(each => each.top)),
-    bottom: usual_margin(everywhere.map(each => each.bottom), on_targets.map(each => each.bottom)),
-  }
+// Returns the part of each page's margins that's no content. Content varies in length, so a margin
+// that doesn't is part of the frame, such as a link to each page's translation.
+fn fixed_margins(site: Site, set_of: Map<PageId, Size>) -> List<Margins> {
+  claim result.size == site.pages.size
+
+  own = List.filled_by(site.pages.size, page => Margins.of(page, site.pages[page].links, set_of))
+  everywhere = own.filter_map(margins => margins)
+  on_targets = set_of.keys().filter_map(page => own[page])
+  top = usual_margin(everywhere.map(each => each.top), on_targets.map(each => each.top))
+  bottom = usual_margin(everywhere.map(each => each.bottom), on_targets.map(each => each.bottom))
+  own.map(each => Margins {
+    top: min(each?.top else 0, top),
+    bottom: min(each?.bottom else 0, bottom),
+  })
 }
 
+// As in a `Survey`, the pages that recurring links lead to are the best guide.
 fn usual_margin(everywhere: [Int], on_targets: [Int]) -> Int {
   usual = majority(on_targets) else return 0
   if 2 * everywhere.count(margin => margin >= usual) > everywhere.size { usual } else { 0 }
@@ -179,45 +195,44 @@ fn sightings(
   links: [PageId],
   sets: [LinkSet],
   set_of: Map<PageId, Size>,
-  usual: Margins,
+  margins: Margins,
 ) -> List<Sighting> {
   claim every one in result { links.has(one.to) }
   claim every to in links {
     any one in result { one.to == to }
   }
 
-  own = Margins.of(links, set_of) else Margins {}
-  (top, bottom) = (min(own.top, usual.top), min(own.bottom, usual.bottom))
+  inner = links[margins.top..links.size - margins.bottom]
 
   // For each set: how many of its links the page has, and the page's last own link before its end.
   var totals = Map<Size, Int>(), last_content_within = Map<Size, Int>(), last_content = -1
-  for at, to in links {
+  for at, to in inner {
     if set_of.get(to) is some(set) {
       totals.increment(set)
       last_content_within[set] = last_content
-    } else if at < links.size - bottom {
+    } else {
       last_content = at
     }
   }
 
   var seen = Map<PageId, Sighting>(), passed = Map<Size, Int>(), site_wide_passed = 0
   var starts = Map<Size, Int>()
-  site_wide_count = links.count(to => set_of.get(to) is some(set) and sets[set].is_site_wide)
-  for at, to in links {
+  site_wide_count = inner.count(to => set_of.get(to) is some(set) and sets[set].is_site_wide)
+  for index, to in links {
     invariant every key, one in seen { one.to == key and links.has(key) }
 
     var sighting = Sighting { to, placement: Placement {} }
-    if set_of.get(to) is some(set) {
+    at = index - margins.top
+    if 0 <= at < inner.size and set_of.get(to) is some(set) {
+      sighting.is_recurring = true
       others_passed = at - (passed.get(set) else 0)
       sighting.placement.is_amid_content = at < last_content_within[set]
       sighting.placement.is_before_content = at < last_content
       sighting.within = others_passed - starts.get_or_insert(set, at)
-      sighting.after = links.size - bottom - totals[set] - others_passed
+      sighting.after = inner.size - totals[set] - others_passed
 
       // Every section menu follows the main menu, so that says nothing about where it stands.
-      sighting.before = others_passed
-        - top
-        - if sets[set].is_site_wide { 0 } else { site_wide_passed }
+      sighting.before = others_passed - if sets[set].is_site_wide { 0 } else { site_wide_passed }
       passed.increment(set)
       if sets[set].is_site_wide {
         site_wide_passed += 1
@@ -233,13 +248,13 @@ fn sightings(
 }
 
 fn survey(by_page: [List<Sighting>], set_of: Map<PageId, Size>) -> Map<PageId, Survey> {
-  var surveys = Map<PageId, Survey>()
+  var surveys = Map.of(set_of.keys(), to => (to, Survey {}))
   for page, seen in by_page {
     for one in seen {
-      set = set_of.get(one.to) else continue
-      edit found = surveys.get_or_insert(one.to, Survey {})
+      if not one.is_recurring { continue }
+      edit found = surveys[one.to]
       found.everywhere.push(one)
-      if set_of.get(page) == set { found.on_targets.push(one) }
+      if set_of.get(page) == set_of[one.to] { found.on_targets.push(one) }
     }
   }
 
@@ -247,7 +262,7 @@ fn survey(by_page: [List<Sighting>], set_of: Map<PageId, Size>) -> Map<PageId, S
 }
 
 fn Survey.usual_placement(self) -> Placement {
-  usual = commonest_placement(@everywhere) else panic("a recurring link is on some page")
+  usual = commonest_placement(@everywhere) else return Placement {}  // It's only ever in margins.
   min(usual, commonest_placement(@on_targets) else usual)
 }
 

@@ -219,7 +219,7 @@ test "a switch to a page of another language's menu or footer changes neither" {
   line = each("SWITCH ROOT ROOT/a TEXT ROOT/terms", "ROOT ROOT/a TEXT ROOT/terms SWITCH")
   var lines = List<Text>()
   for (root, other) in [("/en", "/fr"), ("/fr", "/en")] {
-    for page in ["", "/a", "/b", "/terms"] {
+    for page in ["", "/a", "/b", "/c", "/d", "/terms"] {
       own = line
         .replace("SWITCH", "{other}{page}")
         .replace("TEXT", if page == "/a" { "ROOT/b" } else { "" })
