@@ -70,8 +70,8 @@ pub fn Navigation.of(site: Site) -> Navigation {
 
   var bars = List<Bar>(), habits = Map<PageId, Habit>()
   for set in sets {
-    // The site-wide set comes first.
-    has_main_menu = bars.any(bar => bar.is_main_menu())
+    // The site-wide set comes first, and makes two bars at most.
+    has_main_menu = bars.first_items(2).any(bar => bar.is_main_menu())
     for kind, targets in set.targets.group_by(to => surveys[to].usual_kind(set, has_main_menu)) {
       for to in targets {
         habits[to] = Habit { bar: bars.size, usual: surveys[to].usual_placement() }

@@ -24,6 +24,7 @@ data Evidence {
   content_links: Set<(PageId, PageId)>,
   shelves: List<Address>,
   main_menu: read Set<PageId>,
+  is_overview: List<Bool>,
   first_pages: List<PageId>,                  // A list's numbered pages all go by its first.
   items: Map<(PageId, PageId), Int> = Map(),  // A list and a page on it give the list's length.
   lists_with_way_in: Set<PageId> = Set(),     // Some page that isn't on the list leads to it.
@@ -94,12 +95,13 @@ fn Evidence.of(site: Site, navigation: Navigation) -> Evidence {
     content_links,
     shelves: site.pages.map(page => page.address.shelf()),
     main_menu: navigation.main_menu,
+    is_overview: site.pages.map(page => is_overview(page.address, site.pages[site.home].address)),
     first_pages: first_pages(site),
   }
 
   var parts_by_list = Map<PageId, List<PageId>>()
   for page, first in evidence.first_pages {
-    if not evidence.is_overview(page) { parts_by_list.get_or_insert(first, []).push(page) }
+    if not evidence.is_overview[page] { parts_by_list.get_or_insert(first, []).push(page) }
   }
 
   for list, parts in parts_by_list { evidence.add_items(navigation, list, parts) }
@@ -118,13 +120,12 @@ fn first_pages(site: Site) -> List<PageId> {
 }
 
 // Says whether a page may link to any other, wherever that belongs.
-fn Evidence.is_overview(self, page: PageId) -> Bool {
-  place = @site.pages[page].address
-  page == @site.home or place.is_above(@site.pages[@site.home].address) or is_site_index(place)
+fn is_overview(place: Address, home: Address) -> Bool {
+  place == home or place.is_above(home) or is_site_index(place)
 }
 
 fn Evidence.is_folder_of(self, page: PageId, other: PageId) -> Bool {
-  @site.pages[page].address.is_above(@site.pages[other].address) and not @is_overview(page)
+  @site.pages[page].address.is_above(@site.pages[other].address) and not @is_overview[page]
 }
 
 // `parts` are all of the list's pages. They're counted together, since the last may be short.
@@ -144,7 +145,7 @@ fn Evidence.add_items(edit self, navigation: Navigation, list: PageId, parts: [P
 
 // Returns the length of the list on `from` that has `to`, or 0 if none has.
 fn Evidence.listed(self, from: PageId, to: PageId) -> Int {
-  if @is_overview(from) { 0 } else { @items.get((@first_pages[from], to)) else 0 }
+  if @is_overview[from] { 0 } else { @items.get((@first_pages[from], to)) else 0 }
 }
 
 // Says whether a link leads from a page back to its list. If each lists the other, as a product in
@@ -216,7 +217,7 @@ fn Evidence.reason(self, from: PageId, link: Link) -> Reason {
   (source, target) = (@site.pages[from].address, @site.pages[link.to].address)
   if source.is_above(@site.pages[@site.home].address) { return :incidental }
   if source.is_above(target) { return :address_above }
-  if target.is_above(source) or @is_link_back(from, link.to) or is_site_index(source) {
+  if target.is_above(source) or @is_overview[from] or @is_link_back(from, link.to) {
     return :incidental
   }
 

@@ -79,7 +79,9 @@ def check_chain(length):
 def check_layout(text, page_count):
     """A list of this size takes a second or two, or minutes if its pages are read over and over."""
     command = [os.environ["PROGRAM"], "--format", "text"]
-    done = subprocess.run(command, input=text, text=True, capture_output=True, check=True, timeout=40)
+    done = subprocess.run(
+        command, input=text, text=True, capture_output=True, check=True, timeout=40
+    )
     assert done.stdout.startswith(f"{page_count + 1:,} pages = 1 card + {page_count:,} in 1 stack")
 
 
