@@ -11,6 +11,19 @@
   `?page=2`, `?paged=2`) that lead one to the next. The outline names each one's real parent.
 - A page with no footer may end with a link to one of the footer's pages. It's taken for a small
   footer, as on a checkout page, and not for another way in. Is that the better guess?
+- Pages listed by path are on the host of the first page that's listed by its whole URL. If that's
+  `https://shop.example.com/`, it and `/` are counted as one page. Should such a mix be refused, or
+  should there be a `--host` option?
+- A `#` comments out one line. If that's a page's line, its links go to the page above, which may
+  then be a parent without really linking. Should `#/old` take its links with it?
+- `/#/about` and `/#/shop` are one page, so a site that routes by `#` is counted as one. Should `#/`
+  and `#!` name pages?
+- `?page=7` is always a numbered page. An old site that names all its pages that way gets one stack
+  of pages that don't link alike. Should those have to link alike too?
+- A tag that only its posts lead to hangs from one of them, which splits a small blog's posts into
+  several stacks. Should links to tags be left out of a post's pattern?
+- On a site with a main menu, a section's links just above the site's footer are taken for a
+  sidebar. So is a language's own footer, if shared links follow it. Is a sidebar the better guess?
 
 ## Rules that must always hold
 1. Every page is counted exactly once: as a card, within a stack or among the orphans.
@@ -29,6 +42,9 @@ Pages
   the query, or tracking parameters. A page that's listed twice has the links of both entries.
 - In a CSV, a page is listed twice if its rows start again, after another page's, with its first two
   links.
+- An address is shown with its escapes decoded, except for bytes that aren't UTF-8, an escaped `&`
+  in a query, and a `%` that would pass for an escape.
+- The map is never saved over the list, even one on standard input.
 - Only listed pages are counted. Links to anything else are left out of the map.
 - A page with no title is named from the end of its address.
 
@@ -39,10 +55,10 @@ Menus and footers
 - Other links form a section's set if they stand side by side and share three quarters of their
   pages. A set with more than twice as many links as it has pages is content.
 - A recurring link is in a footer if it mostly comes after its pages' other links, counting either
-  links or pages. A section's footer also has to end most of its pages, though on a site with no main
-  menu the site-wide footer may follow it. Any other is in a menu, as is one that's in both.
-- If most pages have the same number of their own links above all recurring ones, or below them, as
-  with a language switch, those links don't count in telling a menu from a footer.
+  links or pages. A section's footer also has to end most of its pages, though on a site with no
+  main menu the site-wide footer may follow it. Any other is in a menu, as is one that's in both.
+- If most pages have the same number of their own links above all menus and footers, or below them,
+  as with a language switch, those links don't count in telling a menu from a footer.
 - What's usual for a link is judged on all its pages, and again on just those that its set leads to,
   since products or posts can outnumber the rest. Either can show a footer, or a plainer use.
 - A recurring link is content on a page that has it more often than usual. So is a footer link that

@@ -42,6 +42,8 @@ Or use a crawler's CSV of hyperlinks, with a row for each link. The page's colum
 
 **Keep each page's links in the order they appear on it,** with repeats if you have them. That's how
 a footer is told from a menu. If links are whole URLs, list at least one page by its whole URL too.
+Pages that are listed by path are on the first such page's host, so on a site with several hosts,
+use whole URLs throughout. To leave a page out, remove its links along with its line.
 
 ## What's proved and what's tested
 
@@ -66,18 +68,23 @@ Where the proofs stop:
 Only tested, mostly on generated sites:
 - Every spelling of an address gives one page, with the links that the list has for it.
 - A planted menu and footer are found, and a link to a footer's page from a page's text is seen as
-  another way in.
+  another way in, even if most pages have one. A language switch changes neither.
 - Pages that share a stack link alike or continue a list, as a separate plain model judges it.
 - Read back from the SVG, each card has one line, from its parent's card. More than six levels down
   it names its parent, and has a line only if that's just above it. Each card and orphan shows its
   own title and address, and the heading's sum counts what's drawn. The outline reads back too.
 - Hostile text in the host, a title or an address changes no markup and is cut to fit, and the
   picture parses as XML. Widths are estimated from Arial, so unusually wide letters can overflow.
-- Which parent is the most plausible is tested on examples, and on one large shop.
+- Sites that are built from a design get its parents back, with breadcrumbs, featured products, tags
+  and sections in the footer. So does one large shop. The proofs allow any parent that keeps the
+  rules above.
 
-Two cases are known to mislead the search for footers. A mention that's the last link of its page's
-text can pass for a footer link, if the list leaves out repeats or the page has no footer. And if
-most pages have a link of their own above the menu, such as a language switch, and the site has few
-links in its text, the menu can pass for a footer.
+These cases are known to mislead the search for footers:
+- A mention that's the last link of its page's text passes for a footer link if the page has no
+  footer. In a list without repeats, it also does if it leads to the footer's first page or to a
+  section's footer, or if most pages have a mention there.
+- In a list without repeats, a page whose footer is in an unusual order seems to mention its pages.
+- A section's own footer passes for a menu if the site has a main menu and its footer comes after.
+- A page whose links are all written twice in a row seems to mention everything in its footer.
 
-A shop of 100,000 pages and 6 million links takes about 6 seconds.
+A shop of 100,000 pages and 6 million links takes about 7 seconds.
