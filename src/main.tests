@@ -112,3 +112,52 @@ test "the example adds up as README.md says" with scenarios {
       .contains("60 pages = 20 cards + 37 in 6 stacks + 3 orphans")
   })
 }
+
+fn expect_outline(list: Str, stdout: Str) {
+  with_tool(() => {
+    expect run_command("--format text", input: list) == CommandResult { stdout }
+  })
+}
+
+test "a category keeps the products on its later pages" with scenarios {
+  list = """
+    /
+      /shirts /about /all
+    /shirts
+      /shirts /about /p/red /p/blue /p/green /shirts?page=2
+    /shirts?page=2
+      /shirts /about /p/pink /p/grey /p/tan
+    /about
+      /shirts /about
+    /all
+      /shirts /about /p/red /p/blue /p/green /p/pink /p/grey /p/tan
+    /p/red
+    /p/blue
+    /p/green
+    /p/pink
+    /p/grey
+    /p/tan
+    """
+  outline = """
+    11 pages = 5 cards + 6 in 2 stacks + 0 orphans
+
+    /
+      /shirts
+        /p/*  [stack of 3]
+        | /p/red
+        | /p/blue
+        | /p/green
+        /shirts?page=2
+          /p/*  [stack of 3]
+          | /p/pink
+          | /p/grey
+          | /p/tan
+      /about
+      /all
+
+    Repeated navigation:
+      Main menu, on 5 pages: /shirts /about
+
+    """
+  expect_outline(list, outline)
+}
