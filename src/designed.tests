@@ -11,6 +11,8 @@ pub data Brief {
   has_shop: Bool,  // Its addresses don't show its hierarchy, and the home page features products.
   has_blog: Bool,  // It has numbered pages, and tags that only its posts lead to.
   has_listed_peers: Bool,  // A section lists pages whose addresses are beside its own.
+  // A section lists its items on numbered pages, and another page has them all.
+  has_split_list: Bool,
 }
 
 // `parents` has each page by its address, except the home page and tags, which any post may hold.
@@ -40,6 +42,7 @@ pub fn Designed.of(brief: Brief) -> Designed {
   if brief.has_shop { draft.add_shop() }
   if brief.has_blog { draft.add_blog() }
   if brief.has_listed_peers { draft.add_listed_peers() }
+  if brief.has_split_list { draft.add_split_list() }
 
   // A home page's text often repeats some of its menu.
   draft.texts[home].append(draft.rng.sample(draft.menu, draft.rng.below(3)))
@@ -125,6 +128,25 @@ fn Draft.add_listed_peers(edit self) {
   section = @add_page(@home, @address_in(@home))
   @menu.push(section)
   for _ in 0..@rng.between(3, 6) { _ = @add_page(section, @address_in(@home)) }
+}
+
+// The list's first page is in the main menu. Its address is the list's own, or has the number 1.
+fn Draft.add_split_list(edit self) {
+  list = @address_in(@home)
+  stem: Text = if @rng.chance(0.5) { "{list}?page=" } else { "{list}/page/" }
+  folder: Text = @rng.choice([list, "/wares", @home]) else panic("there are three")
+  var page = @add_page(@home, if @rng.chance(0.7) { list } else { "{stem}1" })
+  @menu.push(page)
+
+  var items = List<Text>()
+  for number in 1..=@rng.between(3, 4) {
+    if number > 1 { page = @add_page(page, "{stem}{number}") }
+    for _ in 0..@rng.between(1, 3) { items.push(@add_page(page, @address_in(folder))) }
+  }
+
+  catalog = @add_page(@home, @address_in(@home))
+  @texts[@home].push(catalog)
+  @texts[catalog] = items
 }
 
 // Neither the list nor the footer is in any useful order.

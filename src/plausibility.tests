@@ -1,3 +1,4 @@
+import ./grown { Spurts, grown_site }
 import ./samples { framed_site, page_at, site_of }
 import ./tree { Tree }
 
@@ -124,4 +125,43 @@ test "a tag that only its own posts lead to doesn't take them from their blog" {
 test "a page in the main menu stays at the top, though the home page's text links to it too" {
   site = framed_site("/ /blog /about", "", "/: /about\n/blog: /a /b /c\n/about\n/a\n/b\n/c")
   expect parent_of(site, "/about") == "/"
+}
+
+// Returns the pages whose links to `to` rank above the one from `from`.
+fn better_parents(site: Site, navigation: Navigation, from: PageId, to: PageId) -> List<Int> {
+  places = offers(site, navigation).map(links => links.first_where(offer => offer.to == to)?.rank)
+  own = places[from] else panic("it has the link")
+  List
+    .filled_by(places.size, page => page)
+    .filter(page => places[page] is some(rank) and rank < own)
+}
+
+test "no page outranks a numbered page, unless it would outrank the list's first page too" (
+  seed: u32,
+  spurts: Spurts,
+) {
+  site = grown_site(seed, spurts)
+  found = Navigation.of(site)
+  is_numbered = site.pages.map(page => page.address.paged_list() is not none)
+  for from, links in found.links {
+    list = site.pages[from].address.paged_list() else continue
+    first = site.pages.find_where(page => page.address == list) else continue
+    if is_numbered[first] { continue }
+
+    for link in links {
+      if is_numbered[link.to] or link.to == first { continue }
+
+      // This is the same site, except that the first page has the link too.
+      var other_site = copy site, other_links = copy found
+      other_site.pages[first].links.push(link.to)
+      other_links.links[first].retain(each => each.to != link.to)
+      other_links.links[first].push(link)
+      allowed = better_parents(other_site, other_links, first, link.to)
+      for rival in better_parents(site, found, from, link.to) {
+        expect rival == first
+          or site.pages[rival].address.paged_list() == list
+          or allowed.has(rival)
+      }
+    }
+  }
 }
