@@ -71,7 +71,11 @@ Parents
   lists its folder and that it links back to; one that just lists its folder; a list that only its
   own pages lead to, such as a tag's; any other link; a link from a lower address, from a page back
   to its list, from above the home page or from a page called `sitemap`; a footer link.
-- A list's numbered pages count as one list.
+- A list's numbered pages count as one list. Its first page has the list's own address or, if that
+  isn't listed, the number 1.
+- As a parent for an unnumbered page that it links to, a numbered page ranks no worse than its list's
+  first page would with that link. The parent is still the page that has the link. If that makes
+  pages of one list equal, they rank as they would by themselves.
 - If two pages list each other, the one with the longer list is above.
 - Among equals, the parent is the one fewest clicks from the home page, then one in the main menu,
   then one that links from its content. A page on a list is counted by way of that list, if it can

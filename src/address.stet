@@ -112,15 +112,21 @@ pub fn Address.shelf(self) -> Address {
 }
 
 // For one page of a long list, such as /blog/page/2 or /blog?page=2, returns the list's address.
-pub fn Address.paged_list(self) -> Address? {
+pub fn Address.paged_list(self) -> Address? { (try @numbering()).0 }
+
+// The same, with the page's number.
+pub fn Address.numbering(self) -> (Address, Text)? {
   if @segments.last_items(2) is ["page", number] and is_number(number) {
-    return Address { ..self, segments: @segments[..@segments.size - 2] }
+    return (Address { ..self, segments: @segments[..@segments.size - 2] }, number)
   }
 
   pairs = @query.split('&').list()
-  others = pairs.filter(pair => not (pair.cut('=') is ("page" | "paged", some(n)) and is_number(n)))
-  if others.size == pairs.size { return none }
-  Address { ..self, query: others.join("&") }
+  number = try pairs.filter_map(page_number).first()
+  (Address { ..self, query: pairs.filter(pair => page_number(pair) is none).join("&") }, number)
+}
+
+fn page_number(query_pair: Str) -> Str? {
+  if query_pair.cut('=') is ("page" | "paged", some(n)) and is_number(n) { n } else { none }
 }
 
 fn is_number(text: Str) -> Bool {

@@ -25,13 +25,14 @@ data Evidence {
   shelves: List<Address>,
   main_menu: read Set<PageId>,
   is_overview: List<Bool>,
+  is_numbered: List<Bool>,
   first_pages: List<PageId>,                  // A list's numbered pages all go by its first.
   items: Map<(PageId, PageId), Int> = Map(),  // A list and a page on it give the list's length.
   lists_with_way_in: Set<PageId> = Set(),     // Some page that isn't on the list leads to it.
   clicks: List<Int?> = [],
 }
 
-// Lower scores are better, and their fields are compared in order. A tie goes to the page that's
+// Lower scores are better, and their fields are compared in order. So a tie goes to the page that's
 // listed first.
 data Score {
   reason: Int,
@@ -41,6 +42,7 @@ data Score {
   is_navigation: Bool,
   steps_not_shared: Int,
   minus_listed: Int,
+  from: PageId,
 }
 
 Score is Ordered
@@ -67,15 +69,22 @@ pub fn offers(site: Site, navigation: Navigation) -> List<List<Offer>> {
 
 fn ranks(site: Site, navigation: Navigation) -> List<List<Standing>> {
   evidence = Evidence.of(site, navigation)
-  var rivals = List.filled(site.pages.size, List<(Score, PageId, Size)>())
+  var rivals = List.filled(site.pages.size, List<(Score, Size)>())
   for from, links in navigation.links {
-    for at, link in links { rivals[link.to].push((evidence.score(from, link), from, at)) }
+    for at, link in links { rivals[link.to].push((evidence.score(from, link), at)) }
   }
 
   var ranked = navigation.links.map(links => List.filled(links.size, Standing {}))
-  for links in rivals {
-    for rank, (score, from, at) in links.sorted() {
-      ranked[from][at] = Standing { rank, is_last_resort: score.reason == Int(Reason.incidental) }
+  for to, links in rivals {
+    // Pages of one list may share their best score, and then their own scores decide.
+    scores = links.map(((own, at)) => {
+      first = evidence.first_page_for(own.from, to) else return (own, own, at)
+      (min(own, evidence.score(first, navigation.links[own.from][at])), own, at)
+    })
+
+    for rank, (best, own, at) in scores.sorted() {
+      is_last_resort = best.reason == Int(Reason.incidental)
+      ranked[own.from][at] = Standing { rank, is_last_resort }
     }
   }
 
@@ -96,6 +105,7 @@ fn Evidence.of(site: Site, navigation: Navigation) -> Evidence {
     shelves: site.pages.map(page => page.address.shelf()),
     main_menu: navigation.main_menu,
     is_overview: site.pages.map(page => is_overview(page.address, site.pages[site.home].address)),
+    is_numbered: site.pages.map(page => page.address.paged_list() is not none),
     first_pages: first_pages(site),
   }
 
@@ -111,12 +121,24 @@ fn Evidence.of(site: Site, navigation: Navigation) -> Evidence {
   evidence
 }
 
+// A list's first page has the list's own address or, if that isn't listed, the number 1.
 fn first_pages(site: Site) -> List<PageId> {
-  ids = Map.of_pairs(List.filled_by(site.pages.size, page => (site.pages[page].address, page)))
+  var ids = Map.of_pairs(List.filled_by(site.pages.size, page => (site.pages[page].address, page)))
+  for id, page in site.pages {
+    if page.address.numbering() is some((list, "1")) and not ids.has(list) { ids[list] = id }
+  }
+
   List.filled_by(site.pages.size, page => {
     list = site.pages[page].address.paged_list() else return page
     ids.get(list) else page
   })
+}
+
+// A numbered page's link to an unnumbered one counts for at least as much as it would on its list's
+// first page. Returns that page, or none for any other link.
+fn Evidence.first_page_for(self, from: PageId, to: PageId) -> PageId? {
+  first = @first_pages[from]
+  if first == from or first == to or @is_numbered[to] { none } else { first }
 }
 
 // Says whether a page may link to any other, wherever that belongs.
@@ -138,7 +160,10 @@ fn Evidence.add_items(edit self, navigation: Navigation, list: PageId, parts: [P
     for link in navigation.links[part] {
       if link.kind == :footer or @main_menu.has(link.to) { continue }
       listed = counts.get(@shelves[link.to]) else 0
-      if @is_listing(part, link.to, listed) { @items[(list, link.to)] = listed }
+      first_would_list = @first_page_for(part, link.to) is some(first)
+        and not @is_overview[first]
+        and @is_listing(first, link.to, listed)
+      if first_would_list or @is_listing(part, link.to, listed) { @items[(list, link.to)] = listed }
     }
   }
 }
@@ -204,6 +229,7 @@ fn Evidence.score(self, from: PageId, link: Link) -> Score {
     is_navigation: link.kind != :content,
     steps_not_shared: 1 + target.depth() - source.shared_steps(target),
     minus_listed: -@listed(from, link.to),
+    from,
   }
 }
 

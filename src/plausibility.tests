@@ -165,3 +165,24 @@ test "no page outranks a numbered page, unless it would outrank the list's first
     }
   }
 }
+
+test "of the pages of one list that have a link, the first keeps it, or else the nearest" {
+  for list in ["/s", "/"] {
+    pages = "{list}?page=3: /s/a /s/b\n{list}?page=2: /s/a /s/b {list}?page=3\n/s/a\n/s/b"
+    site = framed_site("/ /s /t", "", "{pages}\n/\n/s\n/t\n{list}: /s/a {list}?page=2")
+    expect parent_of(site, "/s/a") == list and parent_of(site, "/s/b") == "{list}?page=2"
+    expect parent_of(site, "/t") == "/"
+  }
+}
+
+test "a list's later page doesn't take its first by standing in for it" {
+  site = site_of("""
+    /: /sitemap /a
+    /sitemap: /s
+    /a: /b
+    /b: /s /s?page=2
+    /s?page=2: /s
+    /s
+    """)
+  expect parent_of(site, "/s") == "/b"
+}
