@@ -186,3 +186,22 @@ test "a list's later page doesn't take its first by standing in for it" {
     """)
   expect parent_of(site, "/s") == "/b"
 }
+
+test "a list's last page keeps its product, though that's another way in to it" {
+  site = framed_site(
+    "/ /s",
+    "",
+    """
+      /: /all
+      /all: /p/a /p/b /p/c
+      /s: /p/a /s/page/2
+      /s/page/2: /p/b /s/page/3
+      /s/page/4: /s/page/3 /p/c
+      /s/page/3: /s/page/2 /s/page/4
+      /p/a
+      /p/b
+      /p/c: /s/page/4
+      """,
+  )
+  expect parent_of(site, "/p/c") == "/s/page/4" and parent_of(site, "/s/page/3") == "/s/page/2"
+}
