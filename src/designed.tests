@@ -15,7 +15,8 @@ pub data Brief {
   has_split_list: Bool,
 }
 
-// `parents` has each page by its address, except the home page and tags, which any post may hold.
+// `parents` has each page by its address, except the home page, tags, which any post may hold, and
+// pages that the rules leave tied.
 pub data Designed { site: Site, parents: Map<Text, Text> }
 
 // `texts` has each page's own links.
@@ -139,9 +140,18 @@ fn Draft.add_split_list(edit self) {
   @menu.push(page)
 
   var items = List<Text>()
-  for number in 1..=@rng.between(3, 4) {
+  page_count = @rng.between(3, 4)
+  for number in 1..=page_count {
     if number > 1 { page = @add_page(page, "{stem}{number}") }
     for _ in 0..@rng.between(1, 3) { items.push(@add_page(page, @address_in(folder))) }
+  }
+
+  // The last item's breadcrumbs then list as many pages as the list has items, and no rule says
+  // which of two such lists is above.
+  if @brief.has_breadcrumbs and items.size == page_count {
+    @parents.retain((path, _) => {
+      path != items[items.size - 1] and not List.filled_by(3, n => "{stem}{n + 2}").has(path)
+    })
   }
 
   catalog = @add_page(@home, @address_in(@home))

@@ -174,9 +174,11 @@ fn Evidence.listed(self, from: PageId, to: PageId) -> Int {
 }
 
 // Says whether a link leads from a page back to its list. If each lists the other, as a product in
-// several categories does, the longer list is the real one.
+// several categories does, the longer list is the real one. A list's pages only lead back to its
+// first.
 fn Evidence.is_link_back(self, from: PageId, to: PageId) -> Bool {
-  @listed(to, from) > @listed(from, to)
+  turns_page = @first_pages[to] == @first_pages[from] and @first_pages[to] != to
+  @listed(to, from) > @listed(from, to) and not turns_page
 }
 
 fn Evidence.find_ways_in(self) -> Set<PageId> {
