@@ -163,3 +163,38 @@ test "pages on different hosts aren't alike, and nor is a numbered page like any
   expect stacks_among("//a.example/x //b.example/x //c.example/x") == []
   expect stacks_among("/s?id=1 /s?id=2 /s?id=3&page=2 /s?id=4") == ["/s?id=1 /s?id=2 /s?id=4"]
 }
+
+test "a tag doesn't make a section of the page that it hangs from" {
+  expect stacks_of("/: /a /b /c\n/a: /old/tagged/x/y\n/b\n/c\n/old/tagged/x/y") == ["/a /b /c"]
+}
+
+test "a tag with numbered pages is stacked with the other tags" {
+  pages = "/tag/x: /tag/x/page/2\n/tag/y\n/tag/z\n/tag/x/page/2"
+  expect stacks_of("/: /tag/x /tag/y /tag/z\n{pages}") == ["/tag/x /tag/y /tag/z"]
+}
+
+test "an index of tags is judged by its links to them, and a link to it counts" {
+  expect stacks_of("/: /a /b /c /tags\n/a\n/b\n/c\n/tags: /tags/x\n/tags/x") == ["/a /b /c"]
+  expect stacks_of("/: /s /tags\n/s: /s/a /s/b /s/c\n/s/a: /tags\n/s/b\n/s/c\n/tags") == []
+}
+
+test "a tag doesn't make a menu of the link beside it" {
+  posts = List.filled_by(12, n => "/b/n{n}")
+  lines = List.filled_by(12, n => "{posts[n]}: /by/n{n % 2} /tag/n{n % 2}")
+  others = "/by/n0\n/by/n1\n/tag/n0\n/tag/n1"
+  expect stacks_of("/: /b\n/b: {posts.join(" ")}\n{lines.join("\n")}\n{others}")
+    == [posts.join(" ")]
+}
+
+test "a tag doesn't make a menu of the posts that it lists" {
+  expect stacks_of("""
+    /: /b
+    /b: /b/a /b/b /b/c /b/d
+    /b/a: /b/b /tag/x
+    /b/b: /b/a /b/c /tag/x
+    /b/c: /b/b /b/d
+    /b/d: /b/c
+    /tag/x: /b/a /b/b
+    """)
+    == ["/b/a /b/b /b/c /b/d"]
+}

@@ -161,3 +161,42 @@ test "a category keeps the products on its later pages" with scenarios {
     """
   expect_outline(list, outline)
 }
+
+test "tags don't split a blog" with scenarios {
+  list = """
+    /
+      /blog
+    /blog
+      /blog/one /blog/two /blog/three /blog/four /blog/five
+    /blog/one
+      /blog /tag/clay
+    /blog/two
+      /blog
+    /blog/three
+      /blog /tag/kiln
+    /blog/four
+      /blog
+    /blog/five
+      /blog
+    /tag/clay
+      /blog/one
+    /tag/kiln
+      /blog/three
+    """
+  outline = """
+    9 pages = 4 cards + 5 in 1 stack + 0 orphans
+
+    /
+      /blog
+        /blog/*  [stack of 5]
+        | /blog/one
+        | /blog/two
+        | /blog/three
+        | /blog/four
+        | /blog/five
+          /tag/clay  [under /blog/one]
+          /tag/kiln  [under /blog/three]
+
+    """
+  expect_outline(list, outline)
+}
