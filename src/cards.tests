@@ -1,7 +1,8 @@
 // Checks which pages share a stack against a plain model of the rules in NOTES.md. The model works
 // on addresses as text, and shares no code with patterns.stet or address.stet.
-import ./grown { Spurts, grown_site }
-import ./samples { Feature, site_of, site_with }
+import random
+import ./grown { Spurts, grown_list, grown_site, site_from, with_links_to_tags, with_unused_tags }
+import ./samples { Feature, framed_site, site_of, site_with }
 import ./site { Site }
 import ./site_map { SiteMap }
 
@@ -197,4 +198,61 @@ test "a tag doesn't make a menu of the posts that it lists" {
     /tag/x: /b/a /b/b
     """)
     == ["/b/a /b/b /b/c /b/d"]
+}
+
+// Returns the cards that have any of the first `count` pages.
+fn cards_with_first(map: SiteMap, count: Int) -> List<List<PageId>> {
+  map.deck.cards.map(card => card.pages).filter(pages => pages.any(page => page < count)).sorted()
+}
+
+fn is_placed_alike(a: SiteMap, b: SiteMap, page: PageId) -> Bool {
+  (one, other) = (a.tree.parents[page], b.tree.parents[page])
+  one?.from == other?.from
+    and a.tree.is_footer_only(page) == b.tree.is_footer_only(page)
+    and (one is none or is_main_section(a, page) == is_main_section(b, page))
+}
+
+test "pages that keep their places are stacked the same, whichever tags they link to" (
+  seed: u32,
+  spurts: Spurts,
+) {
+  list = grown_list(seed, spurts)
+  unused = with_unused_tags(list, seed)
+  before = SiteMap.of(site_from(unused))
+  after = SiteMap.of(site_from(with_links_to_tags(unused, seed)))
+  for page in 0..list.size {
+    if not is_placed_alike(before, after, page) { return }
+  }
+
+  expect cards_with_first(after, list.size) == cards_with_first(before, list.size)
+}
+
+data Blog { seed: u32, has_frame: Bool, has_neighbors: Bool, has_byline: Bool }
+
+// The posts' tags stand in their bylines, and each tag lists its posts.
+fn blog_site(blog: Blog, tag_count: Size) -> Site {
+  var rng = random.new(blog.seed), tagged = Map<Text, Text>()
+  posts = List.filled_by(rng.between(3, 45), n => "/blog/n{n}")
+  var lines: List<Text> = ["/: /blog", "/blog: {posts.join(" ")}", "/about", "/legal", "/terms"]
+  for n, post in posts {
+    tags = rng.sample(List.filled_by(tag_count, t => "/tag/t{t}"), rng.below(min(tag_count, 3) + 1))
+    for tag in tags { tagged.get_or_insert(tag, "").add(" {post}") }
+    neighbors = if blog.has_neighbors { posts[max(n - 1, 0)..].first_items(3) } else { posts[..0] }
+    (author, feed) = if blog.has_byline { ("/by/ann", "/feeds/all") } else { ("", "") }
+    lines.push("{post}: {neighbors.join(" ")} {author} {tags.join(" ")} {feed}")
+  }
+
+  lines.append(["/by/ann", "/feeds/all"] + tagged.map((tag, links) => "{tag}:{links}"))
+  (menu, footer) = if blog.has_frame { ("/ /blog /about", "/legal /terms") } else { ("", "") }
+  framed_site(menu, footer, lines.join("\n"))
+}
+
+test "posts that share a stack still do once they're tagged" (blog: Blog) {
+  plain = SiteMap.of(blog_site(blog, tag_count: 0))
+  for tag_count in [1, 3, 12] {
+    cards = SiteMap.of(blog_site(blog, Size(tag_count))).deck.cards
+    for stack in plain.deck.cards.filter(card => plain.card_path(card) == "/blog/*") {
+      expect cards.any(card => stack.pages.all(page => card.pages.has(page)))
+    }
+  }
 }

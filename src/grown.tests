@@ -118,3 +118,30 @@ fn Seedling.listings(edit self) -> List<Listing> {
     links: menu + @links[pages[at]] + footer,
   })
 }
+
+// Returns the list with some tags added at its end, which nothing links to yet. Each lists a few of
+// the pages.
+pub fn with_unused_tags(list: [Listing], seed: u32) -> List<Listing> {
+  var rng = random.new(seed)
+  tags = ["/tag/a", "/tag/b", "/tags/c/d", "/old/tagged/e", "/tag?name=f"].map(tag => Listing {
+    line: 1,
+    address: tag,
+    links: rng.sample(list, rng.below(min(list.size, 4))).map(entry => entry.address),
+  })
+
+  list + tags
+}
+
+// Puts links to its tags anywhere on the other pages.
+pub fn with_links_to_tags(list: [Listing], seed: u32) -> List<Listing> {
+  var rng = random.new(seed), tagged = copy list
+  tags = list.map(entry => entry.address).filter(path => path.contains("/tag"))
+  for edit entry in tagged {
+    if tags.has(entry.address) { continue }
+    for tag in rng.sample(tags, rng.below(3)) {
+      entry.links.insert(rng.below(entry.links.size + 1), tag)
+    }
+  }
+
+  tagged
+}
