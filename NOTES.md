@@ -20,8 +20,6 @@
   and `#!` name pages?
 - `?page=7` is always a numbered page. An old site that names all its pages that way gets one stack
   of pages that don't link alike. Should those have to link alike too?
-- A tag that only its posts lead to hangs from one of them, which splits a small blog's posts into
-  several stacks. Should links to tags be left out of a post's pattern?
 - On a site with a main menu, a section's links just above the site's footer are taken for a
   sidebar. So is a language's own footer, if shared links follow it. Is a sidebar the better guess?
 
@@ -33,7 +31,8 @@
    through to is never called an orphan.
 5. Pages share a stack only if they hang from the same card and link in the same way, or are
    numbered pages of the lists on that card.
-6. Nothing in a client's titles or addresses can break the picture or run in it.
+6. Tags alone never keep two look-alike siblings out of one stack.
+7. Nothing in a client's titles or addresses can break the picture or run in it.
 
 ## Other rules
 Pages
@@ -85,6 +84,11 @@ Stacks
 - A page's pattern is its own folder, its menus and footers, and whether it links to its parent, to
   siblings, to children and to which other folders. Numbers in a folder's name, as in dates, are
   ignored.
+- A page's links to tags, and the tags that hang from it, make no difference to how it's stacked. Nor
+  does a menu that's only found because of tags. A tag is a page anywhere inside a folder named
+  `tag`, `tags` or `tagged`, in lower case, such as `/tag/clay/page/2` or `/tag?name=clay`.
+- Links to tags do count on an index, such as `/tags`: a page that links to a tag below its own
+  address, and isn't a tag itself.
 - Up to two kinds of link are overlooked on a page if under a fifth of its siblings in that folder
   have them.
 - Numbered pages stack however they link only if each hangs from its own list, or from another page

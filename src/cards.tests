@@ -2,6 +2,8 @@
 // on addresses as text, and shares no code with patterns.stet or address.stet.
 import random
 import ./grown { Spurts, grown_list, grown_site, site_from, with_links_to_tags, with_unused_tags }
+import ./listing
+import ./navigation { Link, Navigation }
 import ./samples { Feature, framed_site, site_of, site_with }
 import ./site { Site }
 import ./site_map { SiteMap }
@@ -46,10 +48,44 @@ fn folder_from(above: Str, path: Str) -> Text {
 // `entry` is where a page is and how it's reached. `kinds` are the ways in which it links.
 data Look { page: PageId, entry: Text, kinds: Set<Text>, has_children: Bool }
 
-fn look_of(map: SiteMap, page: PageId, siblings: [PageId]) -> Look {
+fn is_tag(path: Str) -> Bool {
+  ["/tag", "/tags", "/tagged"].any(name => path.contains("{name}/") or path.contains("{name}?"))
+}
+
+fn is_tag_index(site: Site, page: PageId) -> Bool {
+  path = site.path(page)
+  not is_tag(path) and site.pages[page].links.map(to => site.path(to)).any(target => {
+    is_tag(target) and folder_from(path, target).starts_with(".")
+  })
+}
+
+// Returns the links that count: none to a tag unless from an index, and only the bars that the site
+// has both with the tags' lists and without them.
+fn links_that_count(site: Site) -> List<List<Link>> {
+  var with_lists = copy site, without_lists = copy site
+  for id, page in site.pages {
+    kept = page.links.filter(to => not is_tag(site.path(to)) or is_tag_index(site, id))
+    with_lists.pages[id].links = kept
+    without_lists.pages[id].links = if is_tag(site.path(id)) { [] } else { kept }
+  }
+
+  (whole, bare) = (Navigation.of(site), Navigation.of(without_lists))
+  allowed = Navigation.of(with_lists).bars.flat_map(bar => bar.targets)
+  List.filled_by(site.pages.size, id => {
+    found = if is_tag(site.path(id)) { whole.links[id] } else { bare.links[id] }
+    found.filter(link => with_lists.pages[id].links.has(link.to)).map(link => {
+      at = bare.bars.find_where(bar => bar.targets.has(link.to)) else return Link { to: link.to }
+      is_allowed = bare.bars[at].targets.any(to => allowed.has(to))
+      if link.bar is none or not is_allowed { return Link { to: link.to } }
+      Link { to: link.to, kind: bare.bars[at].kind, bar: at }
+    })
+  })
+}
+
+fn look_of(map: SiteMap, page: PageId, links: [Link], siblings: [PageId]) -> Look {
   (path, parent, home) = (map.site.path(page), map.tree.parent(page), map.site.home)
   var kinds = Set<Text>(), has_children = false
-  for link in map.navigation.links[page] {
+  for link in links {
     (target, holder) = (map.site.path(link.to), map.tree.parents[link.to]?.from)
     has_children = has_children or holder == page
     kinds.add(match link.bar {
@@ -86,7 +122,7 @@ fn continues_parent(map: SiteMap, page: PageId) -> Bool {
   list_of(path) is some(list) and (list == parent or list_of(parent) == list)
 }
 
-fn expect_stacks_below(map: SiteMap, at: Size, min_stack: Int) {
+fn expect_stacks_below(map: SiteMap, links: [List<Link>], at: Size, min_stack: Int) {
   above = map.deck.cards[at].pages
   below = map.deck.cards.filter(card => card.parent == at)
   siblings = below.flat_map(card => card.pages).filter(page => above.has(map.tree.parent(page)))
@@ -96,7 +132,7 @@ fn expect_stacks_below(map: SiteMap, at: Size, min_stack: Int) {
   // These are the pages that can only be stacked by how they link.
   looks = siblings
     .filter(page => not continues_parent(map, page) and not is_main_section(map, page))
-    .map(page => look_of(map, page, siblings))
+    .map(page => look_of(map, page, links[page], siblings))
 
   for card in below.filter(card => card.pages.size > 1) {
     expect not card.pages.any(page => is_main_section(map, page))
@@ -120,7 +156,8 @@ fn expect_stacks_below(map: SiteMap, at: Size, min_stack: Int) {
 
 fn expect_right_stacks(site: Site, min_stack: patterns.StackSize) {
   map = SiteMap.of(site, min_stack)
-  for at in 0..map.deck.cards.size { expect_stacks_below(map, at, min_stack) }
+  links = links_that_count(site)
+  for at in 0..map.deck.cards.size { expect_stacks_below(map, links, at, min_stack) }
 }
 
 test "pages share a stack only if they link alike, or continue a list on the card above" (
@@ -128,6 +165,13 @@ test "pages share a stack only if they link alike, or continue a list on the car
   spurts: Spurts,
 ) {
   for min_stack in 2..=3 { expect_right_stacks(grown_site(seed, spurts), min_stack) }
+}
+
+test "so they do on sites with tags, and an index of some" (seed: u32, spurts: Spurts) {
+  var list = with_links_to_tags(with_unused_tags(grown_list(seed, spurts), seed), seed)
+  list[0].links.push("/tags")
+  list.push(listing.Listing { line: 1, address: "/tags", links: ["/tags/c/d", "/tag/a"] })
+  expect_right_stacks(site_from(list), min_stack: 2)
 }
 
 test "so they do on small sites with many links" (features: List<Feature>) {
@@ -200,6 +244,12 @@ test "a tag doesn't make a menu of the posts that it lists" {
     == ["/b/a /b/b /b/c /b/d"]
 }
 
+test "a tag's list still shows that two featured posts aren't a menu" {
+  posts = List.filled_by(12, n => "/b/n{n}").join(" ")
+  lines = List.filled_by(12, n => "/b/n{n}: /b/n{n - 1} /b/n{n + 1} /tag/x").join("\n")
+  expect stacks_of("/: /b /b/n0 /b/n1\n/b: {posts}\n{lines}\n/tag/x: /b/n0") == [posts]
+}
+
 // Returns the cards that have any of the first `count` pages.
 fn cards_with_first(map: SiteMap, count: Int) -> List<List<PageId>> {
   map.deck.cards.map(card => card.pages).filter(pages => pages.any(page => page < count)).sorted()
@@ -247,12 +297,19 @@ fn blog_site(blog: Blog, tag_count: Size) -> Site {
   framed_site(menu, footer, lines.join("\n"))
 }
 
-test "posts that share a stack still do once they're tagged" (blog: Blog) {
+test "posts that share a stack still do once they're tagged, if they're still siblings" (
+  blog: Blog,
+) {
   plain = SiteMap.of(blog_site(blog, tag_count: 0))
+  posts = plain.site.pages[samples.page_at(plain.site, "/blog")].links.filter(
+    page => plain.site.path(page).starts_with("/blog/")
+  )
+  stacks = plain.deck.cards.filter(card => plain.card_path(card) == "/blog/*")
   for tag_count in [1, 3, 12] {
-    cards = SiteMap.of(blog_site(blog, Size(tag_count))).deck.cards
-    for stack in plain.deck.cards.filter(card => plain.card_path(card) == "/blog/*") {
-      expect cards.any(card => stack.pages.all(page => card.pages.has(page)))
+    tagged = SiteMap.of(blog_site(blog, Size(tag_count)))
+    if not posts.all(post => is_placed_alike(plain, tagged, post)) { continue }
+    for stack in stacks {
+      expect tagged.deck.cards.any(card => stack.pages.all(page => card.pages.has(page)))
     }
   }
 }

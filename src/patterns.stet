@@ -23,9 +23,11 @@ data Entry { place: Place, is_by_footer: Bool, is_numbered: Bool, continues_list
 // One way in which a page links. Its pattern is the set of these.
 type Habit = bar(Size) | parent | sibling | child(Place) | elsewhere(Place)
 
+// Pages are compared by their `judged_links`, which leave out tags.
 pub data Context {
   site: read Site,
   navigation: read Navigation,
+  judged_links: [List<Link>],
   tree: read Tree,
   min_stack: StackSize,
 }
@@ -115,7 +117,7 @@ fn Context.continues_list(self, parent: PageId, page: PageId) -> Bool {
 }
 
 fn Context.min_stack_like(self, page: PageId) -> Int {
-  is_section = @navigation.links[page].any(link => {
+  is_section = @judged_links[page].any(link => {
     @is_child(page, link.to)
       and (@tree.parent(page) == @site.home or @place_under(page, link.to).is_relative)
   })
@@ -137,7 +139,7 @@ fn Context.by_pattern(self, peers: [PageId], family: Set<PageId>) -> List<List<P
   var patterns = Map<PageId, List<Size>>(), never_strays = Set<(PageId, Size)>()
   for page in peers {
     var pattern = Set<Size>()
-    for link in @navigation.links[page] {
+    for link in @judged_links[page] {
       number = copy numbers.get_or_insert(@habit(page, link, family), numbers.size)
       pattern.add(number)
       if @is_child(page, link.to) { never_strays.add((page, number)) }

@@ -5,7 +5,7 @@ import ./samples { framed_site, page_at, paths, site_of }
 fn groups_under(site: Site, path: Str, min_stack: StackSize = 3) -> List<Text> {
   links = Navigation.of(site)
   hierarchy = Tree.of(plausibility.offers(site, links), site.home)
-  Context { site, navigation: links, tree: hierarchy, min_stack }.group(
+  Context { site, navigation: links, judged_links: links.links, tree: hierarchy, min_stack }.group(
     hierarchy.children()[page_at(site, path)]
   ).map(pages => paths(site, pages))
 }

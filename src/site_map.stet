@@ -4,6 +4,7 @@ import ./navigation { Navigation }
 import ./patterns { Context, StackSize }
 import ./plausibility
 import ./site { PageId, Site }
+import ./tags
 import ./tree { Tree }
 
 pub const default_min_stack: StackSize = 3
@@ -53,7 +54,9 @@ pub fn SiteMap.of(take site: Site, min_stack: StackSize = default_min_stack) -> 
 
   navigation = Navigation.of(site)
   tree = Tree.of(plausibility.offers(site, navigation), site.home)
-  deck = Deck.of(Context { site, navigation, tree, min_stack })
+  untagged = tags.links_without_tags(site, navigation)
+  judged_links = if untagged is some(links) { links[..] } else { navigation.links[..] }
+  deck = Deck.of(Context { site, navigation, judged_links, tree, min_stack })
   SiteMap { site, navigation, tree, deck }
 }
 
