@@ -200,3 +200,40 @@ test "tags don't split a blog" with scenarios {
     """
   expect_outline(list, outline)
 }
+
+test "a commented-out page takes its links with it" with scenarios {
+  list = """
+    # /draft
+      /secret
+    / Home
+      /about
+    #  /secret
+    # added by hand
+      /old /shop
+    /about
+      /
+    #/old Old offer
+      /secret
+    # still the old offer
+      /secret
+    /secret
+    /shop
+    # https://example.com/winter
+      /secret
+    """
+  outline = """
+    4 pages = 3 cards + 0 in 0 stacks + 1 orphan
+
+    /  Home
+      /about
+      /shop
+
+    Orphans:
+      /secret
+
+    Linked to, but not in the list:
+      /old
+
+    """
+  expect_outline(list, outline)
+}
