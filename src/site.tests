@@ -117,3 +117,28 @@ test "a CSV gives its site, though pages are split up or crawled again" (
   expect site_of(text) == Site.of(list)
   expect site_of("{text}{first[0].address},,\n{csv_rows(again)}") == Site.of(list)
 }
+
+test "a commented-out page is as good as deleted, and any other comment is one line" (
+  seed: u32,
+  spurts: Spurts,
+) {
+  var rng = random.new(seed), commented = "", deleted = ""
+  for entry in grown_list(seed, spurts) {
+    origin = one_of(edit rng, ["", "http://example.com", "HTTPS://example.com"])
+    is_kept = entry.address == "/" or rng.chance(0.7)
+    if is_kept {
+      commented.add("{entry.address} {entry.title}\n")
+      deleted.add("{entry.address} {entry.title}\n")
+    } else {
+      commented.add("{one_of(edit rng, ["#", "# "])}{origin}{entry.address} {entry.title}\n")
+    }
+
+    for link in entry.links {
+      aside = one_of(edit rng, ["", "", "\n", "#\n", "# see /a\n", "#  /a\n", "#\t/a\n", "##/a\n"])
+      commented.add("{aside}  {link}\n")
+      if is_kept { deleted.add("  {link}\n") }
+    }
+  }
+
+  expect site_of(commented) == site_of(deleted)
+}
