@@ -14,8 +14,6 @@
 - Pages listed by path are on the host of the first page that's listed by its whole URL. If that's
   `https://shop.example.com/`, it and `/` are counted as one page. Should such a mix be refused, or
   should there be a `--host` option?
-- A `#` comments out one line. If that's a page's line, its links go to the page above, which may
-  then be a parent without really linking. Should `#/old` take its links with it?
 - `/#/about` and `/#/shop` are one page, so a site that routes by `#` is counted as one. Should `#/`
   and `#!` name pages?
 - `?page=7` is always a numbered page. An old site that names all its pages that way gets one stack
@@ -25,7 +23,8 @@
 
 ## Rules that must always hold
 1. Every page is counted exactly once: as a card, within a stack or among the orphans.
-2. A page's parent really links to it.
+2. A page's parent really links to it, and a commented-out page leaves the same map as deleting it
+   with its links.
 3. A footer link is the parent link only when there's no other way in.
 4. Following parents from any page leads to the home page, and a page that a visitor can click
    through to is never called an orphan.

@@ -43,7 +43,11 @@ Or use a crawler's CSV of hyperlinks, with a row for each link. The page's colum
 **Keep each page's links in the order they appear on it,** with repeats if you have them. That's how
 a footer is told from a menu. If links are whole URLs, list at least one page by its whole URL too.
 Pages that are listed by path are on the first such page's host, so on a site with several hosts,
-use whole URLs throughout. To leave a page out, remove its links along with its line.
+use whole URLs throughout.
+
+To leave a page out, put a `#` before its address, with at most one space between them. That takes
+out its links too, up to the next page. So does any comment that begins that way with `/`, `http://`
+or `https://`. Any other comment is one line.
 
 ## What's proved and what's tested
 

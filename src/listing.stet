@@ -29,21 +29,26 @@ pub fn parse(input: [u8]) -> List<Listing> {
 
 fn is_indented_list(text: Str) -> Bool {
   start = text.trim_start()
-  start.is_empty() or start.starts_with("#") or address.is_page_address(start.first_bytes(8))
+  start.is_empty() or start.starts_with("#") or starts_with_address(start)
 }
 
+fn starts_with_address(text: Str) -> Bool { address.is_page_address(text.first_bytes(8)) }
+
 // A line at the margin has a page's address and title. The indented lines below have its links.
+// A comment is one line, unless it's a page's line, which takes its links with it.
 fn parse_indented(text: Str) -> List<Listing> {
-  var listings = List<Listing>()
+  var listings = List<Listing>(), is_commented_out = false
   for index, line in text.lines() {
     words = line.words().map(word => "{word}")
     [first, ..] = words else continue
-    if line.starts_with("#") { continue }
-
-    if line[0].is_space() {
+    if line.strip_prefix("#") is some(comment) {
+      if starts_with_address(comment.trim_prefix(" ")) { is_commented_out = true }
+    } else if line[0].is_space() {
+      if is_commented_out { continue }
       edit page = listings.last() else fail InvalidList.link_before_page(line: index + 1)
       page.links.append(words)
     } else {
+      is_commented_out = false
       listings.push(Listing { line: index + 1, address: first, title: words[1..].join(" ") })
     }
   }
