@@ -237,3 +237,30 @@ test "a commented-out page takes its links with it" with scenarios {
     """
   expect_outline(list, outline)
 }
+
+// Nothing is printed or saved.
+fn expect_refused(list: Str, message: Str) {
+  with_tool(() => {
+    expect run_command("--format text", input: list) == refusal(1, message)
+    expect run_command("-o map.svg", input: list) == refusal(1, message)
+    expect read_file("map.svg") is none
+  })
+}
+
+test "a whole URL is refused after a first page that's given by its path" with scenarios {
+  list = """
+    / Home
+      /about https://shop.example.com/
+    /about
+      /
+    https://shop.example.com/ Shop
+      /cart
+    https://shop.example.com/cart
+    """
+  advice = "names a host, but the first page doesn't, so give the first page by its whole URL"
+  expect_refused(list, "line 5: https://shop.example.com/ {advice}")
+  expect_refused(
+    "page,link\n/,/a\n/,/b\nhttp://example.com/a,\n",
+    "line 4: http://example.com/a {advice}",
+  )
+}
