@@ -142,3 +142,46 @@ test "a commented-out page is as good as deleted, and any other comment is one l
 
   expect site_of(commented) == site_of(deleted)
 }
+
+table Origin   | text: Str                 | is_shop: Bool {
+  by_path      | ""                        | false
+  main         | "https://example.com"     | false
+  shop         | "HTTP://shop.example.com" | true
+  shop_by_host | "//shop.example.com"      | true
+}
+
+data Mention { origin: Origin, is_home: Bool }
+
+fn Mention.address(self) -> Text { "{@origin.text}{if @is_home { "/" } else { "/a" }}" }
+
+// Either way, the first page is on line 2.
+fn list_of(addresses: [Text], is_csv: Bool) -> Text {
+  if is_csv { "page,link\n{addresses.join(",\n")},\n" } else { "# Pages\n{addresses.join("\n")}\n" }
+}
+
+// Returns the number of pages, or the message's start, which names the line.
+fn count_or_line(text: Str) -> Text {
+  site = Site.of(listing.parse(text) catch _ { panic("a valid list") }) catch problem {
+    return problem.message().cut(':').0
+  }
+
+  "{site.pages.size} pages"
+}
+
+test "each host's pages are counted, or the list is refused where its paths become unclear" (
+  first: Mention,
+  later: List<Mention>,
+  is_csv: Bool,
+) {
+  mentions = [first] + later
+  pages = Set.of(mentions.map(each => {
+    ((if each.origin == :by_path { first } else { each }).origin.is_shop, each.is_home)
+  }))
+
+  expected: Text = match mentions.find_where(each => each.origin != :by_path) {
+    some(at) if at > 0 => "line {at + 2}"
+    else => "{pages.size} pages"
+  }
+
+  expect count_or_line(list_of(mentions.map(each => each.address()), is_csv)) == expected
+}
