@@ -11,9 +11,6 @@
   `?page=2`, `?paged=2`) that lead one to the next. The outline names each one's real parent.
 - A page with no footer may end with a link to one of the footer's pages. It's taken for a small
   footer, as on a checkout page, and not for another way in. Is that the better guess?
-- Pages listed by path are on the host of the first page that's listed by its whole URL. If that's
-  `https://shop.example.com/`, it and `/` are counted as one page. Should such a mix be refused, or
-  should there be a `--host` option?
 - `/#/about` and `/#/shop` are one page, so a site that routes by `#` is counted as one. Should `#/`
   and `#!` name pages?
 - `?page=7` is always a numbered page. An old site that names all its pages that way gets one stack
@@ -22,7 +19,8 @@
   sidebar. So is a language's own footer, if shared links follow it. Is a sidebar the better guess?
 
 ## Rules that must always hold
-1. Every page is counted exactly once: as a card, within a stack or among the orphans.
+1. Every page is counted exactly once: as a card, within a stack or among the orphans. Or else the
+   list is refused, with the reason.
 2. A page's parent really links to it, and a commented-out page leaves the same map as deleting it
    with its links.
 3. A footer link is the parent link only when there's no other way in.
@@ -38,6 +36,7 @@ Pages
 - Addresses are one page if they differ only in http or https, `www.`, the host's case, a default
   port, a trailing slash, `index.html`, `.htm` or `.php`, a `#` part, percent escapes, the order of
   the query, or tracking parameters. A page that's listed twice has the links of both entries.
+- An address such as `//example.com/a` counts as a whole URL, since it names a host.
 - In a CSV, a page is listed twice if its rows start again, after another page's, with its first two
   links.
 - An address is shown with its escapes decoded, except for bytes that aren't UTF-8, an escaped `&`

@@ -41,13 +41,16 @@ Or use a crawler's CSV of hyperlinks, with a row for each link. The page's colum
     /about,,About us
 
 **Keep each page's links in the order they appear on it,** with repeats if you have them. That's how
-a footer is told from a menu. If links are whole URLs, list at least one page by its whole URL too.
-Pages that are listed by path are on the first such page's host, so on a site with several hosts,
-use whole URLs throughout.
+a footer is told from a menu. If links are whole URLs, give the first page by its whole URL too.
+Pages that are listed by path are on the first page's host.
 
 To leave a page out, put a `#` before its address, with at most one space between them. That takes
 out its links too, up to the next page. So does any comment that begins that way with `/`, `http://`
 or `https://`. Any other comment is one line.
+
+These lists can't be counted, so they're refused:
+- One whose first page is given by its path, if a later page is given by its whole URL. Give the
+  first page by its whole URL.
 
 ## What's proved and what's tested
 

@@ -11,13 +11,18 @@ pub data Page { address: Address, title: Text, links: List<PageId> = [] }
 // `unlisted` has the addresses on the site's own hosts that are linked to but aren't in the list.
 pub data Site { pages: List<Page>, home: PageId, unlisted: List<Address> } where home < pages.size
 
-pub type InvalidSite = no_pages | bad_address(line: Int, address: Text) | unknown_home(Text)
+pub type InvalidSite =
+  | no_pages
+  | bad_address(line: Int, address: Text)
+  | url_after_path(line: Int, address: Text)
+  | unknown_home(Text)
 
 pub fn InvalidSite.message(self) -> Text {
   match self {
     :no_pages => "the list has no pages"
     :bad_address(line, text) =>
       "line {line}: {text} isn't a page's address, such as /about or https://example.com/about"
+    :url_after_path(line, text) => "line {line}: {text} names a host, but the first page doesn't, so give the first page by its whole URL"
     :unknown_home(text) => "the home page {text} isn't in the list"
   }
 }
@@ -31,6 +36,10 @@ pub fn Site.of(listings: [Listing], chosen_home: Str? = none) -> Site {
   for entry in listings {
     (url, place) = locate(entry.address, host)
       else fail InvalidSite.bad_address(line: entry.line, address: entry.address)
+    if host.is_empty() and not place.host.is_empty() {
+      fail InvalidSite.url_after_path(line: entry.line, address: entry.address)
+    }
+
     page = copy ids.get_or_insert(place, pages.size)
     if page == pages.size { pages.push(Page { address: place, title: "" }) }
     if pages[page].title.is_empty() { pages[page].title = entry.title }
@@ -67,15 +76,11 @@ pub fn Site.of(listings: [Listing], chosen_home: Str? = none) -> Site {
   Site { pages, home, unlisted: unlisted.keys() }
 }
 
-// Returns the host that pages listed by their paths are on, which is empty if no page names one.
+// Returns the host that pages listed by their paths are on, which is empty if the first names none.
 fn first_host(listings: [Listing]) -> Text {
-  for entry in listings {
-    if locate(entry.address, "") is some((_, place)) and not place.host.is_empty() {
-      return place.host
-    }
-  }
-
-  ""
+  first = listings.first() else return ""
+  (_, place) = locate(first.address, "") else return ""
+  place.host
 }
 
 fn locate(text: Str, host: Str) -> (Text, Address)? {

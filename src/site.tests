@@ -58,7 +58,7 @@ test "however its addresses are spelled, a list gives each page once, with its o
   spurts: Spurts,
 ) {
   list = grown_list(seed, spurts)
-  var rng = random.new(seed), text = ""
+  var rng = random.new(seed), text: Text = "https://example.com{list[0].address}\n"
   for entry in list + list.first_items(3) {
     text.add("{respelled(edit rng, entry.address)}\n  mailto:a@example.com")
     for link in entry.links { text.add(" {respelled(edit rng, link)}") }
