@@ -264,3 +264,17 @@ test "a whole URL is refused after a first page that's given by its path" with s
     "line 4: http://example.com/a {advice}",
   )
 }
+
+test "a site that routes by # is refused" with scenarios {
+  list = """
+    / Home
+      /#/about /#/shop
+    /#/about About
+      /
+    /#/shop Shop
+      /
+    """
+  advice = "routes by #, so write it as a path, such as /about for /#/about, here and in links"
+  expect_refused(list, "line 3: /#/about {advice}")
+  expect_refused("page,link\n/,/#!shop\n/#!shop,\n", "line 3: /#!shop {advice}")
+}
