@@ -185,3 +185,35 @@ test "each host's pages are counted, or the list is refused where its paths beco
 
   expect count_or_line(list_of(mentions.map(each => each.address()), is_csv)) == expected
 }
+
+table Fragment | text: Str | is_route: Bool {
+  absent       | ""        | false
+  empty        | "#"       | false
+  anchor       | "#top"    | false
+  inner_slash  | "#a/b#/c" | false
+  bare_slash   | "#/"      | false
+  bare_bang    | "#!"      | false
+  slash        | "#/a"     | true
+  bang         | "#!a"     | true
+  bang_slash   | "#!/"     | true
+}
+
+test "pages that differ in a # part are one page, unless it's a route, which is refused" (
+  first: Fragment,
+  later: List<Fragment>,
+  is_csv: Bool,
+) {
+  fragments = [first] + later
+  expected: Text = match fragments.find_where(each => each.is_route) {
+    some(at) => "line {at + 2}"
+    none => "1 pages"
+  }
+
+  for page in ["/", "https://example.com/app?lang=en"] {
+    expect count_or_line(list_of(fragments.map(each => "{page}{each.text}"), is_csv)) == expected
+  }
+}
+
+test "a link's # part is dropped, even if it's a route" (fragment: Fragment) {
+  expect site_of("/\n  /a{fragment.text} {fragment.text}\n/a") == site_of("/\n  /a\n/a")
+}
