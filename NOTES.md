@@ -11,8 +11,6 @@
   `?page=2`, `?paged=2`) that lead one to the next. The outline names each one's real parent.
 - A page with no footer may end with a link to one of the footer's pages. It's taken for a small
   footer, as on a checkout page, and not for another way in. Is that the better guess?
-- `/#/about` and `/#/shop` are one page, so a site that routes by `#` is counted as one. Should `#/`
-  and `#!` name pages?
 - `?page=7` is always a numbered page. An old site that names all its pages that way gets one stack
   of pages that don't link alike. Should those have to link alike too?
 - On a site with a main menu, a section's links just above the site's footer are taken for a

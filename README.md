@@ -51,6 +51,8 @@ or `https://`. Any other comment is one line.
 These lists can't be counted, so they're refused:
 - One whose first page is given by its path, if a later page is given by its whole URL. Give the
   first page by its whole URL.
+- One with a page whose `#` part begins `#/` or `#!` and has more after that, such as `/#/about`.
+  Write such pages, and the links to them, as paths. A link's `#` part is always dropped.
 
 ## What's proved and what's tested
 

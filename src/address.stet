@@ -16,6 +16,12 @@ pub fn is_page_address(text: Str) -> Bool {
   lower.starts_with("/") or lower.starts_with("http://") or lower.starts_with("https://")
 }
 
+// Says whether the # part names a page of its own, as in /#/about or /#!about. An Address drops it.
+pub fn is_routed_by_hash(text: Str) -> Bool {
+  fragment = text.cut('#').1 else return false
+  fragment.size > 1 and fragment[0] is '/' | '!'
+}
+
 // Returns the whole URL of a page that's listed by its URL, or by its path on `host`.
 pub fn page_url(text: Str, host: Str) -> Text? {
   if not is_page_address(text) { return none }

@@ -15,6 +15,7 @@ pub type InvalidSite =
   | no_pages
   | bad_address(line: Int, address: Text)
   | url_after_path(line: Int, address: Text)
+  | routed_by_hash(line: Int, address: Text)
   | unknown_home(Text)
 
 pub fn InvalidSite.message(self) -> Text {
@@ -23,6 +24,7 @@ pub fn InvalidSite.message(self) -> Text {
     :bad_address(line, text) =>
       "line {line}: {text} isn't a page's address, such as /about or https://example.com/about"
     :url_after_path(line, text) => "line {line}: {text} names a host, but the first page doesn't, so give the first page by its whole URL"
+    :routed_by_hash(line, text) => "line {line}: {text} routes by #, so write it as a path, such as /about for /#/about, here and in links"
     :unknown_home(text) => "the home page {text} isn't in the list"
   }
 }
@@ -38,6 +40,10 @@ pub fn Site.of(listings: [Listing], chosen_home: Str? = none) -> Site {
       else fail InvalidSite.bad_address(line: entry.line, address: entry.address)
     if host.is_empty() and not place.host.is_empty() {
       fail InvalidSite.url_after_path(line: entry.line, address: entry.address)
+    }
+
+    if address.is_routed_by_hash(entry.address) {
+      fail InvalidSite.routed_by_hash(line: entry.line, address: entry.address)
     }
 
     page = copy ids.get_or_insert(place, pages.size)
