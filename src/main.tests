@@ -278,3 +278,10 @@ test "a site that routes by # is refused" with scenarios {
   expect_refused(list, "line 3: /#/about {advice}")
   expect_refused("page,link\n/,/#!shop\n/#!shop,\n", "line 3: /#!shop {advice}")
 }
+
+test "a CSV with no header is refused" with scenarios {
+  expect_refused(
+    "/,/about\n/,/blog\n/about,/\n/blog,/\n",
+    "line 1: this looks like a CSV, which needs a header, such as page,link",
+  )
+}
