@@ -217,3 +217,31 @@ test "pages that differ in a # part are one page, unless it's a route, which is 
 test "a link's # part is dropped, even if it's a route" (fragment: Fragment) {
   expect site_of("/\n  /a{fragment.text} {fragment.text}\n/a") == site_of("/\n  /a\n/a")
 }
+
+// Returns the start of the message, which names the line, or none if the list is read.
+fn refused_line(text: Str) -> Text? {
+  _ = listing.parse(text) catch problem { return problem.message().cut(':').0 }
+  none
+}
+
+test "a CSV's rows are refused without their header, but are pages if the list has links" (
+  seed: u32,
+  spurts: Spurts,
+) {
+  var rng = random.new(seed), text = "", first_line: Text? = none
+  (separator, origin) = (one_of(edit rng, [",", ";", "\t"]), one_of(edit rng, ["", "HTTP://a.org"]))
+  for entry in grown_list(seed, spurts) {
+    page: Text = "{origin}{entry.address}{one_of(edit rng, ["", "", "@1,2"])}"
+    gap: Text = "{one_of(edit rng, ["", "  "])}{separator}{one_of(edit rng, ["", " "])}"
+    if entry.links.is_empty() or rng.chance(0.5) {
+      text.add("{page}{gap}{one_of(edit rng, ["", "A title, /more"])}\n")
+    } else {
+      if first_line is none { first_line = "line {text.count("\n") + 1}" }
+      for link in entry.links { text.add("{page}{gap}{origin}{link}\n") }
+    }
+  }
+
+  expect refused_line(text) == first_line
+  expect refused_line("{text}#/old\n  /a\n") == first_line
+  expect refused_line("{text}  /a\n") is none
+}
