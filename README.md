@@ -53,6 +53,8 @@ These lists can't be counted, so they're refused:
   first page by its whole URL.
 - One with a page whose `#` part begins `#/` or `#!` and has more after that, such as `/#/about`.
   Write such pages, and the links to them, as paths. A link's `#` part is always dropped.
+- One with no indented links, if a page's line goes on from its address to another by a comma, a
+  semicolon or a tab. That's taken for a CSV, which needs a header.
 
 ## What's proved and what's tested
 

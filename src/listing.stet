@@ -8,6 +8,7 @@ pub data Listing { line: Int, address: Text, title: Text = "", links: List<Text>
 pub type InvalidList =
   | not_utf8
   | link_before_page(line: Int)
+  | csv_without_header(line: Int)
   | unknown_format
   | bad_csv(csv.ParseError)
 
@@ -15,6 +16,8 @@ pub fn InvalidList.message(self) -> Text {
   match self {
     :not_utf8 => "the list isn't UTF-8 text"
     :link_before_page(line) => "line {line}: an indented link needs a page above it"
+    :csv_without_header(line) =>
+      "line {line}: this looks like a CSV, which needs a header, such as page,link"
     :unknown_format => "the list has to begin with a page's address, such as /, or with a CSV header, such as page,link"
     :bad_csv(error) => "{error}"
   }
@@ -38,7 +41,8 @@ fn starts_with_address(text: Str) -> Bool { address.is_page_address(text.first_b
 // A comment is one line, unless it's a page's line, which takes its links with it.
 fn parse_indented(text: Str) -> List<Listing> {
   var listings = List<Listing>(), is_commented_out = false
-  for index, line in text.lines() {
+  lines = text.lines()
+  for index, line in lines {
     words = line.words().map(word => "{word}")
     [first, ..] = words else continue
     if line.strip_prefix("#") is some(comment) {
@@ -53,7 +57,31 @@ fn parse_indented(text: Str) -> List<Listing> {
     }
   }
 
+  if listings.all(page => page.links.is_empty()) {
+    for page in listings {
+      if is_csv_row(lines[page.line - 1]) { fail InvalidList.csv_without_header(line: page.line) }
+    }
+  }
+
   listings
+}
+
+const separators = ascii_set(",;\t")
+
+// Says whether a page's line goes on from its address to another, with a separator between them.
+fn is_csv_row(line: Str) -> Bool {
+  first_word = line.words().first() else return false
+  title_start = line.size - line[first_word.size..].trim_start().size
+  var cell_start = 0
+  for cell in line.split_in(separators) {
+    if cell_start > 0 and starts_with_address(cell.trim_start()) { return true }
+
+    // Any later separator is part of a title.
+    if cell_start + cell.size > title_start { break }
+    cell_start += cell.size + 1
+  }
+
+  false
 }
 
 // What crawlers call each column. The earliest name that a file has is used.

@@ -30,3 +30,15 @@ test "a CSV needs both columns, and whole rows" {
   expect parse("example.com/about") fails :unknown_format
   expect parse("page,link\n/,/a\n/a") fails :bad_csv(csv.ParseError { line: 3, .. })
 }
+
+test is_csv_row {
+  "/,/a"              => true
+  "/ ; https://a.org" => true
+  "/a,b,/c"           => true
+  "/\t/a\tTitle"      => true
+  "/ /a"              => false
+  "/a,b"              => false
+  "/a,"               => false
+  "/a About, /more"   => false
+  "/a\tAbout\t/more"  => false
+}
