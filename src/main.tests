@@ -285,3 +285,10 @@ test "a CSV with no header is refused" with scenarios {
     "line 1: this looks like a CSV, which needs a header, such as page,link",
   )
 }
+
+test "a list whose lines end in CR alone is refused" with scenarios {
+  expect_refused(
+    "/ Home\r  /about\r/about About\r  /\r",
+    "line 1: a CR isn't followed by an LF, so save the list with lines that end in LF or CRLF",
+  )
+}
