@@ -42,3 +42,27 @@ test is_csv_row {
   "/a About, /more"   => false
   "/a\tAbout\t/more"  => false
 }
+
+table Ending | text: Str | is_refused: Bool {
+  lf         | "\n"      | false
+  crlf       | "\r\n"    | false
+  cr         | "\r"      | true
+  doubled_cr | "\r\r\n"  | true
+}
+
+test "however its lines end, a list is read the same or is refused at its first lone CR" (
+  endings: [Ending; 6],
+) {
+  lines = ["# Pages", "/ Home", "  /a", "#/old", "  /b", "/a"]
+  text = List.filled_by(6, at => "{lines[at]}{endings[at].text}").join("")
+  if endings.find_where(ending => ending.is_refused) is some(at) {
+    _ = parse(text) catch problem {
+      expect problem.message().starts_with("line {at + 1}: a CR ")
+      return
+    }
+
+    panic("a list with a lone CR was read")
+  }
+
+  expect parse(text) == parse(lines.join("\n"))
+}
