@@ -55,6 +55,7 @@ These lists can't be counted, so they're refused:
   Write such pages, and the links to them, as paths. A link's `#` part is always dropped.
 - One with no indented links, if a page's line goes on from its address to another by a comma, a
   semicolon or a tab. That's taken for a CSV, which needs a header.
+- One with a CR that no LF follows, outside a CSV's quotes. End its lines with LF or CRLF.
 
 ## What's proved and what's tested
 

@@ -7,6 +7,7 @@ pub data Listing { line: Int, address: Text, title: Text = "", links: List<Text>
 
 pub type InvalidList =
   | not_utf8
+  | lone_cr(line: Int)
   | link_before_page(line: Int)
   | csv_without_header(line: Int)
   | unknown_format
@@ -15,6 +16,7 @@ pub type InvalidList =
 pub fn InvalidList.message(self) -> Text {
   match self {
     :not_utf8 => "the list isn't UTF-8 text"
+    :lone_cr(line) => "line {line}: a CR isn't followed by an LF, so save the list with lines that end in LF or CRLF"
     :link_before_page(line) => "line {line}: an indented link needs a page above it"
     :csv_without_header(line) =>
       "line {line}: this looks like a CSV, which needs a header, such as page,link"
@@ -43,6 +45,7 @@ fn parse_indented(text: Str) -> List<Listing> {
   var listings = List<Listing>(), is_commented_out = false
   lines = text.lines()
   for index, line in lines {
+    if line.has('\r') { fail InvalidList.lone_cr(line: index + 1) }
     words = line.words().map(word => "{word}")
     [first, ..] = words else continue
     if line.strip_prefix("#") is some(comment) {

@@ -8,6 +8,8 @@ test "an indented list gives each page its title and its links in order" {
 
 test "a list that can't be read is refused" {
   expect parse("\n  /a\n/") fails :link_before_page(line: 2)
+  expect parse("/\r\n/a\r") fails :lone_cr(line: 2)
+  expect parse("/\n\r\r\n/a") fails :lone_cr(line: 2)
   expect parse([0xff]) fails :not_utf8
 }
 

@@ -54,7 +54,8 @@ def site(words, host, is_csv):
         if is_csv:
             rows.writerows([url(page), link, "T" + words] for link in links)
         else:
-            out.write(f"{url(page)} T{words.replace(chr(10), ' ')}\n  {' '.join(links)}\n")
+            title = words.replace("\r", " ").replace("\n", " ")
+            out.write(f"{url(page)} T{title}\n  {' '.join(links)}\n")
     return out.getvalue()
 
 
