@@ -292,3 +292,27 @@ test "a list whose lines end in CR alone is refused" with scenarios {
     "line 1: a CR isn't followed by an LF, so save the list with lines that end in LF or CRLF",
   )
 }
+
+test "lists that are only like the refused ones are read" with scenarios {
+  list = """
+    https://example.com/ Home
+      /about#! #/ /a,/b https://shop.example.com/
+    /about#! About, /more
+    /a,/b
+    https://shop.example.com/ Shop
+      /cart
+    https://shop.example.com/cart
+
+    """
+  outline = """
+    5 pages = 5 cards + 0 in 0 stacks + 0 orphans
+
+    /  Home
+      /about  About, /more
+      /a,/b
+      shop.example.com/  Shop
+        shop.example.com/cart
+
+    """
+  expect_outline(list.replace("\n", "\r\n"), outline)
+}
