@@ -69,22 +69,25 @@ pub fn offers(site: Site, navigation: Navigation) -> List<List<Offer>> {
 
 fn ranks(site: Site, navigation: Navigation) -> List<List<Standing>> {
   evidence = Evidence.of(site, navigation)
-  var rivals = List.filled(site.pages.size, List<(Score, Size)>())
+  var rivals = List.filled(site.pages.size, List<(Score, PageId, Size)>())
   for from, links in navigation.links {
-    for at, link in links { rivals[link.to].push((evidence.score(from, link), at)) }
+    for at, link in links { rivals[link.to].push((evidence.score(from, link), from, at)) }
   }
 
   var ranked = navigation.links.map(links => List.filled(links.size, Standing {}))
-  for to, links in rivals {
-    // Pages of one list may share their best score, and then their own scores decide.
-    scores = links.map(((own, at)) => {
-      first = evidence.first_page_for(own.from, to) else return (own, own, at)
-      (min(own, evidence.score(first, navigation.links[own.from][at])), own, at)
-    })
+  for to, edit links in rivals {
+    links.sort()
+    var has_changed = false
+    for edit (score, from, at) in links {
+      first = evidence.first_page_for(from, to) else continue
+      score = min(score, evidence.score(first, navigation.links[from][at]))
+      has_changed = true
+    }
 
-    for rank, (best, own, at) in scores.sorted() {
-      is_last_resort = best.reason == Int(Reason.incidental)
-      ranked[own.from][at] = Standing { rank, is_last_resort }
+    // The sort is stable, so pages of one list that now share a score keep their own order.
+    if has_changed { links.sort_by(rival => rival.0) }
+    for rank, (score, from, at) in links {
+      ranked[from][at] = Standing { rank, is_last_resort: score.reason == Int(Reason.incidental) }
     }
   }
 
