@@ -1,20 +1,9 @@
 # Notes
 
 ## Open questions
-- SPEC.md gives no input format. README.md has the two that were chosen.
-- SPEC.md doesn't define an orphan. Here it's a page that no chain of links from the home page
-  reaches, even if another orphan links to it.
-- "No other way in" is taken literally. If one blog post or an HTML site map links to the privacy
-  page in its text, that page hangs there and not from the footer. Should such links be ignored?
-- SPEC.md stacks siblings. Two more cases are stacked here, since a shop or a blog would otherwise
-  take hundreds of cards: the children of one stack's pages, and numbered pages (`/page/2`,
-  `?page=2`, `?paged=2`) that lead one to the next. The outline names each one's real parent.
-- A page with no footer may end with a link to one of the footer's pages. It's taken for a small
-  footer, as on a checkout page, and not for another way in. Is that the better guess?
-- `?page=7` is always a numbered page. An old site that names all its pages that way gets one stack
-  of pages that don't link alike. Should those have to link alike too?
-- On a site with a main menu, a section's links just above the site's footer are taken for a
-  sidebar. So is a language's own footer, if shared links follow it. Is a sidebar the better guess?
+- Tags are left out of stacking, but not of the search for the menus and footers that the map shows.
+  A few tags that list the same posts can make those pass for a section's footer. Such a post then
+  hangs from its neighbor, and both leave the blog's stack. Should that search ignore tags too?
 
 ## Rules that must always hold
 1. Every page is counted exactly once: as a card, within a stack or among the orphans. Or else the
@@ -40,6 +29,9 @@ Pages
 - An address is shown with its escapes decoded, except for bytes that aren't UTF-8, an escaped `&`
   in a query, and a `%` that would pass for an escape.
 - The map is never saved over the list, even one on standard input.
+- An orphan is a page that no chain of links from the home page reaches, even if another orphan
+  links to it.
+- `/page/7`, `?page=7` and `?paged=7` are always numbered pages.
 - Only listed pages are counted. Links to anything else are left out of the map.
 - A page with no title is named from the end of its address.
 
@@ -52,6 +44,10 @@ Menus and footers
 - A recurring link is in a footer if it mostly comes after its pages' other links, counting either
   links or pages. A section's footer also has to end most of its pages, though on a site with no
   main menu the site-wide footer may follow it. Any other is in a menu, as is one that's in both.
+- So on a site with a main menu, a section's links just above the site's footer are a sidebar. So is
+  a language's own footer, if shared links follow it.
+- If a page with no footer ends with a link to one of the footer's pages, that's a small footer, as
+  on a checkout page, and not another way in.
 - If most pages have the same number of their own links above all menus and footers, or below them,
   as with a language switch, those links don't count in telling a menu from a footer.
 - What's usual for a link is judged on all its pages, and again on just those that its set leads to,
@@ -66,22 +62,26 @@ Parents
   lists its folder and that it links back to; one that just lists its folder; a list that only its
   own pages lead to, such as a tag's; any other link; a link from a lower address, from a page back
   to its list, from above the home page or from a page called `sitemap`; a footer link.
+- "No other way in" is literal. If one blog post or an HTML site map links to the privacy page in
+  its text, that page hangs there and not from the footer.
 - A list's numbered pages count as one list. Its first page has the list's own address or, if that
   isn't listed, the number 1.
-- As a parent for an unnumbered page that it links to, a numbered page ranks no worse than its list's
-  first page would with that link. The parent is still the page that has the link. If that makes
-  pages of one list equal, they rank as they would by themselves.
+- As a parent for an unnumbered page that it links to, a numbered page ranks no worse than its
+  list's first page would with that link. The parent is still the page that has the link. If that
+  makes pages of one list equal, they rank as they would by themselves.
 - If two pages list each other, the one with the longer list is above.
 - Among equals, the parent is the one fewest clicks from the home page, then one in the main menu,
   then one that links from its content. A page on a list is counted by way of that list, if it can
   be, so a featured product is no nearer than its category.
 
 Stacks
+- Besides siblings, two kinds of pages are stacked: the children of one stack's pages, and numbered
+  pages that lead one to the next. The outline names each one's real parent.
 - A page's pattern is its own folder, its menus and footers, and whether it links to its parent, to
   siblings, to children and to which other folders. Numbers in a folder's name, as in dates, are
   ignored.
-- A page's links to tags, and the tags that hang from it, make no difference to how it's stacked. Nor
-  does a menu that's only found because of tags. A tag is a page anywhere inside a folder named
+- A page's links to tags, and the tags that hang from it, make no difference to how it's stacked.
+  Nor does a menu that's only found because of tags. A tag is a page anywhere inside a folder named
   `tag`, `tags` or `tagged`, in lower case, such as `/tag/clay/page/2` or `/tag?name=clay`.
 - Links to tags do count on an index, such as `/tags`: a page that links to a tag below its own
   address, and isn't a tag itself.

@@ -79,9 +79,15 @@ Where the proofs stop:
 
 Only tested, mostly on generated sites:
 - Every spelling of an address gives one page, with the links that the list has for it.
+- A commented-out page gives the same site as deleting it with its links. Each kind of list that
+  can't be counted is refused by its line, and the lists that are only like them are read.
 - A planted menu and footer are found, and a link to a footer's page from a page's text is seen as
   another way in, even if most pages have one. A language switch changes neither.
 - Pages that share a stack link alike or continue a list, as a separate plain model judges it.
+- Pages that keep their parents are stacked the same whichever tags they link to, and tagging a blog
+  parts none of its posts while they're still siblings. A tag is a page inside a folder named `tag`,
+  `tags` or `tagged`.
+- A numbered page has as good a claim to its items as its list's first page would.
 - Read back from the SVG, each card has one line, from its parent's card. More than six levels down
   it names its parent, and has a line only if that's just above it. Each card and orphan shows its
   own title and address, and the heading's sum counts what's drawn. The outline reads back too.
@@ -98,5 +104,9 @@ These cases are known to mislead the search for footers:
 - In a list without repeats, a page whose footer is in an unusual order seems to mention its pages.
 - A section's own footer passes for a menu if the site has a main menu and its footer comes after.
 - A page whose links are all written twice in a row seems to mention everything in its footer.
+- Posts that link to their neighbors can pass for a section's footer if the same tags list them.
 
-A shop of 100,000 pages and 6 million links takes about 7 seconds.
+`?page=7` is always a numbered page, so an old site that names all its pages that way gets one stack
+of pages that needn't link alike.
+
+A shop of 100,000 pages and 6 million links takes about 7 seconds, or 13 if it has tags.
