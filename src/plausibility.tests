@@ -205,3 +205,9 @@ test "a list's last page keeps its product, though that's another way in to it" 
   )
   expect parent_of(site, "/p/c") == "/s/page/4" and parent_of(site, "/s/page/3") == "/s/page/2"
 }
+
+test "a first page keeps what's in its menu, though a later page's text links to that too" {
+  pages = "/: /page/2\n/page/2: /about\n/about\n/s: /s?page=2\n/s?page=2: /s/sale\n/s/sale"
+  site = framed_site("/ /about /s /s/sale", "", pages)
+  expect parent_of(site, "/about") == "/" and parent_of(site, "/s/sale") == "/s"
+}
