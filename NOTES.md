@@ -68,7 +68,8 @@ Parents
   isn't listed, the number 1.
 - As a parent for an unnumbered page that it links to, a numbered page ranks no worse than its
   list's first page would with that link. The parent is still the page that has the link. If that
-  makes pages of one list equal, they rank as they would by themselves.
+  makes pages of one list equal, they rank as they would by themselves. The first page only loses a
+  link of its own to that rank if some other page would have taken it.
 - If two pages list each other, the one with the longer list is above.
 - Among equals, the parent is the one fewest clicks from the home page, then one in the main menu,
   then one that links from its content. A page on a list is counted by way of that list, if it can

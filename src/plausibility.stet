@@ -84,14 +84,23 @@ fn ranks(site: Site, navigation: Navigation) -> List<List<Standing>> {
       has_changed = true
     }
 
-    // The sort is stable, so pages of one list that now share a score keep their own order.
-    if has_changed { links.sort_by(rival => rival.0) }
+    if has_changed { sort_with_borrowed_scores(edit links) }
     for rank, (score, from, at) in links {
       ranked[from][at] = Standing { rank, is_last_resort: score.reason == Int(Reason.incidental) }
     }
   }
 
   ranked
+}
+
+// The sort is stable, so pages of one list that now share a score keep their own order. A score
+// that's borrowed from a first page is for beating other pages, so it yields to that page's own
+// link unless another comes between them.
+fn sort_with_borrowed_scores(edit rivals: [(Score, PageId, Size)]) {
+  rivals.sort_by(rival => rival.0)
+  for at in reverse 1..rivals.size {
+    if rivals[at].1 == rivals[at - 1].0.from { rivals.swap(at - 1, at) }
+  }
 }
 
 fn Evidence.of(site: Site, navigation: Navigation) -> Evidence {
