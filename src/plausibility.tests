@@ -127,20 +127,16 @@ test "a page in the main menu stays at the top, though the home page's text link
   expect parent_of(site, "/about") == "/"
 }
 
-// Returns the pages whose links to `to` rank above the one from `from`.
+// Returns the pages whose links to `to` rank above the last one from `from`.
 fn better_parents(site: Site, navigation: Navigation, from: PageId, to: PageId) -> List<Int> {
-  places = offers(site, navigation).map(links => links.first_where(offer => offer.to == to)?.rank)
+  places = offers(site, navigation).map(links => links.last_where(offer => offer.to == to)?.rank)
   own = places[from] else panic("it has the link")
   List
     .filled_by(places.size, page => page)
     .filter(page => places[page] is some(rank) and rank < own)
 }
 
-test "no page outranks a numbered page, unless it would outrank the list's first page too" (
-  seed: u32,
-  spurts: Spurts,
-) {
-  site = grown_site(seed, spurts)
+fn expect_ranks_like_first_pages(site: Site) {
   found = Navigation.of(site)
   is_numbered = site.pages.map(page => page.address.paged_list() is not none)
   for from, links in found.links {
@@ -154,7 +150,6 @@ test "no page outranks a numbered page, unless it would outrank the list's first
       // This is the same site, except that the first page has the link too.
       var other_site = copy site, other_links = copy found
       other_site.pages[first].links.push(link.to)
-      other_links.links[first].retain(each => each.to != link.to)
       other_links.links[first].push(link)
       allowed = better_parents(other_site, other_links, first, link.to)
       for rival in better_parents(site, found, from, link.to) {
@@ -164,6 +159,17 @@ test "no page outranks a numbered page, unless it would outrank the list's first
       }
     }
   }
+}
+
+test "no page outranks a numbered page, unless it would outrank the list's first page too" (
+  seed: u32,
+  spurts: Spurts,
+) {
+  expect_ranks_like_first_pages(grown_site(seed, spurts))
+}
+
+test "nor does one where the first page's text has a link that's in the later pages' footer" {
+  expect_ranks_like_first_pages(grown_site(33, 9))
 }
 
 test "of the pages of one list that have a link, the first keeps it, or else the nearest" {
