@@ -74,7 +74,7 @@ const separators = ascii_set(",;\t")
 // Says whether a page's line goes on from its address to another, with a separator between them.
 fn is_csv_row(line: Str) -> Bool {
   first_word = line.words().first() else return false
-  title_start = line.size - line[first_word.size..].trim_start().size
+  title_start = line.size - line.trim_prefix(first_word).trim_start().size
   var cell_start = 0
   for cell in line.split_in(separators) {
     if cell_start > 0 and starts_with_address(cell.trim_start()) { return true }
