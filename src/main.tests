@@ -316,3 +316,131 @@ test "lists that are only like the refused ones are read" with scenarios {
     """
   expect_outline(list.replace("\n", "\r\n"), outline)
 }
+
+const brochure = """
+  /
+    / /about /services /contact /services /about /terms /privacy /cookies
+  /about
+    / /about /services /contact /services /terms /privacy /cookies
+  /services
+    / /about /services /contact /contact /terms /privacy /cookies
+  /contact
+    / /about /services /contact /terms /privacy /cookies
+  /terms
+    / /about /services /contact /terms /privacy /cookies
+  /privacy
+    / /about /services /contact /terms /privacy /cookies
+  /cookies
+    / /about /services /contact /terms /privacy /cookies
+
+  """
+
+test "a brochure's footer is found from its text's links to the menu's pages" with scenarios {
+  outline = """
+    7 pages = 4 cards + 3 in 1 stack + 0 orphans
+
+    /
+      /about
+      /services
+      /contact
+      /*  [stack of 3]
+      | /terms  [footer only]
+      | /privacy  [footer only]
+      | /cookies  [footer only]
+
+    Repeated navigation:
+      Main menu, on 7 pages: / /about /services /contact
+      Footer, on 7 pages: /terms /privacy /cookies
+
+    """
+  expect_outline(brochure, outline)
+}
+
+const outline_with_mention = """
+  7 pages = 7 cards + 0 in 0 stacks + 0 orphans
+
+  /
+    /about
+    /services
+    /contact
+      /privacy
+    /terms  [footer only]
+    /cookies  [footer only]
+
+  Repeated navigation:
+    Main menu, on 7 pages: / /about /services /contact
+    Footer, on 7 pages: /terms /privacy /cookies
+
+  """
+
+test "a brochure's privacy page hangs from the contact form that mentions it" with scenarios {
+  contact = "/contact\n  / /about /services /contact"
+  expect_outline(brochure.replace(contact, "{contact} /privacy"), outline_with_mention)
+}
+
+test "so it does if the footer repeats some of the menu" with scenarios {
+  texts = [
+    ("/", "/services /about"),
+    ("/about", "/services"),
+    ("/services", "/contact"),
+    ("/contact", "/privacy"),
+    ("/terms", ""),
+    ("/privacy", ""),
+    ("/cookies", ""),
+  ]
+
+  var list = "page,link\n"
+  for (page, text) in texts {
+    links: Text = "/ / /about /services /contact {text} /about /contact /terms /privacy /cookies"
+    for link in links.words() { list.add("{page},{link}\n") }
+  }
+
+  expect_outline(list, outline_with_mention)
+}
+
+test "a small site with no footer has none" with scenarios {
+  list = """
+    /
+      / /about /services /contact /services /about
+    /about
+      / /about /services /contact /services
+    /services
+      / /about /services /contact /contact
+    /contact
+      / /about /services /contact
+
+    """
+  outline = """
+    4 pages = 4 cards + 0 in 0 stacks + 0 orphans
+
+    /
+      /about
+      /services
+      /contact
+
+    Repeated navigation:
+      Main menu, on 4 pages: / /about /services /contact
+
+    """
+  expect_outline(list, outline)
+}
+
+test "pages that all have just the same links have one main menu" with scenarios {
+  links = "/ /about /services /contact /terms /privacy /cookies"
+  outline = """
+    7 pages = 7 cards + 0 in 0 stacks + 0 orphans
+
+    /
+      /about
+      /services
+      /contact
+      /terms
+      /privacy
+      /cookies
+
+    Repeated navigation:
+      Main menu, on 7 pages: {links}
+
+    """
+  expect_outline(links.words().map(page => "{page}\n  {links}\n").join(""), outline)
+}
