@@ -1,3 +1,4 @@
+import ./brochures { Brochure, Style }
 import ./grown { site_from }
 import ./listing { Listing }
 import ./planted { Plan, Planted }
@@ -229,4 +230,20 @@ test "a switch to a page of another language's menu or footer changes neither" {
 
   site = site_of(lines.join("\n"))
   expect kind_of(site, "/fr", "/fr/a") == :menu and kind_of(site, "/fr", "/fr/terms") == :footer
+}
+
+test "a brochure's menu and footer are found, as far as its list shows them" (style: Style) {
+  truth = Brochure.of(style)
+  site = site_from(truth.list())
+  found = Navigation.of(site)
+  expect truth.menu.all(to => found.main_menu.has(page_at(site, to)))
+
+  footer = truth.clear_footer()
+  for from, links in found.links {
+    for link in links {
+      to = site.path(link.to)
+      if not footer.has(to) { continue }
+      expect link.kind == if truth.texts[site.path(from)].has(to) { :content } else { :footer }
+    }
+  }
 }

@@ -1,0 +1,58 @@
+// Small sites that have few pages, or none, outside their menu and their footer.
+import random
+import ./listing { Listing }
+
+pub data Style {
+  seed: u32,
+  has_logo: Bool,      // It's one more link to the home page, above the menu.
+  repeats_menu: Bool,  // The footer has some of the menu's links too.
+  has_subpages: Bool,  // Otherwise, the text only links to the menu's and the footer's pages.
+}
+
+// Each page has `menu`, then its own links from `texts`, and then `footer`, which may be empty.
+pub data Brochure { menu: List<Text>, footer: List<Text>, texts: Map<Text, List<Text>> }
+
+pub fn Brochure.of(style: Style) -> Brochure {
+  var rng = random.new(style.seed)
+  sections = List.filled_by(rng.between(3, 6), n => if n == 0 { "/" } else { "/m{n}" })
+  legal: List<Text> = List.filled_by(rng.below(5), n => "/f{n}")
+  subpages: List<Text> = List.filled_by(if style.has_subpages { 2 } else { 0 }, n => "/s{n}")
+
+  var menu: List<Text> = sections, footer = copy legal
+  if style.has_logo { menu.insert(0, "/") }
+  if style.repeats_menu {
+    for to in rng.sample(sections, rng.between(1, sections.size)) {
+      footer.insert(rng.below(footer.size + 1), to)
+    }
+  }
+
+  pages = sections + legal + subpages
+  var texts = Map.of(pages, page => (page, List<Text>()))
+  for to in subpages { texts[sections[rng.below(sections.size)]].push(to) }
+  for to in rng.sample(sections + legal, rng.below(4)) {
+    for from in rng.sample(pages.filter(page => page != to), rng.between(1, (pages.size - 1) / 2)) {
+      texts[from].insert(rng.below(texts[from].size + 1), to)
+    }
+  }
+
+  Brochure { menu, footer, texts }
+}
+
+pub fn Brochure.list(self) -> List<Listing> {
+  @texts.map((page, text) => Listing { line: 1, address: page, links: @menu + text + @footer })
+}
+
+// Returns the footer's pages that aren't in the menu, and that the list shows not to be. If every
+// page goes on from the menu with the footer's first links, those could as well be the menu's last.
+pub fn Brochure.clear_footer(self) -> List<Text> {
+  var in_doubt = 0
+  while in_doubt < @footer.size and @all_go_on_with(@footer[..in_doubt + 1]) { in_doubt += 1 }
+  @footer[in_doubt..].filter(to => not @menu.has(to))
+}
+
+fn Brochure.all_go_on_with(self, links: [Text]) -> Bool {
+  @texts.all((page, text) => {
+    wanted = links.filter(to => to != page)
+    (text + @footer).filter(to => to != page).first_items(wanted.size) == wanted[..]
+  })
+}
