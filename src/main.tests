@@ -444,3 +444,37 @@ test "pages that all have just the same links have one main menu" with scenarios
     """
   expect_outline(links.words().map(page => "{page}\n  {links}\n").join(""), outline)
 }
+
+test "a mention after a page's own link leaves a footer's page in the footer" with scenarios {
+  list = """
+    /
+      /shop /about /terms /privacy
+    /shop
+      /shop /about /shop/mugs /privacy /terms /privacy
+    /shop/mugs
+      /shop /about /terms /privacy
+    /about
+      /shop /about /terms /privacy
+    /terms
+      /shop /about /terms /privacy
+    /privacy
+      /shop /about /terms /privacy
+
+    """
+  outline = """
+    6 pages = 6 cards + 0 in 0 stacks + 0 orphans
+
+    /
+      /shop
+        /shop/mugs
+        /privacy
+      /about
+      /terms  [footer only]
+
+    Repeated navigation:
+      Main menu, on 6 pages: /shop /about
+      Footer, on 6 pages: /terms /privacy
+
+    """
+  expect_outline(list, outline)
+}
