@@ -56,3 +56,8 @@ fn Brochure.all_go_on_with(self, links: [Text]) -> Bool {
     (text + @footer).filter(to => to != page).first_items(wanted.size) == wanted[..]
   })
 }
+
+// Says whether one more page can mention `to` before that's the usual thing to do.
+pub fn Brochure.has_few_mentions(self, to: Str) -> Bool {
+  2 * (@texts.count((_, text) => text.has(to)) + 1) < @texts.size
+}

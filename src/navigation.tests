@@ -247,3 +247,20 @@ test "a brochure's menu and footer are found, as far as its list shows them" (st
     }
   }
 }
+
+test "no mention, anywhere in any page's text, moves a footer's page to the menu" (style: Style) {
+  plain = Brochure.of(style)
+  for from, text in plain.texts {
+    for to in plain.clear_footer().filter(to => to != from and plain.has_few_mentions(to)) {
+      for at in 0..=text.size {
+        var changed = copy plain
+        changed.texts[from].insert(at, to)
+        if not changed.clear_footer().has(to) { continue }
+
+        site = site_from(changed.list())
+        expect not Navigation.of(site).main_menu.has(page_at(site, to))
+        expect kind_of(site, from, to) == :content
+      }
+    }
+  }
+}
