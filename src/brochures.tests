@@ -14,8 +14,10 @@ pub data Brochure { menu: List<Text>, footer: List<Text>, texts: Map<Text, List<
 
 pub fn Brochure.of(style: Style) -> Brochure {
   var rng = random.new(style.seed)
-  sections = List.filled_by(rng.between(3, 6), n => if n == 0 { "/" } else { "/m{n}" })
-  legal: List<Text> = List.filled_by(rng.below(5), n => "/f{n}")
+  sections = List.filled_by(rng.between(2, 6), n => if n == 0 { "/" } else { "/m{n}" })
+
+  // A link only recurs if it's on three other pages.
+  legal: List<Text> = List.filled_by(rng.between(max(4 - sections.size, 0), 4), n => "/f{n}")
   subpages: List<Text> = List.filled_by(if style.has_subpages { 2 } else { 0 }, n => "/s{n}")
 
   var menu: List<Text> = sections, footer = copy legal

@@ -1,4 +1,5 @@
 // Separates menus and footers from content, by where on their pages the recurring links stand.
+import ./frame { Framed }
 import ./recurring { LinkSet }
 import ./site { PageId, Site }
 
@@ -67,12 +68,17 @@ pub fn Navigation.of(site: Site) -> Navigation {
   })
 
   surveys = survey(by_page, set_of)
+  below_text = links_below_text(site, sets, margins, by_page, surveys)
 
   var bars = List<Bar>(), habits = Map<PageId, Habit>()
   for set in sets {
     // The site-wide set comes first, and makes two bars at most.
     has_main_menu = bars.first_items(2).any(bar => bar.is_main_menu())
-    for kind, targets in set.targets.group_by(to => surveys[to].usual_kind(set, has_main_menu)) {
+    by_kind = set.targets.group_by(to => {
+      if below_text.has(to) { LinkKind.footer } else { surveys[to].usual_kind(set, has_main_menu) }
+    })
+
+    for kind, targets in by_kind {
       for to in targets {
         habits[to] = Habit { bar: bars.size, usual: surveys[to].usual_placement() }
       }
@@ -91,6 +97,34 @@ pub fn Navigation.of(site: Site) -> Navigation {
   }))
 
   Navigation { bars, links, main_menu }
+}
+
+// A `Survey` only learns from a page's links to pages outside the set, and only if its text doesn't
+// mention the link in question. A small site may have no such page, so whole pages are compared
+// too.
+fn links_below_text(
+  site: Site,
+  sets: [LinkSet],
+  margins: [Margins],
+  by_page: [List<Sighting>],
+  surveys: Map<PageId, Survey>,
+) -> Set<PageId> {
+  set = sets.first_where(set => set.is_site_wide) else return Set()
+  site_wide = Set.of(set.targets)
+
+  var pages = List<Framed>()
+  for id, page in site.pages {
+    other_count = site_wide.size - if site_wide.has(id) { 1 } else { 0 }
+    if by_page[id].count(one => one.is_recurring and site_wide.has(one.to)) == other_count {
+      pages.push(Framed { page: id, links: margins[id].inside(page.links) })
+    }
+  }
+
+  frame.footer_links(
+    pages,
+    site_wide,
+    Set.of(set.targets.filter(to => surveys[to].least_times() > 1)),
+  )
 }
 
 // If the list leaves out repeats, a mention at the end of a page's text shows only as a link that
@@ -164,6 +198,8 @@ fn Margins.of(page: PageId, links: [PageId], set_of: Map<PageId, Size>) -> Margi
   Margins { top, bottom: links.size - 1 - last }
 }
 
+fn Margins.inside(self, links: [PageId]) -> [PageId] { links[@top..links.size - @bottom] }
+
 // Returns the part of each page's margins that's no content. Content varies in length, so a margin
 // that doesn't is part of the frame, such as a link to each page's translation.
 fn fixed_margins(site: Site, set_of: Map<PageId, Size>) -> List<Margins> {
@@ -202,7 +238,7 @@ fn sightings(
     any one in result { one.to == to }
   }
 
-  inner = links[margins.top..links.size - margins.bottom]
+  inner = margins.inside(links)
 
   // For each set: how many of its links the page has, and the page's last own link before its end.
   var totals = Map<Size, Int>(), last_content_within = Map<Size, Int>(), last_content = -1
@@ -264,6 +300,16 @@ fn survey(by_page: [List<Sighting>], set_of: Map<PageId, Size>) -> Map<PageId, S
 fn Survey.usual_placement(self) -> Placement {
   usual = commonest_placement(@everywhere) else return Placement {}  // It's only ever in margins.
   min(usual, commonest_placement(@on_targets) else usual)
+}
+
+// Returns how many times three quarters of the link's pages have it, at least.
+fn Survey.least_times(self) -> Int {
+  least = lower_quartile(@everywhere) else return 1  // It's only ever in margins.
+  min(least, lower_quartile(@on_targets) else least)
+}
+
+fn lower_quartile(seen: [Sighting]) -> Int? {
+  seen.map(one => one.placement.times).sorted().get(seen.size / 4)
 }
 
 // Returns the plainest of those that are equally common.

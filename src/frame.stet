@@ -1,0 +1,103 @@
+// Finds where the main menu ends, by comparing the pages. Each begins with the menu and ends with
+// the footer, so they differ only in their text, even if that just links to the same pages again.
+import ./site { PageId }
+
+// A page that has every site-wide link. `links` leave out its margins.
+pub data Framed { page: PageId, links: [PageId] }
+
+type End = top | bottom
+
+// The site-wide links that most pages have at one end, from that end inward. On a page with no
+// text, the run from either end can go all the way to the other.
+data Run { end: End, links: List<PageId> = [] }
+
+// How many of a run's links a page follows, and how many of its own links that takes. Those can
+// differ, since a page has no link to itself.
+data Match { followed: Int = 0, used: Int = 0 }
+
+// What the pages show of one site-wide link. `from_top` and `from_bottom` are where each run first
+// has it. `text_above` and `text_below` add up the links that pages have on either side of it.
+data Tally {
+  to: PageId,
+  from_top: Size?,
+  from_bottom: Size?,
+  is_ever_below_text: Bool = false,
+  text_above: Int = 0,
+  text_below: Int = 0,
+}
+
+// Returns the site-wide links that the pages show to come after their text. `doubled` are those
+// that nearly every page has more than once.
+pub fn footer_links(pages: [Framed], site_wide: Set<PageId>, doubled: Set<PageId>) -> Set<PageId> {
+  (opening, closing) = (Run.of(pages, :top, site_wide), Run.of(pages, :bottom, site_wide))
+  var tallies = site_wide.map(to => Tally {
+    to,
+    from_top: opening.links.find(to),
+    from_bottom: closing.links.find(to),
+  })
+
+  for page in pages {
+    (top, bottom) = (page.follow(opening), page.follow(closing))
+    fits = tallies.all(tally => top.reaches(tally.from_top) or bottom.reaches(tally.from_bottom))
+
+    // Links that are just in another order, or all in one place, show no text.
+    has_own_link = page.links.any(to => not site_wide.has(to))
+    if not (has_own_link or (fits and top.followed > 0)) { continue }
+
+    // A page can also differ by lacking a link that most have in their text.
+    text_size = max(page.links.size - top.used - bottom.used, 0)
+    for edit tally in tallies {
+      if not bottom.reaches(tally.from_bottom) {
+        tally.text_below += max(text_size, 1)
+      } else if fits and not top.reaches(tally.from_top) {
+        tally.is_ever_below_text = true
+        tally.text_above += text_size
+      }
+    }
+  }
+
+  Set.of(tallies.filter(tally => tally.shows_footer(doubled)).map(tally => tally.to))
+}
+
+// A link that's in both the menu and the footer stays in the menu, though a checkout page may have
+// just the footer's.
+fn Tally.shows_footer(self, doubled: Set<PageId>) -> Bool {
+  is_in_both = @from_top is not none and doubled.has(@to)
+  @is_ever_below_text and (@text_below == 0 or @text_above > @text_below) and not is_in_both
+}
+
+fn Run.of(pages: [Framed], end: End, site_wide: Set<PageId>) -> Run {
+  // Each page that has followed the run so far, and how many of its links that took.
+  var run = Run { end }, followers = List.filled_by(pages.size, at => (at, 0))
+  loop {
+    var votes = Map<PageId, Int>()
+    for (at, used) in followers {
+      if pages[at].link_from(end, used) is some(to) and site_wide.has(to) { votes.increment(to) }
+    }
+
+    next = votes.keys().first_where(to => 2 * votes[to] > pages.size) else return run
+    run.links.push(next)
+    followers = followers.filter_map(((at, used)) => (at, try pages[at].step(end, used, next)))
+  }
+}
+
+fn Framed.follow(self, run: Run) -> Match {
+  var found = Match {}
+  for to in run.links {
+    found.used = @step(run.end, found.used, to) else break
+    found.followed += 1
+  }
+
+  found
+}
+
+// Returns how many links are used once the page has gone on to `to`, or none if it doesn't.
+fn Framed.step(self, end: End, used: Int, to: PageId) -> Int? {
+  if to == @page { used } else if @link_from(end, used) == to { used + 1 } else { none }
+}
+
+fn Framed.link_from(self, end: End, skipped: Int) -> PageId? {
+  @links.get(if end == :top { skipped } else { @links.size - 1 - skipped })
+}
+
+fn Match.reaches(self, position: Size?) -> Bool { position is some(at) and at < @followed }
