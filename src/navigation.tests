@@ -264,3 +264,30 @@ test "no mention, anywhere in any page's text, moves a footer's page to the menu
     }
   }
 }
+
+const small_shop = """
+  /: /shop /about /privacy /mugs /cups /terms /privacy
+  /shop: /shop /about /terms /privacy
+  /about: /shop /about /terms /privacy
+  /terms: /shop /about /terms /privacy
+  /privacy: /shop /about /terms /privacy
+  /mugs\n/cups\n/offer
+  """
+
+test "a page's link above its menu or below its footer doesn't hide where the menu ends" {
+  var site = site_of(small_shop)
+  (page, to) = (page_at(site, each("/", "/shop")), page_at(site, each("/offer", "/privacy")))
+  site.pages[page].links.insert(each(0, site.pages[page].links.size), to)
+  expect paths(site, Navigation.of(site).main_menu.keys()) == "/shop /about"
+}
+
+test "nor does it show a footer that isn't there" {
+  site = site_of("/: /a / /a /b /c\n/a: / /a /b /c\n/b: / /a /b /c\n/c: / /a /b /c")
+  expect described(site) == ["Main menu on 4: / /a /b /c"]
+}
+
+test "a site with no menu keeps a mentioned page in its footer" {
+  text: Text = "/mugs {each("/terms", "/privacy")}"
+  site = framed_site("", "/terms /privacy", "/: {text}\n/mugs\n/terms\n/privacy")
+  expect Navigation.of(site).main_menu.is_empty()
+}
