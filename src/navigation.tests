@@ -291,3 +291,20 @@ test "a site with no menu keeps a mentioned page in its footer" {
   site = framed_site("", "/terms /privacy", "/: {text}\n/mugs\n/terms\n/privacy")
   expect Navigation.of(site).main_menu.is_empty()
 }
+
+test "a notice above any one page's menu or below its footer moves no link to the other" (
+  style: Style,
+  is_above: Bool,
+) {
+  truth = Brochure.of(style)
+  for page in 0..truth.texts.size {
+    for to in truth.clear_footer().filter(to => truth.has_few_mentions(to)) {
+      var list = truth.list()
+      list[page].links.insert(if is_above { 0 } else { list[page].links.size }, to)
+      site = site_from(list)
+      main_menu = Navigation.of(site).main_menu
+      expect truth.menu.all(link => main_menu.has(page_at(site, link)))
+      expect not main_menu.has(page_at(site, to))
+    }
+  }
+}
