@@ -12,8 +12,9 @@ type End = top | bottom
 data Run { end: End, links: List<PageId> = [] }
 
 // How many of a run's links a page follows, and how many of its own links that takes. Those can
-// differ, since a page has no link to itself.
-data Match { followed: Int = 0, used: Int = 0 }
+// differ, since a page has no link to itself. `own_outside` counts links to other pages that it has
+// before the run.
+data Match { followed: Int = 0, used: Int, own_outside: Int = 0 }
 
 // What the pages show of one site-wide link. `from_top` and `from_bottom` are where each run first
 // has it. `text_above` and `text_below` add up the links that pages have on either side of it.
@@ -37,7 +38,7 @@ pub fn footer_links(pages: [Framed], site_wide: Set<PageId>, doubled: Set<PageId
   })
 
   for page in pages {
-    (top, bottom) = (page.follow(opening), page.follow(closing))
+    (top, bottom) = (page.follow(opening, site_wide), page.follow(closing, site_wide))
     fits = tallies.all(tally => top.reaches(tally.from_top) or bottom.reaches(tally.from_bottom))
 
     // Links that are just in another order, or all in one place, show no text.
@@ -47,6 +48,7 @@ pub fn footer_links(pages: [Framed], site_wide: Set<PageId>, doubled: Set<PageId
     // A page can also differ by lacking a link that most have in their text.
     text_size = max(page.links.size - top.used - bottom.used, 0)
     for edit tally in tallies {
+      tally.text_below += bottom.own_outside
       if not bottom.reaches(tally.from_bottom) {
         tally.text_below += max(text_size, 1)
       } else if fits and not top.reaches(tally.from_top) {
@@ -75,14 +77,28 @@ fn Run.of(pages: [Framed], end: End, site_wide: Set<PageId>) -> Run {
       if pages[at].link_from(end, used) is some(to) and site_wide.has(to) { votes.increment(to) }
     }
 
-    next = votes.keys().first_where(to => 2 * votes[to] > pages.size) else return run
-    run.links.push(next)
+    // The votes aren't the whole count, since a page follows the link to itself without having it.
+    next = copy votes.keys().max_by(to => votes[to]) else return run
     followers = followers.filter_map(((at, used)) => (at, try pages[at].step(end, used, next)))
+    if 2 * followers.size <= pages.size { return run }
+    run.links.push(next)
   }
 }
 
-fn Framed.follow(self, run: Run) -> Match {
-  var found = Match {}
+// A banner or a notice may come first. That's some links of the page's own, or one site-wide link.
+fn Framed.follow(self, run: Run, site_wide: Set<PageId>) -> Match {
+  // Two links make a menu, so a page that begins with them has no banner.
+  direct = @follow_from(run, 0)
+  if run.end == :top and direct.used > 0 and direct.followed > 1 { return direct }
+
+  var own = 0
+  while @link_from(run.end, own) is some(to) and not site_wide.has(to) { own += 1 }
+  past_banner = Match { ..@follow_from(run, max(own, 1)), own_outside: own }
+  if past_banner.followed > max(direct.followed, 1) { past_banner } else { direct }
+}
+
+fn Framed.follow_from(self, run: Run, start: Int) -> Match {
+  var found = Match { used: start }
   for to in run.links {
     found.used = @step(run.end, found.used, to) else break
     found.followed += 1

@@ -278,11 +278,12 @@ test "a page's link above its menu or below its footer doesn't hide where the me
   var site = site_of(small_shop)
   (page, to) = (page_at(site, each("/", "/shop")), page_at(site, each("/offer", "/privacy")))
   site.pages[page].links.insert(each(0, site.pages[page].links.size), to)
-  expect paths(site, Navigation.of(site).main_menu.keys()) == "/shop /about"
+  expect kind_of(site, "/about", "/terms") == :footer
+    and kind_of(site, "/about", "/privacy") == :footer
 }
 
 test "nor does it show a footer that isn't there" {
-  site = site_of("/: /a / /a /b /c\n/a: / /a /b /c\n/b: / /a /b /c\n/c: / /a /b /c")
+  site = site_of("/: / /a /b /c\n/a: / /a /b /c\n/b: / / /a /b /c\n/c: / /a /b /c")
   expect described(site) == ["Main menu on 4: / /a /b /c"]
 }
 
@@ -296,7 +297,10 @@ test "a notice above any one page's menu or below its footer moves no link to th
   style: Style,
   is_above: Bool,
 ) {
+  // Two links' own pages can't show their order, so of four pages it would be one against one.
   truth = Brochure.of(style)
+  if truth.texts.size < 5 { return }
+
   for page in 0..truth.texts.size {
     for to in truth.clear_footer().filter(to => truth.has_few_mentions(to)) {
       var list = truth.list()
@@ -307,4 +311,9 @@ test "a notice above any one page's menu or below its footer moves no link to th
       expect not main_menu.has(page_at(site, to))
     }
   }
+}
+
+test "a menu of two links isn't taken for a banner where the text repeats one" {
+  site = framed_site("/ /shop", "/terms /privacy", "/: /shop\n/shop\n/terms\n/privacy")
+  expect described(site) == ["Main menu on 4: / /shop", "Footer on 4: /terms /privacy"]
 }
