@@ -317,3 +317,42 @@ test "a menu of two links isn't taken for a banner where the text repeats one" {
   site = framed_site("/ /shop", "/terms /privacy", "/: /shop\n/shop\n/terms\n/privacy")
   expect described(site) == ["Main menu on 4: / /shop", "Footer on 4: /terms /privacy"]
 }
+
+test "a brochure's footer page is content on the pages that mention it, though they're most" {
+  site = framed_site(
+    "/ /a /b",
+    "/terms /privacy /cookies",
+    """
+      /: /privacy
+      /a: /privacy
+      /b: /privacy
+      /terms: /privacy
+      /privacy
+      /cookies
+      /extra
+      """,
+  )
+  expect kind_of(site, "/a", "/privacy") == :content
+    and kind_of(site, "/cookies", "/privacy") == :footer
+}
+
+test "it stays in the footer if they all do, and only some of them begin their text with it" {
+  site = framed_site(
+    "/ /a /b",
+    "/privacy",
+    """
+      /: /a /privacy /b
+      /a: /privacy /b
+      /b: /privacy /a
+      /privacy
+      /extra: /a /privacy /b
+      """,
+  )
+  expect described(site) == ["Main menu on 5: / /a /b", "Footer on 5: /privacy"]
+}
+
+test "a checkout page with just the footer doesn't take the menu's links out of the menu" {
+  var site = framed_site("/ /a /b", "/a /b /terms", "/: /pay\n/a\n/b\n/terms\n/pay")
+  site.pages[page_at(site, "/pay")].links.remove_range(1, 3)
+  expect described(site) == ["Main menu on 5: / /a /b", "Footer on 5: /terms"]
+}
