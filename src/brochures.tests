@@ -32,7 +32,7 @@ pub fn Brochure.of(style: Style) -> Brochure {
   var texts = Map.of(pages, page => (page, List<Text>()))
   for to in subpages { texts[sections[rng.below(sections.size)]].push(to) }
   for to in rng.sample(sections + legal, rng.below(4)) {
-    for from in rng.sample(pages.filter(page => page != to), rng.between(1, (pages.size - 1) / 2)) {
+    for from in rng.sample(pages.filter(page => page != to), rng.between(1, max_mentions(pages.size))) {
       texts[from].insert(rng.below(texts[from].size + 1), to)
     }
   }
@@ -59,7 +59,10 @@ fn Brochure.all_go_on_with(self, links: [Text]) -> Bool {
   })
 }
 
-// Says whether one more page can mention `to` before that's the usual thing to do.
+// What three quarters of the other pages have is part of the frame, and isn't a mention.
+fn max_mentions(page_count: Int) -> Int { (3 * (page_count - 1) - 1) / 4 }
+
+// Says whether one more page can mention `to`.
 pub fn Brochure.has_few_mentions(self, to: Str) -> Bool {
-  2 * (@texts.count((_, text) => text.has(to)) + 1) < @texts.size
+  @texts.count((_, text) => text.has(to)) < max_mentions(@texts.size)
 }
