@@ -32,7 +32,10 @@ pub fn Brochure.of(style: Style) -> Brochure {
   var texts = Map.of(pages, page => (page, List<Text>()))
   for to in subpages { texts[sections[rng.below(sections.size)]].push(to) }
   for to in rng.sample(sections + legal, rng.below(4)) {
-    for from in rng.sample(pages.filter(page => page != to), rng.between(1, max_mentions(pages.size))) {
+    for from in rng.sample(
+      pages.filter(page => page != to),
+      rng.between(1, max_mentions(pages.size)),
+    ) {
       texts[from].insert(rng.below(texts[from].size + 1), to)
     }
   }
@@ -44,19 +47,26 @@ pub fn Brochure.list(self) -> List<Listing> {
   @texts.map((page, text) => Listing { line: 1, address: page, links: @menu + text + @footer })
 }
 
-// Returns the footer's pages that aren't in the menu, and that the list shows not to be. If every
-// page goes on from the menu with the footer's first links, those could as well be the menu's last.
+// Returns the footer's pages that the list shows not to be in the menu. Any links that every page
+// begins with could as well be the menu's.
 pub fn Brochure.clear_footer(self) -> List<Text> {
-  var in_doubt = 0
-  while in_doubt < @footer.size and @all_go_on_with(@footer[..in_doubt + 1]) { in_doubt += 1 }
-  @footer[in_doubt..].filter(to => not @menu.has(to))
+  pages = @list().map(entry => (entry.address, entry.links.filter(to => to != entry.address)))
+  in_doubt = shared_openings(pages)
+  @footer.filter(to => not in_doubt.has(to))
 }
 
-fn Brochure.all_go_on_with(self, links: [Text]) -> Bool {
-  @texts.all((page, text) => {
-    wanted = links.filter(to => to != page)
-    (text + @footer).filter(to => to != page).first_items(wanted.size) == wanted[..]
-  })
+// Takes each page with the rest of its links. It may have left out a link to itself anywhere.
+fn shared_openings(pages: [(Text, List<Text>)]) -> Set<Text> {
+  var found = Set<Text>()
+  for next in Set.of(pages.filter_map(((_, links)) => links.first())) {
+    if not pages.all(((page, links)) => page == next or links.first() == next) { continue }
+    found.add(next)
+    found.add_all(shared_openings(pages.map(((page, links)) => {
+      (page, if page == next { links } else { links[1..] })
+    })))
+  }
+
+  found
 }
 
 // What three quarters of the other pages have is part of the frame, and isn't a mention.

@@ -22,6 +22,7 @@ data Tally {
   to: PageId,
   from_top: Size?,
   from_bottom: Size?,
+  pages_opened: Int = 0,  // How many pages follow the top's run as far as this link.
   is_ever_below_text: Bool = false,
   text_above: Int = 0,
   text_below: Int = 0,
@@ -48,6 +49,7 @@ pub fn footer_links(pages: [Framed], site_wide: Set<PageId>, doubled: Set<PageId
     // A page can also differ by lacking a link that most have in their text.
     text_size = max(page.links.size - top.used - bottom.used, 0)
     for edit tally in tallies {
+      if top.reaches(tally.from_top) { tally.pages_opened += 1 }
       tally.text_below += bottom.own_outside
       if not bottom.reaches(tally.from_bottom) {
         tally.text_below += max(text_size, 1)
@@ -58,13 +60,13 @@ pub fn footer_links(pages: [Framed], site_wide: Set<PageId>, doubled: Set<PageId
     }
   }
 
-  Set.of(tallies.filter(tally => tally.shows_footer(doubled)).map(tally => tally.to))
+  Set.of(tallies.filter(tally => tally.shows_footer(pages.size, doubled)).map(tally => tally.to))
 }
 
 // A link that's in both the menu and the footer stays in the menu, though a checkout page may have
 // just the footer's.
-fn Tally.shows_footer(self, doubled: Set<PageId>) -> Bool {
-  is_in_both = @from_top is not none and doubled.has(@to)
+fn Tally.shows_footer(self, page_count: Int, doubled: Set<PageId>) -> Bool {
+  is_in_both = doubled.has(@to) and 4 * @pages_opened >= 3 * page_count
   @is_ever_below_text and (@text_below == 0 or @text_above > @text_below) and not is_in_both
 }
 

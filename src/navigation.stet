@@ -80,7 +80,13 @@ pub fn Navigation.of(site: Site) -> Navigation {
 
     for kind, targets in by_kind {
       for to in targets {
-        habits[to] = Habit { bar: bars.size, usual: surveys[to].usual_placement() }
+        usual = if kind == :footer {
+          surveys[to].footer_placement()
+        } else {
+          surveys[to].usual_placement()
+        }
+
+        habits[to] = Habit { bar: bars.size, usual }
       }
 
       bars.push(Bar { kind, is_site_wide: set.is_site_wide, targets })
@@ -300,6 +306,13 @@ fn survey(by_page: [List<Sighting>], set_of: Map<PageId, Size>) -> Map<PageId, S
 fn Survey.usual_placement(self) -> Placement {
   usual = commonest_placement(@everywhere) else return Placement {}  // It's only ever in margins.
   min(usual, commonest_placement(@on_targets) else usual)
+}
+
+// On a small site, most pages may mention a footer's page, even of those that its set leads to.
+fn Survey.footer_placement(self) -> Placement {
+  (usual, least) = (@usual_placement(), @least_times())
+  if usual.times <= least { return usual }
+  commonest_placement(@everywhere.filter(one => one.placement.times <= least)) else usual
 }
 
 // Returns how many times three quarters of the link's pages have it, at least.
