@@ -356,3 +356,21 @@ test "a checkout page with just the footer doesn't take the menu's links out of 
   site.pages[page_at(site, "/pay")].links.remove_range(1, 3)
   expect described(site) == ["Main menu on 5: / /a /b", "Footer on 5: /terms"]
 }
+
+test "the footer's first page can be the one that shows where the menu ends" {
+  pages = each(
+    "/\n/about\n/contact\n/terms: /privacy\n/privacy",
+    "/\n/about\n/contact: /terms\n/terms: /contact\n/privacy",
+  )
+  expect described(framed_site("/ /about /contact", "/terms /privacy", pages))
+    == ["Main menu on 5: / /about /contact", "Footer on 5: /terms /privacy"]
+}
+
+test "links to places on the page itself show nothing" {
+  pages = ["/", "/a", "/b", "/terms"].map(page => {
+    frame: Text = "#main / /a /b {if page == "/a" { "/" } else { "" }} /terms"
+    "{page}: {frame.words().filter(to => to != page).join(" ")}"
+  })
+
+  expect described(site_of(pages.join("\n"))) == ["Main menu on 4: / /a /b", "Footer on 4: /terms"]
+}
