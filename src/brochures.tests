@@ -7,10 +7,11 @@ pub data Style {
   has_logo: Bool,      // It's one more link to the home page, above the menu.
   repeats_menu: Bool,  // The footer has some of the menu's links too.
   has_subpages: Bool,  // Otherwise, the text only links to the menu's and the footer's pages.
+  omits_self: Bool,    // No page links to itself.
 }
 
 // Each page has `menu`, then its own links from `texts`, and then `footer`, which may be empty.
-pub data Brochure { menu: List<Text>, footer: List<Text>, texts: Map<Text, List<Text>> }
+pub data Brochure { menu: List<Text>, footer: List<Text>, texts: Map<Text, List<Text>>, omits_self: Bool }
 
 pub fn Brochure.of(style: Style) -> Brochure {
   var rng = random.new(style.seed)
@@ -40,29 +41,32 @@ pub fn Brochure.of(style: Style) -> Brochure {
     }
   }
 
-  Brochure { menu, footer, texts }
+  Brochure { menu, footer, texts, omits_self: style.omits_self }
 }
 
 pub fn Brochure.list(self) -> List<Listing> {
-  @texts.map((page, text) => Listing { line: 1, address: page, links: @menu + text + @footer })
+  @texts.map((page, text) => {
+    links = (@menu + text + @footer).filter(to => not (@omits_self and to == page))
+    Listing { line: 1, address: page, links }
+  })
 }
 
 // Returns the footer's pages that the list shows not to be in the menu. Any links that every page
 // begins with could as well be the menu's.
 pub fn Brochure.clear_footer(self) -> List<Text> {
-  pages = @list().map(entry => (entry.address, entry.links.filter(to => to != entry.address)))
-  in_doubt = shared_openings(pages)
+  in_doubt = @shared_openings(@list().map(entry => (entry.address, entry.links)))
   @footer.filter(to => not in_doubt.has(to))
 }
 
-// Takes each page with the rest of its links. It may have left out a link to itself anywhere.
-fn shared_openings(pages: [(Text, List<Text>)]) -> Set<Text> {
+// Takes each page with the rest of its links.
+fn Brochure.shared_openings(self, pages: [(Text, List<Text>)]) -> Set<Text> {
   var found = Set<Text>()
   for next in Set.of(pages.filter_map(((_, links)) => links.first())) {
-    if not pages.all(((page, links)) => page == next or links.first() == next) { continue }
+    omitted_on: Str? = if @omits_self { next } else { none }
+    if not pages.all(((page, links)) => omitted_on == page or links.first() == next) { continue }
     found.add(next)
-    found.add_all(shared_openings(pages.map(((page, links)) => {
-      (page, if page == next { links } else { links[1..] })
+    found.add_all(@shared_openings(pages.map(((page, links)) => {
+      (page, if omitted_on == page { links } else { links[1..] })
     })))
   }
 
