@@ -11,7 +11,12 @@ pub data Style {
 }
 
 // Each page has `menu`, then its own links from `texts`, and then `footer`, which may be empty.
-pub data Brochure { menu: List<Text>, footer: List<Text>, texts: Map<Text, List<Text>>, omits_self: Bool }
+pub data Brochure {
+  menu: List<Text>,
+  footer: List<Text>,
+  texts: Map<Text, List<Text>>,
+  omits_self: Bool,
+}
 
 pub fn Brochure.of(style: Style) -> Brochure {
   var rng = random.new(style.seed)

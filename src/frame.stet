@@ -2,8 +2,9 @@
 // the footer, so they differ only in their text, even if that just links to the same pages again.
 import ./site { PageId }
 
-// A page that has every site-wide link. `links` leave out its margins.
-pub data Framed { page: PageId, links: [PageId] }
+// A page that has every site-wide link, unless `omitted` is the one to itself. `links` leave out
+// its margins.
+pub data Framed { links: List<PageId>, omitted: PageId? }
 
 type End = top | bottom
 
@@ -12,8 +13,8 @@ type End = top | bottom
 data Run { end: End, links: List<PageId> = [] }
 
 // How many of a run's links a page follows, and how many of its own links that takes. Those can
-// differ, since a page has no link to itself. `own_outside` counts links to other pages that it has
-// before the run.
+// differ, since it may omit the link to itself. `own_outside` counts links to other pages that it
+// has before the run.
 data Match { followed: Int = 0, used: Int, own_outside: Int = 0 }
 
 // What the pages show of one site-wide link. `from_top` and `from_bottom` are where each run first
@@ -79,7 +80,7 @@ fn Run.of(pages: [Framed], end: End, site_wide: Set<PageId>) -> Run {
       if pages[at].link_from(end, used) is some(to) and site_wide.has(to) { votes.increment(to) }
     }
 
-    // The votes aren't the whole count, since a page follows the link to itself without having it.
+    // The votes aren't the whole count, since a page can follow a link that it omits.
     next = copy votes.keys().max_by(to => votes[to]) else return run
     followers = followers.filter_map(((at, used)) => (at, try pages[at].step(end, used, next)))
     if 2 * followers.size <= pages.size { return run }
@@ -111,7 +112,7 @@ fn Framed.follow_from(self, run: Run, start: Int) -> Match {
 
 // Returns how many links are used once the page has gone on to `to`, or none if it doesn't.
 fn Framed.step(self, end: End, used: Int, to: PageId) -> Int? {
-  if to == @page { used } else if @link_from(end, used) == to { used + 1 } else { none }
+  if to == @omitted { used } else if @link_from(end, used) == to { used + 1 } else { none }
 }
 
 fn Framed.link_from(self, end: End, skipped: Int) -> PageId? {

@@ -1,7 +1,7 @@
 // Separates menus and footers from content, by where on their pages the recurring links stand.
 import ./frame { Framed }
 import ./recurring { LinkSet }
-import ./site { PageId, Site }
+import ./site { Page, PageId, Site }
 
 pub type LinkKind = content | menu | footer
 
@@ -117,20 +117,35 @@ fn links_below_text(
 ) -> Set<PageId> {
   set = sets.first_where(set => set.is_site_wide) else return Set()
   site_wide = Set.of(set.targets)
+  times = Map.of(set.targets, to => (to, surveys[to].least_times()))
 
-  var pages = List<Framed>()
-  for id, page in site.pages {
-    other_count = site_wide.size - if site_wide.has(id) { 1 } else { 0 }
-    if by_page[id].count(one => one.is_recurring and site_wide.has(one.to)) == other_count {
-      pages.push(Framed { page: id, links: margins[id].inside(page.links) })
+  var whole = List<PageId>()
+  for page, seen in by_page {
+    other_count = site_wide.size - if site_wide.has(page) { 1 } else { 0 }
+    if seen.count(one => one.is_recurring and site_wide.has(one.to)) == other_count {
+      whole.push(page)
     }
   }
 
-  frame.footer_links(
-    pages,
-    site_wide,
-    Set.of(set.targets.filter(to => surveys[to].least_times() > 1)),
-  )
+  // Links to the page itself only help if they're in the menu or the footer like any other, and
+  // aren't left out of those, or added to every page by something else.
+  extra = whole.filter_map(page => site.pages[page].self_links.size - try times.get(page))
+  has_self_links = extra.all(count => count >= 0) and majority(extra) == 0
+
+  pages = whole.map(id => if has_self_links and site_wide.has(id) {
+    Framed { links: with_self_links(id, site.pages[id], margins[id]), omitted: none }
+  } else {
+    Framed { links: margins[id].inside(site.pages[id].links), omitted: id }
+  })
+
+  frame.footer_links(pages, site_wide, Set.of(set.targets.filter(to => times[to] > 1)))
+}
+
+fn with_self_links(id: PageId, page: Page, margins: Margins) -> List<PageId> {
+  var links = copy margins.inside(page.links)
+  places = page.self_links.map(at => at - margins.top).filter(at => 0 <= at <= links.size)
+  for at in reverse places { links.insert(at, id) }
+  links
 }
 
 // If the list leaves out repeats, a mention at the end of a page's text shows only as a link that

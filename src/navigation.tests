@@ -275,9 +275,10 @@ const small_shop = """
   """
 
 test "a page's link above its menu or below its footer doesn't hide where the menu ends" {
-  var site = site_of(small_shop)
-  (page, to) = (page_at(site, each("/", "/shop")), page_at(site, each("/offer", "/privacy")))
-  site.pages[page].links.insert(each(0, site.pages[page].links.size), to)
+  var lines: List<Text> = small_shop.lines().map(line => "{line}")
+  (at, to) = (each(0, 1), each("/offer", "/privacy"))
+  lines[at] = each(lines[at].replace(":", ": {to}"), "{lines[at]} {to}")
+  site = site_of(lines.join("\n"))
   expect kind_of(site, "/about", "/terms") == :footer
     and kind_of(site, "/about", "/privacy") == :footer
 }
@@ -373,4 +374,25 @@ test "links to places on the page itself show nothing" {
   })
 
   expect described(site_of(pages.join("\n"))) == ["Main menu on 4: / /a /b", "Footer on 4: /terms"]
+}
+
+test "a page that each of the menu's pages mentions shows by its own link that it's in the footer" {
+  site = framed_site("/ /a", "/terms /privacy /a", "/: /privacy\n/a: /privacy\n/terms\n/privacy")
+  expect kind_of(site, "/terms", "/privacy") == :footer
+}
+
+test "a link to the page itself in its text doesn't hide a footer or make one up" {
+  site = framed_site("/ /a /b", "/terms", "/\n/a\n/b\n/terms: /a /terms /b")
+  expect described(site) == ["Main menu on 4: / /a /b", "Footer on 4: /terms"]
+
+  no_footer = site_of("/: /a /b /c\n/a: / /b /c\n/b: / /a /c\n/c: / /a /b /a /c")
+  expect described(no_footer) == ["Main menu on 4: / /a /b /c"]
+}
+
+test "nor does one that every page has, such as its own language in a switch" {
+  lines = ["/", "/a", "/b", "/terms"].map(page => {
+    "{page}: {page} / /a /b {if page == "/a" { "/" } else { "" }} /terms"
+  })
+
+  expect described(site_of(lines.join("\n"))) == ["Main menu on 4: / /a /b", "Footer on 4: /terms"]
 }

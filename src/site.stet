@@ -6,7 +6,23 @@ import ./listing { Listing }
 pub type PageId = Size
 
 // `links` are in page order and may repeat. They leave out the page itself and anything unlisted.
-pub data Page { address: Address, title: Text, links: List<PageId> = [] }
+// `self_links` are the places among them where it links to itself, other than by a # part.
+pub data Page {
+  address: Address,
+  title: Text,
+  links: List<PageId> = [],
+  self_links: List<Size> = [],
+}
+
+pub fn Page.drop_links(edit self, is_dropped: fn(PageId) -> Bool) {
+  var dropped = List<Size>()
+  for at, to in @links {
+    if is_dropped(to) { dropped.push(at) }
+  }
+
+  for edit place in @self_links { place -= dropped.partition_point(at => at < place) }
+  @links.retain(to => not is_dropped(to))
+}
 
 // `unlisted` has the addresses on the site's own hosts that are linked to but aren't in the list.
 pub data Site { pages: List<Page>, home: PageId, unlisted: List<Address> } where home < pages.size
@@ -62,7 +78,11 @@ pub fn Site.of(listings: [Listing], chosen_home: Str? = none) -> Site {
       for link in entry.links {
         target = address.follow(entry.url, link) else continue
         if ids.get(target) is some(to) {
-          if to != page and not known.has(to) { pages[page].links.push(to) }
+          if to != page {
+            if not known.has(to) { pages[page].links.push(to) }
+          } else if earlier_count == 0 and not link.has('#') {
+            pages[page].self_links.push(pages[page].links.size)
+          }
         } else if hosts.has(target.host) {
           unlisted.add(target)
         }

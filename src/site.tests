@@ -245,3 +245,10 @@ test "a CSV's rows are refused without their header, but are pages if the list h
   expect refused_line("{text}#/old\n  /a\n") == first_line
   expect refused_line("{text}  /a\n") is none
 }
+
+test "a page's links to itself keep their places when other links are dropped" {
+  var page = copy site_of("/\n  / /a /b #top / /a /\n/a\n/b").pages[0]
+  expect page.links == [1, 2, 1] and page.self_links == [0, 2, 3]
+  page.drop_links(to => to == 1)
+  expect page.links == [2] and page.self_links == [0, 1, 1]
+}

@@ -13,13 +13,13 @@ pub fn links_without_tags(site: Site, navigation: Navigation) -> List<List<Link>
 
   var untagged = copy site
   for id, page in site.pages {
-    if not is_tag_index(site, page) { untagged.pages[id].links.retain(to => not are_tags[to]) }
+    if not is_tag_index(site, page) { untagged.pages[id].drop_links(to => are_tags[to]) }
   }
 
   // The tags' lists may show that some posts aren't a menu, but can't make them one.
   still_recurring = Set.of(recurring.find_sets(untagged).flat_map(set => set.targets))
   for id, edit page in untagged.pages {
-    if are_tags[id] { page.links.clear() }
+    if are_tags[id] { page.drop_links(_ => true) }
   }
 
   found = Navigation.of(untagged)
