@@ -106,8 +106,7 @@ pub fn Navigation.of(site: Site) -> Navigation {
 }
 
 // A `Survey` only learns from a page's links to pages outside the set, and only if its text doesn't
-// mention the link in question. A small site may have no such page, so whole pages are compared
-// too.
+// mention the link in question. A small site may have no such page, so its pages are compared too.
 fn links_below_text(
   site: Site,
   sets: [LinkSet],
@@ -118,14 +117,10 @@ fn links_below_text(
   set = sets.first_where(set => set.is_site_wide) else return Set()
   site_wide = Set.of(set.targets)
   times = Map.of(set.targets, to => (to, surveys[to].least_times()))
-
-  var whole = List<PageId>()
-  for page, seen in by_page {
+  whole = List.filled_by(by_page.size, page => page).filter(page => {
     other_count = site_wide.size - if site_wide.has(page) { 1 } else { 0 }
-    if seen.count(one => one.is_recurring and site_wide.has(one.to)) == other_count {
-      whole.push(page)
-    }
-  }
+    by_page[page].count(one => one.is_recurring and site_wide.has(one.to)) == other_count
+  })
 
   // Links to the page itself only help if they're in the menu or the footer like any other, and
   // aren't left out of those, or added to every page by something else.
@@ -141,10 +136,17 @@ fn links_below_text(
   frame.footer_links(pages, site_wide, Set.of(set.targets.filter(to => times[to] > 1)))
 }
 
+// Returns the links inside a page's margins, with those to itself put back.
 fn with_self_links(id: PageId, page: Page, margins: Margins) -> List<PageId> {
-  var links = copy margins.inside(page.links)
-  places = page.self_links.map(at => at - margins.top).filter(at => 0 <= at <= links.size)
-  for at in reverse places { links.insert(at, id) }
+  inner = margins.inside(page.links)
+  var links = List<PageId>(), done = 0
+  for at in page.self_links.map(at => at - margins.top).filter(at => 0 <= at <= inner.size) {
+    links.extend(inner[done..at])
+    links.push(id)
+    done = at
+  }
+
+  links.extend(inner[done..])
   links
 }
 

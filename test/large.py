@@ -76,6 +76,17 @@ def check_chain(length):
     check_picture(links)
 
 
+def check_repeats(times):
+    """A menu that's written over and over takes a second or two, links to the page itself and all."""
+    menu = ["/", "/a", "/b", "/c"]
+    text = "".join(f"{page}\n  {' '.join(menu * times)}\n" for page in menu)
+    command = [os.environ["PROGRAM"], "--format", "text"]
+    done = subprocess.run(
+        command, input=text, text=True, capture_output=True, check=True, timeout=30
+    )
+    assert done.stdout.endswith("Main menu, on 4 pages: / /a /b /c\n")
+
+
 def check_layout(text, page_count):
     """A list of this size takes a second or two, or minutes if its pages are read over and over."""
     command = [os.environ["PROGRAM"], "--format", "text"]
@@ -100,4 +111,5 @@ def check_layouts(page_count):
 
 check_shop(category_count=1000)
 check_chain(length=50_000)
+check_repeats(times=300_000)
 check_layouts(page_count=150_000)
