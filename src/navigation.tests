@@ -396,3 +396,19 @@ test "nor does one that every page has, such as its own language in a switch" {
 
   expect described(site_of(lines.join("\n"))) == ["Main menu on 4: / /a /b", "Footer on 4: /terms"]
 }
+
+// The two lists are the same, so one rule has to do for both.
+test "a link that could as well end the menu as begin the footer stays in the menu" {
+  rest = "/\n/a\n/terms\n/mugs"
+  site = each(
+    framed_site("/ /shop /a", "/terms", "{rest}\n/shop: /mugs /a"),
+    framed_site("/ /shop", "/a /terms", "{rest}\n/shop: /a /mugs"),
+  )
+  expect described(site) == ["Main menu on 5: / /shop /a", "Footer on 5: /terms"]
+}
+
+test "if pages disagree, a link is in the footer if they have more text above it than below" {
+  rest = "/b: / /a /b /terms\n/terms: / /a /b /terms\n/x: / /a /b /terms\n/: / /a /b /a /a /terms"
+  expect kind_of(site_of("{rest}\n/a: / /a /b /terms /x"), "/b", "/terms") == :footer
+  expect kind_of(site_of("{rest}\n/a: / /a /b /terms /x /x"), "/b", "/terms") == :menu
+}

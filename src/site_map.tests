@@ -1,3 +1,4 @@
+import ./brochures { Brochure, Style }
 import ./designed { Brief, Designed }
 import ./grown { Spurts, grown_list, grown_site, site_from }
 import ./planted { Plan, Planted }
@@ -106,5 +107,24 @@ test "a site that was built from a design gets that design's parents" (brief: Br
   tree = SiteMap.of(site).tree
   for path, parent in parents {
     expect "{path} under {site.path(tree.parent(page_at(site, path)))}" == "{path} under {parent}"
+  }
+}
+
+test "a brochure's page hangs from its footer link only if there's no other way in" (style: Style) {
+  truth = Brochure.of(style)
+  SiteMap { site, tree, .. } = SiteMap.of(site_from(truth.list()))
+
+  var reached = Set.of(truth.menu)
+  for _ in 0..truth.texts.size {
+    reached.extend(reached.keys().flat_map(page => truth.texts[page]))
+  }
+
+  for path in truth.clear_footer() {
+    page = page_at(site, path)
+    if reached.has(path) {
+      expect truth.texts[site.path(tree.parent(page))].has(path) and not tree.is_footer_only(page)
+    } else if not truth.texts.any((_, text) => text.has(path)) {
+      expect tree.is_footer_only(page)
+    }
   }
 }
