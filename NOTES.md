@@ -1,22 +1,26 @@
 # Notes
 
 ## Open questions
-- Tags are left out of stacking, but not of the search for the menus and footers that the map shows.
-  A few tags that list the same posts can make those pass for a section's footer. Such a post then
-  hangs from its neighbor, and both leave the blog's stack. Should that search ignore tags too?
+- Rule 8 has an exception that no rule about links can avoid. Say that the only text on a site is
+  `/terms /mugs`, and its footer is `/terms /privacy`. That's the same list as a site whose menu
+  ends with `/terms` and whose text is `/mugs /terms`, which has to keep its map. The link stays in
+  the menu, since text more often ends with a link to Contact than begins with one to Terms. Would
+  the footer be the better guess?
 
 ## Rules that must always hold
 1. Every page is counted exactly once: as a card, within a stack or among the orphans. Or else the
    list is refused, with the reason.
 2. A page's parent really links to it, and a commented-out page leaves the same map as deleting it
    with its links.
-3. A footer link is the parent link only when there's no other way in.
+3. A footer link is the parent link only when there's no other way in, on a small site too.
 4. Following parents from any page leads to the home page, and a page that a visitor can click
    through to is never called an orphan.
 5. Pages share a stack only if they hang from the same card and link in the same way, or are
    numbered pages of the lists on that card.
 6. Tags alone never keep two look-alike siblings out of one stack.
 7. Nothing in a client's titles or addresses can break the picture or run in it.
+8. In a list that keeps repeats, one page's mention of a footer's page never moves that page into
+   the main menu, unless the list then leaves it in doubt or its pages disagree, as README.md says.
 
 ## Other rules
 Pages
@@ -43,7 +47,13 @@ Menus and footers
   pages. A set with more than twice as many links as it has pages is content.
 - A recurring link is in a footer if it mostly comes after its pages' other links, counting either
   links or pages. A section's footer also has to end most of its pages, though on a site with no
-  main menu the site-wide footer may follow it. Any other is in a menu, as is one that's in both.
+  main menu the site-wide footer may follow it.
+- A site-wide link is also in the footer if pages only have it after the place where they differ
+  from each other. Only pages that have every site-wide link are compared. A page may have links of
+  its own, or one site-wide link, above its menu or below its footer.
+- A page's links to itself count in that comparison if none of the menu's and the footer's pages has
+  fewer than other pages have to it, and most have just as many. One with a `#` part never counts.
+- Any other recurring link is in a menu, as is one that's in both.
 - So on a site with a main menu, a section's links just above the site's footer are a sidebar. So is
   a language's own footer, if shared links follow it.
 - If a page with no footer ends with a link to one of the footer's pages, that's a small footer, as
@@ -52,6 +62,7 @@ Menus and footers
   as with a language switch, those links don't count in telling a menu from a footer.
 - What's usual for a link is judged on all its pages, and again on just those that its set leads to,
   since products or posts can outnumber the rest. Either can show a footer, or a plainer use.
+- A footer link's usual number of times is at most the number that three quarters of its pages reach.
 - A recurring link is content on a page that has it more often than usual. So is a footer link that
   has moved up among a page's content, or that comes before content on a page with no more than half
   of the footer's other links. In a list with no repeats, so is one that's ahead of its usual place
@@ -84,6 +95,7 @@ Stacks
 - A page's links to tags, and the tags that hang from it, make no difference to how it's stacked.
   Nor does a menu that's only found because of tags. A tag is a page anywhere inside a folder named
   `tag`, `tags` or `tagged`, in lower case, such as `/tag/clay/page/2` or `/tag?name=clay`.
+- Tags do count in the search for the menus and footers that the map shows.
 - Links to tags do count on an index, such as `/tags`: a page that links to a tag below its own
   address, and isn't a tag itself.
 - Up to two kinds of link are overlooked on a page if under a fifth of its siblings in that folder

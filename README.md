@@ -83,6 +83,8 @@ Only tested, mostly on generated sites:
   can't be counted is refused by its line, and the lists that are only like them are read.
 - A planted menu and footer are found, and a link to a footer's page from a page's text is seen as
   another way in, even if most pages have one. A language switch changes neither.
+- So it is on a small site whose text only links to the menu's and the footer's pages, and one with
+  no footer gets none. No one mention moves a footer's page to the menu, within the limits below.
 - Pages that share a stack link alike or continue a list, as a separate plain model judges it.
 - Pages that keep their parents are stacked the same whichever tags they link to, and tagging a blog
   parts none of its posts while they're still siblings. A tag is a page inside a folder named `tag`,
@@ -97,6 +99,18 @@ Only tested, mostly on generated sites:
   and sections in the footer. So does one large shop. The proofs allow any parent that keeps the
   rules above.
 
+The main menu ends where a page's text begins, so a small site needs some text with a link in it:
+- If no page shows where the menu ends, as when all pages have just the same links, they're all one
+  main menu. In a list without repeats, it takes a link to a page that's in neither menu nor footer.
+- A link that's in doubt stays in the menu. That's one that comes before the place where the pages
+  differ, on every page. So if all the text there is begins with a link to the footer's first page,
+  that page is shown in the main menu: the list would be the same if it ended the menu and the text.
+  If the list leaves out pages' links to themselves, that page's own text can't settle it.
+- If pages disagree, a link is in the footer if they have more text above it than below it. With
+  little text, one odd page can tip that either way, such as one whose menu is open or out of order.
+- A link that three quarters of the pages have twice is taken to be in their menus and footers
+  twice, and not to be mentioned.
+
 These cases are known to mislead the search for footers:
 - A mention that's the last link of its page's text passes for a footer link if the page has no
   footer. In a list without repeats, it also does if it leads to the footer's first page or to a
@@ -105,6 +119,7 @@ These cases are known to mislead the search for footers:
 - A section's own footer passes for a menu if the site has a main menu and its footer comes after.
 - A page whose links are all written twice in a row seems to mention everything in its footer.
 - Posts that link to their neighbors can pass for a section's footer if the same tags list them.
+  Such a post then hangs from its neighbor, and both leave the blog's stack.
 
 `?page=7` is always a numbered page, so an old site that names all its pages that way gets one stack
 of pages that needn't link alike.
