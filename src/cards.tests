@@ -5,7 +5,7 @@ import ./grown { Spurts, grown_list, grown_site, site_from, with_links_to_tags, 
 import ./listing
 import ./navigation { Link, Navigation }
 import ./samples { Feature, framed_site, site_of, site_with }
-import ./site { Site }
+import ./site { Page, Site }
 import ./site_map { SiteMap }
 
 // Returns the list that a numbered page belongs to.
@@ -65,8 +65,13 @@ fn links_that_count(site: Site) -> List<List<Link>> {
   var with_lists = copy site, without_lists = copy site
   for id, page in site.pages {
     kept = page.links.filter(to => not is_tag(site.path(to)) or is_tag_index(site, id))
-    with_lists.pages[id].links = kept
-    without_lists.pages[id].links = if is_tag(site.path(id)) { [] } else { kept }
+    self_links: List<Size> = page.self_links.map(at => page.links[..at].count(to => kept.has(to)))
+    with_lists.pages[id] = Page { ..page, links: kept, self_links }
+    without_lists.pages[id] = if is_tag(site.path(id)) {
+      Page { ..page, links: [], self_links: [] }
+    } else {
+      with_lists.pages[id]
+    }
   }
 
   (whole, bare) = (Navigation.of(site), Navigation.of(without_lists))
