@@ -62,7 +62,7 @@ Menus and footers
   as with a language switch, those links don't count in telling a menu from a footer.
 - What's usual for a link is judged on all its pages, and again on just those that its set leads to,
   since products or posts can outnumber the rest. Either can show a footer, or a plainer use.
-- A footer link's usual number of times is at most the number that three quarters of its pages reach.
+- It's only usual to have a footer link twice or more if three quarters of its pages do.
 - A recurring link is content on a page that has it more often than usual. So is a footer link that
   has moved up among a page's content, or that comes before content on a page with no more than half
   of the footer's other links. In a list with no repeats, so is one that's ahead of its usual place

@@ -77,7 +77,7 @@ def check_chain(length):
 
 
 def check_repeats(times):
-    """A menu that's written over and over takes a second or two, links to the page itself and all."""
+    """A menu that's written over and over takes a second or two, with its links to the page."""
     menu = ["/", "/a", "/b", "/c"]
     text = "".join(f"{page}\n  {' '.join(menu * times)}\n" for page in menu)
     command = [os.environ["PROGRAM"], "--format", "text"]
