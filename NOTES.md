@@ -1,26 +1,29 @@
 # Notes
 
 ## Open questions
-- Rule 8 has an exception that no rule about links can avoid. Say that the only text on a site is
-  `/terms /mugs`, and its footer is `/terms /privacy`. That's the same list as a site whose menu
-  ends with `/terms` and whose text is `/mugs /terms`, which has to keep its map. The link stays in
-  the menu, since text more often ends with a link to Contact than begins with one to Terms. Would
-  the footer be the better guess?
+- Should a move be able to swap two footer pages that mention each other? Say that `/privacy` hangs
+  from the text of `/terms`. `move /terms under /privacy` would free one from the footer and hang
+  the other there. It's refused, since `/privacy` has another way in.
 
 ## Rules that must always hold
-1. Every page is counted exactly once: as a card, within a stack or among the orphans. Or else the
-   list is refused, with the reason.
+1. Every page is counted exactly once: as a card, within a stack, among the orphans or as skipped.
+   Or else the list is refused, with the reason.
 2. A page's parent really links to it, and a commented-out page leaves the same map as deleting it
    with its links.
 3. A footer link is the parent link only when there's no other way in, on a small site too.
 4. Following parents from any page leads to the home page, and a page that a visitor can click
    through to is never called an orphan.
-5. Pages share a stack only if they hang from the same card and link in the same way, or are
-   numbered pages of the lists on that card.
-6. Tags alone never keep two look-alike siblings out of one stack.
-7. Nothing in a client's titles or addresses can break the picture or run in it.
+5. Pages share a stack only if they hang from the same card and link in the same way or have the
+   same design, or are numbered pages of the lists on that card. A page with a design never shares a
+   stack with a page that doesn't have it.
+6. Tags alone never keep two look-alike siblings out of one stack, and nor do links to skipped pages.
+7. Nothing in a client's titles or addresses, or in a design's name, can break the picture or run in
+   it.
 8. In a list that keeps repeats, one page's mention of a footer's page never moves that page into
    the main menu, unless the list then leaves it in doubt or its pages disagree, as README.md says.
+   A link in doubt stays in the menu.
+9. Every correction is obeyed in full, or the file is refused by its line.
+10. No correction makes an orphan, a parent that doesn't link, or a needless footer link.
 
 ## Other rules
 Pages
@@ -32,7 +35,7 @@ Pages
   links.
 - An address is shown with its escapes decoded, except for bytes that aren't UTF-8, an escaped `&`
   in a query, and a `%` that would pass for an escape.
-- The map is never saved over the list, even one on standard input.
+- The map is never saved over the list, even one on standard input, or over the corrections.
 - An orphan is a page that no chain of links from the home page reaches, even if another orphan
   links to it.
 - `/page/7`, `?page=7` and `?paged=7` are always numbered pages.
@@ -106,9 +109,31 @@ Stacks
 - Pages that have children stack only in eights or more, if they're at the top level or the children
   are in their own folders. So do the pages that link like them.
 
+Corrections
+- A pattern is one word. Write a space in an address as `%20`, or let a `*` stand for it.
+- An address may be spelled as the outline shows it, such as `shop.example.com/cart`. A path is on
+  the home page's host or, if no such page is listed, on the first page's.
+- Space around a line or a design's name is ignored. Names are otherwise compared exactly.
+- A line that isn't UTF-8, or has a CR that no LF follows, is refused with exit 1, as in the list.
+- A line takes no page if earlier lines of its kind took all that it matches, or if it's a move or a
+  design and those are all skipped. A skip may take a page that other skips would have cut off.
+- An orphan is only skipped if a skip matches it.
+- Clicks from the home page are never counted through a skipped page. A link to one still counts
+  toward the length of its list.
+- Stacks are judged by the menus and footers that the site has without its links to skipped pages,
+  as with tags. Addresses that only skipped pages link to are still listed as missing.
+- A move takes a page even if that already hangs where it says.
+- For a move, a page has another way in if it hangs from no footer link without the moves, or if a
+  page on the map that isn't below it has a link to it outside the footer.
+- Moves are judged together. If they're refused, the message names a line that does harm along with
+  the moves above it, where those alone do none.
+- Any numbered page with a design is stacked with the pages of that design that follow on from it.
+- Pages with a design still count as siblings in judging which links to overlook on the others.
+
 The picture
 - Each child of the home page that has children or is in the main menu gets a column. The rest share
   two: one for the home page's content, and one for its footer. Columns wrap after seven.
 - Cards more than six levels deep stop indenting, and name their parents by the end of the address.
 - A control character in a title or an address is drawn as �, and a change of direction is left out.
 - It lists the first eight menus and footers. The outline has them all.
+- A design's name is cut to fit, like a title.
