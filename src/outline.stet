@@ -21,8 +21,10 @@ pub fn write(map: SiteMap) -> Text {
     map.site.unlisted.map(place => place.text(map.site.host())),
   )
 
-  lines.map(line => "{printf.replace_control_chars(line.replace("\n", " "))}\n").join("")
+  lines.map(line => "{printable(line)}\n").join("")
 }
+
+pub fn printable(text: Str) -> Text { printf.replace_control_chars(text.replace("\n", " ")) }
 
 fn card_lines(map: SiteMap, card: Card) -> List<Text> {
   indent = "  ".repeat(card.indent())

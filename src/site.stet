@@ -109,10 +109,12 @@ fn first_host(listings: [Listing]) -> Text {
   place.host
 }
 
-fn locate(text: Str, host: Str) -> (Text, Address)? {
+pub fn locate(text: Str, host: Str) -> (Text, Address)? {
   url = try address.page_url(text, host)
   (url, try Address.of(url))
 }
+
+pub fn Site.page_ids(self) -> List<PageId> { List.filled_by(@pages.size, page => page) }
 
 pub fn Site.host(self) -> Str { @pages[@home].address.host }
 
