@@ -1,0 +1,47 @@
+// Reads the freelancer's corrections to a map, without looking for any page.
+
+pub type Action = skip
+
+pub data Correction { line: Int, pattern: Text, action: Action }
+
+// Why a file of corrections can't be obeyed in full.
+pub data Refusal { line: Int, reason: Reason }
+
+pub type Reason = not_utf8 | lone_cr | unknown_form | takes_no_page | skips_home
+
+pub fn Refusal.message(self) -> Text {
+  reason: Text = match @reason {
+    :not_utf8 => "it isn't UTF-8 text"
+    :lone_cr => "a CR isn't followed by an LF, so save the file with lines that end in LF or CRLF"
+    :unknown_form => "expected skip PATTERN"
+    :takes_no_page => "it takes no page, since none matches that isn't already skipped"
+    :skips_home => "the home page can't be skipped"
+  }
+
+  "corrections, line {@line}: {reason}"
+}
+
+pub fn parse(input: [u8]) -> List<Correction> {
+  var corrections = List<Correction>()
+  text = input.utf8() else fail Refusal { line: first_bad_line(input), reason: :not_utf8 }
+  for index, written in text.lines() {
+    line = index + 1
+    if written.has('\r') { fail Refusal { line, reason: :lone_cr } }
+    if written.is_blank() or written.trim_start().starts_with("#") { continue }
+    (pattern, action) = parse_line(written) else fail Refusal { line, reason: :unknown_form }
+    corrections.push(Correction { line, pattern, action })
+  }
+
+  corrections
+}
+
+fn first_bad_line(input: [u8]) -> Int {
+  1 + (input.split('\n').list().find_where(line => line.utf8() is none) else panic("one is bad"))
+}
+
+fn parse_line(line: Str) -> (Text, Action)? {
+  match line.words().list() {
+    ["skip", pattern] => (pattern, :skip)
+    else => none
+  }
+}

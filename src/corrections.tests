@@ -1,0 +1,20 @@
+test "blank lines and comments are ignored, but counted" {
+  expect parse("\u{feff}# Agreed\r\n\r\n \t\n  # skip /a\n\tskip  /b#c \r\nskip /d/*") == [
+    Correction { line: 5, pattern: "/b#c", action: :skip },
+    Correction { line: 6, pattern: "/d/*", action: :skip },
+  ]
+  expect parse("") == []
+}
+
+test "any other line is refused" {
+  line = each("skip", "skip /a /b", "skip /a # old", "Skip /a", "skip/a", "/a", "drop /a")
+  expect parse("skip /x\n{line}\n") fails Refusal { line: 2, reason: :unknown_form }
+}
+
+test "a CR can't hide a correction in a comment, and nor can bytes that aren't UTF-8" {
+  expect parse("\n# Agreed\rskip /a\r") fails Refusal { line: 2, reason: :lone_cr }
+  expect parse(concat(["skip /é\n\nskip /caf", [u8(0xe9)], "\n"])) fails Refusal {
+    line: 3,
+    reason: :not_utf8,
+  }
+}
