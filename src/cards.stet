@@ -1,4 +1,4 @@
-// Deals every page onto a card, into a stack or among the orphans.
+// Deals every page onto a card, into a stack, among the orphans or among the skipped.
 import ./patterns { Context, follows_on }
 import ./site { PageId, Site }
 import ./tree { Tree }
@@ -9,11 +9,13 @@ import ./tree { Tree }
 pub data Card { pages: List<PageId> = [], parent: Size?, depth: Int }
 
 // The home page's card is first, and each card is followed by all those below it.
-pub data Deck { cards: List<Card>, orphans: List<PageId> }
+pub data Deck { cards: List<Card>, orphans: List<PageId>, skipped: List<PageId> }
 
-// How many times a page is on a card, in a stack or among the orphans.
+// How many times a page is on a card, in a stack, among the orphans or among the skipped.
 pub spec fn Deck.times_counted(self, page: Int) -> Int {
-  @cards.sum(card => card.pages.count(each => each == page)) + @orphans.count(each => each == page)
+  @cards.sum(card => card.pages.count(each => each == page))
+    + @orphans.count(each => each == page)
+    + @skipped.count(each => each == page)
 }
 
 // Says whether a card's depth is right for position `at`. Both outputs show a card below the
@@ -39,11 +41,13 @@ pub spec fn holds_children(site: Site, tree: Tree, cards: [Card], card: Card) ->
   }
 }
 
-pub fn Deck.of(context: Context) -> Deck {
+pub fn Deck.of(context: Context, skipped: Set<PageId>) -> Deck {
   claim every page in 0..context.tree.offers.size { result.times_counted(page) == 1 }
-  claim result.cards.sum(card => card.pages.size) + result.orphans.size == context.tree.offers.size
+  claim result.cards.sum(card => card.pages.size) + result.orphans.size + result.skipped.size
+    == context.tree.offers.size
   claim every page in 0..context.tree.offers.size {
-    result.orphans.has(page) == not context.tree.holds(page)
+    result.orphans.has(page) == (not context.tree.holds(page) and not skipped.has(page))
+      and result.skipped.has(page) == (not context.tree.holds(page) and skipped.has(page))
   }
 
   claim every at, card in result.cards { is_nested(result.cards, at, card) }
@@ -51,7 +55,7 @@ pub fn Deck.of(context: Context) -> Deck {
     holds_children(context.site, context.tree, result.cards, card)
   }
 
-  deal(context.tree, plan(context))
+  deal(context.tree, plan(context), skipped)
 }
 
 // The children of a stack's pages are grouped together, so that 20 categories' products make one
@@ -107,14 +111,19 @@ fn cards_below(context: Context, children: [List<PageId>], card: Card, at: Size)
 
 // Returns the planned cards with their pages in the list's order. Each page is handled once, so no
 // mistake in a plan can count it twice or leave it out.
-fn deal(tree: Tree, planned: [Card]) -> Deck {
+fn deal(tree: Tree, planned: [Card], skipped: Set<PageId>) -> Deck {
   proved require every card in planned {
     every page in card.pages { tree.holds(page) }
   }
 
   claim every page in 0..tree.offers.size { result.times_counted(page) == 1 }
-  claim result.cards.sum(card => card.pages.size) + result.orphans.size == tree.offers.size
-  claim every page in 0..tree.offers.size { result.orphans.has(page) == not tree.holds(page) }
+  claim result.cards.sum(card => card.pages.size) + result.orphans.size + result.skipped.size
+    == tree.offers.size
+  claim every page in 0..tree.offers.size {
+    result.orphans.has(page) == (not tree.holds(page) and not skipped.has(page))
+      and result.skipped.has(page) == (not tree.holds(page) and skipped.has(page))
+  }
+
   claim result.cards.size == planned.size and every at, card in result.cards {
     card.parent == planned[at].parent and card.depth == planned[at].depth
   }
@@ -129,11 +138,12 @@ fn deal(tree: Tree, planned: [Card]) -> Deck {
 
   card_of = positions(planned)
   var cards = planned.map(card => Card { parent: card.parent, depth: card.depth })
-  var orphans = List<PageId>()
+  var orphans = List<PageId>(), left_out = List<PageId>()
   for page in 0..tree.parents.size {
     invariant every other: Int {
       cards.sum(card => card.pages.count(each => each == other))
           + orphans.count(each => each == other)
+          + left_out.count(each => each == other)
         == if 0 <= other < page { 1 } else { 0 }
     }
 
@@ -141,10 +151,16 @@ fn deal(tree: Tree, planned: [Card]) -> Deck {
       every other in card.pages { other >= page or cards[at].pages.has(other) }
     }
 
-    if tree.is_placed(page) { cards[card_of[page]].pages.push(page) } else { orphans.push(page) }
+    if tree.is_placed(page) {
+      cards[card_of[page]].pages.push(page)
+    } else if skipped.has(page) {
+      left_out.push(page)
+    } else {
+      orphans.push(page)
+    }
   }
 
-  Deck { cards, orphans }
+  Deck { cards, orphans, skipped: left_out }
 }
 
 // Returns the position of each page's card.

@@ -2,6 +2,7 @@
 import cli
 import io
 import system
+import ./corrections
 import ./listing
 import ./outline
 import ./patterns { StackSize }
@@ -18,24 +19,31 @@ data Options {
   format: Format = :svg,  // a picture, or an outline that names every page
   home: Text?,  // the home page, if it isn't the one with the shortest address
   min_stack: StackSize = site_map.default_min_stack,  // the fewest pages that make a stack
+  corrections: cli.File?,  // changes to the map, one on each line
 }
 
 Options is cli.Cli {
-  file as "FILE", out as "-o --out", format as "--format", home as "--home ADDRESS"
+  file as "FILE",
+  out as "-o --out",
+  format as "--format",
+  home as "--home ADDRESS",
+  corrections as "--corrections FILE"
 }
 
-type OutputIsInput {}
+type OutputIsInput { input: Text }
+
+fn read_input(from: Path, out: Path?, name: Str) -> List<u8> {
+  if out is some(to) and io.is_same_file(from, to) { fail OutputIsInput { input: name } }
+  io.reader(from).read_all()
+}
 
 // Fails if saving to `out` would replace the list, whether it's named or the shell has opened it.
 fn read_list(list: Path?, out: Path?) -> List<u8> {
-  if list is some(from) {
-    if out is some(to) and io.is_same_file(from, to) { fail OutputIsInput {} }
-    return io.reader(from).read_all()
-  }
+  if list is some(from) { return read_input(from, out, "list") }
 
   file = io.open_stdin() else return io.read_stdin()
   if out is some(to) and io.stat(to) is some(saved) and saved.is_same_file(file.stat()) {
-    fail OutputIsInput {}
+    fail OutputIsInput { input: "list" }
   }
 
   file.read_all()
@@ -44,7 +52,12 @@ fn read_list(list: Path?, out: Path?) -> List<u8> {
 fn run(options: Options) {
   out = options.out?.path()
   input = read_list(options.file?.path(), out)
-  map = SiteMap.of(Site.of(listing.parse(input), options.home), options.min_stack)
+  changes = match options.corrections {
+    some(file) => corrections.parse(read_input(file.path(), out, "corrections"))
+    none => []
+  }
+
+  map = SiteMap.of(Site.of(listing.parse(input), options.home), options.min_stack, changes)
   output = match options.format {
     :svg => picture.draw(map)
     :text => outline.write(map)
@@ -63,7 +76,8 @@ fn main() -> u8 {
     return match e {
       listing.InvalidList(problem) => report(1, problem.message())
       site.InvalidSite(problem) => report(1, problem.message())
-      OutputIsInput(_) => report(2, "--out would replace the list")
+      corrections.Refusal(problem) => report(1, problem.message())
+      OutputIsInput(problem) => report(2, "--out would replace the {problem.input}")
       io.Error(problem) => report(2, "{problem}")
     }
   }

@@ -478,3 +478,87 @@ test "a mention after a page's own link leaves a footer's page in the footer" wi
     """
   expect_outline(list, outline)
 }
+
+fn expect_corrected(list: Str, fixes: Str, expected: CommandResult) {
+  with_tool(() => {
+    write_file("fixes.txt", fixes)
+    expect run_command("--format text --corrections fixes.txt", input: list) == expected
+  })
+}
+
+const forum = """
+  / Home
+    /forum /about /terms /privacy
+  /forum Forum
+    /forum /about /forum/one /forum/two /rules /privacy /terms /privacy
+  /forum/one
+    /forum /about /members /terms /privacy
+  /forum/two
+    /forum /about /terms /privacy
+  /members Members
+    /forum /about /terms /privacy
+  /about
+    /forum /about /about/team /terms /privacy
+  /about/team
+    /forum /about /rules /terms /privacy
+  /rules
+    /forum /about /terms /privacy
+  /terms
+    /forum /about /terms /privacy
+  /privacy
+    /forum /about /terms /privacy
+  /forum/old
+  /thanks
+  """
+
+test "a skip takes out what it matches, and what only that leads to" with scenarios {
+  stdout = """
+    12 pages = 6 cards + 0 in 0 stacks + 1 orphan + 5 skipped
+
+    /  Home
+      /about
+        /about/team
+          /rules
+      /terms  [footer only]
+      /privacy  [footer only]
+
+    Orphans:
+      /thanks
+
+    Skipped:
+      /forum  Forum
+      /forum/one
+      /forum/two
+      /members  Members  [only through skipped pages]
+      /forum/old
+
+    Repeated navigation:
+      Main menu, on 10 pages: /forum /about
+      Footer, on 10 pages: /terms /privacy
+
+    """
+  expect_corrected(forum, "skip /forum\nskip /forum/*\n", CommandResult { stdout })
+}
+
+test "the home page can't be skipped" with scenarios {
+  expect_corrected(
+    forum,
+    "skip /thanks\nskip /*\n",
+    refusal(1, "corrections, line 2: the home page can't be skipped"),
+  )
+}
+
+test "a file with no corrections changes nothing" with scenarios {
+  expect_corrected(bakery, each("", "# None yet\n\n"), CommandResult { stdout: bakery_outline })
+}
+
+test "the corrections have to be readable, and are never saved over" with scenarios {
+  with_tool(() => {
+    expect run_command("pages.txt --corrections x") == refusal(2, "\"x\": no such file or folder")
+    write_file("fixes.txt", "skip /x")
+    expect run_command("pages.txt --corrections fixes.txt -o ./fixes.txt")
+      == refusal(2, "--out would replace the corrections")
+    expect run_command("pages.txt --corrections fixes.txt -o map.svg").exit_code == 1
+    expect read_file("fixes.txt") == "skip /x" and read_file("map.svg") is none
+  })
+}

@@ -10,6 +10,7 @@ pub fn write(map: SiteMap) -> Text {
   for card in map.deck.cards { lines.append(card_lines(map, card)) }
 
   add_section(edit lines, "Orphans", map.deck.orphans.map(page => page_line(map, page)))
+  add_section(edit lines, "Skipped", map.deck.skipped.map(page => skipped_line(map, page)))
   add_section(edit lines, "Repeated navigation", map.navigation.bars.map(bar => {
     paths = bar.targets.map(page => map.site.path(page)).join(" ")
     "{bar_name(bar.kind, bar.is_site_wide)}, on {bar.page_count.with_noun("page", "pages")}: {paths}"
@@ -39,6 +40,11 @@ fn placed_line(map: SiteMap, card: Card, page: PageId) -> Text {
   if map.tree.is_footer_only(page) { line.add("  [footer only]") }
   if map.hides_parent(card, page) { line.add("  [under {map.site.path(map.tree.parent(page))}]") }
   line
+}
+
+fn skipped_line(map: SiteMap, page: PageId) -> Text {
+  line = page_line(map, page)
+  if map.matched_by_skips.has(page) { line } else { "{line}  [only through skipped pages]" }
 }
 
 fn page_line(map: SiteMap, page: PageId) -> Text {

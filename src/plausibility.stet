@@ -51,7 +51,12 @@ Score is Ordered
 data Standing { rank: Int = 0, is_last_resort: Bool = false }
 
 // Returns each page's links in their order, ranked among the other links to the same target.
-pub fn offers(site: Site, navigation: Navigation) -> List<List<Offer>> {
+// `skipped` pages are no way in to any other.
+pub fn offers(
+  site: Site,
+  navigation: Navigation,
+  skipped: Set<PageId> = Set(),
+) -> List<List<Offer>> {
   claim result.size == navigation.links.size
   claim every from, links in navigation.links {
     result[from].size == links.size and every at, link in links {
@@ -59,7 +64,7 @@ pub fn offers(site: Site, navigation: Navigation) -> List<List<Offer>> {
     }
   }
 
-  ranked = ranks(site, navigation)
+  ranked = ranks(site, navigation, skipped)
   List.filled_by(navigation.links.size, from => List.filled_by(navigation.links[from].size, at => {
     link = navigation.links[from][at]
     Standing { rank, is_last_resort } = ranked[from][at]
@@ -67,8 +72,8 @@ pub fn offers(site: Site, navigation: Navigation) -> List<List<Offer>> {
   }))
 }
 
-fn ranks(site: Site, navigation: Navigation) -> List<List<Standing>> {
-  evidence = Evidence.of(site, navigation)
+fn ranks(site: Site, navigation: Navigation, skipped: Set<PageId>) -> List<List<Standing>> {
+  evidence = Evidence.of(site, navigation, skipped)
   var rivals = List.filled(site.pages.size, List<(Score, PageId, Size)>())
   for from, links in navigation.links {
     for at, link in links { rivals[link.to].push((evidence.score(from, link), from, at)) }
@@ -103,7 +108,7 @@ fn sort_with_borrowed_scores(edit rivals: [(Score, PageId, Size)]) {
   }
 }
 
-fn Evidence.of(site: Site, navigation: Navigation) -> Evidence {
+fn Evidence.of(site: Site, navigation: Navigation, skipped: Set<PageId>) -> Evidence {
   var content_links = Set<(PageId, PageId)>()
   for from, links in navigation.links {
     for link in links {
@@ -128,7 +133,7 @@ fn Evidence.of(site: Site, navigation: Navigation) -> Evidence {
 
   for list, parts in parts_by_list { evidence.add_items(navigation, list, parts) }
 
-  evidence.clicks = evidence.clicks_from_home()
+  evidence.clicks = evidence.clicks_from_home(skipped)
   evidence.lists_with_way_in = evidence.find_ways_in()
   evidence
 }
@@ -209,13 +214,13 @@ fn Evidence.find_ways_in(self) -> Set<PageId> {
 
 // A featured product is no nearer than its category. So a link that skips a page's list is a
 // shortcut, which is only taken when there's no other way on.
-fn Evidence.clicks_from_home(self) -> List<Int?> {
+fn Evidence.clicks_from_home(self, skipped: Set<PageId>) -> List<Int?> {
   on_lists = Set.of(@items.keys().map(pair => pair.1))
   var clicks = List<Int?>.filled(@site.pages.size, none)
   var queue = Deque<(PageId, Int)>(), shortcuts = Deque<(PageId, Int)>()
   queue.push_back((@site.home, 0))
   while (queue.pop_front() else shortcuts.pop_front()) is some((from, count)) {
-    if clicks[from] is not none { continue }
+    if clicks[from] is not none or skipped.has(from) { continue }
     clicks[from] = count
     for to in @site.pages[from].links {
       if clicks[to] is not none { continue }
@@ -233,7 +238,7 @@ fn Evidence.score(self, from: PageId, link: Link) -> Score {
   reason = @reason(from, link)
   steps_above = if reason == :address_above { target.depth() - source.depth() } else { 0 }
 
-  // An orphan is never a parent, so its place among the rivals doesn't matter.
+  // An orphan or a skipped page is never a parent, so its place among the rivals doesn't matter.
   clicks = @clicks[from] else @site.pages.size
   Score {
     reason: Int(reason),

@@ -1,6 +1,8 @@
 // Small sites for other modules' tests.
+import ./corrections
 import ./listing
 import ./site { PageId, Site }
+import ./site_map { SiteMap }
 
 // Reads pages written one to a line, as "/page: /link /link".
 pub fn site_of(text: Str) -> Site {
@@ -25,6 +27,14 @@ pub fn paths(site: Site, pages: [PageId]) -> Text { pages.map(page => site.path(
 
 pub fn page_at(site: Site, path: Str) -> PageId {
   site.pages.find_where(page => page.address.text(site.host()) == path) else panic("a listed page")
+}
+
+pub fn corrected(site: Site, fixes: Str) -> SiteMap {
+  SiteMap.of(site, corrections: corrections.parse(fixes))
+}
+
+pub fn parent_path(map: SiteMap, path: Str) -> Text {
+  map.site.path(map.tree.parent(page_at(map.site, path)))
 }
 
 pub const page_count = 14

@@ -1,63 +1,98 @@
 // Everything that's inferred about a site, and the words that each kind of output uses for it.
 import ./cards { Card, Deck }
+import ./corrections { Correction }
 import ./navigation { Navigation }
 import ./patterns { Context, StackSize }
 import ./plausibility
 import ./site { PageId, Site }
+import ./skips
 import ./tags
 import ./tree { Tree }
 
 pub const default_min_stack: StackSize = 3
 
-pub data SiteMap { site: Site, navigation: Navigation, tree: Tree, deck: Deck }
+// `matched_by_skips` are the skipped pages that a skip matches. Only they lead to the others.
+pub data SiteMap {
+  site: Site,
+  navigation: Navigation,
+  tree: Tree,
+  deck: Deck,
+  matched_by_skips: Set<PageId>,
+}
 
-pub fn SiteMap.of(take site: Site, min_stack: StackSize = default_min_stack) -> SiteMap {
-  claim identical(result.site, old site)
+pub fn SiteMap.of(
+  take site: Site,
+  min_stack: StackSize = default_min_stack,
+  corrections: [Correction] = [],
+) -> SiteMap {
+  claim if corrections.is_empty() { succeeds and result.deck.skipped.is_empty() }
+  claim if succeeds { identical(result.site, old site) }
 
   // Every page is counted exactly once, and nothing else is.
-  claim every page in 0..result.site.pages.size { result.deck.times_counted(page) == 1 }
-  claim result.deck.cards.sum(card => card.pages.size) + result.deck.orphans.size
-    == result.site.pages.size
+  claim if succeeds {
+    every page in 0..result.site.pages.size { result.deck.times_counted(page) == 1 }
+  }
 
-  // Every page but the home page and the orphans has a parent, which really links to it.
-  claim every page in 0..result.site.pages.size {
-    if result.tree.parents[page] is some(link) {
-      result.site.pages[link.from].links.has(page)
-    } else {
-      page == result.site.home or result.deck.orphans.has(page)
+  claim if succeeds {
+    result.deck.cards.sum(card => card.pages.size)
+        + result.deck.orphans.size
+        + result.deck.skipped.size
+      == result.site.pages.size
+  }
+
+  // Every page on the map but the home page has a parent, which really links to it.
+  claim if succeeds {
+    every page in 0..result.site.pages.size {
+      if result.tree.parents[page] is some(link) {
+        result.site.pages[link.from].links.has(page)
+      } else {
+        page == result.site.home or result.deck.orphans.has(page) or result.deck.skipped.has(page)
+      }
     }
   }
 
   // The cards show those parents, both by the card that each names and by its depth.
-  claim every at, card in result.deck.cards {
-    cards.is_nested(result.deck.cards, at, card)
-      and cards.holds_children(result.site, result.tree, result.deck.cards, card)
+  claim if succeeds {
+    every at, card in result.deck.cards {
+      cards.is_nested(result.deck.cards, at, card)
+        and cards.holds_children(result.site, result.tree, result.deck.cards, card)
+    }
   }
 
   // The tree's rules about footers are about the very links that were found to be in footers.
-  claim result.tree.home == result.site.home
-    and result.tree.offers.size == result.navigation.links.size
-  claim every from, links in result.navigation.links {
-    result.tree.offers[from].size == links.size and every at, link in links {
-      result.tree.offers[from][at].to == link.to
-        and result.tree.offers[from][at].is_footer == (link.kind == :footer)
+  claim if succeeds {
+    result.tree.home == result.site.home and result.tree.offers.size == result.navigation.links.size
+  }
+
+  claim if corrections.is_empty() {
+    succeeds and every from, links in result.navigation.links {
+      result.tree.offers[from].size == links.size and every at, link in links {
+        result.tree.offers[from][at].to == link.to
+          and result.tree.offers[from][at].is_footer == (link.kind == :footer)
+      }
     }
   }
 
   // Nothing that a visitor can click through to is an orphan.
-  claim not result.deck.orphans.has(result.site.home)
-  claim every from, page in result.site.pages {
-    every to in page.links {
-      if result.deck.orphans.has(to) { result.deck.orphans.has(from) }
+  claim if succeeds { not result.deck.orphans.has(result.site.home) }
+  claim if succeeds {
+    every from, page in result.site.pages {
+      every to in page.links {
+        if result.deck.orphans.has(to) {
+          result.deck.orphans.has(from) or result.deck.skipped.has(from)
+        }
+      }
     }
   }
 
+  matched_by_skips = skips.matched_pages(site, corrections)
   navigation = Navigation.of(site)
-  tree = Tree.of(plausibility.offers(site, navigation), site.home)
+  offers = plausibility.offers(site, navigation, matched_by_skips)
+  (tree, skipped) = skips.tree_without(matched_by_skips, offers, site.home)
   untagged = tags.links_without_tags(site, navigation)
   judged_links = if untagged is some(links) { links[..] } else { navigation.links[..] }
-  deck = Deck.of(Context { site, navigation, judged_links, tree, min_stack })
-  SiteMap { site, navigation, tree, deck }
+  deck = Deck.of(Context { site, navigation, judged_links, tree, min_stack }, skipped)
+  SiteMap { site, navigation, tree, deck, matched_by_skips }
 }
 
 // The sum that a quote rests on.
@@ -67,7 +102,10 @@ pub fn SiteMap.summary(self) -> Text {
   stacked = stacks.sum(stack => stack.pages.size).with_commas()
   orphans = @deck.orphans.size.with_noun("orphan", "orphans")
   total = @site.pages.size.with_noun("page", "pages")
-  "{total} = {singles} + {stacked} in {stacks.size.with_noun("stack", "stacks")} + {orphans}"
+  var sum: Text =
+    "{total} = {singles} + {stacked} in {stacks.size.with_noun("stack", "stacks")} + {orphans}"
+  if not @deck.skipped.is_empty() { sum.add(" + {@deck.skipped.size.with_commas()} skipped") }
+  sum
 }
 
 // Returns a page's address, or a stack's with * for each step in which its pages differ.
