@@ -183,8 +183,8 @@ test "so they do on small sites with many links" (features: List<Feature>) {
   for min_stack in 2..=3 { expect_right_stacks(site_with(features), min_stack) }
 }
 
-fn stacks_of(text: Str) -> List<Text> {
-  map = SiteMap.of(site_of(text))
+fn stacks_of(text: Str, fixes: Str = "") -> List<Text> {
+  map = samples.corrected(site_of(text), fixes)
   map.deck.cards.filter(card => card.is_stack()).map(card => samples.paths(map.site, card.pages))
 }
 
@@ -275,6 +275,42 @@ test "pages that keep their places are stacked the same, whichever tags they lin
   unused = with_unused_tags(list, seed)
   before = SiteMap.of(site_from(unused))
   after = SiteMap.of(site_from(with_links_to_tags(unused, seed)))
+  for page in 0..list.size {
+    if not is_placed_alike(before, after, page) { return }
+  }
+
+  expect cards_with_first(after, list.size) == cards_with_first(before, list.size)
+}
+
+test "a link to a skipped page doesn't split a stack" {
+  text = "/: /b /f\n/b: /b/a /b/b /b/c\n/b/a: /f\n/b/b\n/b/c\n/f: /f/x\n/f/x"
+  expect stacks_of(text) == [] and stacks_of(text, "skip /f") == ["/b/a /b/b /b/c"]
+}
+
+test "a skipped page doesn't make a menu of the link beside it" {
+  posts = List.filled_by(12, n => "/b/n{n}")
+  lines = List.filled_by(12, n => "{posts[n]}: /by/n{n % 2} /ad/n{n % 2}")
+  text: Text = "/: /b\n/b: {posts.join(" ")}\n{lines.join("\n")}\n/by/n0\n/by/n1\n/ad/n0\n/ad/n1"
+  expect stacks_of(text).size == 2 and stacks_of(text, "skip /ad/*") == [posts.join(" ")]
+}
+
+test "pages that keep their places are stacked the same, whichever skipped pages they link to" (
+  seed: u32,
+  spurts: Spurts,
+) {
+  list = grown_list(seed, spurts)
+  unused = with_unused_tags(list, seed)
+
+  // Three of the tags become adverts, so that the site has both.
+  [before, after] = [unused, with_links_to_tags(unused, seed)].map(tagged => {
+    var site = site_from(tagged)
+    for at in 0..3 {
+      site.pages[list.size + at].address.segments = ["ad", "n{at}"]
+    }
+
+    samples.corrected(site, "skip /ad/*")
+  }) else panic("there are two")
+
   for page in 0..list.size {
     if not is_placed_alike(before, after, page) { return }
   }

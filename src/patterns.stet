@@ -23,7 +23,7 @@ data Entry { place: Place, is_by_footer: Bool, is_numbered: Bool, continues_list
 // One way in which a page links. Its pattern is the set of these.
 type Habit = bar(Size) | parent | sibling | child(Place) | elsewhere(Place)
 
-// Pages are compared by their `judged_links`, which leave out tags.
+// Pages are compared by their `judged_links`, which leave out tags and skipped pages.
 pub data Context {
   site: read Site,
   navigation: read Navigation,

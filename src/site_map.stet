@@ -1,7 +1,7 @@
 // Everything that's inferred about a site, and the words that each kind of output uses for it.
 import ./cards { Card, Deck }
 import ./corrections { Correction }
-import ./navigation { Navigation }
+import ./navigation { Link, Navigation }
 import ./patterns { Context, StackSize }
 import ./plausibility
 import ./site { PageId, Site }
@@ -89,10 +89,21 @@ pub fn SiteMap.of(
   navigation = Navigation.of(site)
   offers = plausibility.offers(site, navigation, matched_by_skips)
   (tree, skipped) = skips.tree_without(matched_by_skips, offers, site.home)
-  untagged = tags.links_without_tags(site, navigation)
-  judged_links = if untagged is some(links) { links[..] } else { navigation.links[..] }
+  fewer = links_to_judge(site, navigation, skipped)
+  judged_links = if fewer is some(links) { links[..] } else { navigation.links[..] }
   deck = Deck.of(Context { site, navigation, judged_links, tree, min_stack }, skipped)
   SiteMap { site, navigation, tree, deck, matched_by_skips }
+}
+
+// Returns each page's links without those that mustn't split a stack, or none if the site has no
+// tags or skipped pages. Like a tag, a skipped page can make a menu of the link beside it.
+fn links_to_judge(site: Site, navigation: Navigation, skipped: Set<PageId>) -> List<List<Link>>? {
+  if skipped.is_empty() { return tags.links_without_tags(site, navigation) }
+
+  var left = copy site
+  for edit page in left.pages { page.drop_links(to => skipped.has(to)) }
+  found = Navigation.of(left)
+  tags.links_without_tags(left, found) else found.links
 }
 
 // The sum that a quote rests on.
