@@ -1,21 +1,33 @@
 // Reads the freelancer's corrections to a map, without looking for any page.
 
-pub type Action = skip
+pub type Action = skip | move(under: Text)
 
 pub data Correction { line: Int, pattern: Text, action: Action }
 
 // Why a file of corrections can't be obeyed in full.
 pub data Refusal { line: Int, reason: Reason }
 
-pub type Reason = not_utf8 | lone_cr | unknown_form | takes_no_page | skips_home
+pub type Reason =
+  | not_utf8
+  | lone_cr
+  | unknown_form
+  | skips_no_page
+  | skips_home
+  | moves_no_page
+  | cuts_off(page: Text)
+  | needs_footer(page: Text)
 
 pub fn Refusal.message(self) -> Text {
   reason: Text = match @reason {
     :not_utf8 => "it isn't UTF-8 text"
     :lone_cr => "a CR isn't followed by an LF, so save the file with lines that end in LF or CRLF"
-    :unknown_form => "expected skip PATTERN"
-    :takes_no_page => "it takes no page, since none matches that isn't already skipped"
+    :unknown_form => "expected skip PATTERN or move PATTERN under PATTERN"
+    :skips_no_page => "it takes no page, since none matches that isn't already skipped"
     :skips_home => "the home page can't be skipped"
+    :moves_no_page => "it takes no page, since none that's free to move matches the first pattern and is linked from a page on the map that matches the second"
+    :cuts_off(page) => "it would cut {page} off from the home page"
+    :needs_footer(page) =>
+      "it would hang {page} from a footer link, though that page has another way in"
   }
 
   "corrections, line {@line}: {reason}"
@@ -42,6 +54,7 @@ fn first_bad_line(input: [u8]) -> Int {
 fn parse_line(line: Str) -> (Text, Action)? {
   match line.words().list() {
     ["skip", pattern] => (pattern, :skip)
+    ["move", pattern, "under", parents] => (pattern, :move(under: parents))
     else => none
   }
 }

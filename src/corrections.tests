@@ -6,6 +6,14 @@ test "blank lines and comments are ignored, but counted" {
   expect parse("") == []
 }
 
+test "a move has two patterns" {
+  expect parse("move under  under\t/b*")
+    == [Correction { line: 1, pattern: "under", action: :move(under: "/b*") }]
+  expect parse(
+    each("move /a", "move /a /b", "move /a under", "move /a to /b", "move /a under /b /c")
+  ) fails Refusal { line: 1, reason: :unknown_form }
+}
+
 test "any other line is refused" {
   line = each("skip", "skip /a /b", "skip /a # old", "Skip /a", "skip/a", "/a", "drop /a")
   expect parse("skip /x\n{line}\n") fails Refusal { line: 2, reason: :unknown_form }

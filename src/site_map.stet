@@ -1,6 +1,7 @@
 // Everything that's inferred about a site, and the words that each kind of output uses for it.
 import ./cards { Card, Deck }
 import ./corrections { Correction }
+import ./moves
 import ./navigation { Link, Navigation }
 import ./patterns { Context, StackSize }
 import ./plausibility
@@ -88,7 +89,9 @@ pub fn SiteMap.of(
   matched_by_skips = skips.matched_pages(site, corrections)
   navigation = Navigation.of(site)
   offers = plausibility.offers(site, navigation, matched_by_skips)
-  (tree, skipped) = skips.tree_without(matched_by_skips, offers, site.home)
+  (unmoved, skipped) = skips.tree_without(matched_by_skips, offers, site.home)
+  moved = moves.taken_pages(site, unmoved, corrections)
+  tree = moves.apply(site, unmoved, moved)
   fewer = links_to_judge(site, navigation, skipped)
   judged_links = if fewer is some(links) { links[..] } else { navigation.links[..] }
   deck = Deck.of(Context { site, navigation, judged_links, tree, min_stack }, skipped)

@@ -14,7 +14,7 @@ pub fn matched_pages(site: Site, corrections: [Correction]) -> Set<PageId> {
   finder = Finder.of(site)
   for Correction { line, pattern, .. } in skips {
     taken = finder.pages(pattern).filter(page => not matched.has(page))
-    if taken.is_empty() { fail Refusal { line, reason: :takes_no_page } }
+    if taken.is_empty() { fail Refusal { line, reason: :skips_no_page } }
     if taken.has(site.home) { fail Refusal { line, reason: :skips_home } }
     matched.extend(taken)
   }

@@ -6,7 +6,7 @@ test "a line that takes no page is refused" {
   second = each("skip /nothing", "skip /n*", "skip /f/", "skip /f/x")
   expect corrected(site_of(forum), "skip /f*\n{second}") fails Refusal {
     line: 2,
-    reason: :takes_no_page,
+    reason: :skips_no_page,
   }
 }
 

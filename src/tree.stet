@@ -296,7 +296,7 @@ fn Offer.beats(self, other: Offer) -> Bool {
   if @is_footer == other.is_footer { @rank < other.rank } else { other.is_footer }
 }
 
-fn Tree.is_in_branch(self, page: PageId, top: PageId) -> Bool {
+pub fn Tree.is_in_branch(self, page: PageId, top: PageId) -> Bool {
   claim result == @is_below(page, top)
 
   var at = page

@@ -1,0 +1,119 @@
+// Hangs pages where the corrections say, or finds the line that can't be obeyed.
+import ./corrections { Correction, Refusal }
+import ./finder { Finder }
+import ./site { PageId, Site }
+import ./tree { Offer, Tree }
+
+// The line that takes a page, and the pages that it may then hang from.
+pub data Move { line: Int, parents: Set<PageId> }
+
+// `unmoved` is the tree without any moves. Only the pages in it take part.
+pub fn taken_pages(site: Site, unmoved: Tree, corrections: [Correction]) -> Map<PageId, Move> {
+  var moves = Map<PageId, Move>()
+  if not corrections.any(correction => correction.action is :move(_)) { return moves }
+
+  (finder, sources) = (Finder.of(site), sources_by_target(unmoved))
+  for Correction { line, pattern, action } in corrections {
+    :move(under) = action else continue
+    (wanted, earlier_count) = (finder.pattern(under), moves.size)
+    for page in finder.pages(pattern) {
+      if page == site.home or moves.has(page) { continue }
+      parents = Set.of(sources[page].filter(from => finder.matches(wanted, from)))
+      if not parents.is_empty() { moves[page] = Move { line, parents } }
+    }
+
+    if moves.size == earlier_count { fail Refusal { line, reason: :moves_no_page } }
+  }
+
+  moves
+}
+
+// Returns the pages on the map that link to each page.
+fn sources_by_target(tree: Tree) -> List<List<PageId>> {
+  var sources = List.filled(tree.offers.size, List<PageId>())
+  for from, links in tree.offers {
+    if not tree.is_placed(from) { continue }
+    for offer in links { sources[offer.to].push(from) }
+  }
+
+  sources
+}
+
+// What some moves would do to `pages`. If it doesn't cut them off, it hangs them from footer links
+// that they don't need.
+data Harm { is_cut_off: Bool, pages: List<PageId> }
+
+pub fn apply(site: Site, take unmoved: Tree, moves: Map<PageId, Move>) -> Tree {
+  if moves.is_empty() { return unmoved }
+  tree_with(unmoved, moves) catch harm { fail refusal(site, unmoved, moves, harm) }
+}
+
+// All the moves are made at once, since one may rely on another.
+fn tree_with(unmoved: Tree, moves: Map<PageId, Move>) -> Tree {
+  var tree =
+    regrown(unmoved, (from, offer) => { (moves.get(offer.to) else return true).parents.has(from) })
+
+  cut_off = lost_pages(unmoved, tree)
+  if not cut_off.is_empty() { fail Harm { is_cut_off: true, pages: cut_off } }
+
+  // A page that has fallen back on a footer may have just taken the page that it could hang from.
+  fallen = pages_where(tree, page => tree.is_footer_only(page) and not unmoved.is_footer_only(page))
+  if not fallen.is_empty() {
+    tree = regrown(tree, (_, offer) => not offer.is_footer or unmoved.is_footer_only(offer.to))
+    if not lost_pages(unmoved, tree).is_empty() {
+      fail Harm { is_cut_off: false, pages: fallen.filter(page => not tree.is_placed(page)) }
+    }
+  }
+
+  // The new tree only knows of the links that the moves allow.
+  for from, links in unmoved.offers {
+    if not tree.is_placed(from) { continue }
+    for offer in links {
+      if not offer.is_footer
+          and tree.is_footer_only(offer.to)
+          and not tree.is_in_branch(from, offer.to) {
+        fail Harm { is_cut_off: false, pages: [offer.to] }
+      }
+    }
+  }
+
+  tree
+}
+
+fn regrown(tree: Tree, is_allowed: fn(PageId, Offer) -> Bool) -> Tree {
+  offers = List.filled_by(
+    tree.offers.size,
+    from => tree.offers[from].filter(offer => is_allowed(from, offer)),
+  )
+  Tree.of(offers, tree.home)
+}
+
+fn lost_pages(before: Tree, after: Tree) -> List<PageId> {
+  pages_where(before, page => before.is_placed(page) and not after.is_placed(page))
+}
+
+fn pages_where(tree: Tree, is_wanted: fn(PageId) -> Bool) -> List<PageId> {
+  List<PageId>.filled_by(tree.offers.size, page => page).filter(is_wanted)
+}
+
+// A harmless move can put a page below one that's cut off. So this blames a line that does harm
+// along with those above it, where those alone do none. `harm` is what all the lines do.
+fn refusal(site: Site, unmoved: Tree, moves: Map<PageId, Move>, take harm: Harm) -> Refusal {
+  var harmless = 0, line = moves.map((_, move) => move.line).max() else panic("there's a move")
+  var found = harm
+  while line - harmless > 1 {
+    middle = (harmless + line) / 2
+    var above = copy moves
+    above.retain((_, move) => move.line <= middle)
+    _ = tree_with(unmoved, above) catch earlier {
+      (line, found) = (middle, earlier)
+      continue
+    }
+
+    harmless = middle
+  }
+
+  path =
+    site.path(found.pages.first_where(page => moves.get(page)?.line == line) else found.pages[0])
+  Refusal { line, reason: if found.is_cut_off { :cuts_off(path) } else { :needs_footer(path) } }
+}
