@@ -1,6 +1,6 @@
 // Reads the freelancer's corrections to a map, without looking for any page.
 
-pub type Action = skip | move(under: Text)
+pub type Action = skip | move(under: Text) | design(name: Text)
 
 pub data Correction { line: Int, pattern: Text, action: Action }
 
@@ -16,18 +16,21 @@ pub type Reason =
   | moves_no_page
   | cuts_off(page: Text)
   | needs_footer(page: Text)
+  | designs_no_page
 
 pub fn Refusal.message(self) -> Text {
   reason: Text = match @reason {
     :not_utf8 => "it isn't UTF-8 text"
     :lone_cr => "a CR isn't followed by an LF, so save the file with lines that end in LF or CRLF"
-    :unknown_form => "expected skip PATTERN or move PATTERN under PATTERN"
+    :unknown_form => "expected skip PATTERN, move PATTERN under PATTERN or design PATTERN NAME"
     :skips_no_page => "it takes no page, since none matches that isn't already skipped"
     :skips_home => "the home page can't be skipped"
     :moves_no_page => "it takes no page, since none that's free to move matches the first pattern and is linked from a page on the map that matches the second"
     :cuts_off(page) => "it would cut {page} off from the home page"
     :needs_footer(page) =>
       "it would hang {page} from a footer link, though that page has another way in"
+    :designs_no_page =>
+      "it takes no page, since none matches that isn't skipped or given a design above"
   }
 
   "corrections, line {@line}: {reason}"
@@ -55,6 +58,9 @@ fn parse_line(line: Str) -> (Text, Action)? {
   match line.words().list() {
     ["skip", pattern] => (pattern, :skip)
     ["move", pattern, "under", parents] => (pattern, :move(under: parents))
+    ["design", pattern, _, ..] => (pattern, :design(name: after_word(after_word(line))))
     else => none
   }
 }
+
+fn after_word(text: Str) -> Str { text.trim().trim_prefix(text.words().first() else "").trim() }

@@ -14,6 +14,15 @@ test "a move has two patterns" {
   ) fails Refusal { line: 1, reason: :unknown_form }
 }
 
+test "a design is named by the rest of its line" {
+  expect parse(" design\tdesign  design  #2 * \r\n")
+    == [Correction { line: 1, pattern: "design", action: :design(name: "design  #2 *") }]
+  expect parse(each("design", "design /a", "design /a \t")) fails Refusal {
+    line: 1,
+    reason: :unknown_form,
+  }
+}
+
 test "any other line is refused" {
   line = each("skip", "skip /a /b", "skip /a # old", "Skip /a", "skip/a", "/a", "drop /a")
   expect parse("skip /x\n{line}\n") fails Refusal { line: 2, reason: :unknown_form }

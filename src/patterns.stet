@@ -1,4 +1,4 @@
-// Decides which sibling pages look alike, from the ways in which they link.
+// Decides which sibling pages look alike, from their designs or the ways in which they link.
 import ./address { Address }
 import ./navigation { Link, Navigation }
 import ./site { PageId, Site }
@@ -29,6 +29,7 @@ pub data Context {
   navigation: read Navigation,
   judged_links: [List<Link>],
   tree: read Tree,
+  designs: read Map<PageId, Text>,
   min_stack: StackSize,
 }
 
@@ -53,18 +54,33 @@ pub fn Context.group(self, siblings: [PageId]) -> List<List<PageId>> {
   claim every pages in result { @is_group(siblings, pages) }
 
   family = Set.of(siblings)
+  stackable = siblings.filter(page => not @is_main_section(page))
   var stacks = List<List<PageId>>()
-  for entry, peers in siblings
-      .filter(page => not @is_main_section(page))
-      .group_by(page => @entry(page)) {
+  for _, peers in stackable
+      .filter(page => @designs.has(page))
+      .group_by(page => (@designs[page], @tree.is_footer_only(page))) {
+    invariant every pages in stacks { @is_group(siblings, pages) }
+
+    series = @with_next_pages(peers)
+    if series.size >= @min_stack { stacks.push(series) }
+  }
+
+  for entry, peers in stackable.group_by(page => @entry(page)) {
     invariant every pages in stacks { @is_group(siblings, pages) }
 
     if entry.continues_list {
-      series = @with_next_pages(peers)
+      series = @with_next_pages(@without_designs(peers))
       if series.size >= @min_stack { stacks.push(series) }
     } else {
-      stacks.append(@by_pattern(peers, family)
-        .filter(alike => { alike.all(page => alike.size >= @min_stack_like(page)) }))
+      // Pages with a design still show what's usual, so that naming one doesn't part the others.
+      for pages in @by_pattern(peers, family) {
+        invariant every stack in stacks { @is_group(siblings, stack) }
+
+        alike = @without_designs(pages)
+        if not alike.is_empty() and alike.all(page => alike.size >= @min_stack_like(page)) {
+          stacks.push(alike)
+        }
+      }
     }
   }
 
@@ -73,7 +89,12 @@ pub fn Context.group(self, siblings: [PageId]) -> List<List<PageId>> {
   siblings.filter_map(page => if stacked.has(page) { led_by.get(page) } else { [page] })
 }
 
-// Each page of a long list is often linked only from the one before, but they're all one design.
+fn Context.without_designs(self, pages: [PageId]) -> List<PageId> {
+  pages.filter(page => not @designs.has(page))
+}
+
+// Each page of a long list is often linked only from the one before, but they're all one design,
+// unless the corrections say otherwise.
 fn Context.with_next_pages(self, first_pages: [PageId]) -> List<PageId> {
   claim every page in result {
     first_pages.has(page) or follows_on(@site, @tree, page, result)
@@ -83,7 +104,8 @@ fn Context.with_next_pages(self, first_pages: [PageId]) -> List<PageId> {
   while next < series.size {
     page = series[next]
     for link in @navigation.links[page] {
-      if @is_child(page, link.to) and @are_in_one_list(page, link.to) { series.push(link.to) }
+      is_next = @is_child(page, link.to) and @are_in_one_list(page, link.to)
+      if is_next and @designs.get(link.to) == @designs.get(page) { series.push(link.to) }
     }
 
     next += 1

@@ -5,9 +5,17 @@ import ./samples { framed_site, page_at, paths, site_of }
 fn groups_under(site: Site, path: Str, min_stack: StackSize = 3) -> List<Text> {
   links = Navigation.of(site)
   hierarchy = Tree.of(plausibility.offers(site, links), site.home)
-  Context { site, navigation: links, judged_links: links.links, tree: hierarchy, min_stack }.group(
-    hierarchy.children()[page_at(site, path)]
-  ).map(pages => paths(site, pages))
+  designs = Map<PageId, Text>()
+  context = Context {
+    site,
+    navigation: links,
+    judged_links: links.links,
+    tree: hierarchy,
+    designs,
+    min_stack,
+  }
+
+  context.group(hierarchy.children()[page_at(site, path)]).map(pages => paths(site, pages))
 }
 
 test "siblings that link alike are stacked, and one that doesn't is left out" {

@@ -1,6 +1,7 @@
 // Everything that's inferred about a site, and the words that each kind of output uses for it.
 import ./cards { Card, Deck }
 import ./corrections { Correction }
+import ./designs
 import ./moves
 import ./navigation { Link, Navigation }
 import ./patterns { Context, StackSize }
@@ -19,6 +20,7 @@ pub data SiteMap {
   tree: Tree,
   deck: Deck,
   matched_by_skips: Set<PageId>,
+  designs: Map<PageId, Text>,
 }
 
 pub fn SiteMap.of(
@@ -92,10 +94,12 @@ pub fn SiteMap.of(
   (unmoved, skipped) = skips.tree_without(matched_by_skips, offers, site.home)
   moved = moves.taken_pages(site, unmoved, corrections)
   tree = moves.apply(site, unmoved, moved)
+  named = designs.by_page(site, skipped, corrections)
   fewer = links_to_judge(site, navigation, skipped)
   judged_links = if fewer is some(links) { links[..] } else { navigation.links[..] }
-  deck = Deck.of(Context { site, navigation, judged_links, tree, min_stack }, skipped)
-  SiteMap { site, navigation, tree, deck, matched_by_skips }
+  deck =
+    Deck.of(Context { site, navigation, judged_links, tree, designs: named, min_stack }, skipped)
+  SiteMap { site, navigation, tree, deck, matched_by_skips, designs: named }
 }
 
 // Returns each page's links without those that mustn't split a stack, or none if the site has no
