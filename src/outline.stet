@@ -6,11 +6,20 @@ import ./site { PageId }
 import ./site_map { SiteMap }
 
 pub fn write(map: SiteMap) -> Text {
-  var lines: List<Text> = [map.summary(), ""]
+  var lines: List<Text> = [map.summary()]
+  if map.design_summary() is some(sum) { lines.push(sum) }
+  lines.push("")
   for card in map.deck.cards { lines.append(card_lines(map, card)) }
 
-  add_section(edit lines, "Orphans", map.deck.orphans.map(page => page_line(map, page)))
+  add_section(
+    edit lines,
+    "Orphans",
+    map.deck.orphans.map(page => with_design(page_line(map, page), map.designs.get(page))),
+  )
   add_section(edit lines, "Skipped", map.deck.skipped.map(page => skipped_line(map, page)))
+  add_section(edit lines, "Designs", map.design_counts()
+    .map((name, count) => { "{name}: {count.with_noun("page", "pages")}" }))
+
   add_section(edit lines, "Repeated navigation", map.navigation.bars.map(bar => {
     paths = bar.targets.map(page => map.site.path(page)).join(" ")
     "{bar_name(bar.kind, bar.is_site_wide)}, on {bar.page_count.with_noun("page", "pages")}: {paths}"
@@ -28,11 +37,18 @@ pub fn write(map: SiteMap) -> Text {
 pub fn printable(text: Str) -> Text { printf.replace_control_chars(text.replace("\n", " ")) }
 
 fn card_lines(map: SiteMap, card: Card) -> List<Text> {
-  indent = "  ".repeat(card.indent())
-  if not card.is_stack() { return ["{indent}{placed_line(map, card, card.pages[0])}"] }
+  (indent, design) = ("  ".repeat(card.indent()), map.design_of(card))
+  if not card.is_stack() {
+    return [with_design("{indent}{placed_line(map, card, card.pages[0])}", design)]
+  }
 
   heading: Text = "{indent}{map.card_path(card)}  [stack of {card.pages.size.with_commas()}]"
-  [heading] + card.pages.map(page => "{indent}| {placed_line(map, card, page)}")
+  [with_design(heading, design)]
+    + card.pages.map(page => "{indent}| {placed_line(map, card, page)}")
+}
+
+fn with_design(line: Str, design: Str?) -> Text {
+  if design is some(name) { "{line}  [design: {name}]" } else { line }
 }
 
 fn placed_line(map: SiteMap, card: Card, page: PageId) -> Text {

@@ -100,3 +100,12 @@ test "numbered pages that lead one to the next are one stack, and so is what the
     """
   expect SiteMap.of(site, min_stack: 4).deck.cards.size == 8
 }
+
+test "a design comes last on its line, and can't control the terminal either" {
+  site = site_of(List.filled_by(7, n => "/p{n}: /p{n + 1}").join("\n") + "\n/p7")
+  text = write(samples.corrected(site, "design * Red\u{1b}[31m"))
+  expect text.lines()[1] == "1 design = 1 named + 0 unnamed" and not text.contains("\u{1b}")
+  expect text.ends_with(
+    "/p7  [under /p6]  [design: Red\u{fffd}[31m]\n\nDesigns:\n  Red\u{fffd}[31m: 8 pages\n"
+  )
+}

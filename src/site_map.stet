@@ -14,6 +14,7 @@ import ./tree { Tree }
 pub const default_min_stack: StackSize = 3
 
 // `matched_by_skips` are the skipped pages that a skip matches. Only they lead to the others.
+// `designs` are in the order of the lines that name them.
 pub data SiteMap {
   site: Site,
   navigation: Navigation,
@@ -125,6 +126,26 @@ pub fn SiteMap.summary(self) -> Text {
   if not @deck.skipped.is_empty() { sum.add(" + {@deck.skipped.size.with_commas()} skipped") }
   sum
 }
+
+// The other sum that a quote rests on, or none if no design is named.
+pub fn SiteMap.design_summary(self) -> Text? {
+  if @designs.is_empty() { return none }
+  named = @design_counts().size
+  unnamed = @deck.cards.count(card => @design_of(card) is none)
+    + @deck.orphans.count(page => not @designs.has(page))
+  total = (named + unnamed).with_noun("design", "designs")
+  "{total} = {named.with_commas()} named + {unnamed.with_commas()} unnamed"
+}
+
+// Returns how many pages have each design, in the order in which the corrections name them.
+pub fn SiteMap.design_counts(self) -> Map<Text, Int> {
+  var counts = Map<Text, Int>()
+  for _, name in @designs { counts.increment(name) }
+  counts
+}
+
+// A stack's pages all have the same design, or none.
+pub fn SiteMap.design_of(self, card: Card) -> Text? { @designs.get(card.pages[0]) }
 
 // Returns a page's address, or a stack's with * for each step in which its pages differ.
 pub fn SiteMap.card_path(self, card: Card) -> Text {
