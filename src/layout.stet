@@ -6,6 +6,7 @@ import ./wording { Caption }
 // All lengths are in pixels.
 pub const margin = 48
 pub const note_height = 15
+pub const design_height = 22
 pub const sheet_offset = 4  // A stack shows two more sheets, each this far right and down.
 
 const header_height = 112
@@ -66,7 +67,7 @@ pub fn Layout.of(map: SiteMap) -> Layout {
     }
   }
 
-  layout.add_orphans(map.deck.orphans.size, max(per_row, min_columns))
+  layout.add_orphans(map, max(per_row, min_columns))
   layout
 }
 
@@ -172,20 +173,33 @@ fn Layout.add_card(
   card = map.deck.cards[at]
   caption = wording.card_caption(map, card)
   width = column_width - inset - overhang(card)
-  frame = Frame { x, y, width, height: card_height + caption.note_count() * note_height }
+  frame = Frame { x, y, width, height: height_for(caption) }
   @cards.push(PlacedCard { card: at, frame, caption, theme })
   frame
 }
 
-fn Layout.add_orphans(edit self, count: Int, per_row: Int) {
-  if count == 0 { return }
+fn height_for(caption: Caption) -> Int {
+  card_height
+    + caption.note_count() * note_height
+    + if caption.design is none { 0 } else { design_height }
+}
+
+fn Layout.add_orphans(edit self, map: SiteMap, per_row: Int) {
+  if map.deck.orphans.is_empty() { return }
 
   (top, padding) = (@bottom + row_gap, margin / 3)
-  for at in 0..count {
-    x = margin + at % per_row * (column_width + column_gap)
-    y = top + orphan_heading_height + at / per_row * (card_height + card_gap)
-    @orphans.push(Frame { x, y, width: column_width, height: card_height })
-    @bottom = y + card_height + padding
+  var y = top + orphan_heading_height
+  for row in map.deck.orphans.chunks(per_row) {
+    var row_bottom = y
+    for at, page in row {
+      x = margin + at * (column_width + column_gap)
+      height = card_height + if map.designs.has(page) { design_height } else { 0 }
+      @orphans.push(Frame { x, y, width: column_width, height })
+      row_bottom = max(row_bottom, y + height)
+    }
+
+    @bottom = row_bottom + padding
+    y = row_bottom + card_gap
   }
 
   width = @width - 2 * (margin - padding)

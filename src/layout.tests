@@ -6,8 +6,8 @@ fn overlap(a: Frame, b: Frame) -> Bool {
   a.x < b.right() and b.x < a.right() and a.y < b.bottom() and b.y < a.bottom()
 }
 
-fn expect_tidy(site: Site) {
-  map = SiteMap.of(site)
+fn expect_tidy(site: Site, fixes: Str = "") {
+  map = samples.corrected(site, fixes)
   layout = Layout.of(map)
   expect layout.cards.map(placed => placed.card).sorted()
     == List.filled_by(map.deck.cards.size, at => at)
@@ -52,6 +52,12 @@ test "a lone page, a deep chain and many sections are laid out as well" {
 
   sections = List.filled_by(17, n => "/s{n}")
   expect_tidy(framed_site(sections.join(" "), "", "/\n/lost\n{sections.join("\n")}"))
+}
+
+test "so are cards and orphans that are taller for their designs" (seed: u32, spurts: Spurts) {
+  lost = List.filled_by(15, n => "/lost{n}").join("\n")
+  expect_tidy(site_of("/: /a /b\n/a\n/b\n{lost}"), "design /lost*2 A\ndesign /a B")
+  expect_tidy(grown_site(seed, spurts), "design * A")
 }
 
 test "each section has a column, and the home page's slighter children share two" {

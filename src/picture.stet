@@ -11,8 +11,10 @@ const muted = "#5d6679"
 const paper = "#fbfaf7"
 const white = "#ffffff"
 const orphan_ink = "#a4442a"
+const design_fill = "#fdf0b8"
 
 const heading_font = Font { size: 26, is_bold: true }
+const subheading_font = Font { size: 15, is_bold: true }
 const title_font = Font { size: 13, is_bold: true }
 const body_font = Font { size: 13 }
 const small_font = Font { size: 11 }
@@ -47,7 +49,8 @@ fn palette(theme: Theme) -> Palette {
 
 pub fn draw(map: SiteMap) -> Text {
   plan = Layout.of(map)
-  (notes, notes_bottom) = navigation_notes(map, plan)
+  (designs, designs_bottom) = design_notes(map, plan)
+  (notes, notes_bottom) = navigation_notes(map, plan, designs_bottom)
   (width, height) = (plan.width, notes_bottom + margin)
   name: Text = if map.site.host().is_empty() { "Site map" } else { "Site map of {map.site.host()}" }
 
@@ -56,12 +59,18 @@ pub fn draw(map: SiteMap) -> Text {
     <title>{legible(name)}</title>
     <rect width="{width}" height="{height}" fill="{paper}"/>
     {text(heading_font.fit(name, width - 2 * margin), margin, 56, heading_font, ink)}
-    {text(map.summary(), margin, 80, body_font, muted)}
+    {sums(map)}
     {plan.connectors.map(connector)}{plan.labels.map(column_label)}
-    {plan.cards.map(placed => card(map, placed))}{orphans(map, plan)}{notes}</svg>
+    {plan.cards.map(placed => card(map, placed))}{orphans(map, plan)}{designs}{notes}</svg>
 
     """
   svg.xml()
+}
+
+fn sums(map: SiteMap) -> List<Html> {
+  var lines: List<Html> = [text(map.summary(), margin, 80, body_font, muted)]
+  if map.design_summary() is some(sum) { lines.push(text(sum, margin, 98, body_font, muted)) }
+  lines
 }
 
 fn text(words: Str, x: Int, y: Int, font: Font, color: Str, anchor: Str = "start") -> Html {
@@ -139,7 +148,23 @@ fn caption(
     text(lines[at], x, frame.y + 37 + (at + 1) * layout.note_height, small_font, color)
   })
 
-  "{title}{path}{notes}"
+  "{title}{path}{notes}{design_band(words.design, frame)}"
+}
+
+fn design_band(design: Str?, card_frame: Frame) -> List<Html> {
+  name = design else return []
+  band = Frame {
+    x: card_frame.x + 4,
+    y: card_frame.bottom() - layout.design_height,
+    width: card_frame.width - 8,
+    height: layout.design_height - 4,
+  }
+
+  fitted = small_font.fit(name, card_frame.width - 2 * card_padding)
+  [
+    box(band, design_fill, design_fill),
+    text(fitted, card_frame.x + card_padding, band.y + 13, small_font, ink),
+  ]
 }
 
 // The tooltip has the whole address of every page that the group stands for.
@@ -153,7 +178,7 @@ fn orphans(map: SiteMap, plan: Layout) -> List<Html> {
   heading = map.deck.orphans.size.with_noun("orphan page", "orphan pages")
   var parts: List<Html> = [
     box(area, "#fbf0ea", "#f0d9cf"),
-    text(heading, margin, area.y + 29, Font { size: 15, is_bold: true }, orphan_ink),
+    text(heading, margin, area.y + 29, subheading_font, orphan_ink),
     text("No chain of links leads here from the home page.", margin, area.y + 48, body_font, muted),
   ]
 
@@ -168,15 +193,30 @@ fn orphans(map: SiteMap, plan: Layout) -> List<Html> {
   parts
 }
 
-// Lists the menus and footers below the map. Returns the list, and where it ends.
-fn navigation_notes(map: SiteMap, plan: Layout) -> (List<Html>, Int) {
-  bars = map.navigation.bars
-  if bars.is_empty() { return ([], plan.bottom) }
+// Lists every named design below the map. Returns the list, and where it ends.
+fn design_notes(map: SiteMap, plan: Layout) -> (List<Html>, Int) {
+  if map.designs.is_empty() { return ([], plan.bottom) }
 
   var y = plan.bottom + margin
-  var parts: List<Html> = [
-    text("Repeated navigation", margin, y, Font { size: 15, is_bold: true }, ink),
-  ]
+  var parts: List<Html> = [text("Designs", margin, y, subheading_font, ink)]
+  y += 6
+  for name, count in map.design_counts() {
+    y += line_height
+    pages: Text = ": {count.with_noun("page", "pages")}"
+    fitted = body_font.fit(name, plan.width - 2 * margin - body_font.width(pages))
+    parts.push(text("{fitted}{pages}", margin, y, body_font, ink))
+  }
+
+  (parts, y)
+}
+
+// Lists the menus and footers below `top`. Returns the list, and where it ends.
+fn navigation_notes(map: SiteMap, plan: Layout, top: Int) -> (List<Html>, Int) {
+  bars = map.navigation.bars
+  if bars.is_empty() { return ([], top) }
+
+  var y = top + margin
+  var parts: List<Html> = [text("Repeated navigation", margin, y, subheading_font, ink)]
   y += 6
   for bar in bars.first_items(max_bars) {
     y += line_height

@@ -1,3 +1,4 @@
+import ./corrections
 import ./grown { Spurts, grown_list, grown_site, site_from }
 import ./listing
 import ./samples { Feature, framed_site, page_at, site_of, site_with }
@@ -127,6 +128,26 @@ fn drawn_as(view: View, kind: Str) -> List<List<Text>> {
   view.shapes.filter(shape => shape.kind == kind).map(shape => shape.pages)
 }
 
+test "the picture has both sums, every design's count, and its name on each of its shapes" {
+  site = site_of("/: /s /f /x\n/s: /p/a /p/b /p/c\n/p/a\n/p/b\n/p/c\n/p/old\n/f\n/x\n/lost")
+  view = View.of(draw(samples.corrected(site, "design /p/* Product\nskip /f\ndesign /s List")))
+  expect view.texts[1..3] == [
+    "9 pages = 3 cards + 3 in 1 stack + 2 orphans + 1 skipped",
+    "5 designs = 2 named + 3 unnamed",
+  ]
+  expect view.texts.last_items(3) == ["Designs", "Product: 4 pages", "List: 1 page"]
+  expect view.shapes.map(shape => "{shape.pages[0]} {shape.texts[shape.texts.size - 1]}")
+    == ["/ /", "/s List", "/p/a Product", "/x /x", "/p/old Product", "/lost /lost"]
+}
+
+test "no design is left out of the list, and a long name leaves room for its count" {
+  site = site_of(List.filled_by(40, n => "/p{n}").join("\n"))
+  fixes = List.filled_by(40, n => "design /p{n} {n} {"long ".repeat(100)}").join("\n")
+  for n, text in View.of(draw(samples.corrected(site, fixes))).texts.last_items(40) {
+    expect text.starts_with("{n} long") and text.ends_with("…: 1 page")
+  }
+}
+
 test "a title or an address is only ever text" {
   list = "/ <script>&\u{1}\n  /%3C/title%3E%3Cb%3E\n/%3C/title%3E%3Cb%3E"
   svg = draw(SiteMap.of(Site.of(listing.parse(list))))
@@ -177,8 +198,19 @@ fn site_saying(words: Str) -> Site {
 
 fn tags_of(svg: Str) -> List<Text> { svg.split('<').map(part => "{part.cut('>').0}") }
 
+// The same site, where every page has a design with `words` in its name.
+fn designed_saying(words: Str) -> SiteMap {
+  named = corrections.Correction { line: 1, pattern: "*", action: :design(name: "D{words}") }
+  SiteMap.of(site_saying(words), corrections: [named])
+}
+
 fn expect_harmless(words: Str) {
-  (svg, plain) = (draw(SiteMap.of(site_saying(words))), draw(SiteMap.of(site_saying("x"))))
+  expect_like(SiteMap.of(site_saying(words)), SiteMap.of(site_saying("x")))
+  expect_like(designed_saying(words), designed_saying("x"))
+}
+
+fn expect_like(map: SiteMap, plain_map: SiteMap) {
+  (svg, plain) = (draw(map), draw(plain_map))
   expect tags_of(svg) == tags_of(plain) and svg.count(">") == plain.count(">")
   expect svg.count("\n") == plain.count("\n")
   for rest in svg.split('&').list()[1..] {
@@ -195,9 +227,7 @@ fn expect_harmless(words: Str) {
     expect shape.texts.all(text => small_font.width(text) <= shape.frame.width)
   }
 
-  expect view.texts.all(
-    text => body_font.width(text) <= Layout.of(SiteMap.of(site_saying("x"))).width
-  )
+  expect view.texts.all(text => body_font.width(text) <= Layout.of(plain_map).width)
 }
 
 test "nothing that a client wrote changes the markup or runs off its card" (pieces: Pieces) {

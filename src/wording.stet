@@ -8,8 +8,14 @@ import ./site_map { SiteMap }
 const max_examples = 4
 
 // `notes` are the small lines below the title and the address. One more names the parent, if the
-// card's position doesn't show it.
-pub data Caption { title: Text, path: Text, notes: List<Text> = [], parent_path: Text? = none }
+// card's position doesn't show it. The design's name is on a band below them all.
+pub data Caption {
+  title: Text,
+  path: Text,
+  notes: List<Text> = [],
+  parent_path: Text? = none,
+  design: Text? = none,
+}
 
 pub fn Caption.note_count(self) -> Int {
   @notes.size + if @parent_path is none { 0 } else { 1 }
@@ -42,7 +48,7 @@ pub fn card_caption(map: SiteMap, card: Card) -> Caption {
 }
 
 pub fn page_caption(map: SiteMap, page: PageId) -> Caption {
-  Caption { title: page_title(map, page), path: map.site.path(page) }
+  Caption { title: page_title(map, page), path: map.site.path(page), design: map.designs.get(page) }
 }
 
 fn stack_caption(map: SiteMap, stack: Card) -> Caption {
@@ -54,7 +60,7 @@ fn stack_caption(map: SiteMap, stack: Card) -> Caption {
 
   path = map.card_path(stack)
   name = path.cut('?').0.split('/').filter(step => not step.is_blank() and step != "*").last()
-  is_numbered = map.site.pages[stack.pages[0]].address.paged_list() is not none
+  is_numbered = stack.pages.all(page => map.site.pages[page].address.paged_list() is not none)
   title: Text = match name {
     _ if is_numbered => "Numbered pages"
     none => "Similar pages"
@@ -62,7 +68,7 @@ fn stack_caption(map: SiteMap, stack: Card) -> Caption {
     some(folder) => "{humanized(folder)} pages"
   }
 
-  Caption { title, path, notes }
+  Caption { title, path, notes, design: map.design_of(stack) }
 }
 
 // Returns the title from the list, or one made from the end of the address.

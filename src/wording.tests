@@ -20,6 +20,12 @@ test "a stack is named for its folder, and gives examples" {
     == Caption { title: "News", path: "/news/*", notes: ["A", "B", "C"] }
 }
 
+test "a stack is only called numbered pages if they all are" {
+  site = site_of("/: /b\n/b: /b/page/2 /b/x /b/y\n/b/page/2\n/b/x\n/b/y")
+  map = samples.corrected(site, "design /b/* Post")
+  expect card_caption(map, map.deck.cards[2]).title == "B pages"
+}
+
 test "a card below a stack says which of its pages it's under" {
   text = "/: /s\n/s: /s/a /s/b /s/c\n/s/a: /p/x\n/s/b: /p/y\n/s/c: /p/z\n/p/x: /\n/p/y\n/p/z"
   expect captions(text).last()?.fitted_notes(Font { size: 10 }, 100) == ["(under /s/c)"]
