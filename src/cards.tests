@@ -1,6 +1,8 @@
 // Checks which pages share a stack against a plain model of the rules in NOTES.md. The model works
 // on addresses as text, and shares no code with patterns.stet or address.stet.
 import random
+import ./amended { accepted_corrections }
+import ./corrections { Correction }
 import ./grown { Spurts, grown_list, grown_site, site_from, with_links_to_tags, with_unused_tags }
 import ./listing
 import ./navigation { Link, Navigation }
@@ -141,6 +143,8 @@ fn expect_stacks_below(map: SiteMap, links: [List<Link>], at: Size, min_stack: I
 
   for card in below.filter(card => card.pages.size > 1) {
     expect not card.pages.any(page => is_main_section(map, page))
+    expect card.pages.all(page => map.designs.get(page) == map.designs.get(card.pages[0]))
+    if map.designs.has(card.pages[0]) { continue }
     if card.pages.all(page => lists.any(list => list_of(map.site.path(page)) == list)) { continue }
 
     stack = looks.filter(look => card.pages.has(look.page))
@@ -150,18 +154,51 @@ fn expect_stacks_below(map: SiteMap, links: [List<Link>], at: Size, min_stack: I
 
   // A program that never stacked anything would keep that rule too. Pages that are like one with
   // children may have to be eight.
-  leaves = looks.filter(look => not look.has_children)
+  leaves = looks.filter(look => not look.has_children and not map.designs.has(look.page))
   for _, twins in leaves.group_by(look => (look.entry, look.kinds.keys().sorted())) {
     is_like_section = looks.any(look => look.has_children and look.entry == twins[0].entry)
     if twins.size >= if is_like_section { 8 } else { min_stack } {
       expect below.any(card => twins.all(twin => card.pages.has(twin.page)))
     }
   }
+
+  designed = siblings.filter(page => map.designs.has(page) and not is_main_section(map, page))
+  for _, peers in designed.group_by(page => (map.designs[page], map.tree.is_footer_only(page))) {
+    series = map.site.page_ids().filter(page => follows_from(map, page, peers))
+    wanted: List<List<PageId>> = if series.size >= min_stack {
+      [series]
+    } else {
+      peers.map(page => [page])
+    }
+
+    expect wanted.all(pages => below.any(card => card.pages == pages))
+  }
 }
 
-fn expect_right_stacks(site: Site, min_stack: patterns.StackSize) {
-  map = SiteMap.of(site, min_stack)
-  links = links_that_count(site)
+// Says whether a page is one of `firsts`, or is led to from one by pages of its list and design.
+fn follows_from(map: SiteMap, page: PageId, firsts: [PageId]) -> Bool {
+  if firsts.has(page) { return true }
+  parent = map.tree.parents[page]?.from else return false
+  list = list_of(map.site.path(page)) else return false
+  list_of(map.site.path(parent)) == list
+    and map.designs.get(parent) == map.designs.get(page)
+    and follows_from(map, parent, firsts)
+}
+
+fn without_links_to(site: Site, skipped: [PageId]) -> Site {
+  Site {
+    ..site,
+    pages: site.pages.map(page => Page {
+      ..page,
+      links: page.links.filter(to => not skipped.has(to)),
+      self_links: page.self_links.map(at => page.links[..at].count(to => not skipped.has(to))),
+    }),
+  }
+}
+
+fn expect_right_stacks(site: Site, min_stack: patterns.StackSize, lines: [Correction] = []) {
+  map = SiteMap.of(site, min_stack, lines)
+  links = links_that_count(without_links_to(site, map.deck.skipped))
   for at in 0..map.deck.cards.size { expect_stacks_below(map, links, at, min_stack) }
 }
 
@@ -181,6 +218,13 @@ test "so they do on sites with tags, and an index of some" (seed: u32, spurts: S
 
 test "so they do on small sites with many links" (features: List<Feature>) {
   for min_stack in 2..=3 { expect_right_stacks(site_with(features), min_stack) }
+}
+
+test "so they do on corrected sites, unless they have a design" (seed: u32, spurts: Spurts) {
+  site = site_from(with_links_to_tags(with_unused_tags(grown_list(seed, spurts), seed), seed))
+  for min_stack in 2..=3 {
+    expect_right_stacks(site, min_stack, accepted_corrections(site, seed))
+  }
 }
 
 fn stacks_of(text: Str, fixes: Str = "") -> List<Text> {

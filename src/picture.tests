@@ -1,3 +1,4 @@
+import ./amended { accepted_corrections }
 import ./corrections
 import ./grown { Spurts, grown_list, grown_site, site_from }
 import ./listing
@@ -23,8 +24,8 @@ test "every page is drawn once, and each stack shows its count" (features: List<
   expect badges == drawn(svg, "stack").map(paths => some(Int(paths.size)))
 }
 
-fn expect_lines_from_parents(site: Site) {
-  map = SiteMap.of(site)
+fn expect_lines_from_parents(site: Site, fixes: [corrections.Correction] = []) {
+  map = SiteMap.of(site, corrections: fixes)
   view = View.of(draw(map))
   var shape_of = Map<Text, Size>()
   for at, shape in view.shapes {
@@ -66,6 +67,11 @@ fn expect_lines_from_parents(site: Site) {
 
 test "each card has one line, from its parent's card" (seed: u32, spurts: Spurts) {
   expect_lines_from_parents(grown_site(seed, spurts))
+}
+
+test "so it does on a corrected map" (seed: u32, spurts: Spurts) {
+  site = grown_site(seed, spurts)
+  expect_lines_from_parents(site, accepted_corrections(site, seed))
 }
 
 test "so it does in a deep chain, on a deep stack, and in a third row of columns" {
@@ -138,6 +144,22 @@ test "the picture has both sums, every design's count, and its name on each of i
   expect view.texts.last_items(3) == ["Designs", "Product: 4 pages", "List: 1 page"]
   expect view.shapes.map(shape => "{shape.pages[0]} {shape.texts[shape.texts.size - 1]}")
     == ["/ /", "/s List", "/p/a Product", "/x /x", "/p/old Product", "/lost /lost"]
+}
+
+test "a corrected map draws all but the skipped pages, each with its own design" (
+  seed: u32,
+  spurts: Spurts,
+) {
+  site = grown_site(seed, spurts)
+  map = SiteMap.of(site, corrections: accepted_corrections(site, seed))
+  shapes = View.of(draw(map)).shapes
+  expect shapes.flat_map(shape => shape.pages.map(path => page_at(site, path))).sorted()
+    == site.page_ids().filter(page => not map.deck.skipped.has(page))
+
+  for shape in shapes {
+    name = shape.texts.first_where(text => text is "D0" | "D1" | "D2")
+    expect shape.pages.all(path => map.designs.get(page_at(site, path)) == name)
+  }
 }
 
 test "no design is left out of the list, and a long name leaves room for its count" {
