@@ -25,8 +25,9 @@ CONTENT = {
 }
 
 
-def picture(text):
-    done = subprocess.run([os.environ["PROGRAM"]], input=text.encode(), capture_output=True)
+def picture(text, *options):
+    command = [os.environ["PROGRAM"], *options]
+    done = subprocess.run(command, input=text.encode(), capture_output=True)
     assert (done.returncode, done.stderr) == (0, b""), done.stderr
     parser = xml.XMLParser(target=xml.TreeBuilder(insert_comments=True, insert_pis=True))
     root = xml.fromstring(done.stdout, parser)
@@ -72,6 +73,18 @@ def check(words, shown, host="example.com"):
         assert len(menus) == 2 and all(menu.startswith("T") for menu in menus), menus
 
 
+def designed(name):
+    with open("fixes.txt", "w", encoding="utf-8") as file:
+        file.write(f"design * {name}\n")
+    return picture(site("x", "example.com", is_csv=False), "--corrections", "fixes.txt")
+
+
+def check_design(name, shown):
+    root = designed(name)
+    assert markup(root) == markup(designed("x")), name
+    assert f"{shown}: {len(CONTENT)} pages" in [text.text for text in root.findall(SVG + "text")]
+
+
 def check_every_character():
     codes = [code for code in range(0x110000) if not 0xD800 <= code < 0xE000]
     runs = ["".join(map(chr, codes[at:at + 2000])) for at in range(0, len(codes), 2000)]
@@ -88,9 +101,11 @@ for words in [
     "<a href='javascript:alert(1)'>",
 ]:
     check(words, shown=words)
+    check_design(words, shown=words)
 
 check("\0\x01\x0b\x1b\r\n\ufffe\uffff", shown="\ufffd" * 8)
 check("a\u202eb", shown="ab")
+check_design("\0\x1b\uffff\u202eb", shown="\ufffd" * 3 + "b")
 for host in ["<script>alert(1)", "\"'&x;", "]]><!--"]:
     check("x", shown="x", host=host)
 check_every_character()

@@ -28,10 +28,10 @@ def check_picture(links):
     assert sorted(drawn) == sorted(links)
 
 
-def read_outline(links):
+def read_outline(links, *options):
     """Returns each page's parent, and the pages that hang from a footer link."""
     parents, by_footer, above = {}, set(), {}
-    for line in run(links, "--format", "text").split("\n\n")[1].splitlines():
+    for line in run(links, "--format", "text", *options).split("\n\n")[1].splitlines():
         indent, page, notes = re.fullmatch(r"( *)(?:\| )?(\S+)(.*)", line).groups()
         if "[stack of" in notes:
             continue
@@ -67,6 +67,37 @@ def check_shop(category_count):
     links = {page: ["/", *sections, *content[page], *footer] for page in pages}
     assert read_outline(links) == (parents, {"/privacy", "/terms"})
     check_picture(links)
+
+
+def corrections(lines):
+    with open("fixes.txt", "w") as file:
+        file.writelines(line + "\n" for line in lines)
+    return "--corrections", "fixes.txt"
+
+
+def check_corrections(product_count):
+    """Each product has a line of each kind, so no line may cost as much as the whole site."""
+    products = [f"/p/n{n}" for n in range(product_count)]
+    links = {"/": ["/sale", "/shop"], "/sale": products, "/shop": ["/all"], "/all": ["/shop", *products]}
+    links.update((product, [f"/ads{product}"]) for product in products)
+    links.update((f"/ads{product}", []) for product in products)
+    forms = ["skip /ads{}", "move {} under /a*", "design {} Product"]
+    lines = [form.format(product) for product in products for form in forms]
+
+    parents = {"/": None, "/sale": "/", "/shop": "/", "/all": "/shop"}
+    parents.update((product, "/all") for product in products)
+    assert read_outline(links, *corrections(lines)) == (parents, set())
+    texts = [text.text for text in xml.fromstring(run(links, *corrections(lines))).iter(SVG + "text")]
+    assert texts[1].endswith(f"{product_count:,} in 1 stack + 0 orphans + {product_count:,} skipped")
+    assert texts[2] == "5 designs = 1 named + 4 unnamed"
+
+    lines.insert(product_count, "move /shop under /all")
+    try:
+        run(links, *corrections(lines))
+        raise AssertionError("a circle was accepted")
+    except subprocess.CalledProcessError as refusal:
+        assert (refusal.returncode, refusal.stdout) == (1, "")
+        assert f"line {product_count + 1}: it would cut /shop off" in refusal.stderr
 
 
 def check_chain(length):
@@ -110,6 +141,7 @@ def check_layouts(page_count):
 
 
 check_shop(category_count=1000)
+check_corrections(product_count=50_000)
 check_chain(length=50_000)
 check_repeats(times=300_000)
 check_layouts(page_count=150_000)

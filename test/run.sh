@@ -38,6 +38,16 @@ for name in in link; do
 done
 expect_exit 0 "$PROGRAM" -o map.svg < in
 
+# So are the corrections, which may also come down a pipe.
+echo 'skip /b' > fixes
+ln -s fixes fixes-link
+expect_exit 2 "$PROGRAM" in --corrections fixes -o fixes-link
+expect_text err 'would replace the corrections'
+expect_exit 0 "$PROGRAM" in --corrections fixes-link --format text
+expect_text out '0 orphans + 1 skipped'
+cat fixes | "$PROGRAM" in --corrections /dev/stdin --format text | cmp - out
+expect_exit 2 "$PROGRAM" in --corrections .
+
 expect_exit 2 "$PROGRAM" missing
 expect_text err 'no such file or folder'
 
