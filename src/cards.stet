@@ -1,5 +1,5 @@
 // Deals every page onto a card, into a stack, among the orphans or among the skipped.
-import ./patterns { Context, follows_on }
+import ./patterns { Context, follows_on, share_design }
 import ./site { PageId, Site }
 import ./tree { Tree }
 
@@ -55,6 +55,8 @@ pub fn Deck.of(context: Context, skipped: Set<PageId>) -> Deck {
     holds_children(context.site, context.tree, result.cards, card)
   }
 
+  claim every card in result.cards { share_design(context.designs, card.pages) }
+
   deal(context.tree, plan(context), skipped)
 }
 
@@ -63,6 +65,7 @@ pub fn Deck.of(context: Context, skipped: Set<PageId>) -> Deck {
 fn plan(context: Context) -> List<Card> {
   claim every at, card in result { is_nested(result, at, card) }
   claim every card in result { holds_children(context.site, context.tree, result, card) }
+  claim every card in result { share_design(context.designs, card.pages) }
 
   children = context.tree.children()
   var cards = List<Card>()
@@ -76,6 +79,7 @@ fn plan(context: Context) -> List<Card> {
     }
 
     invariant every card in pending { holds_children(context.site, context.tree, cards, card) }
+    invariant every card in pending { share_design(context.designs, card.pages) }
 
     card = pending.pop() else panic("it isn't empty")
     below = cards_below(context, children, card, cards.size)
@@ -102,6 +106,8 @@ fn cards_below(context: Context, children: [List<PageId>], card: Card, at: Size)
         or follows_on(context.site, context.tree, page, below.pages)
     }
   }
+
+  claim every below in result { share_design(context.designs, below.pages) }
 
   own = Set.of(card.pages)
   siblings = card.pages.flat_map(page => children[page]).filter(page => not own.has(page))

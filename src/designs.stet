@@ -5,6 +5,8 @@ import ./site { PageId, Site }
 
 // Returns the name of each page's design, for those that have one, in the order of the lines.
 pub fn by_page(site: Site, skipped: Set<PageId>, corrections: [Correction]) -> Map<PageId, Text> {
+  claim if corrections.is_empty() { succeeds }
+
   var designs = Map<PageId, Text>()
   if not corrections.any(correction => correction.action is :design(_)) { return designs }
 

@@ -2,13 +2,15 @@
 import ./corrections { Correction, Refusal }
 import ./finder { Finder }
 import ./site { PageId, Site }
-import ./tree { Offer, Tree }
+import ./tree { Offer, Tree, holds_no_more }
 
 // The line that takes a page, and the pages that it may then hang from.
 pub data Move { line: Int, parents: Set<PageId> }
 
 // `unmoved` is the tree without any moves. Only the pages in it take part.
 pub fn taken_pages(site: Site, unmoved: Tree, corrections: [Correction]) -> Map<PageId, Move> {
+  claim if corrections.is_empty() { succeeds and result.is_empty() }
+
   var moves = Map<PageId, Move>()
   if not corrections.any(correction => correction.action is :move(_)) { return moves }
 
@@ -43,13 +45,39 @@ fn sources_by_target(tree: Tree) -> List<List<PageId>> {
 // that they don't need.
 data Harm { is_cut_off: Bool, pages: List<PageId> }
 
+// Says whether `tree` has the same pages as `unmoved`, by the same links, and none newly by a
+// footer.
+pub spec fn is_harmless(unmoved: Tree, tree: Tree) -> Bool {
+  tree.home == unmoved.home
+    and tree.is_drawn_from(unmoved.offers)
+    and tree.needs_its_footers(unmoved.offers)
+    and every page in 0..tree.offers.size {
+      tree.holds(page) == unmoved.holds(page)
+        and (if tree.is_footer_only(page) { unmoved.is_footer_only(page) })
+    }
+}
+
+// Says whether each page that a move takes hangs from one of the pages that it allows.
+pub spec fn obeys(tree: Tree, moves: Map<PageId, Move>) -> Bool {
+  every page, parent in tree.parents {
+    if parent is some(link) and moves.get(page) is some(move) { move.parents.has(link.from) }
+  }
+}
+
 pub fn apply(site: Site, take unmoved: Tree, moves: Map<PageId, Move>) -> Tree {
+  proved require unmoved.needs_its_footers(unmoved.offers) and unmoved.is_closed()
+  claim if moves.is_empty() { succeeds }
+  claim if succeeds { is_harmless(old unmoved, result) and obeys(result, moves) }
+
   if moves.is_empty() { return unmoved }
   tree_with(unmoved, moves) catch harm { fail refusal(site, unmoved, moves, harm) }
 }
 
 // All the moves are made at once, since one may rely on another.
 fn tree_with(unmoved: Tree, moves: Map<PageId, Move>) -> Tree {
+  proved require unmoved.is_closed()
+  claim if succeeds { is_harmless(unmoved, result) and obeys(result, moves) }
+
   var tree =
     regrown(unmoved, (from, offer) => { (moves.get(offer.to) else return true).parents.has(from) })
 
@@ -63,6 +91,22 @@ fn tree_with(unmoved: Tree, moves: Map<PageId, Move>) -> Tree {
     if not lost_pages(unmoved, tree).is_empty() {
       fail Harm { is_cut_off: false, pages: fallen.filter(page => not tree.is_placed(page)) }
     }
+  }
+
+  prove every page in 0..tree.offers.size {
+    if tree.holds(page) { unmoved.holds(page) }
+  } by {
+    holds_no_more(tree, unmoved, page)
+  }
+
+  prove tree.is_drawn_from(unmoved.offers)
+  prove obeys(tree, moves)
+  prove every page in 0..tree.offers.size {
+    if unmoved.holds(page) { tree.holds(page) }
+  }
+
+  prove every page in 0..tree.offers.size {
+    if tree.is_footer_only(page) { unmoved.is_footer_only(page) }
   }
 
   // The new tree only knows of the links that the moves allow.
@@ -81,6 +125,11 @@ fn tree_with(unmoved: Tree, moves: Map<PageId, Move>) -> Tree {
 }
 
 fn regrown(tree: Tree, is_allowed: fn(PageId, Offer) -> Bool) -> Tree {
+  claim result.home == tree.home and result.is_drawn_from(tree.offers)
+  claim every from, links in result.offers {
+    every offer in links { is_allowed(from, offer) }
+  }
+
   offers = List.filled_by(
     tree.offers.size,
     from => tree.offers[from].filter(offer => is_allowed(from, offer)),
@@ -89,6 +138,11 @@ fn regrown(tree: Tree, is_allowed: fn(PageId, Offer) -> Bool) -> Tree {
 }
 
 fn lost_pages(before: Tree, after: Tree) -> List<PageId> {
+  proved require before.offers.size == after.offers.size
+  claim every page in 0..before.offers.size {
+    if before.holds(page) and not after.holds(page) { result.has(page) }
+  }
+
   pages_where(before, page => before.is_placed(page) and not after.is_placed(page))
 }
 
@@ -99,6 +153,8 @@ fn pages_where(tree: Tree, is_wanted: fn(PageId) -> Bool) -> List<PageId> {
 // A harmless move can put a page below one that's cut off. So this blames a line that does harm
 // along with those above it, where those alone do none. `harm` is what all the lines do.
 fn refusal(site: Site, unmoved: Tree, moves: Map<PageId, Move>, take harm: Harm) -> Refusal {
+  proved require unmoved.is_closed()
+
   var harmless = 0, line = moves.map((_, move) => move.line).max() else panic("there's a move")
   var found = harm
   while line - harmless > 1 {

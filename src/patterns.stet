@@ -42,9 +42,17 @@ pub spec fn follows_on(site: Site, tree: Tree, page: PageId, pages: [PageId]) ->
     and site.pages[page].address.paged_list() == site.pages[link.from].address.paged_list()
 }
 
+// Says whether all of `pages` have the same design, or all have none.
+pub spec fn share_design(designs: Map<PageId, Text>, pages: [PageId]) -> Bool {
+  every page in pages {
+    every other in pages { designs.get(page) == designs.get(other) }
+  }
+}
+
 // Says whether `pages` are some of the siblings, with any numbered pages that follow on from them.
 pub spec fn Context.is_group(self, siblings: [PageId], pages: [PageId]) -> Bool {
   pages.size > 0
+    and share_design(@designs, pages)
     and every page in pages { siblings.has(page) or follows_on(@site, @tree, page, pages) }
 }
 
@@ -96,6 +104,8 @@ fn Context.without_designs(self, pages: [PageId]) -> List<PageId> {
 // Each page of a long list is often linked only from the one before, but they're all one design,
 // unless the corrections say otherwise.
 fn Context.with_next_pages(self, first_pages: [PageId]) -> List<PageId> {
+  proved require share_design(@designs, first_pages)
+  claim share_design(@designs, result)
   claim every page in result {
     first_pages.has(page) or follows_on(@site, @tree, page, result)
   }

@@ -78,14 +78,53 @@ spec fn Tree.is_explored(self, page: Int, follows_footers: Bool) -> Bool {
   }
 }
 
+// Says whether no page on the map links to one that's off it.
+pub spec fn Tree.is_closed(self) -> Bool {
+  every page in 0..@offers.size {
+    if @holds(page) { @is_explored(page, true) }
+  }
+}
+
+// Says whether a visitor can click through these pages, from the home page.
+pub spec fn is_route(offers: [List<Offer>], home: Int, route: [Int]) -> Bool {
+  route.size > 0
+    and route[0] == home
+    and (every page in route { 0 <= page < offers.size })
+    and every step in 1..route.size {
+      any offer in offers[route[step - 1]] { offer.to == route[step] }
+    }
+}
+
 // Says whether a visitor can click through these pages, from the home page, without using a footer.
-spec fn avoids_footers(offers: [List<Offer>], home: Int, route: [Int]) -> Bool {
+pub spec fn avoids_footers(offers: [List<Offer>], home: Int, route: [Int]) -> Bool {
   route.size > 0
     and route[0] == home
     and (every page in route { 0 <= page < offers.size })
     and every step in 1..route.size {
       any offer in offers[route[step - 1]] { offer.to == route[step] and not offer.is_footer }
     }
+}
+
+// Says whether the tree's links are all among `offers`.
+pub spec fn Tree.is_drawn_from(self, offers: [List<Offer>]) -> Bool {
+  @offers.size == offers.size and every from, links in @offers {
+    every offer in links { offers[from].has(offer) }
+  }
+}
+
+// Says whether each of `offers` to a page that hangs from a footer link is in a footer, on a page
+// that's off the map or in that page's own branch.
+pub spec fn Tree.needs_its_footers(self, offers: [List<Offer>]) -> Bool {
+  every from, links in offers {
+    every offer in links {
+      if @holds(from)
+          and not offer.is_footer
+          and offer.to < @parents.size
+          and @is_footer_only(offer.to) {
+        @is_below(from, offer.to)
+      }
+    }
+  }
 }
 
 pub fn Tree.of(take offers: List<List<Offer>>, home: PageId) -> Tree {
