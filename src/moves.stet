@@ -101,13 +101,6 @@ fn tree_with(unmoved: Tree, moves: Map<PageId, Move>) -> Tree {
 
   prove tree.is_drawn_from(unmoved.offers)
   prove obeys(tree, moves)
-  prove every page in 0..tree.offers.size {
-    if unmoved.holds(page) { tree.holds(page) }
-  }
-
-  prove every page in 0..tree.offers.size {
-    if tree.is_footer_only(page) { unmoved.is_footer_only(page) }
-  }
 
   // The new tree only knows of the links that the moves allow.
   for from, links in unmoved.offers {

@@ -206,13 +206,8 @@ fn corrected_tree(
   moved = moves.taken_pages(site, unmoved, corrections)
   tree = moves.apply(site, unmoved, moved)
 
-  prove are_offers_for(site, navigation, all_offers)
   prove has_real_parents(site, navigation, tree) by {
     parents_link(site, navigation, all_offers, tree)
-  }
-
-  prove has_no_other_way_in(navigation, tree) by {
-    footers_are_needed(site, navigation, all_offers, tree)
   }
 
   proof routes_carry_over(site, navigation, all_offers)

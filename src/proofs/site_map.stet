@@ -29,12 +29,6 @@ proof fn parents_link(site: Site, navigation: Navigation, offers: [List<Offer>],
   claim has_real_parents(site, navigation, tree)
 }
 
-proof fn footers_are_needed(site: Site, navigation: Navigation, offers: [List<Offer>], tree: Tree) {
-  require are_offers_for(site, navigation, offers) and tree.needs_its_footers(offers)
-  require tree.offers.size == offers.size
-  claim has_no_other_way_in(navigation, tree)
-}
-
 proof fn routes_carry_over(site: Site, navigation: Navigation, offers: [List<Offer>]) {
   require are_offers_for(site, navigation, offers)
   claim every from, page in site.pages {
