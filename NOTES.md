@@ -122,7 +122,8 @@ Corrections
   toward the length of its list.
 - Stacks are judged by the menus and footers that the site has without its links to skipped pages,
   as with tags. Addresses that only skipped pages link to are still listed as missing.
-- A move takes a page even if that already hangs where it says.
+- A move takes a page even if that already hangs where it says. A moved page with no design still
+  has to link like its new siblings to be stacked with them.
 - For a move, a page has another way in if it hangs from no footer link without the moves, or if a
   page on the map that isn't below it has a link to it outside the footer.
 - Moves are judged together. If they're refused, the message names a line that does harm along with

@@ -17,8 +17,10 @@ The map is headed by the sum that a quote rests on, here
 | `--format text` | An outline that names every page, every menu, and the addresses that are linked to but missing from the list. |
 | `--home ADDRESS` | The home page. By default it's the first page with the fewest steps in its address. |
 | `--min-stack N` | The fewest pages that make a stack, 3 by default. |
+| `--corrections FILE` | Skips pages, moves them and names their designs, as below. |
 
-It exits with 1 for a mistake in the list, and with 2 for a bad option or a file that it can't use.
+It exits with 1 for a mistake in the list or the corrections, and with 2 for a bad option or a file
+that it can't use.
 
 ## The list
 
@@ -57,23 +59,59 @@ These lists can't be counted, so they're refused:
   semicolon or a tab. That's taken for a CSV, which needs a header.
 - One with a CR that no LF follows, outside a CSV's quotes. End its lines with LF or CRLF.
 
+## Corrections
+
+    tmp/main examples/pottery.txt --corrections examples/pottery-corrections.txt -o tmp/pottery.svg
+
+The file is UTF-8, with one correction on each line. Blank lines and those that begin with `#` are
+ignored. A pattern is one word: an address in any spelling or, if it has a `*`, a pattern for whole
+addresses as the outline shows them. `*` stands for any characters, or none.
+
+| Correction | |
+|-|-|
+| `skip PATTERN` | Takes pages out of the job, with any that the home page only reaches through them. They aren't drawn, and links to them make no difference to stacks. |
+| `move PATTERN under PATTERN` | Hangs each page that matches the first pattern from the best page that matches the second and links to it. The home page and the orphans never move. |
+| `design PATTERN NAME` | Gives pages a design, named by the rest of the line. Those that hang from one card make one stack, however they link, and never share it with other pages. |
+
+Where lines of one kind overlap, the first to take a page keeps it, so put exceptions first. Skipped
+pages take no part in moves or designs. As with any stack, it takes `--min-stack` pages, orphans and
+the main menu's top-level pages aren't stacked, and pages that hang from footer links stack apart.
+
+The example's sums are then `60 pages = 16 cards + 39 in 6 stacks + 2 orphans + 3 skipped` and
+`22 designs = 4 named + 18 unnamed`. Each card, stack or orphan without a design is one unnamed.
+
+No map is made, and the message names the line, if:
+- A line is none of the three, or takes no page.
+- A skip takes the home page.
+- A move would cut a page off from the home page, or hang one from a footer link when it has another
+  way in. The message names that page too.
+
 ## What's proved and what's tested
 
-Proved, for any pages and links once they've been read:
-- Every page is counted exactly once: as a card, within a stack or among the orphans.
-- Every page but the home page and the orphans has a parent that really links to it, and following
+Proved, for any pages and links once they've been read, and any corrections that are accepted:
+- Every page is counted exactly once: as a card, within a stack, among the orphans or as skipped.
+- Every page on the map but the home page has a parent that really links to it, and following
   parents always leads to the home page.
 - Each card is filed below the card that holds the parents of all its pages, one level deeper, and
   no card of another branch comes between them. The one exception is a numbered page, which may
   share a stack with its parent if both are pages of one list.
-- A page is an orphan only if no chain of links reaches it from the home page.
-- A page that can be reached without a footer link never hangs from one. If a page does hang from
-  one, every other link to it is in a footer, on an orphan or on a page below it.
+- A page is an orphan only if no chain of links reaches it from the home page, even through skipped
+  pages.
+- A page that can be reached without a footer link or a skipped page never hangs from a footer link.
+  If a page does hang from one, every other link to it is in a footer, on an orphan, on a skipped
+  page or on a page below it.
+- The pages that skips were found to match are skipped, and any other page that a page on the map
+  links to is on the map.
+- Each page that a move was found to take hangs from one of the pages that were found for it.
+- No stack mixes two designs, or pages with and without one.
+- With no corrections, none is refused and no page is skipped.
 
 Where the proofs stop:
 - They start once the list is read and its addresses are matched, and end before anything is drawn.
 - The footer rule is about the links that were found to be in footers. Finding them is a heuristic.
-- Telling which list a numbered page belongs to is only tested.
+- Telling which list a numbered page belongs to is only tested, as is which pages a correction takes.
+- That moves cut off no page and need no other footer link is checked on every run, which refuses
+  them if they do. That harmless corrections are accepted is only tested.
 - They cover runs that finish. That the plan for the cards has each reachable page on just one of
   them is checked on every run, which would stop rather than give a wrong map.
 
@@ -85,7 +123,11 @@ Only tested, mostly on generated sites:
   another way in, even if most pages have one. A language switch changes neither.
 - So it is on a small site whose text only links to the menu's and the footer's pages, and one with
   no footer gets none. No one mention moves a footer's page to the menu, within the limits below.
-- Pages that share a stack link alike or continue a list, as a separate plain model judges it.
+- Pages that share a stack link alike, continue a list or have one design, as a separate plain model
+  judges it. Pages of one design on one card make one stack.
+- Corrections take the pages that a plain model says, or are refused by a line that's at fault. The
+  sum of designs counts what the outline shows, and each shape in the picture shows its own design.
+- Pages that keep their parents are stacked the same whichever skipped pages they link to.
 - Pages that keep their parents are stacked the same whichever tags they link to, and tagging a blog
   parts none of its posts while they're still siblings. A tag is a page inside a folder named `tag`,
   `tags` or `tagged`.
@@ -93,8 +135,9 @@ Only tested, mostly on generated sites:
 - Read back from the SVG, each card has one line, from its parent's card. More than six levels down
   it names its parent, and has a line only if that's just above it. Each card and orphan shows its
   own title and address, and the heading's sum counts what's drawn. The outline reads back too.
-- Hostile text in the host, a title or an address changes no markup and is cut to fit, and the
-  picture parses as XML. Widths are estimated from Arial, so unusually wide letters can overflow.
+- Hostile text in the host, a title, an address or a design's name changes no markup and is cut to
+  fit, and the picture parses as XML. Widths are estimated from Arial, so unusually wide letters can
+  overflow.
 - Sites that are built from a design get its parents back, with breadcrumbs, featured products, tags
   and sections in the footer. So does one large shop. The proofs allow any parent that keeps the
   rules above.
@@ -124,4 +167,5 @@ These cases are known to mislead the search for footers:
 `?page=7` is always a numbered page, so an old site that names all its pages that way gets one stack
 of pages that needn't link alike.
 
-A shop of 100,000 pages and 6 million links takes about 7 seconds, or 13 if it has tags.
+A shop of 100,000 pages and 6 million links takes about 7 seconds, or 13 if it has tags. Skipping
+pages adds about 3.

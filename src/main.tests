@@ -104,12 +104,18 @@ test "a CSV gives the same map as an indented list" with scenarios {
 }
 
 const pottery: [u8] = embed "../examples/pottery.txt"
+const pottery_corrections: [u8] = embed "../examples/pottery-corrections.txt"
 
 test "the example adds up as README.md says" with scenarios {
   scenarios.run(main, autostart: false, () => {
     write_file("pottery.txt", pottery)
     expect run_command("pottery.txt").stdout
       .contains("60 pages = 20 cards + 37 in 6 stacks + 3 orphans")
+
+    write_file("fixes.txt", pottery_corrections)
+    corrected = run_command("pottery.txt --corrections fixes.txt").stdout
+    expect corrected.contains(">60 pages = 16 cards + 39 in 6 stacks + 2 orphans + 3 skipped<")
+    expect corrected.contains(">22 designs = 4 named + 18 unnamed<")
   })
 }
 
