@@ -16,7 +16,8 @@
 5. Pages share a stack only if they hang from the same card and link in the same way or have the
    same design, or are numbered pages of the lists on that card. A page with a design never shares a
    stack with a page that doesn't have it.
-6. Tags alone never keep two look-alike siblings out of one stack, and nor do links to skipped pages.
+6. Tags alone never keep two look-alike siblings out of one stack, and nor do links to skipped
+   pages.
 7. Nothing in a client's titles or addresses, or in a design's name, can break the picture or run in
    it.
 8. In a list that keeps repeats, one page's mention of a footer's page never moves that page into

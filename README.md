@@ -102,14 +102,15 @@ Proved, for any pages and links once they've been read, and any corrections that
   page or on a page below it.
 - The pages that skips were found to match are skipped, and any other page that a page on the map
   links to is on the map.
-- Each page that a move was found to take hangs from one of the pages that were found for it.
+- The step that makes the moves hangs each of their pages from one of the parents found for it.
 - No stack mixes two designs, or pages with and without one.
-- With no corrections, none is refused and no page is skipped.
+- With no corrections, no page is skipped.
 
 Where the proofs stop:
 - They start once the list is read and its addresses are matched, and end before anything is drawn.
 - The footer rule is about the links that were found to be in footers. Finding them is a heuristic.
-- Telling which list a numbered page belongs to is only tested, as is which pages a correction takes.
+- Telling which list a numbered page belongs to is only tested. So is finding the pages that a
+  correction takes and a moved page's possible parents, and passing those from step to step.
 - That moves cut off no page and need no other footer link is checked on every run, which refuses
   them if they do. That harmless corrections are accepted is only tested.
 - They cover runs that finish. That the plan for the cards has each reachable page on just one of

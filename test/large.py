@@ -78,7 +78,8 @@ def corrections(lines):
 def check_corrections(product_count):
     """Each product has a line of each kind, so no line may cost as much as the whole site."""
     products = [f"/p/n{n}" for n in range(product_count)]
-    links = {"/": ["/sale", "/shop"], "/sale": products, "/shop": ["/all"], "/all": ["/shop", *products]}
+    links = {"/": ["/sale", "/shop"], "/sale": products, "/shop": ["/all"]}
+    links["/all"] = ["/shop", *products]
     links.update((product, [f"/ads{product}"]) for product in products)
     links.update((f"/ads{product}", []) for product in products)
     forms = ["skip /ads{}", "move {} under /a*", "design {} Product"]
@@ -87,8 +88,9 @@ def check_corrections(product_count):
     parents = {"/": None, "/sale": "/", "/shop": "/", "/all": "/shop"}
     parents.update((product, "/all") for product in products)
     assert read_outline(links, *corrections(lines)) == (parents, set())
-    texts = [text.text for text in xml.fromstring(run(links, *corrections(lines))).iter(SVG + "text")]
-    assert texts[1].endswith(f"{product_count:,} in 1 stack + 0 orphans + {product_count:,} skipped")
+    picture = xml.fromstring(run(links, *corrections(lines)))
+    texts, count = [text.text for text in picture.iter(SVG + "text")], f"{product_count:,}"
+    assert texts[1].endswith(f"{count} in 1 stack + 0 orphans + {count} skipped")
     assert texts[2] == "5 designs = 1 named + 4 unnamed"
 
     lines.insert(product_count, "move /shop under /all")
