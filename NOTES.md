@@ -1,9 +1,12 @@
 # Notes
 
 ## Open questions
-- Should a move be able to swap two footer pages that mention each other? Say that `/privacy` hangs
-  from the text of `/terms`. `move /terms under /privacy` would free one from the footer and hang
-  the other there. It's refused, since `/privacy` has another way in.
+- Should a leaf be able to send a page to the footer? Say that `/jobs` is in the footer, and only a
+  post's text links to it besides. `leaf /news/*` is refused, since that post is still a way in, and
+  rules 3 and 10 outrank the leaf.
+- What should become of a page that only leaves lead to, such as a product that's only on the sale
+  page? It can't hang from a leaf or be an orphan, so the leaf line is refused, and the message
+  names the page. Skipping that page gets a map.
 
 ## Rules that must always hold
 1. Every page is counted exactly once: as a card, within a stack, among the orphans or as skipped.
@@ -25,6 +28,8 @@
    A link in doubt stays in the menu.
 9. Every correction is obeyed in full, or the file is refused by its line.
 10. No correction makes an orphan, a parent that doesn't link, or a needless footer link.
+11. No page hangs from a leaf, apart from its own list's numbered pages.
+12. The map is the same wherever the leaf lines stand among the other kinds of line.
 
 ## Other rules
 Pages
@@ -116,8 +121,8 @@ Corrections
   the home page's host or, if no such page is listed, on the first page's.
 - Space around a line or a design's name is ignored. Names are otherwise compared exactly.
 - A line that isn't UTF-8, or has a CR that no LF follows, is refused with exit 1, as in the list.
-- A line takes no page if earlier lines of its kind took all that it matches, or if it's a move or a
-  design and those are all skipped. A skip may take a page that other skips would have cut off.
+- A line takes no page if earlier lines of its kind took all that it matches, or if it isn't a skip
+  and those are all skipped. A skip may take a page that other skips would have cut off.
 - An orphan is only skipped if a skip matches it.
 - Clicks from the home page are never counted through a skipped page. A link to one still counts
   toward the length of its list.
@@ -125,10 +130,15 @@ Corrections
   as with tags. Addresses that only skipped pages link to are still listed as missing.
 - A move takes a page even if that already hangs where it says. A moved page with no design still
   has to link like its new siblings to be stacked with them.
-- For a move, a page has another way in if it hangs from no footer link without the moves, or if a
-  page on the map that isn't below it has a link to it outside the footer.
-- Moves are judged together. If they're refused, the message names a line that does harm along with
-  the moves above it, where those alone do none.
+- For a move or a leaf, a page has another way in if it hangs from no footer link without the moves
+  and leaves, or if a page on the map that isn't below it has a link to it outside the footer. So
+  neither can swap two footer pages that mention each other.
+- Leaves and moves are judged together. If they're refused, the message names a line that does harm
+  along with those before it, where those alone do none. Every leaf comes before the first move.
+- A leaf's links still count in clicks from the home page, and in how it's stacked.
+- A leaf line only takes the pages that it matches. After `leaf /sale`, `/sale?page=2` may still
+  have children.
+- A move doesn't take a page if only leaves could be its parent, so a later move may.
 - Any numbered page with a design is stacked with the pages of that design that follow on from it.
 - Pages with a design still count as siblings in judging which links to overlook on the others.
 
