@@ -1,6 +1,6 @@
 // Reads the freelancer's corrections to a map, without looking for any page.
 
-pub type Action = skip | move(under: Text) | design(name: Text)
+pub type Action = skip | leaf | move(under: Text) | design(name: Text)
 
 pub data Correction { line: Int, pattern: Text, action: Action }
 
@@ -13,6 +13,8 @@ pub type Reason =
   | unknown_form
   | skips_no_page
   | skips_home
+  | makes_no_leaf
+  | makes_home_a_leaf
   | moves_no_page
   | cuts_off(page: Text)
   | needs_footer(page: Text)
@@ -22,9 +24,12 @@ pub fn Refusal.message(self) -> Text {
   reason: Text = match @reason {
     :not_utf8 => "it isn't UTF-8 text"
     :lone_cr => "a CR isn't followed by an LF, so save the file with lines that end in LF or CRLF"
-    :unknown_form => "expected skip PATTERN, move PATTERN under PATTERN or design PATTERN NAME"
+    :unknown_form =>
+      "expected skip PATTERN, leaf PATTERN, move PATTERN under PATTERN or design PATTERN NAME"
     :skips_no_page => "it takes no page, since none matches that isn't already skipped"
     :skips_home => "the home page can't be skipped"
+    :makes_no_leaf => "it takes no page, since none matches that isn't skipped or already a leaf"
+    :makes_home_a_leaf => "the home page can't be a leaf"
     :moves_no_page => "it takes no page, since none that's free to move matches the first pattern and is linked from a page on the map that matches the second"
     :cuts_off(page) => "it would cut {page} off from the home page"
     :needs_footer(page) =>
@@ -57,6 +62,7 @@ fn first_bad_line(input: [u8]) -> Int {
 fn parse_line(line: Str) -> (Text, Action)? {
   match line.words().list() {
     ["skip", pattern] => (pattern, :skip)
+    ["leaf", pattern] => (pattern, :leaf)
     ["move", pattern, "under", parents] => (pattern, :move(under: parents))
     ["design", pattern, _, ..] => (pattern, :design(name: after_word(after_word(line))))
     else => none

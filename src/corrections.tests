@@ -14,6 +14,14 @@ test "a move has two patterns" {
   ) fails Refusal { line: 1, reason: :unknown_form }
 }
 
+test "a leaf has one" {
+  expect parse(" leaf\t/sale* ") == [Correction { line: 1, pattern: "/sale*", action: :leaf }]
+  expect parse(each("leaf", "leaf /a /b", "Leaf /a")) fails Refusal {
+    line: 1,
+    reason: :unknown_form,
+  }
+}
+
 test "a design is named by the rest of its line" {
   expect parse(" design\tdesign  design  #2 * \r\n")
     == [Correction { line: 1, pattern: "design", action: :design(name: "design  #2 *") }]

@@ -138,14 +138,8 @@ fn Context.entry(self, page: PageId) -> Entry {
     place: @place_under(@tree.parent(page), page),
     is_by_footer: @tree.is_footer_only(page),
     is_numbered: @site.pages[page].address.paged_list() is not none,
-    continues_list: @continues_list(@tree.parent(page), page),
+    continues_list: @site.continues_list(@tree.parent(page), page),
   }
-}
-
-// Says whether `page` is a numbered page of `parent`, or of the list that `parent` is a page of.
-fn Context.continues_list(self, parent: PageId, page: PageId) -> Bool {
-  @site.pages[page].address.paged_list() == @site.pages[parent].address
-    or @are_in_one_list(page, parent)
 }
 
 fn Context.min_stack_like(self, page: PageId) -> Int {
