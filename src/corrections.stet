@@ -30,7 +30,7 @@ pub fn Refusal.message(self) -> Text {
     :skips_home => "the home page can't be skipped"
     :makes_no_leaf => "it takes no page, since none matches that isn't skipped or already a leaf"
     :makes_home_a_leaf => "the home page can't be a leaf"
-    :moves_no_page => "it takes no page, since none that's free to move matches the first pattern and is linked from a page on the map that matches the second"
+    :moves_no_page => "it takes no page, since none that's free to move matches the first pattern and is linked from a page on the map that matches the second and isn't a leaf"
     :cuts_off(page) => "it would cut {page} off from the home page"
     :needs_footer(page) =>
       "it would hang {page} from a footer link, though that page has another way in"

@@ -1,20 +1,26 @@
-// Hangs pages where the corrections say, or finds the line that can't be obeyed.
+// Hangs pages where the moves say and away from leaves, or finds the line that can't be obeyed.
 import ./corrections { Correction, Refusal }
 import ./finder { Finder }
+import ./leaves { Leaf, can_hold }
 import ./site { PageId, Site }
 import ./tree { Offer, Tree, holds_no_more }
 
 // The line that takes a page, and the pages that it may then hang from.
 pub data Move { line: Int, parents: Set<PageId> }
 
-// `unmoved` is the tree without any moves. Only the pages in it take part.
-pub fn taken_pages(site: Site, unmoved: Tree, corrections: [Correction]) -> Map<PageId, Move> {
+// `unmoved` is the tree without any moves or leaves. Only the pages in it take part.
+pub fn taken_pages(
+  site: Site,
+  unmoved: Tree,
+  leaves: Map<PageId, Leaf>,
+  corrections: [Correction],
+) -> Map<PageId, Move> {
   claim if corrections.is_empty() { succeeds and result.is_empty() }
 
   var moves = Map<PageId, Move>()
   if not corrections.any(correction => correction.action is :move(_)) { return moves }
 
-  (finder, sources) = (Finder.of(site), sources_by_target(unmoved))
+  (finder, sources) = (Finder.of(site), sources_by_target(unmoved, leaves))
   for Correction { line, pattern, action } in corrections {
     :move(under) = action else continue
     (wanted, earlier_count) = (finder.pattern(under), moves.size)
@@ -30,19 +36,21 @@ pub fn taken_pages(site: Site, unmoved: Tree, corrections: [Correction]) -> Map<
   moves
 }
 
-// Returns the pages on the map that link to each page.
-fn sources_by_target(tree: Tree) -> List<List<PageId>> {
+// Returns the pages on the map that link to each page, and that it may hang from.
+fn sources_by_target(tree: Tree, leaves: Map<PageId, Leaf>) -> List<List<PageId>> {
   var sources = List.filled(tree.offers.size, List<PageId>())
   for from, links in tree.offers {
     if not tree.is_placed(from) { continue }
-    for offer in links { sources[offer.to].push(from) }
+    for offer in links {
+      if can_hold(leaves, from, offer.to) { sources[offer.to].push(from) }
+    }
   }
 
   sources
 }
 
-// What some moves would do to `pages`. If it doesn't cut them off, it hangs them from footer links
-// that they don't need.
+// What some leaves and moves would do to `pages`. If it doesn't cut them off, it hangs them from
+// footer links that they don't need.
 data Harm { is_cut_off: Bool, pages: List<PageId> }
 
 // Says whether `tree` has the same pages as `unmoved`, by the same links, and none newly by a
@@ -64,22 +72,28 @@ pub spec fn obeys(tree: Tree, moves: Map<PageId, Move>) -> Bool {
   }
 }
 
-pub fn apply(site: Site, take unmoved: Tree, moves: Map<PageId, Move>) -> Tree {
+pub fn apply(
+  site: Site,
+  take unmoved: Tree,
+  leaves: Map<PageId, Leaf>,
+  moves: Map<PageId, Move>,
+) -> Tree {
   proved require unmoved.needs_its_footers(unmoved.offers) and unmoved.is_closed()
-  claim if moves.is_empty() { succeeds }
+  claim if leaves.is_empty() and moves.is_empty() { succeeds }
   claim if succeeds { is_harmless(old unmoved, result) and obeys(result, moves) }
 
-  if moves.is_empty() { return unmoved }
-  tree_with(unmoved, moves) catch harm { fail refusal(site, unmoved, moves, harm) }
+  if leaves.is_empty() and moves.is_empty() { return unmoved }
+  tree_with(unmoved, leaves, moves) catch harm { fail refusal(site, unmoved, leaves, moves, harm) }
 }
 
-// All the moves are made at once, since one may rely on another.
-fn tree_with(unmoved: Tree, moves: Map<PageId, Move>) -> Tree {
+// All the lines are obeyed at once, since one may rely on another.
+fn tree_with(unmoved: Tree, leaves: Map<PageId, Leaf>, moves: Map<PageId, Move>) -> Tree {
   proved require unmoved.is_closed()
   claim if succeeds { is_harmless(unmoved, result) and obeys(result, moves) }
 
-  var tree =
-    regrown(unmoved, (from, offer) => { (moves.get(offer.to) else return true).parents.has(from) })
+  var tree = regrown(unmoved, (from, offer) => {
+    can_hold(leaves, from, offer.to) and (moves.get(offer.to) else return true).parents.has(from)
+  })
 
   cut_off = lost_pages(unmoved, tree)
   if not cut_off.is_empty() { fail Harm { is_cut_off: true, pages: cut_off } }
@@ -102,7 +116,7 @@ fn tree_with(unmoved: Tree, moves: Map<PageId, Move>) -> Tree {
   prove tree.is_drawn_from(unmoved.offers)
   prove obeys(tree, moves)
 
-  // The new tree only knows of the links that the moves allow.
+  // The new tree only knows of the links that the leaves and moves allow.
   for from, links in unmoved.offers {
     if not tree.is_placed(from) { continue }
     for offer in links {
@@ -143,18 +157,59 @@ fn pages_where(tree: Tree, is_wanted: fn(PageId) -> Bool) -> List<PageId> {
   List<PageId>.filled_by(tree.offers.size, page => page).filter(is_wanted)
 }
 
-// A harmless move can put a page below one that's cut off. So this blames a line that does harm
-// along with those above it, where those alone do none. `harm` is what all the lines do.
-fn refusal(site: Site, unmoved: Tree, moves: Map<PageId, Move>, take harm: Harm) -> Refusal {
+// Leaves apply wherever they're written, so they're judged before any move. `harm` is what all the
+// lines do.
+fn refusal(
+  site: Site,
+  unmoved: Tree,
+  leaves: Map<PageId, Leaf>,
+  moves: Map<PageId, Move>,
+  take harm: Harm,
+) -> Refusal {
   proved require unmoved.is_closed()
 
-  var harmless = 0, line = moves.map((_, move) => move.line).max() else panic("there's a move")
+  if moves.is_empty() { return leaf_refusal(site, unmoved, leaves, harm) }
+  if not leaves.is_empty() {
+    _ = tree_with(unmoved, leaves, Map()) catch own {
+      return leaf_refusal(site, unmoved, leaves, own)
+    }
+  }
+
+  (line, found) = harmful_line(moves.map((_, move) => move.line), harm, last => {
+    var above = copy moves
+    above.retain((_, move) => move.line <= last)
+    tree_with(unmoved, leaves, above)
+  })
+
+  found.refusal(site, line, page => moves.get(page)?.line == line)
+}
+
+fn leaf_refusal(site: Site, unmoved: Tree, leaves: Map<PageId, Leaf>, take harm: Harm) -> Refusal {
+  proved require unmoved.is_closed()
+
+  (line, found) = harmful_line(leaves.map((_, leaf) => leaf.line), harm, last => {
+    var above = copy leaves
+    above.retain((_, leaf) => leaf.line <= last)
+    tree_with(unmoved, above, Map())
+  })
+
+  taken = leaves.keys().filter(page => leaves[page].line == line)
+  linked = Set.of(taken.flat_map(page => site.pages[page].links))
+  found.refusal(site, line, page => linked.has(page))
+}
+
+// A harmless line can put a page below one that's cut off. So this blames a line that does harm
+// along with those above it, where those alone do none. `harm` is what all of `lines` do.
+fn harmful_line(
+  lines: [Int],
+  take harm: Harm,
+  tree_up_to: fn(Int) -> Tree fails Harm,
+) -> (Int, Harm) {
+  var harmless = 0, line = lines.max() else panic("there's a line")
   var found = harm
   while line - harmless > 1 {
     middle = (harmless + line) / 2
-    var above = copy moves
-    above.retain((_, move) => move.line <= middle)
-    _ = tree_with(unmoved, above) catch earlier {
+    _ = tree_up_to(middle) catch earlier {
       (line, found) = (middle, earlier)
       continue
     }
@@ -162,7 +217,11 @@ fn refusal(site: Site, unmoved: Tree, moves: Map<PageId, Move>, take harm: Harm)
     harmless = middle
   }
 
-  path =
-    site.path(found.pages.first_where(page => moves.get(page)?.line == line) else found.pages[0])
-  Refusal { line, reason: if found.is_cut_off { :cuts_off(path) } else { :needs_footer(path) } }
+  (line, found)
+}
+
+// Names a page that the line acts on directly, if there is one.
+fn Harm.refusal(self, site: Site, line: Int, acts_on: fn(PageId) -> Bool) -> Refusal {
+  path = site.path(@pages.first_where(acts_on) else @pages[0])
+  Refusal { line, reason: if @is_cut_off { :cuts_off(path) } else { :needs_footer(path) } }
 }

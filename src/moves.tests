@@ -99,3 +99,73 @@ test "a move isn't refused for a footer link that the map can do without" {
   map = corrected(site, "move /a/c under /x")
   expect parent_path(map, "/y") == "/y/c" and not map.tree.is_footer_only(page_at(site, "/y"))
 }
+
+test "a page under a leaf takes its best other parent, and a leaf can be moved" {
+  expect parents(site_of(shop), "leaf /sale", "/p/a /p/b") == "/shop/x /shop/x"
+  expect parents(site_of(shop), "leaf /p/a\nmove /p/a under /c", "/p/a") == "/c"
+}
+
+test "a move passes over a leaf, and leaves a page that only leaves link to for a later line" {
+  expect parents(site_of(shop), "move /p/* under /s*\nleaf /sale", "/p/a") == "/shop/x"
+  site =
+    site_of("/: /sale /soon /b /c\n/sale: /p/a /p/b\n/soon: /p/a\n/b: /p/b\n/c: /p/b\n/p/a\n/p/b")
+  expect parents(site, "move /p/* under /s*\nmove /p/* under /c\nleaf /sale", "/p/a /p/b")
+    == "/soon /c"
+}
+
+test "a numbered page can be moved under a leaf of its own list, but its first page can't" {
+  site = site_of("/: /s /s?page=2\n/s: /s?page=2 /s?page=3\n/s?page=2: /s /s?page=3\n/s?page=3")
+  expect parents(site, "leaf /s*\nmove /s?page=3 under /s?*", "/s?page=2 /s?page=3")
+    == "/s /s?page=2"
+  expect corrected(site, "leaf /s?*\nmove /s under /s?*") fails Refusal {
+    line: 2,
+    reason: :moves_no_page,
+  }
+}
+
+test "clicks from the home page are still counted through a leaf" {
+  ways = site_of("/: /s /a\n/s: /near\n/near: /p\n/a: /b\n/b: /far /c\n/far: /p\n/c: /near\n/p")
+  expect parents(ways, "leaf /s", "/near /p") == "/c /near"
+}
+
+test "a leaf can't take a page's last way in, and the message names the top of what's cut off" {
+  site = site_of("/: /a /b /c /d\n/y\n/x: /y\n/a: /x\n/b: /x\n/c\n/d: /z\n/z")
+  (fixes, line) = each(("leaf /a\nleaf /c\nleaf /b\nleaf /d", 3), ("leaf /a\nskip /b", 1))
+  expect corrected(site, fixes) fails Refusal { line, reason: :cuts_off("/x") }
+}
+
+test "a leaf that does harm by itself is blamed, and else the move that needs its link" {
+  site = site_of("/: /sale /shop\n/sale: /b\n/shop: /a\n/a: /b\n/b: /a")
+  expect corrected(site, "move /a under /b\nleaf /sale") fails Refusal {
+    line: 1,
+    reason: :cuts_off("/a"),
+  }
+
+  expect corrected(site, "move /a under /b\nleaf /s*") fails Refusal {
+    line: 2,
+    reason: :cuts_off("/a"),
+  }
+}
+
+test "a leaf's mention of a footer's page is still a way in, so it needs another" {
+  expect corrected(with_footer("/a/c: /y\n/x\n/y\n/z"), "leaf /a/c") fails Refusal {
+    line: 1,
+    reason: :needs_footer("/y"),
+  }
+
+  expect parents(with_footer("/a/c: /y\n/x: /y\n/y\n/z"), "leaf /a/c", "/y") == "/x"
+}
+
+test "a leaf can't swap two footer pages, or help a move to" {
+  site = with_footer("/a/c\n/x: /z\n/y\n/z: /x")
+  expect corrected(site, each("leaf /x", "leaf /x\nmove /x under /z")) fails Refusal {
+    line: 1,
+    reason: :needs_footer("/z"),
+  }
+}
+
+test "a page that hangs from a leaf's footer goes to another page's" {
+  site =
+    framed_site("/ /a /b", "/x /b/terms", "/: /offer\n/offer\n/a: /a/c\n/a/c\n/b\n/x\n/b/terms")
+  expect parents(site, "", "/b/terms") == "/b" and parents(site, "leaf /b", "/b/terms") == "/"
+}

@@ -2,6 +2,7 @@
 import ./cards { Card, Deck }
 import ./corrections { Correction }
 import ./designs
+import ./leaves
 import ./moves
 import ./navigation { Link, Navigation }
 import ./patterns { Context, StackSize }
@@ -173,7 +174,7 @@ pub fn SiteMap.of(
   SiteMap { site, navigation, tree, deck, matched_by_skips, designs: named }
 }
 
-// Returns the tree after all skips and moves, and the pages that are skipped.
+// Returns the tree after all skips, leaves and moves, and the pages that are skipped.
 fn corrected_tree(
   site: Site,
   navigation: Navigation,
@@ -203,8 +204,9 @@ fn corrected_tree(
   offers = plausibility.offers(site, navigation, matched)
   spec all_offers = offers
   (unmoved, skipped) = skips.tree_without(matched, offers, site.home)
-  moved = moves.taken_pages(site, unmoved, corrections)
-  tree = moves.apply(site, unmoved, moved)
+  childless = leaves.taken_pages(site, skipped, corrections)
+  moved = moves.taken_pages(site, unmoved, childless, corrections)
+  tree = moves.apply(site, unmoved, childless, moved)
 
   prove has_real_parents(site, navigation, tree) by {
     parents_link(site, navigation, all_offers, tree)
