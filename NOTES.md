@@ -135,6 +135,7 @@ Corrections
   neither can swap two footer pages that mention each other.
 - Leaves and moves are judged together. If they're refused, the message names a line that does harm
   along with those before it, where those alone do none. Every leaf comes before the first move.
+- A page that wasn't below a leaf keeps its parent, unless a better one has now left its branch.
 - A leaf's links still count in clicks from the home page, and in how it's stacked.
 - A leaf line only takes the pages that it matches. After `leaf /sale`, `/sale?page=2` may still
   have children.

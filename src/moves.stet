@@ -5,7 +5,7 @@ import ./leaves { Leaf, can_hold }
 import ./site { PageId, Site }
 import ./tree { Offer, Tree, holds_no_more }
 
-// The line that takes a page, and the pages that it may then hang from.
+// The line that takes a page, and the pages that it may then hang from unless they're leaves.
 pub data Move { line: Int, parents: Set<PageId> }
 
 // `unmoved` is the tree without any moves or leaves. Only the pages in it take part.
@@ -20,14 +20,14 @@ pub fn taken_pages(
   var moves = Map<PageId, Move>()
   if not corrections.any(correction => correction.action is :move(_)) { return moves }
 
-  (finder, sources) = (Finder.of(site), sources_by_target(unmoved, leaves))
+  (finder, sources) = (Finder.of(site), sources_by_target(unmoved))
   for Correction { line, pattern, action } in corrections {
     :move(under) = action else continue
     (wanted, earlier_count) = (finder.pattern(under), moves.size)
     for page in finder.pages(pattern) {
       if page == site.home or moves.has(page) { continue }
       parents = Set.of(sources[page].filter(from => finder.matches(wanted, from)))
-      if not parents.is_empty() { moves[page] = Move { line, parents } }
+      if parents.any(from => can_hold(leaves, from, page)) { moves[page] = Move { line, parents } }
     }
 
     if moves.size == earlier_count { fail Refusal { line, reason: :moves_no_page } }
@@ -36,14 +36,12 @@ pub fn taken_pages(
   moves
 }
 
-// Returns the pages on the map that link to each page, and that it may hang from.
-fn sources_by_target(tree: Tree, leaves: Map<PageId, Leaf>) -> List<List<PageId>> {
+// Returns the pages on the map that link to each page.
+fn sources_by_target(tree: Tree) -> List<List<PageId>> {
   var sources = List.filled(tree.offers.size, List<PageId>())
   for from, links in tree.offers {
     if not tree.is_placed(from) { continue }
-    for offer in links {
-      if can_hold(leaves, from, offer.to) { sources[offer.to].push(from) }
-    }
+    for offer in links { sources[offer.to].push(from) }
   }
 
   sources
@@ -91,21 +89,11 @@ fn tree_with(unmoved: Tree, leaves: Map<PageId, Leaf>, moves: Map<PageId, Move>)
   proved require unmoved.is_closed()
   claim if succeeds { is_harmless(unmoved, result) and obeys(result, moves) }
 
-  var tree = regrown(unmoved, (from, offer) => {
-    can_hold(leaves, from, offer.to) and (moves.get(offer.to) else return true).parents.has(from)
+  var tree = narrowed(unmoved, unmoved, (from, offer) => {
+    (moves.get(offer.to) else return true).parents.has(from)
   })
 
-  cut_off = lost_pages(unmoved, tree)
-  if not cut_off.is_empty() { fail Harm { is_cut_off: true, pages: cut_off } }
-
-  // A page that has fallen back on a footer may have just taken the page that it could hang from.
-  fallen = pages_where(tree, page => tree.is_footer_only(page) and not unmoved.is_footer_only(page))
-  if not fallen.is_empty() {
-    tree = regrown(tree, (_, offer) => not offer.is_footer or unmoved.is_footer_only(offer.to))
-    if not lost_pages(unmoved, tree).is_empty() {
-      fail Harm { is_cut_off: false, pages: fallen.filter(page => not tree.is_placed(page)) }
-    }
-  }
+  if not leaves.is_empty() { tree = with_leaves(unmoved, tree, leaves) }
 
   prove every page in 0..tree.offers.size {
     if tree.holds(page) { unmoved.holds(page) }
@@ -125,6 +113,38 @@ fn tree_with(unmoved: Tree, leaves: Map<PageId, Leaf>, moves: Map<PageId, Move>)
           and not tree.is_in_branch(from, offer.to) {
         fail Harm { is_cut_off: false, pages: [offer.to] }
       }
+    }
+  }
+
+  tree
+}
+
+// Of two pages that link to each other, the first to be reached may take the other, so even a link
+// that nothing hangs from can tip them. Pages that aren't below a leaf are therefore held in place,
+// unless they can now have a better parent.
+fn with_leaves(unmoved: Tree, tree: Tree, leaves: Map<PageId, Leaf>) -> Tree {
+  settled = regrown(tree, (from, offer) => {
+    tree.parents[offer.to]?.from == from and can_hold(leaves, from, offer.to)
+  })
+
+  narrowed(unmoved, tree, (from, offer) => {
+    is_worse = settled.parents[offer.to] is some(link) and link.offer.beats(offer)
+    can_hold(leaves, from, offer.to) and not is_worse
+  })
+}
+
+// Regrows `before` with every page of `unmoved`, and none newly by a footer link.
+fn narrowed(unmoved: Tree, before: Tree, is_allowed: fn(PageId, Offer) -> Bool) -> Tree {
+  var tree = regrown(before, is_allowed)
+  cut_off = lost_pages(unmoved, tree)
+  if not cut_off.is_empty() { fail Harm { is_cut_off: true, pages: cut_off } }
+
+  // A page that has fallen back on a footer may have just taken the page that it could hang from.
+  fallen = pages_where(tree, page => tree.is_footer_only(page) and not unmoved.is_footer_only(page))
+  if not fallen.is_empty() {
+    tree = regrown(tree, (_, offer) => not offer.is_footer or unmoved.is_footer_only(offer.to))
+    if not lost_pages(unmoved, tree).is_empty() {
+      fail Harm { is_cut_off: false, pages: fallen.filter(page => not tree.is_placed(page)) }
     }
   }
 

@@ -169,3 +169,8 @@ test "a page that hangs from a leaf's footer goes to another page's" {
     framed_site("/ /a /b", "/x /b/terms", "/: /offer\n/offer\n/a: /a/c\n/a/c\n/b\n/x\n/b/terms")
   expect parents(site, "", "/b/terms") == "/b" and parents(site, "leaf /b", "/b/terms") == "/"
 }
+
+test "a leaf that had no children doesn't tip two pages that link to each other" {
+  site = site_of("/: /x /sitemap /y\n/b: /a\n/a: /b\n/c: /b\n/l: /b\n/x: /l\n/sitemap: /a\n/y: /c")
+  expect parents(site, each("", "leaf /l"), "/a /b") == "/b /c"
+}

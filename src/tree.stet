@@ -331,7 +331,7 @@ fn Tree.would_improve(self, from: PageId, offer: Offer) -> Bool {
   @is_placed(from) and offer.beats(current.offer) and not @is_in_branch(from, offer.to)
 }
 
-fn Offer.beats(self, other: Offer) -> Bool {
+pub fn Offer.beats(self, other: Offer) -> Bool {
   if @is_footer == other.is_footer { @rank < other.rank } else { other.is_footer }
 }
 
