@@ -13,12 +13,13 @@ fn pattern_for(site: Site, page: PageId, edit rng: random.Rng) -> Text {
 fn any_correction(site: Site, line: Int, edit rng: random.Rng) -> Correction {
   from = Size(rng.below(site.pages.size))
   page = rng.choice(site.pages[from].links) else from
-  match rng.below(5) {
+  match rng.below(7) {
     0 => Correction { line, pattern: pattern_for(site, from, edit rng), action: :skip }
     1 | 2 => {
       under = pattern_for(site, from, edit rng)
       Correction { line, pattern: pattern_for(site, page, edit rng), action: :move(under) }
     }
+    3 | 4 => Correction { line, pattern: pattern_for(site, from, edit rng), action: :leaf }
     else => {
       name: Text = "D{rng.below(3)}"
       Correction { line, pattern: pattern_for(site, from, edit rng), action: :design(name) }
@@ -29,7 +30,7 @@ fn any_correction(site: Site, line: Int, edit rng: random.Rng) -> Correction {
 // Returns drafts of a file. Each has one line more than the last that was accepted.
 pub fn drafts(site: Site, seed: u32) -> List<List<Correction>> {
   var rng = random.new(seed), accepted = List<Correction>(), tried = List<List<Correction>>()
-  for line in 1..=8 {
+  for line in 1..=11 {
     draft = accepted + [any_correction(site, line, edit rng)]
     tried.push(draft)
     _ = SiteMap.of(site, corrections: draft) catch _ { continue }

@@ -6,28 +6,9 @@ import ./corrections { Correction }
 import ./grown { Spurts, grown_list, grown_site, site_from, with_links_to_tags, with_unused_tags }
 import ./listing
 import ./navigation { Link, Navigation }
-import ./samples { Feature, framed_site, site_of, site_with }
+import ./samples { Feature, framed_site, list_of, site_of, site_with }
 import ./site { Page, Site }
 import ./site_map { SiteMap }
-
-// Returns the list that a numbered page belongs to.
-fn list_of(path: Str) -> Text? {
-  (steps, query) = path.cut('?')
-  if steps.cut_last('/') is (folder, some(name)) and name.to_u64() is not none {
-    if folder.strip_suffix("/page") is some(list) {
-      return "{if list.is_empty() { "/" } else { list }}{path[steps.size..]}"
-    }
-  }
-
-  if query is none { return none }
-  (list, number) = if path.contains("&") {
-    path.cut_text("&page=")
-  } else {
-    path.cut_text("?page=")
-  }
-
-  if number is none { none } else { list }
-}
 
 // Returns an address without its own name or query, and with # for each number.
 fn folder_of(path: Str) -> Text {

@@ -1,21 +1,29 @@
 // Checks corrected maps and refusals against a plain model of the rules for corrections. The model
-// only takes the kinds of link from the program, and which pages hang from footers without moves.
-import ./amended { drafts }
+// only takes the kinds and ranks of links from the program, and which pages hang from footers
+// without moves or leaves.
+import random
+import ./amended { accepted_corrections, drafts }
 import ./corrections { Correction, Refusal }
 import ./grown { Spurts, grown_site }
 import ./navigation { Link, Navigation }
 import ./outline
-import ./samples { Feature, page_at, site_with }
+import ./picture
+import ./plausibility
+import ./samples { Feature, list_of, page_at, site_with }
 import ./site { PageId, Site }
 import ./site_map { SiteMap }
 
-// `takers` has the move that takes each page, and `bad_lines` those that take no page or skip home.
+const last_line = Int.max_value()
+
+// `leaves` and `takers` have the leaf line and the move that take each page. `bad_lines` take no
+// page, or take the home page.
 data Model {
   site: Site,
   links: List<List<Link>>,
   matched: Set<PageId> = Set(),
   on_map: Set<PageId> = Set(),
   skipped: Set<PageId> = Set(),
+  leaves: Map<PageId, Int> = Map(),
   takers: Map<PageId, Correction> = Map(),
   designs: Map<PageId, Text> = Map(),
   bad_lines: Set<Int> = Set(),
@@ -42,6 +50,13 @@ fn Model.can_hang(self, page: PageId, from: PageId, move: Correction) -> Bool {
   move.action is :move(under) and @matches(under, from) and @site.pages[from].links.has(page)
 }
 
+// Says whether the leaves up to a line keep a page from hanging from `from`.
+fn Model.is_barred(self, page: PageId, from: PageId, line: Int = last_line) -> Bool {
+  (list, above) = (list_of(@site.path(page)), @site.path(from))
+  is_own_page = list is some(name) and (name == above or list_of(above) == name)
+  @leaves.get(from) is some(taken_at) and taken_at <= line and not is_own_page
+}
+
 fn Model.of(site: Site, lines: [Correction]) -> Model {
   var model = Model { site, links: Navigation.of(site).links }
   for skip in lines.filter(each => each.action is :skip) {
@@ -54,14 +69,29 @@ fn Model.of(site: Site, lines: [Correction]) -> Model {
   model.on_map = model.reachable((_, link) => not model.matched.has(link.to))
   model.skipped = model.matched.union(model.reachable((_, _) => true).difference(model.on_map))
 
-  for each in lines.filter(each => each.action is not :skip) {
+  for leaf in lines.filter(each => each.action is :leaf) {
+    taken = site.page_ids().filter(page => {
+      model.matches(leaf.pattern, page)
+        and not model.skipped.has(page)
+        and not model.leaves.has(page)
+    })
+
+    if taken.is_empty() or taken.has(site.home) { model.bad_lines.add(leaf.line) }
+    for page in taken { model.leaves[page] = leaf.line }
+  }
+
+  for each in lines.filter(each => each.action is :move(_) | :design(_)) {
     count = model.takers.size + model.designs.size
     for page in site.page_ids() {
       if model.skipped.has(page) or not model.matches(each.pattern, page) { continue }
       if each.action is :design(name) {
         if not model.designs.has(page) { model.designs[page] = name }
       } else if page != site.home and not model.takers.has(page) {
-        if model.on_map.any(from => model.can_hang(page, from, each)) { model.takers[page] = each }
+        if model.on_map.any(
+          from => model.can_hang(page, from, each) and not model.is_barred(page, from)
+        ) {
+          model.takers[page] = each
+        }
       }
     }
 
@@ -71,13 +101,17 @@ fn Model.of(site: Site, lines: [Correction]) -> Model {
   model
 }
 
-// Returns the pages that the moves up to a line leave with no way in, or none but by footer links
-// to `off_footer`.
-fn Model.stranded(self, line: Int, off_footer: Set<PageId>) -> Set<PageId> {
+// The last leaf line and the last move that are obeyed.
+data UpTo { leaf: Int, move: Int }
+
+// Returns the pages that some lines leave with no way in, or none but by footer links to
+// `off_footer`.
+fn Model.stranded(self, up_to: UpTo, off_footer: Set<PageId>) -> Set<PageId> {
   @on_map.difference(@reachable((from, link) => {
     if @skipped.has(link.to) or (link.kind == :footer and off_footer.has(link.to)) { return false }
+    if @is_barred(link.to, from, up_to.leaf) { return false }
     move = @takers.get(link.to) else return true
-    move.line > line or @can_hang(link.to, from, move)
+    move.line > up_to.move or @can_hang(link.to, from, move)
   }))
 }
 
@@ -87,21 +121,29 @@ fn off_footer(site: Site, lines: [Correction]) -> Set<PageId> {
 }
 
 fn expect_fair_refusal(model: Model, lines: [Correction], refusal: Refusal) {
+  is_leaf = lines.any(each => each.line == refusal.line and each.action is :leaf)
+  [before, after] = [refusal.line - 1, refusal.line].map(line => {
+    if is_leaf { UpTo { leaf: line, move: 0 } } else { UpTo { leaf: last_line, move: line } }
+  }) else panic("there are two")
+
   match refusal.reason {
     :cuts_off(path) => {
-      expect model.stranded(refusal.line, Set()).has(page_at(model.site, path))
-      expect model.stranded(refusal.line - 1, Set()).is_empty()
+      expect model.stranded(after, Set()).has(page_at(model.site, path))
+      expect model.stranded(before, Set()).is_empty()
     }
     :needs_footer(path) => {
       (page, kept_off) = (page_at(model.site, path), off_footer(model.site, lines))
-      expect model.stranded(refusal.line - 1, kept_off).is_empty()
+      expect model.stranded(before, kept_off).is_empty()
       expect model.on_map.any(
         from => model.links[from].any(link => link.to == page and link.kind != :footer)
       )
       expect if kept_off.has(page) {
-        model.stranded(refusal.line, kept_off).has(page)
+        model.stranded(after, kept_off).has(page)
       } else {
-        model.takers.has(page)
+        model.takers.has(page) or model.on_map.any(from => {
+          model.is_barred(page, from, after.leaf)
+            and model.links[from].any(link => link.to == page and link.kind != :footer)
+        })
       }
     }
     else => expect model.bad_lines.has(refusal.line)
@@ -125,6 +167,7 @@ fn expect_obeyed(model: Model, lines: [Correction], map: SiteMap) {
     from = map.tree.parent(page)
     link = model.links[from].first_where(link => link.to == page) else panic("its parent links")
     expect model.on_map.has(from) and map.tree.is_footer_only(page) == (link.kind == :footer)
+    expect not model.is_barred(page, from)
     if model.takers.get(page) is some(move) { expect model.can_hang(page, from, move) }
     if link.kind != :footer { continue }
 
@@ -133,6 +176,28 @@ fn expect_obeyed(model: Model, lines: [Correction], map: SiteMap) {
       if model.links[other].any(way => way.to == page and way.kind != :footer) {
         expect is_below(map, other, page)
       }
+    }
+  }
+}
+
+// Lower is better.
+fn standing(map: SiteMap, page: PageId) -> (Bool, Int) {
+  offer = (map.tree.parents[page] else panic("it has a parent")).offer
+  (offer.is_footer, offer.rank)
+}
+
+// Any better link to a page is one that a line rules out, or is in that page's own branch.
+fn expect_best_parents(model: Model, map: SiteMap) {
+  for from, offers in plausibility.offers(model.site, map.navigation, model.matched) {
+    if not model.on_map.has(from) { continue }
+    for offer in offers {
+      page = offer.to
+      if model.skipped.has(page) or model.is_barred(page, from) or is_below(map, from, page) {
+        continue
+      }
+
+      if model.takers.get(page) is some(move) and not model.can_hang(page, from, move) { continue }
+      expect standing(map, page) <= (offer.is_footer, offer.rank)
     }
   }
 }
@@ -158,10 +223,13 @@ fn check_drafts(site: Site, seed: u32) -> List<Text> {
     }
 
     expect_obeyed(model, lines, map)
+    expect_best_parents(model, map)
     expect_designs_counted(model, outline.write(map))
-    is_mixed =
-      model.skipped.size > model.matched.size and model.takers.size > 0 and model.designs.size > 0
-    if is_mixed { "all three obeyed" } else { "obeyed" }
+    is_mixed = model.skipped.size > model.matched.size
+      and model.takers.size > 0
+      and model.designs.size > 0
+      and model.leaves.size > 0
+    if is_mixed { "all four obeyed" } else { "obeyed" }
   })
 }
 
@@ -183,5 +251,74 @@ test "the drafts meet every kind of refusal" {
   }
 
   expect outcomes.keys().sorted().join(", ")
-    == "all three obeyed, cuts_off, designs_no_page, moves_no_page, needs_footer, obeyed, skips_home, skips_no_page"
+    == "all four obeyed, cuts_off, designs_no_page, makes_home_a_leaf, makes_no_leaf, moves_no_page, needs_footer, obeyed, skips_home, skips_no_page"
+}
+
+// Returns both outputs, or none if the lines are refused.
+fn outputs(site: Site, lines: [Correction]) -> (Text, Text)? {
+  numbered = List.filled_by(lines.size, at => Correction { ..lines[at], line: at + 1 })
+  map = SiteMap.of(site, corrections: numbered) catch _ { return none }
+  (outline.write(map), picture.draw(map))
+}
+
+// Deals the leaf lines among the others. Each keeps its order.
+fn with_leaves_anywhere(lines: [Correction], edit rng: random.Rng) -> List<Correction> {
+  var dealt = lines.filter(each => each.action is not :leaf), at = 0
+  for leaf in lines.filter(each => each.action is :leaf) {
+    at = rng.between(at, dealt.size)
+    dealt.insert(at, leaf)
+    at += 1
+  }
+
+  dealt
+}
+
+test "the map is the same wherever the leaf lines stand" (
+  seed: u32,
+  spurts: Spurts,
+  features: List<Feature>,
+) {
+  var rng = random.new(seed)
+  for site in [grown_site(seed, spurts), site_with(features)] {
+    for lines in drafts(site, seed).last_items(3) {
+      expect outputs(site, with_leaves_anywhere(lines, edit rng)) == outputs(site, lines)
+    }
+  }
+}
+
+fn leaf_line(site: Site, page: PageId) -> Correction {
+  Correction { line: 99, pattern: site.path(page), action: :leaf }
+}
+
+test "making leaves of all the pages with no children changes nothing" (
+  seed: u32,
+  spurts: Spurts,
+  features: List<Feature>,
+) {
+  for site in [grown_site(seed, spurts), site_with(features)] {
+    lines = accepted_corrections(site, seed).filter(each => each.action is not :leaf)
+    map = SiteMap.of(site, corrections: lines) catch _ { continue }
+    children = map.tree.children()
+    childless = site.page_ids().filter(
+      page => page != site.home and children[page].is_empty() and not map.deck.skipped.has(page)
+    )
+    expect outputs(site, lines + childless.map(page => leaf_line(site, page)))
+      == outputs(site, lines)
+  }
+}
+
+test "a page that wasn't below a leaf only changes its parent for a better one, from its old branch" (
+  features: List<Feature>,
+) {
+  site = site_with(features)
+  before = SiteMap.of(site)
+  for leaf in 1..site.pages.size {
+    after = SiteMap.of(site, corrections: [leaf_line(site, leaf)]) catch _ { continue }
+    for page in 1..site.pages.size {
+      from = before.tree.parents[page]?.from else continue
+      if is_below(before, from, leaf) or after.tree.parent(page) == from { continue }
+      expect standing(after, page) < standing(before, page)
+        and is_below(before, after.tree.parent(page), page)
+    }
+  }
 }

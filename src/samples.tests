@@ -37,6 +37,25 @@ pub fn parent_path(map: SiteMap, path: Str) -> Text {
   map.site.path(map.tree.parent(page_at(map.site, path)))
 }
 
+// Returns the list that a numbered page belongs to. It shares no code with address.stet.
+pub fn list_of(path: Str) -> Text? {
+  (steps, query) = path.cut('?')
+  if steps.cut_last('/') is (folder, some(name)) and name.to_u64() is not none {
+    if folder.strip_suffix("/page") is some(list) {
+      return "{if list.is_empty() { "/" } else { list }}{path[steps.size..]}"
+    }
+  }
+
+  if query is none { return none }
+  (list, number) = if path.contains("&") {
+    path.cut_text("&page=")
+  } else {
+    path.cut_text("?page=")
+  }
+
+  if number is none { none } else { list }
+}
+
 pub const page_count = 14
 
 pub type Page = Int where 0 <= it < page_count
