@@ -75,8 +75,17 @@ def corrections(lines):
     return "--corrections", "fixes.txt"
 
 
+def expect_refusal(links, lines, message):
+    try:
+        run(links, *corrections(lines))
+        raise AssertionError("the corrections were accepted")
+    except subprocess.CalledProcessError as refusal:
+        assert (refusal.returncode, refusal.stdout) == (1, "")
+        assert message in refusal.stderr
+
+
 def check_corrections(product_count):
-    """Each product has a line of each kind, so no line may cost as much as the whole site."""
+    """Each product has a skip, a move and a design, so no line may cost as much as the whole site."""
     products = [f"/p/n{n}" for n in range(product_count)]
     links = {"/": ["/sale", "/shop"], "/sale": products, "/shop": ["/all"]}
     links["/all"] = ["/shop", *products]
@@ -94,12 +103,27 @@ def check_corrections(product_count):
     assert texts[2] == "5 designs = 1 named + 4 unnamed"
 
     lines.insert(product_count, "move /shop under /all")
-    try:
-        run(links, *corrections(lines))
-        raise AssertionError("a circle was accepted")
-    except subprocess.CalledProcessError as refusal:
-        assert (refusal.returncode, refusal.stdout) == (1, "")
-        assert f"line {product_count + 1}: it would cut /shop off" in refusal.stderr
+    expect_refusal(links, lines, f"line {product_count + 1}: it would cut /shop off")
+
+
+def check_leaves(product_count):
+    """Each product is a leaf by a line of its own, and so is the long sale that would take it."""
+    products = [f"/p/n{n}" for n in range(product_count)]
+    sale = ["/sale", *(f"/sale?page={n}" for n in range(2, product_count // 10 + 1))]
+    links = {"/": ["/sale", "/shop"], "/shop": ["/all"], "/all": ["/shop", *products, "/more"]}
+    for n, page in enumerate(sale):
+        links[page] = products[10 * n:10 * n + 10] + sale[n + 1:n + 2]
+    links.update((page, []) for page in [*products, "/more"])
+    lines = [f"leaf {page}" for page in [*products, "/sale*"]]
+
+    parents = {"/": None, "/sale": "/", "/shop": "/", "/all": "/shop", "/more": "/all"}
+    parents.update(zip(sale[1:], sale))
+    parents.update((product, "/all") for product in products)
+    assert read_outline(links)[0][products[0]] == "/sale"
+    assert read_outline(links, *corrections(lines)) == (parents, set())
+
+    lines.insert(product_count // 2, "leaf /all")
+    expect_refusal(links, lines, f"line {product_count // 2 + 1}: it would cut /more off")
 
 
 def check_chain(length):
@@ -144,6 +168,7 @@ def check_layouts(page_count):
 
 check_shop(category_count=1000)
 check_corrections(product_count=50_000)
+check_leaves(product_count=50_000)
 check_chain(length=50_000)
 check_repeats(times=300_000)
 check_layouts(page_count=150_000)
