@@ -6,12 +6,29 @@ import ./site { PageId, Site }
 // The line that takes a page, and the numbered pages of its list that may still hang from it.
 pub data Leaf { line: Int, numbered_pages: Set<PageId> }
 
+// Says whether `page` is a numbered page of a list, and `leaf` is that list or is numbered in it
+// too.
+pub spec fn is_own_page(site: Site, leaf: PageId, page: PageId) -> Bool {
+  max(leaf, page) < site.pages.size
+    and site.pages[page].address.paged_list() is some(list)
+    and (list == site.pages[leaf].address or list == site.pages[leaf].address.paged_list())
+}
+
+pub spec fn allow_only_own_pages(site: Site, leaves: Map<PageId, Leaf>) -> Bool {
+  every from, leaf in leaves {
+    every page in leaf.numbered_pages { is_own_page(site, from, page) }
+  }
+}
+
 pub fn taken_pages(
   site: Site,
   skipped: Set<PageId>,
   corrections: [Correction],
 ) -> Map<PageId, Leaf> {
   claim if corrections.is_empty() { succeeds and result.is_empty() }
+  claim if succeeds {
+    not result.has(site.home) and allow_only_own_pages(site, result)
+  }
 
   var leaves = Map<PageId, Leaf>()
   lines = corrections.filter(correction => correction.action is :leaf)

@@ -70,6 +70,15 @@ pub spec fn obeys(tree: Tree, moves: Map<PageId, Move>) -> Bool {
   }
 }
 
+// Says whether each page that hangs from a leaf is one of the numbered pages that it allows.
+pub spec fn avoids(tree: Tree, leaves: Map<PageId, Leaf>) -> Bool {
+  every page, parent in tree.parents {
+    if parent is some(link) and leaves.get(link.from) is some(leaf) {
+      leaf.numbered_pages.has(page)
+    }
+  }
+}
+
 pub fn apply(
   site: Site,
   take unmoved: Tree,
@@ -78,7 +87,9 @@ pub fn apply(
 ) -> Tree {
   proved require unmoved.needs_its_footers(unmoved.offers) and unmoved.is_closed()
   claim if leaves.is_empty() and moves.is_empty() { succeeds }
-  claim if succeeds { is_harmless(old unmoved, result) and obeys(result, moves) }
+  claim if succeeds {
+    is_harmless(old unmoved, result) and obeys(result, moves) and avoids(result, leaves)
+  }
 
   if leaves.is_empty() and moves.is_empty() { return unmoved }
   tree_with(unmoved, leaves, moves) catch harm { fail refusal(site, unmoved, leaves, moves, harm) }
@@ -87,7 +98,9 @@ pub fn apply(
 // All the lines are obeyed at once, since one may rely on another.
 fn tree_with(unmoved: Tree, leaves: Map<PageId, Leaf>, moves: Map<PageId, Move>) -> Tree {
   proved require unmoved.is_closed()
-  claim if succeeds { is_harmless(unmoved, result) and obeys(result, moves) }
+  claim if succeeds {
+    is_harmless(unmoved, result) and obeys(result, moves) and avoids(result, leaves)
+  }
 
   var tree = narrowed(unmoved, unmoved, (from, offer) => {
     (moves.get(offer.to) else return true).parents.has(from)
@@ -123,6 +136,11 @@ fn tree_with(unmoved: Tree, leaves: Map<PageId, Leaf>, moves: Map<PageId, Move>)
 // that nothing hangs from can tip them. Pages that aren't below a leaf are therefore held in place,
 // unless they can now have a better parent.
 fn with_leaves(unmoved: Tree, tree: Tree, leaves: Map<PageId, Leaf>) -> Tree {
+  proved require tree.offers.size == unmoved.offers.size
+  claim if succeeds {
+    is_narrowed(unmoved, tree, result) and avoids(result, leaves)
+  }
+
   settled = regrown(tree, (from, offer) => {
     tree.parents[offer.to]?.from == from and can_hold(leaves, from, offer.to)
   })
@@ -133,8 +151,28 @@ fn with_leaves(unmoved: Tree, tree: Tree, leaves: Map<PageId, Leaf>) -> Tree {
   })
 }
 
-// Regrows `before` with every page of `unmoved`, and none newly by a footer link.
+// Says whether `tree` has only the links of `before`, every page of `unmoved`, and none newly by a
+// footer.
+spec fn is_narrowed(unmoved: Tree, before: Tree, tree: Tree) -> Bool {
+  tree.home == before.home
+    and tree.is_drawn_from(before.offers)
+    and tree.offers.size == unmoved.offers.size
+    and every page in 0..tree.offers.size {
+      (if unmoved.holds(page) { tree.holds(page) })
+        and (if tree.is_footer_only(page) { unmoved.is_footer_only(page) })
+    }
+}
+
+// Regrows `before` from the links that are allowed, or fails if that harms a page of `unmoved`.
 fn narrowed(unmoved: Tree, before: Tree, is_allowed: fn(PageId, Offer) -> Bool) -> Tree {
+  proved require before.offers.size == unmoved.offers.size
+  claim if succeeds { is_narrowed(unmoved, before, result) }
+  claim if succeeds {
+    every from, links in result.offers {
+      every offer in links { is_allowed(from, offer) }
+    }
+  }
+
   var tree = regrown(before, is_allowed)
   cut_off = lost_pages(unmoved, tree)
   if not cut_off.is_empty() { fail Harm { is_cut_off: true, pages: cut_off } }

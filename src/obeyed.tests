@@ -161,6 +161,7 @@ fn expect_obeyed(model: Model, lines: [Correction], map: SiteMap) {
   expect deck.skipped == model.skipped.keys().sorted() and map.matched_by_skips == model.matched
   expect deck.orphans == SiteMap.of(site).deck.orphans.filter(page => not model.matched.has(page))
   expect map.navigation == Navigation.of(site) and map.designs == model.designs
+  expect Map.of_pairs(map.leaves.map((page, leaf) => (page, leaf.line))) == model.leaves
 
   kept_off = off_footer(site, lines)
   for page in model.on_map.filter(page => page != site.home) {

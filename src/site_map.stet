@@ -2,7 +2,7 @@
 import ./cards { Card, Deck }
 import ./corrections { Correction }
 import ./designs
-import ./leaves
+import ./leaves { Leaf, is_own_page }
 import ./moves
 import ./navigation { Link, Navigation }
 import ./patterns { Context, StackSize }
@@ -24,6 +24,7 @@ pub data SiteMap {
   tree: Tree,
   deck: Deck,
   matched_by_skips: Set<PageId>,
+  leaves: Map<PageId, Leaf>,
   designs: Map<PageId, Text>,
 }
 
@@ -96,6 +97,13 @@ spec fn stops_only_at(site: Site, tree: Tree, matched: Set<PageId>) -> Bool {
   }
 }
 
+// Says whether nothing hangs from a leaf but the numbered pages of its own list.
+spec fn spares_leaves(site: Site, tree: Tree, taken: Map<PageId, Leaf>) -> Bool {
+  not taken.has(site.home) and every page, parent in tree.parents {
+    if parent is some(way) and taken.has(way.from) { is_own_page(site, way.from, page) }
+  }
+}
+
 pub fn SiteMap.of(
   take site: Site,
   min_stack: StackSize = default_min_stack,
@@ -163,30 +171,34 @@ pub fn SiteMap.of(
       and has_no_other_way_in(result.navigation, result.tree)
   }
 
+  // No page hangs from a leaf, apart from its own list's numbered pages.
+  claim if succeeds { spares_leaves(result.site, result.tree, result.leaves) }
+
   matched_by_skips = skips.matched_pages(site, corrections)
   navigation = Navigation.of(site)
-  (tree, skipped) = corrected_tree(site, navigation, matched_by_skips, corrections)
+  (tree, skipped, childless) = corrected_tree(site, navigation, matched_by_skips, corrections)
   named = designs.by_page(site, skipped, corrections)
   fewer = links_to_judge(site, navigation, skipped)
   judged_links = if fewer is some(links) { links[..] } else { navigation.links[..] }
   deck =
     Deck.of(Context { site, navigation, judged_links, tree, designs: named, min_stack }, skipped)
-  SiteMap { site, navigation, tree, deck, matched_by_skips, designs: named }
+  SiteMap { site, navigation, tree, deck, matched_by_skips, leaves: childless, designs: named }
 }
 
-// Returns the tree after all skips, leaves and moves, and the pages that are skipped.
+// Returns the tree after all skips, leaves and moves, the pages that are skipped, and the leaves.
 fn corrected_tree(
   site: Site,
   navigation: Navigation,
   matched: Set<PageId>,
   corrections: [Correction],
-) -> (Tree, Set<PageId>) {
+) -> (Tree, Set<PageId>, Map<PageId, Leaf>) {
   proved require not matched.has(site.home) and has_links_of(site, navigation)
   claim if corrections.is_empty() and matched.is_empty() { succeeds and result.1.is_empty() }
   claim if succeeds { has_real_parents(site, navigation, result.0) }
   claim if succeeds { spares_footers(navigation, result.0, matched) }
   claim if succeeds { has_no_other_way_in(navigation, result.0) }
   claim if succeeds { stops_only_at(site, result.0, matched) }
+  claim if succeeds { spares_leaves(site, result.0, result.2) }
   claim if succeeds {
     every page in 0..site.pages.size {
       if matched.has(page) { result.1.has(page) and not result.0.holds(page) }
@@ -213,7 +225,7 @@ fn corrected_tree(
   }
 
   proof routes_carry_over(site, navigation, all_offers)
-  (tree, skipped)
+  (tree, skipped, childless)
 }
 
 // Returns each page's links without those that mustn't split a stack, or none if the site has no
