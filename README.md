@@ -17,7 +17,7 @@ The map is headed by the sum that a quote rests on, here
 | `--format text` | An outline that names every page, every menu, and the addresses that are linked to but missing from the list. |
 | `--home ADDRESS` | The home page. By default it's the first page with the fewest steps in its address. |
 | `--min-stack N` | The fewest pages that make a stack, 3 by default. |
-| `--corrections FILE` | Skips pages, moves them and names their designs, as below. |
+| `--corrections FILE` | Skips pages, makes them leaves, moves them and names their designs, as below. |
 
 It exits with 1 for a mistake in the list or the corrections, and with 2 for a bad option or a file
 that it can't use.
@@ -70,21 +70,26 @@ addresses as the outline shows them. `*` stands for any characters, or none.
 | Correction | |
 |-|-|
 | `skip PATTERN` | Takes pages out of the job, with any that the home page only reaches through them. They aren't drawn, and links to them make no difference to stacks. |
-| `move PATTERN under PATTERN` | Hangs each page that matches the first pattern from the best page that matches the second and links to it. The home page and the orphans never move. |
+| `leaf PATTERN` | Keeps anything from hanging from these pages, but for their own lists' numbered pages. A page that would have takes its best other parent. Leaves apply wherever they're written, and have no mark on the map. |
+| `move PATTERN under PATTERN` | Hangs each page that matches the first pattern from the best page that matches the second, links to it and isn't a leaf, with the same exception. The home page and the orphans never move. |
 | `design PATTERN NAME` | Gives pages a design, named by the rest of the line. Those that hang from one card make one stack, however they link, and never share it with other pages. |
 
 Where lines of one kind overlap, the first to take a page keeps it, so put exceptions first. Skipped
-pages take no part in moves or designs. As with any stack, it takes `--min-stack` pages, orphans and
-the main menu's top-level pages aren't stacked, and pages that hang from footer links stack apart.
+pages take no part in leaves, moves or designs. As with any stack, it takes `--min-stack` pages,
+orphans and the main menu's top-level pages aren't stacked, and pages that hang from footer links
+stack apart.
+
+If a sale has taken the categories' products, `leaf /sale*` gives them back, and `/sale?page=2`
+stays under `/sale`. Without the `*`, that second page isn't a leaf, and may keep its products.
 
 The example's sums are then `60 pages = 16 cards + 39 in 6 stacks + 2 orphans + 3 skipped` and
 `22 designs = 4 named + 18 unnamed`. Each card, stack or orphan without a design is one unnamed.
 
 No map is made, and the message names the line, if:
-- A line is none of the three, or takes no page.
-- A skip takes the home page.
-- A move would cut a page off from the home page, or hang one from a footer link when it has another
-  way in. The message names that page too.
+- A line is none of the four, or takes no page.
+- A skip or a leaf takes the home page.
+- A move or a leaf would cut a page off from the home page, or hang one from a footer link when it
+  has another way in. A link in a leaf's text is still a way in. The message names that page too.
 
 ## What's proved and what's tested
 
@@ -102,6 +107,8 @@ Proved, for any pages and links once they've been read, and any corrections that
   page or on a page below it.
 - The pages that skips were found to match are skipped, and any other page that a page on the map
   links to is on the map.
+- No page hangs from one that was found to be a leaf, unless it's a numbered page of that leaf's own
+  list. The home page is never a leaf.
 - The step that makes the moves hangs each of their pages from one of the parents found for it.
 - No stack mixes two designs, or pages with and without one.
 - With no corrections, no page is skipped.
@@ -111,8 +118,8 @@ Where the proofs stop:
 - The footer rule is about the links that were found to be in footers. Finding them is a heuristic.
 - Telling which list a numbered page belongs to is only tested. So is finding the pages that a
   correction takes and a moved page's possible parents, and passing those from step to step.
-- That moves cut off no page and need no other footer link is checked on every run, which refuses
-  them if they do. That harmless corrections are accepted is only tested.
+- That moves and leaves cut off no page and need no other footer link is checked on every run, which
+  refuses them if they do. That harmless corrections are accepted is only tested.
 - They cover runs that finish. That the plan for the cards has each reachable page on just one of
   them is checked on every run, which would stop rather than give a wrong map.
 
@@ -128,6 +135,8 @@ Only tested, mostly on generated sites:
   judges it. Pages of one design on one card make one stack.
 - Corrections take the pages that a plain model says, or are refused by a line that's at fault. The
   sum of designs counts what the outline shows, and each shape in the picture shows its own design.
+- Each page has the best parent that the corrections allow, outside its own branch. The map is the
+  same wherever the leaf lines stand, and leaves that had no children don't change it.
 - Pages that keep their parents are stacked the same whichever skipped pages they link to.
 - Pages that keep their parents are stacked the same whichever tags they link to, and tagging a blog
   parts none of its posts while they're still siblings. A tag is a page inside a folder named `tag`,
@@ -169,4 +178,4 @@ These cases are known to mislead the search for footers:
 of pages that needn't link alike.
 
 A shop of 100,000 pages and 6 million links takes about 7 seconds, or 13 if it has tags. Skipping
-pages adds about 3.
+pages adds about 3, and leaves add less than 1.
