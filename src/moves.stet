@@ -102,11 +102,8 @@ fn tree_with(unmoved: Tree, leaves: Map<PageId, Leaf>, moves: Map<PageId, Move>)
     is_harmless(unmoved, result) and obeys(result, moves) and avoids(result, leaves)
   }
 
-  var tree = narrowed(unmoved, unmoved, (from, offer) => {
-    (moves.get(offer.to) else return true).parents.has(from)
-  })
-
-  if not leaves.is_empty() { tree = with_leaves(unmoved, tree, leaves) }
+  var tree = narrowed(unmoved, (from, offer) => can_hang(moves, from, offer.to))
+  if not leaves.is_empty() { tree = with_leaves(unmoved, tree, leaves, moves) }
 
   prove every page in 0..tree.offers.size {
     if tree.holds(page) { unmoved.holds(page) }
@@ -132,48 +129,53 @@ fn tree_with(unmoved: Tree, leaves: Map<PageId, Leaf>, moves: Map<PageId, Move>)
   tree
 }
 
+fn can_hang(moves: Map<PageId, Move>, parent: PageId, page: PageId) -> Bool {
+  (moves.get(page) else return true).parents.has(parent)
+}
+
 // Of two pages that link to each other, the first to be reached may take the other, so even a link
-// that nothing hangs from can tip them. Pages that aren't below a leaf are therefore held in place,
-// unless they can now have a better parent.
-fn with_leaves(unmoved: Tree, tree: Tree, leaves: Map<PageId, Leaf>) -> Tree {
-  proved require tree.offers.size == unmoved.offers.size
+// that nothing hangs from can tip them. Pages that aren't below a leaf in `moved` are therefore
+// held in place, unless they can now have a better parent.
+fn with_leaves(
+  unmoved: Tree,
+  moved: Tree,
+  leaves: Map<PageId, Leaf>,
+  moves: Map<PageId, Move>,
+) -> Tree {
   claim if succeeds {
-    is_narrowed(unmoved, tree, result) and avoids(result, leaves)
+    is_narrowed(unmoved, result) and obeys(result, moves) and avoids(result, leaves)
   }
 
-  settled = regrown(tree, (from, offer) => {
-    tree.parents[offer.to]?.from == from and can_hold(leaves, from, offer.to)
+  settled = regrown(moved, (from, offer) => {
+    moved.parents[offer.to]?.from == from and can_hold(leaves, from, offer.to)
   })
 
-  narrowed(unmoved, tree, (from, offer) => {
+  narrowed(unmoved, (from, offer) => {
     is_worse = settled.parents[offer.to] is some(link) and link.offer.beats(offer)
-    can_hold(leaves, from, offer.to) and not is_worse
+    can_hang(moves, from, offer.to) and can_hold(leaves, from, offer.to) and not is_worse
   })
 }
 
-// Says whether `tree` has only the links of `before`, every page of `unmoved`, and none newly by a
-// footer.
-spec fn is_narrowed(unmoved: Tree, before: Tree, tree: Tree) -> Bool {
-  tree.home == before.home
-    and tree.is_drawn_from(before.offers)
-    and tree.offers.size == unmoved.offers.size
+// Says whether `tree` has every page of `unmoved`, by its links, and none newly by a footer.
+spec fn is_narrowed(unmoved: Tree, tree: Tree) -> Bool {
+  tree.home == unmoved.home
+    and tree.is_drawn_from(unmoved.offers)
     and every page in 0..tree.offers.size {
       (if unmoved.holds(page) { tree.holds(page) })
         and (if tree.is_footer_only(page) { unmoved.is_footer_only(page) })
     }
 }
 
-// Regrows `before` from the links that are allowed, or fails if that harms a page of `unmoved`.
-fn narrowed(unmoved: Tree, before: Tree, is_allowed: fn(PageId, Offer) -> Bool) -> Tree {
-  proved require before.offers.size == unmoved.offers.size
-  claim if succeeds { is_narrowed(unmoved, before, result) }
+// Regrows the tree from the links that are allowed, or fails if that strands a page.
+fn narrowed(unmoved: Tree, is_allowed: fn(PageId, Offer) -> Bool) -> Tree {
+  claim if succeeds { is_narrowed(unmoved, result) }
   claim if succeeds {
     every from, links in result.offers {
       every offer in links { is_allowed(from, offer) }
     }
   }
 
-  var tree = regrown(before, is_allowed)
+  var tree = regrown(unmoved, is_allowed)
   cut_off = lost_pages(unmoved, tree)
   if not cut_off.is_empty() { fail Harm { is_cut_off: true, pages: cut_off } }
 

@@ -174,3 +174,12 @@ test "a leaf that had no children doesn't tip two pages that link to each other"
   site = site_of("/: /x /sitemap /y\n/b: /a\n/a: /b\n/c: /b\n/l: /b\n/x: /l\n/sitemap: /a\n/y: /c")
   expect parents(site, each("", "leaf /l"), "/a /b") == "/b /c"
 }
+
+test "a page that a leaf and a move leave with only its footer link isn't called cut off" {
+  site = with_footer("/a/c\n/x: /c\n/c: /y\n/y: /x\n/z: /c")
+  expect parents(site, "move /x under /y", "/x /y /c") == "/y /c /z"
+  expect corrected(site, "leaf /z\nmove /x under /y") fails Refusal {
+    line: 2,
+    reason: :needs_footer("/y"),
+  }
+}

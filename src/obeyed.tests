@@ -308,7 +308,7 @@ test "making leaves of all the pages with no children changes nothing" (
   }
 }
 
-test "a page that wasn't below a leaf only changes its parent for a better one, from its old branch" (
+test "a page that wasn't below a leaf only takes a better parent, from its old branch" (
   features: List<Feature>,
 ) {
   site = site_with(features)
