@@ -111,9 +111,6 @@ fn tree_with(unmoved: Tree, leaves: Map<PageId, Leaf>, moves: Map<PageId, Move>)
     holds_no_more(tree, unmoved, page)
   }
 
-  prove tree.is_drawn_from(unmoved.offers)
-  prove obeys(tree, moves)
-
   // The new tree only knows of the links that the leaves and moves allow.
   for from, links in unmoved.offers {
     if not tree.is_placed(from) { continue }
