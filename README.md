@@ -93,35 +93,37 @@ No map is made, and the message names the line, if:
 
 ## What's proved and what's tested
 
-Proved, for any pages and links once they've been read, and any corrections that are accepted:
+Proved for every map, with or without corrections:
 - Every page is counted exactly once: as a card, within a stack, among the orphans or as skipped.
 - Every page on the map but the home page has a parent that really links to it, and following
   parents always leads to the home page.
-- Each card is filed below the card that holds the parents of all its pages, one level deeper, and
-  no card of another branch comes between them. The one exception is a numbered page, which may
-  share a stack with its parent if both are pages of one list.
+- Each card or stack is placed one level below the one that holds its pages' parents, in that one's
+  branch. But a numbered page may share a stack with its parent, if both are pages of one list.
 - A page is an orphan only if no chain of links reaches it from the home page, even through skipped
   pages.
 - A page that can be reached without a footer link or a skipped page never hangs from a footer link.
   If a page does hang from one, every other link to it is in a footer, on an orphan, on a skipped
   page or on a page below it.
-- The pages that skips were found to match are skipped, and any other page that a page on the map
-  links to is on the map.
-- No page hangs from one that was found to be a leaf, unless it's a numbered page of that leaf's own
-  list. The home page is never a leaf.
-- The step that makes the moves hangs each of their pages from one of the parents found for it.
+- The pages that a skip takes are skipped. Any other page stays on the map if a page on the map
+  links to it. With no corrections, no page is skipped.
+- No page hangs from a leaf, apart from the numbered pages of that leaf's own list. The home page is
+  never a leaf.
+- A moved page hangs from one of the pages that its move allows.
 - No stack mixes two designs, or pages with and without one.
-- With no corrections, no page is skipped.
 
 Where the proofs stop:
-- They start once the list is read and its addresses are matched, and end before anything is drawn.
-- The footer rule is about the links that were found to be in footers. Finding them is a heuristic.
-- Telling which list a numbered page belongs to is only tested. So is finding the pages that a
-  correction takes and a moved page's possible parents, and passing those from step to step.
-- That moves and leaves cut off no page and need no other footer link is checked on every run, which
-  refuses them if they do. That harmless corrections are accepted is only tested.
-- They cover runs that finish. That the plan for the cards has each reachable page on just one of
-  them is checked on every run, which would stop rather than give a wrong map.
+- They don't show that a parent is the right one, or that a stack's pages look alike. Any map that
+  keeps the rules above would pass, and REVIEWS.md has shops that get wrong parents.
+- Reading the list, telling which addresses are one page, and writing the picture, the outline and
+  their sums are only tested.
+- "Footer" means the links that the program takes for one. That's a guess, which can miss a footer
+  or take other links for one, such as a category's products on a site with no footer.
+- Finding the pages that a correction takes, the parents that a move allows and the list that a
+  numbered page belongs to is only tested. So is passing what's found from step to step.
+- That moves and leaves cut off no page and hang none from a needless footer link is checked on
+  every run, which refuses them if they do. That harmless corrections are accepted is only tested.
+- They cover runs that finish. Each run checks that it has put every page on the map on just one
+  card or stack, and would stop rather than give a wrong count.
 
 Only tested, mostly on generated sites:
 - Every spelling of an address gives one page, with the links that the list has for it.
@@ -149,8 +151,7 @@ Only tested, mostly on generated sites:
   fit, and the picture parses as XML. Widths are estimated from Arial, so unusually wide letters can
   overflow.
 - Sites that are built from a design get its parents back, with breadcrumbs, featured products, tags
-  and sections in the footer. So does one large shop. The proofs allow any parent that keeps the
-  rules above.
+  and sections in the footer. So does one large shop.
 
 The main menu ends where a page's text begins, so a small site needs some text with a link in it:
 - If no page shows where the menu ends, as when all pages have just the same links, they're all one
