@@ -106,3 +106,125 @@ Each was tried. They're known limits or look deliberate, but could hurt a user.
 - If `--corrections` is given twice, the first file is ignored without a word.
 - `cat list | tmp/main -o list` replaces the list with its map. The program can't tell, but NOTES.md
   says that this never happens to a list on standard input.
+
+## 2027-01-07, second review, at 3a0e46e
+
+Tried what the first didn't: shops and small firms' sites built from known designs, with nearly
+every mix of up to three features, such as sort orders, previous and next links, brands, doubled
+menus and login links; 1,500 of those shops again as CSVs, shuffled, tagged and corrected; blogs of
+up to 100 posts, for their stacks; sites in two languages or on two hosts; every ASCII mark in an
+address; a wiki of 50,000 pages, a manual with a sidebar of 2,000 links, forums, and 20,000
+corrections. Nothing panicked, no run took over about 7 seconds, and each CSV gave the same outline
+as its list.
+
+Sites are written as in the first review, with the same menu and footer unless it says otherwise.
+
+### Bugs, worst first
+
+**6. A category that can be sorted loses its products, if they have previous and next links.**
+
+    /: /news
+    /news: /p/b
+    /shop: /shop/mugs
+    /shop/mugs: /shop/mugs?sort=name /p/a /p/b /p/c /p/d
+    /shop/mugs?sort=name: /p/a /p/b /p/c /p/d
+    /p/a: /p/b
+    /p/b: /p/a /p/c
+    /p/c: /p/b /p/d
+    /p/d: /p/c
+
+- Right: all four under `/shop/mugs`. It lists their folder, which NOTES.md ranks above a mention.
+  Unlike in bug 1, they do hang there if the sorted page is left out of the list.
+- Got: `/p/b` under `/news`, `/p/a` and `/p/c` under `/p/b`, no stack, and a "Section menu" of
+  `/p/c /p/d`. `skip *?sort=*` doesn't give them back.
+- Of 200 generated shops with previous and next links, featured products and three sort orders, all
+  200 had a product with a wrong parent. Without the sort orders, none had.
+
+**7. A blog's newest posts leave its stack if the home page shows them.** The menu is
+`/ /blog /about`.
+
+    /: /blog/a /blog/b /blog/c
+    /blog: /blog/a /blog/b /blog/c /blog/d /blog/e
+    /blog/a: /blog/b
+    /blog/b: /blog/a /blog/c
+    /blog/c: /blog/b /blog/d
+    /blog/d: /blog/c /blog/e
+    /blog/e: /blog/d
+
+- Right: one stack of five, as when the home page has no text. They're siblings that only link to
+  their neighbors, and no page has a menu of posts. README.md's case of neighbors needs tags.
+- Got: five cards, no stack, and a "Section menu, on 4 pages: /blog/a /blog/b".
+- Every such blog that was tried, of 10 to 100 posts, had at least three cards too many.
+
+**8. Of six products with just the same links, one is left out of the stack.**
+
+    /shop: /p/a /p/b /p/c /p/d /p/e /p/f
+    /p/a: /delivery /returns
+
+The other five have the same two links.
+- Right: one stack of six, since SPEC.md stacks "siblings with the same linking pattern". They're
+  all stacked if there are only five, or if they only link to `/delivery`.
+- Got: a card for `/p/a`, with those two pages under it, and a stack of five. With 200 products it's
+  a card and a stack of 199, so the quote has a design too many.
+
+**9. In a list without repeats, one link to a `#` part on any page hides a mention on another.**
+This is the whole list, and no line of it has a link twice.
+
+    /
+      / /shop /about /news /terms /privacy
+    /about
+      / /shop /about /team /terms /privacy
+    /shop
+      / /shop /about /privacy /terms
+    /terms
+      / /shop /about /terms /privacy
+    /privacy
+      / /shop /about /terms /privacy
+    /news
+      / /shop /about /about#history /terms /privacy
+    /team
+      / /shop /about /terms /privacy
+
+- Right: `/privacy` under `/shop`, whose text mentions it, by rule 3. That's the map without
+  `/about#history`, which has nothing to do with either page. A crawler that drops repeated URLs
+  would keep that link.
+- Got: `/privacy  [footer only]` under `/`. `/index.html` in that link's place does the same.
+
+**10. A footer that ends with a link to the home page is taken for a menu, if the home page has no
+footer.** The footer is `/terms /privacy /`, as with a copyright line, on every page but `/`.
+
+    /: /news
+    /about: /team
+    /team: /privacy
+
+- Right: `/privacy` under `/team`, by rule 3, and `/terms` as `[footer only]`. That's so if the home
+  page has the footer too. README.md's cases that mislead the search don't include this one.
+- Got: a "Section menu" of `/terms /privacy`. Both hang from `/about`, by its footer, with no mark.
+
+**11. Some links that a browser follows are dropped without a word, which makes false orphans.**
+
+    /
+      /shop\mugs.html
+    /shop/mugs.html
+
+- Right: `/shop/mugs.html` under `/`, by rule 4, since Chromium reads that link as that page. Or at
+  least the link is named under "Linked to, but not in the list".
+- Got: an orphan, exit 0, and no sign of the link. A `\` in a query does the same.
+- So does a link to `https://bücher.de/a` on the site `https://xn--bcher-kva.de/`, which is the same
+  host. On `https://bücher.de/`, so do `BÜCHER.de` and `b%C3%BCcher.de`, though NOTES.md says that
+  the host's case and percent escapes make no difference.
+
+### For the owner to decide
+
+Each was tried. They follow the rules as written, but could hurt a user.
+- If `/blog` is only in the footer, and the home page shows a post that links back to it, the whole
+  blog hangs from that post. `move /blog under /`, `move /blog/a under /blog` and `leaf /blog/*` are
+  all refused, since they'd hang it from the footer.
+- If `/shop` shows three of a category's six `/p/*` products, it takes them from the category, even
+  though their breadcrumbs name both.
+- If a list begins with `https://example.com/en/`, has no `/`, and has `https://shop.example.com/`,
+  the shop is the home page, and the main site hangs from it or is orphaned. The outline doesn't
+  name the shop's host. `--home example.com/en`, as the outline spells it, "isn't in the list".
+- `?q=a+b` and `?q=a%20b` are two pages, so one can be an orphan though the other is linked to.
+- `design /a Article # later` names the design `Article # later`, which adds one to the sum if other
+  pages have `Article`.
