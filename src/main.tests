@@ -975,3 +975,127 @@ test "a skipped page can't be a leaf" with scenarios {
     refusal(1, "corrections, line 2: {reason}"),
   )
 }
+
+// Returns the list for pages that are written as "/page: /link /link", with the menu before each
+// page's links and a footer after them.
+fn framed(pages: Str, menu: Str = "/ /shop /about") -> Text {
+  entries = pages.lines().map(line => {
+    (page, links) = line.cut(':')
+    "{page}\n  {menu}{links else ""} /terms /privacy\n"
+  })
+
+  entries.join("")
+}
+
+test "related products stay in their category, though the home page features one" with scenarios {
+  pages = """
+    /: /p/a
+    /shop: /shop/mugs
+    /shop/mugs: /p/a /p/b /p/c
+    /p/a: /p/b /p/c
+    /p/b: /p/a /p/c
+    /p/c: /p/a /p/b
+    /about
+    /terms
+    /privacy
+    """
+  stdout = """
+    9 pages = 6 cards + 3 in 1 stack + 0 orphans
+
+    /
+      /shop
+        /shop/mugs
+          /p/*  [stack of 3]
+          | /p/a
+          | /p/b
+          | /p/c
+      /about
+      /terms  [footer only]
+      /privacy  [footer only]
+
+    Repeated navigation:
+      Main menu, on 9 pages: / /shop /about
+      Footer, on 9 pages: /terms /privacy
+      Section menu, on 4 pages: /p/a /p/b /p/c
+
+    """
+  expect_outline(framed(pages), stdout)
+}
+
+test "a leaf gives related products back to their category" with scenarios {
+  pages = """
+    /: /sale
+    /sale: /p/a
+    /shop: /shop/mugs
+    /shop/mugs: /p/a /p/b /p/c
+    /p/a: /p/b /p/c
+    /p/b: /p/a /p/c
+    /p/c: /p/a /p/b
+    /about
+    /terms
+    /privacy
+    """
+  stdout = """
+    10 pages = 7 cards + 3 in 1 stack + 0 orphans
+
+    /
+      /shop
+        /shop/mugs
+          /p/*  [stack of 3]
+          | /p/a
+          | /p/b
+          | /p/c
+      /about
+      /sale
+      /terms  [footer only]
+      /privacy  [footer only]
+
+    Repeated navigation:
+      Main menu, on 10 pages: / /shop /about
+      Footer, on 10 pages: /terms /privacy
+      Section menu, on 4 pages: /p/a /p/b /p/c
+
+    """
+  expect_corrected(framed(pages), "leaf /sale\n", CommandResult { stdout })
+}
+
+test "products are one stack, whichever of each other they link to" with scenarios {
+  pages = """
+    /
+    /shop: /shop/mugs
+    /shop/mugs: /p/a /p/b /p/c /p/d /p/e /p/f
+    /p/a: /p/b /p/c
+    /p/b: /p/a /p/c
+    /p/c: /p/a /p/b
+    /p/d: /p/e
+    /p/e: /p/f
+    /p/f: /p/d
+    /about
+    /terms
+    /privacy
+    """
+  stdout = """
+    12 pages = 6 cards + 6 in 1 stack + 0 orphans
+
+    /
+      /shop
+        /shop/mugs
+          /p/*  [stack of 6]
+          | /p/a
+          | /p/b
+          | /p/c
+          | /p/d
+          | /p/e
+          | /p/f
+      /about
+      /terms  [footer only]
+      /privacy  [footer only]
+
+    Repeated navigation:
+      Main menu, on 12 pages: / /shop /about
+      Footer, on 12 pages: /terms /privacy
+      Section menu, on 4 pages: /p/a /p/b /p/c
+
+    """
+  expect_outline(framed(pages), stdout)
+}
