@@ -1,0 +1,127 @@
+// Everyday shops, built so that a test knows which page each product belongs to.
+import random
+import ./samples { framed_site, page_at, parent_path }
+import ./site_map { SiteMap }
+
+// Which other products of its category each product links to.
+type Related = no_others | all_others | neighbors | next_in_ring | three_others | any_others
+
+// Where the products' addresses are.
+type Folder = shared | under_category | by_query
+
+data Plan {
+  seed: u32,
+  related: Related,
+  folder: Folder,
+  has_breadcrumbs: Bool,
+  has_sale: Bool,
+  is_paged: Bool,
+}
+
+// `texts` has each page's own links, and `homes` the page that each page has to hang from.
+type Shop {
+  plan: Plan,
+  rng: random.Rng,
+  texts: Map<Text, List<Text>> = Map(),
+  homes: Map<Text, Text> = Map(),
+  products: List<List<Text>> = [],
+}
+
+fn Shop.of(plan: Plan) -> Shop {
+  var shop = Shop { plan, rng: random.new(plan.seed) }
+  for page in ["/", "/shop", "/about", "/news", "/terms", "/privacy"] { shop.texts[page] = [] }
+
+  folder = if shop.rng.chance(0.5) { "/c" } else { "/shop" }
+  shop.texts["/shop"] = List.filled_by(shop.rng.between(1, 5), n => "{folder}/c{n}")
+  for category in copy shop.texts["/shop"] { shop.add_category(category) }
+
+  featured = shop.promoted(4)
+  shop.texts["/"] = featured + ["/news"]
+  shop.texts["/news"] = shop.promoted(2)
+  if plan.has_sale {
+    // Without breadcrumbs, a sale of three would have as good a claim to them as their category.
+    shop.texts["/sale"] = shop.promoted(if plan.has_breadcrumbs { 4 } else { 2 })
+    shop.texts["/"].push("/sale")
+  }
+
+  shop
+}
+
+fn Shop.add_category(edit self, category: Str) {
+  stem: Text = match @plan.folder {
+    :shared => "/p/"
+    :under_category => "{category}/"
+    :by_query => "/item?id="
+  }
+
+  products: List<Text> = List.filled_by(@rng.between(2, 9), n => "{stem}c{@products.size}n{n}")
+  @homes[category] = "/shop"
+  @add_pages(category, products)
+  for at, product in products {
+    trail: List<Text> = if @plan.has_breadcrumbs { ["/shop", category] } else { [] }
+    @texts[product] = trail + @related_to(products, at)
+  }
+
+  @products.push(products)
+}
+
+fn Shop.add_pages(edit self, category: Str, products: [Text]) {
+  per_page = if @plan.is_paged { @rng.between(2, 5) } else { products.size }
+  var previous: Text = category
+  for at, shown in products.chunks(per_page).list() {
+    page: Text = if at == 0 { category } else { "{category}?page={at + 1}" }
+    @texts[page] = shown
+    for product in shown { @homes[product] = page }
+    if at > 0 { @texts[previous].push(page) }
+    previous = page
+  }
+}
+
+fn Shop.related_to(edit self, products: [Text], at: Int) -> List<Text> {
+  others = products.filter(other => other != products[at])
+  match @plan.related {
+    :no_others => []
+    :all_others => others
+    :neighbors => products[..at].last_items(1) + products[at + 1..].first_items(1)
+    :next_in_ring => [products[(at + 1) % products.size]]
+    :three_others => @rng.sample(others, min(others.size, 3))
+    :any_others => @rng.sample(others, @rng.between(1, others.size))
+  }
+}
+
+// Two products don't make a list, so a page that promotes one may take it, but not the other.
+fn Shop.promoted(edit self, most: Int) -> List<Text> {
+  choices = @products.flat_map(all => if all.size > 2 { all } else { all.first_items(1) })
+  @rng.sample(choices, @rng.between(0, min(most, choices.size)))
+}
+
+fn Shop.map(self) -> SiteMap {
+  lines = @texts.map((page, links) => "{page}: {links.join(" ")}")
+  SiteMap.of(framed_site("/ /shop /about", "/terms /privacy", lines.join("\n")))
+}
+
+fn card_of(map: SiteMap, path: Str) -> Size? {
+  page = page_at(map.site, path)
+  map.deck.cards.find_where(card => card.pages.has(page))
+}
+
+fn expect_right_map(plan: Plan) {
+  shop = Shop.of(plan)
+  map = shop.map()
+  unsettled = shop.products.filter(all => all.size == 2).map(all => all[0])
+  for page, home in shop.homes {
+    if unsettled.has(page) { continue }
+    expect "{page} under {parent_path(map, page)}" == "{page} under {home}"
+  }
+
+  for _, siblings in shop.products.flat_map(all => all).group_by(product => shop.homes[product]) {
+    if siblings.size < 3 { continue }
+    expect siblings.filter(page => card_of(map, page) != card_of(map, siblings[0])) == []
+  }
+}
+
+test "a category's products are stacked under it, whichever of each other they link to" (
+  plan: Plan,
+) {
+  expect_right_map(plan)
+}
