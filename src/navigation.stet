@@ -1,6 +1,7 @@
 // Separates menus and footers from content, by where on their pages the recurring links stand.
 import ./frame { Framed }
 import ./recurring { LinkSet }
+import ./related { RelatedLinks }
 import ./site { Page, PageId, Site }
 
 pub type LinkKind = content | menu | footer
@@ -10,8 +11,11 @@ pub data Bar { kind: LinkKind, is_site_wide: Bool, targets: List<PageId>, page_c
 
 fn Bar.is_main_menu(self) -> Bool { @is_site_wide and @kind == :menu }
 
-// `bar` is a position in `Navigation.bars`, or none for a content link.
+// `bar` is a position in `Navigation.bars`. It's none for a content link, and for a link in a
+// section's menu that could as well be one.
 pub data Link { to: PageId, kind: LinkKind = :content, bar: Size? = none }
+
+pub fn Link.counts_as_content(self) -> Bool { @bar is none }
 
 // `links` has each page's links in page order, with one for each target.
 pub data Navigation { bars: List<Bar>, links: List<List<Link>>, main_menu: Set<PageId> }
@@ -97,9 +101,12 @@ pub fn Navigation.of(site: Site) -> Navigation {
   count_pages(edit bars, carried)
   main_menu = Set.of(bars.filter(bar => bar.is_main_menu()).flat_map(bar => bar.targets))
   jumped = jumped_links(bars, by_page, main_menu)
+  related_links = RelatedLinks.of(site, sets)
   links = List.filled_by(by_page.size, page => by_page[page].map(one => {
     habit = if jumped.has((page, one.to)) { none } else { habits.get(one.to) }
-    classify(one, habit, bars, carried[page])
+    link = classify(one, habit, bars, carried[page])
+    is_related = link.kind == :menu and related_links.has(page, link.to)
+    if is_related { Link { ..link, bar: none } } else { link }
   }))
 
   Navigation { bars, links, main_menu }

@@ -1,5 +1,6 @@
 // Ranks the links into each page by how likely each is to come from its parent.
 import ./address { Address }
+import ./lists
 import ./navigation { Link, Navigation }
 import ./site { PageId, Site }
 import ./tree { Offer }
@@ -112,7 +113,7 @@ fn Evidence.of(site: Site, navigation: Navigation, skipped: Set<PageId>) -> Evid
   var content_links = Set<(PageId, PageId)>()
   for from, links in navigation.links {
     for link in links {
-      if link.kind == :content { content_links.add((from, link.to)) }
+      if link.counts_as_content() { content_links.add((from, link.to)) }
     }
   }
 
@@ -123,7 +124,7 @@ fn Evidence.of(site: Site, navigation: Navigation, skipped: Set<PageId>) -> Evid
     main_menu: navigation.main_menu,
     is_overview: site.pages.map(page => is_overview(page.address, site.pages[site.home].address)),
     is_numbered: site.pages.map(page => page.address.paged_list() is not none),
-    first_pages: first_pages(site),
+    first_pages: lists.first_pages(site),
   }
 
   var parts_by_list = Map<PageId, List<PageId>>()
@@ -136,19 +137,6 @@ fn Evidence.of(site: Site, navigation: Navigation, skipped: Set<PageId>) -> Evid
   evidence.clicks = evidence.clicks_from_home(skipped)
   evidence.lists_with_way_in = evidence.find_ways_in()
   evidence
-}
-
-// A list's first page has the list's own address or, if that isn't listed, the number 1.
-fn first_pages(site: Site) -> List<PageId> {
-  var ids = Map.of_pairs(List.filled_by(site.pages.size, page => (site.pages[page].address, page)))
-  for id, page in site.pages {
-    if page.address.numbering() is some((list, "1")) and not ids.has(list) { ids[list] = id }
-  }
-
-  List.filled_by(site.pages.size, page => {
-    list = site.pages[page].address.paged_list() else return page
-    ids.get(list) else page
-  })
 }
 
 // A numbered page's link to an unnumbered one counts for at least as much as it would on its list's
@@ -169,7 +157,7 @@ fn Evidence.is_folder_of(self, page: PageId, other: PageId) -> Bool {
 
 // `parts` are all of the list's pages. They're counted together, since the last may be short.
 fn Evidence.add_items(edit self, navigation: Navigation, list: PageId, parts: [PageId]) {
-  content = parts.flat_map(part => navigation.links[part].filter(link => link.kind == :content))
+  content = parts.flat_map(part => navigation.links[part].filter(link => link.counts_as_content()))
   var counts = Map<Address, Int>()
   for to in Set.of(content.map(link => link.to)) { counts.increment(@shelves[to]) }
 
@@ -255,7 +243,8 @@ fn Evidence.score(self, from: PageId, link: Link) -> Score {
 fn Evidence.reason(self, from: PageId, link: Link) -> Reason {
   if from == @site.home {
     // On a site that has a main menu, any other menu on the home page is a sidebar.
-    is_main = if @main_menu.is_empty() { link.kind == :menu } else { @main_menu.has(link.to) }
+    is_menu = link.kind == :menu and not link.counts_as_content()
+    is_main = if @main_menu.is_empty() { is_menu } else { @main_menu.has(link.to) }
     return if is_main { :home_menu } else { :mentioned }
   }
 

@@ -1,0 +1,70 @@
+// The pages that link to each page, and whether two links are on the same ones.
+import ./address { Address }
+import ./lists
+import ./site { PageId, Site }
+
+// Two pages that share some links may do so by chance.
+pub const min_pages = 3
+
+// Each page's sources, in rising order. `peers` are those in its own folder, and `outside` has the
+// first page of each other list that links to it. Both are empty for a site-wide link.
+pub data Sources {
+  all: List<List<PageId>>,
+  peers: List<List<PageId>>,
+  outside: List<List<PageId>>,
+  first_pages: List<PageId>,
+  shelves: List<Address>,  // A list's pages all count as being on its first page's.
+  frame: Set<PageId>,  // The home page and the site-wide links' pages, which are no one's peers.
+}
+
+pub fn Sources.of(site: Site, site_wide: Set<PageId>) -> Sources {
+  (all, first_pages) = (by_target(site), lists.first_pages(site))
+  shelves = first_pages.map(first => site.pages[first].address.shelf())
+  frame = site_wide.union(Set.of([site.home]))
+  var peers = List.filled(all.size, List<PageId>()), outside = List.filled(all.size, List<PageId>())
+  for to, pages in all {
+    if site_wide.has(to) { continue }
+    for from in pages {
+      if shelves[from] == shelves[to] and not frame.has(first_pages[from]) {
+        peers[to].push(from)
+      } else {
+        outside[to].push(first_pages[from])
+      }
+    }
+
+    outside[to].sort()
+    outside[to].dedup()
+  }
+
+  Sources { all, peers, outside, first_pages, shelves, frame }
+}
+
+// Returns the pages that link to each page, in rising order.
+pub fn by_target(site: Site) -> List<List<PageId>> {
+  var sources = List.filled(site.pages.size, List<PageId>())
+  for from, page in site.pages {
+    for to in page.links {
+      if sources[to].last() != from { sources[to].push(from) }
+    }
+  }
+
+  sources
+}
+
+// Says whether three quarters of the pages with either link have both.
+pub fn are_on_same_pages(a: PageId, b: PageId, sources: [List<PageId>]) -> Bool {
+  both = pages_with_both(a, b, sources)
+  either = sources[a].size + sources[b].size + 2 - both
+  4 * both >= 3 * either
+}
+
+// A page counts as having the link to itself, since many menus leave that out.
+fn pages_with_both(a: PageId, b: PageId, sources: [List<PageId>]) -> Int {
+  (few, many) = if sources[a].size <= sources[b].size { (a, b) } else { (b, a) }
+  sources[few].count(page => page == many or has_sorted(sources[many], page))
+    + if has_sorted(sources[many], few) { 1 } else { 0 }
+}
+
+pub fn has_sorted(pages: [PageId], page: PageId) -> Bool {
+  pages.get(pages.partition_point(other => other < page)) == page
+}
