@@ -17,6 +17,7 @@ type Reason =
   | listed                 // a category to one of its products
   | tagged                 // a tag to a post, if only its posts lead to it
   | mentioned              // any other link
+  | repeated               // a product to another, if one page links to both
   | incidental             // a link back up, from above the home page or from a site index
 
 // What's known about the whole site before any one link is judged.
@@ -31,6 +32,7 @@ data Evidence {
   items: Map<(PageId, PageId), Int> = Map(),  // A list and a page on it give the list's length.
   lists_with_way_in: Set<PageId> = Set(),     // Some page that isn't on the list leads to it.
   clicks: List<Int?> = [],
+  repeats: Set<(PageId, PageId)> = Set(),  // Links that only repeat one of a category's.
 }
 
 // Lower scores are better, and their fields are compared in order. So a tie goes to the page that's
@@ -136,6 +138,13 @@ fn Evidence.of(site: Site, navigation: Navigation, skipped: Set<PageId>) -> Evid
 
   evidence.clicks = evidence.clicks_from_home(skipped)
   evidence.lists_with_way_in = evidence.find_ways_in()
+
+  var repeats = Set<(PageId, PageId)>()
+  for list, parts in parts_by_list {
+    repeats.extend(evidence.links_within_short_lists(navigation, list, parts))
+  }
+
+  evidence.repeats = repeats
   evidence
 }
 
@@ -157,9 +166,8 @@ fn Evidence.is_folder_of(self, page: PageId, other: PageId) -> Bool {
 
 // `parts` are all of the list's pages. They're counted together, since the last may be short.
 fn Evidence.add_items(edit self, navigation: Navigation, list: PageId, parts: [PageId]) {
-  content = parts.flat_map(part => navigation.links[part].filter(link => link.counts_as_content()))
   var counts = Map<Address, Int>()
-  for to in Set.of(content.map(link => link.to)) { counts.increment(@shelves[to]) }
+  for to in content_targets(navigation, parts) { counts.increment(@shelves[to]) }
 
   for part in parts {
     for link in navigation.links[part] {
@@ -171,6 +179,35 @@ fn Evidence.add_items(edit self, navigation: Navigation, list: PageId, parts: [P
       if first_would_list or @is_listing(part, link.to, listed) { @items[(list, link.to)] = listed }
     }
   }
+}
+
+// Two products are too few for their category to list them, but neither should take the other from
+// it. Returns each pair of such pages.
+fn Evidence.links_within_short_lists(
+  self,
+  navigation: Navigation,
+  list: PageId,
+  parts: [PageId],
+) -> List<(PageId, PageId)> {
+  if @clicks[list] is none or @is_overview[list] { return [] }
+  mentioned = content_targets(navigation, parts).filter(to => {
+    (@shelves[to] != @shelves[list] or @main_menu.has(list))
+      and @first_pages[to] == to
+      and not @main_menu.has(to)
+      and @reason(list, Link { to }) == :mentioned
+  })
+
+  // Any page may mention two top-level ones.
+  mentioned.keys()
+    .group_by(to => @shelves[to])
+    .values()
+    .filter(pages => @shelves[pages[0]].depth() > 0 or pages.size >= min_listed)
+    .flat_map(pages => pages.flat_map(from => pages.map(to => (from, to))))
+}
+
+fn content_targets(navigation: Navigation, parts: [PageId]) -> Set<PageId> {
+  links = parts.flat_map(part => navigation.links[part].filter(link => link.counts_as_content()))
+  Set.of(links.map(link => link.to))
 }
 
 // Returns the length of the list on `from` that has `to`, or 0 if none has.
@@ -255,6 +292,7 @@ fn Evidence.reason(self, from: PageId, link: Link) -> Reason {
     return :incidental
   }
 
+  if @repeats.has((from, link.to)) { return :repeated }
   if link.kind == :footer or @listed(from, link.to) == 0 { return :mentioned }
   if not @lists_with_way_in.has(@first_pages[from]) { return :tagged }
 

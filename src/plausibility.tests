@@ -217,3 +217,15 @@ test "a first page keeps what's in its menu, though a later page's text links to
   site = framed_site("/ /about /s /s/sale", "", pages)
   expect parent_of(site, "/about") == "/" and parent_of(site, "/s/sale") == "/s"
 }
+
+test "a featured product doesn't take the only other one of its category" {
+  site = site_of("/: /p/a /shop\n/shop: /mugs\n/mugs: /p/a /p/b\n/p/a: /p/b\n/p/b")
+  expect parent_of(site, "/p/b") == "/mugs"
+}
+
+test "a page keeps the next in its folder, though a post mentions that one, or two at the top" {
+  for (a, b, post) in [("/d/a", "/d/b", "/d/b"), ("/a", "/b", "/a /b")] {
+    site = site_of("/: {a} /blog\n/blog: /blog/x\n/blog/x: {post}\n{a}: {b}\n{b}")
+    expect parent_of(site, b) == a
+  }
+}
