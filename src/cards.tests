@@ -76,12 +76,16 @@ fn look_of(map: SiteMap, page: PageId, links: [Link], siblings: [PageId]) -> Loo
   for link in links {
     (target, holder) = (map.site.path(link.to), map.tree.parents[link.to]?.from)
     has_children = has_children or holder == page
+    is_neighbor = folder_of(target) == folder_of(path) and link.to != home and holder != home
+    is_on_later_page = holder is some(from) and list_of(map.site.path(from)) is not none
+    is_in_section_menu = link.kind == :menu and not map.navigation.main_menu.has(link.to)
     kinds.add(match link.bar {
+      _ if is_in_section_menu and siblings.has(link.to) => "sibling"
       some(bar) if link.kind == :footer or holder != page => "bar {bar}"
       _ if link.to == parent => "parent"
-      _ if siblings.has(link.to) => "sibling"
+      _ if siblings.has(link.to) or (is_neighbor and is_on_later_page) => "sibling"
       _ if siblings.any(sibling => holder == sibling) => "child in {folder_from(path, target)}"
-      _ if folder_of(target) == folder_of(path) and link.to != home and holder != home => "sibling"
+      _ if is_neighbor => "sibling"
       else => "folder {folder_of(target)}"
     })
   }

@@ -187,6 +187,10 @@ fn Context.by_pattern(self, peers: [PageId], family: Set<PageId>) -> List<List<P
 }
 
 fn Context.habit(self, page: PageId, link: Link, family: Set<PageId>) -> Habit {
+  // Some siblings may recur as a section's menu, but it makes no difference which a page links to.
+  is_in_section_menu = link.kind == :menu and not @navigation.main_menu.has(link.to)
+  if is_in_section_menu and family.has(link.to) { return :sibling }
+
   if link.bar is some(bar) and (link.kind == :footer or not @is_child(page, link.to)) {
     return :bar(bar)
   }
@@ -194,19 +198,18 @@ fn Context.habit(self, page: PageId, link: Link, family: Set<PageId>) -> Habit {
   if link.to == @tree.parent(page) { return :parent }
   if family.has(link.to) { return :sibling }
 
-  // Siblings that all link to one page are alike, though only one of them can be its parent.
-  if @tree.parents[link.to] is some(way) and family.has(way.from) {
-    return :child(@place_under(page, link.to))
-  }
-
   // A post's neighbor is like a sibling, even if it's listed on another page of the archive.
   place = Place.of(@site.pages[link.to].address)
   is_top_level = link.to == @site.home or @is_child(@site.home, link.to)
-  if place == Place.of(@site.pages[page].address) and not is_top_level {
-    :sibling
-  } else {
-    :elsewhere(place)
+  is_neighbor = place == Place.of(@site.pages[page].address) and not is_top_level
+
+  // Siblings that all link to one page are alike, though only one of them can be its parent.
+  if @tree.parents[link.to] is some(way) and family.has(way.from) {
+    is_on_later_page = is_neighbor and @site.pages[way.from].address.paged_list() is not none
+    if not is_on_later_page { return :child(@place_under(page, link.to)) }
   }
+
+  if is_neighbor { :sibling } else { :elsewhere(place) }
 }
 
 fn Context.place_under(self, parent: PageId, page: PageId) -> Place {

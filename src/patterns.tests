@@ -89,3 +89,12 @@ test "a link to a neighbor with another parent is like one to a sibling" {
     """)
   expect groups_under(site, "/s") == ["/p/a /p/b /p/c"]
 }
+
+test "a link to a sibling is just that, even if many lists make a menu of some siblings" {
+  lists = List.filled_by(9, n => "/s{n}/x: /p/a /p/b").join("\n")
+  site = site_of(
+    "/: /s\n/s: /p/a /p/b /p/c /p/d\n/p/a: /p/b\n/p/b: /p/a\n/p/c: /p/d\n/p/d: /p/c\n{lists}"
+  )
+  expect Navigation.of(site).bars.size == 1
+  expect groups_under(site, "/s") == ["/p/a /p/b /p/c /p/d"]
+}
