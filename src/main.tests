@@ -1099,3 +1099,59 @@ test "products are one stack, whichever of each other they link to" with scenari
     """
   expect_outline(framed(pages), stdout)
 }
+
+test "a category with a second page doesn't take the others by its sidebar" with scenarios {
+  pages = """
+    /
+    /shop: /c/mugs /c/jugs /c/pots
+    /c/mugs: /c/mugs /c/jugs /c/pots /p/m1 /p/m2 /p/m3
+    /c/jugs: /c/mugs /c/jugs /c/pots /p/j1 /p/j2 /p/j3
+    /c/pots: /c/mugs /c/jugs /c/pots /p/p1 /p/p2 /p/p3 /c/pots?page=2
+    /c/pots?page=2: /c/mugs /c/jugs /c/pots /p/p4
+    /p/m1: /c/mugs
+    /p/m2: /c/mugs
+    /p/m3: /c/mugs
+    /p/j1: /c/jugs
+    /p/j2: /c/jugs
+    /p/j3: /c/jugs
+    /p/p1: /c/pots
+    /p/p2: /c/pots
+    /p/p3: /c/pots
+    /p/p4: /c/pots
+    /about
+    /terms
+    /privacy
+    """
+  stdout = """
+    19 pages = 10 cards + 9 in 3 stacks + 0 orphans
+
+    /
+      /shop
+        /c/mugs
+          /p/*  [stack of 3]
+          | /p/m1
+          | /p/m2
+          | /p/m3
+        /c/jugs
+          /p/*  [stack of 3]
+          | /p/j1
+          | /p/j2
+          | /p/j3
+        /c/pots
+          /p/*  [stack of 3]
+          | /p/p1
+          | /p/p2
+          | /p/p3
+          /c/pots?page=2
+            /p/p4
+      /about
+      /terms  [footer only]
+      /privacy  [footer only]
+
+    Repeated navigation:
+      Main menu, on 19 pages: / /shop /about
+      Footer, on 19 pages: /terms /privacy
+
+    """
+  expect_outline(framed(pages), stdout)
+}
