@@ -9,10 +9,14 @@ type Related = no_others | all_others | neighbors | next_in_ring | three_others 
 // Where the products' addresses are.
 type Folder = shared | under_category | by_query
 
+// Which pages have a sidebar of all the categories.
+type Sidebar = nowhere | on_categories | on_products_too
+
 data Plan {
   seed: u32,
   related: Related,
   folder: Folder,
+  sidebar: Sidebar,
   has_breadcrumbs: Bool,
   has_sale: Bool,
   is_paged: Bool,
@@ -59,7 +63,8 @@ fn Shop.add_category(edit self, category: Str) {
   @add_pages(category, products)
   for at, product in products {
     trail: List<Text> = if @plan.has_breadcrumbs { ["/shop", category] } else { [] }
-    @texts[product] = trail + @related_to(products, at)
+    @texts[product] =
+      trail + @related_to(products, at) + @sidebar(@plan.sidebar == :on_products_too)
   }
 
   @products.push(products)
@@ -70,11 +75,15 @@ fn Shop.add_pages(edit self, category: Str, products: [Text]) {
   var previous: Text = category
   for at, shown in products.chunks(per_page).list() {
     page: Text = if at == 0 { category } else { "{category}?page={at + 1}" }
-    @texts[page] = shown
+    @texts[page] = @sidebar(@plan.sidebar != :nowhere) + shown
     for product in shown { @homes[product] = page }
     if at > 0 { @texts[previous].push(page) }
     previous = page
   }
+}
+
+fn Shop.sidebar(self, is_shown: Bool) -> List<Text> {
+  if is_shown { @texts["/shop"] } else { [] }
 }
 
 fn Shop.related_to(edit self, products: [Text], at: Int) -> List<Text> {
@@ -120,8 +129,6 @@ fn expect_right_map(plan: Plan) {
   }
 }
 
-test "a category's products are stacked under it, whichever of each other they link to" (
-  plan: Plan,
-) {
+test "a shop's categories hang from it, and each one's products are stacked under it" (plan: Plan) {
   expect_right_map(plan)
 }
