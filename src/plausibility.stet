@@ -167,7 +167,16 @@ fn Evidence.is_folder_of(self, page: PageId, other: PageId) -> Bool {
 // `parts` are all of the list's pages. They're counted together, since the last may be short.
 fn Evidence.add_items(edit self, navigation: Navigation, list: PageId, parts: [PageId]) {
   var counts = Map<Address, Int>()
-  for to in content_targets(navigation, parts) { counts.increment(@shelves[to]) }
+  for to in content_targets(navigation, parts) {
+    if to != list { counts.increment(@shelves[to]) }
+  }
+
+  // A later page is in a folder of its own, so a sidebar of its list's neighbors would look like a
+  // list there. The first page decides about any link that it has too.
+  var left_to_first = Set<PageId>()
+  if parts.size > 1 and not @is_overview[list] {
+    left_to_first.extend(navigation.links[list].map(link => link.to) + [list])
+  }
 
   for part in parts {
     for link in navigation.links[part] {
@@ -176,7 +185,10 @@ fn Evidence.add_items(edit self, navigation: Navigation, list: PageId, parts: [P
       first_would_list = @first_page_for(part, link.to) is some(first)
         and not @is_overview[first]
         and @is_listing(first, link.to, listed)
-      if first_would_list or @is_listing(part, link.to, listed) { @items[(list, link.to)] = listed }
+      can_list = part == list or not left_to_first.has(link.to)
+      if first_would_list or (can_list and @is_listing(part, link.to, listed)) {
+        @items[(list, link.to)] = listed
+      }
     }
   }
 }

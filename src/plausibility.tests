@@ -229,3 +229,15 @@ test "a page keeps the next in its folder, though a post mentions that one, or t
     expect parent_of(site, b) == a
   }
 }
+
+test "a second page's link back to its category doesn't make a list of two others beside it" {
+  pages = """
+    /: /c/mugs /c/jugs
+    /shop
+    /c/pots: /c/mugs /c/jugs /c/pots?page=2
+    /c/pots?page=2: /c/pots /c/pots /c/mugs /c/jugs
+    /c/mugs
+    /c/jugs
+    """
+  expect parent_of(framed_site("/ /shop /c/pots", "", pages), "/c/mugs") == "/"
+}
