@@ -1155,3 +1155,50 @@ test "a category with a second page doesn't take the others by its sidebar" with
     """
   expect_outline(framed(pages), stdout)
 }
+
+test "a category keeps its products if it can be sorted, even with the sorted page skipped"
+    with scenarios {
+  pages = """
+    /: /news
+    /news: /p/b
+    /shop: /shop/mugs
+    /shop/mugs: /shop/mugs?sort=name /p/a /p/b /p/c /p/d
+    /shop/mugs?sort=name: /p/a /p/b /p/c /p/d
+    /p/a: /p/b
+    /p/b: /p/a /p/c
+    /p/c: /p/b /p/d
+    /p/d: /p/c
+    /about
+    /terms
+    /privacy
+    """
+  stdout = """
+    12 pages = 8 cards + 4 in 1 stack + 0 orphans
+
+    /
+      /shop
+        /shop/mugs
+          /shop/mugs?sort=name
+          /p/*  [stack of 4]
+          | /p/a
+          | /p/b
+          | /p/c
+          | /p/d
+      /about
+      /news
+      /terms  [footer only]
+      /privacy  [footer only]
+
+    Repeated navigation:
+      Main menu, on 12 pages: / /shop /about
+      Footer, on 12 pages: /terms /privacy
+
+    """
+  expect_outline(framed(pages), stdout)
+
+  skipped = stdout
+    .replace("8 cards + 4 in 1 stack + 0 orphans", "7 cards + 4 in 1 stack + 0 orphans + 1 skipped")
+    .replace("      /shop/mugs?sort=name\n", "")
+    .replace("Repeated", "Skipped:\n  /shop/mugs?sort=name\n\nRepeated")
+  expect_corrected(framed(pages), "skip *?sort=*\n", CommandResult { stdout: skipped })
+}
