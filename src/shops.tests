@@ -12,6 +12,8 @@ type Folder = shared | under_category | by_query
 // Which pages have a sidebar of all the categories.
 type Sidebar = nowhere | on_categories | on_products_too
 
+type SortCount = Int where 0 <= it <= 7
+
 data Plan {
   seed: u32,
   related: Related,
@@ -20,6 +22,7 @@ data Plan {
   has_breadcrumbs: Bool,
   has_sale: Bool,
   is_paged: Bool,
+  sort_count: SortCount,
 }
 
 // `texts` has each page's own links, and `homes` the page that each page has to hang from.
@@ -40,7 +43,7 @@ fn Shop.of(plan: Plan) -> Shop {
   for category in copy shop.texts["/shop"] { shop.add_category(category) }
 
   featured = shop.promoted(4)
-  shop.texts["/"] = featured + ["/news"]
+  shop.texts["/"].append(featured + ["/news"])
   shop.texts["/news"] = shop.promoted(2)
   if plan.has_sale {
     // Without breadcrumbs, a sale of three would have as good a claim to them as their category.
@@ -60,7 +63,17 @@ fn Shop.add_category(edit self, category: Str) {
 
   products: List<Text> = List.filled_by(@rng.between(2, 9), n => "{stem}c{@products.size}n{n}")
   @homes[category] = "/shop"
-  @add_pages(category, products)
+  per_page = if @plan.is_paged { @rng.between(2, 5) } else { products.size }
+  @add_pages(category, "", products, per_page)
+  name = @rng.choice(["sort", "sort_by", "sortBy", "order", "orderby"]) else panic("there are five")
+  for n in 0..@plan.sort_count {
+    var sorted = copy products
+    if @rng.chance(0.5) { @rng.shuffle(edit sorted) }
+    @add_pages(category, "{name}=s{n}", sorted, per_page)
+  }
+
+  // Such as "New in mugs".
+  if @plan.sort_count > 0 and @rng.chance(0.3) { @texts["/"].push("{category}?{name}=s0") }
   for at, product in products {
     trail: List<Text> = if @plan.has_breadcrumbs { ["/shop", category] } else { [] }
     @texts[product] =
@@ -70,14 +83,18 @@ fn Shop.add_category(edit self, category: Str) {
   @products.push(products)
 }
 
-fn Shop.add_pages(edit self, category: Str, products: [Text]) {
-  per_page = if @plan.is_paged { @rng.between(2, 5) } else { products.size }
+// Adds a list's pages in one order. `query` names that order, or is empty for the usual one.
+fn Shop.add_pages(edit self, category: Str, query: Str, products: [Text], per_page: Int) {
   var previous: Text = category
   for at, shown in products.chunks(per_page).list() {
-    page: Text = if at == 0 { category } else { "{category}?page={at + 1}" }
+    pairs = [if at == 0 { "" } else { "page={at + 1}" }, "{query}"].filter(pair => pair != "")
+    page: Text = if pairs.is_empty() { category } else { "{category}?{pairs.join("&")}" }
     @texts[page] = @sidebar(@plan.sidebar != :nowhere) + shown
-    for product in shown { @homes[product] = page }
-    if at > 0 { @texts[previous].push(page) }
+    if query.is_empty() {
+      for product in shown { @homes[product] = page }
+    }
+
+    if page != category { @texts[previous].push(page) }
     previous = page
   }
 }
@@ -131,4 +148,18 @@ fn expect_right_map(plan: Plan) {
 
 test "a shop's categories hang from it, and each one's products are stacked under it" (plan: Plan) {
   expect_right_map(plan)
+}
+
+// Returns the menus that have any of the products.
+fn menus_of_products(shop: Shop) -> List<Text> {
+  (map, products) = (shop.map(), shop.products.flat_map(all => all))
+  map.navigation.bars
+    .filter(bar => bar.targets.any(to => products.has(map.site.path(to))))
+    .map(bar => samples.paths(map.site, bar.targets))
+}
+
+test "sorted pages don't make a menu of their products" (plan: Plan) {
+  var shop = Shop.of(Plan { ..plan, related: :no_others, has_sale: false })
+  shop.texts["/news"] = []
+  expect menus_of_products(shop) == []
 }
