@@ -135,6 +135,18 @@ fn page_number(query_pair: Str) -> Str? {
   if query_pair.cut('=') is ("page" | "paged", some(n)) and is_number(n) { n } else { none }
 }
 
+// For a list in another order, such as /shop?sort=name, returns its address in the usual one.
+pub fn Address.unsorted(self) -> Address? {
+  pairs = @query.split('&').list()
+  if not pairs.any(names_order) { return none }
+  Address { ..self, query: pairs.filter(pair => not names_order(pair)).join("&") }
+}
+
+fn names_order(query_pair: Str) -> Bool {
+  name = query_pair.cut('=').0.lower_ascii()
+  name.starts_with("sort") or name.starts_with("order") or name is "by" | "dir"
+}
+
 fn is_number(text: Str) -> Bool {
   not text.is_empty() and text.bytes.all(byte => byte.is_digit())
 }

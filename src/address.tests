@@ -70,6 +70,16 @@ test list_of {
   "/?page=about"        => none
 }
 
+fn unsorted(path: Str) -> Text? { (try at(path).unsorted()).text("example.com") }
+
+test unsorted {
+  "/shop?sort=name"                => "/shop"
+  "/shop?page=2&orderby=price"     => "/shop?page=2"
+  "/list?cat=3&SortBy=age&dir=asc" => "/list?cat=3"
+  "/hotels?resort=alps"            => none
+  "/sort"                          => none
+}
+
 test "escapes neither split a page nor merge two" {
   expect at("/caf%e9") == at("/caf%E9")
   expect at("/50%-café") == at("/50%-caf%C3%A9")

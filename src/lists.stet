@@ -1,4 +1,4 @@
-// Finds the pages that make up one list.
+// Finds the pages that make up one list: its first, and its numbered and sorted pages.
 import ./site { PageId, Site }
 
 // Returns the first page of each page's list, which for most pages is the page itself. A list's
@@ -10,7 +10,17 @@ pub fn first_pages(site: Site) -> List<PageId> {
   }
 
   List.filled_by(site.pages.size, page => {
-    list = site.pages[page].address.paged_list() else return page
+    place = site.pages[page].address
+    if place.unsorted() is some(usual) and ids.get(usual.paged_list() else usual) is some(first) {
+      return first
+    }
+
+    list = place.paged_list() else return page
     ids.get(list) else page
   })
+}
+
+// Says whether a page shows the list that starts at `first` in another order.
+pub fn is_sorted(site: Site, page: PageId, first: PageId) -> Bool {
+  page != first and site.pages[page].address.unsorted() is not none
 }

@@ -17,7 +17,7 @@ type Reason =
   | listed                 // a category to one of its products
   | tagged                 // a tag to a post, if only its posts lead to it
   | mentioned              // any other link
-  | repeated               // a product to another, if one page links to both
+  | repeated               // a sorted page or a product to a product that its category has
   | incidental             // a link back up, from above the home page or from a site index
 
 // What's known about the whole site before any one link is judged.
@@ -28,7 +28,7 @@ data Evidence {
   main_menu: read Set<PageId>,
   is_overview: List<Bool>,
   is_numbered: List<Bool>,
-  first_pages: List<PageId>,                  // A list's numbered pages all go by its first.
+  first_pages: List<PageId>,                  // A list's other pages all go by its first.
   items: Map<(PageId, PageId), Int> = Map(),  // A list and a page on it give the list's length.
   lists_with_way_in: Set<PageId> = Set(),     // Some page that isn't on the list leads to it.
   clicks: List<Int?> = [],
@@ -141,6 +141,7 @@ fn Evidence.of(site: Site, navigation: Navigation, skipped: Set<PageId>) -> Evid
 
   var repeats = Set<(PageId, PageId)>()
   for list, parts in parts_by_list {
+    repeats.extend(evidence.links_in_other_orders(navigation, list, parts))
     repeats.extend(evidence.links_within_short_lists(navigation, list, parts))
   }
 
@@ -148,11 +149,12 @@ fn Evidence.of(site: Site, navigation: Navigation, skipped: Set<PageId>) -> Evid
   evidence
 }
 
-// A numbered page's link to an unnumbered one counts for at least as much as it would on its list's
-// first page. Returns that page, or none for any other link.
+// A later page's link to an unnumbered one counts for at least as much as it would on its list's
+// first page, unless it's a repeat. Returns that page, or none for any other link.
 fn Evidence.first_page_for(self, from: PageId, to: PageId) -> PageId? {
   first = @first_pages[from]
-  if first == from or first == to or @is_numbered[to] { none } else { first }
+  if first == from or first == to or @is_numbered[to] or @repeats.has((from, to)) { return none }
+  first
 }
 
 // Says whether a page may link to any other, wherever that belongs.
@@ -191,6 +193,24 @@ fn Evidence.add_items(edit self, navigation: Navigation, list: PageId, parts: [P
       }
     }
   }
+}
+
+// Returns the links on a list's sorted pages that it also has in its usual order.
+fn Evidence.links_in_other_orders(
+  self,
+  navigation: Navigation,
+  list: PageId,
+  parts: [PageId],
+) -> List<(PageId, PageId)> {
+  sorted = Set.of(parts.filter(part => lists.is_sorted(@site, part, list)))
+  if sorted.is_empty() { return [] }
+
+  usual = parts.filter(part => not sorted.has(part) and @clicks[part] is not none)
+  links = usual.flat_map(part => navigation.links[part].filter(link => link.kind != :footer))
+  targets = Set.of(links.map(link => link.to))
+  sorted.keys().flat_map(part => {
+    @site.pages[part].links.filter(to => targets.has(to)).map(to => (part, to))
+  })
 }
 
 // Two products are too few for their category to list them, but neither should take the other from

@@ -241,3 +241,14 @@ test "a second page's link back to its category doesn't make a list of two other
     """
   expect parent_of(framed_site("/ /shop /c/pots", "", pages), "/c/mugs") == "/"
 }
+
+test "a sorted page stands in for its category if only it has a product, or the other is skipped" {
+  pages =
+    "/: /news /c\n/news: /p/c\n/c: /p/a /p/b /c?sort=new\n/c?sort=new: /p/b /p/c\n/p/a\n/p/b\n/p/c"
+  expect parent_of(site_of(pages), "/p/b") == "/c"
+  expect parent_of(site_of(pages), "/p/c") == "/c?sort=new"
+
+  paged = site_of(pages.replace("/c: /p/a", "/c?page=2: /p/c\n/c: /c?page=2 /p/a"))
+  expect parent_of(paged, "/p/c") == "/c?page=2"
+  expect samples.parent_path(samples.corrected(paged, "skip *page=*"), "/p/c") == "/c?sort=new"
+}

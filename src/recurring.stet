@@ -1,7 +1,7 @@
 // Finds the sets of links that recur together from page to page.
 import graph
 import ./site { PageId, Site }
-import ./sources { are_on_same_pages, by_target, has_sorted, min_pages }
+import ./sources { Sources, are_on_same_pages, by_target, has_sorted, min_pages }
 
 // One link that's on many pages is just a popular page.
 const min_links = 2
@@ -18,12 +18,9 @@ pub fn find_sets(site: Site) -> List<LinkSet> {
     sets.push(LinkSet { targets: site_wide.keys(), is_site_wide: true })
   }
 
-  groups = group_links(
-    site,
-    to => all[to].size >= min_pages and not site_wide.has(to),
-    (a, b) => { are_on_same_pages(a, b, all) },
-  )
-
+  links_in = Sources.of(site, site_wide)
+  are_wanted = site.page_ids().map(to => not site_wide.has(to) and links_in.is_common(to))
+  groups = group_links(site, to => are_wanted[to], (a, b) => are_on_same_pages(a, b, all))
   for targets in groups {
     if recurs_enough(targets, all) { sets.push(LinkSet { targets, is_site_wide: false }) }
   }

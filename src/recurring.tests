@@ -59,3 +59,9 @@ test "nor are the sidebar's recent posts, though the home page features them" {
   expect described(framed_site("/ /blog /about", "/legal", pages))
     == ["site: / /blog /about /legal", "local: /post0 /post1"]
 }
+
+test "the links to a list's orders are a set, though only its own pages have them" {
+  pages =
+    ["", "?sort=a", "?sort=b", "?sort=c"].map(query => "/c{query}: /c?sort=a /c?sort=b /c?sort=c")
+  expect described(site_of("/: /c\n{pages.join("\n")}")) == ["local: /c?sort=a /c?sort=b /c?sort=c"]
+}

@@ -24,7 +24,7 @@ pub fn RelatedLinks.of(site: Site, sets: [LinkSet]) -> RelatedLinks {
     is_home_menu = 2 * set.targets.count(to => sections.has(to)) > set.targets.size
     if set.is_site_wide or is_home_menu { continue }
 
-    // Links to a list's later pages are its pager.
+    // Links to a list's numbered or sorted pages are its pager.
     targets = Set.of(set.targets.filter(to => not firm.has(to) and links_in.first_pages[to] == to))
     with_menu = lists_with_menu(set, targets, links_in)
     for to in targets {

@@ -13,6 +13,7 @@ pub data Sources {
   peers: List<List<PageId>>,
   outside: List<List<PageId>>,
   first_pages: List<PageId>,
+  are_sorted: List<Bool>,
   shelves: List<Address>,  // A list's pages all count as being on its first page's.
   frame: Set<PageId>,  // The home page and the site-wide links' pages, which are no one's peers.
 }
@@ -20,6 +21,7 @@ pub data Sources {
 pub fn Sources.of(site: Site, site_wide: Set<PageId>) -> Sources {
   (all, first_pages) = (by_target(site), lists.first_pages(site))
   shelves = first_pages.map(first => site.pages[first].address.shelf())
+  are_sorted = List.filled_by(all.size, page => lists.is_sorted(site, page, first_pages[page]))
   frame = site_wide.union(Set.of([site.home]))
   var peers = List.filled(all.size, List<PageId>()), outside = List.filled(all.size, List<PageId>())
   for to, pages in all {
@@ -36,7 +38,13 @@ pub fn Sources.of(site: Site, site_wide: Set<PageId>) -> Sources {
     outside[to].dedup()
   }
 
-  Sources { all, peers, outside, first_pages, shelves, frame }
+  Sources { all, peers, outside, first_pages, are_sorted, shelves, frame }
+}
+
+// A sorted page only repeats its list's links, apart from those to that list's own pages.
+pub fn Sources.is_common(self, to: PageId) -> Bool {
+  @all[to].count(from => not @are_sorted[from] or @first_pages[from] == @first_pages[to])
+    >= min_pages
 }
 
 // Returns the pages that link to each page, in rising order.
