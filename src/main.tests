@@ -1202,3 +1202,39 @@ test "a category keeps its products if it can be sorted, even with the sorted pa
     .replace("Repeated", "Skipped:\n  /shop/mugs?sort=name\n\nRepeated")
   expect_corrected(framed(pages), "skip *?sort=*\n", CommandResult { stdout: skipped })
 }
+
+test "a blog's newest posts stay in its stack, though the home page shows them" with scenarios {
+  pages = """
+    /: /blog/a /blog/b /blog/c
+    /blog: /blog/a /blog/b /blog/c /blog/d /blog/e
+    /blog/a: /blog/b
+    /blog/b: /blog/a /blog/c
+    /blog/c: /blog/b /blog/d
+    /blog/d: /blog/c /blog/e
+    /blog/e: /blog/d
+    /about
+    /terms
+    /privacy
+    """
+  stdout = """
+    10 pages = 5 cards + 5 in 1 stack + 0 orphans
+
+    /
+      /blog
+        /blog/*  [stack of 5]
+        | /blog/a
+        | /blog/b
+        | /blog/c
+        | /blog/d
+        | /blog/e
+      /about
+      /terms  [footer only]
+      /privacy  [footer only]
+
+    Repeated navigation:
+      Main menu, on 10 pages: / /blog /about
+      Footer, on 10 pages: /terms /privacy
+
+    """
+  expect_outline(framed(pages, menu: "/ /blog /about"), stdout)
+}
