@@ -150,9 +150,9 @@ test "a shop's categories hang from it, and each one's products are stacked unde
   expect_right_map(plan)
 }
 
-// Returns the menus that have any of the products.
-fn menus_of_products(shop: Shop) -> List<Text> {
-  (map, products) = (shop.map(), shop.products.flat_map(all => all))
+// Returns the menus that have any of `products`.
+fn menus_of(shop: Shop, products: [Text]) -> List<Text> {
+  map = shop.map()
   map.navigation.bars
     .filter(bar => bar.targets.any(to => products.has(map.site.path(to))))
     .map(bar => samples.paths(map.site, bar.targets))
@@ -161,5 +161,14 @@ fn menus_of_products(shop: Shop) -> List<Text> {
 test "sorted pages don't make a menu of their products" (plan: Plan) {
   var shop = Shop.of(Plan { ..plan, related: :no_others, has_sale: false })
   shop.texts["/news"] = []
-  expect menus_of_products(shop) == []
+  expect menus_of(shop, shop.products.flat_map(all => all)) == []
+}
+
+// Two products that link to each other could be a menu, and so could a breadcrumb and the middle
+// one of three.
+test "previous and next links don't make a menu of products" (plan: Plan) {
+  shop = Shop.of(Plan { ..plan, related: :neighbors })
+  smallest = if plan.has_breadcrumbs or plan.sidebar == :on_products_too { 4 } else { 3 }
+  products = shop.products.filter(all => all.size >= smallest).flat_map(all => all)
+  expect menus_of(shop, products) == []
 }
