@@ -1,7 +1,7 @@
 // Finds the sets of links that recur together from page to page.
 import graph
 import ./site { PageId, Site }
-import ./sources { Sources, are_on_same_pages, by_target, has_sorted, min_pages }
+import ./sources { Sources, by_target, has_sorted, min_pages }
 
 // One link that's on many pages is just a popular page.
 const min_links = 2
@@ -20,7 +20,7 @@ pub fn find_sets(site: Site) -> List<LinkSet> {
 
   links_in = Sources.of(site, site_wide)
   are_wanted = site.page_ids().map(to => not site_wide.has(to) and links_in.is_common(to))
-  groups = group_links(site, to => are_wanted[to], (a, b) => are_on_same_pages(a, b, all))
+  groups = group_links(site, to => are_wanted[to], (a, b) => links_in.recur_together(a, b))
   for targets in groups {
     if recurs_enough(targets, all) { sets.push(LinkSet { targets, is_site_wide: false }) }
   }

@@ -65,3 +65,9 @@ test "the links to a list's orders are a set, though only its own pages have the
     ["", "?sort=a", "?sort=b", "?sort=c"].map(query => "/c{query}: /c?sort=a /c?sort=b /c?sort=c")
   expect described(site_of("/: /c\n{pages.join("\n")}")) == ["local: /c?sort=a /c?sort=b /c?sort=c"]
 }
+
+test "a sidebar is still a set if its own pages only link to their neighbors" {
+  products = List.filled_by(9, n => "/p/n{n}: /help/a /help/b /help/c").join("\n")
+  help = "/help/a: /help/b\n/help/b: /help/a /help/c\n/help/c: /help/b"
+  expect described(site_of("/\n{products}\n{help}")) == ["local: /help/a /help/b /help/c"]
+}

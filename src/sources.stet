@@ -47,6 +47,19 @@ pub fn Sources.is_common(self, to: PageId) -> Bool {
     >= min_pages
 }
 
+// Says whether two links belong to one set. Neighbors in a folder have each other's links, so a few
+// pages that list them both would make them one. They have to recur without their peers.
+pub fn Sources.recur_together(self, a: PageId, b: PageId) -> Bool {
+  are_on_same_pages(a, b, @all) and (not @are_neighbors(a, b) or are_on_same_pages(a, b, @outside))
+}
+
+// Says whether two pages' folder links to them, but too few of its pages to both for a menu.
+fn Sources.are_neighbors(self, a: PageId, b: PageId) -> Bool {
+  @shelves[a] == @shelves[b]
+    and (@peers[a].any(page => page != b) or @peers[b].any(page => page != a))
+    and pages_with_both(a, b, @peers) < min_pages
+}
+
 // Returns the pages that link to each page, in rising order.
 pub fn by_target(site: Site) -> List<List<PageId>> {
   var sources = List.filled(site.pages.size, List<PageId>())
