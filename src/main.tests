@@ -1238,3 +1238,47 @@ test "a blog's newest posts stay in its stack, though the home page shows them" 
     """
   expect_outline(framed(pages, menu: "/ /blog /about"), stdout)
 }
+
+test "products with just the same links are one stack, though one holds those pages"
+    with scenarios {
+  pages = """
+    /
+    /shop: /p/a /p/b /p/c /p/d /p/e /p/f
+    /p/a: /delivery /returns
+    /p/b: /delivery /returns
+    /p/c: /delivery /returns
+    /p/d: /delivery /returns
+    /p/e: /delivery /returns
+    /p/f: /delivery /returns
+    /about
+    /delivery
+    /returns
+    /terms
+    /privacy
+    """
+  stdout = """
+    13 pages = 7 cards + 6 in 1 stack + 0 orphans
+
+    /
+      /shop
+        /p/*  [stack of 6]
+        | /p/a
+        | /p/b
+        | /p/c
+        | /p/d
+        | /p/e
+        | /p/f
+          /delivery  [under /p/a]
+          /returns  [under /p/a]
+      /about
+      /terms  [footer only]
+      /privacy  [footer only]
+
+    Repeated navigation:
+      Main menu, on 13 pages: / /shop /about
+      Footer, on 13 pages: /terms /privacy
+      Section menu, on 6 pages: /delivery /returns
+
+    """
+  expect_outline(framed(pages), stdout)
+}
