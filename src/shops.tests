@@ -172,3 +172,41 @@ test "previous and next links don't make a menu of products" (plan: Plan) {
   products = shop.products.filter(all => all.size >= smallest).flat_map(all => all)
   expect menus_of(shop, products) == []
 }
+
+// Gives each product one of a few texts, which may link to any of its category's pages, itself
+// included, and to pages that only products lead to.
+fn Shop.share_texts(edit self) {
+  for at, products in copy @products {
+    category = copy @texts["/shop"][at]
+    extras: List<Text> = [
+      "/delivery",
+      "/returns",
+      "/help/sizes",
+      "/help/care",
+      "{products[0]}/reviews",
+    ]
+    choices = extras + products + @texts.keys().filter(page => page.starts_with(category))
+    texts = List.filled_by(@rng.between(1, 3), _ => @rng.sample(choices, @rng.below(4)))
+    for page in extras { _ = @texts.get_or_insert(page, []) }
+
+    // Some texts are rare, since a rare link may be overlooked.
+    for product in products {
+      @texts[product] = texts[if @rng.chance(0.7) { 0 } else { @rng.below(texts.size) }]
+    }
+  }
+}
+
+test "a category's products with just the same links are never parted" (plan: Plan) {
+  var shop = Shop.of(plan)
+  shop.share_texts()
+  map = shop.map()
+  for products in shop.products {
+    // A later page's products are on the cards below that page's.
+    by_links = products.group_by(page => (shop.texts[page], card_of(map, parent_path(map, page))))
+    for _, twins in by_links {
+      cards = twins.filter_map(page => card_of(map, page))
+      if cards.all(card => not map.deck.cards[card].is_stack()) { continue }
+      expect twins.filter(page => card_of(map, page) != cards[0]) == []
+    }
+  }
+}
