@@ -65,34 +65,68 @@ fn links_that_count(site: Site) -> List<List<Link>> {
       at = bare.bars.find_where(bar => bar.targets.has(link.to)) else return Link { to: link.to }
       is_allowed = bare.bars[at].targets.any(to => allowed.has(to))
       if link.bar is none or not is_allowed { return Link { to: link.to } }
-      Link { to: link.to, kind: bare.bars[at].kind, bar: at }
+      found_bar = bare.bars[at]
+      Link { to: link.to, kind: found_bar.kind, bar: at, is_site_wide: found_bar.is_site_wide }
     })
   })
 }
 
-fn look_of(map: SiteMap, page: PageId, links: [Link], siblings: [PageId]) -> Look {
+// Says whether a link is in the main menu, or in a menu with a page and one below its address.
+fn shows_subsection(map: SiteMap, links: [List<Link>], link: Link, holder: PageId) -> Bool {
+  is_below = folder_from(map.site.path(holder), map.site.path(link.to)).starts_with(".")
+  has_holder = links[link.to].any(back => back.to == holder and back.kind == :menu)
+  link.kind == :menu and (link.is_site_wide or (is_below and has_holder))
+}
+
+fn entry_of(map: SiteMap, page: PageId) -> Text {
+  folder = folder_from(map.site.path(map.tree.parent(page)), map.site.path(page))
+  "{folder} {map.tree.is_footer_only(page)} {list_of(map.site.path(page)) is none}"
+}
+
+// `peers` are the siblings that are stacked by how they link, and have the page's entry.
+fn look_of(
+  map: SiteMap,
+  page: PageId,
+  links: [List<Link>],
+  siblings: [PageId],
+  peers: [PageId],
+) -> Look {
   (path, parent, home) = (map.site.path(page), map.tree.parent(page), map.site.home)
   var kinds = Set<Text>(), has_children = false
-  for link in links {
+  for link in links[page] {
     (target, holder) = (map.site.path(link.to), map.tree.parents[link.to]?.from)
     has_children = has_children or holder == page
     is_neighbor = folder_of(target) == folder_of(path) and link.to != home and holder != home
     is_on_later_page = holder is some(from) and list_of(map.site.path(from)) is not none
-    is_in_section_menu = link.kind == :menu and not map.navigation.main_menu.has(link.to)
+    is_in_section_menu = link.kind == :menu and not link.is_site_wide
+    is_shared = holder is some(from)
+      and peers.any(peer => peer != from and links[peer].has(link))
+      and not shows_subsection(map, links, link, from)
+    above = map.site.path(if is_shared { holder else page } else { page })
     kinds.add(match link.bar {
       _ if is_in_section_menu and siblings.has(link.to) => "sibling"
-      some(bar) if link.kind == :footer or holder != page => "bar {bar}"
+      some(bar) if link.kind == :footer or holder != page or is_shared => "bar {bar}"
       _ if link.to == parent => "parent"
+      _ if list_of(target) is some(list) and list_of(map.site.path(parent)) == list => "parent"
       _ if siblings.has(link.to) or (is_neighbor and is_on_later_page) => "sibling"
-      _ if siblings.any(sibling => holder == sibling) => "child in {folder_from(path, target)}"
+      _ if siblings.any(sibling => holder == sibling) => "child in {folder_from(above, target)}"
       _ if is_neighbor => "sibling"
       else => "folder {folder_of(target)}"
     })
   }
 
-  folder = folder_from(map.site.path(parent), path)
-  entry: Text = "{folder} {map.tree.is_footer_only(page)} {list_of(path) is none}"
-  Look { page, entry, kinds, has_children }
+  // A link to itself is one to a sibling, if a peer has it that doesn't link to itself.
+  links_in = peers.flat_map(peer => links[peer].filter(link => link.to == page))
+  is_pointed_at = peers.any(peer => {
+    map.site.pages[peer].self_links.is_empty() and links[peer].any(link => link.to == page)
+  })
+
+  is_in_frame = links_in.any(link => link.is_site_wide or link.kind == :footer)
+  if not map.site.pages[page].self_links.is_empty() and is_pointed_at and not is_in_frame {
+    kinds.add("sibling")
+  }
+
+  Look { page, entry: entry_of(map, page), kinds, has_children }
 }
 
 fn expect_alike(stack: [Look], siblings: [Look]) {
@@ -122,9 +156,10 @@ fn expect_stacks_below(map: SiteMap, links: [List<Link>], at: Size, min_stack: I
     + above.map(page => map.site.path(page))
 
   // These are the pages that can only be stacked by how they link.
-  looks = siblings
-    .filter(page => not continues_parent(map, page) and not is_main_section(map, page))
-    .map(page => look_of(map, page, links[page], siblings))
+  judged =
+    siblings.filter(page => not continues_parent(map, page) and not is_main_section(map, page))
+  by_entry = judged.group_by(page => entry_of(map, page))
+  looks = judged.map(page => look_of(map, page, links, siblings, by_entry[entry_of(map, page)]))
 
   for card in below.filter(card => card.pages.size > 1) {
     expect not card.pages.any(page => is_main_section(map, page))
@@ -296,10 +331,7 @@ fn is_placed_alike(a: SiteMap, b: SiteMap, page: PageId) -> Bool {
     and (one is none or is_main_section(a, page) == is_main_section(b, page))
 }
 
-test "pages that keep their places are stacked the same, whichever tags they link to" (
-  seed: u32,
-  spurts: Spurts,
-) {
+fn expect_stacked_despite_tags(seed: u32, spurts: Spurts) {
   list = grown_list(seed, spurts)
   unused = with_unused_tags(list, seed)
   before = SiteMap.of(site_from(unused))
@@ -309,6 +341,17 @@ test "pages that keep their places are stacked the same, whichever tags they lin
   }
 
   expect cards_with_first(after, list.size) == cards_with_first(before, list.size)
+}
+
+test "pages that keep their places are stacked the same, whichever tags they link to" (
+  seed: u32,
+  spurts: Spurts,
+) {
+  expect_stacked_despite_tags(seed, spurts)
+}
+
+test "so they are where tags move a sibling from the main menu to the footer" {
+  expect_stacked_despite_tags(27, 5)
 }
 
 test "a link to a skipped page doesn't split a stack" {

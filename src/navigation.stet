@@ -13,7 +13,12 @@ fn Bar.is_main_menu(self) -> Bool { @is_site_wide and @kind == :menu }
 
 // `bar` is a position in `Navigation.bars`. It's none for a content link, and for a link in a
 // section's menu that could as well be one.
-pub data Link { to: PageId, kind: LinkKind = :content, bar: Size? = none }
+pub data Link {
+  to: PageId,
+  kind: LinkKind = :content,
+  bar: Size? = none,
+  is_site_wide: Bool = false,
+}
 
 pub fn Link.counts_as_content(self) -> Bool { @bar is none }
 
@@ -395,7 +400,8 @@ fn classify(sighting: Sighting, habit: Habit?, bars: [Bar], carried: Map<Size, I
     and 2 * (carried[bar] - 1) <= bars[bar].targets.size - 1
 
   is_mention = placement.times > usual.times or (kind == :footer and (has_moved_up or stands_alone))
-  if is_mention { Link { to: sighting.to } } else { Link { to: sighting.to, kind, bar } }
+  if is_mention { return Link { to: sighting.to } }
+  Link { to: sighting.to, kind, bar, is_site_wide: bars[bar].is_site_wide }
 }
 
 pub table bar_name(kind: LinkKind, is_site_wide: Bool) -> Str {

@@ -163,12 +163,17 @@ fn Context.by_pattern(self, peers: [PageId], family: Set<PageId>) -> List<List<P
   // Habits are numbered, so that a pattern can be a sorted list.
   var numbers = Map<Habit, Size>(), holders = Map<Size, Int>()
   var patterns = Map<PageId, List<Size>>(), never_strays = Set<(PageId, Size)>()
+  (shared, self_linked) = (@shared_links(peers, family), @self_linked(peers))
   for page in peers {
     var pattern = Set<Size>()
     for link in @judged_links[page] {
-      number = copy numbers.get_or_insert(@habit(page, link, family), numbers.size)
+      number = copy numbers.get_or_insert(@habit(page, link, family, shared), numbers.size)
       pattern.add(number)
-      if @is_child(page, link.to) { never_strays.add((page, number)) }
+      if @is_own_child(page, link, shared) { never_strays.add((page, number)) }
+    }
+
+    if self_linked.has(page) {
+      pattern.add(copy numbers.get_or_insert(:sibling, numbers.size))
     }
 
     for number in pattern { holders.increment(number) }
@@ -186,16 +191,59 @@ fn Context.by_pattern(self, peers: [PageId], family: Set<PageId>) -> List<List<P
   groups.values()
 }
 
-fn Context.habit(self, page: PageId, link: Link, family: Set<PageId>) -> Habit {
-  // Some siblings may recur as a section's menu, but it makes no difference which a page links to.
-  is_in_section_menu = link.kind == :menu and not @navigation.main_menu.has(link.to)
-  if is_in_section_menu and family.has(link.to) { return :sibling }
+// Returns the links that peers have to each other's children. Only one of the pages with such a
+// link can be the parent, so that mustn't set it apart.
+fn Context.shared_links(self, peers: [PageId], family: Set<PageId>) -> Set<Link> {
+  links = peers.flat_map(page => @judged_links[page].filter(link => {
+    @tree.parents[link.to] is some(way) and way.from != page and family.has(way.from)
+  }))
 
-  if link.bar is some(bar) and (link.kind == :footer or not @is_child(page, link.to)) {
+  Set.of(links).filter(link => not @shows_subsection(link))
+}
+
+// A menu that all of a section's pages have may go into some of them, which then are different.
+fn Context.shows_subsection(self, link: Link) -> Bool {
+  parent = @tree.parent(link.to)
+  has_parent_too = @site.pages[parent].address.is_above(@site.pages[link.to].address)
+    and @judged_links[link.to].any(back => back.to == parent and back.kind == :menu)
+  link.kind == :menu and (has_parent_too or link.is_site_wide)
+}
+
+fn Context.is_own_child(self, page: PageId, link: Link, shared: Set<Link>) -> Bool {
+  @is_child(page, link.to) and not shared.has(link)
+}
+
+// If every product links to one of them, that one links to itself where the others link to a
+// sibling. Returns such pages. It's different if all link to themselves, as by a breadcrumb.
+fn Context.self_linked(self, peers: [PageId]) -> Set<PageId> {
+  pages = Set.of(peers.filter(page => not @site.pages[page].self_links.is_empty()))
+  if pages.is_empty() { return pages }
+
+  var linked = Set<PageId>(), in_frame = Set<PageId>()
+  for page in peers {
+    for link in @judged_links[page] {
+      if not pages.has(link.to) { continue }
+      if link.is_site_wide or link.kind == :footer {
+        in_frame.add(link.to)
+      } else if not pages.has(page) {
+        linked.add(link.to)
+      }
+    }
+  }
+
+  linked.difference(in_frame)
+}
+
+fn Context.habit(self, page: PageId, link: Link, family: Set<PageId>, shared: Set<Link>) -> Habit {
+  // Some siblings may recur as a section's menu, but it makes no difference which a page links to.
+  if link.kind == :menu and not link.is_site_wide and family.has(link.to) { return :sibling }
+
+  if link.bar is some(bar) and (link.kind == :footer or not @is_own_child(page, link, shared)) {
     return :bar(bar)
   }
 
-  if link.to == @tree.parent(page) { return :parent }
+  parent = @tree.parent(page)
+  if link.to == parent or @are_in_one_list(parent, link.to) { return :parent }
   if family.has(link.to) { return :sibling }
 
   // A post's neighbor is like a sibling, even if it's listed on another page of the archive.
@@ -206,7 +254,8 @@ fn Context.habit(self, page: PageId, link: Link, family: Set<PageId>) -> Habit {
   // Siblings that all link to one page are alike, though only one of them can be its parent.
   if @tree.parents[link.to] is some(way) and family.has(way.from) {
     is_on_later_page = is_neighbor and @site.pages[way.from].address.paged_list() is not none
-    if not is_on_later_page { return :child(@place_under(page, link.to)) }
+    above = if shared.has(link) { way.from } else { page }
+    if not is_on_later_page { return :child(@place_under(above, link.to)) }
   }
 
   if is_neighbor { :sibling } else { :elsewhere(place) }

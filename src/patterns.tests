@@ -98,3 +98,25 @@ test "a link to a sibling is just that, even if many lists make a menu of some s
   expect Navigation.of(site).bars.size == 1
   expect groups_under(site, "/s") == ["/p/a /p/b /p/c /p/d"]
 }
+
+test "a rare link to a sibling's child is overlooked on its parent too" {
+  products = List.filled_by(12, n => "/p/n{n}")
+  lines = List.filled_by(12, n => "{products[n]}: {if n < 2 { "/help/sizes" } else { "" }}")
+  site = site_of("/: /s\n/s: {products.join(" ")}\n{lines.join("\n")}\n/help/sizes")
+  expect groups_under(site, "/s") == [products.join(" ")]
+}
+
+test "a product that all link to is stacked with the rest, if it links to itself too" {
+  site = site_of("/: /s\n/s: /p/a /p/b /p/c /p/d\n/p/a: /p/a\n/p/b: /p/a\n/p/c: /p/a\n/p/d: /p/a")
+  expect groups_under(site, "/s") == ["/p/a /p/b /p/c /p/d"]
+}
+
+test "a subsection keeps its card, though all its siblings' menus have its pages" {
+  pages = "/d/a /d/a/x /d/b /d/c /d/d"
+  lines: Text = "/d {pages}".words().map(page => "{page}: {pages}").join("\n")
+  with_sidebar = site_of("/: /d\n{lines}")
+  with_drop_down = framed_site("/ /d {pages}", "", "/\n/d\n{pages.replace(" ", "\n")}")
+  for site in [with_sidebar, with_drop_down] {
+    expect groups_under(site, "/d") == ["/d/a", "/d/b /d/c /d/d"]
+  }
+}

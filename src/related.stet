@@ -85,7 +85,10 @@ fn lists_with_menu(set: LinkSet, targets: Set<PageId>, links_in: Sources) -> Set
 
   (carried, listed) = (count_by_list(set.targets, links_in), count_by_list(peers.keys(), links_in))
   Set.of(carried.keys().filter(list => {
-    if 2 * carried[list] <= set.targets.size or peers.has(list) { return false }
+    if 2 * carried[list] <= set.targets.size or peers.has(list) or targets.has(list) {
+      return false
+    }
+
     4 * (listed.get(list) else 0) < 3 * peers.size
       or links_in.all[list].all(from => links_in.first_pages[from] == list or targets.has(from))
   }))

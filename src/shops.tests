@@ -17,12 +17,12 @@ type SortCount = Int where 0 <= it <= 7
 data Plan {
   seed: u32,
   related: Related,
-  folder: Folder,
-  sidebar: Sidebar,
-  has_breadcrumbs: Bool,
-  has_sale: Bool,
-  is_paged: Bool,
-  sort_count: SortCount,
+  folder: Folder = :shared,
+  sidebar: Sidebar = :nowhere,
+  has_breadcrumbs: Bool = false,
+  has_sale: Bool = false,
+  is_paged: Bool = false,
+  sort_count: SortCount = 0,
 }
 
 // `texts` has each page's own links, and `homes` the page that each page has to hang from.
@@ -196,7 +196,7 @@ fn Shop.share_texts(edit self) {
   }
 }
 
-test "a category's products with just the same links are never parted" (plan: Plan) {
+fn expect_twins_together(plan: Plan) {
   var shop = Shop.of(plan)
   shop.share_texts()
   map = shop.map()
@@ -209,4 +209,12 @@ test "a category's products with just the same links are never parted" (plan: Pl
       expect twins.filter(page => card_of(map, page) != cards[0]) == []
     }
   }
+}
+
+test "a category's products with just the same links are never parted" (plan: Plan) {
+  expect_twins_together(plan)
+}
+
+test "nor are they if their links pass for a menu, and one is to one of them" {
+  expect_twins_together(Plan { seed: 8, related: :next_in_ring, folder: :by_query })
 }

@@ -39,7 +39,9 @@ fn bar_links(bars: [Bar], wanted: Set<PageId>) -> Map<PageId, Link> {
   var links = Map<PageId, Link>()
   for at, bar in bars {
     if not bar.targets.any(to => wanted.has(to)) { continue }
-    for to in bar.targets { links[to] = Link { to, kind: bar.kind, bar: at } }
+    for to in bar.targets {
+      links[to] = Link { to, kind: bar.kind, bar: at, is_site_wide: bar.is_site_wide }
+    }
   }
 
   links
