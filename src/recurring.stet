@@ -10,8 +10,7 @@ const min_links = 2
 pub data LinkSet { targets: List<PageId>, is_site_wide: Bool }
 
 pub fn find_sets(site: Site) -> List<LinkSet> {
-  all = by_target(site)
-  site_wide = site_wide_targets(site, all)
+  site_wide = site_wide_targets(site, by_target(site))
 
   var sets = List<LinkSet>()
   if not site_wide.is_empty() {
@@ -19,10 +18,16 @@ pub fn find_sets(site: Site) -> List<LinkSet> {
   }
 
   links_in = Sources.of(site, site_wide)
-  are_wanted = site.page_ids().map(to => not site_wide.has(to) and links_in.is_common(to))
-  groups = group_links(site, to => are_wanted[to], (a, b) => links_in.recur_together(a, b))
+  groups = group_links(
+    site,
+    to => links_in.counted[to].size >= min_pages,
+    (a, b) => { links_in.recur_together(a, b) },
+  )
+
   for targets in groups {
-    if recurs_enough(targets, all) { sets.push(LinkSet { targets, is_site_wide: false }) }
+    if recurs_enough(targets, links_in.counted) {
+      sets.push(LinkSet { targets, is_site_wide: false })
+    }
   }
 
   sets

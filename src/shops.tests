@@ -173,6 +173,11 @@ test "previous and next links don't make a menu of products" (plan: Plan) {
   expect menus_of(shop, products) == []
 }
 
+test "nor do they with the link to their category, which its sorted pages have too" {
+  shop = Shop.of(Plan { seed: 30, related: :neighbors, sidebar: :on_products_too, sort_count: 3 })
+  expect menus_of(shop, shop.products[0]) == []
+}
+
 // Gives each product one of a few texts, which may link to any of its category's pages, itself
 // included, and to pages that only products lead to.
 fn Shop.share_texts(edit self) {

@@ -6,14 +6,15 @@ import ./site { PageId, Site }
 // Two pages that share some links may do so by chance.
 pub const min_pages = 3
 
-// Each page's sources, in rising order. `peers` are those in its own folder, and `outside` has the
-// first page of each other list that links to it. Both are empty for a site-wide link.
+// Each page's sources, in rising order. A sorted page only repeats its list's links, so it isn't
+// `counted`, except for a link to a numbered or sorted page. `peers` are the sources in the page's
+// own folder, and `outside` has the first page of each other list. A site-wide link just has `all`.
 pub data Sources {
   all: List<List<PageId>>,
+  counted: List<List<PageId>>,
   peers: List<List<PageId>>,
   outside: List<List<PageId>>,
   first_pages: List<PageId>,
-  are_sorted: List<Bool>,
   shelves: List<Address>,  // A list's pages all count as being on its first page's.
   frame: Set<PageId>,  // The home page and the site-wide links' pages, which are no one's peers.
 }
@@ -23,9 +24,10 @@ pub fn Sources.of(site: Site, site_wide: Set<PageId>) -> Sources {
   shelves = first_pages.map(first => site.pages[first].address.shelf())
   are_sorted = List.filled_by(all.size, page => lists.is_sorted(site, page, first_pages[page]))
   frame = site_wide.union(Set.of([site.home]))
-  var peers = List.filled(all.size, List<PageId>()), outside = List.filled(all.size, List<PageId>())
+  var counted = List.filled(all.size, List<PageId>()), peers = copy counted, outside = copy counted
   for to, pages in all {
     if site_wide.has(to) { continue }
+    counted[to] = pages.filter(from => not are_sorted[from] or first_pages[to] != to)
     for from in pages {
       if shelves[from] == shelves[to] and not frame.has(first_pages[from]) {
         peers[to].push(from)
@@ -38,19 +40,14 @@ pub fn Sources.of(site: Site, site_wide: Set<PageId>) -> Sources {
     outside[to].dedup()
   }
 
-  Sources { all, peers, outside, first_pages, are_sorted, shelves, frame }
-}
-
-// A sorted page only repeats its list's links, apart from those to that list's own pages.
-pub fn Sources.is_common(self, to: PageId) -> Bool {
-  @all[to].count(from => not @are_sorted[from] or @first_pages[from] == @first_pages[to])
-    >= min_pages
+  Sources { all, counted, peers, outside, first_pages, shelves, frame }
 }
 
 // Says whether two links belong to one set. Neighbors in a folder have each other's links, so a few
 // pages that list them both would make them one. They have to recur without their peers.
 pub fn Sources.recur_together(self, a: PageId, b: PageId) -> Bool {
-  are_on_same_pages(a, b, @all) and (not @are_neighbors(a, b) or are_on_same_pages(a, b, @outside))
+  are_on_same_pages(a, b, @counted)
+    and (not @are_neighbors(a, b) or are_on_same_pages(a, b, @outside))
 }
 
 // Says whether two pages' folder links to them, but too few of its pages to both for a menu.
