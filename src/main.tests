@@ -1282,3 +1282,30 @@ test "products with just the same links are one stack, though one holds those pa
     """
   expect_outline(framed(pages), stdout)
 }
+
+test "an escaped / or ? in a path is shown escaped" with scenarios {
+  list = """
+    /
+      /a%2fb /a/b /c%3Fd /c?d
+    /a%2fb
+    /a/b
+    /c%3Fd
+    /c?d
+
+    """
+  stdout = """
+    5 pages = 5 cards + 0 in 0 stacks + 0 orphans
+
+    /
+      /a%2Fb
+      /a/b
+      /c%3Fd
+      /c?d
+
+    """
+  expect_outline(list, stdout)
+  with_tool(() => {
+    picture = run_command("", input: list).stdout
+    expect ["/a%2Fb", "/a/b", "/c%3Fd", "/c?d"].all(path => picture.count(">{path}</text>") == 1)
+  })
+}
