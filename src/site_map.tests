@@ -1,8 +1,13 @@
+import random
 import ./brochures { Brochure, Style }
 import ./designed { Brief, Designed }
 import ./grown { Spurts, grown_list, grown_site, site_from }
+import ./listing
+import ./outline
+import ./picture
 import ./planted { Plan, Planted }
 import ./samples { Feature, page_at, page_count, site_of, site_with }
+import ./viewer { View }
 
 test "every page is on the map once, below a card that holds a page linking to it" (
   features: List<Feature>,
@@ -127,4 +132,32 @@ test "a brochure's page hangs from its footer link only if there's no other way 
       expect tree.is_footer_only(page)
     }
   }
+}
+
+// What the drawn addresses are made of: all that has a meaning in one, or can't be shown as it is.
+const address_parts: List<Text> = [
+  "a", "/", "%2F", "%2f", "?", "%3F", "&", "%26", "=", "%23", "%", "%25", "2F", "01", "%20", "%01",
+  "%02", "%09", "%0A", "%7F", "%E9", "%EF%BF%BD", "%EF%BF%BF", "%E2%80%8F", "%E2%80%AE",
+]
+
+const odd_hosts: List<Text> = ["b.example", "unnamed.invalid", "b\u{7f}", "b%7F", "b\u{202e}", "b"]
+
+// A reader can't count spaces, or see one at the end.
+fn as_read(text: Str) -> Text { text.words().list().join(" ") }
+
+test "no two pages show the same address, in the outline or the picture" (seed: u32) {
+  var rng = random.new(seed), list: Text = "https://example.com/\n"
+  for host in odd_hosts { list.add("https://{host}/\n") }
+  for _ in 0..300 {
+    parts =
+      List.filled_by(rng.between(1, 4), _ => rng.choice(address_parts) else panic("it has some"))
+    list.add("/a{parts.join("")}\n")
+  }
+
+  map = SiteMap.of(Site.of(listing.parse(list)))
+  orphans = outline.write(map).cut_text("Orphans:\n").1 else panic("all but the home page are")
+  in_outline = orphans.lines().map(as_read) + ["/"]
+  in_picture = View.of(picture.draw(map)).shapes.flat_map(shape => shape.pages).map(as_read)
+  expect Set.of(in_outline).size == map.site.pages.size
+  expect Set.of(in_picture).size == map.site.pages.size
 }
