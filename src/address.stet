@@ -164,11 +164,37 @@ pub fn Address.is_above(self, other: Address) -> Bool {
   @query.is_empty() and @depth() < other.depth() and @shared_steps(other) == 1 + @segments.size
 }
 
-// Returns the address as a person would write it on the site at `home_host`.
+// Returns the address as a person would write it on the site at `home_host`. No two addresses give
+// the same text, so whatever could be misread is escaped.
 pub fn Address.text(self, home_host: Str) -> Text {
-  host = if @host == home_host { "" } else { @host[..] }
+  host: Text = match @host {
+    _ if @host == home_host => ""
+    "" => unnamed_host
+    else => @host.replace("%", "%25")  // Unlike the rest, it was never decoded.
+  }
+
+  steps = @segments.map(name => name.replace("/", "%2F").replace("?", "%3F"))
   query: Text = if @query.is_empty() { "" } else { "?{@query}" }
-  "{host}/{@segments.join("/")}{query}"
+  with_unseen_escaped("{host}/{steps.join("/")}{query}")
+}
+
+// Escapes the characters that can't be printed or drawn, and a space that's last or follows
+// another.
+fn with_unseen_escaped(text: Str) -> Text {
+  var shown = "", at = 0
+  for c in text.chars {
+    end = at + c.utf8_size()
+    is_lost_space = c == ' ' and (end == text.size or text[..at].ends_with(" "))
+    if is_lost_space or c.is_unsafe_to_print() or c is '\u{fffe}' | '\u{ffff}' {
+      shown.add(text[at..end].percent_encode())
+    } else {
+      shown.push_char(c)
+    }
+
+    at = end
+  }
+
+  shown
 }
 
 // Returns a pattern that covers both addresses, with * for whatever differs.

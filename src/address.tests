@@ -17,6 +17,8 @@ test followed {
   "/shop?utm_source=x&page=2&by=new" => "/shop?by=new&page=2"
   "/caf%C3%A9"                       => "/café"
   "/café au lait"                    => "/café au lait"
+  "/a%2fb%3fc?d=%2f%3f"              => "/a%2Fb%3Fc?d=/?"
+  "/a%1b%20%20b%20"                  => "/a%1B %20b%20"
   "/50%-off"                         => "/50%-off"
   "//shop.example.com"               => "shop.example.com/"
   "https://example.com:8080/a"       => "example.com:8080/a"

@@ -1,6 +1,5 @@
 // Finds the pages that a correction's pattern stands for.
 import ./address
-import ./outline
 import ./site { PageId, Site }
 
 // A pattern that has been looked up. `parts` are the texts around its stars.
@@ -16,7 +15,7 @@ pub type Finder {
 
 pub fn Finder.of(site: Site) -> Finder {
   pages = site.page_ids()
-  shown = pages.map(page => outline.printable(site.path(page)))
+  shown = pages.map(page => site.path(page))
   by_shown = Map.of(pages, page => (shown[page], page))
   by_address = Map.of(pages, page => (site.pages[page].address, page))
   Finder { site, shown, by_shown, by_address }
@@ -30,12 +29,11 @@ pub fn Finder.pattern(self, text: Str) -> Pattern {
   :page(@page_at(text) else return :no_page)
 }
 
-// What the outline shows comes first, since its /c# is the page /c%23 and not a part of /c. But it
-// shows both /a/b and /a%2Fb as /a/b.
+// What the outline shows comes first, since its /c# is the page /c%23 and not a part of /c.
 fn Finder.page_at(self, text: Str) -> PageId? {
-  spelled = @spelled(text, @site.host()) else @spelled(text, @site.pages[0].address.host)
-  if spelled is some(page) and @shown[page] == text { return page }
-  @by_shown.get(text) else spelled
+  @by_shown.get(text)
+    else @spelled(text, @site.host())
+    else @spelled(text, @site.pages[0].address.host)
 }
 
 fn Finder.spelled(self, text: Str, host: Str) -> PageId? {

@@ -37,11 +37,12 @@ test "a path is on the home page's host, or else on the first page's" {
 
 test "an address that's shown with its escapes decoded can be copied from the outline" {
   expect found("/ /c /c%23", "/c#") == "/c#" and found("/ /c /c%23", "/c#top") == "/c"
-  expect found("/ /a%1Bb", "/a\u{fffd}*") == "/a\u{1b}b"
+  expect found("/ /a%1Bb", "/a%1B*") == "/a%1Bb"
 
   for (list, page) in [("/\n/a/b\n/a%2Fb", 1), ("/\n/a%2Fb\n/a/b", 2)] {
     whole = Site.of(listing.parse(list))
     expect Finder.of(whole).pages("/a/b") == [page]
+    expect Finder.of(whole).pages(each("/a%2Fb", "/a%2fb", "/a%2F*")) == [3 - page]
   }
 }
 

@@ -34,7 +34,7 @@ pub fn write(map: SiteMap) -> Text {
   lines.map(line => "{printable(line)}\n").join("")
 }
 
-pub fn printable(text: Str) -> Text { printf.replace_control_chars(text.replace("\n", " ")) }
+fn printable(text: Str) -> Text { printf.replace_control_chars(text.replace("\n", " ")) }
 
 fn card_lines(map: SiteMap, card: Card) -> List<Text> {
   (indent, design) = ("  ".repeat(card.indent()), map.design_of(card))

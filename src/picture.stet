@@ -169,7 +169,7 @@ fn design_band(design: Str?, card_frame: Frame) -> List<Html> {
 
 // The tooltip has the whole address of every page that the group stands for.
 fn group(kind: Str, map: SiteMap, pages: [PageId], body: [Html]) -> Html {
-  tooltip = pages.map(page => legible(map.site.path(page))).join("\n")
+  tooltip = pages.map(page => map.site.path(page)).join("\n")
   "<g class=\"{kind}\"><title>{tooltip}</title>{Html.join(body)}</g>\n"
 }
 

@@ -100,11 +100,11 @@ for words in [
     "]]><!--<![CDATA[<?x",
     "<a href='javascript:alert(1)'>",
 ]:
-    check(words, shown=words)
+    check(words, shown=words.replace("/", "%2F").replace("?", "%3F"))
     check_design(words, shown=words)
 
-check("\0\x01\x0b\x1b\r\n\ufffe\uffff", shown="\ufffd" * 8)
-check("a\u202eb", shown="ab")
+check("\0\x01\x0b\x1b\r\n\ufffe\uffff", shown="%00%01%0B%1B%0D%0A%EF%BF%BE%EF%BF%BF")
+check("a\u202eb", shown="a%E2%80%AEb")
 check_design("\0\x1b\uffff\u202eb", shown="\ufffd" * 3 + "b")
 for host in ["<script>alert(1)", "\"'&x;", "]]><!--"]:
     check("x", shown="x", host=host)
