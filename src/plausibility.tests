@@ -252,3 +252,16 @@ test "a sorted page stands in for its category if only it has a product, or the 
   expect parent_of(paged, "/p/c") == "/c?page=2"
   expect samples.parent_path(samples.corrected(paged, "skip *page=*"), "/p/c") == "/c?sort=new"
 }
+
+test "related products at the top level stay in their category, though the home page has most" {
+  pages = """
+    /: /a /b /c
+    /shop: /shop/mugs
+    /shop/mugs: /a /b /c /d /e
+    {"/a /b /c /d /e".words().map(page => "{page}: /a /b /c /d /e").join("\n")}
+    /about
+    /terms
+    /privacy
+    """
+  expect parent_of(framed_site("/ /shop /about", "/terms /privacy", pages), "/d") == "/shop/mugs"
+}

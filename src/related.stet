@@ -20,8 +20,9 @@ pub fn RelatedLinks.of(site: Site, sets: [LinkSet]) -> RelatedLinks {
   links_in = Sources.of(site, site_wide)
   (firm, sections) = (recurring_outside(site, links_in), sections_on_home_page(site))
   for set in sets {
-    // Such as the menu of one of a site's languages.
-    is_home_menu = 2 * set.targets.count(to => sections.has(to)) > set.targets.size
+    // A site's languages may share little more than a switch, and then one's menu is a section's.
+    on_home_page = set.targets.count(to => sections.has(to))
+    is_home_menu = 2 * on_home_page > set.targets.size and on_home_page > site_wide.size
     if set.is_site_wide or is_home_menu { continue }
 
     // Links to a list's numbered or sorted pages are its pager.

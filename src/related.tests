@@ -38,7 +38,10 @@ test "a section's sidebar is a menu on a page that only the section's pages lead
   expect is_related(pages, "/about", "/s/b") and not is_related(pages, "/people/ann", "/s/b")
 }
 
-test "the home page's links to the pages just below it are only a menu" {
-  pages: Text = "/about: /x/y\n{each_with("/ /a /b /c /x/y", "/a /b /c")}"
-  expect not is_related(pages, "/x/y", "/b")
+test "the home page's links to pages just below it are only a menu if they outnumber the frame's" {
+  for (links, is_menu) in [("/a /b /c", false), ("/a /b /c /d /e", true)] {
+    pages: Text =
+      "/about: /x/y\n{each_with("/ {links} /x/y", links)}\n{each_with(numbered("/z", 9), "/")}"
+    expect is_related(pages, "/x/y", "/b") != is_menu
+  }
 }
