@@ -23,13 +23,13 @@ type Reason =
 // What's known about the whole site before any one link is judged.
 data Evidence {
   site: read Site,
-  content_links: Set<(PageId, PageId)>,
   shelves: List<Address>,
   main_menu: read Set<PageId>,
   is_overview: List<Bool>,
   is_numbered: List<Bool>,
   first_pages: List<PageId>,                  // A list's other pages all go by its first.
   items: Map<(PageId, PageId), Int> = Map(),  // A list and a page on it give the list's length.
+  links_back: Set<(PageId, PageId)> = Set(),  // Content links to a page that lists their own.
   lists_with_way_in: Set<PageId> = Set(),     // Some page that isn't on the list leads to it.
   clicks: List<Int?> = [],
   repeats: Set<(PageId, PageId)> = Set(),  // Links that only repeat one of a category's.
@@ -112,16 +112,8 @@ fn sort_with_borrowed_scores(edit rivals: [(Score, PageId, Size)]) {
 }
 
 fn Evidence.of(site: Site, navigation: Navigation, skipped: Set<PageId>) -> Evidence {
-  var content_links = Set<(PageId, PageId)>()
-  for from, links in navigation.links {
-    for link in links {
-      if link.counts_as_content() { content_links.add((from, link.to)) }
-    }
-  }
-
   var evidence = Evidence {
     site,
-    content_links,
     shelves: site.pages.map(page => page.address.shelf()),
     main_menu: navigation.main_menu,
     is_overview: site.pages.map(page => is_overview(page.address, site.pages[site.home].address)),
@@ -135,6 +127,14 @@ fn Evidence.of(site: Site, navigation: Navigation, skipped: Set<PageId>) -> Evid
   }
 
   for list, parts in parts_by_list { evidence.add_items(navigation, list, parts) }
+
+  for from, links in navigation.links {
+    for link in links {
+      if link.counts_as_content() and evidence.listed(link.to, from) > 0 {
+        evidence.links_back.add((from, link.to))
+      }
+    }
+  }
 
   evidence.clicks = evidence.clicks_from_home(skipped)
   evidence.lists_with_way_in = evidence.find_ways_in()
@@ -225,6 +225,7 @@ fn Evidence.links_within_short_lists(
   mentioned = content_targets(navigation, parts).filter(to => {
     (@shelves[to] != @shelves[list] or @main_menu.has(list))
       and @first_pages[to] == to
+      and not @is_numbered[to]
       and not @main_menu.has(to)
       and @reason(list, Link { to }) == :mentioned
   })
@@ -328,7 +329,7 @@ fn Evidence.reason(self, from: PageId, link: Link) -> Reason {
   if link.kind == :footer or @listed(from, link.to) == 0 { return :mentioned }
   if not @lists_with_way_in.has(@first_pages[from]) { return :tagged }
 
-  if @content_links.has((link.to, from)) { :listed_and_links_back } else { :listed }
+  if @links_back.has((link.to, from)) { :listed_and_links_back } else { :listed }
 }
 
 // `listed` is how many pages on the target's shelf the list's content links to.

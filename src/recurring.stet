@@ -21,7 +21,7 @@ pub fn find_sets(site: Site) -> List<LinkSet> {
   groups = group_links(
     site,
     to => links_in.counted[to].size >= min_pages,
-    (a, b) => { links_in.recur_together(a, b) },
+    (a, b) => links_in.recur_together(a, b),
   )
 
   for targets in groups {
@@ -74,7 +74,7 @@ pub fn group_links(
     .filter(targets => targets.size >= min_links)
 }
 
-// A long list on a few pages, such as one catalog in several orders, is content and not a menu.
+// A long list on a few pages, such as one catalog in several views, is content and not a menu.
 fn recurs_enough(targets: [PageId], sources: [List<PageId>]) -> Bool {
   targets.all(target => 2 * sources[target].size >= targets.size)
 }
