@@ -69,6 +69,26 @@ def check_shop(category_count):
     check_picture(links)
 
 
+def check_related(category_count):
+    """Each category's products all link to each other, and it has three more orders."""
+    chance = random.Random(2)
+    categories = [f"/c/c{n}" for n in range(category_count)]
+    content = {"/": [], "/shop": categories, "/about": [], "/terms": []}
+    parents = {"/": None, "/shop": "/", "/about": "/", "/terms": "/"}
+    for n, category in enumerate(categories):
+        products = [f"/p/c{n}n{at}" for at in range(20)]
+        orders = [f"{category}?sort={name}" for name in ["name", "price", "age"]]
+        content[category] = orders + products
+        content.update((order, chance.sample(products, 20)) for order in orders)
+        content.update((product, products) for product in products)
+        content["/"] += [chance.choice(products), orders[0]]
+        parents[category] = "/shop"
+        parents.update((page, category) for page in orders + products)
+
+    links = {page: ["/", "/shop", "/about", *text, "/terms"] for page, text in content.items()}
+    assert read_outline(links) == (parents, {"/terms"})
+
+
 def corrections(lines):
     with open("fixes.txt", "w") as file:
         file.writelines(line + "\n" for line in lines)
@@ -167,6 +187,7 @@ def check_layouts(page_count):
 
 
 check_shop(category_count=1000)
+check_related(category_count=1000)
 check_corrections(product_count=50_000)
 check_leaves(product_count=50_000)
 check_chain(length=50_000)
