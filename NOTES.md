@@ -1,12 +1,11 @@
 # Notes
 
 ## Open questions
-- Should a leaf be able to send a page to the footer? Say that `/jobs` is in the footer, and only a
-  post's text links to it besides. `leaf /news/*` is refused, since that post is still a way in, and
-  rules 3 and 10 outrank the leaf.
-- What should become of a page that only leaves lead to, such as a product that's only on the sale
-  page? It can't hang from a leaf or be an orphan, so the leaf line is refused, and the message
-  names the page. Skipping that page gets a map.
+- Should rule 13 hold on a site with no footer? There, products that link to each other can pass for
+  a section's footer (bug 3 in REVIEWS.md), and rule 3 then takes them from their category. It stays
+  a limit, as the owner said of the reviews' other findings.
+- Should a product with no related links share a stack with those that have some? It doesn't, by
+  rule 5. Only which siblings it links to makes no difference.
 
 ## Rules that must always hold
 1. Every page is counted exactly once: as a card, within a stack, among the orphans or as skipped.
@@ -30,6 +29,12 @@
 10. No correction makes an orphan, a parent that doesn't link, or a needless footer link.
 11. No page hangs from a leaf, apart from its own list's numbered pages.
 12. The map is the same wherever the leaf lines stand among the other kinds of line.
+13. Links among a category's products, and its sorted or numbered pages, never take a product out of
+    that category, within the limits in README.md.
+14. Without corrections, a category's products that have just the same links are never parted into
+    different stacks, or a stack and a card. Rule 5 comes first, so they have to hang from one card
+    and be in one folder.
+15. No two pages on a map show the same address.
 
 ## Other rules
 Pages
@@ -39,12 +44,16 @@ Pages
 - An address such as `//example.com/a` counts as a whole URL, since it names a host.
 - In a CSV, a page is listed twice if its rows start again, after another page's, with its first two
   links.
-- An address is shown with its escapes decoded, except for bytes that aren't UTF-8, an escaped `&`
-  in a query, and a `%` that would pass for an escape.
+- An address is shown with its escapes decoded, except for bytes that aren't UTF-8, an escaped `/`
+  or `?` in a path, an escaped `&` in a query, and a `%` that would pass for an escape. A control
+  character, a mark of direction, a space that's last or follows another, and a `%` in a host are
+  shown escaped too. Escapes are in capitals.
 - The map is never saved over the list, even one on standard input, or over the corrections.
 - An orphan is a page that no chain of links from the home page reaches, even if another orphan
   links to it.
 - `/page/7`, `?page=7` and `?paged=7` are always numbered pages.
+- A sorted page has `by`, `dir`, or a name that begins with `sort` or `order` in its query, in any
+  case. The list that it sorts has to be listed too.
 - Only listed pages are counted. Links to anything else are left out of the map.
 - A page with no title is named from the end of its address.
 
@@ -54,6 +63,18 @@ Menus and footers
   three quarters of the pages that such links lead to.
 - Other links form a section's set if they stand side by side and share three quarters of their
   pages. A set with more than twice as many links as it has pages is content.
+- A sorted page doesn't count in finding a section's set, except for links to numbered or sorted
+  pages.
+- Two pages of a folder are just neighbors if a third links to one of them, and under three of its
+  pages have both links. They then only form a set if the lists outside that folder would make one.
+- A section's menu may be related links, and then counts as content for parents and stacks. It's
+  still shown. It doesn't count so:
+  - if it would recur without the links from its own folder, or is on three quarters of another
+    folder's pages and at least three
+  - if the home page has most of it, as pages just below that one, and more than are site-wide
+  - for links to numbered or sorted pages
+  - on a page outside its folder that has most of it, if only the menu's pages lead there or it
+    links to under three quarters of the pages in that folder that link to them
 - A recurring link is in a footer if it mostly comes after its pages' other links, counting either
   links or pages. A section's footer also has to end most of its pages, though on a site with no
   main menu the site-wide footer may follow it.
@@ -80,12 +101,17 @@ Menus and footers
 Parents
 - From best to worst: the nearest address above the page; the home page's main menu; a page that
   lists its folder and that it links back to; one that just lists its folder; a list that only its
-  own pages lead to, such as a tag's; any other link; a link from a lower address, from a page back
-  to its list, from above the home page or from a page called `sitemap`; a footer link.
+  own pages lead to, such as a tag's; any other link; a link that repeats a category's; a link from
+  a lower address, from a page back to its list, from above the home page or from a page called
+  `sitemap`; a footer link.
+- A link repeats a category's if it's on a sorted page and the list has it in its usual order too.
+  So does one between two pages of a folder, if a page outside that folder or in the main menu links
+  to both but to too few for a list. At the top level, that page has to link to three.
 - "No other way in" is literal. If one blog post or an HTML site map links to the privacy page in
   its text, that page hangs there and not from the footer.
-- A list's numbered pages count as one list. Its first page has the list's own address or, if that
-  isn't listed, the number 1.
+- A list's numbered and sorted pages count as one list. Its first page has the list's own address
+  or, if that isn't listed, the number 1. If that page has a link and doesn't list its folder, the
+  same link on another of the list's pages doesn't either.
 - As a parent for an unnumbered page that it links to, a numbered page ranks no worse than its
   list's first page would with that link. The parent is still the page that has the link. If that
   makes pages of one list equal, they rank as they would by themselves. The first page only loses a
@@ -101,6 +127,13 @@ Stacks
 - A page's pattern is its own folder, its menus and footers, and whether it links to its parent, to
   siblings, to children and to which other folders. Numbers in a folder's name, as in dates, are
   ignored.
+- A link to a sibling is just that, even in a section's menu. So is a link to a page in the same
+  folder that hangs from a numbered page.
+- A page's link to itself counts as one to a sibling, if a sibling that doesn't link to itself links
+  to it too.
+- If a page's parent is a numbered page, a link to any numbered page of that list is one to it.
+- A link to a child counts as it does on any siblings that have the same link. But a child in the
+  main menu sets its parent apart, and so does a child below its address if a menu has them both.
 - A page's links to tags, and the tags that hang from it, make no difference to how it's stacked.
   Nor does a menu that's only found because of tags. A tag is a page anywhere inside a folder named
   `tag`, `tags` or `tagged`, in lower case, such as `/tag/clay/page/2` or `/tag?name=clay`.
@@ -136,6 +169,7 @@ Corrections
 - Leaves and moves are judged together. If they're refused, the message names a line that does harm
   along with those before it, where those alone do none. Every leaf comes before the first move.
 - A page that wasn't below a leaf keeps its parent, unless a better one has now left its branch.
+- A leaf is refused if it would send a page to the footer, or cut off one that only leaves lead to.
 - A leaf's links still count in clicks from the home page, and in how it's stacked.
 - A leaf line only takes the pages that it matches. After `leaf /sale`, `/sale?page=2` may still
   have children.
@@ -147,6 +181,6 @@ The picture
 - Each child of the home page that has children or is in the main menu gets a column. The rest share
   two: one for the home page's content, and one for its footer. Columns wrap after seven.
 - Cards more than six levels deep stop indenting, and name their parents by the end of the address.
-- A control character in a title or an address is drawn as �, and a change of direction is left out.
+- A control character in a title is drawn as �, and a change of direction is left out.
 - It lists the first eight menus and footers. The outline has them all.
 - A design's name is cut to fit, like a title.

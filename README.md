@@ -151,7 +151,33 @@ Only tested, mostly on generated sites:
   fit, and the picture parses as XML. Widths are estimated from Arial, so unusually wide letters can
   overflow.
 - Sites that are built from a design get its parents back, with breadcrumbs, featured products, tags
-  and sections in the footer. So does one large shop.
+  and sections in the footer. So do two large shops.
+- A shop's categories hang from it, and each one's products are stacked under the page that lists
+  them, whichever of each other they link to. That's so with featured products, a sale, a sidebar of
+  categories, and sorted or numbered pages, within the limits below.
+- Products with just the same links that hang from one card are never parted.
+- Posts that link to their neighbors are one stack and no menu, though the home page and archives
+  list them too. A sidebar of recent posts is still found.
+- No two pages show the same address, in the outline or in the picture's tooltips. A card may cut a
+  long one short, and different letters may look alike.
+
+A list can't tell a section's menu from pages that link to each other, such as related products. The
+rule is that **links from a page's own folder can show a menu, but can't take its list away.** Such
+a menu is shown, but counts as content unless it also recurs outside that folder. The limits are:
+- Related links may be shown as a section menu. Previous and next links can be too, as with two
+  pages, with three that have breadcrumbs, or with top-level pages that an archive lists.
+- On a small site, a page that has a real sidebar may be taken to list its pages. So a category may
+  take a post from its blog, if most of the posts are in the sidebar.
+- Products stay a menu, and can leave their category, if six or more other lists have the same ones,
+  or nearly every page of a folder does. So they do if the home page and most of the site link to
+  them.
+- A category's products have to share a folder that the category isn't in, unless it's in the main
+  menu. At the top level it takes three, and they can still leave if other top-level pages, such as
+  a sale, link to them too.
+- A sorted page is known by its query, such as `?sort=`, `?order=` or `?orderby=`. Any other is a
+  list of its own.
+- A page keeps its own card if a menu has pages below its address, though its siblings have that
+  menu too.
 
 The main menu ends where a page's text begins, so a small site needs some text with a link in it:
 - If no page shows where the menu ends, as when all pages have just the same links, they're all one

@@ -1,5 +1,7 @@
 # Reviews
 
+Bugs 1, 2, 6, 7 and 8 have been fixed. The owner has decided that the other findings stay as limits.
+
 ## 2027-01-07, at 33f171d
 
 Tried: 26,000 random sites with leaves or other corrections; 5,000 shops and 3,000 blogs built from
