@@ -1,12 +1,5 @@
 # Notes
 
-## Open questions
-- Should rule 13 hold on a site with no footer? There, products that link to each other can pass for
-  a section's footer (bug 3 in REVIEWS.md), and rule 3 then takes them from their category. It stays
-  a limit, as the owner said of the reviews' other findings.
-- Should a product with no related links share a stack with those that have some? It doesn't, by
-  rule 5. Only which siblings it links to makes no difference.
-
 ## Rules that must always hold
 1. Every page is counted exactly once: as a card, within a stack, among the orphans or as skipped.
    Or else the list is refused, with the reason.
@@ -38,9 +31,10 @@
 
 ## Other rules
 Pages
-- Addresses are one page if they differ only in http or https, `www.`, the host's case, a default
-  port, a trailing slash, `index.html`, `.htm` or `.php`, a `#` part, percent escapes, the order of
-  the query, or tracking parameters. A page that's listed twice has the links of both entries.
+- Addresses are one page if they differ only in http or https, `www.`, the case of the host's ASCII
+  letters, a default port, a trailing slash, `index.html`, `.htm` or `.php`, a `#` part, percent
+  escapes outside the host, the order of the query, or tracking parameters. A page that's listed
+  twice has the links of both entries.
 - An address such as `//example.com/a` counts as a whole URL, since it names a host.
 - In a CSV, a page is listed twice if its rows start again, after another page's, with its first two
   links.
@@ -48,7 +42,8 @@ Pages
   or `?` in a path, an escaped `&` in a query, and a `%` that would pass for an escape. A control
   character, a mark of direction, a space that's last or follows another, and a `%` in a host are
   shown escaped too. Escapes are in capitals.
-- The map is never saved over the list, even one on standard input, or over the corrections.
+- The map is never saved over the list's file, even if the shell opened it as standard input, or
+  over the corrections' file. What comes down a pipe can be saved over.
 - An orphan is a page that no chain of links from the home page reaches, even if another orphan
   links to it.
 - `/page/7`, `?page=7` and `?paged=7` are always numbered pages.
@@ -149,7 +144,8 @@ Stacks
   are in their own folders. So do the pages that link like them.
 
 Corrections
-- A pattern is one word. Write a space in an address as `%20`, or let a `*` stand for it.
+- A pattern is one word. Write a space in an address as `%20` if the pattern has no `*`. In one that
+  has, `%20` isn't a space, so let a `*` stand for it.
 - An address may be spelled as the outline shows it, such as `shop.example.com/cart`. A path is on
   the home page's host or, if no such page is listed, on the first page's.
 - Space around a line or a design's name is ignored. Names are otherwise compared exactly.

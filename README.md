@@ -164,6 +164,9 @@ Only tested, mostly on generated sites:
 A list can't tell a section's menu from pages that link to each other, such as related products. The
 rule is that **links from a page's own folder can show a menu, but can't take its list away.** Such
 a menu is shown, but counts as content unless it also recurs outside that folder. The limits are:
+- On a site with no footer, products that link to each other can pass for a section's footer, and
+  then leave their category.
+- A product with no related links doesn't share a stack with those that have some.
 - Related links may be shown as a section menu. Previous and next links can be too, as with two
   pages, with three that have breadcrumbs, or with top-level pages that an archive lists.
 - On a small site, a page that has a real sidebar may be taken to list its pages. So a category may
