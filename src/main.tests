@@ -1,7 +1,8 @@
-// These tests run the real main on a simulated machine.
+// Runs the real main on a simulated machine, to test its options and files. The tests in command/
+// use these helpers to check whole maps, with a file for each subject.
 import server/scenarios { CommandResult, read_file, run_command, write_file }
 
-const bakery = """
+pub const bakery = """
   / Bakery
     / /breads /about /about/story /privacy /terms
   /breads
@@ -24,7 +25,7 @@ const bakery = """
     / /breads /about /privacy /terms
   """
 
-const bakery_outline = """
+pub const bakery_outline = """
   10 pages = 6 cards + 3 in 1 stack + 1 orphan
 
   /  Bakery
@@ -50,12 +51,25 @@ const bakery_outline = """
 
   """
 
-fn with_tool(scene: fn()) {
+pub fn with_tool(scene: fn()) {
   scenarios.run(main, autostart: false, files: [("pages.txt", bakery)], scene)
 }
 
-fn refusal(exit_code: u8, message: Str) -> CommandResult {
+pub fn refusal(exit_code: u8, message: Str) -> CommandResult {
   CommandResult { exit_code, stderr: "sitemap: {message}\n" }
+}
+
+pub fn expect_outline(list: Str, stdout: Str) {
+  with_tool(() => {
+    expect run_command("--format text", input: list) == CommandResult { stdout }
+  })
+}
+
+pub fn expect_corrected(list: Str, fixes: Str, expected: CommandResult) {
+  with_tool(() => {
+    write_file("fixes.txt", fixes)
+    expect run_command("--format text --corrections fixes.txt", input: list) == expected
+  })
 }
 
 test "the list comes from a file or standard input" with scenarios {
@@ -95,14 +109,6 @@ test "the picture is printed or saved, but never over the list" with scenarios {
   })
 }
 
-test "a CSV gives the same map as an indented list" with scenarios {
-  with_tool(() => {
-    expect run_command("", input: "page,link,title\r\n/,/a,Start\r\n/a,,\r\n")
-      == run_command("", input: "/ Start\n  /a\n/a\n")
-    expect run_command("", input: "page,link\n/,\"/a").exit_code == 1
-  })
-}
-
 const pottery: [u8] = embed "../examples/pottery.txt"
 const pottery_corrections: [u8] = embed "../examples/pottery-corrections.txt"
 
@@ -116,12 +122,6 @@ test "the example adds up as README.md says" with scenarios {
     corrected = run_command("pottery.txt --corrections fixes.txt").stdout
     expect corrected.contains(">60 pages = 16 cards + 39 in 6 stacks + 2 orphans + 3 skipped<")
     expect corrected.contains(">22 designs = 4 named + 18 unnamed<")
-  })
-}
-
-fn expect_outline(list: Str, stdout: Str) {
-  with_tool(() => {
-    expect run_command("--format text", input: list) == CommandResult { stdout }
   })
 }
 
@@ -205,291 +205,6 @@ test "tags don't split a blog" with scenarios {
 
     """
   expect_outline(list, outline)
-}
-
-test "a commented-out page takes its links with it" with scenarios {
-  list = """
-    # /draft
-      /secret
-    / Home
-      /about
-    #  /secret
-    # added by hand
-      /old /shop
-    /about
-      /
-    #/old Old offer
-      /secret
-    # still the old offer
-      /secret
-    /secret
-    /shop
-    # https://example.com/winter
-      /secret
-    """
-  outline = """
-    4 pages = 3 cards + 0 in 0 stacks + 1 orphan
-
-    /  Home
-      /about
-      /shop
-
-    Orphans:
-      /secret
-
-    Linked to, but not in the list:
-      /old
-
-    """
-  expect_outline(list, outline)
-}
-
-// Nothing is printed or saved.
-fn expect_refused(list: Str, message: Str) {
-  with_tool(() => {
-    expect run_command("--format text", input: list) == refusal(1, message)
-    expect run_command("-o map.svg", input: list) == refusal(1, message)
-    expect read_file("map.svg") is none
-  })
-}
-
-test "a whole URL is refused after a first page that's given by its path" with scenarios {
-  list = """
-    / Home
-      /about https://shop.example.com/
-    /about
-      /
-    https://shop.example.com/ Shop
-      /cart
-    https://shop.example.com/cart
-    """
-  advice = "names a host, but the first page doesn't, so give the first page by its whole URL"
-  expect_refused(list, "line 5: https://shop.example.com/ {advice}")
-  expect_refused(
-    "page,link\n/,/a\n/,/b\nhttp://example.com/a,\n",
-    "line 4: http://example.com/a {advice}",
-  )
-}
-
-test "a site that routes by # is refused" with scenarios {
-  list = """
-    / Home
-      /#/about /#/shop
-    /#/about About
-      /
-    /#/shop Shop
-      /
-    """
-  advice = "routes by #, so write it as a path, such as /about for /#/about, here and in links"
-  expect_refused(list, "line 3: /#/about {advice}")
-  expect_refused("page,link\n/,/#!shop\n/#!shop,\n", "line 3: /#!shop {advice}")
-}
-
-test "a CSV with no header is refused" with scenarios {
-  expect_refused(
-    "/,/about\n/,/blog\n/about,/\n/blog,/\n",
-    "line 1: this looks like a CSV, which needs a header, such as page,link",
-  )
-}
-
-test "a list whose lines end in CR alone is refused" with scenarios {
-  expect_refused(
-    "/ Home\r  /about\r/about About\r  /\r",
-    "line 1: a CR isn't followed by an LF, so save the list with lines that end in LF or CRLF",
-  )
-}
-
-test "lists that are only like the refused ones are read" with scenarios {
-  list = """
-    https://example.com/ Home
-      /about#! #/ /a,/b https://shop.example.com/
-    /about#! About, /more
-    /a,/b
-    https://shop.example.com/ Shop
-      /cart
-    https://shop.example.com/cart
-
-    """
-  outline = """
-    5 pages = 5 cards + 0 in 0 stacks + 0 orphans
-
-    /  Home
-      /about  About, /more
-      /a,/b
-      shop.example.com/  Shop
-        shop.example.com/cart
-
-    """
-  expect_outline(list.replace("\n", "\r\n"), outline)
-}
-
-const brochure = """
-  /
-    / /about /services /contact /services /about /terms /privacy /cookies
-  /about
-    / /about /services /contact /services /terms /privacy /cookies
-  /services
-    / /about /services /contact /contact /terms /privacy /cookies
-  /contact
-    / /about /services /contact /terms /privacy /cookies
-  /terms
-    / /about /services /contact /terms /privacy /cookies
-  /privacy
-    / /about /services /contact /terms /privacy /cookies
-  /cookies
-    / /about /services /contact /terms /privacy /cookies
-
-  """
-
-test "a brochure's footer is found from its text's links to the menu's pages" with scenarios {
-  outline = """
-    7 pages = 4 cards + 3 in 1 stack + 0 orphans
-
-    /
-      /about
-      /services
-      /contact
-      /*  [stack of 3]
-      | /terms  [footer only]
-      | /privacy  [footer only]
-      | /cookies  [footer only]
-
-    Repeated navigation:
-      Main menu, on 7 pages: / /about /services /contact
-      Footer, on 7 pages: /terms /privacy /cookies
-
-    """
-  expect_outline(brochure, outline)
-}
-
-const outline_with_mention = """
-  7 pages = 7 cards + 0 in 0 stacks + 0 orphans
-
-  /
-    /about
-    /services
-    /contact
-      /privacy
-    /terms  [footer only]
-    /cookies  [footer only]
-
-  Repeated navigation:
-    Main menu, on 7 pages: / /about /services /contact
-    Footer, on 7 pages: /terms /privacy /cookies
-
-  """
-
-test "a brochure's privacy page hangs from the contact form that mentions it" with scenarios {
-  contact = "/contact\n  / /about /services /contact"
-  expect_outline(brochure.replace(contact, "{contact} /privacy"), outline_with_mention)
-}
-
-test "so it does if the footer repeats some of the menu" with scenarios {
-  texts = [
-    ("/", "/services /about"),
-    ("/about", "/services"),
-    ("/services", "/contact"),
-    ("/contact", "/privacy"),
-    ("/terms", ""),
-    ("/privacy", ""),
-    ("/cookies", ""),
-  ]
-
-  var list = "page,link\n"
-  for (page, text) in texts {
-    links: Text = "/ / /about /services /contact {text} /about /contact /terms /privacy /cookies"
-    for link in links.words() { list.add("{page},{link}\n") }
-  }
-
-  expect_outline(list, outline_with_mention)
-}
-
-test "a small site with no footer has none" with scenarios {
-  list = """
-    /
-      / /about /services /contact /services /about
-    /about
-      / /about /services /contact /services
-    /services
-      / /about /services /contact /contact
-    /contact
-      / /about /services /contact
-
-    """
-  outline = """
-    4 pages = 4 cards + 0 in 0 stacks + 0 orphans
-
-    /
-      /about
-      /services
-      /contact
-
-    Repeated navigation:
-      Main menu, on 4 pages: / /about /services /contact
-
-    """
-  expect_outline(list, outline)
-}
-
-test "pages that all have just the same links have one main menu" with scenarios {
-  links = "/ /about /services /contact /terms /privacy /cookies"
-  outline = """
-    7 pages = 7 cards + 0 in 0 stacks + 0 orphans
-
-    /
-      /about
-      /services
-      /contact
-      /terms
-      /privacy
-      /cookies
-
-    Repeated navigation:
-      Main menu, on 7 pages: {links}
-
-    """
-  expect_outline(links.words().map(page => "{page}\n  {links}\n").join(""), outline)
-}
-
-test "a mention after a page's own link leaves a footer's page in the footer" with scenarios {
-  list = """
-    /
-      /shop /about /terms /privacy
-    /shop
-      /shop /about /shop/mugs /privacy /terms /privacy
-    /shop/mugs
-      /shop /about /terms /privacy
-    /about
-      /shop /about /terms /privacy
-    /terms
-      /shop /about /terms /privacy
-    /privacy
-      /shop /about /terms /privacy
-
-    """
-  outline = """
-    6 pages = 6 cards + 0 in 0 stacks + 0 orphans
-
-    /
-      /shop
-        /shop/mugs
-        /privacy
-      /about
-      /terms  [footer only]
-
-    Repeated navigation:
-      Main menu, on 6 pages: /shop /about
-      Footer, on 6 pages: /terms /privacy
-
-    """
-  expect_outline(list, outline)
-}
-
-fn expect_corrected(list: Str, fixes: Str, expected: CommandResult) {
-  with_tool(() => {
-    write_file("fixes.txt", fixes)
-    expect run_command("--format text --corrections fixes.txt", input: list) == expected
-  })
 }
 
 const forum = """
@@ -1281,31 +996,4 @@ test "products with just the same links are one stack, though one holds those pa
 
     """
   expect_outline(framed(pages), stdout)
-}
-
-test "an escaped / or ? in a path is shown escaped" with scenarios {
-  list = """
-    /
-      /a%2fb /a/b /c%3Fd /c?d
-    /a%2fb
-    /a/b
-    /c%3Fd
-    /c?d
-
-    """
-  stdout = """
-    5 pages = 5 cards + 0 in 0 stacks + 0 orphans
-
-    /
-      /a%2Fb
-      /a/b
-      /c%3Fd
-      /c?d
-
-    """
-  expect_outline(list, stdout)
-  with_tool(() => {
-    picture = run_command("", input: list).stdout
-    expect ["/a%2Fb", "/a/b", "/c%3Fd", "/c?d"].all(path => picture.count(">{path}</text>") == 1)
-  })
 }
