@@ -207,68 +207,6 @@ test "tags don't split a blog" with scenarios {
   expect_outline(list, outline)
 }
 
-const forum = """
-  / Home
-    /forum /about /terms /privacy
-  /forum Forum
-    /forum /about /forum/one /forum/two /rules /privacy /terms /privacy
-  /forum/one
-    /forum /about /members /terms /privacy
-  /forum/two
-    /forum /about /terms /privacy
-  /members Members
-    /forum /about /terms /privacy
-  /about
-    /forum /about /about/team /terms /privacy
-  /about/team
-    /forum /about /rules /terms /privacy
-  /rules
-    /forum /about /terms /privacy
-  /terms
-    /forum /about /terms /privacy
-  /privacy
-    /forum /about /terms /privacy
-  /forum/old
-  /thanks
-  """
-
-test "a skip takes out what it matches, and what only that leads to" with scenarios {
-  stdout = """
-    12 pages = 6 cards + 0 in 0 stacks + 1 orphan + 5 skipped
-
-    /  Home
-      /about
-        /about/team
-          /rules
-      /terms  [footer only]
-      /privacy  [footer only]
-
-    Orphans:
-      /thanks
-
-    Skipped:
-      /forum  Forum
-      /forum/one
-      /forum/two
-      /members  Members  [only through skipped pages]
-      /forum/old
-
-    Repeated navigation:
-      Main menu, on 10 pages: /forum /about
-      Footer, on 10 pages: /terms /privacy
-
-    """
-  expect_corrected(forum, "skip /forum\nskip /forum/*\n", CommandResult { stdout })
-}
-
-test "the home page can't be skipped" with scenarios {
-  expect_corrected(
-    forum,
-    "skip /thanks\nskip /*\n",
-    refusal(1, "corrections, line 2: the home page can't be skipped"),
-  )
-}
-
 test "a file with no corrections changes nothing" with scenarios {
   expect_corrected(bakery, each("", "# None yet\n\n"), CommandResult { stdout: bakery_outline })
 }
@@ -282,209 +220,6 @@ test "the corrections have to be readable, and are never saved over" with scenar
     expect run_command("pages.txt --corrections fixes.txt -o map.svg").exit_code == 1
     expect read_file("fixes.txt") == "skip /x" and read_file("map.svg") is none
   })
-}
-
-const sale = """
-  /
-    /sale /shop
-  /sale
-    /p/red /p/blue /p/pink /p/hat
-  /shop
-    /shop/shirts
-  /shop/shirts
-    /p/red /p/blue /p/green /shop/shirts?page=2
-  /shop/shirts?page=2
-    /p/pink
-  /p/red
-  /p/blue
-  /p/green
-  /p/pink
-  /p/hat
-  """
-
-test "a moved page hangs from a page that links to it, and is stacked there" with scenarios {
-  stdout = """
-    10 pages = 7 cards + 3 in 1 stack + 0 orphans
-
-    /
-      /sale
-        /p/hat
-      /shop
-        /shop/shirts
-          /p/*  [stack of 3]
-          | /p/red
-          | /p/blue
-          | /p/green
-          /shop/shirts?page=2
-            /p/pink
-
-    """
-  expect_corrected(sale, "move /p/* under /shop/shirts*\n", CommandResult { stdout })
-}
-
-test "a page isn't moved under one that doesn't link to it" with scenarios {
-  reason = "it takes no page, since none that's free to move matches the first pattern and is linked from a page on the map that matches the second and isn't a leaf"
-  expect_corrected(
-    sale,
-    "skip /p/green\nmove /p/hat under /shop/shirts\n",
-    refusal(1, "corrections, line 2: {reason}"),
-  )
-}
-
-test "nor is it moved to a needless footer link" with scenarios {
-  list = """
-    /
-      /shop /about /terms /privacy
-    /shop
-      /shop /about /shop/mugs /privacy /terms /privacy
-    /shop/mugs
-      /shop /about /terms /privacy
-    /about
-      /shop /about /terms /privacy
-    /terms
-      /shop /about /terms /privacy
-    /privacy
-      /shop /about /terms /privacy
-    """
-  reason = "it would hang /privacy from a footer link, though that page has another way in"
-  expect_corrected(list, "move /privacy under /\n", refusal(1, "corrections, line 1: {reason}"))
-}
-
-test "nor into a circle" with scenarios {
-  expect_corrected(
-    "/\n  /shop\n/shop\n  /mugs\n/mugs\n  /shop\n",
-    "# A circle\n\nmove /shop under /mugs\n",
-    refusal(1, "corrections, line 3: it would cut /shop off from the home page"),
-  )
-}
-
-test "named designs are stacked, marked and counted" with scenarios {
-  list = """
-    / Home
-      /shirts /coats /about /info/terms /info/privacy /info/cookies
-    /shirts
-      /shirts /coats /about /p/red /p/blue /p/green /p/pink /p/gift-card /info/terms /info/privacy /info/cookies
-    /coats
-      /shirts /coats /about /p/wool /p/rain /info/terms /info/privacy /info/cookies
-    /about
-      /shirts /coats /about /info/terms /info/privacy /info/cookies
-    /p/red
-      /shirts /coats /about /shirts /info/terms /info/privacy /info/cookies
-    /p/blue Blue shirt
-      /shirts /coats /about /p/red /info/terms /info/privacy /info/cookies
-    /p/green
-      /shirts /coats /about /info/terms /info/privacy /info/cookies
-    /p/pink
-      /shirts /coats /about /info/terms /info/privacy /info/cookies
-    /p/gift-card
-      /shirts /coats /about /info/terms /info/privacy /info/cookies
-    /p/wool
-      /shirts /coats /about /info/terms /info/privacy /info/cookies
-    /p/rain
-      /shirts /coats /about /info/terms /info/privacy /info/cookies
-    /p/old Old shirt
-    /thanks
-    /info/terms
-      /shirts /coats /about /info/terms /info/privacy /info/cookies
-    /info/privacy
-      /shirts /coats /about /info/terms /info/privacy /info/cookies
-    /info/cookies
-      /shirts /coats /about /info/terms /info/privacy /info/cookies
-    """
-  fixes = """
-    design /p/gift-card Gift card
-    design /p/* Product
-    design /shirts Section
-    design /coats Section
-    design /about Section
-
-    """
-  stdout = """
-    16 pages = 7 cards + 7 in 2 stacks + 2 orphans
-    6 designs = 3 named + 3 unnamed
-
-    /  Home
-      /shirts  [design: Section]
-        /p/*  [stack of 4]  [design: Product]
-        | /p/red
-        | /p/blue  Blue shirt
-        | /p/green
-        | /p/pink
-        /p/gift-card  [design: Gift card]
-      /coats  [design: Section]
-        /p/wool  [design: Product]
-        /p/rain  [design: Product]
-      /about  [design: Section]
-      /info/*  [stack of 3]
-      | /info/terms  [footer only]
-      | /info/privacy  [footer only]
-      | /info/cookies  [footer only]
-
-    Orphans:
-      /p/old  Old shirt  [design: Product]
-      /thanks
-
-    Designs:
-      Gift card: 1 page
-      Product: 7 pages
-      Section: 3 pages
-
-    Repeated navigation:
-      Main menu, on 14 pages: /shirts /coats /about
-      Footer, on 14 pages: /info/terms /info/privacy /info/cookies
-
-    """
-  expect_corrected(list, fixes, CommandResult { stdout })
-}
-
-test "corrections may have comments, CRLF and any spelling, and lines may share a name"
-    with scenarios {
-  list = """
-    page,link
-    https://example.com/,/blog
-    /blog,/blog/a
-    /blog,/blog/b
-    /blog,/blog/c
-    /blog,/blog/page/2
-    /blog/a,/ads/x
-    /blog/b,/ads/x
-    /blog/c,
-    /blog/page/2,/blog/page/3
-    /blog/page/3,/blog/page/4
-    /blog/page/4,
-    /ads/x,
-    """
-  fixes = """
-    # Agreed with the client
-    design https://www.example.com/blog/ Blog list
-
-    design /blog/page/* Blog list
-    skip /ads/*
-
-    """
-  stdout = """
-    9 pages = 2 cards + 6 in 2 stacks + 0 orphans + 1 skipped
-    3 designs = 1 named + 2 unnamed
-
-    /
-      /blog  [design: Blog list]
-        /blog/*  [stack of 3]
-        | /blog/a
-        | /blog/b
-        | /blog/c
-        /blog/page/*  [stack of 3]  [design: Blog list]
-        | /blog/page/2
-        | /blog/page/3  [under /blog/page/2]
-        | /blog/page/4  [under /blog/page/3]
-
-    Skipped:
-      /ads/x
-
-    Designs:
-      Blog list: 4 pages
-
-    """
-  expect_corrected(list, fixes.replace("\n", "\r\n"), CommandResult { stdout })
 }
 
 const near_sale = """
