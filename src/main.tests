@@ -1,6 +1,7 @@
 // Runs the real main on a simulated machine, to test its options and files. The tests in command/
 // use these helpers to check whole maps, with a file for each subject.
 import server/scenarios { CommandResult, read_file, run_command, write_file }
+import ./samples { framed_list }
 
 pub const bakery = """
   / Bakery
@@ -426,17 +427,6 @@ test "a skipped page can't be a leaf" with scenarios {
   )
 }
 
-// Returns the list for pages that are written as "/page: /link /link", with the menu before each
-// page's links and a footer after them.
-fn framed(pages: Str, menu: Str = "/ /shop /about") -> Text {
-  entries = pages.lines().map(line => {
-    (page, links) = line.cut(':')
-    "{page}\n  {menu}{links else ""} /terms /privacy\n"
-  })
-
-  entries.join("")
-}
-
 test "related products stay in their category, though the home page features one" with scenarios {
   pages = """
     /: /p/a
@@ -469,7 +459,7 @@ test "related products stay in their category, though the home page features one
       Section menu, on 4 pages: /p/a /p/b /p/c
 
     """
-  expect_outline(framed(pages), stdout)
+  expect_outline(framed_list("/ /shop /about", "/terms /privacy", pages), stdout)
 }
 
 test "a leaf gives related products back to their category" with scenarios {
@@ -506,7 +496,11 @@ test "a leaf gives related products back to their category" with scenarios {
       Section menu, on 4 pages: /p/a /p/b /p/c
 
     """
-  expect_corrected(framed(pages), "leaf /sale\n", CommandResult { stdout })
+  expect_corrected(
+    framed_list("/ /shop /about", "/terms /privacy", pages),
+    "leaf /sale\n",
+    CommandResult { stdout },
+  )
 }
 
 test "products are one stack, whichever of each other they link to" with scenarios {
@@ -547,7 +541,7 @@ test "products are one stack, whichever of each other they link to" with scenari
       Section menu, on 4 pages: /p/a /p/b /p/c
 
     """
-  expect_outline(framed(pages), stdout)
+  expect_outline(framed_list("/ /shop /about", "/terms /privacy", pages), stdout)
 }
 
 test "a category with a second page doesn't take the others by its sidebar" with scenarios {
@@ -603,7 +597,7 @@ test "a category with a second page doesn't take the others by its sidebar" with
       Footer, on 19 pages: /terms /privacy
 
     """
-  expect_outline(framed(pages), stdout)
+  expect_outline(framed_list("/ /shop /about", "/terms /privacy", pages), stdout)
 }
 
 test "a category keeps its products if it can be sorted, even with the sorted page skipped"
@@ -644,13 +638,17 @@ test "a category keeps its products if it can be sorted, even with the sorted pa
       Footer, on 12 pages: /terms /privacy
 
     """
-  expect_outline(framed(pages), stdout)
+  expect_outline(framed_list("/ /shop /about", "/terms /privacy", pages), stdout)
 
   skipped = stdout
     .replace("8 cards + 4 in 1 stack + 0 orphans", "7 cards + 4 in 1 stack + 0 orphans + 1 skipped")
     .replace("      /shop/mugs?sort=name\n", "")
     .replace("Repeated", "Skipped:\n  /shop/mugs?sort=name\n\nRepeated")
-  expect_corrected(framed(pages), "skip *?sort=*\n", CommandResult { stdout: skipped })
+  expect_corrected(
+    framed_list("/ /shop /about", "/terms /privacy", pages),
+    "skip *?sort=*\n",
+    CommandResult { stdout: skipped },
+  )
 }
 
 test "a blog's newest posts stay in its stack, though the home page shows them" with scenarios {
@@ -686,7 +684,7 @@ test "a blog's newest posts stay in its stack, though the home page shows them" 
       Footer, on 10 pages: /terms /privacy
 
     """
-  expect_outline(framed(pages, menu: "/ /blog /about"), stdout)
+  expect_outline(framed_list("/ /blog /about", "/terms /privacy", pages), stdout)
 }
 
 test "products with just the same links are one stack, though one holds those pages"
@@ -730,5 +728,5 @@ test "products with just the same links are one stack, though one holds those pa
       Section menu, on 6 pages: /delivery /returns
 
     """
-  expect_outline(framed(pages), stdout)
+  expect_outline(framed_list("/ /shop /about", "/terms /privacy", pages), stdout)
 }

@@ -4,24 +4,24 @@ import ./listing
 import ./site { PageId, Site }
 import ./site_map { SiteMap }
 
-// Reads pages written one to a line, as "/page: /link /link".
-pub fn site_of(text: Str) -> Site {
-  Site.of(listing.parse(text.replace(":", "\n ")) catch _ { panic("a valid list") }) catch _ {
-    panic("a valid site")
-  }
+// Returns the list for pages that are written one to a line, as "/page: /link /link". Each page has
+// `menu` before those links and `footer` after them.
+pub fn framed_list(menu: Str, footer: Str, pages: Str) -> Text {
+  entries = pages.lines().map(line => {
+    (page, links) = line.cut(':')
+    "{page}\n  {menu} {links else ""} {footer}\n"
+  })
+
+  entries.join("")
 }
 
-// The same, with `menu` before each page's links and `footer` after them.
-pub fn framed_site(menu: Str, footer: Str, text: Str) -> Site {
-  site_of(
-    text.lines()
-      .map(line => {
-        (page, links) = line.cut(':')
-        "{page}: {menu} {links else ""} {footer}"
-      })
-      .join("\n")
-  )
+pub fn framed_site(menu: Str, footer: Str, pages: Str) -> Site {
+  list = listing.parse(framed_list(menu, footer, pages)) catch _ { panic("a valid list") }
+  Site.of(list) catch _ { panic("a valid site") }
 }
+
+// Reads pages that are written in that way, and have no menu or footer.
+pub fn site_of(pages: Str) -> Site { framed_site("", "", pages) }
 
 pub fn paths(site: Site, pages: [PageId]) -> Text { pages.map(page => site.path(page)).join(" ") }
 
