@@ -1,0 +1,164 @@
+// The stacks that the command makes.
+import server/scenarios
+import ../main { expect_outline }
+import ../samples { framed_list }
+
+test "tags don't split a blog" with scenarios {
+  list = """
+    /
+      /blog
+    /blog
+      /blog/one /blog/two /blog/three /blog/four /blog/five
+    /blog/one
+      /blog /tag/clay
+    /blog/two
+      /blog
+    /blog/three
+      /blog /tag/kiln
+    /blog/four
+      /blog
+    /blog/five
+      /blog
+    /tag/clay
+      /blog/one
+    /tag/kiln
+      /blog/three
+    """
+  outline = """
+    9 pages = 4 cards + 5 in 1 stack + 0 orphans
+
+    /
+      /blog
+        /blog/*  [stack of 5]
+        | /blog/one
+        | /blog/two
+        | /blog/three
+        | /blog/four
+        | /blog/five
+          /tag/clay  [under /blog/one]
+          /tag/kiln  [under /blog/three]
+
+    """
+  expect_outline(list, outline)
+}
+
+test "a blog's newest posts stay in its stack, though the home page shows them" with scenarios {
+  pages = """
+    /: /blog/a /blog/b /blog/c
+    /blog: /blog/a /blog/b /blog/c /blog/d /blog/e
+    /blog/a: /blog/b
+    /blog/b: /blog/a /blog/c
+    /blog/c: /blog/b /blog/d
+    /blog/d: /blog/c /blog/e
+    /blog/e: /blog/d
+    /about
+    /terms
+    /privacy
+    """
+  stdout = """
+    10 pages = 5 cards + 5 in 1 stack + 0 orphans
+
+    /
+      /blog
+        /blog/*  [stack of 5]
+        | /blog/a
+        | /blog/b
+        | /blog/c
+        | /blog/d
+        | /blog/e
+      /about
+      /terms  [footer only]
+      /privacy  [footer only]
+
+    Repeated navigation:
+      Main menu, on 10 pages: / /blog /about
+      Footer, on 10 pages: /terms /privacy
+
+    """
+  expect_outline(framed_list("/ /blog /about", "/terms /privacy", pages), stdout)
+}
+
+test "products are one stack, whichever of each other they link to" with scenarios {
+  pages = """
+    /
+    /shop: /shop/mugs
+    /shop/mugs: /p/a /p/b /p/c /p/d /p/e /p/f
+    /p/a: /p/b /p/c
+    /p/b: /p/a /p/c
+    /p/c: /p/a /p/b
+    /p/d: /p/e
+    /p/e: /p/f
+    /p/f: /p/d
+    /about
+    /terms
+    /privacy
+    """
+  stdout = """
+    12 pages = 6 cards + 6 in 1 stack + 0 orphans
+
+    /
+      /shop
+        /shop/mugs
+          /p/*  [stack of 6]
+          | /p/a
+          | /p/b
+          | /p/c
+          | /p/d
+          | /p/e
+          | /p/f
+      /about
+      /terms  [footer only]
+      /privacy  [footer only]
+
+    Repeated navigation:
+      Main menu, on 12 pages: / /shop /about
+      Footer, on 12 pages: /terms /privacy
+      Section menu, on 4 pages: /p/a /p/b /p/c
+
+    """
+  expect_outline(framed_list("/ /shop /about", "/terms /privacy", pages), stdout)
+}
+
+test "products with just the same links are one stack, though one holds those pages"
+    with scenarios {
+  pages = """
+    /
+    /shop: /p/a /p/b /p/c /p/d /p/e /p/f
+    /p/a: /delivery /returns
+    /p/b: /delivery /returns
+    /p/c: /delivery /returns
+    /p/d: /delivery /returns
+    /p/e: /delivery /returns
+    /p/f: /delivery /returns
+    /about
+    /delivery
+    /returns
+    /terms
+    /privacy
+    """
+  stdout = """
+    13 pages = 7 cards + 6 in 1 stack + 0 orphans
+
+    /
+      /shop
+        /p/*  [stack of 6]
+        | /p/a
+        | /p/b
+        | /p/c
+        | /p/d
+        | /p/e
+        | /p/f
+          /delivery  [under /p/a]
+          /returns  [under /p/a]
+      /about
+      /terms  [footer only]
+      /privacy  [footer only]
+
+    Repeated navigation:
+      Main menu, on 13 pages: / /shop /about
+      Footer, on 13 pages: /terms /privacy
+      Section menu, on 6 pages: /delivery /returns
+
+    """
+  expect_outline(framed_list("/ /shop /about", "/terms /privacy", pages), stdout)
+}
