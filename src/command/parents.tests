@@ -1,6 +1,6 @@
 // The parents that the command chooses.
-import server/scenarios { CommandResult }
-import ../main { expect_corrected, expect_outline }
+import server/scenarios { CommandResult, run_command, write_file }
+import ../main { expect_corrected, expect_outline, with_tool }
 import ../samples { framed_list }
 
 test "a category keeps the products on its later pages" with scenarios {
@@ -186,4 +186,60 @@ test "a category keeps its products if it can be sorted, even with the sorted pa
     "skip *?sort=*\n",
     CommandResult { stdout: skipped },
   )
+}
+
+test "a product that only a sorted page lists hangs from that page" with scenarios {
+  list = """
+    /
+      /news /mugs
+    /news
+      /p/d
+    /mugs
+      /p/a /p/b /p/c /mugs?orderby=price
+    /mugs?orderby=price
+      /p/d /p/c /p/b
+    /p/a
+    /p/b
+    /p/c
+    /p/d
+    """
+  stdout = """
+    8 pages = 5 cards + 3 in 1 stack + 0 orphans
+
+    /
+      /news
+      /mugs
+        /p/*  [stack of 3]
+        | /p/a
+        | /p/b
+        | /p/c
+        /mugs?orderby=price
+          /p/d
+
+    """
+  expect_outline(list, stdout)
+}
+
+test "the home page that's chosen holds the page above it" with scenarios {
+  list = """
+    /
+      /en /fr
+    /en English
+      /en/about /fr /
+    /en/about
+    /fr
+    """
+  stdout = """
+    4 pages = 4 cards + 0 in 0 stacks + 0 orphans
+
+    /en  English
+      /en/about
+      /fr
+      /
+
+    """
+  with_tool(() => {
+    write_file("pages.txt", list)
+    expect run_command("pages.txt --home /en/ --format text") == CommandResult { stdout }
+  })
 }

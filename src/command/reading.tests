@@ -152,3 +152,28 @@ test "lists that are only like the refused ones are read" with scenarios {
     """
   expect_outline(list.replace("\n", "\r\n"), outline)
 }
+
+test "a crawler's CSV is read with its semicolons, spellings and other hosts" with scenarios {
+  list = """
+    Type;Source;Destination;Title
+    Hyperlink;https://example.com/;/caf%C3%A9/?utm_source=x;"Home;  at last"
+    Hyperlink;https://example.com/;https://shop.example.com/cart;
+    Hyperlink;https://example.com/;/gone%2fold;
+    Hyperlink;http://www.example.com/café/index.html;a%09b%20%20c;Café
+    Hyperlink;/café/a%09b%20%20c;;
+    Hyperlink;https://shop.example.com/cart;https://other.example/;
+    """
+  stdout = """
+    4 pages = 4 cards + 0 in 0 stacks + 0 orphans
+
+    /  Home; at last
+      /café  Café
+        /café/a%09b %20c
+      shop.example.com/cart
+
+    Linked to, but not in the list:
+      /gone%2Fold
+
+    """
+  expect_outline("{list}\n".replace("\n", "\r\n"), stdout)
+}

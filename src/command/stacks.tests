@@ -1,6 +1,6 @@
 // The stacks that the command makes.
-import server/scenarios
-import ../main { expect_outline }
+import server/scenarios { CommandResult, run_command }
+import ../main { expect_outline, with_tool }
 import ../samples { framed_list }
 
 test "tags don't split a blog" with scenarios {
@@ -161,4 +161,83 @@ test "products with just the same links are one stack, though one holds those pa
 
     """
   expect_outline(framed_list("/ /shop /about", "/terms /privacy", pages), stdout)
+}
+
+test "a rare link is overlooked on one post of six, but not on one of five" with scenarios {
+  list = """
+    /
+      /blog /news /about
+    /blog
+      /blog/a /blog/b /blog/c /blog/d /blog/e /blog/f
+    /news
+      /news/a /news/b /news/c /news/d /news/e
+    /about
+    /blog/a
+      /about
+    /blog/b
+    /blog/c
+    /blog/d
+    /blog/e
+    /blog/f
+    /news/a
+      /about
+    /news/b
+    /news/c
+    /news/d
+    /news/e
+    """
+  stdout = """
+    15 pages = 5 cards + 10 in 2 stacks + 0 orphans
+
+    /
+      /blog
+        /blog/*  [stack of 6]
+        | /blog/a
+        | /blog/b
+        | /blog/c
+        | /blog/d
+        | /blog/e
+        | /blog/f
+      /news
+        /news/a
+        /news/*  [stack of 4]
+        | /news/b
+        | /news/c
+        | /news/d
+        | /news/e
+      /about
+
+    """
+  expect_outline(list, stdout)
+}
+
+test "with --min-stack 2, a pair is stacked and so are its children" with scenarios {
+  list = """
+    /
+      /team
+    /team
+      /team/ann /team/bob
+    /team/ann
+      /cv/ann
+    /team/bob
+      /cv/bob
+    /cv/ann
+    /cv/bob
+    """
+  stdout = """
+    6 pages = 2 cards + 4 in 2 stacks + 0 orphans
+
+    /
+      /team
+        /team/*  [stack of 2]
+        | /team/ann
+        | /team/bob
+          /cv/*  [stack of 2]
+          | /cv/ann  [under /team/ann]
+          | /cv/bob  [under /team/bob]
+
+    """
+  with_tool(() => {
+    expect run_command("--format text --min-stack 2", input: list) == CommandResult { stdout }
+  })
 }
