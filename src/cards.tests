@@ -1,12 +1,14 @@
 // Checks which pages share a stack against a plain model of the rules in NOTES.md. The model works
 // on addresses as text, and shares no code with patterns.stet or address.stet.
 import random
-import ./amended { accepted_corrections }
 import ./corrections { Correction }
-import ./grown { Spurts, grown_list, grown_site, site_from, with_links_to_tags, with_unused_tags }
+import ./generators/random_corrections { accepted_corrections }
+import ./generators/random_sites {
+  Spurts, random_list, random_site, site_from, with_links_to_tags, with_unused_tags,
+}
+import ./helpers/samples { Feature, framed_site, list_of, site_of, site_with }
 import ./listing
 import ./navigation { Link, Navigation }
-import ./samples { Feature, framed_site, list_of, site_of, site_with }
 import ./site { Page, Site }
 import ./site_map { SiteMap }
 
@@ -226,11 +228,11 @@ test "pages share a stack only if they link alike, or continue a list on the car
   seed: u32,
   spurts: Spurts,
 ) {
-  for min_stack in 2..=3 { expect_right_stacks(grown_site(seed, spurts), min_stack) }
+  for min_stack in 2..=3 { expect_right_stacks(random_site(seed, spurts), min_stack) }
 }
 
 test "so they do on sites with tags, and an index of some" (seed: u32, spurts: Spurts) {
-  var list = with_links_to_tags(with_unused_tags(grown_list(seed, spurts), seed), seed)
+  var list = with_links_to_tags(with_unused_tags(random_list(seed, spurts), seed), seed)
   list[0].links.push("/tags")
   list.push(listing.Listing { line: 1, address: "/tags", links: ["/tags/c/d", "/tag/a"] })
   expect_right_stacks(site_from(list), min_stack: 2)
@@ -241,7 +243,7 @@ test "so they do on small sites with many links" (features: List<Feature>) {
 }
 
 test "so they do on corrected sites, unless they have a design" (seed: u32, spurts: Spurts) {
-  site = site_from(with_links_to_tags(with_unused_tags(grown_list(seed, spurts), seed), seed))
+  site = site_from(with_links_to_tags(with_unused_tags(random_list(seed, spurts), seed), seed))
   for min_stack in 2..=3 {
     expect_right_stacks(site, min_stack, accepted_corrections(site, seed))
   }
@@ -332,7 +334,7 @@ fn is_placed_alike(a: SiteMap, b: SiteMap, page: PageId) -> Bool {
 }
 
 fn expect_stacked_despite_tags(seed: u32, spurts: Spurts) {
-  list = grown_list(seed, spurts)
+  list = random_list(seed, spurts)
   unused = with_unused_tags(list, seed)
   before = SiteMap.of(site_from(unused))
   after = SiteMap.of(site_from(with_links_to_tags(unused, seed)))
@@ -370,7 +372,7 @@ test "pages that keep their places are stacked the same, whichever skipped pages
   seed: u32,
   spurts: Spurts,
 ) {
-  list = grown_list(seed, spurts)
+  list = random_list(seed, spurts)
   unused = with_unused_tags(list, seed)
 
   // Three of the tags become adverts, so that the site has both.

@@ -1,4 +1,4 @@
-import ./samples { corrected, framed_site, paths, site_of }
+import ./helpers/samples { corrected, framed_site, paths, site_of }
 import ./site_map { SiteMap }
 
 fn stacks_of(map: SiteMap) -> List<Text> {

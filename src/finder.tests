@@ -1,5 +1,5 @@
+import ./helpers/samples { paths }
 import ./listing
-import ./samples { paths }
 
 fn found(list: Str, pattern: Str, home: Str? = none) -> Text {
   whole = Site.of(listing.parse(list.replace(" ", "\n")), home)

@@ -1,5 +1,5 @@
-import ./grown { Spurts, grown_site }
-import ./samples { Feature, framed_site, site_of, site_with }
+import ./generators/random_sites { Spurts, random_site }
+import ./helpers/samples { Feature, framed_site, site_of, site_with }
 import ./site { Site }
 
 fn overlap(a: Frame, b: Frame) -> Bool {
@@ -42,8 +42,8 @@ test "every card has a place of its own" (features: List<Feature>) {
   expect_tidy(site_with(features))
 }
 
-test "so does every card of a grown site" (seed: u32, spurts: Spurts) {
-  expect_tidy(grown_site(seed, spurts))
+test "so does every card of a random site" (seed: u32, spurts: Spurts) {
+  expect_tidy(random_site(seed, spurts))
 }
 
 test "a lone page, a deep chain and many sections are laid out as well" {
@@ -57,7 +57,7 @@ test "a lone page, a deep chain and many sections are laid out as well" {
 test "so are cards and orphans that are taller for their designs" (seed: u32, spurts: Spurts) {
   lost = List.filled_by(15, n => "/lost{n}").join("\n")
   expect_tidy(site_of("/: /a /b\n/a\n/b\n{lost}"), "design /lost*2 A\ndesign /a B")
-  expect_tidy(grown_site(seed, spurts), "design * A")
+  expect_tidy(random_site(seed, spurts), "design * A")
 }
 
 test "each section has a column, and the home page's slighter children share two" {

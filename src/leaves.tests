@@ -1,5 +1,5 @@
 import ./corrections
-import ./samples { page_at, paths, site_of }
+import ./helpers/samples { page_at, paths, site_of }
 
 const shop = "/: /sale /shop\n/sale: /p/a\n/shop: /p/a\n/p/a\n/lost"
 

@@ -1,4 +1,4 @@
-import ./samples { corrected, framed_site, page_at, parent_path, site_of }
+import ./helpers/samples { corrected, framed_site, page_at, parent_path, site_of }
 
 const shop = """
   /: /sale /shop /b

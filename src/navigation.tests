@@ -1,8 +1,8 @@
-import ./brochures { Brochure, Style }
-import ./grown { site_from }
+import ./generators/brochures { Brochure, Style }
+import ./generators/planted_footers { Plan, Planted }
+import ./generators/random_sites { site_from }
+import ./helpers/samples { framed_site, page_at, paths, site_of }
 import ./listing { Listing }
-import ./planted { Plan, Planted }
-import ./samples { framed_site, page_at, paths, site_of }
 
 fn described(site: Site) -> List<Text> {
   Navigation.of(site).bars.map(bar => {

@@ -1,6 +1,6 @@
-import ./grown { Spurts, grown_list, site_from }
+import ./generators/random_sites { Spurts, random_list, site_from }
+import ./helpers/samples { site_of }
 import ./listing
-import ./samples { site_of }
 import ./site { Site }
 
 // What the outline says about one page. `stack` is the number of its stack's heading line.
@@ -39,7 +39,7 @@ fn read_pages(lines: [Str]) -> List<Reading> {
 }
 
 test "the outline reads back as the tree, the cards and the orphans" (seed: u32, spurts: Spurts) {
-  list = grown_list(seed, spurts)
+  list = random_list(seed, spurts)
   map = SiteMap.of(site_from(list))
   text = write(map)
   sections = text.split_text("\n\n").list()

@@ -1,5 +1,5 @@
+import ./helpers/samples { framed_site, page_at, paths, site_of }
 import ./plausibility
-import ./samples { framed_site, page_at, paths, site_of }
 
 // Returns the groups among a page's children.
 fn groups_under(site: Site, path: Str, min_stack: StackSize = 3) -> List<Text> {

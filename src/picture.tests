@@ -1,10 +1,10 @@
-import ./amended { accepted_corrections }
 import ./corrections
-import ./grown { Spurts, grown_list, grown_site, site_from }
+import ./generators/random_corrections { accepted_corrections }
+import ./generators/random_sites { Spurts, random_list, random_site, site_from }
+import ./helpers/samples { Feature, framed_site, page_at, site_of, site_with }
+import ./helpers/viewer { View }
 import ./listing
-import ./samples { Feature, framed_site, page_at, site_of, site_with }
 import ./site { Site }
-import ./viewer { View }
 
 // Returns the addresses in the tooltips of one kind of group.
 fn drawn(svg: Str, kind: Str) -> List<List<Text>> {
@@ -66,16 +66,16 @@ fn expect_lines_from_parents(site: Site, fixes: [corrections.Correction] = []) {
 }
 
 test "each card has one line, from its parent's card" (seed: u32, spurts: Spurts) {
-  expect_lines_from_parents(grown_site(seed, spurts))
+  expect_lines_from_parents(random_site(seed, spurts))
 }
 
 test "so it does on a corrected map" (seed: u32, spurts: Spurts) {
-  site = grown_site(seed, spurts)
+  site = random_site(seed, spurts)
   expect_lines_from_parents(site, accepted_corrections(site, seed))
 }
 
 test "so it does in a deep chain, on a deep stack, and in a third row of columns" {
-  expect_lines_from_parents(grown_site(2950120, 10))
+  expect_lines_from_parents(random_site(2950120, 10))
 
   chain = List.filled_by(12, n => "/p{n}: /p{n + 1} /q{n}\n/q{n}")
   expect_lines_from_parents(site_of(chain.join("\n")))
@@ -99,7 +99,7 @@ fn is_shown_as(path: Str, shown: Str, min_kept: Int = 12) -> Bool {
 }
 
 test "each card, stack and orphan shows its own pages" (seed: u32, spurts: Spurts) {
-  list = grown_list(seed, spurts)
+  list = random_list(seed, spurts)
   titles = Map.of(list, entry => (entry.address, entry.title))
   map = SiteMap.of(site_from(list))
   view = View.of(draw(map))
@@ -150,7 +150,7 @@ test "a corrected map draws all but the skipped pages, each with its own design"
   seed: u32,
   spurts: Spurts,
 ) {
-  site = grown_site(seed, spurts)
+  site = random_site(seed, spurts)
   map = SiteMap.of(site, corrections: accepted_corrections(site, seed))
   shapes = View.of(draw(map)).shapes
   expect shapes.flat_map(shape => shape.pages.map(path => page_at(site, path))).sorted()

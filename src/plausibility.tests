@@ -1,5 +1,5 @@
-import ./grown { Spurts, grown_site }
-import ./samples { framed_site, page_at, site_of }
+import ./generators/random_sites { Spurts, random_site }
+import ./helpers/samples { framed_site, page_at, site_of }
 import ./tree { Tree }
 
 fn parent_of(site: Site, path: Str) -> Text? {
@@ -165,11 +165,11 @@ test "no page outranks a numbered page, unless it would outrank the list's first
   seed: u32,
   spurts: Spurts,
 ) {
-  expect_ranks_like_first_pages(grown_site(seed, spurts))
+  expect_ranks_like_first_pages(random_site(seed, spurts))
 }
 
 test "nor does one where the first page's text has a link that's in the later pages' footer" {
-  expect_ranks_like_first_pages(grown_site(33, 9))
+  expect_ranks_like_first_pages(random_site(33, 9))
 }
 
 test "of the pages of one list that have a link, the first keeps it, or else the nearest" {

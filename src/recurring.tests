@@ -1,4 +1,4 @@
-import ./samples { framed_site, paths, site_of }
+import ./helpers/samples { framed_site, paths, site_of }
 
 fn described(site: Site) -> List<Text> {
   find_sets(site).map(set => {

@@ -1,4 +1,4 @@
-import ./samples { framed_site, page_at }
+import ./helpers/samples { framed_site, page_at }
 
 fn is_related(pages: Str, from: Str, to: Str) -> Bool {
   site = framed_site("/ /shop /about", "/terms", "{pages}\n/\n/shop\n/about\n/terms")

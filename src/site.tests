@@ -1,5 +1,5 @@
 import random
-import ./grown { Spurts, grown_list }
+import ./generators/random_sites { Spurts, random_list }
 
 fn site_of(text: Str, home: Str? = none) -> Site { Site.of(listing.parse(text), home) }
 
@@ -57,7 +57,7 @@ test "however its addresses are spelled, a list gives each page once, with its o
   seed: u32,
   spurts: Spurts,
 ) {
-  list = grown_list(seed, spurts)
+  list = random_list(seed, spurts)
   var rng = random.new(seed), text: Text = "https://example.com{list[0].address}\n"
   for entry in list + list.first_items(3) {
     text.add("{respelled(edit rng, entry.address)}\n  mailto:a@example.com")
@@ -96,7 +96,7 @@ test "a CSV gives its site, though pages are split up or crawled again" (
   seed: u32,
   spurts: Spurts,
 ) {
-  list = grown_list(seed, spurts)
+  list = random_list(seed, spurts)
   if list.size < 3 { return }
 
   // The rest of each page's rows come later, as if the content had been exported separately.
@@ -123,7 +123,7 @@ test "a commented-out page is as good as deleted, and any other comment is one l
   spurts: Spurts,
 ) {
   var rng = random.new(seed), commented = "", deleted = ""
-  for entry in grown_list(seed, spurts) {
+  for entry in random_list(seed, spurts) {
     origin = one_of(edit rng, ["", "http://example.com", "HTTPS://example.com"])
     is_kept = entry.address == "/" or rng.chance(0.7)
     if is_kept {
@@ -230,7 +230,7 @@ test "a CSV's rows are refused without their header, but are pages if the list h
 ) {
   var rng = random.new(seed), text = "", first_line: Text? = none
   (separator, origin) = (one_of(edit rng, [",", ";", "\t"]), one_of(edit rng, ["", "HTTP://a.org"]))
-  for entry in grown_list(seed, spurts) {
+  for entry in random_list(seed, spurts) {
     page: Text = "{origin}{entry.address}{one_of(edit rng, ["", "", "@1,2"])}"
     gap: Text = "{one_of(edit rng, ["", "  "])}{separator}{one_of(edit rng, ["", " "])}"
     if entry.links.is_empty() or rng.chance(0.5) {

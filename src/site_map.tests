@@ -1,13 +1,13 @@
 import random
-import ./brochures { Brochure, Style }
-import ./designed { Brief, Designed }
-import ./grown { Spurts, grown_list, grown_site, site_from }
+import ./generators/brochures { Brochure, Style }
+import ./generators/known_parents { Brief, KnownParents }
+import ./generators/planted_footers { Plan, Planted }
+import ./generators/random_sites { Spurts, random_list, random_site, site_from }
+import ./helpers/samples { Feature, page_at, page_count, site_of, site_with }
+import ./helpers/viewer { View }
 import ./listing
 import ./outline
 import ./picture
-import ./planted { Plan, Planted }
-import ./samples { Feature, page_at, page_count, site_of, site_with }
-import ./viewer { View }
 
 test "every page is on the map once, below a card that holds a page linking to it" (
   features: List<Feature>,
@@ -37,12 +37,12 @@ test "every page is on the map once, below a card that holds a page linking to i
   }
 }
 
-test "on a grown site too, each page's parent is on the card above and lists a link to it" (
+test "on a random site too, each page's parent is on the card above and lists a link to it" (
   seed: u32,
   spurts: Spurts,
   stacks_pairs: Bool,
 ) {
-  list = grown_list(seed, spurts)
+  list = random_list(seed, spurts)
   map = SiteMap.of(site_from(list), if stacks_pairs { 2 } else { 3 })
   cards = map.deck.cards
   expect List.filled_by(map.site.pages.size, page => map.site.path(page))
@@ -63,11 +63,11 @@ test "on a grown site too, each page's parent is on the card above and lists a l
   }
 }
 
-// A test on grown sites shows little unless they have all of these.
-test "grown sites have every kind of card" {
+// A test on random sites shows little unless they have all of these.
+test "random sites have every kind of card" {
   var kinds = Set<Text>()
   for seed in 0..20 {
-    map = SiteMap.of(grown_site(u32(seed), 10))
+    map = SiteMap.of(random_site(u32(seed), 10))
     if map.deck.orphans.size > 1 { kinds.add("orphans") }
     if map.deck.cards.count(card => card.depth == 1) > 7 { kinds.add("many sections") }
     for at, card in map.deck.cards {
@@ -108,7 +108,7 @@ test "a footer's page hangs from the footer only if no page's text links to it" 
 }
 
 test "a site that was built from a design gets that design's parents" (brief: Brief) {
-  Designed { site, parents } = Designed.of(brief)
+  KnownParents { site, parents } = KnownParents.of(brief)
   tree = SiteMap.of(site).tree
   for path, parent in parents {
     expect "{path} under {site.path(tree.parent(page_at(site, path)))}" == "{path} under {parent}"

@@ -1,4 +1,4 @@
-import ./samples { corrected, framed_site, page_at, parent_path, paths, site_of }
+import ./helpers/samples { corrected, framed_site, page_at, parent_path, paths, site_of }
 
 const forum = "/: /f /a\n/f: /f/x /b\n/f/x: /y\n/y\n/a: /b\n/b\n/lost: /gone /y\n/gone"
 

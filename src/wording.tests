@@ -1,4 +1,4 @@
-import ./samples { site_of }
+import ./helpers/samples { site_of }
 
 fn captions(text: Str) -> List<Caption> {
   map = SiteMap.of(site_of(text))

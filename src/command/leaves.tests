@@ -1,7 +1,7 @@
 // The command's maps and messages with leaves.
 import server/scenarios { CommandResult }
+import ../helpers/samples { framed_list }
 import ../main { expect_corrected, refusal }
-import ../samples { framed_list }
 
 const near_sale = """
   /

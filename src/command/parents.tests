@@ -1,7 +1,7 @@
 // The parents that the command chooses.
 import server/scenarios { CommandResult, run_command, write_file }
+import ../helpers/samples { framed_list }
 import ../main { expect_corrected, expect_outline, with_tool }
-import ../samples { framed_list }
 
 test "a category keeps the products on its later pages" with scenarios {
   list = """

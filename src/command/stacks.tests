@@ -1,7 +1,7 @@
 // The stacks that the command makes.
 import server/scenarios { CommandResult, run_command }
+import ../helpers/samples { framed_list }
 import ../main { expect_outline, with_tool }
-import ../samples { framed_list }
 
 test "tags don't split a blog" with scenarios {
   list = """

@@ -1,7 +1,7 @@
 // Sites whose menu, footer and in-text links were planted, so that a test knows the truth.
 import random
-import ./listing { Listing }
-import ./site { PageId }
+import ../listing { Listing }
+import ../site { PageId }
 
 // Where each page links to its own translation.
 pub type Switch = nowhere | above_menu | below_footer

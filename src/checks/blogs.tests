@@ -1,6 +1,6 @@
 // Everyday blogs, whose posts link to their neighbors and are listed in several places.
-import ./samples { framed_site, paths }
-import ./site_map { SiteMap }
+import ../helpers/samples { framed_site, paths }
+import ../site_map { SiteMap }
 
 type PostCount = Int where 3 <= it <= 30
 type Few = Int where 0 <= it <= 5

@@ -1,8 +1,8 @@
 // Small sites for other modules' tests.
-import ./corrections
-import ./listing
-import ./site { PageId, Site }
-import ./site_map { SiteMap }
+import ../corrections
+import ../listing
+import ../site { PageId, Site }
+import ../site_map { SiteMap }
 
 // Returns the list for pages that are written one to a line, as "/page: /link /link". Each page has
 // `menu` before those links and `footer` after them.

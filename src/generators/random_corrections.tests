@@ -1,8 +1,8 @@
 // Corrections that are drawn from a seed, for other modules' tests.
 import random
-import ./corrections { Correction }
-import ./site { PageId, Site }
-import ./site_map { SiteMap }
+import ../corrections { Correction }
+import ../site { PageId, Site }
+import ../site_map { SiteMap }
 
 // Returns a page's address, or the start of it and a star.
 fn pattern_for(site: Site, page: PageId, edit rng: random.Rng) -> Text {

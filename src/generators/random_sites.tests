@@ -1,8 +1,8 @@
 // Sites that grow from a seed, for other modules' tests. Unlike `samples.site_with`, they have
 // numbered pages, queries, dates, deep chains and titles, and are listed in no useful order.
 import random
-import ./listing { Listing }
-import ./site { Site }
+import ../listing { Listing }
+import ../site { Site }
 
 // How many times a site grows. Each time adds up to about 20 pages.
 pub type Spurts = Int where 0 <= it <= 12
@@ -11,7 +11,7 @@ pub type Spurts = Int where 0 <= it <= 12
 type Seedling { rng: random.Rng, links: Map<Text, List<Text>> = Map() }
 
 // Addresses are spelled as the outputs spell them, so a test can compare the two as text.
-pub fn grown_list(seed: u32, spurts: Spurts) -> List<Listing> {
+pub fn random_list(seed: u32, spurts: Spurts) -> List<Listing> {
   var seedling = Seedling { rng: random.new(seed) }
   seedling.links["/"] = []
   for _ in 0..spurts { seedling.grow() }
@@ -22,7 +22,7 @@ pub fn site_from(list: [Listing]) -> Site {
   Site.of(list) catch _ { panic("a valid site") }
 }
 
-pub fn grown_site(seed: u32, spurts: Spurts) -> Site { site_from(grown_list(seed, spurts)) }
+pub fn random_site(seed: u32, spurts: Spurts) -> Site { site_from(random_list(seed, spurts)) }
 
 fn Seedling.grow(edit self) {
   parent: Text = if @rng.chance(0.3) { "/" } else { @any_page() }

@@ -1,7 +1,7 @@
 // Sites that were linked up from a design, so that a test knows each page's real parent.
 import random
-import ./listing { Listing }
-import ./site { Site }
+import ../listing { Listing }
+import ../site { Site }
 
 pub data Brief {
   seed: u32,
@@ -17,7 +17,7 @@ pub data Brief {
 
 // `parents` has each page by its address, except the home page, tags, which any post may hold, and
 // pages that the rules leave tied.
-pub data Designed { site: Site, parents: Map<Text, Text> }
+pub data KnownParents { site: Site, parents: Map<Text, Text> }
 
 // `texts` has each page's own links.
 type Draft {
@@ -30,7 +30,7 @@ type Draft {
   parents: Map<Text, Text> = Map(),
 }
 
-pub fn Designed.of(brief: Brief) -> Designed {
+pub fn KnownParents.of(brief: Brief) -> KnownParents {
   home: Text = if brief.has_own_home { "/en" } else { "/" }
   var draft = Draft { brief, rng: random.new(brief.seed), home }
   draft.texts[home] = []
@@ -54,7 +54,7 @@ pub fn Designed.of(brief: Brief) -> Designed {
   }
 
   site = Site.of(draft.listings(), home) catch _ { panic("a valid site") }
-  Designed { site, parents: draft.parents }
+  KnownParents { site, parents: draft.parents }
 }
 
 fn Draft.address_in(self, folder: Str) -> Text { "{folder.trim_suffix("/")}/p{@texts.size}" }

@@ -2,16 +2,16 @@
 // only takes the kinds and ranks of links from the program, and which pages hang from footers
 // without moves or leaves.
 import random
-import ./amended { accepted_corrections, drafts }
-import ./corrections { Correction, Refusal }
-import ./grown { Spurts, grown_site }
-import ./navigation { Link, Navigation }
-import ./outline
-import ./picture
-import ./plausibility
-import ./samples { Feature, list_of, page_at, site_with }
-import ./site { PageId, Site }
-import ./site_map { SiteMap }
+import ../corrections { Correction, Refusal }
+import ../generators/random_corrections { accepted_corrections, drafts }
+import ../generators/random_sites { Spurts, random_site }
+import ../helpers/samples { Feature, list_of, page_at, site_with }
+import ../navigation { Link, Navigation }
+import ../outline
+import ../picture
+import ../plausibility
+import ../site { PageId, Site }
+import ../site_map { SiteMap }
 
 const last_line = Int.max_value()
 
@@ -238,7 +238,7 @@ test "corrections are obeyed in full, or refused by a line that's at fault" (
   seed: u32,
   spurts: Spurts,
 ) {
-  _ = check_drafts(grown_site(seed, spurts), seed)
+  _ = check_drafts(random_site(seed, spurts), seed)
 }
 
 test "so they are on small sites with many links" (seed: u32, features: List<Feature>) {
@@ -248,7 +248,7 @@ test "so they are on small sites with many links" (seed: u32, features: List<Fea
 test "the drafts meet every kind of refusal" {
   var outcomes = Set<Text>()
   for seed in 0..60 {
-    outcomes.extend(check_drafts(grown_site(u32(seed), 4), u32(seed)))
+    outcomes.extend(check_drafts(random_site(u32(seed), 4), u32(seed)))
   }
 
   expect outcomes.keys().sorted().join(", ")
@@ -280,7 +280,7 @@ test "the map is the same wherever the leaf lines stand" (
   features: List<Feature>,
 ) {
   var rng = random.new(seed)
-  for site in [grown_site(seed, spurts), site_with(features)] {
+  for site in [random_site(seed, spurts), site_with(features)] {
     for lines in drafts(site, seed).last_items(3) {
       expect outputs(site, with_leaves_anywhere(lines, edit rng)) == outputs(site, lines)
     }
@@ -296,7 +296,7 @@ test "making leaves of all the pages with no children changes nothing" (
   spurts: Spurts,
   features: List<Feature>,
 ) {
-  for site in [grown_site(seed, spurts), site_with(features)] {
+  for site in [random_site(seed, spurts), site_with(features)] {
     lines = accepted_corrections(site, seed).filter(each => each.action is not :leaf)
     map = SiteMap.of(site, corrections: lines) catch _ { continue }
     children = map.tree.children()

@@ -1,7 +1,7 @@
 // Everyday shops, built so that a test knows which page each product belongs to.
 import random
-import ./samples { framed_site, page_at, parent_path }
-import ./site_map { SiteMap }
+import ../helpers/samples { framed_site, page_at, parent_path }
+import ../site_map { SiteMap }
 
 // Which other products of its category each product links to.
 type Related = no_others | all_others | neighbors | next_in_ring | three_others | any_others

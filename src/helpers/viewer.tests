@@ -1,7 +1,7 @@
 // Reads a finished SVG file as a client sees it, for tests. It knows nothing of how it was laid
 // out.
 import graph
-import ./layout { Frame }
+import ../layout { Frame }
 
 // A card, a stack or an orphan. `pages` are in its tooltip, and `frame` is its front sheet.
 pub data Shape { kind: Text, pages: List<Text>, frame: Frame, texts: List<Text> }

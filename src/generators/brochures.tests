@@ -1,6 +1,6 @@
 // Small sites that have few pages, or none, outside their menu and their footer.
 import random
-import ./listing { Listing }
+import ../listing { Listing }
 
 pub data Style {
   seed: u32,
