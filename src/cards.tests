@@ -2,11 +2,12 @@
 // on addresses as text, and shares no code with patterns.stet or address.stet.
 import random
 import ./corrections { Correction }
+import ./generators/dense_sites { Feature, dense_site }
 import ./generators/random_corrections { accepted_corrections }
 import ./generators/random_sites {
-  Spurts, random_list, random_site, site_from, with_links_to_tags, with_unused_tags,
+  Spurts, random_list, random_site, with_links_to_tags, with_unused_tags,
 }
-import ./helpers/samples { Feature, framed_site, list_of, site_of, site_with }
+import ./helpers/samples { framed_site, list_of, site_from, site_of }
 import ./listing
 import ./navigation { Link, Navigation }
 import ./site { Page, Site }
@@ -239,7 +240,7 @@ test "so they do on sites with tags, and an index of some" (seed: u32, spurts: S
 }
 
 test "so they do on small sites with many links" (features: List<Feature>) {
-  for min_stack in 2..=3 { expect_right_stacks(site_with(features), min_stack) }
+  for min_stack in 2..=3 { expect_right_stacks(dense_site(features), min_stack) }
 }
 
 test "so they do on corrected sites, unless they have a design" (seed: u32, spurts: Spurts) {

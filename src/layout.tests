@@ -1,5 +1,6 @@
+import ./generators/dense_sites { Feature, dense_site }
 import ./generators/random_sites { Spurts, random_site }
-import ./helpers/samples { Feature, framed_site, site_of, site_with }
+import ./helpers/samples { framed_site, site_of }
 import ./site { Site }
 
 fn overlap(a: Frame, b: Frame) -> Bool {
@@ -39,7 +40,7 @@ fn expect_tidy(site: Site, fixes: Str = "") {
 }
 
 test "every card has a place of its own" (features: List<Feature>) {
-  expect_tidy(site_with(features))
+  expect_tidy(dense_site(features))
 }
 
 test "so does every card of a random site" (seed: u32, spurts: Spurts) {

@@ -1,7 +1,6 @@
 import ./generators/brochures { Brochure, Style }
 import ./generators/planted_footers { Plan, Planted }
-import ./generators/random_sites { site_from }
-import ./helpers/samples { framed_site, page_at, paths, site_of }
+import ./helpers/samples { framed_site, page_at, paths, site_from, site_of }
 import ./listing { Listing }
 
 fn described(site: Site) -> List<Text> {

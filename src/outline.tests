@@ -1,5 +1,5 @@
-import ./generators/random_sites { Spurts, random_list, site_from }
-import ./helpers/samples { site_of }
+import ./generators/random_sites { Spurts, random_list }
+import ./helpers/samples { site_from, site_of }
 import ./listing
 import ./site { Site }
 

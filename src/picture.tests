@@ -1,7 +1,8 @@
 import ./corrections
+import ./generators/dense_sites { Feature, dense_site }
 import ./generators/random_corrections { accepted_corrections }
-import ./generators/random_sites { Spurts, random_list, random_site, site_from }
-import ./helpers/samples { Feature, framed_site, page_at, site_of, site_with }
+import ./generators/random_sites { Spurts, random_list, random_site }
+import ./helpers/samples { framed_site, page_at, site_from, site_of }
 import ./helpers/viewer { View }
 import ./listing
 import ./site { Site }
@@ -14,7 +15,7 @@ fn drawn(svg: Str, kind: Str) -> List<List<Text>> {
 }
 
 test "every page is drawn once, and each stack shows its count" (features: List<Feature>) {
-  map = SiteMap.of(site_with(features))
+  map = SiteMap.of(dense_site(features))
   svg = draw(map)
   groups = drawn(svg, "card") + drawn(svg, "stack") + drawn(svg, "orphan")
   expect groups.flat_map(paths => paths).sorted()

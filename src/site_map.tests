@@ -1,9 +1,10 @@
 import random
 import ./generators/brochures { Brochure, Style }
+import ./generators/dense_sites { Feature, dense_site, page_count }
 import ./generators/known_parents { Brief, KnownParents }
 import ./generators/planted_footers { Plan, Planted }
-import ./generators/random_sites { Spurts, random_list, random_site, site_from }
-import ./helpers/samples { Feature, page_at, page_count, site_of, site_with }
+import ./generators/random_sites { Spurts, random_list, random_site }
+import ./helpers/samples { page_at, site_from, site_of }
 import ./helpers/viewer { View }
 import ./listing
 import ./outline
@@ -13,7 +14,7 @@ test "every page is on the map once, below a card that holds a page linking to i
   features: List<Feature>,
   stacks_pairs: Bool,
 ) {
-  map = SiteMap.of(site_with(features), if stacks_pairs { 2 } else { 3 })
+  map = SiteMap.of(dense_site(features), if stacks_pairs { 2 } else { 3 })
   (cards, pages) = (map.deck.cards, map.site.pages)
   expect (cards.flat_map(card => card.pages) + map.deck.orphans).sorted()
     == List.filled_by(page_count, page => page)
@@ -107,7 +108,7 @@ test "a footer's page hangs from the footer only if no page's text links to it" 
   }
 }
 
-test "a site that was built from a design gets that design's parents" (brief: Brief) {
+test "a site that was linked up from a hierarchy gets that hierarchy's parents" (brief: Brief) {
   KnownParents { site, parents } = KnownParents.of(brief)
   tree = SiteMap.of(site).tree
   for path, parent in parents {

@@ -3,9 +3,10 @@
 // without moves or leaves.
 import random
 import ../corrections { Correction, Refusal }
+import ../generators/dense_sites { Feature, dense_site }
 import ../generators/random_corrections { accepted_corrections, drafts }
 import ../generators/random_sites { Spurts, random_site }
-import ../helpers/samples { Feature, list_of, page_at, site_with }
+import ../helpers/samples { list_of, page_at }
 import ../navigation { Link, Navigation }
 import ../outline
 import ../picture
@@ -242,7 +243,7 @@ test "corrections are obeyed in full, or refused by a line that's at fault" (
 }
 
 test "so they are on small sites with many links" (seed: u32, features: List<Feature>) {
-  _ = check_drafts(site_with(features), seed)
+  _ = check_drafts(dense_site(features), seed)
 }
 
 test "the drafts meet every kind of refusal" {
@@ -280,7 +281,7 @@ test "the map is the same wherever the leaf lines stand" (
   features: List<Feature>,
 ) {
   var rng = random.new(seed)
-  for site in [random_site(seed, spurts), site_with(features)] {
+  for site in [random_site(seed, spurts), dense_site(features)] {
     for lines in drafts(site, seed).last_items(3) {
       expect outputs(site, with_leaves_anywhere(lines, edit rng)) == outputs(site, lines)
     }
@@ -296,7 +297,7 @@ test "making leaves of all the pages with no children changes nothing" (
   spurts: Spurts,
   features: List<Feature>,
 ) {
-  for site in [random_site(seed, spurts), site_with(features)] {
+  for site in [random_site(seed, spurts), dense_site(features)] {
     lines = accepted_corrections(site, seed).filter(each => each.action is not :leaf)
     map = SiteMap.of(site, corrections: lines) catch _ { continue }
     children = map.tree.children()
@@ -311,7 +312,7 @@ test "making leaves of all the pages with no children changes nothing" (
 test "a page that wasn't below a leaf only takes a better parent, from its old branch" (
   features: List<Feature>,
 ) {
-  site = site_with(features)
+  site = dense_site(features)
   before = SiteMap.of(site)
   for leaf in 1..site.pages.size {
     after = SiteMap.of(site, corrections: [leaf_line(site, leaf)]) catch _ { continue }

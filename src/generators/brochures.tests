@@ -1,4 +1,4 @@
-// Small sites that have few pages, or none, outside their menu and their footer.
+// Generates small sites that have few pages, or none, outside their menu and their footer.
 import random
 import ../listing { Listing }
 

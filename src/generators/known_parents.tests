@@ -1,4 +1,4 @@
-// Sites that were linked up from a design, so that a test knows each page's real parent.
+// Generates sites from a hierarchy, so that a test knows each page's real parent.
 import random
 import ../listing { Listing }
 import ../site { Site }

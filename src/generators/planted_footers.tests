@@ -1,4 +1,4 @@
-// Sites whose menu, footer and in-text links were planted, so that a test knows the truth.
+// Generates sites whose menu, footer and mentions are planted, so that a test knows the truth.
 import random
 import ../listing { Listing }
 import ../site { PageId }

@@ -1,4 +1,4 @@
-// Corrections that are drawn from a seed, for other modules' tests.
+// Generates files of corrections for a site.
 import random
 import ../corrections { Correction }
 import ../site { PageId, Site }

@@ -1,6 +1,7 @@
-// Sites that grow from a seed, for other modules' tests. Unlike `samples.site_with`, they have
-// numbered pages, queries, dates, deep chains and titles, and are listed in no useful order.
+// Generates sites that grow from a seed. Unlike those in dense_sites.tests, they have numbered
+// pages, queries, dates, deep chains and titles, and are listed in no useful order.
 import random
+import ../helpers/samples { site_from }
 import ../listing { Listing }
 import ../site { Site }
 
@@ -16,10 +17,6 @@ pub fn random_list(seed: u32, spurts: Spurts) -> List<Listing> {
   seedling.links["/"] = []
   for _ in 0..spurts { seedling.grow() }
   seedling.listings()
-}
-
-pub fn site_from(list: [Listing]) -> Site {
-  Site.of(list) catch _ { panic("a valid site") }
 }
 
 pub fn random_site(seed: u32, spurts: Spurts) -> Site { site_from(random_list(seed, spurts)) }

@@ -1,8 +1,12 @@
-// Small sites for other modules' tests.
+// Helps tests to write small sites by hand, and to read their maps.
 import ../corrections
-import ../listing
+import ../listing { Listing }
 import ../site { PageId, Site }
 import ../site_map { SiteMap }
+
+pub fn site_from(list: [Listing]) -> Site {
+  Site.of(list) catch _ { panic("a valid site") }
+}
 
 // Returns the list for pages that are written one to a line, as "/page: /link /link". Each page has
 // `menu` before those links and `footer` after them.
@@ -16,8 +20,7 @@ pub fn framed_list(menu: Str, footer: Str, pages: Str) -> Text {
 }
 
 pub fn framed_site(menu: Str, footer: Str, pages: Str) -> Site {
-  list = listing.parse(framed_list(menu, footer, pages)) catch _ { panic("a valid list") }
-  Site.of(list) catch _ { panic("a valid site") }
+  site_from(listing.parse(framed_list(menu, footer, pages)) catch _ { panic("a valid list") })
 }
 
 // Reads pages that are written in that way, and have no menu or footer.
@@ -54,31 +57,4 @@ pub fn list_of(path: Str) -> Text? {
   }
 
   if number is none { none } else { list }
-}
-
-pub const page_count = 14
-
-pub type Page = Int where 0 <= it < page_count
-
-// A generated site is made of single links, of a page that lists a run of others, and of a shared
-// frame.
-pub type Feature = link(Page, Page) | list(Page, Page, Page) | menu(Page) | footer(Page)
-
-fn path_of(page: Page) -> Text {
-  if page == 0 { "/" } else if page < 4 { "/s{page}" } else { "/s{1 + page / 9}/p{page}" }
-}
-
-pub fn site_with(features: [Feature]) -> Site {
-  var content = List<Text>.filled(page_count, ""), menu = "", footer = ""
-  for feature in features {
-    match feature {
-      :link(from, to) => content[from].add(" {path_of(to)}")
-      :list(from, a, b) => for to in min(a, b)..=max(a, b) { content[from].add(" {path_of(to)}") }
-      :menu(to) => menu.add(" {path_of(to)}")
-      :footer(to) => footer.add(" {path_of(to)}")
-    }
-  }
-
-  lines = List.filled_by(page_count, page => "{path_of(page)}:{content[page]}")
-  framed_site(menu, footer, lines.join("\n"))
 }
