@@ -1,20 +1,20 @@
-// Everyday shops, built so that a test knows which page each product belongs to.
+// Generates everyday shops, so that a test knows which page each product belongs to.
 import random
-import ../helpers/samples { framed_site, page_at, parent_path }
-import ../site_map { SiteMap }
+import ../helpers/samples { framed_site }
+import ../site { Site }
 
 // Which other products of its category each product links to.
-type Related = no_others | all_others | neighbors | next_in_ring | three_others | any_others
+pub type Related = no_others | all_others | neighbors | next_in_ring | three_others | any_others
 
 // Where the products' addresses are.
-type Folder = shared | under_category | by_query
+pub type Folder = shared | under_category | by_query
 
 // Which pages have a sidebar of all the categories.
-type Sidebar = nowhere | on_categories | on_products_too
+pub type Sidebar = nowhere | on_categories | on_products_too
 
-type SortCount = Int where 0 <= it <= 7
+pub type SortCount = Int where 0 <= it <= 7
 
-data Plan {
+pub data ShopPlan {
   seed: u32,
   related: Related,
   folder: Folder = :shared,
@@ -26,15 +26,15 @@ data Plan {
 }
 
 // `texts` has each page's own links, and `homes` the page that each page has to hang from.
-type Shop {
-  plan: Plan,
+pub type Shop {
+  plan: ShopPlan,
   rng: random.Rng,
-  texts: Map<Text, List<Text>> = Map(),
-  homes: Map<Text, Text> = Map(),
-  products: List<List<Text>> = [],
+  pub texts: Map<Text, List<Text>> = Map(),
+  pub homes: Map<Text, Text> = Map(),
+  pub products: List<List<Text>> = [],
 }
 
-fn Shop.of(plan: Plan) -> Shop {
+pub fn Shop.of(plan: ShopPlan) -> Shop {
   var shop = Shop { plan, rng: random.new(plan.seed) }
   for page in ["/", "/shop", "/about", "/news", "/terms", "/privacy"] { shop.texts[page] = [] }
 
@@ -121,66 +121,9 @@ fn Shop.promoted(edit self, most: Int) -> List<Text> {
   @rng.sample(choices, @rng.between(0, min(most, choices.size)))
 }
 
-fn Shop.map(self) -> SiteMap {
-  lines = @texts.map((page, links) => "{page}: {links.join(" ")}")
-  SiteMap.of(framed_site("/ /shop /about", "/terms /privacy", lines.join("\n")))
-}
-
-fn card_of(map: SiteMap, path: Str) -> Size? {
-  page = page_at(map.site, path)
-  map.deck.cards.find_where(card => card.pages.has(page))
-}
-
-fn expect_right_map(plan: Plan) {
-  shop = Shop.of(plan)
-  map = shop.map()
-  unsettled = shop.products.filter(all => all.size == 2).map(all => all[0])
-  for page, home in shop.homes {
-    if unsettled.has(page) { continue }
-    expect "{page} under {parent_path(map, page)}" == "{page} under {home}"
-  }
-
-  for _, siblings in shop.products.flat_map(all => all).group_by(product => shop.homes[product]) {
-    if siblings.size < 3 { continue }
-    expect siblings.filter(page => card_of(map, page) != card_of(map, siblings[0])) == []
-  }
-}
-
-test "a shop's categories hang from it, and each one's products are stacked under it" (plan: Plan) {
-  expect_right_map(plan)
-}
-
-// Returns the menus that have any of `products`.
-fn menus_of(shop: Shop, products: [Text]) -> List<Text> {
-  map = shop.map()
-  map.navigation.bars
-    .filter(bar => bar.targets.any(to => products.has(map.site.path(to))))
-    .map(bar => samples.paths(map.site, bar.targets))
-}
-
-test "sorted pages don't make a menu of their products" (plan: Plan) {
-  var shop = Shop.of(Plan { ..plan, related: :no_others, has_sale: false })
-  shop.texts["/news"] = []
-  expect menus_of(shop, shop.products.flat_map(all => all)) == []
-}
-
-// Two products that link to each other could be a menu, and so could a breadcrumb and the middle
-// one of three.
-test "previous and next links don't make a menu of products" (plan: Plan) {
-  shop = Shop.of(Plan { ..plan, related: :neighbors })
-  smallest = if plan.has_breadcrumbs or plan.sidebar == :on_products_too { 4 } else { 3 }
-  products = shop.products.filter(all => all.size >= smallest).flat_map(all => all)
-  expect menus_of(shop, products) == []
-}
-
-test "nor do they with the link to their category, which its sorted pages have too" {
-  shop = Shop.of(Plan { seed: 30, related: :neighbors, sidebar: :on_products_too, sort_count: 3 })
-  expect menus_of(shop, shop.products[0]) == []
-}
-
 // Gives each product one of a few texts, which may link to any of its category's pages, itself
 // included, and to pages that only products lead to.
-fn Shop.share_texts(edit self) {
+pub fn Shop.share_texts(edit self) {
   for at, products in copy @products {
     category = copy @texts["/shop"][at]
     extras: List<Text> = [
@@ -201,25 +144,7 @@ fn Shop.share_texts(edit self) {
   }
 }
 
-fn expect_twins_together(plan: Plan) {
-  var shop = Shop.of(plan)
-  shop.share_texts()
-  map = shop.map()
-  for products in shop.products {
-    // A later page's products are on the cards below that page's.
-    by_links = products.group_by(page => (shop.texts[page], card_of(map, parent_path(map, page))))
-    for _, twins in by_links {
-      cards = twins.filter_map(page => card_of(map, page))
-      if cards.all(card => not map.deck.cards[card].is_stack()) { continue }
-      expect twins.filter(page => card_of(map, page) != cards[0]) == []
-    }
-  }
-}
-
-test "a category's products with just the same links are never parted" (plan: Plan) {
-  expect_twins_together(plan)
-}
-
-test "nor are they if their links pass for a menu, and one is to one of them" {
-  expect_twins_together(Plan { seed: 8, related: :next_in_ring, folder: :by_query })
+pub fn Shop.site(self) -> Site {
+  lines = @texts.map((page, links) => "{page}: {links.join(" ")}")
+  framed_site("/ /shop /about", "/terms /privacy", lines.join("\n"))
 }
