@@ -1,13 +1,13 @@
 // Checks which pages share a stack against a plain model of the rules in NOTES.md. The model works
 // on addresses as text, and shares no code with patterns.stet or address.stet.
-import random
 import ./corrections { Correction }
+import ./generators/blogs { TaggedBlog }
 import ./generators/dense_sites { Feature, dense_site }
 import ./generators/random_corrections { accepted_corrections }
 import ./generators/random_sites {
   Spurts, random_list, random_site, with_links_to_tags, with_unused_tags,
 }
-import ./helpers/samples { framed_site, list_of, site_from, site_of }
+import ./helpers/samples { list_of, site_from, site_of }
 import ./listing
 import ./navigation { Link, Navigation }
 import ./site { Page, Site }
@@ -393,36 +393,16 @@ test "pages that keep their places are stacked the same, whichever skipped pages
   expect cards_with_first(after, list.size) == cards_with_first(before, list.size)
 }
 
-data Blog { seed: u32, has_frame: Bool, has_neighbors: Bool, has_byline: Bool }
-
-// The posts' tags stand in their bylines, and each tag lists its posts.
-fn blog_site(blog: Blog, tag_count: Size) -> Site {
-  var rng = random.new(blog.seed), tagged = Map<Text, Text>()
-  posts = List.filled_by(rng.between(3, 45), n => "/blog/n{n}")
-  var lines: List<Text> = ["/: /blog", "/blog: {posts.join(" ")}", "/about", "/legal", "/terms"]
-  for n, post in posts {
-    tags = rng.sample(List.filled_by(tag_count, t => "/tag/t{t}"), rng.below(min(tag_count, 3) + 1))
-    for tag in tags { tagged.get_or_insert(tag, "").add(" {post}") }
-    neighbors = if blog.has_neighbors { posts[max(n - 1, 0)..].first_items(3) } else { posts[..0] }
-    (author, feed) = if blog.has_byline { ("/by/ann", "/feeds/all") } else { ("", "") }
-    lines.push("{post}: {neighbors.join(" ")} {author} {tags.join(" ")} {feed}")
-  }
-
-  lines.append(["/by/ann", "/feeds/all"] + tagged.map((tag, links) => "{tag}:{links}"))
-  (menu, footer) = if blog.has_frame { ("/ /blog /about", "/legal /terms") } else { ("", "") }
-  framed_site(menu, footer, lines.join("\n"))
-}
-
 test "posts that share a stack still do once they're tagged, if they're still siblings" (
-  blog: Blog,
+  blog: TaggedBlog,
 ) {
-  plain = SiteMap.of(blog_site(blog, tag_count: 0))
+  plain = SiteMap.of(blog.site(tag_count: 0))
   posts = plain.site.pages[samples.page_at(plain.site, "/blog")].links.filter(
     page => plain.site.path(page).starts_with("/blog/")
   )
   stacks = plain.deck.cards.filter(card => plain.card_path(card) == "/blog/*")
   for tag_count in [1, 3, 12] {
-    tagged = SiteMap.of(blog_site(blog, Size(tag_count)))
+    tagged = SiteMap.of(blog.site(Size(tag_count)))
     if not posts.all(post => is_placed_alike(plain, tagged, post)) { continue }
     for stack in stacks {
       expect tagged.deck.cards.any(card => stack.pages.all(page => card.pages.has(page)))
