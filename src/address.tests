@@ -62,9 +62,9 @@ test "folders that differ only in their numbers are one shelf" {
   expect at("/2025/01/a").shelf() != at("/2025/news/a").shelf()
 }
 
-fn list_of(path: Str) -> Text? { (try at(path).paged_list()).text("example.com") }
+fn paged_list(path: Str) -> Text? { (try at(path).paged_list()).text("example.com") }
 
-test list_of {
+test paged_list {
   "/blog/page/2"        => "/blog"
   "/shop?page=2&by=new" => "/shop?by=new"
   "/?paged=3"           => "/"

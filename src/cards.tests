@@ -7,7 +7,7 @@ import ./generators/random_corrections { accepted_corrections }
 import ./generators/random_sites {
   Spurts, random_list, random_site, with_links_to_tags, with_unused_tags,
 }
-import ./helpers/samples { list_of, site_from, site_of }
+import ./helpers/samples { list_of, site_from, stacks_in }
 import ./listing
 import ./navigation { Link, Navigation }
 import ./site { Page, Site }
@@ -250,13 +250,8 @@ test "so they do on corrected sites, unless they have a design" (seed: u32, spur
   }
 }
 
-fn stacks_of(text: Str, fixes: Str = "") -> List<Text> {
-  map = samples.corrected(site_of(text), fixes)
-  map.deck.cards.filter(card => card.is_stack()).map(card => samples.paths(map.site, card.pages))
-}
-
 test "numbered pages that a page merely mentions have to link alike to be stacked" {
-  expect stacks_of("""
+  expect stacks_in("""
     /: /about /shop
     /shop
     /about: /view?id=1&page=2 /view?id=2&page=5 /view?id=3&page=9
@@ -269,11 +264,11 @@ test "numbered pages that a page merely mentions have to link alike to be stacke
 
 test "a list with no address of its own gets a card for its first page, and a stack" {
   pages = List.filled_by(4, n => "/log/page/{n + 1}: /log/page/{n + 2}")
-  expect stacks_of("/: /log/page/1\n{pages.join("\n")}") == ["/log/page/2 /log/page/3 /log/page/4"]
+  expect stacks_in("/: /log/page/1\n{pages.join("\n")}") == ["/log/page/2 /log/page/3 /log/page/4"]
 }
 
 fn stacks_among(pages: Str) -> List<Text> {
-  stacks_of("//example.com/: {pages}\n{pages.replace(" ", "\n")}")
+  stacks_in("//example.com/: {pages}\n{pages.replace(" ", "\n")}")
 }
 
 test "pages on different hosts aren't alike, and nor is a numbered page like any other" {
@@ -282,29 +277,29 @@ test "pages on different hosts aren't alike, and nor is a numbered page like any
 }
 
 test "a tag doesn't make a section of the page that it hangs from" {
-  expect stacks_of("/: /a /b /c\n/a: /old/tagged/x/y\n/b\n/c\n/old/tagged/x/y") == ["/a /b /c"]
+  expect stacks_in("/: /a /b /c\n/a: /old/tagged/x/y\n/b\n/c\n/old/tagged/x/y") == ["/a /b /c"]
 }
 
 test "a tag with numbered pages is stacked with the other tags" {
   pages = "/tag/x: /tag/x/page/2\n/tag/y\n/tag/z\n/tag/x/page/2"
-  expect stacks_of("/: /tag/x /tag/y /tag/z\n{pages}") == ["/tag/x /tag/y /tag/z"]
+  expect stacks_in("/: /tag/x /tag/y /tag/z\n{pages}") == ["/tag/x /tag/y /tag/z"]
 }
 
 test "an index of tags is judged by its links to them, and a link to it counts" {
-  expect stacks_of("/: /a /b /c /tags\n/a\n/b\n/c\n/tags: /tags/x\n/tags/x") == ["/a /b /c"]
-  expect stacks_of("/: /s /tags\n/s: /s/a /s/b /s/c\n/s/a: /tags\n/s/b\n/s/c\n/tags") == []
+  expect stacks_in("/: /a /b /c /tags\n/a\n/b\n/c\n/tags: /tags/x\n/tags/x") == ["/a /b /c"]
+  expect stacks_in("/: /s /tags\n/s: /s/a /s/b /s/c\n/s/a: /tags\n/s/b\n/s/c\n/tags") == []
 }
 
 test "a tag doesn't make a menu of the link beside it" {
   posts = List.filled_by(12, n => "/b/n{n}")
   lines = List.filled_by(12, n => "{posts[n]}: /by/n{n % 2} /tag/n{n % 2}")
   others = "/by/n0\n/by/n1\n/tag/n0\n/tag/n1"
-  expect stacks_of("/: /b\n/b: {posts.join(" ")}\n{lines.join("\n")}\n{others}")
+  expect stacks_in("/: /b\n/b: {posts.join(" ")}\n{lines.join("\n")}\n{others}")
     == [posts.join(" ")]
 }
 
 test "a tag doesn't make a menu of the posts that it lists" {
-  expect stacks_of("""
+  expect stacks_in("""
     /: /b
     /b: /b/a /b/b /b/c /b/d
     /b/a: /b/b /tag/x
@@ -319,7 +314,7 @@ test "a tag doesn't make a menu of the posts that it lists" {
 test "a tag's list still shows that two featured posts aren't a menu" {
   posts = List.filled_by(12, n => "/b/n{n}").join(" ")
   lines = List.filled_by(12, n => "/b/n{n}: /b/n{n - 1} /b/n{n + 1} /tag/x").join("\n")
-  expect stacks_of("/: /b /b/n0 /b/n1\n/b: {posts}\n{lines}\n/tag/x: /b/n0") == [posts]
+  expect stacks_in("/: /b /b/n0 /b/n1\n/b: {posts}\n{lines}\n/tag/x: /b/n0") == [posts]
 }
 
 // Returns the cards that have any of the first `count` pages.
@@ -359,14 +354,14 @@ test "so they are where tags move a sibling from the main menu to the footer" {
 
 test "a link to a skipped page doesn't split a stack" {
   text = "/: /b /f\n/b: /b/a /b/b /b/c\n/b/a: /f\n/b/b\n/b/c\n/f: /f/x\n/f/x"
-  expect stacks_of(text) == [] and stacks_of(text, "skip /f") == ["/b/a /b/b /b/c"]
+  expect stacks_in(text) == [] and stacks_in(text, "skip /f") == ["/b/a /b/b /b/c"]
 }
 
 test "a skipped page doesn't make a menu of the link beside it" {
   posts = List.filled_by(12, n => "/b/n{n}")
   lines = List.filled_by(12, n => "{posts[n]}: /by/n{n % 2} /ad/n{n % 2}")
   text: Text = "/: /b\n/b: {posts.join(" ")}\n{lines.join("\n")}\n/by/n0\n/by/n1\n/ad/n0\n/ad/n1"
-  expect stacks_of(text).size == 2 and stacks_of(text, "skip /ad/*") == [posts.join(" ")]
+  expect stacks_in(text).size == 2 and stacks_in(text, "skip /ad/*") == [posts.join(" ")]
 }
 
 test "pages that keep their places are stacked the same, whichever skipped pages they link to" (

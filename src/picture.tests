@@ -7,22 +7,21 @@ import ./helpers/viewer { View }
 import ./listing
 import ./site { Site }
 
-// Returns the addresses in the tooltips of one kind of group.
-fn drawn(svg: Str, kind: Str) -> List<List<Text>> {
-  svg.split_text("<g class=\"{kind}\"><title>")
-    .list()[1..]
-    .map(group => { group.cut('<').0.lines().map(line => "{line}") })
+// Returns the addresses in the tooltips of one kind of shape.
+fn drawn_as(view: View, kind: Str) -> List<List<Text>> {
+  view.shapes.filter(shape => shape.kind == kind).map(shape => shape.pages)
 }
 
 test "every page is drawn once, and each stack shows its count" (features: List<Feature>) {
   map = SiteMap.of(dense_site(features))
   svg = draw(map)
-  groups = drawn(svg, "card") + drawn(svg, "stack") + drawn(svg, "orphan")
+  view = View.of(svg)
+  groups = drawn_as(view, "card") + drawn_as(view, "stack") + drawn_as(view, "orphan")
   expect groups.flat_map(paths => paths).sorted()
     == List.filled_by(map.site.pages.size, page => map.site.path(page)).sorted()
 
   badges = svg.split_text("×").list()[1..].map(rest => rest.cut('<').0.to_int())
-  expect badges == drawn(svg, "stack").map(paths => some(Int(paths.size)))
+  expect badges == drawn_as(view, "stack").map(paths => some(Int(paths.size)))
 }
 
 fn expect_lines_from_parents(site: Site, fixes: [corrections.Correction] = []) {
@@ -129,10 +128,6 @@ test "each card, stack and orphan shows its own pages" (seed: u32, spurts: Spurt
     stacks.size,
     orphans.size,
   ]
-}
-
-fn drawn_as(view: View, kind: Str) -> List<List<Text>> {
-  view.shapes.filter(shape => shape.kind == kind).map(shape => shape.pages)
 }
 
 test "the picture has both sums, every design's count, and its name on each of its shapes" {

@@ -1,10 +1,10 @@
 import random
 import ./generators/random_sites { Spurts, random_list }
 
-fn site_of(text: Str, home: Str? = none) -> Site { Site.of(listing.parse(text), home) }
+fn read_site(text: Str, home: Str? = none) -> Site { Site.of(listing.parse(text), home) }
 
 test "links keep their order and repeats, and only lead to other listed pages" {
-  site = site_of("""
+  site = read_site("""
     https://example.com/
       b/ /a #top https://other.org/ mailto:a@example.com /missing /b
     /a
@@ -16,21 +16,21 @@ test "links keep their order and repeats, and only lead to other listed pages" {
 }
 
 test "a page that's listed twice is one page, with the links of both" {
-  site = site_of("/\n  /a\n/a\n/b\n/index.html Welcome\n  /a /b")
+  site = read_site("/\n  /a\n/a\n/b\n/index.html Welcome\n  /a /b")
   expect site.pages.size == 3
   expect site.pages[0].title == "Welcome" and site.pages[0].links == [1, 2]
 }
 
 test "the home page is the first with the shortest address, unless one is chosen" {
-  expect site_of("/a\n/?page=2\n/").home == 2
-  expect site_of("/en/a\n/en\n/fr").home == 1
-  expect site_of("https://example.com/en\n/fr", home: "/fr/").home == 1
+  expect read_site("/a\n/?page=2\n/").home == 2
+  expect read_site("/en/a\n/en\n/fr").home == 1
+  expect read_site("https://example.com/en\n/fr", home: "/fr/").home == 1
 }
 
 test "a list that names no site is refused" {
-  expect site_of("") fails InvalidSite.no_pages
-  expect site_of("/\nabout") fails InvalidSite.bad_address(line: 2, address: "about")
-  expect site_of("/", home: "/a") fails InvalidSite.unknown_home("/a")
+  expect read_site("") fails InvalidSite.no_pages
+  expect read_site("/\nabout") fails InvalidSite.bad_address(line: 2, address: "about")
+  expect read_site("/", home: "/a") fails InvalidSite.unknown_home("/a")
 }
 
 fn one_of(edit rng: random.Rng, choices: [Str]) -> Text {
@@ -65,7 +65,7 @@ test "however its addresses are spelled, a list gives each page once, with its o
     text.add("\n")
   }
 
-  site = site_of("{text}https://example.com/")
+  site = read_site("{text}https://example.com/")
   expect site.pages.size == list.size and site.path(site.home) == "/" and site.unlisted == []
   for page, entry in list {
     expect site.path(page) == entry.address
@@ -75,11 +75,11 @@ test "however its addresses are spelled, a list gives each page once, with its o
 }
 
 test "a page that's listed by its path is on the first host, whatever that's called" {
-  expect site_of("https://www.www.example/\n  /a\n/a").pages[0].links == [1]
+  expect read_site("https://www.www.example/\n  /a\n/a").pages[0].links == [1]
 }
 
 test "a page that a CSV has twice doesn't get its links twice" {
-  site = site_of("page,link\n/,/a\n/,/terms\n/a,/\n/terms,/\n/,/a\n/,/terms\n")
+  site = read_site("page,link\n/,/a\n/,/terms\n/a,/\n/terms,/\n/,/a\n/,/terms\n")
   expect site.pages[0].links == [1, 2]
 }
 
@@ -114,8 +114,8 @@ test "a CSV gives its site, though pages are split up or crawled again" (
 
   (first, again) = (list.first_items(1), list[1..].filter(entry => entry.links.size > 1))
   text: Text = "page,link,title\n{csv_rows(starts)}{csv_rows(rests)}"
-  expect site_of(text) == Site.of(list)
-  expect site_of("{text}{first[0].address},,\n{csv_rows(again)}") == Site.of(list)
+  expect read_site(text) == Site.of(list)
+  expect read_site("{text}{first[0].address},,\n{csv_rows(again)}") == Site.of(list)
 }
 
 test "a commented-out page is as good as deleted, and any other comment is one line" (
@@ -140,7 +140,7 @@ test "a commented-out page is as good as deleted, and any other comment is one l
     }
   }
 
-  expect site_of(commented) == site_of(deleted)
+  expect read_site(commented) == read_site(deleted)
 }
 
 table Origin   | text: Str                 | is_shop: Bool {
@@ -155,7 +155,7 @@ data Mention { origin: Origin, is_home: Bool }
 fn Mention.address(self) -> Text { "{@origin.text}{if @is_home { "/" } else { "/a" }}" }
 
 // Either way, the first page is on line 2.
-fn list_of(addresses: [Text], is_csv: Bool) -> Text {
+fn written_list(addresses: [Text], is_csv: Bool) -> Text {
   if is_csv { "page,link\n{addresses.join(",\n")},\n" } else { "# Pages\n{addresses.join("\n")}\n" }
 }
 
@@ -183,7 +183,7 @@ test "each host's pages are counted, or the list is refused where its paths beco
     else => "{pages.size} pages"
   }
 
-  expect count_or_line(list_of(mentions.map(each => each.address()), is_csv)) == expected
+  expect count_or_line(written_list(mentions.map(each => each.address()), is_csv)) == expected
 }
 
 table Fragment | text: Str | is_route: Bool {
@@ -210,12 +210,13 @@ test "pages that differ in a # part are one page, unless it's a route, which is 
   }
 
   for page in ["/", "https://example.com/app?lang=en"] {
-    expect count_or_line(list_of(fragments.map(each => "{page}{each.text}"), is_csv)) == expected
+    expect count_or_line(written_list(fragments.map(each => "{page}{each.text}"), is_csv))
+      == expected
   }
 }
 
 test "a link's # part is dropped, even if it's a route" (fragment: Fragment) {
-  expect site_of("/\n  /a{fragment.text} {fragment.text}\n/a") == site_of("/\n  /a\n/a")
+  expect read_site("/\n  /a{fragment.text} {fragment.text}\n/a") == read_site("/\n  /a\n/a")
 }
 
 // Returns the start of the message, which names the line, or none if the list is read.
@@ -247,7 +248,7 @@ test "a CSV's rows are refused without their header, but are pages if the list h
 }
 
 test "a page's links to itself keep their places when other links are dropped" {
-  var page = copy site_of("/\n  / /a /b #top / /a /\n/a\n/b").pages[0]
+  var page = copy read_site("/\n  / /a /b #top / /a /\n/a\n/b").pages[0]
   expect page.links == [1, 2, 1] and page.self_links == [0, 2, 3]
   page.drop_links(to => to == 1)
   expect page.links == [2] and page.self_links == [0, 1, 1]

@@ -40,6 +40,16 @@ pub fn parent_path(map: SiteMap, path: Str) -> Text {
   map.site.path(map.tree.parent(page_at(map.site, path)))
 }
 
+// Returns the pages of each stack.
+pub fn stacks_of(map: SiteMap) -> List<Text> {
+  map.deck.cards.filter(card => card.is_stack()).map(card => paths(map.site, card.pages))
+}
+
+// The same, for pages that are written as for `site_of`.
+pub fn stacks_in(pages: Str, fixes: Str = "") -> List<Text> {
+  stacks_of(corrected(site_of(pages), fixes))
+}
+
 // Returns the list that a numbered page belongs to. It shares no code with address.stet.
 pub fn list_of(path: Str) -> Text? {
   (steps, query) = path.cut('?')
