@@ -1,4 +1,4 @@
-import ./helpers/samples { framed_site, page_at, paths, site_of }
+import ./helpers/samples { framed_site, page_at, paths, site_of, stacks_in }
 import ./plausibility
 
 // Returns the groups among a page's children.
@@ -119,4 +119,30 @@ test "a subsection keeps its card, though all its siblings' menus have its pages
   for site in [with_sidebar, with_drop_down] {
     expect groups_under(site, "/d") == ["/d/a", "/d/b /d/c /d/d"]
   }
+}
+
+test "numbered pages that a page merely mentions have to link alike to be stacked" {
+  expect stacks_in("""
+    /: /about /shop
+    /shop
+    /about: /view?id=1&page=2 /view?id=2&page=5 /view?id=3&page=9
+    /view?id=1&page=2: /about
+    /view?id=2&page=5: /shop
+    /view?id=3&page=9
+    """)
+    == []
+}
+
+test "a list with no address of its own gets a card for its first page, and a stack" {
+  pages = List.filled_by(4, n => "/log/page/{n + 1}: /log/page/{n + 2}")
+  expect stacks_in("/: /log/page/1\n{pages.join("\n")}") == ["/log/page/2 /log/page/3 /log/page/4"]
+}
+
+fn stacks_among(pages: Str) -> List<Text> {
+  stacks_in("//example.com/: {pages}\n{pages.replace(" ", "\n")}")
+}
+
+test "pages on different hosts aren't alike, and nor is a numbered page like any other" {
+  expect stacks_among("//a.example/x //b.example/x //c.example/x") == []
+  expect stacks_among("/s?id=1 /s?id=2 /s?id=3&page=2 /s?id=4") == ["/s?id=1 /s?id=2 /s?id=4"]
 }

@@ -1,17 +1,17 @@
 // Checks which pages share a stack against a plain model of the rules in NOTES.md. The model works
 // on addresses as text, and shares no code with patterns.stet or address.stet.
-import ./corrections { Correction }
-import ./generators/blogs { TaggedBlog }
-import ./generators/dense_sites { Feature, dense_site }
-import ./generators/random_corrections { accepted_corrections }
-import ./generators/random_sites {
+import ../corrections { Correction }
+import ../generators/dense_sites { Feature, dense_site }
+import ../generators/random_corrections { accepted_corrections }
+import ../generators/random_sites {
   Spurts, random_list, random_site, with_links_to_tags, with_unused_tags,
 }
-import ./helpers/samples { list_of, site_from, stacks_in }
-import ./listing
-import ./navigation { Link, Navigation }
-import ./site { Page, Site }
-import ./site_map { SiteMap }
+import ../helpers/samples { list_of, site_from }
+import ../listing
+import ../navigation { Link, Navigation }
+import ../patterns
+import ../site { Page, PageId, Site }
+import ../site_map { SiteMap }
 
 // Returns an address without its own name or query, and with # for each number.
 fn folder_of(path: Str) -> Text {
@@ -142,7 +142,7 @@ fn expect_alike(stack: [Look], siblings: [Look]) {
   }
 }
 
-fn is_main_section(map: SiteMap, page: PageId) -> Bool {
+pub fn is_main_section(map: SiteMap, page: PageId) -> Bool {
   map.tree.parent(page) == map.site.home and map.navigation.main_menu.has(page)
 }
 
@@ -247,160 +247,5 @@ test "so they do on corrected sites, unless they have a design" (seed: u32, spur
   site = site_from(with_links_to_tags(with_unused_tags(random_list(seed, spurts), seed), seed))
   for min_stack in 2..=3 {
     expect_right_stacks(site, min_stack, accepted_corrections(site, seed))
-  }
-}
-
-test "numbered pages that a page merely mentions have to link alike to be stacked" {
-  expect stacks_in("""
-    /: /about /shop
-    /shop
-    /about: /view?id=1&page=2 /view?id=2&page=5 /view?id=3&page=9
-    /view?id=1&page=2: /about
-    /view?id=2&page=5: /shop
-    /view?id=3&page=9
-    """)
-    == []
-}
-
-test "a list with no address of its own gets a card for its first page, and a stack" {
-  pages = List.filled_by(4, n => "/log/page/{n + 1}: /log/page/{n + 2}")
-  expect stacks_in("/: /log/page/1\n{pages.join("\n")}") == ["/log/page/2 /log/page/3 /log/page/4"]
-}
-
-fn stacks_among(pages: Str) -> List<Text> {
-  stacks_in("//example.com/: {pages}\n{pages.replace(" ", "\n")}")
-}
-
-test "pages on different hosts aren't alike, and nor is a numbered page like any other" {
-  expect stacks_among("//a.example/x //b.example/x //c.example/x") == []
-  expect stacks_among("/s?id=1 /s?id=2 /s?id=3&page=2 /s?id=4") == ["/s?id=1 /s?id=2 /s?id=4"]
-}
-
-test "a tag doesn't make a section of the page that it hangs from" {
-  expect stacks_in("/: /a /b /c\n/a: /old/tagged/x/y\n/b\n/c\n/old/tagged/x/y") == ["/a /b /c"]
-}
-
-test "a tag with numbered pages is stacked with the other tags" {
-  pages = "/tag/x: /tag/x/page/2\n/tag/y\n/tag/z\n/tag/x/page/2"
-  expect stacks_in("/: /tag/x /tag/y /tag/z\n{pages}") == ["/tag/x /tag/y /tag/z"]
-}
-
-test "an index of tags is judged by its links to them, and a link to it counts" {
-  expect stacks_in("/: /a /b /c /tags\n/a\n/b\n/c\n/tags: /tags/x\n/tags/x") == ["/a /b /c"]
-  expect stacks_in("/: /s /tags\n/s: /s/a /s/b /s/c\n/s/a: /tags\n/s/b\n/s/c\n/tags") == []
-}
-
-test "a tag doesn't make a menu of the link beside it" {
-  posts = List.filled_by(12, n => "/b/n{n}")
-  lines = List.filled_by(12, n => "{posts[n]}: /by/n{n % 2} /tag/n{n % 2}")
-  others = "/by/n0\n/by/n1\n/tag/n0\n/tag/n1"
-  expect stacks_in("/: /b\n/b: {posts.join(" ")}\n{lines.join("\n")}\n{others}")
-    == [posts.join(" ")]
-}
-
-test "a tag doesn't make a menu of the posts that it lists" {
-  expect stacks_in("""
-    /: /b
-    /b: /b/a /b/b /b/c /b/d
-    /b/a: /b/b /tag/x
-    /b/b: /b/a /b/c /tag/x
-    /b/c: /b/b /b/d
-    /b/d: /b/c
-    /tag/x: /b/a /b/b
-    """)
-    == ["/b/a /b/b /b/c /b/d"]
-}
-
-test "a tag's list still shows that two featured posts aren't a menu" {
-  posts = List.filled_by(12, n => "/b/n{n}").join(" ")
-  lines = List.filled_by(12, n => "/b/n{n}: /b/n{n - 1} /b/n{n + 1} /tag/x").join("\n")
-  expect stacks_in("/: /b /b/n0 /b/n1\n/b: {posts}\n{lines}\n/tag/x: /b/n0") == [posts]
-}
-
-// Returns the cards that have any of the first `count` pages.
-fn cards_with_first(map: SiteMap, count: Int) -> List<List<PageId>> {
-  map.deck.cards.map(card => card.pages).filter(pages => pages.any(page => page < count)).sorted()
-}
-
-fn is_placed_alike(a: SiteMap, b: SiteMap, page: PageId) -> Bool {
-  (one, other) = (a.tree.parents[page], b.tree.parents[page])
-  one?.from == other?.from
-    and a.tree.is_footer_only(page) == b.tree.is_footer_only(page)
-    and (one is none or is_main_section(a, page) == is_main_section(b, page))
-}
-
-fn expect_stacked_despite_tags(seed: u32, spurts: Spurts) {
-  list = random_list(seed, spurts)
-  unused = with_unused_tags(list, seed)
-  before = SiteMap.of(site_from(unused))
-  after = SiteMap.of(site_from(with_links_to_tags(unused, seed)))
-  for page in 0..list.size {
-    if not is_placed_alike(before, after, page) { return }
-  }
-
-  expect cards_with_first(after, list.size) == cards_with_first(before, list.size)
-}
-
-test "pages that keep their places are stacked the same, whichever tags they link to" (
-  seed: u32,
-  spurts: Spurts,
-) {
-  expect_stacked_despite_tags(seed, spurts)
-}
-
-test "so they are where tags move a sibling from the main menu to the footer" {
-  expect_stacked_despite_tags(27, 5)
-}
-
-test "a link to a skipped page doesn't split a stack" {
-  text = "/: /b /f\n/b: /b/a /b/b /b/c\n/b/a: /f\n/b/b\n/b/c\n/f: /f/x\n/f/x"
-  expect stacks_in(text) == [] and stacks_in(text, "skip /f") == ["/b/a /b/b /b/c"]
-}
-
-test "a skipped page doesn't make a menu of the link beside it" {
-  posts = List.filled_by(12, n => "/b/n{n}")
-  lines = List.filled_by(12, n => "{posts[n]}: /by/n{n % 2} /ad/n{n % 2}")
-  text: Text = "/: /b\n/b: {posts.join(" ")}\n{lines.join("\n")}\n/by/n0\n/by/n1\n/ad/n0\n/ad/n1"
-  expect stacks_in(text).size == 2 and stacks_in(text, "skip /ad/*") == [posts.join(" ")]
-}
-
-test "pages that keep their places are stacked the same, whichever skipped pages they link to" (
-  seed: u32,
-  spurts: Spurts,
-) {
-  list = random_list(seed, spurts)
-  unused = with_unused_tags(list, seed)
-
-  // Three of the tags become adverts, so that the site has both.
-  [before, after] = [unused, with_links_to_tags(unused, seed)].map(tagged => {
-    var site = site_from(tagged)
-    for at in 0..3 {
-      site.pages[list.size + at].address.segments = ["ad", "n{at}"]
-    }
-
-    samples.corrected(site, "skip /ad/*")
-  }) else panic("there are two")
-
-  for page in 0..list.size {
-    if not is_placed_alike(before, after, page) { return }
-  }
-
-  expect cards_with_first(after, list.size) == cards_with_first(before, list.size)
-}
-
-test "posts that share a stack still do once they're tagged, if they're still siblings" (
-  blog: TaggedBlog,
-) {
-  plain = SiteMap.of(blog.site(tag_count: 0))
-  posts = plain.site.pages[samples.page_at(plain.site, "/blog")].links.filter(
-    page => plain.site.path(page).starts_with("/blog/")
-  )
-  stacks = plain.deck.cards.filter(card => plain.card_path(card) == "/blog/*")
-  for tag_count in [1, 3, 12] {
-    tagged = SiteMap.of(blog.site(Size(tag_count)))
-    if not posts.all(post => is_placed_alike(plain, tagged, post)) { continue }
-    for stack in stacks {
-      expect tagged.deck.cards.any(card => stack.pages.all(page => card.pages.has(page)))
-    }
   }
 }
