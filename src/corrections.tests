@@ -14,7 +14,7 @@ test "a move has two patterns" {
   ) fails Refusal { line: 1, reason: :unknown_form }
 }
 
-test "a leaf has one" {
+test "a leaf has one pattern" {
   expect parse(" leaf\t/sale* ") == [Correction { line: 1, pattern: "/sale*", action: :leaf }]
   expect parse(each("leaf", "leaf /a /b", "Leaf /a")) fails Refusal {
     line: 1,
@@ -31,7 +31,7 @@ test "a design is named by the rest of its line" {
   }
 }
 
-test "any other line is refused" {
+test "a line that's none of the four corrections is refused" {
   line = each("skip", "skip /a /b", "skip /a # old", "Skip /a", "skip/a", "/a", "drop /a")
   expect parse("skip /x\n{line}\n") fails Refusal { line: 2, reason: :unknown_form }
 }

@@ -10,7 +10,7 @@ test "pages of one design are stacked however they link, if there are enough" {
   expect stacks_in(unlike, "design /s/* Item\ndesign /b Item\nskip /s/d") == []
 }
 
-test "they never share a stack with other pages, however alike" {
+test "pages of one design never share a stack with other pages, however alike" {
   pages = "/a1 /a2 /a3 /b1 /b2 /c1 /c2 /c3"
   expect stacks_in("/: {pages}\n{pages.replace(" ", "\n")}", "design /a* A\ndesign /b* B")
     == ["/a1 /a2 /a3", "/c1 /c2 /c3"]
@@ -48,7 +48,7 @@ test "moved pages are stacked with their new siblings of that design" {
     and stacks_in(shop, "{fixes}\nmove /p/a under /s/x") == ["/p/a /b /c"]
 }
 
-test "a line that takes no page is refused, wherever the skip is written" {
+test "a design that takes no page is refused, wherever the skip is written" {
   second = each("design /nothing B", "design /s/d B", "design /s/d A", "design /s/a/* B")
   expect corrected(site_of(unlike), "design /s/d* A\n{second}\nskip /s/a") fails Refusal {
     line: 2,

@@ -39,15 +39,15 @@ fn expect_tidy(site: Site, fixes: Str = "") {
   }
 }
 
-test "every card has a place of its own" (features: List<Feature>) {
+test "every card of a dense site has a place of its own" (features: List<Feature>) {
   expect_tidy(dense_site(features))
 }
 
-test "so does every card of a random site" (seed: u32, spurts: Spurts) {
+test "every card of a random site has a place of its own" (seed: u32, spurts: Spurts) {
   expect_tidy(random_site(seed, spurts))
 }
 
-test "a lone page, a deep chain and many sections are laid out as well" {
+test "a lone page, a deep chain and many sections are laid out with no overlap" {
   expect_tidy(site_of("/"))
   expect_tidy(site_of(List.filled_by(30, n => "/p{n}: /p{n + 1} /q{n}\n/q{n}").join("\n")))
 
@@ -55,7 +55,10 @@ test "a lone page, a deep chain and many sections are laid out as well" {
   expect_tidy(framed_site(sections.join(" "), "", "/\n/lost\n{sections.join("\n")}"))
 }
 
-test "so are cards and orphans that are taller for their designs" (seed: u32, spurts: Spurts) {
+test "cards and orphans that are taller for their designs don't overlap" (
+  seed: u32,
+  spurts: Spurts,
+) {
   lost = List.filled_by(15, n => "/lost{n}").join("\n")
   expect_tidy(site_of("/: /a /b\n/a\n/b\n{lost}"), "design /lost*2 A\ndesign /a B")
   expect_tidy(random_site(seed, spurts), "design * A")

@@ -16,7 +16,7 @@ test "the first line to take a page keeps it, and may take an orphan or a page w
     == ["/shop 1", "/sale 2", "/lost 3", "/p/a 4"]
 }
 
-test "a line that takes no page is refused" {
+test "a leaf line that takes no page is refused" {
   second = each("leaf /nothing", "leaf /n*", "leaf /sale", "leaf /s*", "leaf /p/a")
   expect leaves_of(site_of(shop), "leaf /s*\n{second}", skipped: "/p/a") fails Refusal {
     line: 2,
@@ -24,7 +24,7 @@ test "a line that takes no page is refused" {
   }
 }
 
-test "so is one that takes the home page" {
+test "a leaf line that takes the home page is refused" {
   expect leaves_of(site_of(shop), each("leaf /", "leaf /*", "leaf /index.html")) fails Refusal {
     line: 1,
     reason: :makes_home_a_leaf,

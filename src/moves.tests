@@ -85,7 +85,7 @@ test "a mention on a footer's page is another way in" {
   }
 }
 
-test "so is one on a page that another move takes out of the branch" {
+test "a mention is another way in once another move takes its page out of the branch" {
   site = with_footer("/a/c\n/x: /x/c\n/x/c: /x\n/y: /x/c\n/z")
   expect parents(site, "move /x/c under /y", "/x/c /x") == "/y /x/c"
   expect corrected(site, "move /x/c under /y\nmove /x under /") fails Refusal {

@@ -40,7 +40,7 @@ test "a footer's page is content where the text links to it too" {
   expect kind_of(site, "/", "/jobs") == :footer
 }
 
-test "that's noticed even if the list leaves out repeats" {
+test "a mention of a footer's page is content even if the list leaves out repeats" {
   site = site_of("""
     /: /about /news /jobs /privacy
     /about: / /jobs /team /privacy
@@ -53,7 +53,7 @@ test "that's noticed even if the list leaves out repeats" {
   expect kind_of(site, "/team", "/jobs") == :footer
 }
 
-test "so it is on a landing page that has no footer" {
+test "a mention of a footer's page is content on a landing page that has no footer" {
   framed = ["/: /about /offer /jobs /privacy", "/about: / /team /jobs /privacy"]
   rest = "/offer: /jobs /team\n/team: / /about /jobs /privacy\n/jobs: / /about /privacy"
   site = site_of("{framed.join("\n")}\n{rest}\n/privacy: / /about /jobs")
@@ -282,7 +282,7 @@ test "a page's link above its menu or below its footer doesn't hide where the me
     and kind_of(site, "/about", "/privacy") == :footer
 }
 
-test "nor does it show a footer that isn't there" {
+test "a page's extra link above its menu doesn't show a footer that isn't there" {
   site = site_of("/: / /a /b /c\n/a: / /a /b /c\n/b: / / /a /b /c\n/c: / /a /b /c")
   expect described(site) == ["Main menu on 4: / /a /b /c"]
 }
@@ -336,7 +336,7 @@ test "a brochure's footer page is content on the pages that mention it, though t
     and kind_of(site, "/cookies", "/privacy") == :footer
 }
 
-test "it stays in the footer if they all do, and only some of them begin their text with it" {
+test "a page that all mention stays in the footer, if only some begin their text with it" {
   site = framed_site(
     "/ /a /b",
     "/privacy",
@@ -388,7 +388,7 @@ test "a link to the page itself in its text doesn't hide a footer or make one up
   expect described(no_footer) == ["Main menu on 4: / /a /b /c"]
 }
 
-test "nor does one that every page has, such as its own language in a switch" {
+test "a link to itself that every page has, as in a language switch, doesn't hide a footer" {
   lines = ["/", "/a", "/b", "/terms"].map(page => {
     "{page}: {page} / /a /b {if page == "/a" { "/" } else { "" }} /terms"
   })

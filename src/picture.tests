@@ -69,12 +69,15 @@ test "each card has one line, from its parent's card" (seed: u32, spurts: Spurts
   expect_lines_from_parents(random_site(seed, spurts))
 }
 
-test "so it does on a corrected map" (seed: u32, spurts: Spurts) {
+test "each card of a corrected map has one line, from its parent's card" (
+  seed: u32,
+  spurts: Spurts,
+) {
   site = random_site(seed, spurts)
   expect_lines_from_parents(site, accepted_corrections(site, seed))
 }
 
-test "so it does in a deep chain, on a deep stack, and in a third row of columns" {
+test "lines come from parents in a deep chain, on a deep stack and in a third row of columns" {
   expect_lines_from_parents(random_site(2950120, 10))
 
   chain = List.filled_by(12, n => "/p{n}: /p{n + 1} /q{n}\n/q{n}")
@@ -252,9 +255,11 @@ test "nothing that a client wrote changes the markup or runs off its card" (piec
   expect_harmless(pieces.map(((piece, times)) => piece.text.repeat(1 + Int(times))).join(""))
 }
 
-test "nor does any other text" (words: Text) { expect_harmless("x{words}") }
+test "arbitrary text changes no markup and stays on its card" (words: Text) {
+  expect_harmless("x{words}")
+}
 
-test "that site has client text in every place that shows any" {
+test "the hostile site has client text in every place that shows any" {
   view = View.of(draw(SiteMap.of(site_saying("<"))))
   expect view.texts.filter(text => text.contains("<"))
     == ["Site map of h<", "T< · S< · T<", "F< · T<"]

@@ -172,7 +172,7 @@ test "no page outranks a numbered page, unless it would outrank the list's first
   expect_ranks_like_first_pages(random_site(seed, spurts))
 }
 
-test "nor does one where the first page's text has a link that's in the later pages' footer" {
+test "a numbered page ranks like its first, whose text has a link from the later pages' footer" {
   expect_ranks_like_first_pages(random_site(33, 9))
 }
 

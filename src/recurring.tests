@@ -53,7 +53,7 @@ test "one popular link isn't a set" {
   expect described(site_of("/: /a /b /c\n/a: /c\n/b: /c\n/c")) == []
 }
 
-test "nor are the sidebar's recent posts, though the home page features them" {
+test "a sidebar's recent posts aren't site-wide, though the home page features them" {
   posts = List.filled_by(20, n => "/post{n}: /post0 /post1").join("\n")
   pages = "/: /post0 /post1\n/about\n/legal\n/blog: /post0 /post1\n{posts}"
   expect described(framed_site("/ /blog /about", "/legal", pages))

@@ -38,7 +38,7 @@ test "every page is on the map once, below a card that holds a page linking to i
   }
 }
 
-test "on a random site too, each page's parent is on the card above and lists a link to it" (
+test "on a random site, each page's parent is on the card above and lists a link to it" (
   seed: u32,
   spurts: Spurts,
   stacks_pairs: Bool,

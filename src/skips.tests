@@ -2,7 +2,7 @@ import ./helpers/samples { corrected, framed_site, page_at, parent_path, paths, 
 
 const forum = "/: /f /a\n/f: /f/x /b\n/f/x: /y\n/y\n/a: /b\n/b\n/lost: /gone /y\n/gone"
 
-test "a line that takes no page is refused" {
+test "a skip that takes no page is refused" {
   second = each("skip /nothing", "skip /n*", "skip /f/", "skip /f/x")
   expect corrected(site_of(forum), "skip /f*\n{second}") fails Refusal {
     line: 2,

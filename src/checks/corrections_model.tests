@@ -242,7 +242,10 @@ test "corrections are obeyed in full, or refused by a line that's at fault" (
   _ = check_drafts(random_site(seed, spurts), seed)
 }
 
-test "so they are on small sites with many links" (seed: u32, features: List<Feature>) {
+test "corrections to a dense site are obeyed in full, or refused by a line that's at fault" (
+  seed: u32,
+  features: List<Feature>,
+) {
   _ = check_drafts(dense_site(features), seed)
 }
 

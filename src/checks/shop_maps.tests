@@ -52,7 +52,7 @@ test "previous and next links don't make a menu of products" (plan: ShopPlan) {
   expect menus_of(shop, products) == []
 }
 
-test "nor do they with the link to their category, which its sorted pages have too" {
+test "neighbors make no menu with the link to their category, which its sorted pages have too" {
   shop =
     Shop.of(ShopPlan { seed: 30, related: :neighbors, sidebar: :on_products_too, sort_count: 3 })
   expect menus_of(shop, shop.products[0]) == []
@@ -77,6 +77,6 @@ test "a category's products with just the same links are never parted" (plan: Sh
   expect_twins_together(plan)
 }
 
-test "nor are they if their links pass for a menu, and one is to one of them" {
+test "products with the same links aren't parted if those pass for a menu that has one of them" {
   expect_twins_together(ShopPlan { seed: 8, related: :next_in_ring, folder: :by_query })
 }

@@ -37,7 +37,7 @@ test "pages that keep their places are stacked the same, whichever tags they lin
   expect_stacked_despite_tags(seed, spurts)
 }
 
-test "so they are where tags move a sibling from the main menu to the footer" {
+test "pages are stacked the same where tags move a sibling from the main menu to the footer" {
   expect_stacked_despite_tags(27, 5)
 }
 

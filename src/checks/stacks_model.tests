@@ -232,18 +232,21 @@ test "pages share a stack only if they link alike, or continue a list on the car
   for min_stack in 2..=3 { expect_right_stacks(random_site(seed, spurts), min_stack) }
 }
 
-test "so they do on sites with tags, and an index of some" (seed: u32, spurts: Spurts) {
+test "stacks follow the model on sites with tags, and an index of some" (
+  seed: u32,
+  spurts: Spurts,
+) {
   var list = with_links_to_tags(with_unused_tags(random_list(seed, spurts), seed), seed)
   list[0].links.push("/tags")
   list.push(listing.Listing { line: 1, address: "/tags", links: ["/tags/c/d", "/tag/a"] })
   expect_right_stacks(site_from(list), min_stack: 2)
 }
 
-test "so they do on small sites with many links" (features: List<Feature>) {
+test "stacks follow the model on small sites with many links" (features: List<Feature>) {
   for min_stack in 2..=3 { expect_right_stacks(dense_site(features), min_stack) }
 }
 
-test "so they do on corrected sites, unless they have a design" (seed: u32, spurts: Spurts) {
+test "stacks follow the model on corrected sites, with their designs" (seed: u32, spurts: Spurts) {
   site = site_from(with_links_to_tags(with_unused_tags(random_list(seed, spurts), seed), seed))
   for min_stack in 2..=3 {
     expect_right_stacks(site, min_stack, accepted_corrections(site, seed))
