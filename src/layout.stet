@@ -22,20 +22,20 @@ const min_columns = 4
 const max_columns = 7
 
 pub data Point { x: Int, y: Int }
-pub data Frame { x: Int, y: Int, width: Int, height: Int }
+pub data Rect { x: Int, y: Int, width: Int, height: Int }
 
-pub fn Frame.right(self) -> Int { @x + @width }
-pub fn Frame.bottom(self) -> Int { @y + @height }
-pub fn Frame.center_x(self) -> Int { @x + @width / 2 }
+pub fn Rect.right(self) -> Int { @x + @width }
+pub fn Rect.bottom(self) -> Int { @y + @height }
+pub fn Rect.center_x(self) -> Int { @x + @width / 2 }
 
 // What a column holds: one section, or the home page's children that are too slight for one each.
 pub type Theme = home | section(number: Size) | loose | footer
 
-// `frame` is the front sheet of a stack.
-pub data PlacedCard { card: Size, frame: Frame, caption: Caption, theme: Theme }
+// `rect` is the front sheet of a stack.
+pub data PlacedCard { card: Size, rect: Rect, caption: Caption, theme: Theme }
 
 pub data Connector { points: List<Point>, theme: Theme }
-pub data ColumnLabel { text: Text, frame: Frame }
+pub data ColumnLabel { text: Text, rect: Rect }
 
 // `orphans` are in the order of the deck's, inside `orphan_area`, which is none if there are none.
 pub data Layout {
@@ -44,8 +44,8 @@ pub data Layout {
   cards: List<PlacedCard> = [],
   connectors: List<Connector> = [],
   labels: List<ColumnLabel> = [],
-  orphan_area: Frame? = none,
-  orphans: List<Frame> = [],
+  orphan_area: Rect? = none,
+  orphans: List<Rect> = [],
 }
 
 data Column { theme: Theme, cards: List<Size> }
@@ -95,7 +95,7 @@ fn columns(map: SiteMap) -> List<Column> {
 }
 
 // Joins the home page to the top of each column. Later rows are reached down the left margin.
-fn Layout.connect_row(edit self, home: Frame, is_first: Bool, left: Int, top: Int, count: Int) {
+fn Layout.connect_row(edit self, home: Rect, is_first: Bool, left: Int, top: Int, count: Int) {
   (rail, first_rail) = (top - row_gap / 2, home.bottom() + row_gap / 2)
   var lead: List<Point> = [
     Point { x: home.center_x(), y: home.bottom() },
@@ -116,23 +116,23 @@ fn Layout.add_column(edit self, map: SiteMap, column: Column, x: Int, top: Int) 
   // For each card that may yet get a child, where the line down to its children has got to.
   var line_ends = Map<Size, Point>(), y = top, outer_indent = 1
   if column_label(column.theme) is some(text) {
-    frame = Frame { x, y, width: column_width, height: label_height }
-    @labels.push(ColumnLabel { text, frame })
-    line_ends[0] = Point { x: x + indent_width / 2, y: frame.bottom() }
-    y = frame.bottom() + card_gap
+    rect = Rect { x, y, width: column_width, height: label_height }
+    @labels.push(ColumnLabel { text, rect })
+    line_ends[0] = Point { x: x + indent_width / 2, y: rect.bottom() }
+    y = rect.bottom() + card_gap
     outer_indent = 0
   }
 
   for at in column.cards {
     card = map.deck.cards[at]
     inset = (card.indent() - outer_indent) * indent_width
-    frame = @add_card(map, at, column.theme, x + inset, y, inset)
+    rect = @add_card(map, at, column.theme, x + inset, y, inset)
     parent = card.parent else panic("only the home page's card has no parent")
     if line_ends.get(parent) is some(start) {
       if not card.is_past_last_indent() {
         corner = Point { x: start.x, y: y + card_height / 2 }
         @connectors.push(Connector {
-          points: [start, corner, Point { ..corner, x: frame.x }],
+          points: [start, corner, Point { ..corner, x: rect.x }],
           theme: column.theme,
         })
 
@@ -145,9 +145,9 @@ fn Layout.add_column(edit self, map: SiteMap, column: Column, x: Int, top: Int) 
       }
     }
 
-    line_ends[at] = Point { x: frame.x + indent_width / 2, y: frame.bottom() }
-    @bottom = max(@bottom, frame.bottom() + overhang(card))
-    y = frame.bottom() + overhang(card) + card_gap
+    line_ends[at] = Point { x: rect.x + indent_width / 2, y: rect.bottom() }
+    @bottom = max(@bottom, rect.bottom() + overhang(card))
+    y = rect.bottom() + overhang(card) + card_gap
   }
 }
 
@@ -169,13 +169,13 @@ fn Layout.add_card(
   x: Int,
   y: Int,
   inset: Int = 0,
-) -> Frame {
+) -> Rect {
   card = map.deck.cards[at]
   caption = wording.card_caption(map, card)
   width = column_width - inset - overhang(card)
-  frame = Frame { x, y, width, height: height_for(caption) }
-  @cards.push(PlacedCard { card: at, frame, caption, theme })
-  frame
+  rect = Rect { x, y, width, height: height_for(caption) }
+  @cards.push(PlacedCard { card: at, rect, caption, theme })
+  rect
 }
 
 fn height_for(caption: Caption) -> Int {
@@ -194,7 +194,7 @@ fn Layout.add_orphans(edit self, map: SiteMap, per_row: Int) {
     for at, page in row {
       x = margin + at * (column_width + column_gap)
       height = card_height + if map.designs.has(page) { design_height } else { 0 }
-      @orphans.push(Frame { x, y, width: column_width, height })
+      @orphans.push(Rect { x, y, width: column_width, height })
       row_bottom = max(row_bottom, y + height)
     }
 
@@ -203,5 +203,5 @@ fn Layout.add_orphans(edit self, map: SiteMap, per_row: Int) {
   }
 
   width = @width - 2 * (margin - padding)
-  @orphan_area = Frame { x: margin - padding, y: top, width, height: @bottom - top }
+  @orphan_area = Rect { x: margin - padding, y: top, width, height: @bottom - top }
 }

@@ -3,7 +3,7 @@ import ./generators/random_sites { Spurts, random_site }
 import ./helpers/samples { framed_site, site_of }
 import ./site { Site }
 
-fn overlap(a: Frame, b: Frame) -> Bool {
+fn overlap(a: Rect, b: Rect) -> Bool {
   a.x < b.right() and b.x < a.right() and a.y < b.bottom() and b.y < a.bottom()
 }
 
@@ -14,27 +14,27 @@ fn expect_tidy(site: Site, fixes: Str = "") {
     == List.filled_by(map.deck.cards.size, at => at)
   expect layout.orphans.size == map.deck.orphans.size
 
-  on_map = layout.cards.map(placed => placed.frame) + layout.labels.map(label => label.frame)
-  frames = on_map + layout.orphans
-  for at, frame in frames {
-    expect frame.x >= 0 and frame.right() <= layout.width and frame.bottom() <= layout.bottom
-    expect frame.width >= 120 and not frames[..at].any(other => overlap(frame, other))
+  on_map = layout.cards.map(placed => placed.rect) + layout.labels.map(label => label.rect)
+  rects = on_map + layout.orphans
+  for at, rect in rects {
+    expect rect.x >= 0 and rect.right() <= layout.width and rect.bottom() <= layout.bottom
+    expect rect.width >= 120 and not rects[..at].any(other => overlap(rect, other))
   }
 
-  if layout.orphan_area is some(area) { expect not on_map.any(frame => overlap(frame, area)) }
+  if layout.orphan_area is some(area) { expect not on_map.any(rect => overlap(rect, area)) }
 
   // A line that crossed a card would seem to lead to it.
   for connector in layout.connectors {
     for at in 1..connector.points.size {
       (a, b) = (connector.points[at - 1], connector.points[at])
-      line = Frame {
+      line = Rect {
         x: min(a.x, b.x),
         y: min(a.y, b.y),
         width: (a.x - b.x).abs(),
         height: (a.y - b.y).abs(),
       }
 
-      expect not frames.any(frame => overlap(line, frame))
+      expect not rects.any(rect => overlap(line, rect))
     }
   }
 }

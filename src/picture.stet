@@ -1,6 +1,6 @@
 // Draws the site map as SVG. It uses no style sheet, so that design tools show it as browsers do.
 import markup
-import ./layout { ColumnLabel, Connector, Frame, Layout, PlacedCard, Theme, margin }
+import ./layout { ColumnLabel, Connector, Rect, Layout, PlacedCard, Theme, margin }
 import ./navigation { bar_name }
 import ./site { PageId }
 import ./site_map { SiteMap }
@@ -80,10 +80,10 @@ fn text(words: Str, x: Int, y: Int, font: Font, color: Str, anchor: Str = "start
     """
 }
 
-fn box(frame: Frame, fill: Str, stroke: Str, is_dashed: Bool = false) -> Html {
+fn box(rect: Rect, fill: Str, stroke: Str, is_dashed: Bool = false) -> Html {
   dashes = if is_dashed { "5 3" } else { "none" }
   """
-    <rect x="{frame.x}" y="{frame.y}" width="{frame.width}" height="{frame.height}" rx="6" fill="{fill}" stroke="{stroke}" stroke-dasharray="{dashes}"/>
+    <rect x="{rect.x}" y="{rect.y}" width="{rect.width}" height="{rect.height}" rx="6" fill="{fill}" stroke="{stroke}" stroke-dasharray="{dashes}"/>
     """
 }
 
@@ -94,76 +94,70 @@ fn connector(line: Connector) -> Html {
 }
 
 fn column_label(label: ColumnLabel) -> Html {
-  (frame, colors) = (label.frame, Palette.slate)
-  words = text(label.text, frame.center_x(), frame.y + 17, small_font, muted, "middle")
-  "{box(frame, colors.light, colors.light)}{words}\n"
+  (rect, colors) = (label.rect, Palette.slate)
+  words = text(label.text, rect.center_x(), rect.y + 17, small_font, muted, "middle")
+  "{box(rect, colors.light, colors.light)}{words}\n"
 }
 
 fn card(map: SiteMap, placed: PlacedCard) -> Html {
-  (shown, frame, colors) = (map.deck.cards[placed.card], placed.frame, palette(placed.theme))
+  (shown, rect, colors) = (map.deck.cards[placed.card], placed.rect, palette(placed.theme))
   if shown.is_stack() { return stack(map, placed) }
 
   is_heading = shown.depth == 0 or (shown.depth == 1 and placed.theme is :section(_))
   body = if is_heading {
-    [box(frame, colors.strong, colors.strong), caption(placed.caption, frame, white, white)]
+    [box(rect, colors.strong, colors.strong), caption(placed.caption, rect, white, white)]
   } else {
-    [box(frame, white, colors.strong), caption(placed.caption, frame, ink, muted)]
+    [box(rect, white, colors.strong), caption(placed.caption, rect, ink, muted)]
   }
 
   group("card", map, shown.pages, body)
 }
 
 fn stack(map: SiteMap, placed: PlacedCard) -> Html {
-  (pages, frame, colors) = (map.deck.cards[placed.card].pages, placed.frame, palette(placed.theme))
+  (pages, rect, colors) = (map.deck.cards[placed.card].pages, placed.rect, palette(placed.theme))
   var body = List<Html>()
   for sheet in reverse 0..3 {
     offset = sheet * layout.sheet_offset
     body.push(
-      box(Frame { ..frame, x: frame.x + offset, y: frame.y + offset }, colors.light, colors.strong)
+      box(Rect { ..rect, x: rect.x + offset, y: rect.y + offset }, colors.light, colors.strong)
     )
   }
 
   count: Text = "×{pages.size.with_commas()}"
   width = title_font.width(count) + 12
-  badge = Frame { x: frame.right() - width - 6, y: frame.y + 6, width, height: 19 }
+  badge = Rect { x: rect.right() - width - 6, y: rect.y + 6, width, height: 19 }
   body.push(box(badge, colors.strong, colors.strong))
   body.push(text(count, badge.center_x(), badge.y + 14, title_font, white, "middle"))
-  body.push(caption(placed.caption, frame, ink, muted, title_inset: width))
+  body.push(caption(placed.caption, rect, ink, muted, title_inset: width))
   group("stack", map, pages, body)
 }
 
 // `title_inset` is the room that's taken at the right of the title.
-fn caption(
-  words: Caption,
-  frame: Frame,
-  color: Str,
-  small_color: Str,
-  title_inset: Int = 0,
-) -> Html {
-  (x, width) = (frame.x + card_padding, frame.width - 2 * card_padding)
-  title = text(title_font.fit(words.title, width - title_inset), x, frame.y + 20, title_font, color)
-  path = text(small_font.fit_end(words.path, width), x, frame.y + 36, small_font, small_color)
+fn caption(words: Caption, rect: Rect, color: Str, small_color: Str, title_inset: Int = 0) -> Html {
+  (x, width) = (rect.x + card_padding, rect.width - 2 * card_padding)
+  title = text(title_font.fit(words.title, width - title_inset), x, rect.y + 20, title_font, color)
+  path = text(small_font.fit_end(words.path, width), x, rect.y + 36, small_font, small_color)
   lines = words.fitted_notes(small_font, width)
   notes = List.filled_by(lines.size, at => {
-    text(lines[at], x, frame.y + 37 + (at + 1) * layout.note_height, small_font, color)
+    text(lines[at], x, rect.y + 37 + (at + 1) * layout.note_height, small_font, color)
   })
 
-  "{title}{path}{notes}{design_band(words.design, frame)}"
+  "{title}{path}{notes}{design_band(words.design, rect)}"
 }
 
-fn design_band(design: Str?, card_frame: Frame) -> List<Html> {
+fn design_band(design: Str?, card_rect: Rect) -> List<Html> {
   name = design else return []
-  band = Frame {
-    x: card_frame.x + 4,
-    y: card_frame.bottom() - layout.design_height,
-    width: card_frame.width - 8,
+  band = Rect {
+    x: card_rect.x + 4,
+    y: card_rect.bottom() - layout.design_height,
+    width: card_rect.width - 8,
     height: layout.design_height - 4,
   }
 
-  fitted = small_font.fit(name, card_frame.width - 2 * card_padding)
+  fitted = small_font.fit(name, card_rect.width - 2 * card_padding)
   [
     box(band, design_fill, design_fill),
-    text(fitted, card_frame.x + card_padding, band.y + 13, small_font, ink),
+    text(fitted, card_rect.x + card_padding, band.y + 13, small_font, ink),
   ]
 }
 
@@ -183,11 +177,9 @@ fn orphans(map: SiteMap, plan: Layout) -> List<Html> {
   ]
 
   for at, page in map.deck.orphans {
-    frame = plan.orphans[at]
-    words = caption(wording.page_caption(map, page), frame, ink, muted)
-    parts.push(
-      group("orphan", map, [page], [box(frame, white, orphan_ink, is_dashed: true), words])
-    )
+    rect = plan.orphans[at]
+    words = caption(wording.page_caption(map, page), rect, ink, muted)
+    parts.push(group("orphan", map, [page], [box(rect, white, orphan_ink, is_dashed: true), words]))
   }
 
   parts

@@ -245,7 +245,7 @@ fn expect_like(map: SiteMap, plain_map: SiteMap) {
   // What's drawn has to fit, and not just what it was made from.
   view = View.of(svg)
   for shape in view.shapes {
-    expect shape.texts.all(text => small_font.width(text) <= shape.frame.width)
+    expect shape.texts.all(text => small_font.width(text) <= shape.rect.width)
   }
 
   expect view.texts.all(text => body_font.width(text) <= Layout.of(plain_map).width)
