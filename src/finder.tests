@@ -1,8 +1,8 @@
+import ./crawl
 import ./helpers/samples { paths }
-import ./listing
 
 fn found(list: Str, pattern: Str, home: Str? = none) -> Text {
-  whole = Site.of(listing.parse(list.replace(" ", "\n")), home)
+  whole = Site.of(crawl.parse(list.replace(" ", "\n")), home)
   paths(whole, Finder.of(whole).pages(pattern))
 }
 
@@ -40,7 +40,7 @@ test "an address that's shown with its escapes decoded can be copied from the ou
   expect found("/ /a%1Bb", "/a%1B*") == "/a%1Bb"
 
   for (list, page) in [("/\n/a/b\n/a%2Fb", 1), ("/\n/a%2Fb\n/a/b", 2)] {
-    whole = Site.of(listing.parse(list))
+    whole = Site.of(crawl.parse(list))
     expect Finder.of(whole).pages("/a/b") == [page]
     expect Finder.of(whole).pages(each("/a%2Fb", "/a%2fb", "/a%2F*")) == [3 - page]
   }

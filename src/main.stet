@@ -3,7 +3,7 @@ import cli
 import io
 import system
 import ./corrections
-import ./listing
+import ./crawl
 import ./outline
 import ./patterns { StackSize }
 import ./picture
@@ -57,7 +57,7 @@ fn run(options: Options) {
     none => []
   }
 
-  map = SiteMap.of(Site.of(listing.parse(input), options.home), options.min_stack, changes)
+  map = SiteMap.of(Site.of(crawl.parse(input), options.home), options.min_stack, changes)
   output = match options.format {
     :svg => picture.draw(map)
     :text => outline.write(map)
@@ -74,7 +74,7 @@ fn main() -> u8 {
   options = cli.read<Options>("sitemap") catch e { return cli.report(e) }
   run(options) catch e {
     return match e {
-      listing.InvalidList(problem) => report(1, problem.message())
+      crawl.InvalidList(problem) => report(1, problem.message())
       site.InvalidSite(problem) => report(1, problem.message())
       corrections.Refusal(problem) => report(1, problem.message())
       OutputIsInput(problem) => report(2, "--out would replace the {problem.input}")

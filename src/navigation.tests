@@ -1,7 +1,7 @@
+import ./crawl { CrawledPage }
 import ./generators/brochures { Brochure, Style }
 import ./generators/planted_footers { Plan, Planted }
 import ./helpers/samples { framed_site, page_at, paths, site_from, site_of }
-import ./listing { Listing }
 
 fn described(site: Site) -> List<Text> {
   Navigation.of(site).bars.map(bar => {
@@ -176,13 +176,17 @@ test "each language's footer is still one if it ends with a choice of language" 
 }
 
 // Returns a site and its twin under /de, whose pages link to their twins or to both home pages.
-fn in_two_languages(list: [Listing], leads_to_twin: Bool, is_choice_last: Bool) -> List<Listing> {
+fn in_two_languages(
+  list: [CrawledPage],
+  leads_to_twin: Bool,
+  is_choice_last: Bool,
+) -> List<CrawledPage> {
   ["", "/de"].flat_map(root => list.map(entry => {
     links = entry.links.map(link => "{root}{link}")
     twin: Text = "{if root.is_empty() { "/de" } else { "" }}{entry.address}"
     choice: List<Text> = if leads_to_twin { [twin] } else { ["/", "/de"] }
     framed = if is_choice_last { links + choice } else { choice + links }
-    Listing { ..entry, address: "{root}{entry.address}", links: framed }
+    CrawledPage { ..entry, address: "{root}{entry.address}", links: framed }
   }))
 }
 

@@ -1,6 +1,6 @@
+import ./crawl
 import ./generators/random_sites { Spurts, random_list }
 import ./helpers/samples { site_from, site_of }
-import ./listing
 import ./site { Site }
 
 // What the outline says about one page. `stack` is the number of its stack's heading line.
@@ -70,7 +70,7 @@ test "a chain that's too deep to indent names its parents" {
 }
 
 test "an address or a title can't add a line or control the terminal" {
-  text = write(SiteMap.of(Site.of(listing.parse("/a%0Ab Red\u{1b}[31m"))))
+  text = write(SiteMap.of(Site.of(crawl.parse("/a%0Ab Red\u{1b}[31m"))))
   expect text.lines().size == 3 and not text.contains("\u{1b}")
 }
 

@@ -1,10 +1,10 @@
 import ./corrections
+import ./crawl
 import ./generators/dense_sites { Feature, dense_site }
 import ./generators/random_corrections { accepted_corrections }
 import ./generators/random_sites { Spurts, random_list, random_site }
 import ./helpers/samples { framed_site, page_at, site_from, site_of }
 import ./helpers/viewer { View }
-import ./listing
 import ./site { Site }
 
 // Returns the addresses in the tooltips of one kind of shape.
@@ -171,7 +171,7 @@ test "no design is left out of the list, and a long name leaves room for its cou
 
 test "a title or an address is only ever text" {
   list = "/ <script>&\u{1}\n  /%3C/title%3E%3Cb%3E\n/%3C/title%3E%3Cb%3E"
-  svg = draw(SiteMap.of(Site.of(listing.parse(list))))
+  svg = draw(SiteMap.of(Site.of(crawl.parse(list))))
   expect svg.contains("&lt;script&gt;&amp;") and svg.contains("/&lt;/title&gt;&lt;b&gt;")
   expect not svg.contains("<script") and not svg.contains("<b>") and not svg.contains("\u{1}")
 }

@@ -1,6 +1,6 @@
 // A site's pages, and which of them link to which.
 import ./address { Address }
-import ./listing { Listing }
+import ./crawl { CrawledPage }
 
 // A position in `Site.pages`.
 pub type PageId = Size
@@ -45,13 +45,13 @@ pub fn InvalidSite.message(self) -> Text {
   }
 }
 
-// A listing whose address has been understood.
+// A crawled page whose address has been understood.
 data Located { page: PageId, url: Text, links: [Text] }
 
-pub fn Site.of(listings: [Listing], chosen_home: Str? = none) -> Site {
-  host = first_host(listings)
+pub fn Site.of(crawled: [CrawledPage], chosen_home: Str? = none) -> Site {
+  host = first_host(crawled)
   var pages = List<Page>(), ids = Map<Address, PageId>(), located = List<Located>()
-  for entry in listings {
+  for entry in crawled {
     (url, place) = locate(entry.address, host)
       else fail InvalidSite.bad_address(line: entry.line, address: entry.address)
     if host.is_empty() and not place.host.is_empty() {
@@ -103,8 +103,8 @@ pub fn Site.of(listings: [Listing], chosen_home: Str? = none) -> Site {
 }
 
 // Returns the host that pages listed by their paths are on, which is empty if the first names none.
-fn first_host(listings: [Listing]) -> Text {
-  first = listings.first() else return ""
+fn first_host(crawled: [CrawledPage]) -> Text {
+  first = crawled.first() else return ""
   (_, place) = locate(first.address, "") else return ""
   place.host
 }

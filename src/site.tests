@@ -1,7 +1,7 @@
 import random
 import ./generators/random_sites { Spurts, random_list }
 
-fn read_site(text: Str, home: Str? = none) -> Site { Site.of(listing.parse(text), home) }
+fn read_site(text: Str, home: Str? = none) -> Site { Site.of(crawl.parse(text), home) }
 
 test "links keep their order and repeats, and only lead to other listed pages" {
   site = read_site("""
@@ -83,7 +83,7 @@ test "a page that a CSV has twice doesn't get its links twice" {
   expect site.pages[0].links == [1, 2]
 }
 
-fn csv_rows(entries: [Listing]) -> Text {
+fn csv_rows(entries: [CrawledPage]) -> Text {
   entries
     .flat_map(entry => {
       links: List<Text> = if entry.links.is_empty() { [""] } else { entry.links }
@@ -100,7 +100,7 @@ test "a CSV gives its site, though pages are split up or crawled again" (
   if list.size < 3 { return }
 
   // The rest of each page's rows come later, as if the content had been exported separately.
-  var rng = random.new(seed), starts = List<Listing>(), rests = List<Listing>()
+  var rng = random.new(seed), starts = List<CrawledPage>(), rests = List<CrawledPage>()
   for entry in list {
     cut = if rng.chance(0.3) { 1 + rng.below(entry.links.size + 1) } else { entry.links.size }
     start = entry.links.first_items(cut)
@@ -108,8 +108,8 @@ test "a CSV gives its site, though pages are split up or crawled again" (
 
     // Rows that begin as their page did are the sign of another crawl.
     is_whole = rest.is_empty() or rest[0] == start[0]
-    starts.push(Listing { ..entry, links: if is_whole { entry.links[..] } else { start } })
-    if not is_whole { rests.push(Listing { ..entry, links: rest }) }
+    starts.push(CrawledPage { ..entry, links: if is_whole { entry.links[..] } else { start } })
+    if not is_whole { rests.push(CrawledPage { ..entry, links: rest }) }
   }
 
   (first, again) = (list.first_items(1), list[1..].filter(entry => entry.links.size > 1))
@@ -161,7 +161,7 @@ fn written_list(addresses: [Text], is_csv: Bool) -> Text {
 
 // Returns the number of pages, or the message's start, which names the line.
 fn count_or_line(text: Str) -> Text {
-  site = Site.of(listing.parse(text) catch _ { panic("a valid list") }) catch problem {
+  site = Site.of(crawl.parse(text) catch _ { panic("a valid list") }) catch problem {
     return problem.message().cut(':').0
   }
 
@@ -221,7 +221,7 @@ test "a link's # part is dropped, even if it's a route" (fragment: Fragment) {
 
 // Returns the start of the message, which names the line, or none if the list is read.
 fn refused_line(text: Str) -> Text? {
-  _ = listing.parse(text) catch problem { return problem.message().cut(':').0 }
+  _ = crawl.parse(text) catch problem { return problem.message().cut(':').0 }
   none
 }
 

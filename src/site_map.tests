@@ -1,4 +1,5 @@
 import random
+import ./crawl
 import ./generators/brochures { Brochure, Style }
 import ./generators/dense_sites { Feature, dense_site, page_count }
 import ./generators/known_parents { Brief, KnownParents }
@@ -6,7 +7,6 @@ import ./generators/planted_footers { Plan, Planted }
 import ./generators/random_sites { Spurts, random_list, random_site }
 import ./helpers/samples { page_at, site_from, site_of }
 import ./helpers/viewer { View }
-import ./listing
 import ./outline
 import ./picture
 
@@ -155,7 +155,7 @@ test "no two pages show the same address, in the outline or the picture" (seed: 
     list.add("/a{parts.join("")}\n")
   }
 
-  map = SiteMap.of(Site.of(listing.parse(list)))
+  map = SiteMap.of(Site.of(crawl.parse(list)))
   orphans = outline.write(map).cut_text("Orphans:\n").1 else panic("all but the home page are")
   in_outline = orphans.lines().map(as_read) + ["/"]
   in_picture = View.of(picture.draw(map)).shapes.flat_map(shape => shape.pages).map(as_read)

@@ -1,13 +1,13 @@
 // Checks which pages share a stack against a plain model of the rules in NOTES.md. The model works
 // on addresses as text, and shares no code with patterns.stet or address.stet.
 import ../corrections { Correction }
+import ../crawl
 import ../generators/dense_sites { Feature, dense_site }
 import ../generators/random_corrections { accepted_corrections }
 import ../generators/random_sites {
   Spurts, random_list, random_site, with_links_to_tags, with_unused_tags,
 }
 import ../helpers/samples { list_of, site_from }
-import ../listing
 import ../navigation { Link, Navigation }
 import ../patterns
 import ../site { Page, PageId, Site }
@@ -238,7 +238,7 @@ test "stacks follow the model on sites with tags, and an index of some" (
 ) {
   var list = with_links_to_tags(with_unused_tags(random_list(seed, spurts), seed), seed)
   list[0].links.push("/tags")
-  list.push(listing.Listing { line: 1, address: "/tags", links: ["/tags/c/d", "/tag/a"] })
+  list.push(crawl.CrawledPage { line: 1, address: "/tags", links: ["/tags/c/d", "/tag/a"] })
   expect_right_stacks(site_from(list), min_stack: 2)
 }
 

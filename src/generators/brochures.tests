@@ -1,6 +1,6 @@
 // Generates small sites that have few pages, or none, outside their menu and their footer.
 import random
-import ../listing { Listing }
+import ../crawl { CrawledPage }
 
 pub data Style {
   seed: u32,
@@ -49,10 +49,10 @@ pub fn Brochure.of(style: Style) -> Brochure {
   Brochure { menu, footer, texts, omits_self: style.omits_self }
 }
 
-pub fn Brochure.list(self) -> List<Listing> {
+pub fn Brochure.list(self) -> List<CrawledPage> {
   @texts.map((page, text) => {
     links = (@menu + text + @footer).filter(to => not (@omits_self and to == page))
-    Listing { line: 1, address: page, links }
+    CrawledPage { line: 1, address: page, links }
   })
 }
 

@@ -1,6 +1,6 @@
 // Generates sites from a hierarchy, so that a test knows each page's real parent.
 import random
-import ../listing { Listing }
+import ../crawl { CrawledPage }
 import ../site { Site }
 
 pub data Brief {
@@ -53,7 +53,7 @@ pub fn KnownParents.of(brief: Brief) -> KnownParents {
     draft.parents["/"] = home
   }
 
-  site = Site.of(draft.listings(), home) catch _ { panic("a valid site") }
+  site = Site.of(draft.crawled_pages(), home) catch _ { panic("a valid site") }
   KnownParents { site, parents: draft.parents }
 }
 
@@ -160,9 +160,9 @@ fn Draft.add_split_list(edit self) {
 }
 
 // Neither the list nor the footer is in any useful order.
-fn Draft.listings(edit self) -> List<Listing> {
+fn Draft.crawled_pages(edit self) -> List<CrawledPage> {
   var pages = @texts.keys()
   @rng.shuffle(edit pages)
   @rng.shuffle(edit @footer)
-  pages.map(page => Listing { line: 1, address: page, links: @menu + @texts[page] + @footer })
+  pages.map(page => CrawledPage { line: 1, address: page, links: @menu + @texts[page] + @footer })
 }

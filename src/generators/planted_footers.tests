@@ -1,6 +1,6 @@
 // Generates sites whose menu, footer and mentions are planted, so that a test knows the truth.
 import random
-import ../listing { Listing }
+import ../crawl { CrawledPage }
 import ../site { PageId }
 
 // Where each page links to its own translation.
@@ -19,7 +19,7 @@ pub data Plan {
 // `footer` has the pages that are in the footer and not in the menu. `mentions` are the links to
 // them from a page's text.
 pub data Planted {
-  list: List<Listing>,
+  list: List<CrawledPage>,
   menu: List<PageId>,
   footer: List<PageId>,
   mentions: Set<(PageId, PageId)>,
@@ -81,7 +81,7 @@ pub fn Planted.of(plan: Plan) -> Planted {
     is_bare = plan.has_landing_page and page == landing_page
     links = if is_bare { texts[page] } else { menu + texts[page] + repeated + footer }
     listed = if plan.drops_repeats { Set.of(links).keys() } else { links }
-    Listing { line: page + 1, address: path_of(page), links: listed.map(path_of) }
+    CrawledPage { line: page + 1, address: path_of(page), links: listed.map(path_of) }
   })
 
   if plan.switch != :nowhere {
@@ -89,7 +89,7 @@ pub fn Planted.of(plan: Plan) -> Planted {
       translation: Text = "/fr/p{page}"
       at = if plan.switch == :above_menu { 0 } else { list[page].links.size }
       list[page].links.insert(at, translation)
-      list.push(Listing { line: list.size + 1, address: translation })
+      list.push(CrawledPage { line: list.size + 1, address: translation })
     }
   }
 

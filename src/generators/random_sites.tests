@@ -1,8 +1,8 @@
 // Generates sites that grow from a seed. Unlike those in dense_sites.tests, they have numbered
 // pages, queries, dates, deep chains and titles, and are listed in no useful order.
 import random
+import ../crawl { CrawledPage }
 import ../helpers/samples { site_from }
-import ../listing { Listing }
 import ../site { Site }
 
 // How many times a site grows. Each time adds up to about 20 pages.
@@ -12,11 +12,11 @@ pub type Spurts = Int where 0 <= it <= 12
 type Seedling { rng: random.Rng, links: Map<Text, List<Text>> = Map() }
 
 // Addresses are spelled as the outputs spell them, so a test can compare the two as text.
-pub fn random_list(seed: u32, spurts: Spurts) -> List<Listing> {
+pub fn random_list(seed: u32, spurts: Spurts) -> List<CrawledPage> {
   var seedling = Seedling { rng: random.new(seed) }
   seedling.links["/"] = []
   for _ in 0..spurts { seedling.grow() }
-  seedling.listings()
+  seedling.crawled_pages()
 }
 
 pub fn random_site(seed: u32, spurts: Spurts) -> Site { site_from(random_list(seed, spurts)) }
@@ -103,12 +103,12 @@ fn Seedling.add_chain(edit self, parent: Str) {
 }
 
 // Puts one menu and one footer, which may be empty, on every page.
-fn Seedling.listings(edit self) -> List<Listing> {
+fn Seedling.crawled_pages(edit self) -> List<CrawledPage> {
   var pages = @links.keys()
   menu = @rng.sample(pages, @rng.below(min(pages.size, 9)))
   footer = @rng.sample(pages, @rng.below(min(pages.size, 4)))
   @rng.shuffle(edit pages)
-  List.filled_by(pages.size, at => Listing {
+  List.filled_by(pages.size, at => CrawledPage {
     line: at + 1,
     address: pages[at],
     title: "T{at}",
@@ -118,9 +118,9 @@ fn Seedling.listings(edit self) -> List<Listing> {
 
 // Returns the list with some tags added at its end, which nothing links to yet. Each lists a few of
 // the pages.
-pub fn with_unused_tags(list: [Listing], seed: u32) -> List<Listing> {
+pub fn with_unused_tags(list: [CrawledPage], seed: u32) -> List<CrawledPage> {
   var rng = random.new(seed)
-  tags = ["/tag/a", "/tag/b", "/tags/c/d", "/old/tagged/e", "/tag?name=f"].map(tag => Listing {
+  tags = ["/tag/a", "/tag/b", "/tags/c/d", "/old/tagged/e", "/tag?name=f"].map(tag => CrawledPage {
     line: 1,
     address: tag,
     links: rng.sample(list, rng.below(min(list.size, 4))).map(entry => entry.address),
@@ -130,7 +130,7 @@ pub fn with_unused_tags(list: [Listing], seed: u32) -> List<Listing> {
 }
 
 // Puts links to its tags anywhere on the other pages.
-pub fn with_links_to_tags(list: [Listing], seed: u32) -> List<Listing> {
+pub fn with_links_to_tags(list: [CrawledPage], seed: u32) -> List<CrawledPage> {
   var rng = random.new(seed), tagged = copy list
   tags = list.map(entry => entry.address).filter(path => path.contains("/tag"))
   for edit entry in tagged {

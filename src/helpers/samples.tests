@@ -1,10 +1,10 @@
 // Helps tests to write small sites by hand, and to read their maps.
 import ../corrections
-import ../listing { Listing }
+import ../crawl { CrawledPage }
 import ../site { PageId, Site }
 import ../site_map { SiteMap }
 
-pub fn site_from(list: [Listing]) -> Site {
+pub fn site_from(list: [CrawledPage]) -> Site {
   Site.of(list) catch _ { panic("a valid site") }
 }
 
@@ -20,7 +20,7 @@ pub fn framed_list(menu: Str, footer: Str, pages: Str) -> Text {
 }
 
 pub fn framed_site(menu: Str, footer: Str, pages: Str) -> Site {
-  site_from(listing.parse(framed_list(menu, footer, pages)) catch _ { panic("a valid list") })
+  site_from(crawl.parse(framed_list(menu, footer, pages)) catch _ { panic("a valid list") })
 }
 
 // Reads pages that are written in that way, and have no menu or footer.

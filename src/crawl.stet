@@ -1,9 +1,9 @@
-// Reads the freelancer's list of pages and links, without interpreting any address.
+// Reads the crawl, which is the user's list of pages and links, without interpreting any address.
 import csv
 import ./address
 
 // One page as it was written in the list. Its links are in page order, and may repeat.
-pub data Listing { line: Int, address: Text, title: Text = "", links: List<Text> = [] }
+pub data CrawledPage { line: Int, address: Text, title: Text = "", links: List<Text> = [] }
 
 pub type InvalidList =
   | not_utf8
@@ -25,7 +25,7 @@ pub fn InvalidList.message(self) -> Text {
   }
 }
 
-pub fn parse(input: [u8]) -> List<Listing> {
+pub fn parse(input: [u8]) -> List<CrawledPage> {
   text = input.utf8() else fail InvalidList.not_utf8
   body = text.trim_prefix("\u{feff}")
   if is_indented_list(body) { return parse_indented(body) }
@@ -41,8 +41,8 @@ fn starts_with_address(text: Str) -> Bool { address.is_page_address(text.first_b
 
 // A line at the margin has a page's address and title. The indented lines below have its links.
 // A comment is one line, unless it's a page's line, which takes its links with it.
-fn parse_indented(text: Str) -> List<Listing> {
-  var listings = List<Listing>(), is_commented_out = false
+fn parse_indented(text: Str) -> List<CrawledPage> {
+  var pages = List<CrawledPage>(), is_commented_out = false
   lines = text.lines()
   for index, line in lines {
     if line.has('\r') { fail InvalidList.lone_cr(line: index + 1) }
@@ -52,21 +52,21 @@ fn parse_indented(text: Str) -> List<Listing> {
       if starts_with_address(comment.trim_prefix(" ")) { is_commented_out = true }
     } else if line[0].is_space() {
       if is_commented_out { continue }
-      edit page = listings.last() else fail InvalidList.link_before_page(line: index + 1)
+      edit page = pages.last() else fail InvalidList.link_before_page(line: index + 1)
       page.links.append(words)
     } else {
       is_commented_out = false
-      listings.push(Listing { line: index + 1, address: first, title: words[1..].join(" ") })
+      pages.push(CrawledPage { line: index + 1, address: first, title: words[1..].join(" ") })
     }
   }
 
-  if listings.all(page => page.links.is_empty()) {
-    for page in listings {
+  if pages.all(page => page.links.is_empty()) {
+    for page in pages {
       if is_csv_row(lines[page.line - 1]) { fail InvalidList.csv_without_header(line: page.line) }
     }
   }
 
-  listings
+  pages
 }
 
 const separators = ascii_set(",;\t")
@@ -92,18 +92,18 @@ const page_columns: List<Text> = ["page", "source", "from", "address", "url"]
 const link_columns: List<Text> = ["link", "destination", "target", "to"]
 
 // Each row has a page and one of its links, or none. A page's rows needn't be next to each other.
-fn parse_csv(text: Str) -> List<Listing> {
+fn parse_csv(text: Str) -> List<CrawledPage> {
   var rows = csv.named_reader(text, csv.guess_separator(text))
   names = rows.names.map(name => name.trim().lower_ascii())
   page_column = find_column(names, page_columns) else fail InvalidList.unknown_format
   link_column = find_column(names, link_columns) else fail InvalidList.unknown_format
   title_column = find_column(names, ["title"])
 
-  var runs = List<Listing>()
+  var runs = List<CrawledPage>()
   while rows.next() {
     if rows.row.all(cell => cell.is_blank()) { continue }
     (page, link) = (rows.row[page_column].trim(), rows.row[link_column].trim())
-    if runs.last()?.address != page { runs.push(Listing { line: rows.line, address: page }) }
+    if runs.last()?.address != page { runs.push(CrawledPage { line: rows.line, address: page }) }
     edit entry = runs[runs.size - 1]
     if not link.is_empty() { entry.links.push(link) }
     if entry.title.is_empty() and title_column is some(column) {
@@ -116,23 +116,23 @@ fn parse_csv(text: Str) -> List<Listing> {
 
 // Joins each page's runs of rows. One that begins as its page did is the page listed again, as when
 // two crawls overlap.
-fn joined(take runs: List<Listing>) -> List<Listing> {
-  var listings = List<Listing>(), latest = Map<Text, Size>()
+fn joined(take runs: List<CrawledPage>) -> List<CrawledPage> {
+  var pages = List<CrawledPage>(), latest = Map<Text, Size>()
   for run in take runs {
-    if latest.get(run.address) is some(at) and not run.repeats_start_of(listings[at]) {
-      listings[at].links.append(run.links)
-      if listings[at].title.is_empty() { listings[at].title = run.title }
+    if latest.get(run.address) is some(at) and not run.repeats_start_of(pages[at]) {
+      pages[at].links.append(run.links)
+      if pages[at].title.is_empty() { pages[at].title = run.title }
     } else {
-      latest[run.address] = listings.size
-      listings.push(run)
+      latest[run.address] = pages.size
+      pages.push(run)
     }
   }
 
-  listings
+  pages
 }
 
 // One link alone shows nothing, since a logo and a menu often both lead to the home page.
-fn Listing.repeats_start_of(self, earlier: Listing) -> Bool {
+fn CrawledPage.repeats_start_of(self, earlier: CrawledPage) -> Bool {
   @links.size >= 2 and @links.first_items(2) == earlier.links.first_items(2)
 }
 

@@ -1,8 +1,8 @@
 test "an indented list gives each page its title and its links in order" {
   text = "\u{feff}# A comment\r\n/  Our   home\r\n  /a /b\r\n\r\n\t#top /a\r\n/a\r\n"
   expect parse(text) == [
-    Listing { line: 2, address: "/", title: "Our home", links: ["/a", "/b", "#top", "/a"] },
-    Listing { line: 6, address: "/a" },
+    CrawledPage { line: 2, address: "/", title: "Our home", links: ["/a", "/b", "#top", "/a"] },
+    CrawledPage { line: 6, address: "/a" },
   ]
 }
 
@@ -22,8 +22,8 @@ test "a crawler's CSV has a row for each link" {
     a;/; /b ;Ignored
     """
   expect parse(text) == [
-    Listing { line: 2, address: "/", title: "Home; sweet home", links: ["/a", "/b"] },
-    Listing { line: 3, address: "/a" },
+    CrawledPage { line: 2, address: "/", title: "Home; sweet home", links: ["/a", "/b"] },
+    CrawledPage { line: 3, address: "/a" },
   ]
 }
 
