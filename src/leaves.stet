@@ -1,6 +1,7 @@
 // Finds the pages that the corrections say nothing may hang from.
 import ./corrections { Correction, Refusal }
 import ./finder { Finder }
+import ./lists
 import ./site { PageId, Site }
 
 // The line that takes a page, and the numbered pages of its list that may still hang from it.
@@ -40,8 +41,8 @@ pub fn taken_pages(
     if taken.is_empty() { fail Refusal { line, reason: :makes_no_leaf } }
     if taken.has(site.home) { fail Refusal { line, reason: :makes_home_a_leaf } }
     for page in taken {
-      numbered_pages = Set.of(site.pages[page].links.filter(to => site.continues_list(page, to)))
-      leaves[page] = Leaf { line, numbered_pages }
+      own = site.pages[page].links.filter(to => lists.continues_in_same_order(site, page, to))
+      leaves[page] = Leaf { line, numbered_pages: Set.of(own) }
     }
   }
 

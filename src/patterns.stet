@@ -1,5 +1,6 @@
 // Decides which sibling pages look alike, from their designs or the ways in which they link.
 import ./address { Address }
+import ./lists
 import ./navigation { Link, Navigation }
 import ./site { PageId, Site }
 import ./tree { Tree }
@@ -18,7 +19,7 @@ const max_strays = 2
 data Place { is_relative: Bool, steps: List<Text>, has_query: Bool }
 
 // How a page is reached. Look-alikes agree in all of this.
-data Entry { place: Place, is_by_footer: Bool, is_numbered: Bool, continues_list: Bool }
+data Entry { place: Place, is_by_footer: Bool, is_numbered: Bool, continues_in_same_order: Bool }
 
 // One way in which a page links. Its pattern is the set of these.
 type Habit = bar(Size) | parent | sibling | child(Place) | elsewhere(Place)
@@ -76,7 +77,7 @@ pub fn Context.group(self, siblings: [PageId]) -> List<List<PageId>> {
   for entry, peers in stackable.group_by(page => @entry(page)) {
     invariant every pages in stacks { @is_group(siblings, pages) }
 
-    if entry.continues_list {
+    if entry.continues_in_same_order {
       series = @with_next_pages(@without_designs(peers))
       if series.size >= @min_stack { stacks.push(series) }
     } else {
@@ -114,7 +115,7 @@ fn Context.with_next_pages(self, first_pages: [PageId]) -> List<PageId> {
   while next < series.size {
     page = series[next]
     for link in @navigation.links[page] {
-      is_next = @is_child(page, link.to) and @are_in_one_list(page, link.to)
+      is_next = @is_child(page, link.to) and lists.are_numbered_in_same_order(@site, page, link.to)
       if is_next and @designs.get(link.to) == @designs.get(page) { series.push(link.to) }
     }
 
@@ -122,11 +123,6 @@ fn Context.with_next_pages(self, first_pages: [PageId]) -> List<PageId> {
   }
 
   series
-}
-
-fn Context.are_in_one_list(self, page: PageId, other: PageId) -> Bool {
-  list = @site.pages[page].address.paged_list() else return false
-  @site.pages[other].address.paged_list() == list
 }
 
 fn Context.is_main_section(self, page: PageId) -> Bool {
@@ -138,7 +134,7 @@ fn Context.entry(self, page: PageId) -> Entry {
     place: @place_under(@tree.parent(page), page),
     is_by_footer: @tree.is_footer_only(page),
     is_numbered: @site.pages[page].address.paged_list() is not none,
-    continues_list: @site.continues_list(@tree.parent(page), page),
+    continues_in_same_order: lists.continues_in_same_order(@site, @tree.parent(page), page),
   }
 }
 
@@ -243,7 +239,10 @@ fn Context.habit(self, page: PageId, link: Link, family: Set<PageId>, shared: Se
   }
 
   parent = @tree.parent(page)
-  if link.to == parent or @are_in_one_list(parent, link.to) { return :parent }
+  if link.to == parent or lists.are_numbered_in_same_order(@site, parent, link.to) {
+    return :parent
+  }
+
   if family.has(link.to) { return :sibling }
 
   // A post's neighbor is like a sibling, even if it's listed on another page of the archive.

@@ -118,7 +118,7 @@ fn Evidence.of(site: Site, navigation: Navigation, skipped: Set<PageId>) -> Evid
     main_menu: navigation.main_menu,
     is_overview: site.pages.map(page => is_overview(page.address, site.pages[site.home].address)),
     is_numbered: site.pages.map(page => page.address.paged_list() is not none),
-    first_pages: lists.first_pages(site),
+    first_pages: lists.first_pages_in_any_order(site),
   }
 
   var parts_by_list = Map<PageId, List<PageId>>()

@@ -119,9 +119,3 @@ pub fn Site.page_ids(self) -> List<PageId> { List.filled_by(@pages.size, page =>
 pub fn Site.host(self) -> Str { @pages[@home].address.host }
 
 pub fn Site.path(self, page: PageId) -> Text { @pages[page].address.text(@host()) }
-
-// Says whether `page` is a numbered page of `parent`, or of the list that `parent` is a page of.
-pub fn Site.continues_list(self, parent: PageId, page: PageId) -> Bool {
-  list = @pages[page].address.paged_list() else return false
-  @pages[parent].address == list or @pages[parent].address.paged_list() == list
-}

@@ -20,7 +20,7 @@ pub data Sources {
 }
 
 pub fn Sources.of(site: Site, site_wide: Set<PageId>) -> Sources {
-  (all, first_pages) = (by_target(site), lists.first_pages(site))
+  (all, first_pages) = (by_target(site), lists.first_pages_in_any_order(site))
   shelves = first_pages.map(first => site.pages[first].address.shelf())
   are_sorted = List.filled_by(all.size, page => lists.is_sorted(site, page, first_pages[page]))
   frame = site_wide.union(Set.of([site.home]))
