@@ -2,6 +2,7 @@
 import ./address { Address }
 import ./lists
 import ./navigation { Link, Navigation }
+import ./page_facts { PageFacts }
 import ./site { PageId, Site }
 import ./tree { Offer }
 
@@ -22,12 +23,7 @@ type Reason =
 
 // What's known about the whole site before any one link is judged.
 data Evidence {
-  site: read Site,
-  shelves: List<Address>,
-  main_menu: read Set<PageId>,
-  is_overview: List<Bool>,
-  is_numbered: List<Bool>,
-  first_pages: List<PageId>,                  // A list's other pages all go by its first.
+  facts: read PageFacts,
   items: Map<(PageId, PageId), Int> = Map(),  // A list and a page on it give the list's length.
   links_back: Set<(PageId, PageId)> = Set(),  // Content links to a page that lists their own.
   lists_with_way_in: Set<PageId> = Set(),     // Some page that isn't on the list leads to it.
@@ -76,7 +72,8 @@ pub fn offers(
 }
 
 fn ranks(site: Site, navigation: Navigation, skipped: Set<PageId>) -> List<List<Standing>> {
-  evidence = Evidence.of(site, navigation, skipped)
+  facts = PageFacts.of(site, navigation)
+  evidence = Evidence.of(facts, navigation, skipped)
   var rivals = List.filled(site.pages.size, List<(Score, PageId, Size)>())
   for from, links in navigation.links {
     for at, link in links { rivals[link.to].push((evidence.score(from, link), from, at)) }
@@ -111,22 +108,9 @@ fn sort_with_borrowed_scores(edit rivals: [(Score, PageId, Size)]) {
   }
 }
 
-fn Evidence.of(site: Site, navigation: Navigation, skipped: Set<PageId>) -> Evidence {
-  var evidence = Evidence {
-    site,
-    shelves: site.pages.map(page => page.address.shelf()),
-    main_menu: navigation.main_menu,
-    is_overview: site.pages.map(page => is_overview(page.address, site.pages[site.home].address)),
-    is_numbered: site.pages.map(page => page.address.paged_list() is not none),
-    first_pages: lists.first_pages_in_any_order(site),
-  }
-
-  var parts_by_list = Map<PageId, List<PageId>>()
-  for page, first in evidence.first_pages {
-    if not evidence.is_overview[page] { parts_by_list.get_or_insert(first, []).push(page) }
-  }
-
-  for list, parts in parts_by_list { evidence.add_items(navigation, list, parts) }
+fn Evidence.of(facts: PageFacts, navigation: Navigation, skipped: Set<PageId>) -> Evidence {
+  var evidence = Evidence { facts }
+  for list, parts in facts.parts_by_list { evidence.add_items(navigation, list, parts) }
 
   for from, links in navigation.links {
     for link in links {
@@ -140,7 +124,7 @@ fn Evidence.of(site: Site, navigation: Navigation, skipped: Set<PageId>) -> Evid
   evidence.lists_with_way_in = evidence.find_ways_in()
 
   var repeats = Set<(PageId, PageId)>()
-  for list, parts in parts_by_list {
+  for list, parts in facts.parts_by_list {
     repeats.extend(evidence.links_in_other_orders(navigation, list, parts))
     repeats.extend(evidence.links_within_short_lists(navigation, list, parts))
   }
@@ -152,40 +136,34 @@ fn Evidence.of(site: Site, navigation: Navigation, skipped: Set<PageId>) -> Evid
 // A later page's link to an unnumbered one counts for at least as much as it would on its list's
 // first page, unless it's a repeat. Returns that page, or none for any other link.
 fn Evidence.first_page_for(self, from: PageId, to: PageId) -> PageId? {
-  first = @first_pages[from]
-  if first == from or first == to or @is_numbered[to] or @repeats.has((from, to)) { return none }
+  first = @facts.first_pages[from]
+  if first == from or first == to or @facts.is_numbered[to] or @repeats.has((from, to)) {
+    return none
+  }
+
   first
-}
-
-// Says whether a page may link to any other, wherever that belongs.
-fn is_overview(place: Address, home: Address) -> Bool {
-  place == home or place.is_above(home) or is_site_index(place)
-}
-
-fn Evidence.is_folder_of(self, page: PageId, other: PageId) -> Bool {
-  @site.pages[page].address.is_above(@site.pages[other].address) and not @is_overview[page]
 }
 
 // `parts` are all of the list's pages. They're counted together, since the last may be short.
 fn Evidence.add_items(edit self, navigation: Navigation, list: PageId, parts: [PageId]) {
   var counts = Map<Address, Int>()
   for to in content_targets(navigation, parts) {
-    if to != list { counts.increment(@shelves[to]) }
+    if to != list { counts.increment(@facts.shelves[to]) }
   }
 
   // A later page is in a folder of its own, so a sidebar of its list's neighbors would look like a
   // list there. The first page decides about any link that it has too.
   var left_to_first = Set<PageId>()
-  if parts.size > 1 and not @is_overview[list] {
+  if parts.size > 1 and not @facts.is_overview[list] {
     left_to_first.extend(navigation.links[list].map(link => link.to) + [list])
   }
 
   for part in parts {
     for link in navigation.links[part] {
-      if link.kind == :footer or @main_menu.has(link.to) { continue }
-      listed = counts.get(@shelves[link.to]) else 0
+      if link.kind == :footer or @facts.main_menu.has(link.to) { continue }
+      listed = counts.get(@facts.shelves[link.to]) else 0
       first_would_list = @first_page_for(part, link.to) is some(first)
-        and not @is_overview[first]
+        and not @facts.is_overview[first]
         and @is_listing(first, link.to, listed)
       can_list = part == list or not left_to_first.has(link.to)
       if first_would_list or (can_list and @is_listing(part, link.to, listed)) {
@@ -202,14 +180,14 @@ fn Evidence.links_in_other_orders(
   list: PageId,
   parts: [PageId],
 ) -> List<(PageId, PageId)> {
-  sorted = Set.of(parts.filter(part => lists.is_sorted(@site, part, list)))
+  sorted = Set.of(parts.filter(part => lists.is_sorted(@facts.site, part, list)))
   if sorted.is_empty() { return [] }
 
   usual = parts.filter(part => not sorted.has(part) and @clicks[part] is not none)
   links = usual.flat_map(part => navigation.links[part].filter(link => link.kind != :footer))
   targets = Set.of(links.map(link => link.to))
   sorted.keys().flat_map(part => {
-    @site.pages[part].links.filter(to => targets.has(to)).map(to => (part, to))
+    @facts.site.pages[part].links.filter(to => targets.has(to)).map(to => (part, to))
   })
 }
 
@@ -221,20 +199,20 @@ fn Evidence.links_within_short_lists(
   list: PageId,
   parts: [PageId],
 ) -> List<(PageId, PageId)> {
-  if @clicks[list] is none or @is_overview[list] { return [] }
+  if @clicks[list] is none or @facts.is_overview[list] { return [] }
   mentioned = content_targets(navigation, parts).filter(to => {
-    (@shelves[to] != @shelves[list] or @main_menu.has(list))
-      and @first_pages[to] == to
-      and not @is_numbered[to]
-      and not @main_menu.has(to)
+    (@facts.shelves[to] != @facts.shelves[list] or @facts.main_menu.has(list))
+      and @facts.first_pages[to] == to
+      and not @facts.is_numbered[to]
+      and not @facts.main_menu.has(to)
       and @reason(list, Link { to }) == :mentioned
   })
 
   // Any page may mention two top-level ones.
   mentioned.keys()
-    .group_by(to => @shelves[to])
+    .group_by(to => @facts.shelves[to])
     .values()
-    .filter(pages => @shelves[pages[0]].depth() > 0 or pages.size >= min_listed)
+    .filter(pages => @facts.shelves[pages[0]].depth() > 0 or pages.size >= min_listed)
     .flat_map(pages => pages.flat_map(from => pages.map(to => (from, to))))
 }
 
@@ -245,25 +223,25 @@ fn content_targets(navigation: Navigation, parts: [PageId]) -> Set<PageId> {
 
 // Returns the length of the list on `from` that has `to`, or 0 if none has.
 fn Evidence.listed(self, from: PageId, to: PageId) -> Int {
-  if @is_overview[from] { 0 } else { @items.get((@first_pages[from], to)) else 0 }
+  if @facts.is_overview[from] { 0 } else { @items.get((@facts.first_pages[from], to)) else 0 }
 }
 
 // Says whether a link leads from a page back to its list. If each lists the other, as a product in
 // several categories does, the longer list is the real one. A list's pages only lead back to its
 // first.
 fn Evidence.is_link_back(self, from: PageId, to: PageId) -> Bool {
-  turns_page = @first_pages[to] == @first_pages[from] and @first_pages[to] != to
+  turns_page = @facts.first_pages[to] == @facts.first_pages[from] and @facts.first_pages[to] != to
   @listed(to, from) > @listed(from, to) and not turns_page
 }
 
 fn Evidence.find_ways_in(self) -> Set<PageId> {
-  var lists = Set.of([@site.home])
-  for from, page in @site.pages {
+  var lists = Set.of([@facts.site.home])
+  for from, page in @facts.site.pages {
     if @clicks[from] is none { continue }
     for to in page.links {
-      list = @first_pages[to]
-      if lists.has(list) or @first_pages[from] == list { continue }
-      if @listed(to, from) == 0 or @is_folder_of(from, to) { lists.add(list) }
+      list = @facts.first_pages[to]
+      if lists.has(list) or @facts.first_pages[from] == list { continue }
+      if @listed(to, from) == 0 or @facts.is_folder_of(from, to) { lists.add(list) }
     }
   }
 
@@ -274,15 +252,16 @@ fn Evidence.find_ways_in(self) -> Set<PageId> {
 // shortcut, which is only taken when there's no other way on.
 fn Evidence.clicks_from_home(self, skipped: Set<PageId>) -> List<Int?> {
   on_lists = Set.of(@items.keys().map(pair => pair.1))
-  var clicks = List<Int?>.filled(@site.pages.size, none)
+  var clicks = List<Int?>.filled(@facts.site.pages.size, none)
   var queue = Deque<(PageId, Int)>(), shortcuts = Deque<(PageId, Int)>()
-  queue.push_back((@site.home, 0))
+  queue.push_back((@facts.site.home, 0))
   while (queue.pop_front() else shortcuts.pop_front()) is some((from, count)) {
     if clicks[from] is not none or skipped.has(from) { continue }
     clicks[from] = count
-    for to in @site.pages[from].links {
+    for to in @facts.site.pages[from].links {
       if clicks[to] is not none { continue }
-      is_shortcut = on_lists.has(to) and @listed(from, to) == 0 and not @is_folder_of(from, to)
+      is_shortcut =
+        on_lists.has(to) and @listed(from, to) == 0 and not @facts.is_folder_of(from, to)
       edit waiting = if is_shortcut { shortcuts } else { queue }
       waiting.push_back((to, count + 1))
     }
@@ -292,17 +271,17 @@ fn Evidence.clicks_from_home(self, skipped: Set<PageId>) -> List<Int?> {
 }
 
 fn Evidence.score(self, from: PageId, link: Link) -> Score {
-  (source, target) = (@site.pages[from].address, @site.pages[link.to].address)
+  (source, target) = (@facts.site.pages[from].address, @facts.site.pages[link.to].address)
   reason = @reason(from, link)
   steps_above = if reason == :address_above { target.depth() - source.depth() } else { 0 }
 
   // An orphan or a skipped page is never a parent, so its place among the rivals doesn't matter.
-  clicks = @clicks[from] else @site.pages.size
+  clicks = @clicks[from] else @facts.site.pages.size
   Score {
     reason: Int(reason),
     steps_above,
     clicks,
-    is_outside_main_menu: not @main_menu.has(from),
+    is_outside_main_menu: not @facts.main_menu.has(from),
     is_navigation: link.kind != :content,
     steps_not_shared: 1 + target.depth() - source.shared_steps(target),
     minus_listed: -@listed(from, link.to),
@@ -311,23 +290,23 @@ fn Evidence.score(self, from: PageId, link: Link) -> Score {
 }
 
 fn Evidence.reason(self, from: PageId, link: Link) -> Reason {
-  if from == @site.home {
+  if from == @facts.site.home {
     // On a site that has a main menu, any other menu on the home page is a sidebar.
     is_menu = link.kind == :menu and not link.counts_as_content()
-    is_main = if @main_menu.is_empty() { is_menu } else { @main_menu.has(link.to) }
+    is_main = if @facts.main_menu.is_empty() { is_menu } else { @facts.main_menu.has(link.to) }
     return if is_main { :home_menu } else { :mentioned }
   }
 
-  (source, target) = (@site.pages[from].address, @site.pages[link.to].address)
-  if source.is_above(@site.pages[@site.home].address) { return :incidental }
+  (source, target) = (@facts.site.pages[from].address, @facts.site.pages[link.to].address)
+  if source.is_above(@facts.site.pages[@facts.site.home].address) { return :incidental }
   if source.is_above(target) { return :address_above }
-  if target.is_above(source) or @is_overview[from] or @is_link_back(from, link.to) {
+  if target.is_above(source) or @facts.is_overview[from] or @is_link_back(from, link.to) {
     return :incidental
   }
 
   if @repeats.has((from, link.to)) { return :repeated }
   if link.kind == :footer or @listed(from, link.to) == 0 { return :mentioned }
-  if not @lists_with_way_in.has(@first_pages[from]) { return :tagged }
+  if not @lists_with_way_in.has(@facts.first_pages[from]) { return :tagged }
 
   if @links_back.has((link.to, from)) { :listed_and_links_back } else { :listed }
 }
@@ -336,12 +315,7 @@ fn Evidence.reason(self, from: PageId, link: Link) -> Reason {
 // Pages on one shelf often point to a few related ones, and any page may mention a few top-level
 // ones. Neither makes it their index, unless it's in the main menu.
 fn Evidence.is_listing(self, from: PageId, to: PageId, listed: Int) -> Bool {
-  if @main_menu.has(from) { return listed >= min_listed }
-  needed = if @shelves[to].depth() == 0 { min_listed_at_top } else { min_listed }
-  @shelves[from] != @shelves[to] and listed >= needed
-}
-
-fn is_site_index(place: Address) -> Bool {
-  name = place.segments.last() else return false
-  name.lower_ascii().cut('.').0 is "sitemap" | "site-map" | "site_map"
+  if @facts.main_menu.has(from) { return listed >= min_listed }
+  needed = if @facts.shelves[to].depth() == 0 { min_listed_at_top } else { min_listed }
+  @facts.shelves[from] != @facts.shelves[to] and listed >= needed
 }
