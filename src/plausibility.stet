@@ -1,8 +1,10 @@
 // Ranks the links into each page by how likely each is to come from its parent.
 import ./address { Address }
+import ./first_page { FirstPage }
 import ./lists
 import ./navigation { Link, Navigation }
 import ./page_facts { PageFacts }
+import ./rivals { Rival, Score }
 import ./site { PageId, Site }
 import ./tree { Offer }
 
@@ -30,21 +32,6 @@ data Evidence {
   clicks: List<Int?> = [],
   repeats: Set<(PageId, PageId)> = Set(),  // Links that only repeat one of a category's.
 }
-
-// Lower scores are better, and their fields are compared in order. So a tie goes to the page that's
-// listed first.
-data Score {
-  reason: Int,
-  steps_above: Int,
-  clicks: Int,
-  is_outside_main_menu: Bool,
-  is_navigation: Bool,
-  steps_not_shared: Int,
-  minus_listed: Int,
-  from: PageId,
-}
-
-Score is Ordered
 
 // How a link compares with the others to the same page.
 data Standing { rank: Int = 0, is_last_resort: Bool = false }
@@ -74,38 +61,26 @@ pub fn offers(
 fn ranks(site: Site, navigation: Navigation, skipped: Set<PageId>) -> List<List<Standing>> {
   facts = PageFacts.of(site, navigation)
   evidence = Evidence.of(facts, navigation, skipped)
-  var rivals = List.filled(site.pages.size, List<(Score, PageId, Size)>())
+  var by_target = List.filled(site.pages.size, List<Rival>())
   for from, links in navigation.links {
-    for at, link in links { rivals[link.to].push((evidence.score(from, link), from, at)) }
+    for at, link in links {
+      by_target[link.to].push(Rival { score: evidence.score(from, link), from, at })
+    }
   }
 
   var ranked = navigation.links.map(links => List.filled(links.size, Standing {}))
-  for to, edit links in rivals {
+  for to, edit links in by_target {
     links.sort()
-    var has_changed = false
-    for edit (score, from, at) in links {
-      first = evidence.first_page_for(from, to) else continue
-      score = min(score, evidence.score(first, navigation.links[from][at]))
-      has_changed = true
-    }
+    first_page.lend_scores(facts, evidence.repeats, to, edit links, (first, rival) => {
+      evidence.score(first, navigation.links[rival.from][rival.at])
+    })
 
-    if has_changed { sort_with_borrowed_scores(edit links) }
-    for rank, (score, from, at) in links {
+    for rank, Rival { score, from, at } in links {
       ranked[from][at] = Standing { rank, is_last_resort: score.reason == Int(Reason.incidental) }
     }
   }
 
   ranked
-}
-
-// The sort is stable, so pages of one list that now share a score keep their own order. A score
-// that's borrowed from a first page is for beating other pages, so it yields to that page's own
-// link unless another comes between them.
-fn sort_with_borrowed_scores(edit rivals: [(Score, PageId, Size)]) {
-  rivals.sort_by(rival => rival.0)
-  for at in reverse 1..rivals.size {
-    if rivals[at].1 == rivals[at - 1].0.from { rivals.swap(at - 1, at) }
-  }
 }
 
 fn Evidence.of(facts: PageFacts, navigation: Navigation, skipped: Set<PageId>) -> Evidence {
@@ -133,17 +108,6 @@ fn Evidence.of(facts: PageFacts, navigation: Navigation, skipped: Set<PageId>) -
   evidence
 }
 
-// A later page's link to an unnumbered one counts for at least as much as it would on its list's
-// first page, unless it's a repeat. Returns that page, or none for any other link.
-fn Evidence.first_page_for(self, from: PageId, to: PageId) -> PageId? {
-  first = @facts.first_pages[from]
-  if first == from or first == to or @facts.is_numbered[to] or @repeats.has((from, to)) {
-    return none
-  }
-
-  first
-}
-
 // `parts` are all of the list's pages. They're counted together, since the last may be short.
 fn Evidence.add_items(edit self, navigation: Navigation, list: PageId, parts: [PageId]) {
   var counts = Map<Address, Int>()
@@ -151,22 +115,12 @@ fn Evidence.add_items(edit self, navigation: Navigation, list: PageId, parts: [P
     if to != list { counts.increment(@facts.shelves[to]) }
   }
 
-  // A later page is in a folder of its own, so a sidebar of its list's neighbors would look like a
-  // list there. The first page decides about any link that it has too.
-  var left_to_first = Set<PageId>()
-  if parts.size > 1 and not @facts.is_overview[list] {
-    left_to_first.extend(navigation.links[list].map(link => link.to) + [list])
-  }
-
+  first = FirstPage.of(@facts, navigation, list)
   for part in parts {
     for link in navigation.links[part] {
       if link.kind == :footer or @facts.main_menu.has(link.to) { continue }
       listed = counts.get(@facts.shelves[link.to]) else 0
-      first_would_list = @first_page_for(part, link.to) is some(first)
-        and not @facts.is_overview[first]
-        and @is_listing(first, link.to, listed)
-      can_list = part == list or not left_to_first.has(link.to)
-      if first_would_list or (can_list and @is_listing(part, link.to, listed)) {
+      if first.admits(part, link.to, page => @is_listing(page, link.to, listed)) {
         @items[(list, link.to)] = listed
       }
     }
@@ -282,7 +236,7 @@ fn Evidence.score(self, from: PageId, link: Link) -> Score {
     steps_above,
     clicks,
     is_outside_main_menu: not @facts.main_menu.has(from),
-    is_navigation: link.kind != :content,
+    is_outside_text: link.kind != :content,
     steps_not_shared: 1 + target.depth() - source.shared_steps(target),
     minus_listed: -@listed(from, link.to),
     from,
