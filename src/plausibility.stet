@@ -1,16 +1,13 @@
 // Ranks the links into each page by how likely each is to come from its parent.
-import ./address { Address }
-import ./first_page { FirstPage }
+import ./clicks { clicks_from_home }
+import ./first_page
+import ./items { Items, content_targets, min_listed }
 import ./lists
 import ./navigation { Link, Navigation }
 import ./page_facts { PageFacts }
 import ./rivals { Rival, Score }
 import ./site { PageId, Site }
 import ./tree { Offer }
-
-// A page lists a shelf if its content links to this many of the pages on it.
-const min_listed = 3
-const min_listed_at_top = 5
 
 // Why a page might be the parent of one that it links to, from the best reason to the worst.
 type Reason =
@@ -26,10 +23,10 @@ type Reason =
 // What's known about the whole site before any one link is judged.
 data Evidence {
   facts: read PageFacts,
-  items: Map<(PageId, PageId), Int> = Map(),  // A list and a page on it give the list's length.
+  items: Items,
   links_back: Set<(PageId, PageId)> = Set(),  // Content links to a page that lists their own.
   lists_with_way_in: Set<PageId> = Set(),     // Some page that isn't on the list leads to it.
-  clicks: List<Int?> = [],
+  clicks: List<Int?>,
   repeats: Set<(PageId, PageId)> = Set(),  // Links that only repeat one of a category's.
 }
 
@@ -84,18 +81,16 @@ fn ranks(site: Site, navigation: Navigation, skipped: Set<PageId>) -> List<List<
 }
 
 fn Evidence.of(facts: PageFacts, navigation: Navigation, skipped: Set<PageId>) -> Evidence {
-  var evidence = Evidence { facts }
-  for list, parts in facts.parts_by_list { evidence.add_items(navigation, list, parts) }
-
+  items = Items.of(facts, navigation)
+  var evidence = Evidence { facts, items, clicks: clicks_from_home(facts, items, skipped) }
   for from, links in navigation.links {
     for link in links {
-      if link.counts_as_content() and evidence.listed(link.to, from) > 0 {
+      if link.counts_as_content() and evidence.items.is_listed(link.to, from) {
         evidence.links_back.add((from, link.to))
       }
     }
   }
 
-  evidence.clicks = evidence.clicks_from_home(skipped)
   evidence.lists_with_way_in = evidence.find_ways_in()
 
   var repeats = Set<(PageId, PageId)>()
@@ -106,25 +101,6 @@ fn Evidence.of(facts: PageFacts, navigation: Navigation, skipped: Set<PageId>) -
 
   evidence.repeats = repeats
   evidence
-}
-
-// `parts` are all of the list's pages. They're counted together, since the last may be short.
-fn Evidence.add_items(edit self, navigation: Navigation, list: PageId, parts: [PageId]) {
-  var counts = Map<Address, Int>()
-  for to in content_targets(navigation, parts) {
-    if to != list { counts.increment(@facts.shelves[to]) }
-  }
-
-  first = FirstPage.of(@facts, navigation, list)
-  for part in parts {
-    for link in navigation.links[part] {
-      if link.kind == :footer or @facts.main_menu.has(link.to) { continue }
-      listed = counts.get(@facts.shelves[link.to]) else 0
-      if first.admits(part, link.to, page => @is_listing(page, link.to, listed)) {
-        @items[(list, link.to)] = listed
-      }
-    }
-  }
 }
 
 // Returns the links on a list's sorted pages that it also has in its usual order.
@@ -170,24 +146,6 @@ fn Evidence.links_within_short_lists(
     .flat_map(pages => pages.flat_map(from => pages.map(to => (from, to))))
 }
 
-fn content_targets(navigation: Navigation, parts: [PageId]) -> Set<PageId> {
-  links = parts.flat_map(part => navigation.links[part].filter(link => link.counts_as_content()))
-  Set.of(links.map(link => link.to))
-}
-
-// Returns the length of the list on `from` that has `to`, or 0 if none has.
-fn Evidence.listed(self, from: PageId, to: PageId) -> Int {
-  if @facts.is_overview[from] { 0 } else { @items.get((@facts.first_pages[from], to)) else 0 }
-}
-
-// Says whether a link leads from a page back to its list. If each lists the other, as a product in
-// several categories does, the longer list is the real one. A list's pages only lead back to its
-// first.
-fn Evidence.is_link_back(self, from: PageId, to: PageId) -> Bool {
-  turns_page = @facts.first_pages[to] == @facts.first_pages[from] and @facts.first_pages[to] != to
-  @listed(to, from) > @listed(from, to) and not turns_page
-}
-
 fn Evidence.find_ways_in(self) -> Set<PageId> {
   var lists = Set.of([@facts.site.home])
   for from, page in @facts.site.pages {
@@ -195,33 +153,11 @@ fn Evidence.find_ways_in(self) -> Set<PageId> {
     for to in page.links {
       list = @facts.first_pages[to]
       if lists.has(list) or @facts.first_pages[from] == list { continue }
-      if @listed(to, from) == 0 or @facts.is_folder_of(from, to) { lists.add(list) }
+      if not @items.is_listed(to, from) or @facts.is_folder_of(from, to) { lists.add(list) }
     }
   }
 
   lists
-}
-
-// A featured product is no nearer than its category. So a link that skips a page's list is a
-// shortcut, which is only taken when there's no other way on.
-fn Evidence.clicks_from_home(self, skipped: Set<PageId>) -> List<Int?> {
-  on_lists = Set.of(@items.keys().map(pair => pair.1))
-  var clicks = List<Int?>.filled(@facts.site.pages.size, none)
-  var queue = Deque<(PageId, Int)>(), shortcuts = Deque<(PageId, Int)>()
-  queue.push_back((@facts.site.home, 0))
-  while (queue.pop_front() else shortcuts.pop_front()) is some((from, count)) {
-    if clicks[from] is not none or skipped.has(from) { continue }
-    clicks[from] = count
-    for to in @facts.site.pages[from].links {
-      if clicks[to] is not none { continue }
-      is_shortcut =
-        on_lists.has(to) and @listed(from, to) == 0 and not @facts.is_folder_of(from, to)
-      edit waiting = if is_shortcut { shortcuts } else { queue }
-      waiting.push_back((to, count + 1))
-    }
-  }
-
-  clicks
 }
 
 fn Evidence.score(self, from: PageId, link: Link) -> Score {
@@ -238,7 +174,7 @@ fn Evidence.score(self, from: PageId, link: Link) -> Score {
     is_outside_main_menu: not @facts.main_menu.has(from),
     is_outside_text: link.kind != :content,
     steps_not_shared: 1 + target.depth() - source.shared_steps(target),
-    minus_listed: -@listed(from, link.to),
+    minus_listed: -@items.length(from, link.to),
     from,
   }
 }
@@ -254,22 +190,13 @@ fn Evidence.reason(self, from: PageId, link: Link) -> Reason {
   (source, target) = (@facts.site.pages[from].address, @facts.site.pages[link.to].address)
   if source.is_above(@facts.site.pages[@facts.site.home].address) { return :incidental }
   if source.is_above(target) { return :address_above }
-  if target.is_above(source) or @facts.is_overview[from] or @is_link_back(from, link.to) {
+  if target.is_above(source) or @facts.is_overview[from] or @items.is_link_back(from, link.to) {
     return :incidental
   }
 
   if @repeats.has((from, link.to)) { return :repeated }
-  if link.kind == :footer or @listed(from, link.to) == 0 { return :mentioned }
+  if link.kind == :footer or not @items.is_listed(from, link.to) { return :mentioned }
   if not @lists_with_way_in.has(@facts.first_pages[from]) { return :tagged }
 
   if @links_back.has((link.to, from)) { :listed_and_links_back } else { :listed }
-}
-
-// `listed` is how many pages on the target's shelf the list's content links to.
-// Pages on one shelf often point to a few related ones, and any page may mention a few top-level
-// ones. Neither makes it their index, unless it's in the main menu.
-fn Evidence.is_listing(self, from: PageId, to: PageId, listed: Int) -> Bool {
-  if @facts.main_menu.has(from) { return listed >= min_listed }
-  needed = if @facts.shelves[to].depth() == 0 { min_listed_at_top } else { min_listed }
-  @facts.shelves[from] != @facts.shelves[to] and listed >= needed
 }
