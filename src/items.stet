@@ -24,7 +24,7 @@ pub fn Items.of(facts: PageFacts, navigation: Navigation) -> Items {
     first = FirstPage.of(facts, navigation, list)
     for part in parts {
       for link in navigation.links[part] {
-        if link.kind == :footer or facts.main_menu.has(link.to) { continue }
+        if link.is_footer() or facts.main_menu.has(link.to) { continue }
         length = counts.get(facts.shelves[link.to]) else 0
         if first.admits(part, link.to, page => would_list(facts, page, link.to, length)) {
           lengths[(list, link.to)] = length

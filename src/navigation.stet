@@ -1,26 +1,24 @@
 // Separates menus and footers from content, by where on their pages the recurring links stand.
 import ./frame { Framed }
+import ./link { Link, Role }
 import ./recurring { LinkSet }
 import ./related { RelatedLinks }
 import ./site { Page, PageId, Site }
 
-pub type LinkKind = content | menu | footer
+pub type BarKind = menu | footer
 
 // A menu or a footer. `page_count` is how many pages have most of its links.
-pub data Bar { kind: LinkKind, is_site_wide: Bool, targets: List<PageId>, page_count: Int = 0 }
+pub data Bar { kind: BarKind, is_site_wide: Bool, targets: List<PageId>, page_count: Int = 0 }
 
 fn Bar.is_main_menu(self) -> Bool { @is_site_wide and @kind == :menu }
 
-// `bar` is a position in `Navigation.bars`. It's none for a content link, and for a link in a
-// section's menu that could as well be one.
-pub data Link {
-  to: PageId,
-  kind: LinkKind = :content,
-  bar: Size? = none,
-  is_site_wide: Bool = false,
+// `at` is the bar's own position.
+pub fn Bar.role(self, at: Size) -> Role {
+  match @kind {
+    :footer => :footer(at)
+    :menu => if @is_site_wide { :main_menu(at) } else { :section_menu(at) }
+  }
 }
-
-pub fn Link.counts_as_content(self) -> Bool { @bar is none }
 
 // `links` has each page's links in page order, with one for each target.
 pub data Navigation { bars: List<Bar>, links: List<List<Link>>, main_menu: Set<PageId> }
@@ -84,7 +82,7 @@ pub fn Navigation.of(site: Site) -> Navigation {
     // The site-wide set comes first, and makes two bars at most.
     has_main_menu = bars.first_items(2).any(bar => bar.is_main_menu())
     by_kind = set.targets.group_by(to => {
-      if below_text.has(to) { LinkKind.footer } else { surveys[to].usual_kind(set, has_main_menu) }
+      if below_text.has(to) { BarKind.footer } else { surveys[to].usual_kind(set, has_main_menu) }
     })
 
     for kind, targets in by_kind {
@@ -110,8 +108,8 @@ pub fn Navigation.of(site: Site) -> Navigation {
   links = List.filled_by(by_page.size, page => by_page[page].map(one => {
     habit = if jumped.has((page, one.to)) { none } else { habits.get(one.to) }
     link = classify(one, habit, bars, carried[page])
-    is_related = link.kind == :menu and related_links.has(page, link.to)
-    if is_related { Link { ..link, bar: none } } else { link }
+    is_related = link.role is :section_menu(_) and related_links.has(page, link.to)
+    if is_related { Link { ..link, role: :related } } else { link }
   }))
 
   Navigation { bars, links, main_menu }
@@ -361,7 +359,7 @@ fn commonest_placement(seen: [Sighting]) -> Placement? {
 }
 
 // With no evidence either way, it's a menu link.
-fn Survey.usual_kind(self, set: LinkSet, has_main_menu: Bool) -> LinkKind {
+fn Survey.usual_kind(self, set: LinkSet, has_main_menu: Bool) -> BarKind {
   usual = @usual_placement()
   is_footer = shows_footer(set, usual, @everywhere, has_main_menu)
     or shows_footer(set, usual, @on_targets, has_main_menu)
@@ -401,12 +399,12 @@ fn classify(sighting: Sighting, habit: Habit?, bars: [Bar], carried: Map<Size, I
 
   is_mention = placement.times > usual.times or (kind == :footer and (has_moved_up or stands_alone))
   if is_mention { return Link { to: sighting.to } }
-  Link { to: sighting.to, kind, bar, is_site_wide: bars[bar].is_site_wide }
+  Link { to: sighting.to, role: bars[bar].role(bar) }
 }
 
-pub table bar_name(kind: LinkKind, is_site_wide: Bool) -> Str {
+pub table bar_name(kind: BarKind, is_site_wide: Bool) -> Str {
   :footer | true  => "Footer"
   :footer | false => "Section footer"
-  _       | true  => "Main menu"
-  _       | false => "Section menu"
+  :menu   | true  => "Main menu"
+  :menu   | false => "Section menu"
 }

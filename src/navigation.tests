@@ -9,8 +9,19 @@ fn described(site: Site) -> List<Text> {
   })
 }
 
-fn kind_of(site: Site, from: Str, to: Str) -> LinkKind? {
-  Navigation.of(site).links[page_at(site, from)].first_where(link => site.path(link.to) == to)?.kind
+// Where on its page a link was found. related.tests checks which of a menu's links are related
+// ones.
+type Kind = content | menu | footer
+
+table kind_for(role: Role) -> Kind {
+  :text                                         => :content
+  :related or :section_menu(_) or :main_menu(_) => :menu
+  :footer(_)                                    => :footer
+}
+
+fn kind_of(site: Site, from: Str, to: Str) -> Kind? {
+  links = Navigation.of(site).links[page_at(site, from)]
+  kind_for((try links.first_where(link => site.path(link.to) == to)).role)
 }
 
 const company = """
@@ -127,7 +138,7 @@ test "a planted footer is found, and is told from each link to it in a page's te
   for from, links in found.links {
     for link in links {
       is_in_footer = truth.footer.has(link.to) and not truth.mentions.has((from, link.to))
-      expect (link.kind == :footer) == is_in_footer
+      expect (link.role is :footer(_)) == is_in_footer
     }
   }
 }
@@ -202,7 +213,8 @@ test "a planted footer is found in each of two languages, wherever they're chose
     // Links to the home pages and to twins are part of the choice.
     for link in links.filter(link => link.to % size != 0 and link.to % size != from % size) {
       (page, to) = (from % size, link.to % size)
-      expect (link.kind == :footer) == (truth.footer.has(to) and not truth.mentions.has((page, to)))
+      expect (link.role is :footer(_))
+        == (truth.footer.has(to) and not truth.mentions.has((page, to)))
     }
   }
 }
@@ -246,7 +258,8 @@ test "a brochure's menu and footer are found, as far as its list shows them" (st
     for link in links {
       to = site.path(link.to)
       if not footer.has(to) { continue }
-      expect link.kind == if truth.texts[site.path(from)].has(to) { :content } else { :footer }
+      expect kind_for(link.role)
+        == if truth.texts[site.path(from)].has(to) { :content } else { :footer }
     }
   }
 }

@@ -1,7 +1,8 @@
 // Decides which sibling pages look alike, from their designs or the ways in which they link.
 import ./address { Address }
+import ./link { Link }
 import ./lists
-import ./navigation { Link, Navigation }
+import ./navigation { Navigation }
 import ./site { PageId, Site }
 import ./tree { Tree }
 
@@ -201,8 +202,8 @@ fn Context.shared_links(self, peers: [PageId], family: Set<PageId>) -> Set<Link>
 fn Context.shows_subsection(self, link: Link) -> Bool {
   parent = @tree.parent(link.to)
   has_parent_too = @site.pages[parent].address.is_above(@site.pages[link.to].address)
-    and @judged_links[link.to].any(back => back.to == parent and back.kind == :menu)
-  link.kind == :menu and (has_parent_too or link.is_site_wide)
+    and @judged_links[link.to].any(back => back.to == parent and back.looks_like_menu())
+  link.looks_like_menu() and (has_parent_too or link.is_in_main_menu())
 }
 
 fn Context.is_own_child(self, page: PageId, link: Link, shared: Set<Link>) -> Bool {
@@ -219,7 +220,7 @@ fn Context.self_linked(self, peers: [PageId]) -> Set<PageId> {
   for page in peers {
     for link in @judged_links[page] {
       if not pages.has(link.to) { continue }
-      if link.is_site_wide or link.kind == :footer {
+      if link.is_in_main_menu() or link.is_footer() {
         in_frame.add(link.to)
       } else if not pages.has(page) {
         linked.add(link.to)
@@ -232,9 +233,11 @@ fn Context.self_linked(self, peers: [PageId]) -> Set<PageId> {
 
 fn Context.habit(self, page: PageId, link: Link, family: Set<PageId>, shared: Set<Link>) -> Habit {
   // Some siblings may recur as a section's menu, but it makes no difference which a page links to.
-  if link.kind == :menu and not link.is_site_wide and family.has(link.to) { return :sibling }
+  if link.looks_like_menu() and not link.is_in_main_menu() and family.has(link.to) {
+    return :sibling
+  }
 
-  if link.bar is some(bar) and (link.kind == :footer or not @is_own_child(page, link, shared)) {
+  if link.bar() is some(bar) and (link.is_footer() or not @is_own_child(page, link, shared)) {
     return :bar(bar)
   }
 

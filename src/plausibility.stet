@@ -1,6 +1,7 @@
 // Ranks the links into each page by how likely each is to come from its parent.
 import ./first_page
-import ./navigation { Link, Navigation }
+import ./link { Link }
+import ./navigation { Navigation }
 import ./page_facts { PageFacts }
 import ./reasons { Evidence, Reason }
 import ./repeats
@@ -21,7 +22,7 @@ pub fn offers(
   claim result.size == navigation.links.size
   claim every from, links in navigation.links {
     result[from].size == links.size and every at, link in links {
-      result[from][at].to == link.to and result[from][at].is_footer == (link.kind == :footer)
+      result[from][at].to == link.to and result[from][at].is_footer == (link.role is :footer(_))
     }
   }
 
@@ -29,7 +30,7 @@ pub fn offers(
   List.filled_by(navigation.links.size, from => List.filled_by(navigation.links[from].size, at => {
     link = navigation.links[from][at]
     Standing { rank, is_last_resort } = ranked[from][at]
-    Offer { to: link.to, is_footer: link.kind == :footer, rank, is_last_resort }
+    Offer { to: link.to, is_footer: link.is_footer(), rank, is_last_resort }
   }))
 }
 
@@ -77,7 +78,7 @@ fn score_of(
     steps_above,
     clicks,
     is_outside_main_menu: not evidence.facts.main_menu.has(from),
-    is_outside_text: link.kind != :content,
+    is_outside_text: not link.is_in_text(),
     steps_not_shared: 1 + target.depth() - source.shared_steps(target),
     minus_listed: -evidence.items.length(from, link.to),
     from,

@@ -1,7 +1,8 @@
 // Says why a page might be the parent of one that it links to.
 import ./clicks { clicks_from_home }
 import ./items { Items }
-import ./navigation { Link, Navigation }
+import ./link { Link }
+import ./navigation { Navigation }
 import ./page_facts { PageFacts }
 import ./site { PageId }
 
@@ -63,7 +64,7 @@ pub fn Evidence.reason(self, from: PageId, link: Link, is_repeat: Bool) -> Reaso
   site = @facts.site
   if from == site.home {
     // On a site that has a main menu, any other menu on the home page is a sidebar.
-    is_menu = link.kind == :menu and not link.counts_as_content()
+    is_menu = link.looks_like_menu() and not link.counts_as_content()
     is_main = if @facts.main_menu.is_empty() { is_menu } else { @facts.main_menu.has(link.to) }
     return if is_main { :home_menu } else { :mentioned }
   }
@@ -76,7 +77,7 @@ pub fn Evidence.reason(self, from: PageId, link: Link, is_repeat: Bool) -> Reaso
   }
 
   if is_repeat { return :repeated }
-  if link.kind == :footer or not @items.is_listed(from, link.to) { return :mentioned }
+  if link.is_footer() or not @items.is_listed(from, link.to) { return :mentioned }
   if not @lists_with_way_in.has(@facts.first_pages[from]) { return :tagged }
 
   if @links_back.has((link.to, from)) { :listed_and_links_back } else { :listed }

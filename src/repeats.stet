@@ -1,7 +1,8 @@
 // Finds the links that only repeat one of a category's, so that they don't take its products.
 import ./items { content_targets, min_listed }
+import ./link { Link }
 import ./lists
-import ./navigation { Link, Navigation }
+import ./navigation { Navigation }
 import ./reasons { Evidence }
 import ./site { PageId }
 
@@ -28,7 +29,7 @@ fn links_in_other_orders(
   if sorted.is_empty() { return [] }
 
   usual = parts.filter(part => not sorted.has(part) and evidence.clicks[part] is not none)
-  links = usual.flat_map(part => navigation.links[part].filter(link => link.kind != :footer))
+  links = usual.flat_map(part => navigation.links[part].filter(link => not link.is_footer()))
   targets = Set.of(links.map(link => link.to))
   sorted.keys().flat_map(part => {
     site.pages[part].links.filter(to => targets.has(to)).map(to => (part, to))

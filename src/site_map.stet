@@ -3,8 +3,9 @@ import ./cards { Card, Deck }
 import ./corrections { Correction }
 import ./designs
 import ./leaves { Leaf, is_own_page }
+import ./link { Link }
 import ./moves
-import ./navigation { Link, Navigation }
+import ./navigation { Navigation }
 import ./patterns { Context, StackSize }
 import ./plausibility
 import ./site { PageId, Site }
@@ -44,7 +45,7 @@ spec fn is_route_without_footers(navigation: Navigation, home: Int, route: [Int]
     and (every page in route { 0 <= page < navigation.links.size })
     and every step in 1..route.size {
       any link in navigation.links[route[step - 1]] {
-        link.to == route[step] and link.kind != :footer
+        link.to == route[step] and link.role is not :footer(_)
       }
     }
 }
@@ -58,7 +59,7 @@ spec fn has_real_parents(site: Site, navigation: Navigation, tree: Tree) -> Bool
     and every page, parent in tree.parents {
       if parent is some(way) {
         site.pages[way.from].links.has(page) and any link in navigation.links[way.from] {
-          link.to == page and way.offer.is_footer == (link.kind == :footer)
+          link.to == page and way.offer.is_footer == (link.role is :footer(_))
         }
       }
     }
@@ -81,7 +82,7 @@ spec fn has_no_other_way_in(navigation: Navigation, tree: Tree) -> Bool {
   every from, links in navigation.links {
     every link in links {
       link.to < tree.parents.size
-        and if tree.holds(from) and link.kind != :footer and tree.is_footer_only(link.to) {
+        and if tree.holds(from) and link.role is not :footer(_) and tree.is_footer_only(link.to) {
           tree.is_below(from, link.to)
         }
     }

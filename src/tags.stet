@@ -1,6 +1,7 @@
 // Leaves tags out of the links that pages are compared by, so that tags can't split a stack.
 import ./address { Address }
-import ./navigation { Bar, Link, Navigation }
+import ./link { Link }
+import ./navigation { Bar, Navigation }
 import ./recurring
 import ./site { Page, PageId, Site }
 
@@ -29,7 +30,7 @@ pub fn links_without_tags(site: Site, navigation: Navigation) -> List<List<Link>
     links = if are_tags[id] { navigation.links[id][..] } else { found.links[id][..] }
     links.filter_map(link => {
       if are_tags[id] and are_tags[link.to] { return none }
-      if link.bar is none { link } else { in_bars.get(link.to) else Link { to: link.to } }
+      if link.counts_as_content() { link } else { in_bars.get(link.to) else Link { to: link.to } }
     })
   })
 }
@@ -39,9 +40,7 @@ fn bar_links(bars: [Bar], wanted: Set<PageId>) -> Map<PageId, Link> {
   var links = Map<PageId, Link>()
   for at, bar in bars {
     if not bar.targets.any(to => wanted.has(to)) { continue }
-    for to in bar.targets {
-      links[to] = Link { to, kind: bar.kind, bar: at, is_site_wide: bar.is_site_wide }
-    }
+    for to in bar.targets { links[to] = Link { to, role: bar.role(at) } }
   }
 
   links

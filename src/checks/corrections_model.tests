@@ -7,7 +7,8 @@ import ../generators/dense_sites { Feature, dense_site }
 import ../generators/random_corrections { accepted_corrections, drafts }
 import ../generators/random_sites { Spurts, random_site }
 import ../helpers/samples { list_of, page_at }
-import ../navigation { Link, Navigation }
+import ../link { Link }
+import ../navigation { Navigation }
 import ../outline
 import ../picture
 import ../plausibility
@@ -109,7 +110,10 @@ data UpTo { leaf: Int, move: Int }
 // `off_footer`.
 fn Model.stranded(self, up_to: UpTo, off_footer: Set<PageId>) -> Set<PageId> {
   @on_map.difference(@reachable((from, link) => {
-    if @skipped.has(link.to) or (link.kind == :footer and off_footer.has(link.to)) { return false }
+    if @skipped.has(link.to) or (link.role is :footer(_) and off_footer.has(link.to)) {
+      return false
+    }
+
     if @is_barred(link.to, from, up_to.leaf) { return false }
     move = @takers.get(link.to) else return true
     move.line > up_to.move or @can_hang(link.to, from, move)
@@ -136,14 +140,14 @@ fn expect_fair_refusal(model: Model, lines: [Correction], refusal: Refusal) {
       (page, kept_off) = (page_at(model.site, path), off_footer(model.site, lines))
       expect model.stranded(before, kept_off).is_empty()
       expect model.on_map.any(
-        from => model.links[from].any(link => link.to == page and link.kind != :footer)
+        from => model.links[from].any(link => link.to == page and link.role is not :footer(_))
       )
       expect if kept_off.has(page) {
         model.stranded(after, kept_off).has(page)
       } else {
         model.takers.has(page) or model.on_map.any(from => {
           model.is_barred(page, from, after.leaf)
-            and model.links[from].any(link => link.to == page and link.kind != :footer)
+            and model.links[from].any(link => link.to == page and link.role is not :footer(_))
         })
       }
     }
@@ -168,14 +172,14 @@ fn expect_obeyed(model: Model, lines: [Correction], map: SiteMap) {
   for page in model.on_map.filter(page => page != site.home) {
     from = map.tree.parent(page)
     link = model.links[from].first_where(link => link.to == page) else panic("its parent links")
-    expect model.on_map.has(from) and map.tree.is_footer_only(page) == (link.kind == :footer)
+    expect model.on_map.has(from) and map.tree.is_footer_only(page) == (link.role is :footer(_))
     expect not model.is_barred(page, from)
     if model.takers.get(page) is some(move) { expect model.can_hang(page, from, move) }
-    if link.kind != :footer { continue }
+    if link.role is not :footer(_) { continue }
 
     expect not kept_off.has(page)
     for other in model.on_map {
-      if model.links[other].any(way => way.to == page and way.kind != :footer) {
+      if model.links[other].any(way => way.to == page and way.role is not :footer(_)) {
         expect is_below(map, other, page)
       }
     }

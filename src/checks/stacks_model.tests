@@ -8,7 +8,8 @@ import ../generators/random_sites {
   Spurts, random_list, random_site, with_links_to_tags, with_unused_tags,
 }
 import ../helpers/samples { list_of, site_from }
-import ../navigation { Link, Navigation }
+import ../link { Link, Role }
+import ../navigation { Navigation }
 import ../patterns
 import ../site { Page, PageId, Site }
 import ../site_map { SiteMap }
@@ -67,9 +68,14 @@ fn links_that_count(site: Site) -> List<List<Link>> {
     found.filter(link => with_lists.pages[id].links.has(link.to)).map(link => {
       at = bare.bars.find_where(bar => bar.targets.has(link.to)) else return Link { to: link.to }
       is_allowed = bare.bars[at].targets.any(to => allowed.has(to))
-      if link.bar is none or not is_allowed { return Link { to: link.to } }
-      found_bar = bare.bars[at]
-      Link { to: link.to, kind: found_bar.kind, bar: at, is_site_wide: found_bar.is_site_wide }
+      if link.role is :text | :related or not is_allowed { return Link { to: link.to } }
+      role: Role = match (bare.bars[at].kind, bare.bars[at].is_site_wide) {
+        (:footer, _) => :footer(at)
+        (:menu, true) => :main_menu(at)
+        (:menu, false) => :section_menu(at)
+      }
+
+      Link { to: link.to, role }
     })
   })
 }
@@ -77,8 +83,9 @@ fn links_that_count(site: Site) -> List<List<Link>> {
 // Says whether a link is in the main menu, or in a menu with a page and one below its address.
 fn shows_subsection(map: SiteMap, links: [List<Link>], link: Link, holder: PageId) -> Bool {
   is_below = folder_from(map.site.path(holder), map.site.path(link.to)).starts_with(".")
-  has_holder = links[link.to].any(back => back.to == holder and back.kind == :menu)
-  link.kind == :menu and (link.is_site_wide or (is_below and has_holder))
+  has_holder = links[link.to].any(back => back.to == holder and back.role is not :text | :footer(_))
+  link.role is :main_menu(_)
+    or (link.role is :related | :section_menu(_) and is_below and has_holder)
 }
 
 fn entry_of(map: SiteMap, page: PageId) -> Text {
@@ -101,14 +108,15 @@ fn look_of(
     has_children = has_children or holder == page
     is_neighbor = folder_of(target) == folder_of(path) and link.to != home and holder != home
     is_on_later_page = holder is some(from) and list_of(map.site.path(from)) is not none
-    is_in_section_menu = link.kind == :menu and not link.is_site_wide
+    is_in_section_menu = link.role is :related | :section_menu(_)
     is_shared = holder is some(from)
       and peers.any(peer => peer != from and links[peer].has(link))
       and not shows_subsection(map, links, link, from)
     above = map.site.path(if is_shared { holder else page } else { page })
-    kinds.add(match link.bar {
+    kinds.add(match link.role {
       _ if is_in_section_menu and siblings.has(link.to) => "sibling"
-      some(bar) if link.kind == :footer or holder != page or is_shared => "bar {bar}"
+      :footer(bar) => "bar {bar}"
+      :main_menu(bar) | :section_menu(bar) if holder != page or is_shared => "bar {bar}"
       _ if link.to == parent => "parent"
       _ if list_of(target) is some(list) and list_of(map.site.path(parent)) == list => "parent"
       _ if siblings.has(link.to) or (is_neighbor and is_on_later_page) => "sibling"
@@ -124,7 +132,7 @@ fn look_of(
     map.site.pages[peer].self_links.is_empty() and links[peer].any(link => link.to == page)
   })
 
-  is_in_frame = links_in.any(link => link.is_site_wide or link.kind == :footer)
+  is_in_frame = links_in.any(link => link.role is :main_menu(_) | :footer(_))
   if not map.site.pages[page].self_links.is_empty() and is_pointed_at and not is_in_frame {
     kinds.add("sibling")
   }

@@ -18,7 +18,7 @@ spec fn are_offers_for(site: Site, navigation: Navigation, offers: [List<Offer>]
       offers[from].size == links.size and every at, link in links {
         link.to < offers.size
           and offers[from][at].to == link.to
-          and offers[from][at].is_footer == (link.kind == :footer)
+          and offers[from][at].is_footer == (link.role is :footer(_))
       }
     }
 }
