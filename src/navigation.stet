@@ -63,7 +63,8 @@ pub fn Navigation.of(site: Site) -> Navigation {
       }
   }
 
-  sets = recurring.find_sets(site)
+  (sets, links_in) = recurring.find_sets(site)
+  related_links = RelatedLinks.of(site, sets, links_in)
   var set_of = Map<PageId, Size>()
   for index, set in sets {
     for target in set.targets { set_of[target] = index }
@@ -104,7 +105,6 @@ pub fn Navigation.of(site: Site) -> Navigation {
   count_pages(edit bars, carried)
   main_menu = Set.of(bars.filter(bar => bar.is_main_menu()).flat_map(bar => bar.targets))
   jumped = jumped_links(bars, by_page, main_menu)
-  related_links = RelatedLinks.of(site, sets)
   links = List.filled_by(by_page.size, page => by_page[page].map(one => {
     habit = if jumped.has((page, one.to)) { none } else { habits.get(one.to) }
     link = classify(one, habit, bars, carried[page])

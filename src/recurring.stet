@@ -9,15 +9,17 @@ const min_links = 2
 // No page is a target of two sets.
 pub data LinkSet { targets: List<PageId>, is_site_wide: Bool }
 
-pub fn find_sets(site: Site) -> List<LinkSet> {
-  site_wide = site_wide_targets(site, by_target(site))
+// Returns the sets, with any site-wide one first, and the sources that they were found from.
+pub fn find_sets(site: Site) -> (List<LinkSet>, Sources) {
+  all = by_target(site)
+  site_wide = site_wide_targets(site, all)
 
   var sets = List<LinkSet>()
   if not site_wide.is_empty() {
     sets.push(LinkSet { targets: site_wide.keys(), is_site_wide: true })
   }
 
-  links_in = Sources.of(site, site_wide)
+  links_in = Sources.of(site, all, site_wide)
   groups = group_links(
     site,
     to => links_in.counted[to].size >= min_pages,
@@ -30,7 +32,7 @@ pub fn find_sets(site: Site) -> List<LinkSet> {
     }
   }
 
-  sets
+  (sets, links_in)
 }
 
 // Returns what the home page and two thirds of all pages link to, and three quarters of each other.

@@ -1,7 +1,7 @@
 import ./helpers/samples { framed_site, paths, site_of }
 
 fn described(site: Site) -> List<Text> {
-  find_sets(site).map(set => {
+  find_sets(site).0.map(set => {
     "{if set.is_site_wide { "site" } else { "local" }}: {paths(site, set.targets)}"
   })
 }

@@ -12,17 +12,16 @@ pub fn RelatedLinks.has(self, from: PageId, to: PageId) -> Bool {
   @targets.has(to) and not @menu_links.has((from, to))
 }
 
-pub fn RelatedLinks.of(site: Site, sets: [LinkSet]) -> RelatedLinks {
+pub fn RelatedLinks.of(site: Site, sets: [LinkSet], links_in: Sources) -> RelatedLinks {
   var found = RelatedLinks {}
   if sets.all(set => set.is_site_wide) { return found }
 
-  site_wide = Set.of(sets.filter(set => set.is_site_wide).flat_map(set => set.targets))
-  links_in = Sources.of(site, site_wide)
+  site_wide_count = sets.first_where(set => set.is_site_wide)?.targets.size else 0
   (firm, sections) = (recurring_outside(site, links_in), sections_on_home_page(site))
   for set in sets {
     // A site's languages may share little more than a switch, and then one's menu is a section's.
     on_home_page = set.targets.count(to => sections.has(to))
-    is_home_menu = 2 * on_home_page > set.targets.size and on_home_page > site_wide.size
+    is_home_menu = 2 * on_home_page > set.targets.size and on_home_page > site_wide_count
     if set.is_site_wide or is_home_menu { continue }
 
     // Links to a list's numbered or sorted pages are its pager.

@@ -2,7 +2,8 @@ import ./helpers/samples { framed_site, page_at }
 
 fn is_related(pages: Str, from: Str, to: Str) -> Bool {
   site = framed_site("/ /shop /about", "/terms", "{pages}\n/\n/shop\n/about\n/terms")
-  RelatedLinks.of(site, recurring.find_sets(site)).has(page_at(site, from), page_at(site, to))
+  (sets, links_in) = recurring.find_sets(site)
+  RelatedLinks.of(site, sets, links_in).has(page_at(site, from), page_at(site, to))
 }
 
 // Returns a line for each of `pages`, with the same links on all.

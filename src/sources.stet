@@ -19,8 +19,9 @@ pub data Sources {
   frame: Set<PageId>,  // The home page and the site-wide links' pages, which are no one's peers.
 }
 
-pub fn Sources.of(site: Site, site_wide: Set<PageId>) -> Sources {
-  (all, first_pages) = (by_target(site), lists.first_pages_in_any_order(site))
+// `all` is what `by_target` gives.
+pub fn Sources.of(site: Site, take all: List<List<PageId>>, site_wide: Set<PageId>) -> Sources {
+  first_pages = lists.first_pages_in_any_order(site)
   shelves = first_pages.map(first => site.pages[first].address.shelf())
   are_sorted = List.filled_by(all.size, page => lists.is_sorted(site, page, first_pages[page]))
   frame = site_wide.union(Set.of([site.home]))

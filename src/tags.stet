@@ -18,7 +18,7 @@ pub fn links_without_tags(site: Site, navigation: Navigation) -> List<List<Link>
   }
 
   // The tags' lists may show that some posts aren't a menu, but can't make them one.
-  still_recurring = Set.of(recurring.find_sets(untagged).flat_map(set => set.targets))
+  still_recurring = Set.of(recurring.find_sets(untagged).0.flat_map(set => set.targets))
   for id, edit page in untagged.pages {
     if are_tags[id] { page.drop_links(_ => true) }
   }
