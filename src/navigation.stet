@@ -1,9 +1,12 @@
 // Separates menus and footers from content, by where on their pages the recurring links stand.
 import ./frame { Framed }
 import ./link { Link, Role }
+import ./margins { Margins, fixed_margins }
 import ./recurring { LinkSet }
 import ./related { RelatedLinks }
+import ./sightings { Placement, Sighting }
 import ./site { Page, PageId, Site }
+import ./votes { majority }
 
 pub type BarKind = menu | footer
 
@@ -22,28 +25,6 @@ pub fn Bar.role(self, at: Size) -> Role {
 
 // `links` has each page's links in page order, with one for each target.
 pub data Navigation { bars: List<Bar>, links: List<List<Link>>, main_menu: Set<PageId> }
-
-// How one page shows its link to one target. `before` and `after` count the links from outside the
-// target's set that come before and after its first appearance, and `within` those between the
-// set's first link and it. `site_wide_after` is how many of those after it are site-wide.
-data Sighting {
-  to: PageId,
-  placement: Placement,
-  is_recurring: Bool = false,  // It's in a set, and isn't in a margin.
-  before: Int = 0,
-  within: Int = 0,
-  after: Int = 0,
-  site_wide_after: Int = 0,
-}
-
-// A link is amid content if a link of the page's own comes between it and the end of its set, and
-// before content if one comes anywhere after it.
-data Placement { times: Int = 1, is_amid_content: Bool = false, is_before_content: Bool = false }
-
-Placement is Ordered
-
-// How many links of its own a page has above its first bar, and below its last.
-data Margins { top: Int = 0, bottom: Int = 0 }
 
 // The sightings of one recurring link. One kind of page can outnumber the rest of a site, as
 // products do, and make a link in their text look usual. The pages that the link's own set leads to
@@ -72,7 +53,7 @@ pub fn Navigation.of(site: Site) -> Navigation {
 
   margins = fixed_margins(site, set_of)
   by_page = List.filled_by(site.pages.size, page => {
-    sightings(site.pages[page].links, sets, set_of, margins[page])
+    sightings.on_page(site.pages[page].links, sets, set_of, margins[page])
   })
 
   surveys = survey(by_page, set_of)
@@ -217,103 +198,6 @@ fn count_pages(edit bars: [Bar], carried: [Map<Size, Int>]) {
       if 2 * count > bars[bar].targets.size { bars[bar].page_count += 1 }
     }
   }
-}
-
-// A lone link from a set isn't that set's bar. A language switch may lead to another menu's page.
-fn Margins.of(page: PageId, links: [PageId], set_of: Map<PageId, Size>) -> Margins? {
-  var counts = Map<Size, Int>()
-  for to in links + [page] {
-    if set_of.get(to) is some(set) { counts.increment(set) }
-  }
-
-  top = try links.find_where(to => set_of.get(to) is some(set) and counts[set] > 1)
-  last = try links.find_last_where(to => set_of.get(to) is some(set) and counts[set] > 1)
-  Margins { top, bottom: links.size - 1 - last }
-}
-
-fn Margins.inside(self, links: [PageId]) -> [PageId] { links[@top..links.size - @bottom] }
-
-// Returns the part of each page's margins that's no content. Content varies in length, so a margin
-// that doesn't is part of the frame, such as a link to each page's translation.
-fn fixed_margins(site: Site, set_of: Map<PageId, Size>) -> List<Margins> {
-  claim result.size == site.pages.size
-
-  own = List.filled_by(site.pages.size, page => Margins.of(page, site.pages[page].links, set_of))
-  everywhere = own.filter_map(margins => margins)
-  on_targets = set_of.keys().filter_map(page => own[page])
-  top = usual_margin(everywhere.map(each => each.top), on_targets.map(each => each.top))
-  bottom = usual_margin(everywhere.map(each => each.bottom), on_targets.map(each => each.bottom))
-  own.map(each => Margins {
-    top: min(each?.top else 0, top),
-    bottom: min(each?.bottom else 0, bottom),
-  })
-}
-
-// As in a `Survey`, the pages that recurring links lead to are the best guide.
-fn usual_margin(everywhere: [Int], on_targets: [Int]) -> Int {
-  usual = majority(on_targets) else return 0
-  if 2 * everywhere.count(margin => margin >= usual) > everywhere.size { usual } else { 0 }
-}
-
-fn majority<T: Key + Copy>(votes: [T]) -> T? {
-  groups = votes.group_by(vote => vote).values()
-  (try groups.first_where(group => 2 * group.size > votes.size))[0]
-}
-
-fn sightings(
-  links: [PageId],
-  sets: [LinkSet],
-  set_of: Map<PageId, Size>,
-  margins: Margins,
-) -> List<Sighting> {
-  claim every one in result { links.has(one.to) }
-  claim every to in links {
-    any one in result { one.to == to }
-  }
-
-  inner = margins.inside(links)
-
-  // For each set: how many of its links the page has, and the page's last own link before its end.
-  var totals = Map<Size, Int>(), last_content_within = Map<Size, Int>(), last_content = -1
-  for at, to in inner {
-    if set_of.get(to) is some(set) {
-      totals.increment(set)
-      last_content_within[set] = last_content
-    } else {
-      last_content = at
-    }
-  }
-
-  var seen = Map<PageId, Sighting>(), passed = Map<Size, Int>(), site_wide_passed = 0
-  var starts = Map<Size, Int>()
-  site_wide_count = inner.count(to => set_of.get(to) is some(set) and sets[set].is_site_wide)
-  for index, to in links {
-    invariant every key, one in seen { one.to == key and links.has(key) }
-
-    var sighting = Sighting { to, placement: Placement {} }
-    at = index - margins.top
-    if 0 <= at < inner.size and set_of.get(to) is some(set) {
-      sighting.is_recurring = true
-      others_passed = at - (passed.get(set) else 0)
-      sighting.placement.is_amid_content = at < last_content_within[set]
-      sighting.placement.is_before_content = at < last_content
-      sighting.within = others_passed - starts.get_or_insert(set, at)
-      sighting.after = inner.size - totals[set] - others_passed
-
-      // Every section menu follows the main menu, so that says nothing about where it stands.
-      sighting.before = others_passed - if sets[set].is_site_wide { 0 } else { site_wide_passed }
-      passed.increment(set)
-      if sets[set].is_site_wide {
-        site_wide_passed += 1
-      } else {
-        sighting.site_wide_after = site_wide_count - site_wide_passed
-      }
-    }
-
-    if edit seen.get(to) is some(first) { first.placement.times += 1 } else { seen[to] = sighting }
-  }
-
-  seen.values()
 }
 
 fn survey(by_page: [List<Sighting>], set_of: Map<PageId, Size>) -> Map<PageId, Survey> {
