@@ -1,10 +1,15 @@
 // Finds where the main menu ends, by comparing the pages. Each begins with the menu and ends with
 // the footer, so they differ only in their text, even if that just links to the same pages again.
-import ./site { PageId }
+import ./margins { Margins }
+import ./recurring { LinkSet }
+import ./sightings { Sighting }
+import ./site { Page, PageId, Site }
+import ./surveys { Survey }
+import ./votes { majority }
 
 // A page that has every site-wide link, unless `omitted` is the one to itself. `links` leave out
 // its margins.
-pub data Framed { links: List<PageId>, omitted: PageId? }
+data Framed { links: List<PageId>, omitted: PageId? }
 
 type End = top | bottom
 
@@ -29,9 +34,54 @@ data Tally {
   text_below: Int = 0,
 }
 
+// A `Survey` only learns from a page's links to pages outside the set, and only if its text doesn't
+// mention the link in question. A small site may have no such page, so its pages are compared too.
+pub fn links_below_text(
+  site: Site,
+  sets: [LinkSet],
+  margins: [Margins],
+  by_page: [List<Sighting>],
+  surveys: Map<PageId, Survey>,
+) -> Set<PageId> {
+  set = sets.first_where(set => set.is_site_wide) else return Set()
+  site_wide = Set.of(set.targets)
+  times = Map.of(set.targets, to => (to, surveys[to].least_times()))
+  whole = List.filled_by(by_page.size, page => page).filter(page => {
+    other_count = site_wide.size - if site_wide.has(page) { 1 } else { 0 }
+    by_page[page].count(one => one.is_recurring and site_wide.has(one.to)) == other_count
+  })
+
+  // Links to the page itself only help if they're in the menu or the footer like any other, and
+  // aren't left out of those, or added to every page by something else.
+  extra = whole.filter_map(page => site.pages[page].self_links.size - try times.get(page))
+  has_self_links = extra.all(count => count >= 0) and majority(extra) == 0
+
+  pages = whole.map(id => if has_self_links and site_wide.has(id) {
+    Framed { links: with_self_links(id, site.pages[id], margins[id]), omitted: none }
+  } else {
+    Framed { links: margins[id].inside(site.pages[id].links), omitted: id }
+  })
+
+  footer_links(pages, site_wide, Set.of(set.targets.filter(to => times[to] > 1)))
+}
+
+// Returns the links inside a page's margins, with those to itself put back.
+fn with_self_links(id: PageId, page: Page, margins: Margins) -> List<PageId> {
+  inner = margins.inside(page.links)
+  var links = List<PageId>(), done = 0
+  for at in page.self_links.map(at => at - margins.top).filter(at => 0 <= at <= inner.size) {
+    links.extend(inner[done..at])
+    links.push(id)
+    done = at
+  }
+
+  links.extend(inner[done..])
+  links
+}
+
 // Returns the site-wide links that the pages show to come after their text. `doubled` are those
 // that nearly every page has more than once.
-pub fn footer_links(pages: [Framed], site_wide: Set<PageId>, doubled: Set<PageId>) -> Set<PageId> {
+fn footer_links(pages: [Framed], site_wide: Set<PageId>, doubled: Set<PageId>) -> Set<PageId> {
   (opening, closing) = (Run.of(pages, :top, site_wide), Run.of(pages, :bottom, site_wide))
   var tallies = site_wide.map(to => Tally {
     to,

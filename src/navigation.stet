@@ -1,11 +1,12 @@
 // Separates menus and footers from content, by where on their pages the recurring links stand.
-import ./frame { Framed }
+import ./frame { links_below_text }
 import ./link { Link, Role }
-import ./margins { Margins, fixed_margins }
+import ./margins { fixed_margins }
 import ./recurring { LinkSet }
 import ./related { RelatedLinks }
 import ./sightings { Placement, Sighting }
-import ./site { Page, PageId, Site }
+import ./site { PageId, Site }
+import ./surveys { survey }
 import ./votes { majority }
 
 pub type BarKind = menu | footer
@@ -25,11 +26,6 @@ pub fn Bar.role(self, at: Size) -> Role {
 
 // `links` has each page's links in page order, with one for each target.
 pub data Navigation { bars: List<Bar>, links: List<List<Link>>, main_menu: Set<PageId> }
-
-// The sightings of one recurring link. One kind of page can outnumber the rest of a site, as
-// products do, and make a link in their text look usual. The pages that the link's own set leads to
-// are more varied, so they're asked too.
-data Survey { everywhere: List<Sighting> = [], on_targets: List<Sighting> = [] }
 
 // A recurring link: its bar, and how a page shows it if its text doesn't.
 data Habit { bar: Size, usual: Placement }
@@ -64,7 +60,8 @@ pub fn Navigation.of(site: Site) -> Navigation {
     // The site-wide set comes first, and makes two bars at most.
     has_main_menu = bars.first_items(2).any(bar => bar.is_main_menu())
     by_kind = set.targets.group_by(to => {
-      if below_text.has(to) { BarKind.footer } else { surveys[to].usual_kind(set, has_main_menu) }
+      is_in_footer = below_text.has(to) or surveys[to].is_in_footer(set, has_main_menu)
+      if is_in_footer { BarKind.footer } else { BarKind.menu }
     })
 
     for kind, targets in by_kind {
@@ -94,51 +91,6 @@ pub fn Navigation.of(site: Site) -> Navigation {
   }))
 
   Navigation { bars, links, main_menu }
-}
-
-// A `Survey` only learns from a page's links to pages outside the set, and only if its text doesn't
-// mention the link in question. A small site may have no such page, so its pages are compared too.
-fn links_below_text(
-  site: Site,
-  sets: [LinkSet],
-  margins: [Margins],
-  by_page: [List<Sighting>],
-  surveys: Map<PageId, Survey>,
-) -> Set<PageId> {
-  set = sets.first_where(set => set.is_site_wide) else return Set()
-  site_wide = Set.of(set.targets)
-  times = Map.of(set.targets, to => (to, surveys[to].least_times()))
-  whole = List.filled_by(by_page.size, page => page).filter(page => {
-    other_count = site_wide.size - if site_wide.has(page) { 1 } else { 0 }
-    by_page[page].count(one => one.is_recurring and site_wide.has(one.to)) == other_count
-  })
-
-  // Links to the page itself only help if they're in the menu or the footer like any other, and
-  // aren't left out of those, or added to every page by something else.
-  extra = whole.filter_map(page => site.pages[page].self_links.size - try times.get(page))
-  has_self_links = extra.all(count => count >= 0) and majority(extra) == 0
-
-  pages = whole.map(id => if has_self_links and site_wide.has(id) {
-    Framed { links: with_self_links(id, site.pages[id], margins[id]), omitted: none }
-  } else {
-    Framed { links: margins[id].inside(site.pages[id].links), omitted: id }
-  })
-
-  frame.footer_links(pages, site_wide, Set.of(set.targets.filter(to => times[to] > 1)))
-}
-
-// Returns the links inside a page's margins, with those to itself put back.
-fn with_self_links(id: PageId, page: Page, margins: Margins) -> List<PageId> {
-  inner = margins.inside(page.links)
-  var links = List<PageId>(), done = 0
-  for at in page.self_links.map(at => at - margins.top).filter(at => 0 <= at <= inner.size) {
-    links.extend(inner[done..at])
-    links.push(id)
-    done = at
-  }
-
-  links.extend(inner[done..])
-  links
 }
 
 // If the list leaves out repeats, a mention at the end of a page's text shows only as a link that
@@ -198,74 +150,6 @@ fn count_pages(edit bars: [Bar], carried: [Map<Size, Int>]) {
       if 2 * count > bars[bar].targets.size { bars[bar].page_count += 1 }
     }
   }
-}
-
-fn survey(by_page: [List<Sighting>], set_of: Map<PageId, Size>) -> Map<PageId, Survey> {
-  var surveys = Map.of(set_of.keys(), to => (to, Survey {}))
-  for page, seen in by_page {
-    for one in seen {
-      if not one.is_recurring { continue }
-      edit found = surveys[one.to]
-      found.everywhere.push(one)
-      if set_of.get(page) == set_of[one.to] { found.on_targets.push(one) }
-    }
-  }
-
-  surveys
-}
-
-fn Survey.usual_placement(self) -> Placement {
-  usual = commonest_placement(@everywhere) else return Placement {}  // It's only ever in margins.
-  min(usual, commonest_placement(@on_targets) else usual)
-}
-
-// On a small site, most pages may mention a footer's page, even of those that its set leads to.
-fn Survey.footer_placement(self) -> Placement {
-  (usual, least) = (@usual_placement(), @least_times())
-  if usual.times <= least { return usual }
-  commonest_placement(@everywhere.filter(one => one.placement.times <= least)) else usual
-}
-
-// Returns how many times three quarters of the link's pages have it, at least.
-fn Survey.least_times(self) -> Int {
-  least = lower_quartile(@everywhere) else return 1  // It's only ever in margins.
-  min(least, lower_quartile(@on_targets) else least)
-}
-
-fn lower_quartile(seen: [Sighting]) -> Int? {
-  seen.map(one => one.placement.times).sorted().get(seen.size / 4)
-}
-
-// Returns the plainest of those that are equally common.
-fn commonest_placement(seen: [Sighting]) -> Placement? {
-  groups = seen.map(one => one.placement).group_by(placement => placement).values()
-  (try groups.min_by(group => (-group.size, group[0])))[0]
-}
-
-// With no evidence either way, it's a menu link.
-fn Survey.usual_kind(self, set: LinkSet, has_main_menu: Bool) -> BarKind {
-  usual = @usual_placement()
-  is_footer = shows_footer(set, usual, @everywhere, has_main_menu)
-    or shows_footer(set, usual, @on_targets, has_main_menu)
-  if is_footer { :footer } else { :menu }
-}
-
-// A footer link comes after the rest of its pages' links. One that isn't site-wide also has to end
-// most of them, or it could be a sidebar.
-fn shows_footer(set: LinkSet, usual: Placement, seen: [Sighting], has_main_menu: Bool) -> Bool {
-  var typical = seen.filter(one => one.placement.times <= usual.times)
-
-  // Without a main menu, each language has its own frame, and what they share is the end of it.
-  if not has_main_menu {
-    for edit one in typical { one.after -= one.site_wide_after }
-  }
-
-  // The sums alone can be tipped by one long page whose text mentions the link, if the list leaves
-  // out repeats. So it's also enough that most pages with content have it after the content.
-  comes_late = typical.sum(one => one.before) > typical.sum(one => one.after)
-    or typical.count(one => one.within > one.after) > typical.count(one => one.after > 0)
-  ends_pages = 2 * typical.count(one => one.after == 0) > typical.size
-  comes_late and (set.is_site_wide or ends_pages)
 }
 
 // A page's text can link to something that's in a bar too. That shows as one more appearance than
