@@ -1,3 +1,4 @@
+import ./bars { bar_name }
 import ./crawl { CrawledPage }
 import ./generators/brochures { Brochure, Style }
 import ./generators/planted_footers { Plan, Planted }

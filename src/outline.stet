@@ -1,7 +1,7 @@
 // The site map as text, which names every page.
 import printf
+import ./bars { bar_name }
 import ./cards { Card }
-import ./navigation { bar_name }
 import ./site { PageId }
 import ./site_map { SiteMap }
 

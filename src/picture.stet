@@ -1,7 +1,7 @@
 // Draws the site map as SVG. It uses no style sheet, so that design tools show it as browsers do.
 import markup
+import ./bars { bar_name }
 import ./layout { ColumnLabel, Connector, Rect, Layout, PlacedCard, Theme, margin }
-import ./navigation { bar_name }
 import ./site { PageId }
 import ./site_map { SiteMap }
 import ./wording { Caption, Font, legible }

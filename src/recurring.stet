@@ -35,6 +35,16 @@ pub fn find_sets(site: Site) -> (List<LinkSet>, Sources) {
   (sets, links_in)
 }
 
+// Returns the position of each recurring link's set.
+pub fn set_of_each_target(sets: [LinkSet]) -> Map<PageId, Size> {
+  var set_of = Map<PageId, Size>()
+  for at, set in sets {
+    for target in set.targets { set_of[target] = at }
+  }
+
+  set_of
+}
+
 // Returns what the home page and two thirds of all pages link to, and three quarters of each other.
 // That last test keeps out the sidebar of a blog that outnumbers the rest of its site.
 fn site_wide_targets(site: Site, sources: [List<PageId>]) -> Set<PageId> {

@@ -1,7 +1,8 @@
 // Leaves tags out of the links that pages are compared by, so that tags can't split a stack.
 import ./address { Address }
+import ./bars { Bar }
 import ./link { Link }
-import ./navigation { Bar, Navigation }
+import ./navigation { Navigation }
 import ./recurring
 import ./site { Page, PageId, Site }
 
