@@ -1,5 +1,6 @@
 // Decides which sibling pages look alike, from their designs or the ways in which they link.
 import ./address { Address }
+import ./judged_links { JudgedLinks }
 import ./link { Link }
 import ./lists
 import ./navigation { Navigation }
@@ -29,7 +30,7 @@ type Habit = bar(Size) | parent | sibling | child(Place) | elsewhere(Place)
 pub data Context {
   site: read Site,
   navigation: read Navigation,
-  judged_links: [List<Link>],
+  judged_links: read JudgedLinks,
   tree: read Tree,
   designs: read Map<PageId, Text>,
   min_stack: StackSize,
@@ -140,7 +141,7 @@ fn Context.entry(self, page: PageId) -> Entry {
 }
 
 fn Context.min_stack_like(self, page: PageId) -> Int {
-  is_section = @judged_links[page].any(link => {
+  is_section = @judged_links.on(page).any(link => {
     @is_child(page, link.to)
       and (@tree.parent(page) == @site.home or @place_under(page, link.to).is_relative)
   })
@@ -163,7 +164,7 @@ fn Context.by_pattern(self, peers: [PageId], family: Set<PageId>) -> List<List<P
   (shared, self_linked) = (@shared_links(peers, family), @self_linked(peers))
   for page in peers {
     var pattern = Set<Size>()
-    for link in @judged_links[page] {
+    for link in @judged_links.on(page) {
       number = copy numbers.get_or_insert(@habit(page, link, family, shared), numbers.size)
       pattern.add(number)
       if @is_own_child(page, link, shared) { never_strays.add((page, number)) }
@@ -191,7 +192,7 @@ fn Context.by_pattern(self, peers: [PageId], family: Set<PageId>) -> List<List<P
 // Returns the links that peers have to each other's children. Only one of the pages with such a
 // link can be the parent, so that mustn't set it apart.
 fn Context.shared_links(self, peers: [PageId], family: Set<PageId>) -> Set<Link> {
-  links = peers.flat_map(page => @judged_links[page].filter(link => {
+  links = peers.flat_map(page => @judged_links.on(page).filter(link => {
     @tree.parents[link.to] is some(way) and way.from != page and family.has(way.from)
   }))
 
@@ -202,7 +203,7 @@ fn Context.shared_links(self, peers: [PageId], family: Set<PageId>) -> Set<Link>
 fn Context.shows_subsection(self, link: Link) -> Bool {
   parent = @tree.parent(link.to)
   has_parent_too = @site.pages[parent].address.is_above(@site.pages[link.to].address)
-    and @judged_links[link.to].any(back => back.to == parent and back.looks_like_menu())
+    and @judged_links.on(link.to).any(back => back.to == parent and back.looks_like_menu())
   link.looks_like_menu() and (has_parent_too or link.is_in_main_menu())
 }
 
@@ -218,7 +219,7 @@ fn Context.self_linked(self, peers: [PageId]) -> Set<PageId> {
 
   var linked = Set<PageId>(), in_frame = Set<PageId>()
   for page in peers {
-    for link in @judged_links[page] {
+    for link in @judged_links.on(page) {
       if not pages.has(link.to) { continue }
       if link.is_in_main_menu() or link.is_footer() {
         in_frame.add(link.to)

@@ -6,14 +6,8 @@ fn groups_under(site: Site, path: Str, min_stack: StackSize = 3) -> List<Text> {
   links = Navigation.of(site)
   hierarchy = Tree.of(plausibility.offers(site, links), site.home)
   designs = Map<PageId, Text>()
-  context = Context {
-    site,
-    navigation: links,
-    judged_links: links.links,
-    tree: hierarchy,
-    designs,
-    min_stack,
-  }
+  judged_links = JudgedLinks.of(site, links, Set())
+  context = Context { site, navigation: links, judged_links, tree: hierarchy, designs, min_stack }
 
   context.group(hierarchy.children()[page_at(site, path)]).map(pages => paths(site, pages))
 }

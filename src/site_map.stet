@@ -2,15 +2,14 @@
 import ./cards { Card, Deck }
 import ./corrections { Correction }
 import ./designs
+import ./judged_links { JudgedLinks }
 import ./leaves { Leaf, is_own_page }
-import ./link { Link }
 import ./moves
 import ./navigation { Navigation }
 import ./patterns { Context, StackSize }
 import ./plausibility
 import ./site { PageId, Site }
 import ./skips
-import ./tags
 import ./tree { Offer, Tree, avoids_footers, is_route }
 
 part proofs/site_map
@@ -179,8 +178,7 @@ pub fn SiteMap.of(
   navigation = Navigation.of(site)
   (tree, skipped, childless) = corrected_tree(site, navigation, matched_by_skips, corrections)
   named = designs.by_page(site, skipped, corrections)
-  fewer = links_to_judge(site, navigation, skipped)
-  judged_links = if fewer is some(links) { links[..] } else { navigation.links[..] }
+  judged_links = JudgedLinks.of(site, navigation, skipped)
   deck =
     Deck.of(Context { site, navigation, judged_links, tree, designs: named, min_stack }, skipped)
   SiteMap { site, navigation, tree, deck, matched_by_skips, leaves: childless, designs: named }
@@ -227,17 +225,6 @@ fn corrected_tree(
 
   proof routes_carry_over(site, navigation, all_offers)
   (tree, skipped, childless)
-}
-
-// Returns each page's links without those that mustn't split a stack, or none if the site has no
-// tags or skipped pages. Like a tag, a skipped page can make a menu of the link beside it.
-fn links_to_judge(site: Site, navigation: Navigation, skipped: Set<PageId>) -> List<List<Link>>? {
-  if skipped.is_empty() { return tags.links_without_tags(site, navigation) }
-
-  var left = copy site
-  for edit page in left.pages { page.drop_links(to => skipped.has(to)) }
-  found = Navigation.of(left)
-  tags.links_without_tags(left, found) else found.links
 }
 
 // The sum that a quote rests on.

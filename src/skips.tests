@@ -1,4 +1,4 @@
-import ./helpers/samples { corrected, framed_site, page_at, parent_path, paths, site_of, stacks_in }
+import ./helpers/samples { corrected, framed_site, page_at, parent_path, paths, site_of }
 
 const forum = "/: /f /a\n/f: /f/x /b\n/f/x: /y\n/y\n/a: /b\n/b\n/lost: /gone /y\n/gone"
 
@@ -42,16 +42,4 @@ test "clicks from the home page aren't counted through a skipped page" {
 test "a list keeps its other pages when some are skipped" {
   shop = site_of("/: /p/a /mugs\n/mugs: /p/a /p/b /p/c\n/p/a\n/p/b\n/p/c")
   expect parent_path(corrected(shop, "skip /p/c"), "/p/a") == "/mugs"
-}
-
-test "a link to a skipped page doesn't split a stack" {
-  text = "/: /b /f\n/b: /b/a /b/b /b/c\n/b/a: /f\n/b/b\n/b/c\n/f: /f/x\n/f/x"
-  expect stacks_in(text) == [] and stacks_in(text, "skip /f") == ["/b/a /b/b /b/c"]
-}
-
-test "a skipped page doesn't make a menu of the link beside it" {
-  posts = List.filled_by(12, n => "/b/n{n}")
-  lines = List.filled_by(12, n => "{posts[n]}: /by/n{n % 2} /ad/n{n % 2}")
-  text: Text = "/: /b\n/b: {posts.join(" ")}\n{lines.join("\n")}\n/by/n0\n/by/n1\n/ad/n0\n/ad/n1"
-  expect stacks_in(text).size == 2 and stacks_in(text, "skip /ad/*") == [posts.join(" ")]
 }
