@@ -84,10 +84,3 @@ fn count_pages(edit bars: [Bar], carried: [Map<Size, Int>]) {
     }
   }
 }
-
-pub table bar_name(kind: BarKind, is_site_wide: Bool) -> Str {
-  :footer | true  => "Footer"
-  :footer | false => "Section footer"
-  :menu   | true  => "Main menu"
-  :menu   | false => "Section menu"
-}

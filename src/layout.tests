@@ -1,6 +1,7 @@
 import ./generators/dense_sites { Feature, dense_site }
 import ./generators/random_sites { Spurts, random_site }
 import ./helpers/samples { framed_site, site_of }
+import ./phrases
 import ./site { Site }
 
 fn overlap(a: Rect, b: Rect) -> Bool {
@@ -67,7 +68,7 @@ test "cards and orphans that are taller for their designs don't overlap" (
 test "each section has a column, and the home page's slighter children share two" {
   site = framed_site("/ /a /b", "/x /y", "/: /offer /c\n/a\n/b\n/c: /c/d\n/c/d\n/offer\n/x\n/y")
   map = SiteMap.of(site)
-  paths =
-    columns(map).map(column => column.cards.map(at => map.card_path(map.deck.cards[at])).join(" "))
+  paths = columns(map)
+    .map(column => column.cards.map(at => phrases.card_path(map, map.deck.cards[at])).join(" "))
   expect paths == ["/a", "/b", "/c /c/d", "/offer", "/x /y"]
 }

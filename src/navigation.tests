@@ -1,8 +1,8 @@
-import ./bars { bar_name }
 import ./crawl { CrawledPage }
 import ./generators/brochures { Brochure, Style }
 import ./generators/planted_footers { Plan, Planted }
 import ./helpers/samples { framed_site, page_at, paths, site_from, site_of }
+import ./phrases { bar_name }
 
 fn described(site: Site) -> List<Text> {
   Navigation.of(site).bars.map(bar => {

@@ -1,13 +1,13 @@
 // The site map as text, which names every page.
 import printf
-import ./bars { bar_name }
 import ./cards { Card }
+import ./phrases { bar_name }
 import ./site { PageId }
 import ./site_map { SiteMap }
 
 pub fn write(map: SiteMap) -> Text {
-  var lines: List<Text> = [map.summary()]
-  if map.design_summary() is some(sum) { lines.push(sum) }
+  var lines: List<Text> = [phrases.summary(map)]
+  if phrases.design_summary(map) is some(sum) { lines.push(sum) }
   lines.push("")
   for card in map.deck.cards { lines.append(card_lines(map, card)) }
 
@@ -42,7 +42,8 @@ fn card_lines(map: SiteMap, card: Card) -> List<Text> {
     return [with_design("{indent}{placed_line(map, card, card.pages[0])}", design)]
   }
 
-  heading: Text = "{indent}{map.card_path(card)}  [stack of {card.pages.size.with_commas()}]"
+  heading: Text =
+    "{indent}{phrases.card_path(map, card)}  [stack of {card.pages.size.with_commas()}]"
   [with_design(heading, design)]
     + card.pages.map(page => "{indent}| {placed_line(map, card, page)}")
 }
@@ -54,7 +55,10 @@ fn with_design(line: Str, design: Str?) -> Text {
 fn placed_line(map: SiteMap, card: Card, page: PageId) -> Text {
   var line = page_line(map, page)
   if map.tree.is_footer_only(page) { line.add("  [footer only]") }
-  if map.hides_parent(card, page) { line.add("  [under {map.site.path(map.tree.parent(page))}]") }
+  if phrases.hides_parent(map, card, page) {
+    line.add("  [under {map.site.path(map.tree.parent(page))}]")
+  }
+
   line
 }
 

@@ -1,7 +1,7 @@
 // Draws the site map as SVG. It uses no style sheet, so that design tools show it as browsers do.
 import markup
-import ./bars { bar_name }
 import ./layout { ColumnLabel, Connector, Rect, Layout, PlacedCard, Theme, margin }
+import ./phrases { bar_name }
 import ./site { PageId }
 import ./site_map { SiteMap }
 import ./wording { Caption, Font, legible }
@@ -68,8 +68,11 @@ pub fn draw(map: SiteMap) -> Text {
 }
 
 fn sums(map: SiteMap) -> List<Html> {
-  var lines: List<Html> = [text(map.summary(), margin, 80, body_font, muted)]
-  if map.design_summary() is some(sum) { lines.push(text(sum, margin, 98, body_font, muted)) }
+  var lines: List<Html> = [text(phrases.summary(map), margin, 80, body_font, muted)]
+  if phrases.design_summary(map) is some(sum) {
+    lines.push(text(sum, margin, 98, body_font, muted))
+  }
+
   lines
 }
 

@@ -5,6 +5,7 @@ import ./generators/random_corrections { accepted_corrections }
 import ./generators/random_sites { Spurts, random_list, random_site }
 import ./helpers/samples { framed_site, page_at, site_from, site_of }
 import ./helpers/viewer { View }
+import ./phrases
 import ./site { Site }
 
 // Returns the addresses in the tooltips of one kind of shape.
@@ -60,7 +61,7 @@ fn expect_lines_from_parents(site: Site, fixes: [corrections.Correction] = []) {
         card.pages.has(page_at(site, view.shapes[parents[0]].pages[0]))
       })
 
-      expect is_shown_as(map.card_path(above else panic("it's on a card")), named[0], 9)
+      expect is_shown_as(phrases.card_path(map, above else panic("it's on a card")), named[0], 9)
     }
   }
 }

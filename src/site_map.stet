@@ -1,4 +1,4 @@
-// Everything that's inferred about a site, and the words that each kind of output uses for it.
+// Everything that's inferred about a site, and the claims that hold for every map.
 import ./cards { Card, Deck }
 import ./corrections { Correction }
 import ./designs
@@ -227,29 +227,6 @@ fn corrected_tree(
   (tree, skipped, childless)
 }
 
-// The sum that a quote rests on.
-pub fn SiteMap.summary(self) -> Text {
-  stacks = @deck.cards.filter(card => card.is_stack())
-  singles = (@deck.cards.size - stacks.size).with_noun("card", "cards")
-  stacked = stacks.sum(stack => stack.pages.size).with_commas()
-  orphans = @deck.orphans.size.with_noun("orphan", "orphans")
-  total = @site.pages.size.with_noun("page", "pages")
-  var sum: Text =
-    "{total} = {singles} + {stacked} in {stacks.size.with_noun("stack", "stacks")} + {orphans}"
-  if not @deck.skipped.is_empty() { sum.add(" + {@deck.skipped.size.with_commas()} skipped") }
-  sum
-}
-
-// The other sum that a quote rests on, or none if no design is named.
-pub fn SiteMap.design_summary(self) -> Text? {
-  if @designs.is_empty() { return none }
-  named = @design_counts().size
-  unnamed = @deck.cards.count(card => @design_of(card) is none)
-    + @deck.orphans.count(page => not @designs.has(page))
-  total = (named + unnamed).with_noun("design", "designs")
-  "{total} = {named.with_commas()} named + {unnamed.with_commas()} unnamed"
-}
-
 // Returns how many pages have each design, in the order in which the corrections name them.
 pub fn SiteMap.design_counts(self) -> Map<Text, Int> {
   var counts = Map<Text, Int>()
@@ -259,19 +236,3 @@ pub fn SiteMap.design_counts(self) -> Map<Text, Int> {
 
 // A stack's pages all have the same design, or none.
 pub fn SiteMap.design_of(self, card: Card) -> Text? { @designs.get(card.pages[0]) }
-
-// Returns a page's address, or a stack's with * for each step in which its pages differ.
-pub fn SiteMap.card_path(self, card: Card) -> Text {
-  first = @site.pages[card.pages[0]].address
-  if not card.is_stack() { return first.text(@site.host()) }
-
-  var shared = copy first
-  for page in card.pages { shared = shared.generalized(@site.pages[page].address) }
-  shared.text(@site.host())
-}
-
-// A card's position shows a page's parent, unless that's in a stack or the indent has run out.
-pub fn SiteMap.hides_parent(self, card: Card, page: PageId) -> Bool {
-  above = @deck.cards[card.parent else return false]
-  card.is_past_last_indent() or above.is_stack() or above.pages[0] != @tree.parent(page)
-}

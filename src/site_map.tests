@@ -8,6 +8,7 @@ import ./generators/random_sites { Spurts, random_list, random_site }
 import ./helpers/samples { page_at, site_from, site_of }
 import ./helpers/viewer { View }
 import ./outline
+import ./phrases
 import ./picture
 
 test "every page is on the map once, below a card that holds a page linking to it" (
@@ -77,7 +78,7 @@ test "random sites have every kind of card" {
       if card.is_past_last_indent() and above != at - 1 { kinds.add("deep branch") }
       if map.deck.cards[above].is_stack() { kinds.add("below a stack") }
       if card.pages.any(page => card.pages.has(map.tree.parent(page))) { kinds.add("series") }
-      if map.card_path(card).ends_with("?*") { kinds.add("stack of queries") }
+      if phrases.card_path(map, card).ends_with("?*") { kinds.add("stack of queries") }
     }
   }
 
@@ -94,8 +95,9 @@ test "the children of a stack's pages are stacked together" {
     /shop/c: /p/four
     {"/p/one /p/two /p/three /p/four /lost".replace(" ", "\n")}
     """))
-  expect map.deck.cards.map(card => map.card_path(card)) == ["/", "/shop", "/shop/*", "/p/*"]
-  expect map.summary() == "10 pages = 2 cards + 7 in 2 stacks + 1 orphan"
+  expect map.deck.cards.map(card => phrases.card_path(map, card))
+    == ["/", "/shop", "/shop/*", "/p/*"]
+  expect phrases.summary(map) == "10 pages = 2 cards + 7 in 2 stacks + 1 orphan"
 }
 
 test "a footer's page hangs from the footer only if no page's text links to it" (plan: Plan) {

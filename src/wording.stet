@@ -1,6 +1,7 @@
 // What the picture writes on each card, and how that's cut to fit.
 import unicode
 import ./cards { Card }
+import ./phrases
 import ./site { PageId }
 import ./site_map { SiteMap }
 
@@ -38,10 +39,10 @@ pub fn card_caption(map: SiteMap, card: Card) -> Caption {
   }
 
   parent = map.deck.cards[card.parent else return caption]
-  if not card.is_stack() and map.hides_parent(card, first) {
+  if not card.is_stack() and phrases.hides_parent(map, card, first) {
     caption.parent_path = map.site.path(map.tree.parent(first))
   } else if card.is_past_last_indent() {
-    caption.parent_path = map.card_path(parent)
+    caption.parent_path = phrases.card_path(map, parent)
   }
 
   caption
@@ -58,7 +59,7 @@ fn stack_caption(map: SiteMap, stack: Card) -> Caption {
     notes.push("and {(stack.pages.size - shown).with_commas()} more")
   }
 
-  path = map.card_path(stack)
+  path = phrases.card_path(map, stack)
   name = path.cut('?').0.split('/').filter(step => not step.is_blank() and step != "*").last()
   is_numbered = stack.pages.all(page => map.site.pages[page].address.paged_list() is not none)
   title: Text = match name {

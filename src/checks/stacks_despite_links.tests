@@ -2,6 +2,7 @@
 import ../generators/blogs { TaggedBlog }
 import ../generators/random_sites { Spurts, random_list, with_links_to_tags, with_unused_tags }
 import ../helpers/samples { site_from }
+import ../phrases
 import ../site { PageId }
 import ../site_map { SiteMap }
 import ./stacks_model { is_main_section }
@@ -72,7 +73,7 @@ test "posts that share a stack still do once they're tagged, if they're still si
   posts = plain.site.pages[samples.page_at(plain.site, "/blog")].links.filter(
     page => plain.site.path(page).starts_with("/blog/")
   )
-  stacks = plain.deck.cards.filter(card => plain.card_path(card) == "/blog/*")
+  stacks = plain.deck.cards.filter(card => phrases.card_path(plain, card) == "/blog/*")
   for tag_count in [1, 3, 12] {
     tagged = SiteMap.of(blog.site(Size(tag_count)))
     if not posts.all(post => is_placed_alike(plain, tagged, post)) { continue }
