@@ -3,6 +3,7 @@ import ./corrections { Correction, Refusal }
 import ./finder { Finder }
 import ./lists
 import ./site { PageId, Site }
+import ./tree { Tree }
 
 // The line that takes a page, and the numbered pages of its list that may still hang from it.
 pub data Leaf { line: Int, numbered_pages: Set<PageId> }
@@ -51,4 +52,13 @@ pub fn taken_pages(
 
 pub fn can_hold(leaves: Map<PageId, Leaf>, parent: PageId, page: PageId) -> Bool {
   (leaves.get(parent) else return true).numbered_pages.has(page)
+}
+
+// Says whether each page that hangs from a leaf is one of the numbered pages that it allows.
+pub spec fn avoids(tree: Tree, leaves: Map<PageId, Leaf>) -> Bool {
+  every page, parent in tree.parents {
+    if parent is some(link) and leaves.get(link.from) is some(leaf) {
+      leaf.numbered_pages.has(page)
+    }
+  }
 }

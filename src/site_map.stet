@@ -8,6 +8,7 @@ import ./moves
 import ./navigation { Navigation }
 import ./patterns { Context, StackSize }
 import ./plausibility
+import ./rehang
 import ./site { PageId, Site }
 import ./skips
 import ./tree { Offer, Tree, avoids_footers, is_route }
@@ -217,7 +218,7 @@ fn corrected_tree(
   (unmoved, skipped) = skips.tree_without(matched, offers, site.home)
   childless = leaves.taken_pages(site, skipped, corrections)
   moved = moves.taken_pages(site, unmoved, childless, corrections)
-  tree = moves.apply(site, unmoved, childless, moved)
+  tree = rehang.apply(site, unmoved, childless, moved)
 
   prove has_real_parents(site, navigation, tree) by {
     parents_link(site, navigation, all_offers, tree)
