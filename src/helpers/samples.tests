@@ -40,6 +40,12 @@ pub fn parent_path(map: SiteMap, path: Str) -> Text {
   map.site.path(map.tree.parent(page_at(map.site, path)))
 }
 
+// Returns the parents of some pages, once the site is corrected.
+pub fn parents(site: Site, fixes: Str, pages: Str) -> Text {
+  map = corrected(site, fixes)
+  pages.words().map(path => parent_path(map, path)).join(" ")
+}
+
 // Returns the pages of each stack.
 pub fn stacks_of(map: SiteMap) -> List<Text> {
   map.deck.cards.filter(card => card.is_stack()).map(card => paths(map.site, card.pages))
