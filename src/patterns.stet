@@ -1,9 +1,9 @@
 // Decides which sibling pages look alike, from their designs or the ways in which they link.
-import ./address { Address }
+import ./habits { Habit, Peers }
 import ./judged_links { JudgedLinks }
-import ./link { Link }
 import ./lists
 import ./navigation { Navigation }
+import ./places { Place }
 import ./site { PageId, Site }
 import ./tree { Tree }
 
@@ -12,19 +12,8 @@ pub type StackSize = Int where it >= 2
 // A few subsections are worth seeing one by one, however alike they are.
 const min_stack_of_sections = 8
 
-// A kind of link is a stray if under a fifth of the siblings have it. A page may have this many
-// and still be stacked, so that a passing mention doesn't take a post out of its blog.
-const max_strays = 2
-
-// Where a page's address is, apart from its own name. `steps` start at the page that links to it
-// if `is_relative`, and else at the host. Numbers are blanked, so that all dates are one place.
-data Place { is_relative: Bool, steps: List<Text>, has_query: Bool }
-
 // How a page is reached. Look-alikes agree in all of this.
 data Entry { place: Place, is_by_footer: Bool, is_numbered: Bool, continues_in_same_order: Bool }
-
-// One way in which a page links. Its pattern is the set of these.
-type Habit = bar(Size) | parent | sibling | child(Place) | elsewhere(Place)
 
 // Pages are compared by their `judged_links`, which leave out tags and skipped pages.
 pub data Context {
@@ -117,7 +106,8 @@ fn Context.with_next_pages(self, first_pages: [PageId]) -> List<PageId> {
   while next < series.size {
     page = series[next]
     for link in @navigation.links[page] {
-      is_next = @is_child(page, link.to) and lists.are_numbered_in_same_order(@site, page, link.to)
+      is_next =
+        @tree.hangs_from(link.to, page) and lists.are_numbered_in_same_order(@site, page, link.to)
       if is_next and @designs.get(link.to) == @designs.get(page) { series.push(link.to) }
     }
 
@@ -133,7 +123,7 @@ fn Context.is_main_section(self, page: PageId) -> Bool {
 
 fn Context.entry(self, page: PageId) -> Entry {
   Entry {
-    place: @place_under(@tree.parent(page), page),
+    place: Place.under(@site, @tree.parent(page), page),
     is_by_footer: @tree.is_footer_only(page),
     is_numbered: @site.pages[page].address.paged_list() is not none,
     continues_in_same_order: lists.continues_in_same_order(@site, @tree.parent(page), page),
@@ -142,137 +132,52 @@ fn Context.entry(self, page: PageId) -> Entry {
 
 fn Context.min_stack_like(self, page: PageId) -> Int {
   is_section = @judged_links.on(page).any(link => {
-    @is_child(page, link.to)
-      and (@tree.parent(page) == @site.home or @place_under(page, link.to).is_relative)
+    @tree.hangs_from(link.to, page)
+      and (@tree.parent(page) == @site.home or Place.under(@site, page, link.to).is_relative)
   })
 
   if is_section { max(@min_stack, min_stack_of_sections) } else { @min_stack }
 }
 
-fn Context.is_child(self, page: PageId, other: PageId) -> Bool {
-  @tree.parents[other]?.from == page
-}
-
-fn Context.by_pattern(self, peers: [PageId], family: Set<PageId>) -> List<List<PageId>> {
+// Groups peers that link in the same ways, apart from their strays.
+fn Context.by_pattern(self, pages: [PageId], family: Set<PageId>) -> List<List<PageId>> {
   claim every alike in result {
-    alike.size > 0 and every page in alike { peers.has(page) }
+    alike.size > 0 and every page in alike { pages.has(page) }
   }
 
-  // Habits are numbered, so that a pattern can be a sorted list.
-  var numbers = Map<Habit, Size>(), holders = Map<Size, Int>()
-  var patterns = Map<PageId, List<Size>>(), never_strays = Set<(PageId, Size)>()
-  (shared, self_linked) = (@shared_links(peers, family), @self_linked(peers))
-  for page in peers {
-    var pattern = Set<Size>()
-    for link in @judged_links.on(page) {
-      number = copy numbers.get_or_insert(@habit(page, link, family, shared), numbers.size)
-      pattern.add(number)
-      if @is_own_child(page, link, shared) { never_strays.add((page, number)) }
-    }
-
-    if self_linked.has(page) {
-      pattern.add(copy numbers.get_or_insert(:sibling, numbers.size))
-    }
-
-    for number in pattern { holders.increment(number) }
-    patterns[page] = pattern.keys().sorted()
+  peers = Peers.of(@site, @tree, @judged_links, family, pages)
+  var numbers = Map<Habit, Size>(), holders = Map<Size, Int>(), patterns = Map<PageId, Pattern>()
+  for page in pages {
+    pattern = Pattern.of(peers, page, edit numbers)
+    for habit in pattern.habits { holders.increment(habit) }
+    patterns[page] = pattern
   }
 
-  groups = peers.group_by(page => {
-    usual = patterns[page].filter(habit => {
-      5 * holders[habit] >= peers.size or never_strays.has((page, habit))
-    })
-
-    if patterns[page].size - usual.size <= max_strays { usual } else { patterns[page] }
-  })
-
-  groups.values()
+  pages.group_by(page => patterns[page].without_strays(holders, pages.size)).values()
 }
 
-// Returns the links that peers have to each other's children. Only one of the pages with such a
-// link can be the parent, so that mustn't set it apart.
-fn Context.shared_links(self, peers: [PageId], family: Set<PageId>) -> Set<Link> {
-  links = peers.flat_map(page => @judged_links.on(page).filter(link => {
-    @tree.parents[link.to] is some(way) and way.from != page and family.has(way.from)
-  }))
+// The ways in which one page links. Habits are numbered, so that they can be a sorted list.
+data Pattern { habits: List<Size>, to_own_children: Set<Size> }
 
-  Set.of(links).filter(link => not @shows_subsection(link))
-}
-
-// A menu that all of a section's pages have may go into some of them, which then are different.
-fn Context.shows_subsection(self, link: Link) -> Bool {
-  parent = @tree.parent(link.to)
-  has_parent_too = @site.pages[parent].address.is_above(@site.pages[link.to].address)
-    and @judged_links.on(link.to).any(back => back.to == parent and back.looks_like_menu())
-  link.looks_like_menu() and (has_parent_too or link.is_in_main_menu())
-}
-
-fn Context.is_own_child(self, page: PageId, link: Link, shared: Set<Link>) -> Bool {
-  @is_child(page, link.to) and not shared.has(link)
-}
-
-// If every product links to one of them, that one links to itself where the others link to a
-// sibling. Returns such pages. It's different if all link to themselves, as by a breadcrumb.
-fn Context.self_linked(self, peers: [PageId]) -> Set<PageId> {
-  pages = Set.of(peers.filter(page => not @site.pages[page].self_links.is_empty()))
-  if pages.is_empty() { return pages }
-
-  var linked = Set<PageId>(), in_frame = Set<PageId>()
-  for page in peers {
-    for link in @judged_links.on(page) {
-      if not pages.has(link.to) { continue }
-      if link.is_in_main_menu() or link.is_footer() {
-        in_frame.add(link.to)
-      } else if not pages.has(page) {
-        linked.add(link.to)
-      }
-    }
+// `numbers` has each habit that has been seen so far.
+fn Pattern.of(peers: Peers, page: PageId, edit numbers: Map<Habit, Size>) -> Pattern {
+  var habits = Set<Size>(), to_own_children = Set<Size>()
+  for link in peers.links_of(page) {
+    number = copy numbers.get_or_insert(peers.habit(page, link), numbers.size)
+    habits.add(number)
+    if peers.is_own_child(page, link) { to_own_children.add(number) }
   }
 
-  linked.difference(in_frame)
+  Pattern { habits: habits.keys().sorted(), to_own_children }
 }
 
-fn Context.habit(self, page: PageId, link: Link, family: Set<PageId>, shared: Set<Link>) -> Habit {
-  // Some siblings may recur as a section's menu, but it makes no difference which a page links to.
-  if link.looks_like_menu() and not link.is_in_main_menu() and family.has(link.to) {
-    return :sibling
-  }
+// A page may have this many strays and still be stacked, so that a passing mention doesn't take a
+// post out of its blog.
+const max_strays = 2
 
-  if link.bar() is some(bar) and (link.is_footer() or not @is_own_child(page, link, shared)) {
-    return :bar(bar)
-  }
-
-  parent = @tree.parent(page)
-  if link.to == parent or lists.are_numbered_in_same_order(@site, parent, link.to) {
-    return :parent
-  }
-
-  if family.has(link.to) { return :sibling }
-
-  // A post's neighbor is like a sibling, even if it's listed on another page of the archive.
-  place = Place.of(@site.pages[link.to].address)
-  is_top_level = link.to == @site.home or @is_child(@site.home, link.to)
-  is_neighbor = place == Place.of(@site.pages[page].address) and not is_top_level
-
-  // Siblings that all link to one page are alike, though only one of them can be its parent.
-  if @tree.parents[link.to] is some(way) and family.has(way.from) {
-    is_on_later_page = is_neighbor and @site.pages[way.from].address.paged_list() is not none
-    above = if shared.has(link) { way.from } else { page }
-    if not is_on_later_page { return :child(@place_under(above, link.to)) }
-  }
-
-  if is_neighbor { :sibling } else { :elsewhere(place) }
-}
-
-fn Context.place_under(self, parent: PageId, page: PageId) -> Place {
-  (above, below) = (@site.pages[parent].address, @site.pages[page].address)
-  place = Place.of(below)
-  if not above.is_above(below) { return place }
-  Place { ..place, is_relative: true, steps: place.steps[1 + above.segments.size..] }
-}
-
-fn Place.of(address: Address) -> Place {
-  var steps: List<Text> = [address.host]
-  steps.append(address.shelf().segments)
-  Place { is_relative: false, steps, has_query: not address.query.is_empty() }
+// A habit is a stray if under a fifth of the peers have it, unless it leads to the page's own
+// child. `holders` has how many peers have each.
+fn Pattern.without_strays(self, holders: Map<Size, Int>, peer_count: Int) -> List<Size> {
+  usual = @habits.filter(habit => 5 * holders[habit] >= peer_count or @to_own_children.has(habit))
+  if @habits.size - usual.size <= max_strays { usual } else { @habits }
 }

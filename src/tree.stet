@@ -190,6 +190,10 @@ pub fn Tree.parent(self, page: PageId) -> PageId {
   (@parents[page] else panic("the home page and the orphans have no parent")).from
 }
 
+pub fn Tree.hangs_from(self, page: PageId, parent: PageId) -> Bool {
+  @parents[page]?.from == parent
+}
+
 pub fn Tree.is_footer_only(self, page: PageId) -> Bool {
   @parents[page] is some(link) and link.offer.is_footer
 }
