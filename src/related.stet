@@ -72,7 +72,10 @@ fn fill_a_shelf(a: PageId, b: PageId, links_in: Sources, shelf_sizes: Map<Addres
   })
 
   with_both.group_by(list => links_in.shelves[list]).any((shelf, lists) => {
-    lists.size >= min_pages and 4 * lists.size >= 3 * shelf_sizes[shelf]
+    // A shelf may only have the frame's pages. /page/4?page=2 makes a list of /?page=2, on the home
+    // page's shelf, and like the home page that list shows nothing.
+    size = shelf_sizes.get(shelf) else return false
+    lists.size >= min_pages and 4 * lists.size >= 3 * size
   })
 }
 

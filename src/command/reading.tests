@@ -177,3 +177,34 @@ test "a crawler's CSV is read with its semicolons, spellings and other hosts" wi
     """
   expect_outline("{list}\n".replace("\n", "\r\n"), stdout)
 }
+
+test "pages that are numbered twice over are counted" with scenarios {
+  list = """
+    /
+      /?page=2 /?page=3 /?page=4
+    /?page=2
+    /?page=3
+    /?page=4
+    /page/4?page=2
+      /p/a /p/b
+    /page/4?page=3
+      /p/a /p/b
+    /page/4?page=4
+      /p/a /p/b
+    /p/a
+    /p/b
+    /s/a
+      /s/b /s/c
+    /s/b
+      /s/a /s/c
+    /s/c
+      /s/a /s/b
+    /s/d
+      /s/a /s/b /s/c
+    """
+  with_tool(() => {
+    result = run_command("--format text", input: list)
+    expect result.exit_code == 0
+    expect result.stdout.starts_with("13 pages = 1 card + 3 in 1 stack + 9 orphans\n")
+  })
+}
