@@ -117,6 +117,18 @@ pub fn Address.shelf(self) -> Address {
   shelf
 }
 
+// Says whether two addresses have the same shelf, without the cost of making it.
+pub fn Address.shares_shelf(self, other: Address) -> Bool {
+  steps = max(@depth() - 1, 0)
+  if @host != other.host or steps != max(other.depth() - 1, 0) { return false }
+  for at, name in @segments[..steps] {
+    other_name = other.segments[at]
+    if name != other_name and not (is_number(name) and is_number(other_name)) { return false }
+  }
+
+  true
+}
+
 // For one page of a long list, such as /blog/page/2 or /blog?page=2, returns the list's address.
 pub fn Address.paged_list(self) -> Address? { (try @numbering()).0 }
 

@@ -62,6 +62,14 @@ test "folders that differ only in their numbers are one shelf" {
   expect at("/2025/01/a").shelf() != at("/2025/news/a").shelf()
 }
 
+test "addresses share a shelf just if their shelves are equal" {
+  paths = "/ /?a /a /b /a?b /a/b /a/b?c /1/a /22/b /1?a /1/2/a /1/x/a //b.example/ //b.example/a/b"
+  places = paths.words().map(at)
+  for a in places {
+    for b in places { expect a.shares_shelf(b) == (a.shelf() == b.shelf()) }
+  }
+}
+
 fn paged_list(path: Str) -> Text? { (try at(path).paged_list()).text("example.com") }
 
 test paged_list {

@@ -3,7 +3,7 @@
 import ./judged_links { JudgedLinks }
 import ./link { Link }
 import ./lists
-import ./places { Place }
+import ./places { Place, are_in_one_place }
 import ./site { PageId, Site }
 import ./tree { Tree }
 
@@ -116,7 +116,7 @@ fn Peers.counts_as_sibling(self, page: PageId, to: PageId) -> Bool {
   is_top_level = to == @site.home or @tree.hangs_from(to, @site.home)
   is_child =
     @parent_in_family(to) is some(parent) and @site.pages[parent].address.paged_list() is none
-  not is_top_level and not is_child and Place.of(@site, to) == Place.of(@site, page)
+  not is_top_level and not is_child and are_in_one_place(@site, page, to)
 }
 
 // Siblings that all link to one page are alike, though only one of them can be its parent. So a

@@ -5,6 +5,7 @@ import ./lists
 import ./navigation { Navigation }
 import ./places { Place }
 import ./site { PageId, Site }
+import ./sources { has_sorted }
 import ./tree { Tree }
 
 pub type StackSize = Int where it >= 2
@@ -156,8 +157,8 @@ fn Context.by_pattern(self, pages: [PageId], family: Set<PageId>) -> List<List<P
   pages.group_by(page => patterns[page].without_strays(holders, pages.size)).values()
 }
 
-// The ways in which one page links. Habits are numbered, so that they can be a sorted list.
-data Pattern { habits: List<Size>, to_own_children: Set<Size> }
+// The ways in which one page links. Habits are numbered, so that they can be sorted lists.
+data Pattern { habits: List<Size>, to_own_children: List<Size> }
 
 // `numbers` has each habit that has been seen so far.
 fn Pattern.of(peers: Peers, page: PageId, edit numbers: Map<Habit, Size>) -> Pattern {
@@ -168,7 +169,7 @@ fn Pattern.of(peers: Peers, page: PageId, edit numbers: Map<Habit, Size>) -> Pat
     if peers.is_own_child(page, link) { to_own_children.add(number) }
   }
 
-  Pattern { habits: habits.keys().sorted(), to_own_children }
+  Pattern { habits: habits.keys().sorted(), to_own_children: to_own_children.keys().sorted() }
 }
 
 // A page may have this many strays and still be stacked, so that a passing mention doesn't take a
@@ -178,6 +179,7 @@ const max_strays = 2
 // A habit is a stray if under a fifth of the peers have it, unless it leads to the page's own
 // child. `holders` has how many peers have each.
 fn Pattern.without_strays(self, holders: Map<Size, Int>, peer_count: Int) -> List<Size> {
-  usual = @habits.filter(habit => 5 * holders[habit] >= peer_count or @to_own_children.has(habit))
+  usual =
+    @habits.filter(habit => 5 * holders[habit] >= peer_count or has_sorted(@to_own_children, habit))
   if @habits.size - usual.size <= max_strays { usual } else { @habits }
 }

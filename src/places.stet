@@ -19,3 +19,10 @@ pub fn Place.under(site: Site, parent: PageId, page: PageId) -> Place {
   if not above.is_above(below) { return place }
   Place { ..place, is_relative: true, steps: place.steps[1 + above.segments.size..] }
 }
+
+// Says whether `Place.of` gives the same for both pages. It's asked of most links, so it makes
+// neither.
+pub fn are_in_one_place(site: Site, page: PageId, other: PageId) -> Bool {
+  (a, b) = (site.pages[page].address, site.pages[other].address)
+  a.query.is_empty() == b.query.is_empty() and a.shares_shelf(b)
+}
