@@ -91,6 +91,115 @@ No map is made, and the message names the line, if:
 - A move or a leaf would cut a page off from the home page, or hang one from a footer link when it
   has another way in. A link in a leaf's text is still a way in. The message names that page too.
 
+## Limits
+
+The map is a guess from links alone, so read the outline before you quote. These limits start with
+the ones that you're likeliest to meet. Unless one says that it's refused, there's no warning.
+
+### Pages that seem to be orphans
+- If pages are listed by path and their links by whole URL, every page but the home page is an
+  orphan. Give the first page by its whole URL.
+- The same happens if a CSV has the links' text in a column called `Link`, as in
+  `Source,Link,Destination`. Rename that column.
+- If the list has `example.com/en/` and `shop.example.com/` but no `example.com/`, the shop is taken
+  for the home page, and the outline doesn't name its host. Pass `--home https://example.com/en/`.
+  `--home` takes a path or a whole URL, and refuses the outline's spelling, `example.com/en`.
+- `?q=a+b` and `?q=a%20b` are two pages. Spell them alike.
+- A link with a `\` in it is dropped. So is one that spells the host differently, as `BÜCHER.de`,
+  `b%C3%BCcher.de` and `xn--bcher-kva.de` do for `bücher.de`. Write such a link as a plain path.
+
+### Shops and blogs
+- A product with no related links doesn't share a stack with those that have some. Give them all one
+  design, as in `design /p/* Product`.
+- If `/shop` shows three of a category's products, it can take them from the category, even if their
+  breadcrumbs name both. `move /p/* under /shop/*` gives them back.
+- On a site with no footer, products that link to each other can pass for a section's footer, and so
+  can a blog's pager. They're then marked `[footer only]` or leave their category, and a leaf that
+  should give them back is refused. Take the products' links to each other out of the list.
+- If a blog is only in the footer, and the home page shows a post that links back to it, the whole
+  blog hangs from that post. Moves and leaves that would mend it are refused, so take the home
+  page's link to the post out of the list.
+- A sorted page is known by its query, such as `?sort=`, `?order=` or `?orderby=`. Any other is a
+  list of its own. You can skip such pages.
+- `?page=7` is always a numbered page, so an old site that names all its pages that way gets one
+  stack of pages that needn't link alike.
+
+### Corrections that surprise
+- `leaf /sitemap` is refused if that page is the only one to mention a footer's page. Use
+  `skip /sitemap`.
+- `leaf /sale*` is refused if the sale has a sorted page, which it would cut off. Add
+  `skip /sale?sort=*`.
+- A leaf's links still count in clicks from the home page. So after `leaf /sale`, a category's only
+  product may hang from a sale product that mentions it. Add a move for it.
+- A move or a skip can, rarely, change the parent of a page that it has nothing to do with. Compare
+  the outlines, and move that page back.
+- `%20` isn't a space in a pattern that has a `*`, so `skip /my%20docs/*` is refused. Write
+  `skip /my*docs/*`.
+- A design's name is the whole rest of its line, so `design /a Article # later` names another design
+  than `Article`. Put comments on lines of their own.
+- If `--corrections` is given twice, the first file is ignored. Join the two files.
+
+### Editing and saving the list
+- Only a `#` at the margin starts a comment. In an indented `/a # was /b`, `/b` is still a link.
+- After `## /old`, that page's links go to the page above. Use a single `#`.
+- A note such as `# /a and /b are new` drops the links below it. Begin a note with a word.
+- `cat list | tmp/main -o list` replaces the list with its map, since the program can't tell where a
+  pipe comes from. Name the list as a file, and that's refused.
+
+### Links that pass for a section's menu
+A list can't tell a section's menu from pages that link to each other, such as related products. So
+links from a page's own folder can show a menu, but can't take its list away. Such a menu is shown,
+but counts as content unless it also recurs outside that folder. Where that gives a page the wrong
+parent, add a move.
+- Related links may be shown as a section menu. Previous and next links can be too, as with two
+  pages, with three that have breadcrumbs, or with top-level pages that an archive lists.
+- On a small site, a page that has a real sidebar may be taken to list its pages. So a category may
+  take a post from its blog, if most of the posts are in the sidebar.
+- Products stay a menu, and can leave their category, if six or more other lists have the same ones,
+  or nearly every page of a folder does. The same goes if the home page and most of the site link to
+  them.
+- A category's products have to share a folder that the category isn't in, unless it's in the main
+  menu. At the top level it takes three, and they can still leave if other top-level pages, such as
+  a sale, link to them too.
+- A page keeps its own card if a menu has pages below its address, though its siblings have that
+  menu too.
+
+### Where the main menu ends
+The main menu ends where a page's text begins, so a small site needs some text with a link in it.
+- If no page shows where the menu ends, as when all pages have just the same links, they're all one
+  main menu. In a list without repeats, it takes a link to a page that's in neither menu nor footer.
+- A link that's in doubt stays in the menu. That's one that comes before the place where the pages
+  differ, on every page. So if all the text there is begins with a link to the footer's first page,
+  that page is shown in the main menu: the list would be the same if it ended the menu and the text.
+  If the list leaves out pages' links to themselves, that page's own text can't settle it.
+- If pages disagree, a link is in the footer if they have more text above it than below it. With
+  little text, one odd page can tip that either way, such as one whose menu is open or out of order.
+- A link that three quarters of the pages have twice is taken to be in their menus and footers
+  twice, and not to be mentioned.
+
+### Footers that are misread
+A mention is a link to one of the footer's pages from a page's text. Several of these limits only
+affect a list without repeats, so have your crawler keep repeated links.
+- A mention that's the last link of its page's text passes for a footer link if the page has no
+  footer. In a list without repeats, it also does if it leads to the footer's first page or to a
+  section's footer, or if most pages have a mention there.
+- In a list without repeats, one page that links to another in two spellings, such as `/about` and
+  `/about#history`, hides every mention that ends a page's text.
+- In a list without repeats, a page whose footer is in an unusual order seems to mention its pages.
+- A page that's listed twice, as when two crawls are joined, loses a mention that only its later
+  entry has. Keep just the later entry.
+- A footer that ends with a link to the home page passes for a menu if the home page has no footer.
+  Add the footer's links to the home page's entry.
+- A section's own footer passes for a menu if the site has a main menu and its footer comes after.
+- A page whose links are all written twice in a row seems to mention everything in its footer, and
+  takes those pages as its children. Delete the second copy.
+- Posts that link to their neighbors can pass for a section's footer if the same tags list them.
+  Such a post then hangs from its neighbor, and both leave the blog's stack.
+
+### Large sites
+A shop of 100,000 pages and 6 million links takes about 7 seconds, or 13 if it has tags. Skipping
+pages adds about 3, and leaves add less than 1.
+
 ## What's proved and what's tested
 
 Proved for every map, with or without corrections:
@@ -113,7 +222,7 @@ Proved for every map, with or without corrections:
 
 Where the proofs stop:
 - They don't show that a parent is the right one, or that a stack's pages look alike. Any map that
-  keeps the rules above would pass, and REVIEWS.md has shops that get wrong parents.
+  keeps the rules above would pass, and the limits include shops that get wrong parents.
 - Reading the list, telling which addresses are one page, and writing the picture, the outline and
   their sums are only tested.
 - "Footer" means the links that the program takes for one. That's a guess, which can miss a footer
@@ -132,7 +241,7 @@ Only tested, mostly on generated sites:
 - A planted menu and footer are found, and a link to a footer's page from a page's text is seen as
   another way in, even if most pages have one. A language switch changes neither.
 - So it is on a small site whose text only links to the menu's and the footer's pages, and one with
-  no footer gets none. No one mention moves a footer's page to the menu, within the limits below.
+  no footer gets none. No one mention moves a footer's page to the menu, within the limits above.
 - Pages that share a stack link alike, continue a list or have one design, as a separate plain model
   judges it. Pages of one design on one card make one stack.
 - Corrections take the pages that a plain model says, or are refused by a line that's at fault. The
@@ -154,58 +263,9 @@ Only tested, mostly on generated sites:
   and sections in the footer. So do two large shops.
 - A shop's categories hang from it, and each one's products are stacked under the page that lists
   them, whichever of each other they link to. That's so with featured products, a sale, a sidebar of
-  categories, and sorted or numbered pages, within the limits below.
+  categories, and sorted or numbered pages, within the limits above.
 - Products with just the same links that hang from one card are never parted.
 - Posts that link to their neighbors are one stack and no menu, though the home page and archives
   list them too. A sidebar of recent posts is still found.
 - No two pages show the same address, in the outline or in the picture's tooltips. A card may cut a
   long one short, and different letters may look alike.
-
-A list can't tell a section's menu from pages that link to each other, such as related products. The
-rule is that **links from a page's own folder can show a menu, but can't take its list away.** Such
-a menu is shown, but counts as content unless it also recurs outside that folder. The limits are:
-- On a site with no footer, products that link to each other can pass for a section's footer, and
-  then leave their category.
-- A product with no related links doesn't share a stack with those that have some.
-- Related links may be shown as a section menu. Previous and next links can be too, as with two
-  pages, with three that have breadcrumbs, or with top-level pages that an archive lists.
-- On a small site, a page that has a real sidebar may be taken to list its pages. So a category may
-  take a post from its blog, if most of the posts are in the sidebar.
-- Products stay a menu, and can leave their category, if six or more other lists have the same ones,
-  or nearly every page of a folder does. So they do if the home page and most of the site link to
-  them.
-- A category's products have to share a folder that the category isn't in, unless it's in the main
-  menu. At the top level it takes three, and they can still leave if other top-level pages, such as
-  a sale, link to them too.
-- A sorted page is known by its query, such as `?sort=`, `?order=` or `?orderby=`. Any other is a
-  list of its own.
-- A page keeps its own card if a menu has pages below its address, though its siblings have that
-  menu too.
-
-The main menu ends where a page's text begins, so a small site needs some text with a link in it:
-- If no page shows where the menu ends, as when all pages have just the same links, they're all one
-  main menu. In a list without repeats, it takes a link to a page that's in neither menu nor footer.
-- A link that's in doubt stays in the menu. That's one that comes before the place where the pages
-  differ, on every page. So if all the text there is begins with a link to the footer's first page,
-  that page is shown in the main menu: the list would be the same if it ended the menu and the text.
-  If the list leaves out pages' links to themselves, that page's own text can't settle it.
-- If pages disagree, a link is in the footer if they have more text above it than below it. With
-  little text, one odd page can tip that either way, such as one whose menu is open or out of order.
-- A link that three quarters of the pages have twice is taken to be in their menus and footers
-  twice, and not to be mentioned.
-
-These cases are known to mislead the search for footers:
-- A mention that's the last link of its page's text passes for a footer link if the page has no
-  footer. In a list without repeats, it also does if it leads to the footer's first page or to a
-  section's footer, or if most pages have a mention there.
-- In a list without repeats, a page whose footer is in an unusual order seems to mention its pages.
-- A section's own footer passes for a menu if the site has a main menu and its footer comes after.
-- A page whose links are all written twice in a row seems to mention everything in its footer.
-- Posts that link to their neighbors can pass for a section's footer if the same tags list them.
-  Such a post then hangs from its neighbor, and both leave the blog's stack.
-
-`?page=7` is always a numbered page, so an old site that names all its pages that way gets one stack
-of pages that needn't link alike.
-
-A shop of 100,000 pages and 6 million links takes about 7 seconds, or 13 if it has tags. Skipping
-pages adds about 3, and leaves add less than 1.
