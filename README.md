@@ -1,26 +1,74 @@
 # Site Map From Links
 
-Works out a website's hierarchy from a list of its pages and the links on each, and draws it as an
-SVG site map. It tells menus and footers from content, gives each page its most plausible parent,
-turns look-alike pages into counted stacks, and sets orphan pages apart.
+This command is for a freelancer who has to quote for redesigning a website. You give it a list of
+the site's pages and the links on each, and it draws the site's hierarchy as an SVG site map. It
+tells menus and footers from content, gives each page its most plausible parent, gathers look-alike
+pages into counted stacks, and sets apart the orphans, which no chain of links from the home page
+reaches. It doesn't visit the site, so the list comes from you or from a crawler.
 
-    stet build
-    tmp/main examples/pottery.txt -o tmp/pottery.svg
-    tmp/main examples/pottery.txt --format text
+## Making a map
 
-The map is headed by the sum that a quote rests on, here
-`60 pages = 20 cards + 37 in 6 stacks + 3 orphans`. In a browser, point at a stack to see its pages.
+Build the program with `stet build`, which writes it to `tmp/main`. Then save this list as
+`tmp/pages.txt`. Each page is at the margin, and its links are indented below it, in page order.
 
-| Option | |
+    / Kiln & Co
+      / /shop /about /terms /privacy
+    /shop Shop
+      / /shop /about /shop/mug /shop/jug /shop/pot /terms /privacy
+    /shop/mug
+      / /shop /about /terms /privacy
+    /shop/jug
+      / /shop /about /terms /privacy
+    /shop/pot
+      / /shop /about /terms /privacy
+    /about About us
+      / /shop /about /terms /privacy
+    /terms
+      / /shop /about /terms /privacy
+    /privacy
+      / /shop /about /terms /privacy
+    /sale-2019
+
+`tmp/main tmp/pages.txt --format text` prints its outline:
+
+    9 pages = 5 cards + 3 in 1 stack + 1 orphan
+
+    /  Kiln & Co
+      /shop  Shop
+        /shop/*  [stack of 3]
+        | /shop/mug
+        | /shop/jug
+        | /shop/pot
+      /about  About us
+      /terms  [footer only]
+      /privacy  [footer only]
+
+    Orphans:
+      /sale-2019
+
+    Repeated navigation:
+      Main menu, on 8 pages: / /shop /about
+      Footer, on 8 pages: /terms /privacy
+
+The first line is the sum that a quote rests on. A card is a page that's drawn by itself, and a
+stack is several that link alike, and so probably share a design.
+
+To get the picture, run `tmp/main tmp/pages.txt -o tmp/map.svg`, and open that file in a browser.
+Point at a stack to see its pages. `examples/pottery.txt` is a larger list to try, whose sum is
+`60 pages = 20 cards + 37 in 6 stacks + 3 orphans`.
+
+If a map looks wrong, see [Limits](#limits), and mend it with [corrections](#corrections).
+
+| Option | What it does |
 |-|-|
-| `-o FILE` | Saves the map, instead of printing it. |
-| `--format text` | An outline that names every page, every menu, and the addresses that are linked to but missing from the list. |
-| `--home ADDRESS` | The home page. By default it's the first page with the fewest steps in its address. |
-| `--min-stack N` | The fewest pages that make a stack, 3 by default. |
-| `--corrections FILE` | Skips pages, makes them leaves, moves them and names their designs, as below. |
+| `-o FILE` | It saves the map, instead of printing it. |
+| `--format text` | It writes an outline that names every page, every menu, and the addresses that are linked to but missing from the list. |
+| `--home ADDRESS` | It chooses the home page. By default that's the first page with the fewest steps in its address. |
+| `--min-stack N` | It sets the fewest pages that make a stack, which is 3 by default. |
+| `--corrections FILE` | It skips pages, makes them leaves, moves them and names their designs, as below. |
 
-It exits with 1 for a mistake in the list or the corrections, and with 2 for a bad option or a file
-that it can't use.
+The command exits with 1 for a mistake in the list or the corrections, and with 2 for a bad option
+or a file that it can't use.
 
 ## The list
 
@@ -50,16 +98,18 @@ To leave a page out, put a `#` before its address, with at most one space betwee
 out its links too, up to the next page. So does any comment that begins that way with `/`, `http://`
 or `https://`. Any other comment is one line.
 
-These lists can't be counted, so they're refused:
-- One whose first page is given by its path, if a later page is given by its whole URL. Give the
-  first page by its whole URL.
-- One with a page whose `#` part begins `#/` or `#!` and has more after that, such as `/#/about`.
-  Write such pages, and the links to them, as paths. A link's `#` part is always dropped.
-- One with no indented links, if a page's line goes on from its address to another by a comma, a
+A list can't be counted, and so is refused, if:
+- Its first page is given by its path, and a later page by its whole URL. Give the first page by its
+  whole URL.
+- A page's `#` part begins `#/` or `#!` and has more after that, such as `/#/about`. Write such
+  pages, and the links to them, as paths. A link's `#` part is always dropped.
+- It has no indented links, and a page's line goes on from its address to another by a comma, a
   semicolon or a tab. That's taken for a CSV, which needs a header.
-- One with a CR that no LF follows, outside a CSV's quotes. End its lines with LF or CRLF.
+- It has a CR that no LF follows, outside a CSV's quotes. End its lines with LF or CRLF.
 
 ## Corrections
+
+A file of corrections changes the map where you know better than the links do.
 
     tmp/main examples/pottery.txt --corrections examples/pottery-corrections.txt -o tmp/pottery.svg
 
@@ -67,12 +117,12 @@ The file is UTF-8, with one correction on each line. Blank lines and those that 
 ignored. A pattern is one word: an address in any spelling or, if it has a `*`, a pattern for whole
 addresses as the outline shows them. `*` stands for any characters, or none.
 
-| Correction | |
+| Correction | What it does |
 |-|-|
-| `skip PATTERN` | Takes pages out of the job, with any that the home page only reaches through them. They aren't drawn, and links to them make no difference to stacks. |
-| `leaf PATTERN` | Keeps anything from hanging from these pages, but for their own lists' numbered pages. A page that would have takes its best other parent. Leaves apply wherever they're written, and have no mark on the map. |
-| `move PATTERN under PATTERN` | Hangs each page that matches the first pattern from the best page that matches the second, links to it and isn't a leaf, with the same exception. The home page and the orphans never move. |
-| `design PATTERN NAME` | Gives pages a design, named by the rest of the line. Those that hang from one card make one stack, however they link, and never share it with other pages. |
+| `skip PATTERN` | It takes pages out of the job, with any that the home page only reaches through them. They aren't drawn, and links to them make no difference to stacks. |
+| `leaf PATTERN` | It keeps anything from hanging from these pages, but for their own lists' numbered pages. A page that would have takes its best other parent. Leaves apply wherever they're written, and have no mark on the map. |
+| `move PATTERN under PATTERN` | It hangs each page that matches the first pattern from the best page that matches the second, links to it and isn't a leaf, with the same exception. The home page and the orphans never move. |
+| `design PATTERN NAME` | It gives pages a design, named by the rest of the line. Those that hang from one card make one stack, however they link, and never share it with other pages. |
 
 Where lines of one kind overlap, the first to take a page keeps it, so put exceptions first. Skipped
 pages take no part in leaves, moves or designs. As with any stack, it takes `--min-stack` pages,
@@ -202,7 +252,9 @@ pages adds about 3, and leaves add less than 1.
 
 ## What's proved and what's tested
 
-Proved for every map, with or without corrections:
+`stet prove` checks the proofs, and `stet test --scripts` runs the tests.
+
+These rules are proved for every map, with or without corrections:
 - Every page is counted exactly once: as a card, within a stack, among the orphans or as skipped.
 - Every page on the map but the home page has a parent that really links to it, and following
   parents always leads to the home page.
@@ -220,7 +272,7 @@ Proved for every map, with or without corrections:
 - A moved page hangs from one of the pages that its move allows.
 - No stack mixes two designs, or pages with and without one.
 
-Where the proofs stop:
+The proofs stop here:
 - They don't show that a parent is the right one, or that a stack's pages look alike. Any map that
   keeps the rules above would pass, and the limits include shops that get wrong parents.
 - Reading the list, telling which addresses are one page, and writing the picture, the outline and
@@ -234,24 +286,24 @@ Where the proofs stop:
 - They cover runs that finish. Each run checks that it has put every page on the map on just one
   card or stack, and would stop rather than give a wrong count.
 
-Only tested, mostly on generated sites:
-- Every spelling of an address gives one page, with the links that the list has for it.
+These rules are only tested, mostly on generated sites:
+- The usual spellings of an address give one page, with the links that the list has for it.
 - A commented-out page gives the same site as deleting it with its links. Each kind of list that
   can't be counted is refused by its line, and the lists that are only like them are read.
 - A planted menu and footer are found, and a link to a footer's page from a page's text is seen as
   another way in, even if most pages have one. A language switch changes neither.
-- So it is on a small site whose text only links to the menu's and the footer's pages, and one with
-  no footer gets none. No one mention moves a footer's page to the menu, within the limits above.
+- The menu and footer are also found on a small site whose text only links to their pages, and one
+  with no footer gets none. No one mention moves a footer's page to the menu, within the limits
+  above.
 - Pages that share a stack link alike, continue a list or have one design, as a separate plain model
   judges it. Pages of one design on one card make one stack.
 - Corrections take the pages that a plain model says, or are refused by a line that's at fault. The
   sum of designs counts what the outline shows, and each shape in the picture shows its own design.
 - Each page has the best parent that the corrections allow, outside its own branch. The map is the
   same wherever the leaf lines stand, and leaves that had no children don't change it.
-- Pages that keep their parents are stacked the same whichever skipped pages they link to.
-- Pages that keep their parents are stacked the same whichever tags they link to, and tagging a blog
-  parts none of its posts while they're still siblings. A tag is a page inside a folder named `tag`,
-  `tags` or `tagged`.
+- Pages that keep their parents are stacked the same whichever tags or skipped pages they link to,
+  and tagging a blog parts none of its posts while they're still siblings. A tag is a page inside a
+  folder named `tag`, `tags` or `tagged`.
 - A numbered page has as good a claim to its items as its list's first page would.
 - Read back from the SVG, each card has one line, from its parent's card. More than six levels down
   it names its parent, and has a line only if that's just above it. Each card and orphan shows its
@@ -259,8 +311,8 @@ Only tested, mostly on generated sites:
 - Hostile text in the host, a title, an address or a design's name changes no markup and is cut to
   fit, and the picture parses as XML. Widths are estimated from Arial, so unusually wide letters can
   overflow.
-- Sites that are built from a design get its parents back, with breadcrumbs, featured products, tags
-  and sections in the footer. So do two large shops.
+- Sites that are generated from a hierarchy get its parents back, with breadcrumbs, featured
+  products, tags and sections in the footer. So do two large shops.
 - A shop's categories hang from it, and each one's products are stacked under the page that lists
   them, whichever of each other they link to. That's so with featured products, a sale, a sidebar of
   categories, and sorted or numbered pages, within the limits above.

@@ -127,7 +127,7 @@ test "the corrections have to be readable, and are never saved over" with scenar
 const pottery: [u8] = embed "../examples/pottery.txt"
 const pottery_corrections: [u8] = embed "../examples/pottery-corrections.txt"
 
-test "the example adds up as README.md says" with scenarios {
+test "the pottery example adds up as README.md says" with scenarios {
   scenarios.run(main, autostart: false, () => {
     write_file("pottery.txt", pottery)
     expect run_command("pottery.txt").stdout
@@ -138,4 +138,19 @@ test "the example adds up as README.md says" with scenarios {
     expect corrected.contains(">60 pages = 16 cards + 39 in 6 stacks + 2 orphans + 3 skipped<")
     expect corrected.contains(">22 designs = 4 named + 18 unnamed<")
   })
+}
+
+const readme: [u8] = embed "../README.md"
+
+// Returns the indented block of README.md that comes after `intro`.
+fn block_after(intro: Str) -> Text {
+  rest = readme.utf8_lossy().cut_text("{intro}\n\n").1 else panic("README.md says {intro}")
+  lines = rest.lines()
+  end = lines.find_where(line => not line.is_empty() and not line.starts_with("    "))
+    else panic("more text follows")
+  lines[..end].map(line => line.trim_prefix("    ")).join("\n")
+}
+
+test "README.md's small list gives the outline that it shows" with scenarios {
+  expect_outline(block_after("in page order."), block_after("prints its outline:"))
 }
