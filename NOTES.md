@@ -112,7 +112,7 @@ Stacks
   have them.
 - Stacks are judged by the links, menus and footers that the site has without its links to tags and
   to skipped pages, so the tags that hang from a page make no difference either. A tag's folder is
-  named in lower case, and it may be anywhere inside, as `/tag/clay/page/2` and `/tag?name=clay` are.
+  named in lower case, and the tag may be anywhere in it, as `/tag/clay/page/2` or `/tag?name=clay`.
 - Links to tags do count on an index, such as `/tags`: a page that links to a tag below its own
   address, and isn't a tag itself.
 - Numbered pages stack however they link only if each hangs from its own list, or from another page

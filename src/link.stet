@@ -1,5 +1,5 @@
-// A link, and what it is on its page. The code asks one of the questions here, and a related link
-// is the only kind that's content for some of them and a menu's for others.
+// A link, and what it is on its page. A related link is content for some purposes and part of a
+// menu for others, so each purpose has its own question here.
 import ./site { PageId }
 
 // `bar` is a position in `Navigation.bars`.
@@ -12,7 +12,7 @@ pub type Role =
 
 pub data Link { to: PageId, role: Role = :text }
 
-// A related link is content in finding lists and their items.
+// A related link is content in finding lists and their items, and belongs to no bar.
 pub fn Link.counts_as_content(self) -> Bool { @role is :text | :related }
 
 // A related link isn't as good as one in the text, where two parents are otherwise equal.

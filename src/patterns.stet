@@ -1,4 +1,5 @@
 // Decides which sibling pages look alike, from their designs or the ways in which they link.
+// habits.stet says what each link counts as.
 import ./habits { Habit, Peers }
 import ./judged_links { JudgedLinks }
 import ./lists

@@ -1,5 +1,5 @@
 // Checks the maps of generated shops against the way that they were built.
-import ../generators/shops { ShopPlan, Shop }
+import ../generators/shops { Shop, ShopPlan }
 import ../helpers/samples { page_at, parent_path }
 import ../site_map { SiteMap }
 

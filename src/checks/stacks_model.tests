@@ -1,5 +1,5 @@
 // Checks which pages share a stack against a plain model of the rules in NOTES.md. The model works
-// on addresses as text, and shares no code with patterns.stet or address.stet.
+// on addresses as text, and shares no code with patterns.stet, habits.stet or address.stet.
 import ../corrections { Correction }
 import ../crawl
 import ../generators/dense_sites { Feature, dense_site }
